@@ -1,0 +1,39 @@
+# Notes
+
+## Open questions
+The brief doesn't settle these. Each says what the app does today.
+
+- **Do closed days count toward a late fee?** They do, so something that's due on Friday and comes back on Monday is three days late. A change of opening days then can't rewrite a fee.
+- **Does a recall give more time, if the item was due before the notice would end?** No. A recall only brings a date forward, so that date stays.
+- **Does the old due date come back if a recall is canceled?** No. A checkout can only be shortened once, so a friend could otherwise protect it by recalling and canceling.
+- **Which price limits a fee, if the price changes?** The lower of the price at checkout and the price now, until the fee is settled.
+- **Who counts as a student?** Anyone who joins with a confirmed email address. Staff can disable an account, and share/joining.stet can require an invitation.
+
+## Rules that must always hold
+
+### Who may see and do what
+- **A visitor** can only join, sign in or reset a password.
+- **A student** sees the equipment, when each item is due back, how many people are waiting for it, and the desk's calendar and terms. They see their own loans, recalls and fees. They can recall an item, cancel their own recall and renew their own loan.
+- **Staff** can also list items, set the calendar and the terms, record checkouts and returns, cancel any recall, settle fees, and invite or disable students. They see who holds and who recalled each item.
+- **An admin** can also give out roles.
+
+### Privacy
+- A student never learns who holds an item, or who recalled one.
+
+### Due dates
+- Only a recall brings a due date forward, and a second recall never shortens the same checkout again.
+- A recall always leaves the borrower their guaranteed period and their full notice.
+- Nothing falls due on a day when the desk is closed.
+- Whenever a due date moves, the borrower can see why.
+- A checkout keeps the terms that it began with.
+
+### Fees
+- A late fee never exceeds the item's price.
+- Nobody pays for something that came back on time, and nobody is charged twice.
+- Nobody settles their own fee.
+
+### Items
+- An item is never out to two people at once.
+
+## Other rules that a user would notice
+- A day is a calendar day in the desk's time zone, and an item is on time until the end of its due day.
