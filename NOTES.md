@@ -37,3 +37,4 @@ The brief doesn't settle these. Each says what the app does today.
 
 ## Other rules that a user would notice
 - A day is a calendar day in the desk's time zone, and an item is on time until the end of its due day.
+- No two items have the same tag, whatever its case.

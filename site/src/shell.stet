@@ -1,0 +1,48 @@
+// The frame around the screens that need an account.
+import avatar { Avatar }
+import icons { Icon }
+import router
+import widgets/dialog
+import widgets/menus
+import widgets/toasts
+import ../../src/account
+import ./layout { Brand, Layout }
+
+pub view Shell(children: view()) in Layout {
+  live name = await Server.account.my_name()
+  live is_staff = await Server.account.is_staff()
+
+  // A recall or a return shows on everyone's screens as it happens.
+  task live { await Server.follow_changes() }
+
+  <div class="shell side">
+    <header>
+      <Brand/>
+      <nav aria-label="Main">
+        if @is_staff {
+          <NavLink section="inventory" icon={icons.boxes} label="Inventory"/>
+          <NavLink section="people" icon={icons.users} label="People"/>
+        }
+      </nav>
+      <div class="row">
+        <menus.Menu aria-label="Account" class="ghost account">
+          view label() {
+            <Avatar name={@name}/> <span class="wide-only">{@name}</span>
+          }
+          <menus.MenuLink href="/account">"Change password"</menus.MenuLink>
+          <menus.MenuItem on.click={Server.sign_out("/")}>"Sign out"</menus.MenuItem>
+        </menus.Menu>
+      </div>
+    </header>
+    <main class="flow">children()</main>
+  </div>
+  <dialog.ConfirmDialog/>
+  <toasts.ToastList/>
+}
+
+view NavLink(section: Str, icon: icons.Drawing, label: Str, ...a) {
+  <a href="/{section}" aria-current={if router.segments().first() == section { "page" }} ...>
+    <Icon name={icon}/>
+    {label}
+  </a>
+}
