@@ -1,0 +1,40 @@
+// The days on which the desk is open.
+import ./days { Day, Weekday, weekday_of }
+
+// With no open weekday, there would be no day for anything to fall due.
+pub type OpenWeekdays = List<Weekday> where not it.is_empty(), "Choose at least one day."
+
+pub type ClosureName = Text
+  where not it.is_blank() and it.char_count() <= 60, "Give a reason of up to 60 characters."
+
+// A holiday or a break, which includes its first and last days.
+pub data Closure { name: ClosureName, first: Day, last: Day } where first <= last
+
+pub data Calendar {
+  open_weekdays: OpenWeekdays = [:monday, :tuesday, :wednesday, :thursday, :friday],
+  closures: List<Closure> = [],
+}
+
+pub fn Calendar.closure_on(self, day: Day) -> Closure? {
+  @closures.first_where(closure => closure.first <= day <= closure.last)
+}
+
+pub fn Calendar.is_open(self, day: Day) -> Bool {
+  claim result
+    == (@open_weekdays.has(weekday_of(day))
+      and every closure in @closures { day < closure.first or day > closure.last })
+
+  @open_weekdays.has(weekday_of(day)) and @closure_on(day) is none
+}
+
+// Returns the first open day that's on or after `day`.
+pub fn Calendar.next_open(self, day: Day) -> Day {
+  claim result >= day and @is_open(result)
+  claim every skipped: Day {
+    if day <= skipped < result { not @is_open(skipped) }
+  }
+
+  var candidate: Day = day
+  while not @is_open(candidate) { candidate += 1 }
+  candidate
+}
