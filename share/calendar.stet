@@ -1,5 +1,5 @@
 // The days on which the desk is open.
-import ./days { Day, Weekday, weekday_of }
+import ./days { Day, Weekday, day_name, weekday_of }
 
 // With no open weekday, there would be no day for anything to fall due.
 pub type OpenWeekdays = List<Weekday> where not it.is_empty(), "Choose at least one day."
@@ -37,4 +37,16 @@ pub fn Calendar.next_open(self, day: Day) -> Day {
   var candidate: Day = day
   while not @is_open(candidate) { candidate += 1 }
   candidate
+}
+
+// `closure` is none if the desk is never open on that day of the week.
+pub data ClosedDay { day: Day, closure: Text? }
+
+pub fn Calendar.why_closed(self, day: Day) -> ClosedDay? {
+  if @is_open(day) { none } else { ClosedDay { day, closure: @closure_on(day)?.name } }
+}
+
+pub fn ClosedDay.sentence(self) -> Text {
+  if @closure is some(name) { return "The desk is closed on {day_name(@day)} ({name})." }
+  "The desk is closed on {weekday_of(@day).label}s."
 }

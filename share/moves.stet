@@ -1,0 +1,22 @@
+// The record of why a due date moved, and the words in which a borrower is told.
+import ./calendar { ClosedDay }
+import ./days { Day, count_days }
+
+// What kept a recall from bringing the date further forward.
+pub type Protection = guaranteed_period | notice(days: Int)
+
+pub type Cause = recalled(Protection) | renewed | desk_closed
+
+// `skipped` is the day that would have been the due date, had the desk been open.
+pub data Move { on: Day, was: Day, due: Day, cause: Cause, skipped: ClosedDay? }
+
+pub fn Move.reason(self) -> Text {
+  cause: Text = match @cause {
+    :recalled(:guaranteed_period) => "Recalled, leaving the whole guaranteed period."
+    :recalled(:notice(length)) => "Recalled, with {count_days(length)} of notice."
+    :renewed => "Renewed."
+    :desk_closed => "The desk's calendar changed."
+  }
+
+  if @skipped is some(closed) { "{cause} {closed.sentence()}" } else { cause }
+}

@@ -1,0 +1,129 @@
+// One checkout, and the rules for its due date and its late fee. A loan doesn't say who borrowed
+// the item or who recalled it, so nothing that's worked out from one can give them away.
+import ../share/calendar { Calendar }
+import ../share/days { Day }
+import ../share/equipment { ItemDetails }
+import ../share/money { DailyFee, Money, Price }
+import ../share/moves { Cause, Move }
+import ../share/terms { DayCount, Renewals, Terms }
+
+// What the borrower was told at checkout. Later changes to the desk's terms don't affect it.
+pub data Agreement {
+  out_on: Day,
+  guaranteed_until: Day,
+  notice_days: DayCount,
+  renewals: Renewals,
+  renewal_days: DayCount,
+  daily_fee: DailyFee,
+  price: Price,
+}
+
+pub fn Agreement.new(terms: Terms, item: ItemDetails, today: Day) -> Agreement {
+  claim result.guaranteed_until == today + terms.guaranteed_days
+  claim result.notice_days == terms.notice_days and result.price == item.price
+
+  Agreement {
+    out_on: today,
+    guaranteed_until: today + terms.guaranteed_days,
+    notice_days: terms.notice_days,
+    renewals: terms.renewals,
+    renewal_days: terms.loan_days,
+    daily_fee: item.daily_fee,
+    price: item.price,
+  }
+}
+
+// `recalled_on` is the day of the first recall, even if that didn't move the date.
+pub data Loan {
+  item_id: Text,
+  agreed: Agreement,
+  due: Day,
+  moves: List<Move> = [],
+  recalled_on: Day? = none,
+  returned_on: Day? = none,
+} where agreed.guaranteed_until <= due
+
+pub fn Loan.is_out(self) -> Bool { @returned_on is none }
+
+// ## Due dates
+
+// Only the first recall has any effect. It brings the due date forward to the first open day that
+// leaves both the guaranteed period and the notice, if that's any sooner.
+pub fn Loan.recalled(self, calendar: Calendar, today: Day) -> Loan {
+  claim result.due <= @due and result.recalled_on is not none
+  claim if @recalled_on is not none { identical(result, self) }
+  claim if result.due != @due { @may_be_recalled_to(result.due, calendar, today) }
+
+  // Whoever recalled it doesn't wait a day longer than they have to.
+  claim if @recalled_on is none {
+    every day: Day {
+      if day < result.due { not @may_be_recalled_to(day, calendar, today) }
+    }
+  }
+
+  // A borrower who was on time is never made late on the spot.
+  claim if @due >= today { result.due >= today }
+
+  if @recalled_on is not none { return self }
+
+  marked = Loan { ..self, recalled_on: today }
+  notice_ends: Day = today + @agreed.notice_days
+  earliest = max(@agreed.guaranteed_until, notice_ends)
+  if calendar.next_open(earliest) >= @due { return marked }
+
+  cause = Cause.recalled(
+    if earliest > notice_ends { :guaranteed_period } else { :notice(@agreed.notice_days) }
+  )
+  marked.moved_to(earliest, cause, calendar, today)
+}
+
+spec fn Loan.may_be_recalled_to(self, day: Day, calendar: Calendar, today: Day) -> Bool {
+  day >= @agreed.guaranteed_until and day - today >= @agreed.notice_days and calendar.is_open(day)
+}
+
+// Puts off a due date that a new calendar closes. One that has passed stays, since the desk was
+// open at the time.
+pub fn Loan.fitted_to(self, calendar: Calendar, today: Day) -> Loan {
+  claim result.due >= @due
+  claim result.due < today or calendar.is_open(result.due)
+  claim if @due < today or calendar.is_open(@due) { identical(result, self) }
+
+  if @due < today or calendar.is_open(@due) { return self }
+  @moved_to(@due, :desk_closed, calendar, today)
+}
+
+pub fn Loan.renewed(self, calendar: Calendar, today: Day) -> Loan {
+  claim result.due >= @due + @agreed.renewal_days and calendar.is_open(result.due)
+
+  @moved_to(@due + @agreed.renewal_days, :renewed, calendar, today)
+}
+
+pub fn Loan.renewals_left(self) -> Int {
+  @agreed.renewals - @moves.count(move => move.cause is :renewed)
+}
+
+// Every due date moves by way of this, so each lands on an open day and has a reason.
+fn Loan.moved_to(self, wanted: Day, cause: Cause, calendar: Calendar, today: Day) -> Loan {
+  due = calendar.next_open(wanted)
+  move = Move { on: today, was: @due, due, cause, skipped: calendar.why_closed(wanted) }
+  Loan { ..self, due, moves: @moves + [move] }
+}
+
+// ## Late fees
+
+pub fn Loan.days_late(self, today: Day) -> Int { max(0, (@returned_on else today) - @due) }
+
+// A price that has gone up since the checkout doesn't raise the limit, and one that has gone down
+// lowers it.
+pub fn Loan.fee_limit(self, price_now: Price) -> Price { min(@agreed.price, price_now) }
+
+pub fn Loan.late_fee(self, price_now: Price, today: Day) -> Money {
+  spec last_day = @returned_on else today
+  claim 0 <= result <= price_now and result <= @agreed.price
+  claim if last_day <= @due { result == 0 }
+  claim if last_day > @due and result != price_now and result != @agreed.price {
+    result.units == @agreed.daily_fee.units * (last_day - @due)
+  }
+
+  min(Money.units(@agreed.daily_fee.units * @days_late(today)), @fee_limit(price_now))
+}
