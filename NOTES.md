@@ -38,3 +38,4 @@ The brief doesn't settle these. Each says what the app does today.
 ## Other rules that a user would notice
 - A day is a calendar day in the desk's time zone, and an item is on time until the end of its due day.
 - No two items have the same tag, whatever its case.
+- Staff choose each due date. It has to be an open day, no sooner than the guaranteed period ends and at most two years away.

@@ -3,6 +3,9 @@ import time
 
 pub type Day = time.DayNumber
 
+// A date that's over two years away is taken for a slip in typing.
+pub const furthest_ahead = 731
+
 pub table Weekday | label: Str {
   monday          | "Monday"
   tuesday         | "Tuesday"

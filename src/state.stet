@@ -1,14 +1,20 @@
-// What the server saves, and the rules that it follows. Rows are held in memory, and each change is
+// What the server saves. Rows are held in memory, and each change is
 // synced to a log on disk before the reply is sent.
 part access
+part rules
 
 import calls
+import tzdata
 import unicode
 import server/backend { Staff, User }
 import server/members
-import server/saved_state
+import server/saved_state { Tx }
 import server/store
+import ../share/calendar { Calendar }
+import ../share/days { Day }
 import ../share/equipment { ItemDetails }
+import ../share/terms { Terms }
+import ./loan { Loan }
 import ./roles { Role }
 
 // A form shows the message that follows each `where`.
@@ -26,13 +32,49 @@ pub ItemIndexes is store.Indexes<Text, Item> {
 // "cam-1" and "CAM-1" are the same tag.
 pub fn tag_key(tag: Str) -> Text { unicode.name_key(tag) }
 
-// Only access.stet reads the tables that aren't `pub`.
+// `out` has the item's id for as long as it's out, so an item can't be out twice.
+pub data LoanIndexes { out: store.Index<Text> }
+
+pub LoanIndexes is store.Indexes<Text, Loan> {
+  fn add_keys(edit self, _id: Text, saved: Loan) {
+    if saved.is_out() { @out.add_unique(saved.item_id) }
+  }
+}
+
 pub type State {
+  pub calendar: Calendar = Calendar {},
+  pub terms: Terms = Terms {},
+  pub time_zone: Text = "UTC",
   pub items: store.Table<Text, Item, store.InMemory, ItemIndexes> = store.Table(),
+  pub loans: store.Table<Text, Loan, store.InMemory, LoanIndexes> = store.Table(),
+
+  // Only these tables say who anyone is. They're private, so the way to them is access.stet.
   names: store.Table<Text, UserName> = store.Table(),  // by account id
+  borrowers: store.Table<Text, Text> = store.Table(),  // an account id for each loan id
 }
 
 pub State is store.Tables
+
+pub fn State.today(self, now: Moment) -> Day { day_in(@time_zone, now) }
+
+fn day_in(time_zone: Str, now: Moment) -> Day {
+  zone = tzdata.load(time_zone) else panic("a time zone is checked before it's saved")
+  zone.to_local(now).date.day_number()
+}
+
+pub fn State.item(self, id: Str) -> Item {
+  @items.get(id) else fail calls.not_found("There's no such item.")
+}
+
+pub fn State.loan(self, id: Str) -> Loan {
+  @loans.get(id) else fail calls.not_found("There's no such checkout.")
+}
+
+pub fn State.open_loan_ids(self) -> List<Text> { @loans.all_by(it => it.out).keys() }
+
+pub fn State.open_loan_of(self, item_id: Str) -> (Text, Loan)? {
+  @loans.find(it => it.out, item_id)
+}
 
 pub const database = saved_state.Database<State>.new()
 
@@ -45,26 +87,4 @@ pub const store_options: saved_state.Options = saved_state.Options {
     // the rest, so say that in your README.
     top_role: Role.admin.rank(),
   },
-}
-
-pub State is saved_state.Stored {
-  keeps_members = true
-  keeps_jobs = true
-  staff_role = Role.staff.rank()  // The lowest rank for an export that takes `Staff`.
-
-  // This runs after every change, whichever mutation, job or sign-up made it. If a rule is broken,
-  // nothing is saved.
-  fn rules(before: State, after: State, edit tx: saved_state.Tx) {
-    // A new table won't compile until it's listed here. Give it a rule, or write `name: _`.
-    State { names, items } = after
-
-    only_own_name = names.all_changes(before.names, (member_id, _, _) => member_id == tx.user_id)
-    tx.guard_rule(
-      "only staff can set someone else's name",
-      only_own_name or tx.role >= Role.staff.rank(),
-    )
-
-    only_staff = tx.role >= Role.staff.rank() or items.all_changes(before.items, (_, _, _) => false)
-    tx.guard_rule("only staff can list items", only_staff)
-  }
 }

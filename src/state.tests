@@ -1,16 +1,42 @@
-// These tests break each rule in `State.rules` on purpose. The mutations never do, so nothing else
+// These tests break each rule in rules.stet on purpose. The mutations never do, so nothing else
 // would notice if a rule were weakened or removed.
+import ../share/days { march }
+import ../share/moves { Move }
 import ./inventory { camera }
+import ./loan { Agreement }
 
-// Returns the name of the rule that the edit breaks, if it breaks one. Only Sam is staff.
-fn broken_rule(user_id: Str, make_edit: fn(edit State)) -> Text? {
+const anns_loan = Loan {
+  item_id: "camera",
+  agreed: Agreement(Terms {}, camera, march(1)),
+  due: march(29),
+}
+
+// Makes an edit on Tuesday, March 9, and returns the rule that it breaks. Only Sam is staff.
+fn broken_rule(user_id: Str, from: Loan = anns_loan, make_edit: fn(edit State)) -> Text? {
+  var before = State {}
+  before.items.insert("camera", Item { details: camera })
+  before.add_loan("loan", "ann", from)
+
   role = if user_id == "sam" { Role.staff } else { Role.student }
-  before = State {}
-  var after = copy before, tx = saved_state.fake_tx(user_id, Moment.epoch(), role.rank())
+  var after = copy before
+  var tx = saved_state.fake_tx(user_id, days.date_of(march(9)).start_of_day(), role.rank())
   make_edit(edit after)
   saved_state.run_rules(before, after, edit tx)
   tx.broken_rule.map(rule => "{rule.text()}")
 }
+
+fn rule_against(from: Loan, to: Loan) -> Text? {
+  broken_rule("sam", from, db => db.loans.put("loan", to))
+}
+
+// Moves a due date, without any of loan.stet's care.
+fn forced(from: Loan, day_of_month: Int) -> Loan {
+  due = march(day_of_month)
+  move = Move { on: march(9), was: from.due, due, cause: :renewed, skipped: none }
+  Loan { ..from, due, moves: from.moves + [move] }
+}
+
+const recalled = Loan { ..anns_loan, recalled_on: march(9) }
 
 test "only staff can set someone else's name" {
   expect broken_rule(each("ann", "sam"), db => db.names.put("ann", "Ann")) is none
@@ -18,8 +44,47 @@ test "only staff can set someone else's name" {
     == "only staff can set someone else's name"
 }
 
-test "only staff can list items" {
-  item = Item { details: camera }
-  expect broken_rule("sam", db => db.items.put("camera", item)) is none
-  expect broken_rule("ann", db => db.items.put("camera", item)) == "only staff can list items"
+test "only staff run the desk" {
+  (user_id, job) = (each("sam", "ann"), each(0..6))
+  broken = broken_rule(user_id, db => match job {
+    0 => db.items.remove("camera")
+    1 => db.calendar.open_weekdays.push(:sunday)
+    2 => db.terms.notice_days = 9
+    3 => db.time_zone = "Asia/Tokyo"
+    4 => db.add_loan("another", "ann", Loan { ..anns_loan, item_id: "drill" })
+    else => db.loans.put("loan", Loan { ..anns_loan, returned_on: march(9) })
+  })
+
+  expect broken == if user_id == "ann" { some("only staff run the desk") } else { none }
+}
+
+test "a checkout keeps its borrower and its terms" {
+  rule = "a checkout keeps its borrower and its terms"
+  shorter = Agreement { ..anns_loan.agreed, guaranteed_until: march(2) }
+  expect rule_against(anns_loan, Loan { ..anns_loan, agreed: shorter }) == rule
+  expect broken_rule("sam", db => db.borrowers.put("loan", "bo")) == rule
+  expect broken_rule("sam", db => db.loans.remove("loan")) == rule
+}
+
+test "every move of a due date has a reason" {
+  expect rule_against(anns_loan, forced(anns_loan, 30)) is none
+  expect rule_against(anns_loan, Loan { ..anns_loan, due: march(30) })
+    == "every move of a due date has a reason"
+}
+
+test "only its first recall shortens a checkout" {
+  rule = "only its first recall shortens a checkout"
+  expect rule_against(anns_loan, forced(recalled, 22)) is none
+  expect rule_against(anns_loan, forced(anns_loan, 22)) == rule
+  expect rule_against(recalled, forced(recalled, 22)) == rule
+  expect rule_against(recalled, anns_loan) == rule
+}
+
+test "a recall leaves the full notice" {
+  expect rule_against(anns_loan, forced(recalled, 12)) is none
+  expect rule_against(anns_loan, forced(recalled, 11)) == "a recall leaves the full notice"
+}
+
+test "a due date is only set to an open day" {
+  expect rule_against(anns_loan, forced(recalled, 13)) == "a due date is only set to an open day"
 }

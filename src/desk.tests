@@ -1,0 +1,81 @@
+import tasks
+import server/scenarios { kill, start }
+import ../share/days { date_of, march }
+import ./main { play }
+import ./people
+import ./scene { Campus, pass_days }
+
+with scenarios
+
+test "a checkout needs a due date that's open, and that leaves the guaranteed period" {
+  play(() => {
+    campus = Campus()
+    for (until, refusal) in [
+      (-3, "A borrower is guaranteed the item until Mon, Mar 8."),
+      (5, "A borrower is guaranteed the item until Mon, Mar 8."),
+      (13, "The desk is closed on Saturdays. It next opens on Mon, Mar 15."),
+      (2_900_000, "Choose a day within the next two years."),
+    ] {
+      expect campus.lend(campus.camera, campus.ann, until) fails e and e.message == refusal
+    }
+
+    _ = campus.lend(campus.camera, campus.ann, until: 8)
+    expect campus.open_loans().map(it => it.due) == [march(8)]
+  })
+}
+
+test "nothing is lent to someone whose account is disabled" {
+  play(() => {
+    campus = Campus()
+    campus.sam.send(Server.people.set_disabled(campus.ann.id, true))
+    expect campus.lend(campus.camera, campus.ann) fails e
+      and e.message == "That person has no active account."
+  })
+}
+
+test "of three checkouts of one item at the same time, one succeeds" {
+  play(() => {
+    campus = Campus()
+    people_ids = [campus.ann.id, campus.bo.id, campus.cy.id]
+    replies = simulate(only: [], () => tasks.map_index(3, i => {
+      campus.sam.post_call(Server.desk.check_out(campus.camera, people_ids[i], date_of(march(29))))
+    }))
+
+    expect replies.count(reply => reply.contains("That item is already checked out.")) == 2
+    expect campus.open_loans().size == 1
+  })
+}
+
+test "a checkout is made once, even if it's sent again after the server is killed" {
+  play(() => {
+    campus = Campus()
+    retrying = campus.sam.with_header("idempotency-key", "first-checkout")
+    checkout = Server.desk.check_out(campus.camera, campus.ann.id, date_of(march(29)))
+    receipt = retrying.send(checkout)
+    kill()
+    start([])
+    expect retrying.send(checkout) == receipt and campus.open_loans().size == 1
+  })
+}
+
+test "a return from an old screen doesn't end the next person's checkout" {
+  play(() => {
+    campus = Campus()
+    first = campus.lend(campus.drill, campus.ann, until: 8)
+    pass_days(9)
+    expect campus.sam.send(Server.desk.take_back(first)).fee == 5
+    second = campus.lend(campus.drill, campus.bo)
+    expect campus.take_back(first) fails e and e.message == "That return has already been recorded."
+    expect campus.open_loans().map(it => it.id) == [second]
+  })
+}
+
+test "a student can't lend to themselves, or record their own return" {
+  play(() => {
+    campus = Campus()
+    (ann, loan_id) = (campus.ann.client, campus.lend(campus.camera, campus.ann))
+    checkout = Server.desk.check_out(campus.drill, campus.ann.id, date_of(march(29)))
+    expect ann.send(checkout) fails e and e.kind is :forbidden
+    expect ann.send(Server.desk.take_back(loan_id)) fails e and e.kind is :forbidden
+  })
+}

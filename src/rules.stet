@@ -1,0 +1,86 @@
+// The rules that every change has to follow, whichever mutation, job or sign-up makes it. If one is
+// broken, nothing is saved. Each `proved require` has `stet prove` show that no change breaks it.
+part of state
+
+pub State is saved_state.Stored {
+  keeps_members = true
+  keeps_jobs = true
+  staff_role = Role.staff.rank()  // The lowest rank for an export that takes `Staff`.
+
+  fn rules(before: State, after: State, edit tx: Tx) {
+    // A new table won't compile until it's listed here, as a reminder to give it a rule.
+    State { calendar: _, terms: _, time_zone: _, items: _, loans: _, names: _, borrowers: _ } =
+      after
+
+    keep_roles(before, after, edit tx)
+    keep_loan_records(before, after, edit tx)
+    keep_due_dates(before, after, edit tx)
+  }
+}
+
+fn keep_roles(before: State, after: State, edit tx: Tx) {
+  is_staff = tx.role >= Role.staff.rank()
+
+  only_own_name = after.names.all_changes(before.names, (id, _, _) => id == tx.user_id)
+  tx.guard_rule("only staff can set someone else's name", is_staff or only_own_name)
+
+  leaves_desk_alone = after.calendar == before.calendar
+    and after.terms == before.terms
+    and after.time_zone == before.time_zone
+    and after.items.all_changes(before.items, (_, _, _) => false)
+    and after.loans.all_new_values(before.loans, loan => loan.returned_on, _ => false)
+  kept_desk = tx.keeps_rule("only staff run the desk", is_staff or leaves_desk_alone)
+  proved require kept_desk
+}
+
+fn keep_loan_records(before: State, after: State, edit tx: Tx) {
+  is_same_deal = after.borrowers.all_old_rows(before.borrowers, _ => false)
+    and all_loan_edits(before, after, (was, loan) => {
+      loan.item_id == was.item_id and loan.agreed == was.agreed
+    })
+
+  kept_deal = tx.keeps_rule("a checkout keeps its borrower and its terms", is_same_deal)
+  proved require kept_deal
+
+  is_explained = all_loan_edits(before, after, explains_due_date)
+  kept_reasons = tx.keeps_rule("every move of a due date has a reason", is_explained)
+  proved require kept_reasons
+}
+
+fn explains_due_date(was: Loan, loan: Loan) -> Bool {
+  if loan.due == was.due { return loan.moves == was.moves }
+  loan.moves.size > was.moves.size and loan.moves.last()?.due == loan.due
+}
+
+fn keep_due_dates(before: State, after: State, edit tx: Tx) {
+  today = after.today(tx.now)
+
+  shortens_once = all_loan_edits(before, after, (was, loan) => {
+    if was.recalled_on is none { return loan.due >= was.due or loan.recalled_on is not none }
+    loan.due >= was.due and loan.recalled_on == was.recalled_on
+  })
+
+  kept_once = tx.keeps_rule("only its first recall shortens a checkout", shortens_once)
+  proved require kept_once
+
+  // The guaranteed period is kept by the `where` on Loan.
+  leaves_notice = all_loan_edits(before, after, (was, loan) => {
+    loan.due >= was.due or loan.due - today >= was.agreed.notice_days
+  })
+
+  kept_notice = tx.keeps_rule("a recall leaves the full notice", leaves_notice)
+  proved require kept_notice
+
+  lands_open =
+    after.loans.all_new_values(before.loans, loan => loan.due, due => after.calendar.is_open(due))
+  kept_open = tx.keeps_rule("a due date is only set to an open day", lands_open)
+  proved require kept_open
+}
+
+// Tests each loan that was there before the change, as it was and as it is. None may be removed.
+fn all_loan_edits(before: State, after: State, rule: fn(Loan, Loan) -> Bool) -> Bool {
+  after.loans.all_changes(before.loans, (_, old_loan, new_loan) => {
+    was = old_loan else return true
+    new_loan is some(loan) and rule(was, loan)
+  })
+}

@@ -1,0 +1,68 @@
+// A loan as the page shows it, to its borrower or to staff.
+import fields
+import server/backend { Staff }
+import ../share/days { Day }
+import ../share/equipment { ItemDetails }
+import ../share/money { Money }
+import ../share/moves { Move }
+import ./loan { Loan }
+import ./state { State }
+
+// The most pressing comes first, which is how a table sorts them.
+pub type Standing = overdue | due_today | recalled | on_time | returned
+
+pub data LoanSummary {
+  key id: Text,
+  item_id: Text,
+  item: ItemDetails,
+  standing: Standing,
+  out_on: Day,
+  guaranteed_until: Day,
+  notice_days: Int,
+  due: Day,
+  moves: List<Move>,
+  recalled_on: Day?,
+  returned_on: Day?,
+  days_late: Int,
+  daily_fee: Money,
+  fee: Money,
+  fee_limit: Money,
+}
+
+pub fn summary(db: State, id: Str, today: Day) -> LoanSummary {
+  saved = db.loan(id)
+  item = db.item(saved.item_id).details
+  LoanSummary {
+    id,
+    item_id: saved.item_id,
+    item,
+    standing: standing(saved, today),
+    out_on: saved.agreed.out_on,
+    guaranteed_until: saved.agreed.guaranteed_until,
+    notice_days: saved.agreed.notice_days,
+    due: saved.due,
+    moves: saved.moves,
+    recalled_on: saved.recalled_on,
+    returned_on: saved.returned_on,
+    days_late: saved.days_late(today),
+    daily_fee: saved.agreed.daily_fee,
+    fee: saved.late_fee(item.price, today),
+    fee_limit: saved.fee_limit(item.price),
+  }
+}
+
+fn standing(saved: Loan, today: Day) -> Standing {
+  if not saved.is_out() { return :returned }
+  if saved.due < today { return :overdue }
+  if saved.due == today { return :due_today }
+  if saved.recalled_on is none { :on_time } else { :recalled }
+}
+
+// Staff also see who the borrower is.
+pub data LoanRow { loan: LoanSummary, borrower: Text }
+
+pub LoanRow is fields.Fields { writes_null = true }
+
+pub fn loan_row(db: State, staff: Staff, id: Str, today: Day) -> LoanRow {
+  LoanRow { loan: summary(db, id, today), borrower: db.name_of(staff, db.borrower_of(staff, id)) }
+}
