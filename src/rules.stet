@@ -12,69 +12,74 @@ pub State is saved_state.Stored {
     State { calendar: _, terms: _, time_zone: _, items: _, loans: _, names: _, borrowers: _ } =
       after
 
-    keep_roles(before, after, edit tx)
-    keep_loan_records(before, after, edit tx)
-    keep_due_dates(before, after, edit tx)
+    is_staff = tx.role >= Role.staff.rank()
+
+    only_own_name = after.names.all_changes(before.names, (id, _, _) => id == tx.user_id)
+    tx.guard_rule("only staff can set someone else's name", is_staff or only_own_name)
+
+    kept_desk = tx.keeps_rule("only staff run the desk", is_staff or leaves_desk(before, after))
+    proved require kept_desk
+
+    kept_deal =
+      tx.keeps_rule("a checkout keeps its borrower and its terms", keeps_deals(before, after))
+    proved require kept_deal
+
+    kept_reasons =
+      tx.keeps_rule("every move of a due date has a reason", explains_moves(before, after))
+    proved require kept_reasons
+
+    kept_once =
+      tx.keeps_rule("only its first recall shortens a checkout", shortens_once(before, after))
+    proved require kept_once
+
+    // The guaranteed period is kept by the `where` on Loan.
+    kept_notice =
+      tx.keeps_rule("a recall leaves the full notice", leaves_notice(before, after, tx.now))
+    proved require kept_notice
+
+    kept_open = tx.keeps_rule("a due date is only set to an open day", lands_open(before, after))
+    proved require kept_open
   }
 }
 
-fn keep_roles(before: State, after: State, edit tx: Tx) {
-  is_staff = tx.role >= Role.staff.rank()
-
-  only_own_name = after.names.all_changes(before.names, (id, _, _) => id == tx.user_id)
-  tx.guard_rule("only staff can set someone else's name", is_staff or only_own_name)
-
-  leaves_desk_alone = after.calendar == before.calendar
+// A checkout and a return each give `returned_on` a new value.
+fn leaves_desk(before: State, after: State) -> Bool {
+  after.calendar == before.calendar
     and after.terms == before.terms
     and after.time_zone == before.time_zone
     and after.items.all_changes(before.items, (_, _, _) => false)
     and after.loans.all_new_values(before.loans, loan => loan.returned_on, _ => false)
-  kept_desk = tx.keeps_rule("only staff run the desk", is_staff or leaves_desk_alone)
-  proved require kept_desk
 }
 
-fn keep_loan_records(before: State, after: State, edit tx: Tx) {
-  is_same_deal = after.borrowers.all_old_rows(before.borrowers, _ => false)
+fn keeps_deals(before: State, after: State) -> Bool {
+  after.borrowers.all_old_rows(before.borrowers, _ => false)
     and all_loan_edits(before, after, (was, loan) => {
       loan.item_id == was.item_id and loan.agreed == was.agreed
     })
-
-  kept_deal = tx.keeps_rule("a checkout keeps its borrower and its terms", is_same_deal)
-  proved require kept_deal
-
-  is_explained = all_loan_edits(before, after, explains_due_date)
-  kept_reasons = tx.keeps_rule("every move of a due date has a reason", is_explained)
-  proved require kept_reasons
 }
 
-fn explains_due_date(was: Loan, loan: Loan) -> Bool {
-  if loan.due == was.due { return loan.moves == was.moves }
-  loan.moves.size > was.moves.size and loan.moves.last()?.due == loan.due
+fn explains_moves(before: State, after: State) -> Bool {
+  all_loan_edits(before, after, (was, loan) => {
+    if loan.due == was.due { return loan.moves == was.moves }
+    loan.moves.size > was.moves.size and loan.moves.last()?.due == loan.due
+  })
 }
 
-fn keep_due_dates(before: State, after: State, edit tx: Tx) {
-  today = after.today(tx.now)
-
-  shortens_once = all_loan_edits(before, after, (was, loan) => {
+fn shortens_once(before: State, after: State) -> Bool {
+  all_loan_edits(before, after, (was, loan) => {
     if was.recalled_on is none { return loan.due >= was.due or loan.recalled_on is not none }
     loan.due >= was.due and loan.recalled_on == was.recalled_on
   })
+}
 
-  kept_once = tx.keeps_rule("only its first recall shortens a checkout", shortens_once)
-  proved require kept_once
-
-  // The guaranteed period is kept by the `where` on Loan.
-  leaves_notice = all_loan_edits(before, after, (was, loan) => {
-    loan.due >= was.due or loan.due - today >= was.agreed.notice_days
+fn leaves_notice(before: State, after: State, now: Moment) -> Bool {
+  all_loan_edits(before, after, (was, loan) => {
+    loan.due >= was.due or loan.due - after.today(now) >= was.agreed.notice_days
   })
+}
 
-  kept_notice = tx.keeps_rule("a recall leaves the full notice", leaves_notice)
-  proved require kept_notice
-
-  lands_open =
-    after.loans.all_new_values(before.loans, loan => loan.due, due => after.calendar.is_open(due))
-  kept_open = tx.keeps_rule("a due date is only set to an open day", lands_open)
-  proved require kept_open
+fn lands_open(before: State, after: State) -> Bool {
+  after.loans.all_new_values(before.loans, loan => loan.due, due => after.calendar.is_open(due))
 }
 
 // Tests each loan that was there before the change, as it was and as it is. None may be removed.
