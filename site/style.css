@@ -4,6 +4,8 @@
 
 :root { --radius: 10px; --font-heading: "Iowan Old Style", Charter, Georgia, serif }
 
+.alarming { color: var(--destructive) }
+
 /* Forms */
 .pair { display: grid; grid-template-columns: 1fr 1fr; gap: 1rem; align-items: start }
 .short-form { max-width: 34rem }

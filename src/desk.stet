@@ -5,7 +5,7 @@ import server/backend { Now, Staff, Tx }
 import ../share/days { Day, day_name }
 import ../share/money { Money }
 import ./loan { Agreement, Loan }
-import ./state { State }
+import ./state { State, database }
 import ./summaries { LoanRow, loan_row }
 
 pub data Board { today: Day, loans: List<LoanRow> }
@@ -13,6 +13,29 @@ pub data Board { today: Day, loans: List<LoanRow> }
 export query board(staff: Staff, db: State, now: Now) -> Board {
   today = db.today(now)
   Board { today, loans: db.open_loan_ids().map(id => loan_row(db, staff, id, today)) }
+}
+
+pub data Choice { id: Text, label: Text }
+
+// What the form for a checkout offers.
+pub data Choices { items: List<Choice>, usual_due: Day, guaranteed_until: Day }
+
+export query choices(_: Staff, db: State, now: Now) -> Choices {
+  today = db.today(now)
+  free_items = db.items.all().to_list().filter(((id, _)) => db.open_loan_of(id) is none)
+  Choices {
+    items: free_items.map(((id, item)) => Choice { id, label: item.details.title() }),
+    usual_due: db.calendar.next_open(today + db.terms.loan_days),
+    guaranteed_until: today + db.terms.guaranteed_days,
+  }
+}
+
+// Anyone can join under any name, so staff go by the confirmed address too.
+export query borrowers(staff: Staff) -> List<Choice> {
+  database.members().list().items.filter(member => not member.disabled).map(member => Choice {
+    id: member.id,
+    label: "{database.state().name_of(staff, member.id)} ({member.name})",
+  })
 }
 
 pub data Receipt { loan_id: Text, due: Day }

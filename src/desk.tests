@@ -1,9 +1,10 @@
 import tasks
-import server/scenarios { kill, start }
+import test_tabs { BrowserTab, css }
+import server/scenarios { becomes_true, kill, start }
 import ../share/days { date_of, march }
 import ./main { play }
 import ./people
-import ./scene { Campus, pass_days }
+import ./scene { Campus, column, pass_days }
 
 with scenarios
 
@@ -77,5 +78,66 @@ test "a student can't lend to themselves, or record their own return" {
     checkout = Server.desk.check_out(campus.drill, campus.ann.id, date_of(march(29)))
     expect ann.send(checkout) fails e and e.kind is :forbidden
     expect ann.send(Server.desk.take_back(loan_id)) fails e and e.kind is :forbidden
+  })
+}
+
+// ## Through the page
+
+fn fill_in_checkout(tab: BrowserTab) {
+  tab.click("Check out")
+  tab.type("Equipment", "cam-1")
+  tab.click("Canon R6 (CAM-1)")
+  tab.type("Lend to", "ann@")
+  tab.click("ann (ann@example.com)")
+}
+
+test "staff check an item out, and take it back" with test_tabs {
+  play(() => {
+    tab = Campus().sam.open_tab("/desk")
+    fill_in_checkout(tab)
+    expect tab.value("Due back") == "2027-03-29"
+    expect tab.is_visible("No recall can make it due before Mon, Mar 8.")
+    tab.type("Due back", "2027-03-21")
+    tab.click("Record checkout")
+    expect tab.is_visible("The desk is closed on Sundays. It next opens on Mon, Mar 22.")
+    tab.type("Due back", "2027-03-22")
+    tab.click("Record checkout")
+    expect column(tab, 2) == ["ann"] and column(tab, 3) == ["Mon, Mar 22"]
+
+    tab.click("Return CAM-1")
+    tab.click("Record return")
+    expect tab.is_visible("Returned, with nothing to pay.")
+    expect tab.is_visible("Nothing is checked out.")
+  })
+}
+
+test "a checkout whose reply is lost still ends well" with test_tabs {
+  play(() => {
+    tab = Campus().sam.open_tab("/desk")
+    fill_in_checkout(tab)
+    tab.set_network(:lost_reply(1))
+    tab.click("Record checkout")
+    expect becomes_true(30s, () => tab.is_visible("Checked out until Mon, Mar 29."))
+    expect column(tab, 2) == ["ann"]
+  })
+}
+
+test "the desk lists what's out, soonest due first, with its fee" with test_tabs {
+  play(() => {
+    campus = Campus()
+    _ = campus.lend(campus.camera, campus.ann, until: 11)
+    _ = campus.lend(campus.drill, campus.bo, until: 8)
+    pass_days(9)
+    tab = campus.sam.open_tab("/desk")
+    expect tab.texts(css(".stats dd")) == ["2", "0", "1"]
+
+    pass_days(1)
+    tab.reload()
+    expect tab.texts(css(".stats dd")) == ["2", "1", "1"]
+    expect column(tab, 2) == ["bo", "ann"] and column(tab, 4) == ["3 days late", "Due today"]
+    expect column(tab, 5) == ["$7.50", "–"]
+    tab.click("Return KIT-1")
+    tab.click("Record return")
+    expect tab.is_visible("Returned. bo owes $7.50.")
   })
 }

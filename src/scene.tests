@@ -1,4 +1,5 @@
 // What most scenes start from: a desk that Sam runs, with two items and three students.
+import test_tabs { BrowserTab, css }
 import server/scenarios { TestClient, move_clock }
 import ../share/days { date_of, march }
 import ./desk
@@ -48,3 +49,8 @@ pub fn Campus.open_loans(self) -> List<LoanSummary> {
 }
 
 pub fn pass_days(count: Int) { move_clock(24h * count) }
+
+// Reads one column of the table on the screen. The first is number 1.
+pub fn column(tab: BrowserTab, number: Int) -> List<Text> {
+  tab.texts(css("tbody td:nth-child({number})"))
+}

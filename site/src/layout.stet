@@ -24,3 +24,8 @@ pub view Brand() {
 // An input and its label. If what's typed is refused, Stet puts the reason after the label, inside
 // the div.
 pub view Field(label: Str, ...input) {<div><label>{label} <input .../></label></div>}
+
+// One figure in a `<dl class="stats">`.
+pub view Stat(label: Str, figure: Str, is_alarming: Bool = false) {
+  <div><dt>{label}</dt><dd class.alarming={is_alarming}>{figure}</dd></div>
+}

@@ -20,6 +20,7 @@ pub view Shell(children: view()) in Layout {
       <Brand/>
       <nav aria-label="Main">
         if @is_staff {
+          <NavLink section="desk" icon={icons.arrow_left_right} label="Desk"/>
           <NavLink section="inventory" icon={icons.boxes} label="Inventory"/>
           <NavLink section="people" icon={icons.users} label="People"/>
         }

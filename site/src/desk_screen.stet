@@ -1,0 +1,96 @@
+// The staff's first screen, with everything that's out.
+import icons { Icon }
+import extra/data_table { DataTable, FilterOption, column }
+import widgets/dialog
+import widgets/toasts
+import ../../share/days { count_days, full_date, weekday_of }
+import ../../share/money { dollars }
+import ../../src/desk
+import ../../src/summaries { LoanRow }
+import ./checkout_dialog { CheckoutDialog }
+import ./layout { Stat }
+import ./loan_parts { LoanCell }
+import ./shell { Shell }
+
+view DeskScreen() at "/desk" in Shell {
+  live board = await Server.desk.board()
+  live overdue = @board.loans.count(row => row.loan.standing is :overdue)
+  var is_lending = false
+
+  <title>"Desk"</title>
+  <header>
+    <hgroup>
+      <h1>"Today at the desk"</h1>
+      <p>"{weekday_of(@board.today).label}, {full_date(@board.today)}"</p>
+    </hgroup>
+    <button class="primary" on.click={@is_lending = true}>
+      <Icon name={icons.arrow_up_right}/>
+      "Check out"
+    </button>
+  </header>
+  <dl class="stats">
+    <Stat label="Out" figure="{@board.loans.size}"/>
+    <Stat label="Due today" figure="{@board.loans.count(row => row.loan.standing is :due_today)}"/>
+    <Stat label="Overdue" figure="{@overdue}" is_alarming={@overdue > 0}/>
+  </dl>
+  <section>
+    <h2>"Checked out"</h2>
+    <OpenLoans loans={@board.loans}/>
+  </section>
+  if @is_lending { <CheckoutDialog on.close={@is_lending = false}/> }
+}
+
+const standings: List<FilterOption> = [
+  FilterOption { value: "overdue", label: "Overdue" },
+  FilterOption { value: "due_today", label: "Due today" },
+  FilterOption { value: "recalled", label: "Recalled" },
+  FilterOption { value: "on_time", label: "On loan" },
+]
+
+view OpenLoans(loans: List<LoanRow>) {
+  live columns = [
+    column("loan.item.name", "Item", also_shows: ["loan.item.tag"]),
+    column("borrower", "Borrower"),
+    column("loan.due", "Due", searchable: false),
+    column("loan.standing", "Status", options: standings),
+    column("loan.fee", "Late fee"),
+    data_table.actions_column("Actions", width: 110),
+  ]
+  live table = data_table.table(loans, row => row.loan.id, @columns, default_sort: "loan.due")
+
+  <DataTable table={@table} label="Checked out" empty="Nothing is checked out.">
+    view cell(row, field) {
+      if field == "actions" {
+        <ReturnButton row={row}/>
+      } else {
+        <LoanCell row={row} field={field}/>
+      }
+    }
+  </DataTable>
+}
+
+pub view ReturnButton(row: LoanRow) {
+  action take_back() {
+    skip if running
+
+    LoanRow { loan, borrower } = copy row
+    timing: Text = if loan.days_late > 0 { "{count_days(loan.days_late)} late" } else { "on time" }
+    is_back = await dialog.confirm(
+      "Is {loan.item.title()} back?",
+      detail: "{borrower} is returning it {timing}.",
+      accept: "Record return",
+    )
+    if not is_back { return }
+
+    returned = await Server.desk.take_back(loan.id)
+    if returned.fee > 0 {
+      toasts.show("Returned. {borrower} owes {dollars(returned.fee)}.", kind: :warning)
+    } else {
+      toasts.show("Returned, with nothing to pay.", kind: :success)
+    }
+  }
+
+  <button class="small" aria-label="Return {row.loan.item.tag}" on.click={take_back()}>
+    "Return"
+  </button>
+}
