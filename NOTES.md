@@ -39,3 +39,6 @@ The brief doesn't settle these. Each says what the app does today.
 - A day is a calendar day in the desk's time zone, and an item is on time until the end of its due day.
 - No two items have the same tag, whatever its case.
 - Staff choose each due date. It has to be an open day, no sooner than the guaranteed period ends and at most two years away.
+- Those who recall an item form a line. When it comes back, it's held for the first of them, and can't be lent to anyone else.
+- If others are still in line when an item is picked up, the new checkout is recalled from the start.
+- A student can only have a few recalls at a time.

@@ -1,5 +1,6 @@
 // What staff record about an item. A form shows the message that follows each `where`.
 import fields
+import ./days { Day }
 import ./money { DailyFee, Price }
 
 pub table Category | label: Str {
@@ -32,3 +33,5 @@ pub data ItemDetails {
 pub ItemDetails is fields.Fields
 
 pub fn ItemDetails.title(self) -> Text { "{@name} ({@tag})" }
+
+pub type Whereabouts = on_shelf | out(due: Day) | held(until: Day)

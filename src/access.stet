@@ -18,7 +18,46 @@ pub fn State.borrower_of(self, _staff: Staff, loan_id: Str) -> Text {
   @borrowers.get(loan_id) else panic("a loan is saved with its borrower")
 }
 
+pub fn State.is_holding(self, user: User, item_id: Str) -> Bool {
+  @open_loan_of(item_id) is some((loan_id, _)) and @borrowers.get(loan_id) == user.id
+}
+
 pub fn State.add_loan(edit self, id: Str, borrower_id: Str, take new_loan: Loan) {
   @loans.insert(id, new_loan)
   @borrowers.insert(id, borrower_id)
+}
+
+// ## Who recalled an item
+
+pub fn State.recaller_of(self, _staff: Staff, recall_id: Str) -> Text {
+  @recallers.get(recall_id) else panic("a recall is saved with its recaller")
+}
+
+pub fn State.own_recall_ids(self, user: User) -> List<Text> {
+  claim every id in result { @recallers.row(id) == user.id }
+
+  @recallers.all_with_key(it => it.person, user.id).keys()
+}
+
+// The front of the line is place 1.
+pub fn State.place_in_line(self, user: User, item_id: Str) -> Int? {
+  are_own = @line_for(item_id).map(id => @recallers.get(id) == user.id)
+  (try are_own.find(true)) + 1
+}
+
+// Someone else's recall gets the same answer as one that doesn't exist.
+pub fn State.check_may_cancel(self, user: User, recall_id: Str) {
+  is_allowed = @recallers.get(recall_id) is some(owner_id)
+    and (owner_id == user.id or user.role >= Role.staff.rank())
+  if not is_allowed { fail calls.not_found("That recall has already ended.") }
+}
+
+pub fn State.add_recall(edit self, id: Str, recaller_id: Str, take recall: Recall) {
+  @recalls.insert(id, recall)
+  @recallers.insert(id, recaller_id)
+}
+
+pub fn State.remove_recall(edit self, id: Str) {
+  @recalls.remove(id)
+  @recallers.remove(id)
 }

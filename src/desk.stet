@@ -3,16 +3,40 @@ import calls
 import time
 import server/backend { Now, Staff, Tx }
 import ../share/days { Day, day_name }
+import ../share/equipment { ItemDetails }
 import ../share/money { Money }
+import ./line
 import ./loan { Agreement, Loan }
-import ./state { State, database }
+import ./state { Recall, State, database }
 import ./summaries { LoanRow, loan_row }
 
-pub data Board { today: Day, loans: List<LoanRow> }
+// An item that has come back, and is set aside for the person who recalled it.
+pub data Hold { key item_id: Text, item: ItemDetails, person_id: Text, person: Text, until: Day }
+
+// `waiting` counts the recalls that aren't holds yet.
+pub data Board { today: Day, loans: List<LoanRow>, holds: List<Hold>, waiting: Int }
 
 export query board(staff: Staff, db: State, now: Now) -> Board {
   today = db.today(now)
-  Board { today, loans: db.open_loan_ids().map(id => loan_row(db, staff, id, today)) }
+  loans = db.open_loan_ids().map(id => loan_row(db, staff, id, today))
+  holds = db.recalls.all().keys().filter_map(id => hold_from(db, staff, id))
+  Board { today, loans, holds, waiting: db.recalls.size() - holds.size }
+}
+
+fn hold_from(db: State, staff: Staff, recall_id: Str) -> Hold? {
+  Recall { item_id, held_until, .. } = db.recall(recall_id)
+  person_id = db.recaller_of(staff, recall_id)
+  Hold {
+    item_id,
+    item: db.item(item_id).details,
+    person_id,
+    person: db.name_of(staff, person_id),
+    until: try held_until,
+  }
+}
+
+fn hold_on(db: State, staff: Staff, item_id: Str) -> Hold? {
+  hold_from(db, staff, try db.line_for(item_id).first())
 }
 
 pub data Choice { id: Text, label: Text }
@@ -38,10 +62,10 @@ export query borrowers(staff: Staff) -> List<Choice> {
   })
 }
 
-pub data Receipt { loan_id: Text, due: Day }
+pub data Receipt { loan_id: Text, due: Day, is_recalled: Bool }
 
 export mutation check_out(
-  _: Staff,
+  staff: Staff,
   edit db: State,
   edit tx: Tx,
   item_id: Text,
@@ -50,18 +74,29 @@ export mutation check_out(
 ) -> Receipt {
   today = db.today(tx.now)
   agreed = Agreement(db.terms, db.item(item_id).details, today)
-  check_is_free(db, item_id)
+  check_is_free_for(db, staff, item_id, borrower_id)
   check_may_borrow(tx, borrower_id)
   check_due_day(db, agreed, due.day_number())
 
+  // Any line begins with this borrower, and those behind them still want the item back.
+  waiting = db.line_for(item_id)
+  is_recalled = waiting.size > 1
+  if waiting.first() is some(recall_id) { db.remove_recall(recall_id) }
+
+  asked = Loan { item_id, agreed, due: due.day_number() }
+  granted = if is_recalled { asked.recalled(db.calendar, today) } else { asked }
   loan_id = tx.new_id()
-  db.add_loan(loan_id, borrower_id, Loan { item_id, agreed, due: due.day_number() })
-  Receipt { loan_id, due: due.day_number() }
+  db.add_loan(loan_id, borrower_id, granted)
+  Receipt { loan_id, due: granted.due, is_recalled }
 }
 
-fn check_is_free(db: State, item_id: Str) {
+fn check_is_free_for(db: State, staff: Staff, item_id: Str, borrower_id: Str) {
   if db.open_loan_of(item_id) is not none {
     fail calls.invalid("That item is already checked out.", field: "item_id")
+  }
+
+  if hold_on(db, staff, item_id) is some(hold) and hold.person_id != borrower_id {
+    fail calls.invalid("That item is held for {hold.person}, who recalled it.", field: "item_id")
   }
 }
 
@@ -87,14 +122,18 @@ fn check_due_day(db: State, agreed: Agreement, due: Day) {
   }
 }
 
-pub data Returned { fee: Money }
+pub data Returned { fee: Money, hold_for: Text? }
 
 // This takes the loan's id and not the item's, so an old screen can't end a later checkout.
-export mutation take_back(_: Staff, edit db: State, edit tx: Tx, loan_id: Text) -> Returned {
+export mutation take_back(staff: Staff, edit db: State, edit tx: Tx, loan_id: Text) -> Returned {
   today = db.today(tx.now)
   saved = db.loan(loan_id)
   if not saved.is_out() { fail calls.invalid("That return has already been recorded.") }
 
   db.loans.put(loan_id, Loan { ..saved, returned_on: today })
-  Returned { fee: saved.late_fee(db.item(saved.item_id).details.price, today) }
+  line.advance(edit db, edit tx, saved.item_id)
+  Returned {
+    fee: saved.late_fee(db.item(saved.item_id).details.price, today),
+    hold_for: hold_on(db, staff, saved.item_id)?.person,
+  }
 }

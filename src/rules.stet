@@ -9,13 +9,27 @@ pub State is saved_state.Stored {
 
   fn rules(before: State, after: State, edit tx: Tx) {
     // A new table won't compile until it's listed here, as a reminder to give it a rule.
-    State { calendar: _, terms: _, time_zone: _, items: _, loans: _, names: _, borrowers: _ } =
-      after
+    State {
+      calendar: _,
+      terms: _,
+      time_zone: _,
+      items: _,
+      loans: _,
+      recalls: _,
+      names: _,
+      borrowers: _,
+      recallers: _,
+    } = after
 
     is_staff = tx.role >= Role.staff.rank()
 
     only_own_name = after.names.all_changes(before.names, (id, _, _) => id == tx.user_id)
     tx.guard_rule("only staff can set someone else's name", is_staff or only_own_name)
+
+    tx.guard_rule(
+      "a student only places and cancels their own recalls",
+      is_staff or only_own_recalls(before, after, tx),
+    )
 
     kept_desk = tx.keeps_rule("only staff run the desk", is_staff or leaves_desk(before, after))
     proved require kept_desk
@@ -40,6 +54,12 @@ pub State is saved_state.Stored {
     kept_open = tx.keeps_rule("a due date is only set to an open day", lands_open(before, after))
     proved require kept_open
   }
+}
+
+fn only_own_recalls(before: State, after: State, tx: Tx) -> Bool {
+  after.recallers.all_changes(before.recallers, (_, old_owner, new_owner) => {
+    (old_owner else tx.user_id) == tx.user_id and (new_owner else tx.user_id) == tx.user_id
+  })
 }
 
 // A checkout and a return each give `returned_on` a new value.

@@ -12,7 +12,7 @@ import server/saved_state { Tx }
 import server/store
 import ../share/calendar { Calendar }
 import ../share/days { Day }
-import ../share/equipment { ItemDetails }
+import ../share/equipment { ItemDetails, Whereabouts }
 import ../share/terms { Terms }
 import ./loan { Loan }
 import ./roles { Role }
@@ -41,16 +41,33 @@ pub LoanIndexes is store.Indexes<Text, Loan> {
   }
 }
 
+// A place in the line for an item. It's removed when it's canceled, or the item is picked up.
+pub data Recall { item_id: Text, placed_on: Day, held_until: Day? = none }
+
+pub data RecallIndexes { item: store.Index<Text> }
+
+pub RecallIndexes is store.Indexes<Text, Recall> {
+  fn add_keys(edit self, _id: Text, recall: Recall) { @item.add(recall.item_id) }
+}
+
+pub data ByPerson { person: store.Index<Text> }
+
+pub ByPerson is store.Indexes<Text, Text> {
+  fn add_keys(edit self, _id: Text, person_id: Text) { @person.add(person_id) }
+}
+
 pub type State {
   pub calendar: Calendar = Calendar {},
   pub terms: Terms = Terms {},
   pub time_zone: Text = "UTC",
   pub items: store.Table<Text, Item, store.InMemory, ItemIndexes> = store.Table(),
   pub loans: store.Table<Text, Loan, store.InMemory, LoanIndexes> = store.Table(),
+  pub recalls: store.Table<Text, Recall, store.InMemory, RecallIndexes> = store.Table(),
 
   // Only these tables say who anyone is. They're private, so the way to them is access.stet.
-  names: store.Table<Text, UserName> = store.Table(),  // by account id
-  borrowers: store.Table<Text, Text> = store.Table(),  // an account id for each loan id
+  names: store.Table<Text, UserName> = store.Table(),                            // by account id
+  borrowers: store.Table<Text, Text, store.InMemory, ByPerson> = store.Table(),  // by loan id
+  recallers: store.Table<Text, Text, store.InMemory, ByPerson> = store.Table(),  // by recall id
 }
 
 pub State is store.Tables
@@ -74,6 +91,21 @@ pub fn State.open_loan_ids(self) -> List<Text> { @loans.all_by(it => it.out).key
 
 pub fn State.open_loan_of(self, item_id: Str) -> (Text, Loan)? {
   @loans.find(it => it.out, item_id)
+}
+
+pub fn State.recall(self, id: Str) -> Recall {
+  @recalls.get(id) else panic("a recall's id is checked before it's used")
+}
+
+// The ids of an item's recalls, oldest first.
+pub fn State.line_for(self, item_id: Str) -> List<Text> {
+  @recalls.all_with_key(it => it.item, item_id).keys()
+}
+
+pub fn State.whereabouts(self, item_id: Str) -> Whereabouts {
+  if @open_loan_of(item_id) is some((_, current)) { return :out(current.due) }
+  first_id = @line_for(item_id).first() else return :on_shelf
+  :held(@recall(first_id).held_until else panic("an item that's in is held for the first in line"))
 }
 
 pub const database = saved_state.Database<State>.new()

@@ -11,11 +11,14 @@ const anns_loan = Loan {
   due: march(29),
 }
 
+const recall = Recall { item_id: "camera", placed_on: march(2) }
+
 // Makes an edit on Tuesday, March 9, and returns the rule that it breaks. Only Sam is staff.
 fn broken_rule(user_id: Str, from: Loan = anns_loan, make_edit: fn(edit State)) -> Text? {
   var before = State {}
   before.items.insert("camera", Item { details: camera })
   before.add_loan("loan", "ann", from)
+  before.add_recall("recall", "bo", recall)
 
   role = if user_id == "sam" { Role.staff } else { Role.student }
   var after = copy before
@@ -42,6 +45,14 @@ test "only staff can set someone else's name" {
   expect broken_rule(each("ann", "sam"), db => db.names.put("ann", "Ann")) is none
   expect broken_rule("bo", db => db.names.put("ann", "Ann"))
     == "only staff can set someone else's name"
+}
+
+test "a student only places and cancels their own recalls" {
+  rule = "a student only places and cancels their own recalls"
+  expect broken_rule("cy", db => db.add_recall("another", "cy", recall)) is none
+  expect broken_rule("ann", db => db.add_recall("another", "cy", recall)) == rule
+  expect broken_rule(each("bo", "sam"), db => db.remove_recall("recall")) is none
+  expect broken_rule(each("ann", ""), db => db.remove_recall("recall")) == rule
 }
 
 test "only staff run the desk" {

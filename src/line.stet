@@ -1,0 +1,20 @@
+// The line for an item is its recalls, oldest first. Once the item is back, it's held for whoever
+// is at the front.
+import server/backend { Tx }
+import ./state { Recall, State }
+
+// Holds the item for the first in line, unless it's out or is held for them already.
+pub fn advance(edit db: State, edit tx: Tx, item_id: Str) {
+  recall_id = db.line_for(item_id).first() else return
+  first = db.recall(recall_id)
+  if first.held_until is not none or db.open_loan_of(item_id) is not none { return }
+
+  held_until = db.calendar.next_open(db.today(tx.now) + db.terms.pickup_days)
+  db.recalls.put(recall_id, Recall { ..first, held_until })
+}
+
+pub fn leave(edit db: State, edit tx: Tx, recall_id: Str) {
+  item_id = db.recall(recall_id).item_id
+  db.remove_recall(recall_id)
+  advance(edit db, edit tx, item_id)
+}

@@ -1,0 +1,55 @@
+// Calling back an item that someone else has.
+import calls { Seen }
+import server/backend { Tx, User }
+import ../share/days { Day }
+import ./line
+import ./state { Recall, State }
+
+// What a student decides on: when the item would be due once they had recalled it. That's none if
+// it's back, and held for someone else.
+pub data Offer { item_id: Text, due: Day? }
+
+pub fn offer_for(db: State, item_id: Str, today: Day) -> Offer {
+  (_, current) = db.open_loan_of(item_id) else return Offer { item_id, due: none }
+  Offer { item_id, due: current.recalled(db.calendar, today).due }
+}
+
+export mutation place(user: User, edit db: State, edit tx: Tx, seen: Seen<Offer>) -> Text {
+  (item_id, today) = (seen.value.item_id, db.today(tx.now))
+  check_may_recall(db, user, item_id)
+  seen.check_unchanged(
+    offer_for(db, item_id, today),
+    message: "The day that you could expect it has changed. Check it, and try again.",
+  )
+
+  if db.open_loan_of(item_id) is some((loan_id, current)) {
+    db.loans.put(loan_id, current.recalled(db.calendar, today))
+  }
+
+  id = tx.new_id()
+  db.add_recall(id, tx.user_id, Recall { item_id, placed_on: today })
+  id
+}
+
+fn check_may_recall(db: State, user: User, item_id: Str) {
+  _ = db.item(item_id)
+  if db.is_holding(user, item_id) { fail calls.invalid("You have this item yourself.") }
+  if db.place_in_line(user, item_id) is not none {
+    fail calls.invalid("You've already recalled this item.")
+  }
+
+  if db.whereabouts(item_id) is :on_shelf {
+    fail calls.invalid("This item is on the shelf, so just ask for it at the desk.")
+  }
+
+  if db.own_recall_ids(user).size >= db.terms.recall_limit {
+    limit = db.terms.recall_limit.with_noun("recall", "recalls")
+    fail calls.invalid("You can only have {limit} at a time. Cancel one first.")
+  }
+}
+
+// The checkout keeps its earlier date, for the reason in NOTES.md.
+export mutation cancel(user: User, edit db: State, edit tx: Tx, id: Text) {
+  db.check_may_cancel(user, id)
+  line.leave(edit db, edit tx, id)
+}
