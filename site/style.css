@@ -28,6 +28,21 @@
 .tile-tools { --hue: 45 }
 .tile-other { --hue: 155 }
 
+/* The catalog */
+.search { width: min(100%, 18rem) }
+.listings {
+  display: grid; grid-template-columns: repeat(auto-fill, minmax(min(100%, 18rem), 1fr));
+  gap: 1rem; margin: 0; padding: 0; list-style: none;
+}
+.listing { --tile: 3rem; display: flex; flex-direction: column; gap: .6rem; margin: 0 }
+.listing .item-name { font-size: 1.05rem }
+.listing .description { flex: 1; white-space: pre-line; overflow-wrap: anywhere }
+.listing footer {
+  display: flex; align-items: center; justify-content: space-between; gap: .5rem;
+  min-height: 3.4rem; padding-top: .75rem; border-top: 1px solid var(--border);
+}
+.listing footer small { display: block }
+
 /* Signing in */
 .sign-in { width: 100%; max-width: 24rem; margin-inline: auto }
 .signed-out { visibility: hidden }

@@ -1,9 +1,14 @@
 import server/access_test { Customer }
-import server/scenarios { anonymous }
+import server/scenarios { TestClient, anonymous }
 import server/two_worlds
+import ../share/days { date_of, march }
+import ../share/equipment { ItemDetails }
 import ./account { joined, signed_in }
 import ./main { play }
-import ./people { invited }
+import ./people { id_of, invited }
+import ./inventory { camera }
+import ./desk
+import ./scene { recall }
 
 // This fails if a user can see or change what's another's, or use what's only for staff. It finds
 // each export by itself. What the app is meant to share is listed here.
@@ -12,6 +17,8 @@ test "each route keeps users apart" with scenarios {
   access_test.run(play, set_up_users, [
     :shared("/_calls/account/join"),
     :shared("/_calls/reset/*"),
+    :shared("/_calls/catalog/list"),
+    :shared("/_calls/recalls/place"),
   ])
 }
 
@@ -44,6 +51,9 @@ fn set_up_users(name: Str) -> Customer {
   expect signed_out.post("/_calls/sign_out", "").status() == 204
   ((clerk, _), (leaver, leaver_id)) =
     (invited("clerk-{name}", :staff), invited("left-{name}", :staff))
+
+  _ = recall(leaver, lend_new_item(admin, "{name}-1", id_of(admin, name)))
+  _ = recall(user, lend_new_item(admin, "{name}-2", leaver_id))
   Customer {
     people: [user],
     staff: [copy admin, copy clerk],  // They may see every user's data.
@@ -51,4 +61,10 @@ fn set_up_users(name: Str) -> Customer {
     refused: [(signed_out, "/_calls/account/my_name"), (clerk, only_for_admins)],
     leavers: [(leaver, admin.new_call(Server.people.set_disabled(leaver_id, true)))],
   }
+}
+
+fn lend_new_item(staff: TestClient, tag: Str, borrower_id: Str) -> Text {
+  item_id = staff.send(Server.inventory.add(ItemDetails { ..camera, tag }))
+  _ = staff.send(Server.desk.check_out(item_id, borrower_id, date_of(march(29))))
+  item_id
 }

@@ -1,10 +1,13 @@
 // What most scenes start from: a desk that Sam runs, with two items and three students.
+import calls { Seen }
 import test_tabs { BrowserTab, css }
 import server/scenarios { TestClient, move_clock }
 import ../share/days { date_of, march }
+import ./catalog
 import ./desk
 import ./inventory { camera, drill }
 import ./people { invited }
+import ./recalls
 import ./summaries { LoanSummary }
 
 pub data Student { client: TestClient, id: Text }
@@ -46,6 +49,13 @@ pub fn Campus.take_back(self, loan_id: Str) { _ = @sam.send(Server.desk.take_bac
 
 pub fn Campus.open_loans(self) -> List<LoanSummary> {
   @sam.send(Server.desk.board()).loans.map(row => copy row.loan)
+}
+
+// Recalls an item as the catalog offers it, and returns the recall's id.
+pub fn recall(client: TestClient, item_id: Str) -> Text {
+  listings = client.send(Server.catalog.list()).listings
+  listing = listings.first_where(it => it.id == item_id) else panic("it isn't listed")
+  client.send(Server.recalls.place(Seen.of(listing.offer)))
 }
 
 pub fn pass_days(count: Int) { move_clock(24h * count) }

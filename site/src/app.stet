@@ -4,6 +4,7 @@ import calls { CallError }
 import site
 import ./layout { Layout }
 import ./account_screen
+import ./catalog_screen
 import ./desk_screen
 import ./inventory_screen
 import ./people_screen

@@ -1,6 +1,7 @@
 // How an item is shown wherever it's listed.
 import icons { Icon }
-import ../../share/equipment { Category, ItemDetails }
+import ../../share/days { Day, day_name }
+import ../../share/equipment { Category, ItemDetails, Whereabouts }
 
 table icon_of(category: Category) -> icons.Drawing {
   :camera   => icons.camera
@@ -23,4 +24,13 @@ pub view ItemLabel(item: ItemDetails) {
       <small class="tag">{item.tag}</small>
     </span>
   </span>
+}
+
+pub view WhereaboutsStatus(whereabouts: Whereabouts, today: Day) {
+  match whereabouts {
+    :on_shelf => <span class="status success">"On the shelf"</span>
+    :out(due) if due < today => <span class="status danger">"Was due {day_name(due)}"</span>
+    :out(due) => <span class="status primary">"Due {day_name(due)}"</span>
+    :held(until) => <span class="status warning">"Held until {day_name(until)}"</span>
+  }
 }

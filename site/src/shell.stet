@@ -23,6 +23,8 @@ pub view Shell(children: view()) in Layout {
           <NavLink section="desk" icon={icons.arrow_left_right} label="Desk"/>
           <NavLink section="inventory" icon={icons.boxes} label="Inventory"/>
           <NavLink section="people" icon={icons.users} label="People"/>
+        } else {
+          <NavLink section="equipment" icon={icons.camera} label="Equipment"/>
         }
       </nav>
       <div class="row">
