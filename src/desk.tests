@@ -4,7 +4,7 @@ import server/scenarios { becomes_true, kill, start }
 import ../share/days { date_of, march }
 import ./main { play }
 import ./people
-import ./scene { Campus, column, pass_days }
+import ./scene { Campus, column, pass_days, recall }
 
 with scenarios
 
@@ -129,15 +129,35 @@ test "the desk lists what's out, soonest due first, with its fee" with test_tabs
     _ = campus.lend(campus.drill, campus.bo, until: 8)
     pass_days(9)
     tab = campus.sam.open_tab("/desk")
-    expect tab.texts(css(".stats dd")) == ["2", "0", "1"]
+    expect tab.texts(css(".stats dd")) == ["2", "0", "1", "0"]
 
     pass_days(1)
     tab.reload()
-    expect tab.texts(css(".stats dd")) == ["2", "1", "1"]
+    expect tab.texts(css(".stats dd")) == ["2", "1", "1", "0"]
     expect column(tab, 2) == ["bo", "ann"] and column(tab, 4) == ["3 days late", "Due today"]
     expect column(tab, 5) == ["$7.50", "–"]
     tab.click("Return KIT-1")
     tab.click("Record return")
     expect tab.is_visible("Returned. bo owes $7.50.")
+  })
+}
+
+test "staff set a recalled item aside, and hand it over" with test_tabs {
+  play(() => {
+    campus = Campus()
+    _ = campus.lend(campus.camera, campus.ann)
+    for student in [campus.bo, campus.cy] { _ = recall(student.client, campus.camera) }
+    tab = campus.sam.open_tab("/desk")
+    expect column(tab, 4) == ["Recalled"]
+    tab.click("Return CAM-1")
+    tab.click("Record return")
+    expect tab.is_visible("Set it aside for bo, who recalled it.")
+    expect tab.is_visible("For bo until Thu, Mar 4")
+    expect tab.texts(css(".stats dd")) == ["0", "0", "0", "1"]
+
+    tab.click("Hand over CAM-1")
+    tab.click("Record checkout")
+    expect tab.is_visible("Checked out. Others are waiting, so it's due Mon, Mar 8.")
+    expect column(tab, 2) == ["bo"] and not tab.is_visible("Held for pickup")
   })
 }

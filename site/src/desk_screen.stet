@@ -3,11 +3,12 @@ import icons { Icon }
 import extra/data_table { DataTable, FilterOption, column }
 import widgets/dialog
 import widgets/toasts
-import ../../share/days { count_days, full_date, weekday_of }
+import ../../share/days { count_days, day_name, full_date, weekday_of }
 import ../../share/money { dollars }
-import ../../src/desk
+import ../../src/desk { Choice, Hold }
 import ../../src/summaries { LoanRow }
 import ./checkout_dialog { CheckoutDialog }
+import ./item_parts { ItemLabel }
 import ./layout { Stat }
 import ./loan_parts { LoanCell }
 import ./shell { Shell }
@@ -16,6 +17,7 @@ view DeskScreen() at "/desk" in Shell {
   live board = await Server.desk.board()
   live overdue = @board.loans.count(row => row.loan.standing is :overdue)
   var is_lending = false
+  var pickup: Hold? = none
 
   <title>"Desk"</title>
   <header>
@@ -32,12 +34,38 @@ view DeskScreen() at "/desk" in Shell {
     <Stat label="Out" figure="{@board.loans.size}"/>
     <Stat label="Due today" figure="{@board.loans.count(row => row.loan.standing is :due_today)}"/>
     <Stat label="Overdue" figure="{@overdue}" is_alarming={@overdue > 0}/>
+    <Stat label="Recalls waiting" figure="{@board.waiting}"/>
   </dl>
+  if not @board.holds.is_empty() {
+    <section>
+      <h2>"Held for pickup"</h2>
+      <ul class="list holds">
+        for hold in @board.holds { <HoldRow hold={hold} on.pick_up={@pickup = hold}/> }
+      </ul>
+    </section>
+  }
   <section>
     <h2>"Checked out"</h2>
     <OpenLoans loans={@board.loans}/>
   </section>
   if @is_lending { <CheckoutDialog on.close={@is_lending = false}/> }
+  if @pickup is some(hold) {
+    <CheckoutDialog
+      item={Choice { id: hold.item_id, label: hold.item.title() }}
+      person={Choice { id: hold.person_id, label: hold.person }}
+      on.close={@pickup = none}
+    />
+  }
+}
+
+view HoldRow(hold: Hold, on.pick_up) {
+  <li>
+    <div><ItemLabel item={hold.item}/></div>
+    <p>"For " <strong>{hold.person}</strong> " until {day_name(hold.until)}"</p>
+    <button class="small" aria-label="Hand over {hold.item.tag}" on.click={on.pick_up()}>
+      "Hand over"
+    </button>
+  </li>
 }
 
 const standings: List<FilterOption> = [
@@ -87,6 +115,10 @@ pub view ReturnButton(row: LoanRow) {
       toasts.show("Returned. {borrower} owes {dollars(returned.fee)}.", kind: :warning)
     } else {
       toasts.show("Returned, with nothing to pay.", kind: :success)
+    }
+
+    if returned.hold_for is some(name) {
+      toasts.show("Set it aside for {name}, who recalled it.", kind: :warning, duration: 15s)
     }
   }
 
