@@ -43,6 +43,26 @@
 }
 .listing footer small { display: block }
 
+/* Loans */
+.loan { --tile: 3rem; display: grid; gap: 1rem; grid-template-columns: minmax(0, 1fr) }
+.loan > header, .loan > footer { display: flex; flex-wrap: wrap; align-items: center; gap: .5rem 1rem }
+.loan > footer p { flex: 1 1 16rem }
+.loan .item-name { font-size: 1.1rem }
+.due { display: grid; margin-inline-start: auto; text-align: end }
+.due strong { font: 600 1.5rem/1.2 var(--font-heading) }
+.moves { display: grid; gap: .5rem; margin: 0; padding: 0; list-style: none }
+.moves li { display: flex; gap: .6rem; margin: 0 }
+.moves svg { flex: none; margin-top: .2rem; color: var(--primary-text) }
+.moves p { flex: 1 }
+.moves small { white-space: nowrap }
+.loan .moves { padding: .75rem 1rem; border-radius: var(--radius); background: var(--muted) }
+.moves-popup { --popover-width: 24rem; white-space: normal; text-align: start }
+.due-cell { display: inline-flex; align-items: center; gap: .25rem }
+.fee { display: grid; gap: .5rem }
+.fee strong { color: var(--destructive) }
+.meter { height: .5rem; border-radius: 1rem; background: var(--muted); overflow: hidden }
+.meter div { height: 100%; min-width: .5rem; background: var(--destructive) }
+
 /* Signing in */
 .sign-in { width: 100%; max-width: 24rem; margin-inline: auto }
 .signed-out { visibility: hidden }

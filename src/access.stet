@@ -18,6 +18,12 @@ pub fn State.borrower_of(self, _staff: Staff, loan_id: Str) -> Text {
   @borrowers.get(loan_id) else panic("a loan is saved with its borrower")
 }
 
+pub fn State.own_loan_ids(self, user: User) -> List<Text> {
+  claim every id in result { @borrowers.row(id) == user.id }
+
+  @borrowers.all_with_key(it => it.person, user.id).keys()
+}
+
 pub fn State.is_holding(self, user: User, item_id: Str) -> Bool {
   @open_loan_of(item_id) is some((loan_id, _)) and @borrowers.get(loan_id) == user.id
 }

@@ -3,6 +3,7 @@ import server/backend
 import server/http
 import ./account
 import ./account_mail
+import ./borrowing
 import ./catalog
 import ./desk
 import ./inventory
@@ -21,6 +22,7 @@ pub fn config() -> http.Config {
 // A file's add_routes serves its queries and mutations.
 pub fn add(edit router: backend.Router) {
   account.add_routes(edit router)
+  borrowing.add_routes(edit router)
   catalog.add_routes(edit router)
   desk.add_routes(edit router)
   inventory.add_routes(edit router)

@@ -29,6 +29,8 @@ pub data LoanSummary {
   fee_limit: Money,
 }
 
+pub LoanSummary is fields.Fields { writes_null = true }
+
 pub fn summary(db: State, id: Str, today: Day) -> LoanSummary {
   saved = db.loan(id)
   item = db.item(saved.item_id).details

@@ -1,12 +1,15 @@
 // The page. Each screen is a view with an address. To add one, write it in a file of its own and
 // import that file here.
 import calls { CallError }
+import router
 import site
+import ../../src/account
 import ./layout { Layout }
 import ./account_screen
 import ./catalog_screen
 import ./desk_screen
 import ./inventory_screen
+import ./loans_screen
 import ./people_screen
 import ./reset_screens
 import ./shell { Shell }
@@ -15,7 +18,13 @@ import ./sign_in { SignInForm }
 // The page's settings, which an ordinary app leaves as they are.
 const config = site.Config {}
 
-view Home() at "/" in Shell { <h1>"Equipment Desk"</h1> }
+view Home() at "/" in Shell {
+  live is_staff = await Server.account.is_staff()
+
+  task go_to_first_screen {
+    router.replace(if @is_staff { "/desk" } else { "/loans" })
+  }
+}
 
 // This takes a screen's place if there's no such address, or if a query that the screen awaits is
 // refused.

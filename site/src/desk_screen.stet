@@ -10,7 +10,7 @@ import ../../src/summaries { LoanRow }
 import ./checkout_dialog { CheckoutDialog }
 import ./item_parts { ItemLabel }
 import ./layout { Stat }
-import ./loan_parts { LoanCell }
+import ./loan_parts { LoanRowCell }
 import ./shell { Shell }
 
 view DeskScreen() at "/desk" in Shell {
@@ -91,7 +91,7 @@ view OpenLoans(loans: List<LoanRow>) {
       if field == "actions" {
         <ReturnButton row={row}/>
       } else {
-        <LoanCell row={row} field={field}/>
+        <LoanRowCell row={row} field={field}/>
       }
     }
   </DataTable>

@@ -1,6 +1,9 @@
 // How a loan is shown wherever it's listed.
-import ../../share/days { count_days, day_name, full_date }
+import icons { Icon }
+import widgets/menus
+import ../../share/days { count_days, day_name, full_date, short_date }
 import ../../share/money { dollars }
+import ../../share/moves { Cause, Move }
 import ../../src/summaries { LoanRow, LoanSummary }
 import ./item_parts { ItemLabel }
 
@@ -14,16 +17,62 @@ pub view StandingBadge(loan: LoanSummary) {
   }
 }
 
-// One cell of any table of loans.
-pub view LoanCell(row: LoanRow, field: Text) {
-  live loan = row.loan
+pub view Moves(moves: [Move]) {
+  if moves.is_empty() { return }
+  <ol class="moves" aria-label="Why the due date moved">
+    for i, move in moves key i {
+      <li>
+        <Icon name={icon_of(move.cause)}/>
+        <p>
+          <strong>"{short_date(move.was)} → {short_date(move.due)}."</strong>
+          " {move.reason()}"
+        </p>
+        <small class="muted">"on {short_date(move.on)}"</small>
+      </li>
+    }
+  </ol>
+}
 
+table icon_of(cause: Cause) -> icons.Drawing {
+  :recalled(_) => icons.undo_2
+  :renewed     => icons.refresh_cw
+  :desk_closed => icons.calendar_off
+}
+
+// One cell of any table of loans.
+pub view LoanCell(loan: LoanSummary, field: Str) {
   match field {
-    "loan.item.name" => <ItemLabel item={@loan.item}/>
-    "loan.out_on" => "{full_date(@loan.out_on)}"
-    "loan.due" => "{day_name(@loan.due)}"
-    "loan.standing" => <StandingBadge loan={@loan}/>
-    "loan.fee" => if @loan.fee > 0 { {dollars(@loan.fee)} } else { <span class="muted">"–"</span> }
-    else => "{row.borrower}"
+    "item.name" => <ItemLabel item={loan.item}/>
+    "out_on" => "{full_date(loan.out_on)}"
+    "due" => <DueCell loan={loan}/>
+    "returned_on" => "{loan.returned_on.map(day => full_date(day)) else "Still out"}"
+    "fee" => if loan.fee > 0 { {dollars(loan.fee)} } else { <span class="muted">"–"</span> }
+    else => <StandingBadge loan={loan}/>
   }
+}
+
+// The same for the staff's tables, which name the borrower too.
+pub view LoanRowCell(row: LoanRow, field: Str) {
+  if field.strip_prefix("loan.") is some(part) {
+    <LoanCell loan={row.loan} field={part}/>
+  } else {
+    {row.borrower}
+  }
+}
+
+view DueCell(loan: LoanSummary) {
+  <span class="due-cell">
+    if not loan.moves.is_empty() {
+      <menus.Popover
+        class="ghost icon small"
+        aria-label="Why {loan.item.tag}'s date moved"
+        popup_label="Changes to the due date"
+        popup_class="moves-popup"
+      >
+        view label() { <Icon name={icons.history}/> }
+        <Moves moves={loan.moves}/>
+      </menus.Popover>
+    }
+    {day_name(loan.due)}
+  </span>
 }

@@ -23,15 +23,28 @@ pub view Shell(children: view()) in Layout {
           <NavLink section="desk" icon={icons.arrow_left_right} label="Desk"/>
           <NavLink section="inventory" icon={icons.boxes} label="Inventory"/>
           <NavLink section="people" icon={icons.users} label="People"/>
-        } else {
-          <NavLink section="equipment" icon={icons.camera} label="Equipment"/>
         }
+
+        // A phone's bar has no room for these beside the staff's links, so the menu has one too.
+        <NavLink
+          section="loans"
+          icon={icons.backpack}
+          label="My loans"
+          class.wide-only={@is_staff}
+        />
+        <NavLink
+          section="equipment"
+          icon={icons.camera}
+          label="Equipment"
+          class.wide-only={@is_staff}
+        />
       </nav>
       <div class="row">
         <menus.Menu aria-label="Account" class="ghost account">
           view label() {
             <Avatar name={@name}/> <span class="wide-only">{@name}</span>
           }
+          <menus.MenuLink href="/loans">"Your own loans"</menus.MenuLink>
           <menus.MenuLink href="/account">"Change password"</menus.MenuLink>
           <menus.MenuItem on.click={Server.sign_out("/")}>"Sign out"</menus.MenuItem>
         </menus.Menu>

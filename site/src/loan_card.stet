@@ -1,0 +1,60 @@
+// One of a borrower's own loans: when it's due, why that has moved, and what it's costing them.
+import ../../share/days { Day, count_days, day_name, short_date }
+import ../../share/money { dollars }
+import ../../src/summaries { LoanSummary }
+import ./item_parts { ItemLabel }
+import ./loan_parts { Moves, StandingBadge }
+
+pub view LoanCard(loan: LoanSummary, today: Day) {
+  <article class="card loan" aria-label={loan.item.title()}>
+    <header>
+      <ItemLabel item={loan.item}/>
+      <StandingBadge loan={loan}/>
+      <p class="due" class.alarming={loan.standing is :overdue}>
+        <strong>{day_name(loan.due)}</strong>
+        <small>{countdown(loan.due - today)}</small>
+      </p>
+    </header>
+    <Moves moves={loan.moves}/>
+    if loan.fee > 0 { <FeeMeter loan={loan}/> }
+    if loan.standing is not :overdue {
+      <footer><p class="muted">{assurance(loan, today)}</p></footer>
+    }
+  </article>
+}
+
+fn countdown(days_left: Int) -> Text {
+  if days_left < 0 { return "Was due {count_days(-days_left)} ago" }
+  match days_left {
+    0 => "Due today"
+    1 => "Due tomorrow"
+    else => "Due in {days_left} days"
+  }
+}
+
+// Says what a recall could still do to the loan.
+fn assurance(loan: LoanSummary, today: Day) -> Text {
+  if loan.recalled_on is some(day) {
+    return "Someone recalled this on {short_date(day)}. No other recall can shorten it."
+  }
+
+  notice = "A recall would give you at least {count_days(loan.notice_days)} of notice."
+  if today > loan.guaranteed_until { return notice }
+  "It's yours until at least {day_name(loan.guaranteed_until)}. {notice}"
+}
+
+view FeeMeter(loan: LoanSummary) {
+  <div class="fee">
+    <p>
+      <strong>"{dollars(loan.fee)} in late fees."</strong>
+      if loan.fee == loan.fee_limit {
+        " That's the item's price, so it won't grow any more."
+      } else {
+        " It grows by {dollars(loan.daily_fee)} a day, and stops at {dollars(loan.fee_limit)}."
+      }
+    </p>
+    <div class="meter">
+      <div style.width="{loan.fee.units * 100 / loan.fee_limit.units}%"></div>
+    </div>
+  </div>
+}

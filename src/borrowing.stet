@@ -1,0 +1,29 @@
+// A borrower's own loans and recalls.
+import server/backend { Now, User }
+import ../share/days { Day }
+import ../share/equipment { ItemDetails, Whereabouts }
+import ./state { State }
+import ./summaries { LoanSummary, summary }
+
+pub data OwnRecall { key id: Text, item: ItemDetails, whereabouts: Whereabouts, place: Int }
+
+pub data Overview { today: Day, loans: List<LoanSummary>, recalls: List<OwnRecall> }
+
+export query mine(user: User, db: State, now: Now) -> Overview {
+  today = db.today(now)
+  Overview {
+    today,
+    loans: db.own_loan_ids(user).map(id => summary(db, id, today)),
+    recalls: db.own_recall_ids(user).map(id => own_recall(db, user, id)),
+  }
+}
+
+fn own_recall(db: State, user: User, id: Str) -> OwnRecall {
+  item_id = db.recall(id).item_id
+  OwnRecall {
+    id,
+    item: db.item(item_id).details,
+    whereabouts: db.whereabouts(item_id),
+    place: db.place_in_line(user, item_id) else panic("their own recall is in the line"),
+  }
+}

@@ -1,0 +1,88 @@
+import test_tabs { css }
+import server/scenarios { becomes_true }
+import ./main { play }
+import ./scene { Campus, column, pass_days, recall }
+
+with scenarios, test_tabs
+
+test "a student starts at their own loans, and staff at the desk" {
+  play(() => {
+    campus = Campus()
+    _ = campus.lend(campus.camera, campus.bo)
+    tab = campus.ann.client.open_tab("/")
+    expect tab.is_visible("You have nothing checked out.")
+    expect tab.texts(css(".stats dd")) == ["0", "–", "$0.00"]
+    expect campus.sam.open_tab("/").address() == "/desk"
+  })
+}
+
+test "a borrower sees their date move, and why, but not who moved it" {
+  play(() => {
+    campus = Campus()
+    _ = campus.lend(campus.camera, campus.ann)
+    pass_days(9)
+    tab = campus.ann.client.open_tab("/loans")
+    expect tab.texts(css(".due > *")) == ["Mon, Mar 29", "Due in 19 days"]
+    expect tab.is_visible("A recall would give you at least 3 days of notice.")
+
+    _ = recall(campus.bo.client, campus.camera)
+    expect becomes_true(15s, () => tab.texts(css(".due > *")) == ["Mon, Mar 15", "Due in 5 days"])
+    expect tab.texts(css(".moves p"))
+      == ["Mar 29 → Mar 15. Recalled, with 3 days of notice. The desk is closed on Saturdays."]
+    expect not tab.received_text().contains(campus.bo.id)
+  })
+}
+
+test "a late fee builds up to the item's price, and stops when the item is back" {
+  play(() => {
+    campus = Campus()
+    camera_loan = campus.lend(campus.camera, campus.ann, until: 10)
+    _ = campus.lend(campus.drill, campus.ann, until: 8)
+    pass_days(10)
+    tab = campus.ann.client.open_tab("/loans")
+    expect tab.texts(css(".stats dd")) == ["2", "Mon, Mar 8", "$12.50"]
+    expect tab.texts(css(".fee p")) == [
+      "$7.50 in late fees. It grows by $2.50 a day, and stops at $24.00.",
+      "$5.00 in late fees. It grows by $5.00 a day, and stops at $1,800.00.",
+    ]
+
+    campus.take_back(camera_loan)
+    tab.reload()
+    expect tab.attribute(css(".meter div"), "style") == "width: 31%;"
+    pass_days(10)
+    tab.reload()
+    expect tab.texts(css(".stats dd")) == ["1", "Mon, Mar 8", "$29.00"]
+    expect tab.texts(css(".fee p"))
+      == ["$24.00 in late fees. That's the item's price, so it won't grow any more."]
+    expect column(tab, 3) == ["Mar 11, 2027"] and column(tab, 4) == ["$5.00"]
+  })
+}
+
+test "a student follows their recall until it's ready, and can give it up" {
+  play(() => {
+    campus = Campus()
+    loan_id = campus.lend(campus.camera, campus.ann)
+    for student in [campus.bo, campus.cy] { _ = recall(student.client, campus.camera) }
+    campus.take_back(loan_id)
+    (bo, cy) = (campus.bo.client.open_tab("/loans"), campus.cy.client.open_tab("/loans"))
+    expect bo.is_visible("Ready! Pick it up by Thu, Mar 4") and cy.is_visible("No. 2 in line")
+
+    bo.click("Cancel your recall of CAM-1")
+    bo.click("Cancel recall")
+    expect not bo.is_visible("Your recalls")
+    expect becomes_true(15s, () => cy.is_visible("Ready! Pick it up by Thu, Mar 4"))
+  })
+}
+
+test "a borrower can still see why a date moved after the item is back" {
+  play(() => {
+    campus = Campus()
+    loan_id = campus.lend(campus.camera, campus.ann)
+    _ = recall(campus.bo.client, campus.camera)
+    campus.take_back(loan_id)
+    tab = campus.ann.client.open_tab("/loans")
+    tab.click("Why CAM-1's date moved")
+    expect tab.texts(css(".moves p"))
+      == ["Mar 29 → Mar 8. Recalled, leaving the whole guaranteed period."]
+  })
+}
