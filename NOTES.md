@@ -42,3 +42,5 @@ The brief doesn't settle these. Each says what the app does today.
 - Those who recall an item form a line. When it comes back, it's held for the first of them, and can't be lent to anyone else.
 - If others are still in line when an item is picked up, the new checkout is recalled from the start.
 - A student can only have a few recalls at a time.
+- Closing a day puts off the due dates and pickups that fall on it, unless it has already passed. Opening it again doesn't bring them back.
+- A closure can't begin in the past, and the desk has to keep at least one weekday open.

@@ -1,4 +1,5 @@
 // The days on which the desk is open.
+import json { Json }
 import ./days { Day, Weekday, day_name, weekday_of }
 
 // With no open weekday, there would be no day for anything to fall due.
@@ -14,6 +15,9 @@ pub data Calendar {
   open_weekdays: OpenWeekdays = [:monday, :tuesday, :wednesday, :thursday, :friday],
   closures: List<Closure> = [],
 }
+
+// Everyone who is signed in may see all of it.
+pub Calendar is Json
 
 pub fn Calendar.closure_on(self, day: Day) -> Closure? {
   @closures.first_where(closure => closure.first <= day <= closure.last)

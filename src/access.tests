@@ -19,6 +19,7 @@ test "each route keeps users apart" with scenarios {
     :shared("/_calls/reset/*"),
     :shared("/_calls/catalog/list"),
     :shared("/_calls/recalls/place"),
+    :shared("/_calls/schedule/current"),
   ])
 }
 
@@ -57,7 +58,10 @@ fn set_up_users(name: Str) -> Customer {
   Customer {
     people: [user],
     staff: [copy admin, copy clerk],  // They may see every user's data.
-    staff_only: ["/_calls/people/*", "/_calls/inventory/*", "/_calls/desk/*"],
+    staff_only: [
+      "/_calls/people/*", "/_calls/inventory/*", "/_calls/desk/*", "/_calls/schedule/set_weekdays",
+      "/_calls/schedule/add_closure", "/_calls/schedule/remove_closure",
+    ],
     refused: [(signed_out, "/_calls/account/my_name"), (clerk, only_for_admins)],
     leavers: [(leaver, admin.new_call(Server.people.set_disabled(leaver_id, true)))],
   }

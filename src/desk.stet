@@ -18,7 +18,7 @@ pub data Board { today: Day, loans: List<LoanRow>, holds: List<Hold>, waiting: I
 
 export query board(staff: Staff, db: State, now: Now) -> Board {
   today = db.today(now)
-  loans = db.open_loan_ids().map(id => loan_row(db, staff, id, today))
+  loans = db.loan_ids(:out).map(id => loan_row(db, staff, id, today))
   holds = db.recalls.all().keys().filter_map(id => hold_from(db, staff, id))
   Board { today, loans, holds, waiting: db.recalls.size() - holds.size }
 }

@@ -1,6 +1,7 @@
 // The line for an item is its recalls, oldest first. Once the item is back, it's held for whoever
 // is at the front.
 import server/backend { Tx }
+import ../share/days { Day }
 import ./state { Recall, State }
 
 // Holds the item for the first in line, unless it's out or is held for them already.
@@ -17,4 +18,12 @@ pub fn leave(edit db: State, edit tx: Tx, recall_id: Str) {
   item_id = db.recall(recall_id).item_id
   db.remove_recall(recall_id)
   advance(edit db, edit tx, item_id)
+}
+
+pub fn fit_holds_to_calendar(edit db: State, today: Day) {
+  for (id, recall) in db.recalls.all().to_list() {
+    if recall.held_until is some(day) and day >= today and not db.calendar.is_open(day) {
+      db.recalls.put(id, Recall { ..recall, held_until: db.calendar.next_open(day) })
+    }
+  }
 }

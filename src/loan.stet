@@ -45,6 +45,13 @@ pub data Loan {
 
 pub fn Loan.is_out(self) -> Bool { @returned_on is none }
 
+pub type Stage = out | returned_late | returned_on_time
+
+pub fn Loan.stage(self) -> Stage {
+  day = @returned_on else return :out
+  if day > @due { :returned_late } else { :returned_on_time }
+}
+
 // ## Due dates
 
 // Only the first recall has any effect. It brings the due date forward to the first open day that
@@ -81,14 +88,14 @@ spec fn Loan.may_be_recalled_to(self, day: Day, calendar: Calendar, today: Day) 
   day >= @agreed.guaranteed_until and day - today >= @agreed.notice_days and calendar.is_open(day)
 }
 
-// Puts off a due date that a new calendar closes. One that has passed stays, since the desk was
-// open at the time.
-pub fn Loan.fitted_to(self, calendar: Calendar, today: Day) -> Loan {
-  claim result.due >= @due
-  claim result.due < today or calendar.is_open(result.due)
-  claim if @due < today or calendar.is_open(@due) { identical(result, self) }
+// A due date that has passed doesn't count, since the desk was open at the time.
+pub fn Loan.falls_due_while_closed(self, calendar: Calendar, today: Day) -> Bool {
+  @is_out() and @due >= today and not calendar.is_open(@due)
+}
 
-  if @due < today or calendar.is_open(@due) { return self }
+pub fn Loan.put_off(self, calendar: Calendar, today: Day) -> Loan {
+  claim result.due >= @due and calendar.is_open(result.due)
+
   @moved_to(@due, :desk_closed, calendar, today)
 }
 

@@ -48,8 +48,9 @@ test "a second recall does nothing, even once the desk could take the item soone
 }
 
 test "a closure puts off a due date, unless that has passed" {
-  expect loan_due(16).fitted_to(spring_break, march(each(2, 16))).due == march(22)
-  expect loan_due(16).fitted_to(spring_break, march(17)) == loan_due(16)
+  expect loan_due(16).falls_due_while_closed(spring_break, march(each(2, 16)))
+  expect not loan_due(16).falls_due_while_closed(spring_break, march(17))
+  expect loan_due(16).put_off(spring_break, march(2)).due == march(22)
 }
 
 test "a renewal counts from the due date" {

@@ -53,6 +53,12 @@ pub State is saved_state.Stored {
 
     kept_open = tx.keeps_rule("a due date is only set to an open day", lands_open(before, after))
     proved require kept_open
+
+    kept_clear = tx.keeps_rule(
+      "nothing is left due on a day that's closed",
+      clears_days(before, after, tx.now),
+    )
+    proved require kept_clear
   }
 }
 
@@ -93,13 +99,23 @@ fn shortens_once(before: State, after: State) -> Bool {
 }
 
 fn leaves_notice(before: State, after: State, now: Moment) -> Bool {
+  today = after.today(now)
   all_loan_edits(before, after, (was, loan) => {
-    loan.due >= was.due or loan.due - after.today(now) >= was.agreed.notice_days
+    loan.due >= was.due or loan.due - today >= was.agreed.notice_days
   })
 }
 
 fn lands_open(before: State, after: State) -> Bool {
   after.loans.all_new_values(before.loans, loan => loan.due, due => after.calendar.is_open(due))
+}
+
+fn clears_days(before: State, after: State, now: Moment) -> Bool {
+  if after.calendar == before.calendar and after.time_zone == before.time_zone { return true }
+
+  today = after.today(now)
+  after.loan_ids(:out).all(id => {
+    after.loans.get(id) is some(loan) and (loan.due < today or after.calendar.is_open(loan.due))
+  })
 }
 
 // Tests each loan that was there before the change, as it was and as it is. None may be removed.

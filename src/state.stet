@@ -14,7 +14,7 @@ import ../share/calendar { Calendar }
 import ../share/days { Day }
 import ../share/equipment { ItemDetails, Whereabouts }
 import ../share/terms { Terms }
-import ./loan { Loan }
+import ./loan { Loan, Stage }
 import ./roles { Role }
 
 // A form shows the message that follows each `where`.
@@ -33,10 +33,11 @@ pub ItemIndexes is store.Indexes<Text, Item> {
 pub fn tag_key(tag: Str) -> Text { unicode.name_key(tag) }
 
 // `out` has the item's id for as long as it's out, so an item can't be out twice.
-pub data LoanIndexes { out: store.Index<Text> }
+pub data LoanIndexes { out: store.Index<Text>, stage: store.Index<Int> }
 
 pub LoanIndexes is store.Indexes<Text, Loan> {
   fn add_keys(edit self, _id: Text, saved: Loan) {
+    @stage.add(Int(saved.stage()))
     if saved.is_out() { @out.add_unique(saved.item_id) }
   }
 }
@@ -87,7 +88,9 @@ pub fn State.loan(self, id: Str) -> Loan {
   @loans.get(id) else fail calls.not_found("There's no such checkout.")
 }
 
-pub fn State.open_loan_ids(self) -> List<Text> { @loans.all_by(it => it.out).keys() }
+pub fn State.loan_ids(self, stage: Stage) -> List<Text> {
+  @loans.all_with_key(it => it.stage, Int(stage)).keys()
+}
 
 pub fn State.open_loan_of(self, item_id: Str) -> (Text, Loan)? {
   @loans.find(it => it.out, item_id)

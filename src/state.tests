@@ -99,3 +99,9 @@ test "a recall leaves the full notice" {
 test "a due date is only set to an open day" {
   expect rule_against(anns_loan, forced(recalled, 13)) == "a due date is only set to an open day"
 }
+
+test "nothing is left due on a day that's closed" {
+  expect broken_rule("sam", db => db.calendar.open_weekdays = [:monday]) is none
+  expect broken_rule("sam", db => db.calendar.open_weekdays = [:friday])
+    == "nothing is left due on a day that's closed"
+}

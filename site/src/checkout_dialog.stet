@@ -14,6 +14,7 @@ pub view CheckoutDialog(item: Choice? = none, person: Choice? = none, on.close) 
 
   if @choices is some(choices) and @people is some(people) {
     <dialog.Dialog aria-label="Check out an item" on.close={on.close()}>
+      // allow(unchecked-edit): This only suggests a due date for a new checkout.
       <form
         on.submit={
           announce(await Server.desk.check_out(form))

@@ -1,0 +1,94 @@
+// When the desk is open. Closing a day puts off whatever was due on it.
+import calls { Edit }
+import time
+import server/backend { Now, Staff, Tx, User }
+import ../share/calendar { Calendar, Closure, ClosureName, OpenWeekdays }
+import ../share/days { Day }
+import ./line
+import ./loan { Loan }
+import ./state { State }
+
+pub data Schedule { today: Day, calendar: Calendar }
+
+export query current(_: User, db: State, now: Now) -> Schedule {
+  Schedule { today: db.today(now), calendar: db.calendar }
+}
+
+export mutation set_weekdays(
+  _: Staff,
+  edit db: State,
+  edit tx: Tx,
+  weekdays: Edit<OpenWeekdays>,
+) -> OpenWeekdays {
+  db.calendar.open_weekdays = weekdays.over(db.calendar.open_weekdays)
+  clear_closed_days(edit db, edit tx)
+  db.calendar.open_weekdays
+}
+
+export mutation add_closure(
+  _: Staff,
+  edit db: State,
+  edit tx: Tx,
+  name: ClosureName,
+  first: time.Date,
+  last: time.Date?,
+) {
+  (first_day, last_day) = (first.day_number(), (last else first).day_number())
+  check_closure_days(first_day, last_day, db.today(tx.now))
+  closure = Closure { name, first: first_day, last: last_day }
+  if db.calendar.closures.has(closure) { return }
+
+  db.calendar.closures.push(closure)
+  clear_closed_days(edit db, edit tx)
+}
+
+fn check_closure_days(first: Day, last: Day, today: Day) {
+  if first < today {
+    fail calls.invalid("That day has already passed.", field: "first")
+  }
+
+  if last < first {
+    fail calls.invalid("The last day can't be before the first.", field: "last")
+  }
+
+  if last - today > days.furthest_ahead {
+    fail calls.invalid("A closure has to end within the next two years.")
+  }
+}
+
+// The dates that it put off stay where they are, since their borrowers have been told.
+export mutation remove_closure(_: Staff, edit db: State, edit tx: Tx, closure: Closure) {
+  db.calendar.closures.retain(other => other != closure)
+  clear_closed_days(edit db, edit tx)
+}
+
+// Moves every due date and pickup that's now on a closed day.
+pub fn clear_closed_days(edit db: State, edit tx: Tx) {
+  today = db.today(tx.now)
+  put_off_loans(edit db, today)
+  line.fit_holds_to_calendar(edit db, today)
+}
+
+fn put_off_loans(edit db: State, today: Day) {
+  spec original = db.loans
+  ids = db.loan_ids(:out)
+  for done, id in ids {
+    invariant every key: Text { is_same_or_later(original.row(key), db.loans.row(key)) }
+    invariant every key: Text {
+      if db.loans.row(key) is some(other) and other.falls_due_while_closed(db.calendar, today) {
+        ids[done..].has(key)
+      }
+    }
+
+    current = db.loan(id)
+    if current.falls_due_while_closed(db.calendar, today) {
+      db.loans.put(id, current.put_off(db.calendar, today))
+    }
+  }
+}
+
+spec fn is_same_or_later(old_loan: Loan?, new_loan: Loan?) -> Bool {
+  (some(was), some(now)) = (old_loan, new_loan) else return old_loan == new_loan
+  now == was
+    or (now.due > was.due and now.moves.size > was.moves.size and now.moves.last()?.due == now.due)
+}
