@@ -15,7 +15,7 @@ pub fn Move.reason(self) -> Text {
     :recalled(:guaranteed_period) => "Recalled, leaving the whole guaranteed period."
     :recalled(:notice(length)) => "Recalled, with {count_days(length)} of notice."
     :renewed => "Renewed."
-    :desk_closed => "The desk's calendar changed."
+    :desk_closed => "The calendar changed."
   }
 
   if @skipped is some(closed) { "{cause} {closed.sentence()}" } else { cause }

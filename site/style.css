@@ -2,9 +2,18 @@
 
 @palette { color: #2748a8 }
 
-:root { --radius: 10px; --font-heading: "Iowan Old Style", Charter, Georgia, serif }
+:root {
+  --radius: 10px;
+  --font-heading: "Iowan Old Style", Charter, Georgia, serif;
+  --hatching: repeating-linear-gradient(135deg, transparent 0 4px, var(--border) 4px 5px);
+}
 
 .alarming { color: var(--destructive) }
+
+/* The frame */
+.shell nav .apart { margin-top: 1.25rem }
+.beside { display: grid; grid-template-columns: minmax(0, 1fr); gap: 1rem; align-items: start }
+@media (min-width: 68rem) { .beside { grid-template-columns: minmax(0, 1fr) 19rem } }
 
 /* Forms */
 .pair { display: grid; grid-template-columns: 1fr 1fr; gap: 1rem; align-items: start }
@@ -62,6 +71,31 @@
 .fee strong { color: var(--destructive) }
 .meter { height: .5rem; border-radius: 1rem; background: var(--muted); overflow: hidden }
 .meter div { height: 100%; min-width: .5rem; background: var(--destructive) }
+
+/* The calendar */
+.month { display: grid; grid-template-columns: repeat(7, minmax(0, 1fr)); gap: 4px }
+.weekday { padding-inline: .5rem; color: var(--muted-foreground) }
+.day {
+  display: flex; flex-direction: column; align-items: start; justify-content: space-between;
+  min-height: 5rem; padding: .35rem; border: 1px solid var(--border); border-radius: 8px;
+}
+.day b { display: grid; place-items: center; width: 1.6rem; aspect-ratio: 1; border-radius: 50%; font-weight: 600 }
+.day small { max-width: 100%; overflow: hidden; font-size: .72rem; line-height: 1.2; text-overflow: ellipsis }
+.day.past { border-color: transparent }
+.day.closed { background: var(--hatching), var(--muted) }
+.day.past, .day.closed { color: var(--muted-foreground) }
+.day[aria-current] b, .due-count { background: var(--primary); color: var(--primary-foreground) }
+.due-count { padding: 0 .45rem; border-radius: 1rem; font-size: .75rem; white-space: nowrap }
+.past .due-count { background: var(--destructive); color: var(--background) }
+.weekday-choices { display: grid; grid-template: repeat(4, auto) / 1fr 1fr; grid-auto-flow: column; gap: .5rem }
+.closure { display: flex; align-items: center; justify-content: space-between; gap: .5rem }
+.closure small { display: block }
+@media (max-width: 40rem) {
+  .weekday { padding: 0; text-align: center }
+  .day { min-height: 3.25rem; padding: 2px; align-items: center }
+  .day small { font-size: 0 }
+  .due-count { padding: 0 .2rem; font-size: .62rem }
+}
 
 /* Signing in */
 .sign-in { width: 100%; max-width: 24rem; margin-inline: auto }

@@ -2,6 +2,8 @@
 // query has to ask here, and only staff are told about anyone but themselves.
 part of state
 
+pub fn is_staff(user: User) -> Bool { user.role >= Role.staff.rank() }
+
 // ## Names
 
 pub fn State.own_name(self, user: User) -> Text { @names.get(user.id) else "" }
@@ -22,6 +24,11 @@ pub fn State.own_loan_ids(self, user: User) -> List<Text> {
   claim every id in result { @borrowers.row(id) == user.id }
 
   @borrowers.all_with_key(it => it.person, user.id).keys()
+}
+
+pub fn State.open_loans_seen_by(self, user: User) -> List<Loan> {
+  ids = if is_staff(user) { @loan_ids(:out) } else { @own_loan_ids(user) }
+  ids.map(id => @loan(id)).filter(it => it.is_out())
 }
 
 pub fn State.is_holding(self, user: User, item_id: Str) -> Bool {
@@ -53,8 +60,8 @@ pub fn State.place_in_line(self, user: User, item_id: Str) -> Int? {
 
 // Someone else's recall gets the same answer as one that doesn't exist.
 pub fn State.check_may_cancel(self, user: User, recall_id: Str) {
-  is_allowed = @recallers.get(recall_id) is some(owner_id)
-    and (owner_id == user.id or user.role >= Role.staff.rank())
+  is_allowed =
+    @recallers.get(recall_id) is some(owner_id) and (owner_id == user.id or is_staff(user))
   if not is_allowed { fail calls.not_found("That recall has already ended.") }
 }
 

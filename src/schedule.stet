@@ -14,6 +14,13 @@ export query current(_: User, db: State, now: Now) -> Schedule {
   Schedule { today: db.today(now), calendar: db.calendar }
 }
 
+pub data DueDate { day: Day, item: Text }
+
+export query due_dates(user: User, db: State) -> List<DueDate> {
+  db.open_loans_seen_by(user)
+    .map(it => DueDate { day: it.due, item: db.item(it.item_id).details.name })
+}
+
 export mutation set_weekdays(
   _: Staff,
   edit db: State,

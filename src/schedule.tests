@@ -1,4 +1,5 @@
 import tasks
+import test_tabs { css }
 import server/scenarios
 import ../share/days { date_of, march }
 import ./desk
@@ -93,5 +94,56 @@ test "a student can't change the calendar" {
     expect ann.send(closing(15, 19)) fails e and e.kind is :forbidden
     expect ann.send(opening_only([:sunday])) fails e and e.kind is :forbidden
     expect ann.send(Server.schedule.remove_closure(spring_break)) fails e and e.kind is :forbidden
+  })
+}
+
+// ## Through the page
+
+test "staff close a weekday and a break, and the borrower sees why their date moved"
+    with test_tabs {
+  play(() => {
+    campus = Campus()
+    _ = campus.lend(campus.camera, campus.ann, until: 12)
+    tab = campus.sam.open_tab("/calendar")
+    tab.click("Friday")
+    tab.click("Save open days")
+    tab.click("Add a closure")
+    tab.type("Reason", "Stocktaking")
+    tab.type("First day", "2027-03-15")
+    tab.click("Close the desk")
+    expect tab.texts(css(".closed b")).join(" ") == "5 6 7 12 13 14 15 19 20 21 26 27 28"
+    tab.click("Remove Stocktaking")
+    tab.click("Remove closure")
+    expect tab.is_visible("None are planned.")
+
+    expect campus.ann.client.open_tab("/loans").texts(css(".moves p")) == [
+      "Mar 12 → Mar 15. The calendar changed. The desk is closed on Fridays.",
+      "Mar 15 → Mar 16. The calendar changed. The desk is closed on Mon, Mar 15 (Stocktaking).",
+    ]
+  })
+}
+
+test "staff can't close every day of the week" with test_tabs {
+  play(() => {
+    tab = Campus().sam.open_tab("/calendar")
+    for day in ["Monday", "Tuesday", "Wednesday", "Thursday", "Friday"] { tab.click(day) }
+    tab.click("Save open days")
+    expect tab.has_text(css("form"), "Choose at least one day.")
+  })
+}
+
+test "a student's calendar has only their own due dates, and nothing to edit" with test_tabs {
+  play(() => {
+    campus = Campus()
+    _ = campus.lend(campus.camera, campus.ann, until: 33)
+    _ = campus.lend(campus.drill, campus.bo, until: 33)
+    for (client, count) in [(campus.ann.client, "1 due"), (campus.sam, "2 due")] {
+      tab = client.open_tab("/calendar")
+      tab.click("Next month")
+      expect tab.is_visible("April 2027") and tab.is_visible("Add a closure") == (count == "2 due")
+
+      // April 2 is a Friday, so it's the fifth cell after the seven headings.
+      expect tab.texts(css(".month > :nth-child(12) > *")) == ["2", count]
+    }
   })
 }

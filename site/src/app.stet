@@ -6,6 +6,7 @@ import site
 import ../../src/account
 import ./layout { Layout }
 import ./account_screen
+import ./calendar_screen
 import ./catalog_screen
 import ./desk_screen
 import ./inventory_screen

@@ -5,6 +5,7 @@ import router
 import widgets/dialog
 import widgets/menus
 import widgets/toasts
+import widgets/tooltips
 import ../../src/account
 import ./layout { Brand, Layout }
 
@@ -19,25 +20,7 @@ pub view Shell(children: view()) in Layout {
     <header>
       <Brand/>
       <nav aria-label="Main">
-        if @is_staff {
-          <NavLink section="desk" icon={icons.arrow_left_right} label="Desk"/>
-          <NavLink section="inventory" icon={icons.boxes} label="Inventory"/>
-          <NavLink section="people" icon={icons.users} label="People"/>
-        }
-
-        // A phone's bar has no room for these beside the staff's links, so the menu has one too.
-        <NavLink
-          section="loans"
-          icon={icons.backpack}
-          label="My loans"
-          class.wide-only={@is_staff}
-        />
-        <NavLink
-          section="equipment"
-          icon={icons.camera}
-          label="Equipment"
-          class.wide-only={@is_staff}
-        />
+        if @is_staff { <StaffLinks/> } else { <StudentLinks/> }
       </nav>
       <div class="row">
         <menus.Menu aria-label="Account" class="ghost account">
@@ -54,6 +37,24 @@ pub view Shell(children: view()) in Layout {
   </div>
   <dialog.ConfirmDialog/>
   <toasts.ToastList/>
+  <tooltips.Tooltips/>
+}
+
+view StudentLinks() {
+  <NavLink section="loans" icon={icons.backpack} label="My loans"/>
+  <NavLink section="equipment" icon={icons.camera} label="Equipment"/>
+  <NavLink section="calendar" icon={icons.calendar_days} label="Calendar"/>
+}
+
+view StaffLinks() {
+  <NavLink section="desk" icon={icons.arrow_left_right} label="Desk"/>
+  <NavLink section="inventory" icon={icons.boxes} label="Inventory"/>
+  <NavLink section="calendar" icon={icons.calendar_days} label="Calendar"/>
+  <NavLink section="people" icon={icons.users} label="People"/>
+
+  // A phone's bar has no room for these, so there they're reached by the account's menu.
+  <NavLink section="loans" icon={icons.backpack} label="My loans" class="wide-only apart"/>
+  <NavLink section="equipment" icon={icons.camera} label="Equipment" class="wide-only"/>
 }
 
 view NavLink(section: Str, icon: icons.Drawing, label: Str, ...a) {
