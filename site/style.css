@@ -4,13 +4,14 @@
 
 :root {
   --radius: 10px;
-  --font-heading: "Iowan Old Style", Charter, Georgia, serif;
   --hatching: repeating-linear-gradient(135deg, transparent 0 4px, var(--border) 4px 5px);
 }
 
 .alarming { color: var(--destructive) }
 
 /* The frame */
+.card p, .card footer, .card header { margin: 0; max-width: none }
+.shell > header { background: #141d3b }
 .shell nav .apart { margin-top: 1.25rem }
 .beside { display: grid; grid-template-columns: minmax(0, 1fr); gap: 1rem; align-items: start }
 @media (min-width: 68rem) { .beside { grid-template-columns: minmax(0, 1fr) 19rem } }
@@ -26,8 +27,9 @@
 .tile {
   display: inline-grid; place-items: center; flex: none;
   width: var(--tile, 2.25rem); aspect-ratio: 1; border-radius: 26%;
-  background: light-dark(oklch(94% .04 var(--hue)), oklch(32% .06 var(--hue)));
-  color: light-dark(oklch(45% .13 var(--hue)), oklch(85% .1 var(--hue)));
+  --tint: oklch(60% .17 var(--hue));
+  background: color-mix(in srgb, var(--tint) 16%, var(--card));
+  color: color-mix(in srgb, var(--tint) 70%, var(--foreground));
 }
 .tile svg { width: 52%; height: 52% }
 .tile-camera { --hue: 265 }
@@ -38,7 +40,7 @@
 .tile-other { --hue: 155 }
 
 /* The catalog */
-.search { width: min(100%, 18rem) }
+.search { flex: 0 1 18rem }
 .listings {
   display: grid; grid-template-columns: repeat(auto-fill, minmax(min(100%, 18rem), 1fr));
   gap: 1rem; margin: 0; padding: 0; list-style: none;
@@ -53,16 +55,17 @@
 .listing footer small { display: block }
 
 /* Loans */
+.holds li > p { flex: 0 1 auto }
 .loan { --tile: 3rem; display: grid; gap: 1rem; grid-template-columns: minmax(0, 1fr) }
 .loan > header, .loan > footer { display: flex; flex-wrap: wrap; align-items: center; gap: .5rem 1rem }
 .loan > footer p { flex: 1 1 16rem }
 .loan .item-name { font-size: 1.1rem }
 .due { display: grid; margin-inline-start: auto; text-align: end }
-.due strong { font: 600 1.5rem/1.2 var(--font-heading) }
+.due strong { font-size: 1.4rem; line-height: 1.2 }
 .moves { display: grid; gap: .5rem; margin: 0; padding: 0; list-style: none }
-.moves li { display: flex; gap: .6rem; margin: 0 }
+.moves li { display: flex; gap: .6rem; margin: 0; max-width: none }
 .moves svg { flex: none; margin-top: .2rem; color: var(--primary-text) }
-.moves p { flex: 1 }
+.moves p { flex: 1; margin: 0 }
 .moves small { white-space: nowrap }
 .loan .moves { padding: .75rem 1rem; border-radius: var(--radius); background: var(--muted) }
 .moves-popup { --popover-width: 24rem; white-space: normal; text-align: start }

@@ -86,3 +86,20 @@ test "a borrower can still see why a date moved after the item is back" {
       == ["Mar 29 → Mar 8. Recalled, leaving the whole guaranteed period."]
   })
 }
+
+test "the timeline has a cell for each day, from the checkout to the first due date" {
+  play(() => {
+    campus = Campus()
+    _ = campus.lend(campus.camera, campus.ann)
+    pass_days(9)
+    _ = recall(campus.bo.client, campus.camera)
+    pass_days(7)
+    tab = campus.ann.client.open_tab("/loans")
+
+    // It's guaranteed from the 1st to the 8th, and was recalled to the 15th. Today is the 17th.
+    periods: [Str] = ["guaranteed", "lent", "late", "recalled"]
+    expect periods.map(name => tab.count(css(".strip .period-{name}"))) == [8, 7, 2, 12]
+    expect tab.count(css(".strip .shut")) == 4
+    expect tab.attribute(css(".strip .today"), "data-tip") == "Wed, Mar 17: Late"
+  })
+}

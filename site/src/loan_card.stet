@@ -1,11 +1,13 @@
 // One of a borrower's own loans: when it's due, why that has moved, and what it's costing them.
+import ../../share/calendar { Calendar }
 import ../../share/days { Day, count_days, day_name, short_date }
 import ../../share/money { dollars }
 import ../../src/summaries { LoanSummary }
 import ./item_parts { ItemLabel }
 import ./loan_parts { Moves, StandingBadge }
+import ./timeline { Timeline }
 
-pub view LoanCard(loan: LoanSummary, today: Day) {
+pub view LoanCard(loan: LoanSummary, calendar: Calendar, today: Day) {
   <article class="card loan" aria-label={loan.item.title()}>
     <header>
       <ItemLabel item={loan.item}/>
@@ -15,6 +17,7 @@ pub view LoanCard(loan: LoanSummary, today: Day) {
         <small>{countdown(loan.due - today)}</small>
       </p>
     </header>
+    <Timeline loan={loan} calendar={calendar} today={today}/>
     <Moves moves={loan.moves}/>
     if loan.fee > 0 { <FeeMeter loan={loan}/> }
     if loan.standing is not :overdue {

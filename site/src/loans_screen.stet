@@ -5,6 +5,7 @@ import ../../share/days { Day, day_name, full_date, weekday_of }
 import ../../share/money { dollars }
 import ../../src/borrowing { OwnRecall }
 import ../../src/recalls
+import ../../src/schedule
 import ../../src/summaries { LoanSummary }
 import ./item_parts { ItemLabel, WhereaboutsStatus }
 import ./layout { Stat }
@@ -14,6 +15,7 @@ import ./shell { Shell }
 
 view LoansScreen() at "/loans" in Shell {
   live mine = await Server.borrowing.mine()
+  live current = await Server.schedule.current()
   live out = @mine.loans.filter(loan => loan.returned_on is none).sorted_by(loan => loan.due)
   live returned = @mine.loans.filter(loan => loan.returned_on is not none)
   live owed = @mine.loans.sum(loan => loan.fee)
@@ -42,7 +44,9 @@ view LoansScreen() at "/loans" in Shell {
   <section>
     <h2>"With you now"</h2>
     if @out.is_empty() { <p class="empty">"You have nothing checked out."</p> }
-    for loan in @out { <LoanCard loan={loan} today={@mine.today}/> }
+    for loan in @out {
+      <LoanCard loan={loan} calendar={@current.calendar} today={@mine.today}/>
+    }
   </section>
   if not @returned.is_empty() { <PastLoans loans={@returned}/> }
 }

@@ -17,7 +17,7 @@ pub view Shell(children: view()) in Layout {
   task live { await Server.follow_changes() }
 
   <div class="shell side">
-    <header>
+    <header class="dark">
       <Brand/>
       <nav aria-label="Main">
         if @is_staff { <StaffLinks/> } else { <StudentLinks/> }
