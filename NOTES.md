@@ -44,3 +44,4 @@ The brief doesn't settle these. Each says what the app does today.
 - A student can only have a few recalls at a time.
 - Closing a day puts off the due dates and pickups that fall on it, unless it has already passed. Opening it again doesn't bring them back.
 - A closure can't begin in the past, and the desk has to keep at least one weekday open.
+- A renewal adds the usual loan's length to the due date. A loan that's overdue, or has ever been recalled, can't be renewed.

@@ -26,6 +26,12 @@ pub fn State.own_loan_ids(self, user: User) -> List<Text> {
   @borrowers.all_with_key(it => it.person, user.id).keys()
 }
 
+// Someone else's loan gets the same answer as one that doesn't exist.
+pub fn State.own_loan(self, user: User, id: Str) -> Loan {
+  if @borrowers.get(id) != user.id { fail calls.not_found("There's no such checkout.") }
+  @loan(id)
+}
+
 pub fn State.open_loans_seen_by(self, user: User) -> List<Loan> {
   ids = if is_staff(user) { @loan_ids(:out) } else { @own_loan_ids(user) }
   ids.map(id => @loan(id)).filter(it => it.is_out())

@@ -1,3 +1,4 @@
+import calls { Seen }
 import server/access_test { Customer }
 import server/scenarios { TestClient, anonymous }
 import server/two_worlds
@@ -7,6 +8,7 @@ import ./account { joined, signed_in }
 import ./main { play }
 import ./people { id_of, invited }
 import ./inventory { camera }
+import ./borrowing
 import ./desk
 import ./scene { recall }
 
@@ -55,6 +57,9 @@ fn set_up_users(name: Str) -> Customer {
 
   _ = recall(leaver, lend_new_item(admin, "{name}-1", id_of(admin, name)))
   _ = recall(user, lend_new_item(admin, "{name}-2", leaver_id))
+  _ = lend_new_item(admin, "{name}-3", id_of(admin, name))
+  renewable = copy user.send(Server.borrowing.mine()).loans[1]
+  _ = user.send(Server.borrowing.renew(renewable.id, Seen.of(renewable.due)))
   Customer {
     people: [user],
     staff: [copy admin, copy clerk],  // They may see every user's data.

@@ -1,5 +1,6 @@
 // A borrower's own loans and recalls.
-import server/backend { Now, User }
+import calls { Seen }
+import server/backend { Now, Tx, User }
 import ../share/days { Day }
 import ../share/equipment { ItemDetails, Whereabouts }
 import ./state { State }
@@ -26,4 +27,21 @@ fn own_recall(db: State, user: User, id: Str) -> OwnRecall {
     whereabouts: db.whereabouts(item_id),
     place: db.place_in_line(user, item_id) else panic("their own recall is in the line"),
   }
+}
+
+// Taking the due date that they saw keeps a second tab from using up another renewal.
+export mutation renew(
+  user: User,
+  edit db: State,
+  edit tx: Tx,
+  loan_id: Text,
+  seen_due: Seen<Day>,
+) -> Day {
+  (current, today) = (db.own_loan(user, loan_id), db.today(tx.now))
+  if current.renewal_refusal(today) is some(reason) { fail calls.invalid(reason) }
+  seen_due.check_unchanged(current.due)
+
+  renewed = current.renewed(db.calendar, today)
+  db.loans.put(loan_id, renewed)
+  renewed.due
 }

@@ -1,7 +1,10 @@
 import test_tabs { css }
 import server/scenarios { becomes_true }
+import ../share/days { march }
 import ./main { play }
+import ./recalls
 import ./scene { Campus, column, pass_days, recall }
+import ./schedule { closing }
 
 with scenarios, test_tabs
 
@@ -101,5 +104,42 @@ test "the timeline has a cell for each day, from the checkout to the first due d
     expect periods.map(name => tab.count(css(".strip .period-{name}"))) == [8, 7, 2, 12]
     expect tab.count(css(".strip .shut")) == 4
     expect tab.attribute(css(".strip .today"), "data-tip") == "Wed, Mar 17: Late"
+  })
+}
+
+// ## Renewals
+
+fn renewing(loan_id: Str, due: Int) -> calls.ExportCall<Day> {
+  Server.borrowing.renew(loan_id, Seen.of(march(due)))
+}
+
+test "a borrower renews once, to a day when the desk is open" {
+  play(() => {
+    campus = Campus()
+    loan_id = campus.lend(campus.camera, campus.ann, until: 8)
+    campus.sam.send(closing(36, 37))
+    tab = campus.ann.client.open_tab("/loans")
+    tab.click("Renew CAM-1")
+    expect tab.is_visible("Renewed until Wed, Apr 7.") and not tab.is_visible("Renew CAM-1")
+    expect campus.ann.client.send(renewing(loan_id, 38)) fails e
+      and e.message == "It has no renewals left."
+  })
+}
+
+test "a renewal can't undo a recall, wipe out a fee, or touch someone else's loan" {
+  play(() => {
+    campus = Campus()
+    (ann, bo) = (campus.ann.client, campus.bo.client)
+    recalled = campus.lend(campus.camera, campus.ann)
+    late = campus.lend(campus.drill, campus.ann, until: 8)
+    expect bo.send(renewing(late, 8)) fails e and e.kind is :not_found
+
+    pass_days(8)
+    bo.send(Server.recalls.cancel(recall(bo, campus.camera)))
+    expect ann.open_tab("/loans").count(css(".loan button")) == 0
+    expect ann.send(renewing(recalled, 12)) fails e and e.message.contains("has been recalled")
+    expect ann.send(renewing(late, 8)) fails e and e.message.contains("overdue")
+    campus.take_back(late)
+    expect ann.send(renewing(late, 8)) fails e and e.message.contains("has been returned")
   })
 }

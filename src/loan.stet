@@ -109,6 +109,14 @@ pub fn Loan.renewals_left(self) -> Int {
   @agreed.renewals - @moves.count(move => move.cause is :renewed)
 }
 
+pub fn Loan.renewal_refusal(self, today: Day) -> Text? {
+  if not @is_out() { return "That item has been returned." }
+  if @recalled_on is not none { return "It has been recalled, so it can't be renewed." }
+  if @due < today { return "It's overdue, so it can't be renewed." }
+  if @renewals_left() <= 0 { return "It has no renewals left." }
+  none
+}
+
 // Every due date moves by way of this, so each lands on an open day and has a reason.
 fn Loan.moved_to(self, wanted: Day, cause: Cause, calendar: Calendar, today: Day) -> Loan {
   due = calendar.next_open(wanted)

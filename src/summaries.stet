@@ -22,6 +22,7 @@ pub data LoanSummary {
   due: Day,
   moves: List<Move>,
   recalled_on: Day?,
+  may_renew: Bool,
   returned_on: Day?,
   days_late: Int,
   daily_fee: Money,
@@ -45,6 +46,7 @@ pub fn summary(db: State, id: Str, today: Day) -> LoanSummary {
     due: saved.due,
     moves: saved.moves,
     recalled_on: saved.recalled_on,
+    may_renew: saved.renewal_refusal(today) is none,
     returned_on: saved.returned_on,
     days_late: saved.days_late(today),
     daily_fee: saved.agreed.daily_fee,

@@ -1,7 +1,10 @@
 // One of a borrower's own loans: when it's due, why that has moved, and what it's costing them.
+import calls
+import widgets/toasts
 import ../../share/calendar { Calendar }
 import ../../share/days { Day, count_days, day_name, short_date }
 import ../../share/money { dollars }
+import ../../src/borrowing
 import ../../src/summaries { LoanSummary }
 import ./item_parts { ItemLabel }
 import ./loan_parts { Moves, StandingBadge }
@@ -21,9 +24,26 @@ pub view LoanCard(loan: LoanSummary, calendar: Calendar, today: Day) {
     <Moves moves={loan.moves}/>
     if loan.fee > 0 { <FeeMeter loan={loan}/> }
     if loan.standing is not :overdue {
-      <footer><p class="muted">{assurance(loan, today)}</p></footer>
+      <footer>
+        <p class="muted">{assurance(loan, today)}</p>
+        if loan.may_renew { <RenewButton loan={loan}/> }
+      </footer>
     }
   </article>
+}
+
+view RenewButton(loan: LoanSummary) {
+  live decision = calls.deciding_on(loan.due)
+
+  <button
+    aria-label="Renew {loan.item.tag}"
+    on.click={
+      due = await Server.borrowing.renew(loan.id, @decision.seen)
+      toasts.show("Renewed until {day_name(due)}.", kind: :success)
+    }
+  >
+    "Renew"
+  </button>
 }
 
 fn countdown(days_left: Int) -> Text {
