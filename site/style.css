@@ -18,6 +18,7 @@
 
 /* Forms */
 .pair { display: grid; grid-template-columns: 1fr 1fr; gap: 1rem; align-items: start }
+.buttons { display: inline-flex; gap: .25rem }
 .short-form { max-width: 34rem }
 
 /* Items */

@@ -64,8 +64,9 @@ fn set_up_users(name: Str) -> Customer {
     people: [user],
     staff: [copy admin, copy clerk],  // They may see every user's data.
     staff_only: [
-      "/_calls/people/*", "/_calls/inventory/*", "/_calls/desk/*", "/_calls/schedule/set_weekdays",
-      "/_calls/schedule/add_closure", "/_calls/schedule/remove_closure",
+      "/_calls/people/*", "/_calls/inventory/*", "/_calls/desk/*", "/_calls/fees/*",
+      "/_calls/schedule/set_weekdays", "/_calls/schedule/add_closure",
+      "/_calls/schedule/remove_closure",
     ],
     refused: [(signed_out, "/_calls/account/my_name"), (clerk, only_for_admins)],
     leavers: [(leaver, admin.new_call(Server.people.set_disabled(leaver_id, true)))],

@@ -3,7 +3,7 @@
 import ../share/calendar { Calendar }
 import ../share/days { Day }
 import ../share/equipment { ItemDetails }
-import ../share/money { DailyFee, Money, Price }
+import ../share/money { DailyFee, Money, Outcome, Price }
 import ../share/moves { Cause, Move }
 import ../share/terms { DayCount, Renewals, Terms }
 
@@ -33,6 +33,8 @@ pub fn Agreement.new(terms: Terms, item: ItemDetails, today: Day) -> Agreement {
   }
 }
 
+pub data Settlement { amount: Money, outcome: Outcome, on: Day }
+
 // `recalled_on` is the day of the first recall, even if that didn't move the date.
 pub data Loan {
   item_id: Text,
@@ -41,15 +43,17 @@ pub data Loan {
   moves: List<Move> = [],
   recalled_on: Day? = none,
   returned_on: Day? = none,
+  settlement: Settlement? = none,
 } where agreed.guaranteed_until <= due
 
 pub fn Loan.is_out(self) -> Bool { @returned_on is none }
 
-pub type Stage = out | returned_late | returned_on_time
+pub type Stage = out | nothing_owed | owing | settled
 
 pub fn Loan.stage(self) -> Stage {
   day = @returned_on else return :out
-  if day > @due { :returned_late } else { :returned_on_time }
+  if @settlement is not none { return :settled }
+  if day > @due and @agreed.daily_fee > 0 { :owing } else { :nothing_owed }
 }
 
 // ## Due dates

@@ -6,6 +6,7 @@ import ./account_mail
 import ./borrowing
 import ./catalog
 import ./desk
+import ./fees
 import ./inventory
 import ./people
 import ./recalls
@@ -26,6 +27,7 @@ pub fn add(edit router: backend.Router) {
   borrowing.add_routes(edit router)
   catalog.add_routes(edit router)
   desk.add_routes(edit router)
+  fees.add_routes(edit router)
   inventory.add_routes(edit router)
   people.add_routes(edit router)
   recalls.add_routes(edit router)

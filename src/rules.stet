@@ -59,6 +59,19 @@ pub State is saved_state.Stored {
       clears_days(before, after, tx.now),
     )
     proved require kept_clear
+
+    kept_price = tx.keeps_rule("a fee never exceeds the item's price", caps_fees(before, after))
+    proved require kept_price
+
+    kept_charges =
+      tx.keeps_rule("only a late return is charged, and only once", charges_once(before, after))
+    proved require kept_charges
+
+    kept_cashier = tx.keeps_rule(
+      "only staff settle a fee, and never their own",
+      settles_for_others(before, after, is_staff, tx.user_id),
+    )
+    proved require kept_cashier
   }
 }
 
@@ -115,6 +128,30 @@ fn clears_days(before: State, after: State, now: Moment) -> Bool {
   today = after.today(now)
   after.loan_ids(:out).all(id => {
     after.loans.get(id) is some(loan) and (loan.due < today or after.calendar.is_open(loan.due))
+  })
+}
+
+fn caps_fees(before: State, after: State) -> Bool {
+  after.loans.all_changes(before.loans, (_, old_loan, new_loan) => {
+    loan = new_loan else return true
+    settlement = loan.settlement else return true
+    old_loan?.settlement == settlement
+      or (after.items.get(loan.item_id) is some(item)
+        and settlement.amount <= min(item.details.price, loan.agreed.price))
+  })
+}
+
+fn charges_once(before: State, after: State) -> Bool {
+  all_loan_edits(before, after, (was, loan) => {
+    loan.settlement == was.settlement
+      or (was.settlement is none and was.returned_on is some(day) and day > was.due)
+  })
+}
+
+fn settles_for_others(before: State, after: State, is_staff: Bool, user_id: Str) -> Bool {
+  after.loans.all_changes(before.loans, (id, old_loan, new_loan) => {
+    new_loan?.settlement == old_loan?.settlement
+      or (is_staff and after.borrowers.get(id) != user_id)
   })
 }
 

@@ -1,9 +1,10 @@
 // These tests break each rule in rules.stet on purpose. The mutations never do, so nothing else
 // would notice if a rule were weakened or removed.
 import ../share/days { march }
+import ../share/money { Money }
 import ../share/moves { Move }
 import ./inventory { camera }
-import ./loan { Agreement }
+import ./loan { Agreement, Settlement }
 
 const anns_loan = Loan {
   item_id: "camera",
@@ -104,4 +105,28 @@ test "nothing is left due on a day that's closed" {
   expect broken_rule("sam", db => db.calendar.open_weekdays = [:monday]) is none
   expect broken_rule("sam", db => db.calendar.open_weekdays = [:friday])
     == "nothing is left due on a day that's closed"
+}
+
+const returned_late = Loan { ..anns_loan, due: march(8), returned_on: march(9) }
+
+fn charged(from: Loan, amount: Money) -> Loan {
+  Loan { ..from, settlement: Settlement { amount, outcome: :paid, on: march(9) } }
+}
+
+test "a fee never exceeds the item's price" {
+  expect rule_against(returned_late, charged(returned_late, 1800)) is none
+  expect rule_against(returned_late, charged(returned_late, 1800.01))
+    == "a fee never exceeds the item's price"
+}
+
+test "only a late return is charged, and only once" {
+  loan = each(anns_loan, Loan { ..returned_late, due: march(9) }, charged(returned_late, 5))
+  expect rule_against(loan, charged(loan, 10)) == "only a late return is charged, and only once"
+}
+
+test "only staff settle a fee, and never their own" {
+  rule = "only staff settle a fee, and never their own"
+  paid = charged(returned_late, 5)
+  expect broken_rule(each("ann", "bo"), returned_late, db => db.loans.put("loan", paid)) == rule
+  expect broken_rule("sam", db => db.add_loan("another", "sam", paid)) == rule
 }

@@ -3,7 +3,7 @@ import fields
 import server/backend { Staff }
 import ../share/days { Day }
 import ../share/equipment { ItemDetails }
-import ../share/money { Money }
+import ../share/money { Money, Outcome }
 import ../share/moves { Move }
 import ./loan { Loan }
 import ./state { State }
@@ -28,6 +28,7 @@ pub data LoanSummary {
   daily_fee: Money,
   fee: Money,
   fee_limit: Money,
+  outcome: Outcome?,
 }
 
 pub LoanSummary is fields.Fields { writes_null = true }
@@ -50,8 +51,9 @@ pub fn summary(db: State, id: Str, today: Day) -> LoanSummary {
     returned_on: saved.returned_on,
     days_late: saved.days_late(today),
     daily_fee: saved.agreed.daily_fee,
-    fee: saved.late_fee(item.price, today),
+    fee: saved.settlement?.amount else saved.late_fee(item.price, today),
     fee_limit: saved.fee_limit(item.price),
+    outcome: saved.settlement?.outcome,
   }
 }
 

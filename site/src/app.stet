@@ -9,6 +9,7 @@ import ./account_screen
 import ./calendar_screen
 import ./catalog_screen
 import ./desk_screen
+import ./fees_screen
 import ./inventory_screen
 import ./loans_screen
 import ./people_screen

@@ -46,7 +46,8 @@ pub view LoanCell(loan: LoanSummary, field: Str) {
     "out_on" => "{full_date(loan.out_on)}"
     "due" => <DueCell loan={loan}/>
     "returned_on" => "{loan.returned_on.map(day => full_date(day)) else "Still out"}"
-    "fee" => if loan.fee > 0 { {dollars(loan.fee)} } else { <span class="muted">"–"</span> }
+    "days_late" => "{loan.days_late}"
+    "fee" => <FeeCell loan={loan}/>
     else => <StandingBadge loan={loan}/>
   }
 }
@@ -75,4 +76,14 @@ view DueCell(loan: LoanSummary) {
     }
     {day_name(loan.due)}
   </span>
+}
+
+view FeeCell(loan: LoanSummary) {
+  if loan.outcome is some(outcome) {
+    <span class="muted">"{dollars(loan.fee)} {outcome.name}"</span>
+  } else if loan.fee > 0 {
+    <strong>{dollars(loan.fee)}</strong>
+  } else {
+    <span class="muted">"–"</span>
+  }
 }

@@ -18,7 +18,7 @@ view LoansScreen() at "/loans" in Shell {
   live current = await Server.schedule.current()
   live out = @mine.loans.filter(loan => loan.returned_on is none).sorted_by(loan => loan.due)
   live returned = @mine.loans.filter(loan => loan.returned_on is not none)
-  live owed = @mine.loans.sum(loan => loan.fee)
+  live owed = @mine.loans.filter(loan => loan.outcome is none).sum(loan => loan.fee)
 
   <title>"My loans"</title>
   <header>

@@ -49,6 +49,7 @@ view StudentLinks() {
 view StaffLinks() {
   <NavLink section="desk" icon={icons.arrow_left_right} label="Desk"/>
   <NavLink section="inventory" icon={icons.boxes} label="Inventory"/>
+  <NavLink section="fees" icon={icons.receipt} label="Fees"/>
   <NavLink section="calendar" icon={icons.calendar_days} label="Calendar"/>
   <NavLink section="people" icon={icons.users} label="People"/>
 

@@ -1,0 +1,77 @@
+import tasks
+import test_tabs { css }
+import server/scenarios
+import ./main { play }
+import ./scene { Campus, Student, column, pass_days }
+
+with scenarios
+
+fn settling(loan_id: Str, fee: Money) -> calls.ExportCall<()> {
+  Server.fees.settle(loan_id, Seen.of(fee), :paid)
+}
+
+// Returns a loan of the drill that came back two days late, so $5 is owed for it.
+fn returned_late(campus: Campus, borrower: Student) -> Text {
+  loan_id = campus.lend(campus.drill, borrower, until: 8)
+  pass_days(9)
+  campus.take_back(loan_id)
+  loan_id
+}
+
+test "staff settle a fee, and the borrower no longer owes it" with test_tabs {
+  play(() => {
+    campus = Campus()
+    _ = campus.lend(campus.camera, campus.ann, until: 8)
+    _ = returned_late(campus, campus.ann)
+    tab = campus.sam.open_tab("/fees")
+    expect tab.texts(css(".stats dd")) == ["$5.00", "$10.00"] and column(tab, 4) == ["2"]
+
+    (button, answer, outcome) =
+      each(("Collect", "Mark as paid", "paid"), ("Waive", "Waive it", "waived"))
+    tab.click("{button} ann's $5.00")
+    tab.click(answer)
+    expect tab.texts(css(".stats dd")) == ["$0.00", "$10.00"]
+    tab.click("Building up")
+    expect column(tab, 5) == ["$10.00"]
+    tab.click("Settled")
+    expect column(tab, 5) == ["$5.00 {outcome}"]
+
+    ann = campus.ann.client.open_tab("/loans")
+    expect ann.texts(css(".stats dd"))[2] == "$10.00" and column(ann, 4) == ["$5.00 {outcome}"]
+  })
+}
+
+test "a fee is settled once, even if two people collect it at the same time" {
+  play(() => {
+    campus = Campus()
+    call = settling(returned_late(campus, campus.ann), 5)
+    replies = simulate(only: [], () => tasks.map_index(2, _ => campus.sam.post_call(call)))
+    expect replies.count(reply => reply.contains("That fee has already been settled.")) == 1
+  })
+}
+
+test "nobody settles their own fee" {
+  play(() => {
+    campus = Campus()
+    borrower = if each(true, false) {
+      campus.ann
+    } else {
+      Student { client: campus.sam, id: campus.sam_id }
+    }
+
+    call = settling(returned_late(campus, borrower), 5)
+    expect borrower.client.send(call) fails e and e.kind is :forbidden
+  })
+}
+
+test "there's nothing to settle while an item is out, or if it came back on its due day" {
+  play(() => {
+    campus = Campus()
+    loan_id = campus.lend(campus.drill, campus.ann, until: 8)
+    expect campus.sam.send(settling(loan_id, 0)) fails e
+      and e.message.contains("until the item is back")
+    pass_days(7)
+    campus.take_back(loan_id)
+    expect campus.sam.send(settling(loan_id, 0)) fails e and e.message.contains("no fee")
+  })
+}
