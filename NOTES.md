@@ -46,3 +46,4 @@ The brief doesn't settle these. Each says what the app does today.
 - A closure can't begin in the past, and the desk has to keep at least one weekday open.
 - A renewal adds the usual loan's length to the due date. A loan that's overdue, or has ever been recalled, can't be renewed.
 - Staff mark a fee as paid or waived, in full, once the item is back. The app takes no payments.
+- An item is retired and not deleted. That cancels its recalls, but a checkout that it's on still has to be returned.

@@ -24,6 +24,9 @@
 /* Items */
 .item-label { display: inline-flex; align-items: center; gap: .75rem; min-width: 0 }
 .item-name { display: block; font-weight: 600; color: var(--foreground); overflow-wrap: anywhere }
+.item-header { --tile: 3.5rem }
+.item-header hgroup { flex: 1 1 12rem }
+.description { white-space: pre-line; overflow-wrap: anywhere }
 .tag { display: block; font: 400 .75rem ui-monospace, monospace; color: var(--muted-foreground) }
 .tile {
   display: inline-grid; place-items: center; flex: none;
@@ -48,7 +51,7 @@
 }
 .listing { --tile: 3rem; display: flex; flex-direction: column; gap: .6rem; margin: 0 }
 .listing .item-name { font-size: 1.05rem }
-.listing .description { flex: 1; white-space: pre-line; overflow-wrap: anywhere }
+.listing .description { flex: 1 }
 .listing footer {
   display: flex; align-items: center; justify-content: space-between; gap: .5rem;
   min-height: 3.4rem; padding-top: .75rem; border-top: 1px solid var(--border);

@@ -19,7 +19,7 @@ pub data Catalog { today: Day, listings: List<Listing> }
 
 export query list(user: User, db: State, now: Now) -> Catalog {
   today = db.today(now)
-  items = db.items.all().to_list()
+  items = db.items.all().to_list().filter(((_, item)) => not item.is_retired)
   Catalog { today, listings: items.map(((id, item)) => listing(db, user, id, item, today)) }
 }
 

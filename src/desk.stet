@@ -46,7 +46,9 @@ pub data Choices { items: List<Choice>, usual_due: Day, guaranteed_until: Day }
 
 export query choices(_: Staff, db: State, now: Now) -> Choices {
   today = db.today(now)
-  free_items = db.items.all().to_list().filter(((id, _)) => db.open_loan_of(id) is none)
+  free_items = db.items.all()
+    .to_list()
+    .filter(((id, item)) => not item.is_retired and db.open_loan_of(id) is none)
   Choices {
     items: free_items.map(((id, item)) => Choice { id, label: item.details.title() }),
     usual_due: db.calendar.next_open(today + db.terms.loan_days),
@@ -91,6 +93,10 @@ export mutation check_out(
 }
 
 fn check_is_free_for(db: State, staff: Staff, item_id: Str, borrower_id: Str) {
+  if db.item(item_id).is_retired {
+    fail calls.invalid("That item has been retired.", field: "item_id")
+  }
+
   if db.open_loan_of(item_id) is not none {
     fail calls.invalid("That item is already checked out.", field: "item_id")
   }

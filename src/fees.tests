@@ -1,6 +1,8 @@
 import tasks
 import test_tabs { css }
 import server/scenarios
+import ../share/equipment { ItemDetails }
+import ./inventory { drill }
 import ./main { play }
 import ./scene { Campus, Student, column, pass_days }
 
@@ -73,5 +75,16 @@ test "there's nothing to settle while an item is out, or if it came back on its 
     pass_days(7)
     campus.take_back(loan_id)
     expect campus.sam.send(settling(loan_id, 0)) fails e and e.message.contains("no fee")
+  })
+}
+
+test "a fee isn't collected at an amount that a new price has changed" {
+  play(() => {
+    campus = Campus()
+    loan_id = returned_late(campus, campus.ann)
+    cheaper = calls.Edit.of(drill, ItemDetails { ..drill, price: 3 })
+    _ = campus.sam.send(Server.inventory.update(campus.drill, cheaper))
+    expect campus.sam.send(settling(loan_id, 5)) fails e and e.code == "changed_elsewhere"
+    campus.sam.send(settling(loan_id, 3))
   })
 }

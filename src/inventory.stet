@@ -1,16 +1,55 @@
 // The staff's list of what the desk owns.
-import calls
+import calls { Edit, Seen }
 import fields
-import server/backend { Staff, Tx }
+import server/backend { Now, Staff, Tx }
+import ../share/days { Day }
 import ../share/equipment { ItemDetails }
 import ./state { Item, State }
+import ./summaries { LoanRow, loan_row }
 
-pub data StockRow { key id: Text, details: ItemDetails }
+pub type Status = on_shelf | out | held | retired
+
+pub data StockRow { key id: Text, details: ItemDetails, status: Status, line_length: Int }
 
 pub StockRow is fields.Fields
 
 export query list(_: Staff, db: State) -> List<StockRow> {
-  db.items.all().to_list().map(((id, item)) => StockRow { id, details: item.details })
+  db.items.all().keys().map(id => stock_row(db, id))
+}
+
+fn stock_row(db: State, id: Str) -> StockRow {
+  item = db.item(id)
+  status: Status = match db.whereabouts(id) {
+    _ if item.is_retired => :retired
+    :on_shelf => :on_shelf
+    :out(_) => :out
+    :held(_) => :held
+  }
+
+  StockRow { id, details: item.details, status, line_length: db.line_for(id).size }
+}
+
+pub data Waiter { key recall_id: Text, name: Text, since: Day }
+
+// The newest loan comes first.
+pub data ItemFile { stock: StockRow, line: List<Waiter>, loans: List<LoanRow> }
+
+export query item_file(staff: Staff, db: State, now: Now, id: Text) -> ItemFile {
+  today = db.today(now)
+  loan_ids = db.loans.all_with_key(it => it.item, id).reversed().keys()
+  ItemFile {
+    stock: stock_row(db, id),
+    line: waiters(db, staff, id),
+    loans: loan_ids.map(loan_id => loan_row(db, staff, loan_id, today)),
+  }
+}
+
+fn waiters(db: State, staff: Staff, item_id: Str) -> List<Waiter> {
+  db.line_for(item_id).map(recall_id => Waiter {
+    recall_id,
+    name: db.name_of(staff, db.recaller_of(staff, recall_id)),
+    since: db.recall(recall_id).placed_on,
+  })
 }
 
 export mutation add(_: Staff, edit db: State, edit tx: Tx, details: ItemDetails) -> Text {
@@ -18,6 +57,30 @@ export mutation add(_: Staff, edit db: State, edit tx: Tx, details: ItemDetails)
   check_tag_is_free(db, id, details.tag)
   db.items.insert(id, Item { details })
   id
+}
+
+export mutation update(
+  _: Staff,
+  edit db: State,
+  id: Text,
+  change: Edit<ItemDetails>,
+) -> ItemDetails {
+  saved = db.item(id)
+  details = change.over(saved.details)
+  check_tag_is_free(db, id, details.tag)
+  db.items.put(id, Item { ..saved, details })
+  details
+}
+
+// An item is never deleted, since its loans and their fees refer to it.
+export mutation retire(staff: Staff, edit db: State, id: Text, seen_line: Seen<List<Waiter>>) {
+  seen_line.check_unchanged(waiters(db, staff, id))
+  db.items.put(id, Item { ..db.item(id), is_retired: true })
+  for recall_id in db.line_for(id) { db.remove_recall(recall_id) }
+}
+
+export mutation restore(_: Staff, edit db: State, id: Text) {
+  db.items.put(id, Item { ..db.item(id), is_retired: false })
 }
 
 fn check_tag_is_free(db: State, item_id: Str, tag: Str) {

@@ -1,7 +1,10 @@
 import test_tabs { BrowserTab, css }
 import server/scenarios
 import ./account { joined, signed_in }
+import ./catalog
 import ./main { play }
+import ./recalls { recalling }
+import ./scene { Campus, column, pass_days, recall }
 
 pub const camera = ItemDetails { name: "Canon R6", tag: "CAM-1", price: 1800, daily_fee: 5 }
 
@@ -41,5 +44,63 @@ test "staff list an item, and are told what's wrong with one" with scenarios, te
 test "a student can't list an item" with scenarios {
   play(() => {
     expect joined("ann").send(Server.inventory.add(drill)) fails e and e.kind is :forbidden
+  })
+}
+
+test "staff see who has had an item and who wants it, and can shorten the line"
+    with scenarios, test_tabs {
+  play(() => {
+    campus = Campus()
+    campus.take_back(campus.lend(campus.camera, campus.cy))
+    pass_days(1)
+    _ = campus.lend(campus.camera, campus.ann)
+    for student in [campus.cy, campus.bo] { _ = recall(student.client, campus.camera) }
+    tab = campus.sam.open_tab("/inventory")
+    expect column(tab, 3) == ["Checked out", "On the shelf"] and column(tab, 4) == ["2", "0"]
+
+    tab.click("Canon R6 (CAM-1)")
+    expect tab.texts(css(".stats dd")) == ["$1,800.00", "$5.00", "2"]
+    expect column(tab, 1) == ["ann", "cy"] and column(tab, 2) == ["Mar 2, 2027", "Mar 1, 2027"]
+    expect tab.texts(css("ol.list li")).map(text => Text(text.first_bytes(2))) == ["cy", "bo"]
+    tab.click("Remove cy")
+    tab.click("Take them out")
+    expect tab.is_visible("Remove bo") and not tab.is_visible("Remove cy")
+  })
+}
+
+test "a fee follows a price down, but not up" with scenarios, test_tabs {
+  play(() => {
+    campus = Campus()
+    _ = campus.lend(campus.drill, campus.ann, until: 8)
+    pass_days(20)
+    tab = campus.sam.open_tab("/inventory/{campus.drill}")
+    for (price, fee) in [("9.99", "$9.99"), ("500", "$24.00")] {
+      tab.click("Edit")
+      tab.type("Price ($)", price)
+      tab.click("Save")
+      expect column(tab, 5) == [fee]
+    }
+  })
+}
+
+test "a retired item can't be found, recalled or lent until it's restored"
+    with scenarios, test_tabs {
+  play(() => {
+    campus = Campus()
+    (bo, loan_id) = (campus.bo.client, campus.lend(campus.camera, campus.ann))
+    _ = recall(bo, campus.camera)
+    expect campus.sam.send(Server.inventory.retire(campus.camera, Seen.of(List<Waiter>()))) fails e
+      and e.code == "changed_elsewhere"
+
+    tab = campus.sam.open_tab("/inventory/{campus.camera}")
+    tab.click("Retire")
+    tab.click("Retire it")
+    expect bo.send(Server.catalog.list()).listings.map(it => it.id) == [campus.drill]
+    expect bo.send(recalling(campus.camera, 8)) fails e and e.message.contains("no longer lends")
+    campus.take_back(loan_id)
+    expect campus.lend(campus.camera, campus.cy) fails e and e.message.contains("retired")
+
+    tab.click("Put back in service")
+    _ = campus.lend(campus.camera, campus.cy)
   })
 }

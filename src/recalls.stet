@@ -32,7 +32,7 @@ export mutation place(user: User, edit db: State, edit tx: Tx, seen: Seen<Offer>
 }
 
 fn check_may_recall(db: State, user: User, item_id: Str) {
-  _ = db.item(item_id)
+  if db.item(item_id).is_retired { fail calls.invalid("The desk no longer lends this item.") }
   if db.is_holding(user, item_id) { fail calls.invalid("You have this item yourself.") }
   if db.place_in_line(user, item_id) is not none {
     fail calls.invalid("You've already recalled this item.")

@@ -7,7 +7,7 @@ import ./scene { Campus, pass_days }
 
 with scenarios
 
-fn recalling(item_id: Str, due: Int?) -> calls.ExportCall<Text> {
+pub fn recalling(item_id: Str, due: Int?) -> calls.ExportCall<Text> {
   Server.recalls.place(Seen.of(Offer { item_id, due: due.map(day => march(day)) }))
 }
 

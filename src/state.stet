@@ -21,7 +21,7 @@ import ./roles { Role }
 pub type UserName = Text
   where not it.is_blank() and it.char_count() <= 100, "Enter a name of up to 100 characters."
 
-pub data Item { details: ItemDetails }
+pub data Item { details: ItemDetails, is_retired: Bool = false }
 
 pub data ItemIndexes { tag: store.Index<Text> }
 
@@ -33,10 +33,11 @@ pub ItemIndexes is store.Indexes<Text, Item> {
 pub fn tag_key(tag: Str) -> Text { unicode.name_key(tag) }
 
 // `out` has the item's id for as long as it's out, so an item can't be out twice.
-pub data LoanIndexes { out: store.Index<Text>, stage: store.Index<Int> }
+pub data LoanIndexes { item: store.Index<Text>, out: store.Index<Text>, stage: store.Index<Int> }
 
 pub LoanIndexes is store.Indexes<Text, Loan> {
   fn add_keys(edit self, _id: Text, saved: Loan) {
+    @item.add(saved.item_id)
     @stage.add(Int(saved.stage()))
     if saved.is_out() { @out.add_unique(saved.item_id) }
   }

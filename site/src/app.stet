@@ -11,6 +11,7 @@ import ./catalog_screen
 import ./desk_screen
 import ./fees_screen
 import ./inventory_screen
+import ./item_screen
 import ./loans_screen
 import ./people_screen
 import ./reset_screens

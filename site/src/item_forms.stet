@@ -30,6 +30,31 @@ pub view NewItemDialog(on.close) {
   </dialog.Dialog>
 }
 
+pub view EditItemDialog(id: Text, details: ItemDetails, on.close) {
+  var draft = Draft.of(details)
+
+  <dialog.Dialog aria-label="Edit item" on.close={on.close()}>
+    <form
+      edits={edit @draft}
+      key={id}
+      on.submit={
+        await Server.inventory.update(id, form)
+        await on.close()
+      }
+    >
+      <h2>"Edit item"</h2>
+      <ItemFields item={edit @draft}/>
+      <p class="muted">
+        "A new fee or a higher price applies from the next checkout. A lower price also limits any fee that's still unpaid."
+      </p>
+      <footer>
+        <button type="button" on.click={on.close()}>"Cancel"</button>
+        <button class="primary">"Save"</button>
+      </footer>
+    </form>
+  </dialog.Dialog>
+}
+
 view ItemFields(edit item: Draft<ItemDetails>) {
   <Field label="Name" value={edit @item.name} required autofocus/>
   <div class="pair">

@@ -2,6 +2,7 @@
 import icons { Icon }
 import ../../share/days { Day, day_name }
 import ../../share/equipment { Category, ItemDetails, Whereabouts }
+import ../../src/inventory { Status }
 
 table icon_of(category: Category) -> icons.Drawing {
   :camera   => icons.camera
@@ -33,4 +34,22 @@ pub view WhereaboutsStatus(whereabouts: Whereabouts, today: Day) {
     :out(due) => <span class="status primary">"Due {day_name(due)}"</span>
     :held(until) => <span class="status warning">"Held until {day_name(until)}"</span>
   }
+}
+
+pub table status_label(status: Status) -> Str {
+  :on_shelf => "On the shelf"
+  :out      => "Checked out"
+  :held     => "Held for pickup"
+  :retired  => "Retired"
+}
+
+pub view StockStatus(status: Status) {
+  <span
+    class="status"
+    class.success={status is :on_shelf}
+    class.primary={status is :out}
+    class.warning={status is :held}
+  >
+    {status_label(status)}
+  </span>
 }

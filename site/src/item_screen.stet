@@ -1,0 +1,131 @@
+// One item as staff see it: where it is, who is waiting for it and who has had it.
+import calls
+import extra/data_table { column }
+import widgets/dialog
+import ../../share/days { short_date }
+import ../../share/money { dollars }
+import ../../src/desk { Choice }
+import ../../src/inventory { ItemFile, Waiter }
+import ../../src/recalls
+import ../../src/summaries { LoanRow }
+import ./checkout_dialog { CheckoutDialog }
+import ./desk_screen { ReturnButton }
+import ./item_forms { EditItemDialog }
+import ./item_parts { CategoryTile, StockStatus }
+import ./layout { Stat }
+import ./loan_parts { LoanRowCell }
+import ./shell { Shell }
+
+view ItemScreen(id: Text) at "/inventory/{id}" in Shell {
+  live file = await Server.inventory.item_file(id)
+  live details = @file.stock.details
+  var is_editing = false
+  var is_lending = false
+
+  <title>{@details.title()}</title>
+  <header class="item-header">
+    <CategoryTile category={@details.category}/>
+    <hgroup>
+      <h1>{@details.name}</h1>
+      <p class="row">
+        <span class="tag">{@details.tag}</span><StockStatus status={@file.stock.status}/>
+      </p>
+    </hgroup>
+    <RetireButton file={@file}/>
+    <button on.click={@is_editing = true}>"Edit"</button>
+    if @file.stock.status is :on_shelf {
+      <button class="primary" on.click={@is_lending = true}>"Check out"</button>
+    }
+  </header>
+  if not @details.description.is_blank() { <p class="description">{@details.description}</p> }
+  <dl class="stats">
+    <Stat label="Price" figure={dollars(@details.price)}/>
+    <Stat label="Late fee a day" figure={dollars(@details.daily_fee)}/>
+    <Stat label="Times lent" figure="{@file.loans.size}"/>
+  </dl>
+  if not @file.line.is_empty() {
+    <section>
+      <h2>"Waiting for it"</h2>
+      <ol class="list">
+        for waiter in @file.line { <WaiterRow waiter={waiter}/> }
+      </ol>
+    </section>
+  }
+  <History loans={@file.loans}/>
+  if @is_editing {
+    <EditItemDialog id={id} details={@details} on.close={@is_editing = false}/>
+  }
+  if @is_lending {
+    <CheckoutDialog item={Choice { id, label: @details.title() }} on.close={@is_lending = false}/>
+  }
+}
+
+view RetireButton(file: ItemFile) {
+  live decision = calls.deciding_on(file.line)
+
+  action retire() {
+    skip if running
+
+    detail = "It leaves the catalog, and any recalls of it are canceled. Its history stays."
+    if await dialog.confirm(
+      "Retire this item?",
+      detail: detail,
+      accept: "Retire it",
+      is_destructive: true,
+    ) {
+      await Server.inventory.retire(file.stock.id, @decision.seen)
+    }
+  }
+
+  if file.stock.status is :retired {
+    <button on.click={await Server.inventory.restore(file.stock.id)}>"Put back in service"</button>
+  } else {
+    <button class="ghost" on.click={retire()}>"Retire"</button>
+  }
+}
+
+view WaiterRow(waiter: Waiter) {
+  <li>
+    <div>{waiter.name}<small>"Recalled it on {short_date(waiter.since)}"</small></div>
+    <button
+      class="small"
+      aria-label="Remove {waiter.name}"
+      on.click={
+        if await dialog.confirm(
+          "Take {waiter.name} out of the line?",
+          accept: "Take them out",
+          is_destructive: true,
+        ) {
+          await Server.recalls.cancel(waiter.recall_id)
+        }
+      }
+    >
+      "Remove"
+    </button>
+  </li>
+}
+
+view History(loans: List<LoanRow>) {
+  live columns = [
+    column("borrower", "Borrower"),
+    column("loan.out_on", "Out"),
+    column("loan.due", "Due"),
+    column("loan.returned_on", "Returned"),
+    column("loan.fee", "Late fee"),
+  ]
+  live table = data_table.table(loans, row => row.loan.id, @columns)
+
+  <section>
+    <h2>"Checkouts"</h2>
+    <data_table.Table table={@table} label="Checkouts" empty="Nobody has borrowed this yet.">
+      view cell(row, field) {
+        if field == "loan.returned_on" and row.loan.returned_on is none {
+          <ReturnButton row={row}/>
+        } else {
+          <LoanRowCell row={row} field={field}/>
+        }
+      }
+    </data_table.Table>
+    if @table.page_count > 1 { <data_table.Footer table={@table}/> }
+  </section>
+}
