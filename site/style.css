@@ -31,7 +31,7 @@
 .tile {
   display: inline-grid; place-items: center; flex: none;
   width: var(--tile, 2.25rem); aspect-ratio: 1; border-radius: 26%;
-  --tint: oklch(60% .17 var(--hue));
+  --tint: oklch(60% .17 var(--hue, 265));
   background: color-mix(in srgb, var(--tint) 16%, var(--card));
   color: color-mix(in srgb, var(--tint) 70%, var(--foreground));
 }
@@ -103,6 +103,10 @@
   .day small { font-size: 0 }
   .due-count { padding: 0 .2rem; font-size: .62rem }
 }
+
+/* The terms */
+.clause { display: flex; align-items: start; gap: 1rem; padding-block: .25rem }
+.clause h2, .clause p { margin: 0 }
 
 /* Signing in */
 .sign-in { width: 100%; max-width: 24rem; margin-inline: auto }

@@ -20,6 +20,7 @@ test "each route keeps users apart" with scenarios {
     :shared("/_calls/account/join"),
     :shared("/_calls/reset/*"),
     :shared("/_calls/catalog/list"),
+    :shared("/_calls/policy/current"),
     :shared("/_calls/recalls/place"),
     :shared("/_calls/schedule/current"),
   ])
@@ -64,8 +65,13 @@ fn set_up_users(name: Str) -> Customer {
     people: [user],
     staff: [copy admin, copy clerk],  // They may see every user's data.
     staff_only: [
-      "/_calls/people/*", "/_calls/inventory/*", "/_calls/desk/*", "/_calls/fees/*",
-      "/_calls/schedule/set_weekdays", "/_calls/schedule/add_closure",
+      "/_calls/people/*",
+      "/_calls/inventory/*",
+      "/_calls/desk/*",
+      "/_calls/fees/*",
+      "/_calls/policy/* except /_calls/policy/current",
+      "/_calls/schedule/set_weekdays",
+      "/_calls/schedule/add_closure",
       "/_calls/schedule/remove_closure",
     ],
     refused: [(signed_out, "/_calls/account/my_name"), (clerk, only_for_admins)],

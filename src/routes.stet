@@ -9,6 +9,7 @@ import ./desk
 import ./fees
 import ./inventory
 import ./people
+import ./policy
 import ./recalls
 import ./reset
 import ./schedule
@@ -30,6 +31,7 @@ pub fn add(edit router: backend.Router) {
   fees.add_routes(edit router)
   inventory.add_routes(edit router)
   people.add_routes(edit router)
+  policy.add_routes(edit router)
   recalls.add_routes(edit router)
   reset.add_routes(edit router)
   schedule.add_routes(edit router)

@@ -17,6 +17,7 @@ import ./people_screen
 import ./reset_screens
 import ./shell { Shell }
 import ./sign_in { SignInForm }
+import ./terms_screen
 
 // The page's settings, which an ordinary app leaves as they are.
 const config = site.Config {}

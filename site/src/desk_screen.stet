@@ -6,6 +6,7 @@ import widgets/toasts
 import ../../share/days { count_days, day_name, full_date, weekday_of }
 import ../../share/money { dollars }
 import ../../src/desk { Choice, Hold }
+import ../../src/policy
 import ../../src/summaries { LoanRow }
 import ./checkout_dialog { CheckoutDialog }
 import ./item_parts { ItemLabel }
@@ -15,6 +16,7 @@ import ./shell { Shell }
 
 view DeskScreen() at "/desk" in Shell {
   live board = await Server.desk.board()
+  live settings = await Server.policy.current()
   live overdue = @board.loans.count(row => row.loan.standing is :overdue)
   var is_lending = false
   var pickup: Hold? = none
@@ -30,6 +32,13 @@ view DeskScreen() at "/desk" in Shell {
       "Check out"
     </button>
   </header>
+  if @settings.time_zone == "UTC" {
+    <p class="alert">
+      <span>
+        "For now, each day ends at midnight UTC. " <a href="/terms">"Set the desk's time zone"</a>
+      </span>
+    </p>
+  }
   <dl class="stats">
     <Stat label="Out" figure="{@board.loans.size}"/>
     <Stat label="Due today" figure="{@board.loans.count(row => row.loan.standing is :due_today)}"/>

@@ -27,7 +27,10 @@ pub view Shell(children: view()) in Layout {
           view label() {
             <Avatar name={@name}/> <span class="wide-only">{@name}</span>
           }
-          <menus.MenuLink href="/loans">"Your own loans"</menus.MenuLink>
+          if @is_staff {
+            <menus.MenuLink href="/loans">"Your own loans"</menus.MenuLink>
+            <menus.MenuLink href="/terms">"Lending terms"</menus.MenuLink>
+          }
           <menus.MenuLink href="/account">"Change password"</menus.MenuLink>
           <menus.MenuItem on.click={Server.sign_out("/")}>"Sign out"</menus.MenuItem>
         </menus.Menu>
@@ -44,6 +47,7 @@ view StudentLinks() {
   <NavLink section="loans" icon={icons.backpack} label="My loans"/>
   <NavLink section="equipment" icon={icons.camera} label="Equipment"/>
   <NavLink section="calendar" icon={icons.calendar_days} label="Calendar"/>
+  <NavLink section="terms" icon={icons.scroll_text} label="Terms"/>
 }
 
 view StaffLinks() {
@@ -54,6 +58,7 @@ view StaffLinks() {
   <NavLink section="people" icon={icons.users} label="People"/>
 
   // A phone's bar has no room for these, so there they're reached by the account's menu.
+  <NavLink section="terms" icon={icons.scroll_text} label="Terms" class="wide-only"/>
   <NavLink section="loans" icon={icons.backpack} label="My loans" class="wide-only apart"/>
   <NavLink section="equipment" icon={icons.camera} label="Equipment" class="wide-only"/>
 }
