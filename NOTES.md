@@ -47,3 +47,5 @@ The brief doesn't settle these. Each says what the app does today.
 - A renewal adds the usual loan's length to the due date. A loan that's overdue, or has ever been recalled, can't be renewed.
 - Staff mark a fee as paid or waived, in full, once the item is back. The app takes no payments.
 - An item is retired and not deleted. That cancels its recalls, but a checkout that it's on still has to be returned.
+- A borrower is emailed at checkout, at the first recall and when a closure moves their date. Someone in line is emailed when the item is held for them, and if the desk ends their recall.
+- A disabled account gets no mail.

@@ -80,3 +80,14 @@ pub fn State.remove_recall(edit self, id: Str) {
   @recalls.remove(id)
   @recallers.remove(id)
 }
+
+// ## Mail
+// These let a student's mutation write to another student without finding out who that is.
+
+pub fn State.mail_borrower(self, edit tx: Tx, loan_id: Str, letter: Letter) {
+  if @borrowers.get(loan_id) is some(person_id) { outbox.post(edit tx, person_id, letter) }
+}
+
+pub fn State.mail_recaller(self, edit tx: Tx, recall_id: Str, letter: Letter) {
+  if @recallers.get(recall_id) is some(person_id) { outbox.post(edit tx, person_id, letter) }
+}

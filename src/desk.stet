@@ -5,6 +5,7 @@ import server/backend { Now, Staff, Tx }
 import ../share/days { Day, day_name }
 import ../share/equipment { ItemDetails }
 import ../share/money { Money }
+import ./letters
 import ./line
 import ./loan { Agreement, Loan }
 import ./state { Recall, State, database }
@@ -89,6 +90,7 @@ export mutation check_out(
   granted = if is_recalled { asked.recalled(db.calendar, today) } else { asked }
   loan_id = tx.new_id()
   db.add_loan(loan_id, borrower_id, granted)
+  db.mail_borrower(edit tx, loan_id, letters.checked_out(db.item(item_id), granted))
   Receipt { loan_id, due: granted.due, is_recalled }
 }
 

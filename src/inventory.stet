@@ -4,6 +4,7 @@ import fields
 import server/backend { Now, Staff, Tx }
 import ../share/days { Day }
 import ../share/equipment { ItemDetails }
+import ./line
 import ./state { Item, State }
 import ./summaries { LoanRow, loan_row }
 
@@ -73,10 +74,19 @@ export mutation update(
 }
 
 // An item is never deleted, since its loans and their fees refer to it.
-export mutation retire(staff: Staff, edit db: State, id: Text, seen_line: Seen<List<Waiter>>) {
+export mutation retire(
+  staff: Staff,
+  edit db: State,
+  edit tx: Tx,
+  id: Text,
+  seen_line: Seen<List<Waiter>>,
+) {
   seen_line.check_unchanged(waiters(db, staff, id))
   db.items.put(id, Item { ..db.item(id), is_retired: true })
-  for recall_id in db.line_for(id) { db.remove_recall(recall_id) }
+  for recall_id in db.line_for(id) {
+    line.explain_end(db, edit tx, recall_id, "The desk no longer lends this item.")
+    db.remove_recall(recall_id)
+  }
 }
 
 export mutation restore(_: Staff, edit db: State, id: Text) {

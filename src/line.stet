@@ -2,6 +2,7 @@
 // is at the front.
 import server/backend { Tx }
 import ../share/days { Day }
+import ./letters
 import ./state { Recall, State }
 
 // Holds the item for the first in line, unless it's out or is held for them already.
@@ -10,8 +11,20 @@ pub fn advance(edit db: State, edit tx: Tx, item_id: Str) {
   first = db.recall(recall_id)
   if first.held_until is not none or db.open_loan_of(item_id) is not none { return }
 
-  held_until = db.calendar.next_open(db.today(tx.now) + db.terms.pickup_days)
-  db.recalls.put(recall_id, Recall { ..first, held_until })
+  hold(edit db, edit tx, recall_id, db.today(tx.now) + db.terms.pickup_days)
+}
+
+fn hold(edit db: State, edit tx: Tx, recall_id: Str, at_least_until: Day) {
+  recall = db.recall(recall_id)
+  held_until = db.calendar.next_open(at_least_until)
+  db.recalls.put(recall_id, Recall { ..recall, held_until })
+  db.mail_recaller(edit tx, recall_id, letters.held(db.item(recall.item_id), held_until))
+}
+
+// Call this before removing a recall that its owner didn't cancel.
+pub fn explain_end(db: State, edit tx: Tx, recall_id: Str, why: Str) {
+  item = db.item(db.recall(recall_id).item_id)
+  db.mail_recaller(edit tx, recall_id, letters.recall_ended(item, why))
 }
 
 pub fn leave(edit db: State, edit tx: Tx, recall_id: Str) {
@@ -20,10 +33,10 @@ pub fn leave(edit db: State, edit tx: Tx, recall_id: Str) {
   advance(edit db, edit tx, item_id)
 }
 
-pub fn fit_holds_to_calendar(edit db: State, today: Day) {
+pub fn fit_holds_to_calendar(edit db: State, edit tx: Tx, today: Day) {
   for (id, recall) in db.recalls.all().to_list() {
     if recall.held_until is some(day) and day >= today and not db.calendar.is_open(day) {
-      db.recalls.put(id, Recall { ..recall, held_until: db.calendar.next_open(day) })
+      hold(edit db, edit tx, id, day)
     }
   }
 }

@@ -2,6 +2,7 @@
 import calls { Seen }
 import server/backend { Tx, User }
 import ../share/days { Day }
+import ./letters
 import ./line
 import ./state { Recall, State }
 
@@ -22,13 +23,26 @@ export mutation place(user: User, edit db: State, edit tx: Tx, seen: Seen<Offer>
     message: "The day that you could expect it has changed. Check it, and try again.",
   )
 
-  if db.open_loan_of(item_id) is some((loan_id, current)) {
-    db.loans.put(loan_id, current.recalled(db.calendar, today))
-  }
-
+  recall_open_loan(edit db, edit tx, item_id, today)
   id = tx.new_id()
   db.add_recall(id, tx.user_id, Recall { item_id, placed_on: today })
   id
+}
+
+fn recall_open_loan(edit db: State, edit tx: Tx, item_id: Str, today: Day) {
+  (loan_id, current) = db.open_loan_of(item_id) else return
+  recalled = current.recalled(db.calendar, today)
+  if recalled == current { return }
+
+  db.loans.put(loan_id, recalled)
+  item = db.item(item_id)
+  letter = if recalled.due < current.due {
+    letters.due_date_moved(item, recalled)
+  } else {
+    letters.wanted_back(item, recalled)
+  }
+
+  db.mail_borrower(edit tx, loan_id, letter)
 }
 
 fn check_may_recall(db: State, user: User, item_id: Str) {
@@ -51,5 +65,9 @@ fn check_may_recall(db: State, user: User, item_id: Str) {
 // The checkout keeps its earlier date, for the reason in NOTES.md.
 export mutation cancel(user: User, edit db: State, edit tx: Tx, id: Text) {
   db.check_may_cancel(user, id)
+  if not db.own_recall_ids(user).has(id) {
+    line.explain_end(db, edit tx, id, "The desk canceled it.")
+  }
+
   line.leave(edit db, edit tx, id)
 }

@@ -8,6 +8,7 @@ import ./catalog
 import ./desk
 import ./fees
 import ./inventory
+import ./outbox
 import ./people
 import ./policy
 import ./recalls
@@ -38,6 +39,7 @@ pub fn add(edit router: backend.Router) {
   backend.add_sign_out(edit router, database)
   router.background(() => account_mail.send_codes(database))
   router.background(() => account_mail.send_links(database))
+  router.background(() => outbox.deliver())
 }
 
 // Says who sent each request.

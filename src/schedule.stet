@@ -4,6 +4,7 @@ import time
 import server/backend { Now, Staff, Tx, User }
 import ../share/calendar { Calendar, Closure, ClosureName, OpenWeekdays }
 import ../share/days { Day }
+import ./letters
 import ./line
 import ./loan { Loan }
 import ./state { State }
@@ -72,11 +73,11 @@ export mutation remove_closure(_: Staff, edit db: State, edit tx: Tx, closure: C
 // Moves every due date and pickup that's now on a closed day.
 pub fn clear_closed_days(edit db: State, edit tx: Tx) {
   today = db.today(tx.now)
-  put_off_loans(edit db, today)
-  line.fit_holds_to_calendar(edit db, today)
+  put_off_loans(edit db, edit tx, today)
+  line.fit_holds_to_calendar(edit db, edit tx, today)
 }
 
-fn put_off_loans(edit db: State, today: Day) {
+fn put_off_loans(edit db: State, edit tx: Tx, today: Day) {
   spec original = db.loans
   ids = db.loan_ids(:out)
   for done, id in ids {
@@ -89,7 +90,9 @@ fn put_off_loans(edit db: State, today: Day) {
 
     current = db.loan(id)
     if current.falls_due_while_closed(db.calendar, today) {
-      db.loans.put(id, current.put_off(db.calendar, today))
+      moved = current.put_off(db.calendar, today)
+      db.loans.put(id, moved)
+      db.mail_borrower(edit tx, id, letters.due_date_moved(db.item(moved.item_id), moved))
     }
   }
 }

@@ -14,7 +14,9 @@ import ../share/calendar { Calendar }
 import ../share/days { Day }
 import ../share/equipment { ItemDetails, Whereabouts }
 import ../share/terms { Terms }
+import ./letters { Letter }
 import ./loan { Loan, Stage }
+import ./outbox
 import ./roles { Role }
 
 // A form shows the message that follows each `where`.

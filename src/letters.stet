@@ -1,0 +1,50 @@
+// What the desk writes to borrowers. A letter is made from rows that name nobody, so it can't say
+// who holds an item or who recalled it.
+import ../share/days { Day, day_name }
+import ./loan { Loan }
+import ./state { Item }
+
+pub data Letter { subject: Text, text: Text }
+
+pub fn checked_out(item: Item, loan: Loan) -> Letter {
+  Letter {
+    subject: "You've borrowed {item.details.name}",
+    text: "{due_line(item, loan)} {recall_line(loan)}",
+  }
+}
+
+fn recall_line(loan: Loan) -> Text {
+  if loan.recalled_on is not none { return "Someone is already waiting for it." }
+  "A recall could make that sooner, but not before {day_name(loan.agreed.guaranteed_until)}."
+}
+
+pub fn due_date_moved(item: Item, loan: Loan) -> Letter {
+  move = loan.moves.last() else panic("a due date only moves with a reason")
+  Letter {
+    subject: "{item.details.name} is now due {day_name(loan.due)}",
+    text: "{due_line(item, loan)} It had been due on {day_name(move.was)}.\n\n{move.reason()}",
+  }
+}
+
+// For a recall that didn't move the date.
+pub fn wanted_back(item: Item, loan: Loan) -> Letter {
+  Letter {
+    subject: "Someone is waiting for {item.details.name}",
+    text: "{due_line(item, loan)} It has been recalled, which doesn't change that date.",
+  }
+}
+
+pub fn held(item: Item, until: Day) -> Letter {
+  Letter {
+    subject: "{item.details.name} is ready for you",
+    text: "We're holding {item.details.title()} at the desk until {day_name(until)}.",
+  }
+}
+
+pub fn recall_ended(item: Item, why: Str) -> Letter {
+  Letter { subject: "Your recall of {item.details.name} has ended", text: why }
+}
+
+fn due_line(item: Item, loan: Loan) -> Text {
+  "The due date for {item.details.title()} is {day_name(loan.due)}."
+}

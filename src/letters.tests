@@ -1,0 +1,67 @@
+import server/scenarios { Checkpoint, checkpoint, kill, last_as_reply, set_peer, start, wait }
+import ./main { play }
+import ./recalls
+import ./scene { Campus, recall }
+import ./schedule { closing }
+
+with scenarios
+
+// Gives the mail time to go, and returns the subjects of what that person got.
+pub fn subjects(since: Checkpoint, name: Str) -> List<Text> {
+  wait(10s)
+  since.outgoing_calls("MAIL {name}@example.com")
+    .map(call => Text(last_as_reply([call]).header("subject")))
+    .sorted()
+}
+
+test "each person is mailed about their own side of a recall" {
+  play(() => {
+    campus = Campus()
+    since = checkpoint()
+    loan_id = campus.lend(campus.camera, campus.ann)
+    _ = recall(campus.bo.client, campus.camera)
+    campus.sam.send(Server.recalls.cancel(recall(campus.cy.client, campus.camera)))
+    campus.sam.send(closing(8, 8))
+    campus.take_back(loan_id)
+
+    expect subjects(since, "ann") == [
+      "Canon R6 is now due Mon, Mar 8",
+      "Canon R6 is now due Tue, Mar 9",
+      "You've borrowed Canon R6",
+    ]
+    expect subjects(since, "bo") == ["Canon R6 is ready for you"]
+    expect subjects(since, "cy") == ["Your recall of Canon R6 has ended"]
+  })
+}
+
+test "a borrower hears once of recalls that don't move their date" {
+  play(() => {
+    campus = Campus()
+    since = checkpoint()
+    _ = campus.lend(campus.camera, campus.ann, until: 8)
+    for student in [campus.bo, campus.cy] { _ = recall(student.client, campus.camera) }
+    expect subjects(since, "ann") == ["Someone is waiting for Canon R6", "You've borrowed Canon R6"]
+  })
+}
+
+test "the notice of a recall outlasts a mail outage and a restart" {
+  play(() => {
+    campus = Campus()
+    _ = campus.lend(campus.camera, campus.ann)
+    wait(10s)
+    set_peer("smtp", :down)
+    _ = recall(campus.bo.client, campus.camera)
+    wait(10s)
+    kill()
+
+    since = checkpoint()
+    set_peer("smtp", :ok)
+    start([])
+    wait(1m)
+    expect last_as_reply(since.outgoing_calls("MAIL ann@example.com")).body.lines()[..3] == [
+      "The due date for Canon R6 (CAM-1) is Mon, Mar 8. It had been due on Mon, Mar 29.",
+      "",
+      "Recalled, leaving the whole guaranteed period.",
+    ]
+  })
+}
