@@ -49,3 +49,5 @@ The brief doesn't settle these. Each says what the app does today.
 - An item is retired and not deleted. That cancels its recalls, but a checkout that it's on still has to be returned.
 - A borrower is emailed at checkout, at the first recall and when a closure moves their date. Someone in line is emailed when the item is held for them, and if the desk ends their recall.
 - A disabled account gets no mail.
+- A hold that isn't picked up by its last day passes to the next in line.
+- A borrower gets one reminder two days before the due date, and one when it has passed.

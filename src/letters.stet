@@ -1,6 +1,7 @@
 // What the desk writes to borrowers. A letter is made from rows that name nobody, so it can't say
 // who holds an item or who recalled it.
 import ../share/days { Day, day_name }
+import ../share/money { dollars }
 import ./loan { Loan }
 import ./state { Item }
 
@@ -31,6 +32,16 @@ pub fn wanted_back(item: Item, loan: Loan) -> Letter {
   Letter {
     subject: "Someone is waiting for {item.details.name}",
     text: "{due_line(item, loan)} It has been recalled, which doesn't change that date.",
+  }
+}
+
+pub fn reminder(item: Item, loan: Loan, today: Day) -> Letter {
+  standing: Text = if today > loan.due { "overdue" } else { "due {day_name(loan.due)}" }
+  fee =
+    "{dollars(loan.agreed.daily_fee)} a day, up to {dollars(loan.fee_limit(item.details.price))}"
+  Letter {
+    subject: "{item.details.name} is {standing}",
+    text: "{due_line(item, loan)} After that, the late fee is {fee}.",
   }
 }
 

@@ -42,6 +42,7 @@ pub data Loan {
   due: Day,
   moves: List<Move> = [],
   recalled_on: Day? = none,
+  reminded_on: Day? = none,
   returned_on: Day? = none,
   settlement: Settlement? = none,
 } where agreed.guaranteed_until <= due

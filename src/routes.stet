@@ -13,6 +13,7 @@ import ./people
 import ./policy
 import ./recalls
 import ./reset
+import ./rounds
 import ./schedule
 import ./state { database }
 
@@ -40,6 +41,7 @@ pub fn add(edit router: backend.Router) {
   router.background(() => account_mail.send_codes(database))
   router.background(() => account_mail.send_links(database))
   router.background(() => outbox.deliver())
+  router.background(() => rounds.run())
 }
 
 // Says who sent each request.

@@ -75,9 +75,12 @@ pub State is saved_state.Stored {
   }
 }
 
+// A hold that has lapsed is removed by a job, which acts for nobody.
 fn only_own_recalls(before: State, after: State, tx: Tx) -> Bool {
-  after.recallers.all_changes(before.recallers, (_, old_owner, new_owner) => {
-    (old_owner else tx.user_id) == tx.user_id and (new_owner else tx.user_id) == tx.user_id
+  after.recallers.all_changes(before.recallers, (id, old_owner, new_owner) => {
+    if new_owner is some(owner) { return old_owner is none and owner == tx.user_id }
+    old_owner == tx.user_id
+      or (before.recalls.get(id) is some(recall) and recall.has_lapsed(after.today(tx.now)))
   })
 }
 

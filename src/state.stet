@@ -45,8 +45,10 @@ pub LoanIndexes is store.Indexes<Text, Loan> {
   }
 }
 
-// A place in the line for an item. It's removed when it's canceled, or the item is picked up.
+// A place in the line for an item. It's removed when it's canceled, picked up or left too long.
 pub data Recall { item_id: Text, placed_on: Day, held_until: Day? = none }
+
+pub fn Recall.has_lapsed(self, today: Day) -> Bool { @held_until is some(day) and day < today }
 
 pub data RecallIndexes { item: store.Index<Text> }
 

@@ -1,0 +1,49 @@
+// What happens just because a new day has begun.
+import server/jobs
+import server/saved_state { Tx }
+import ../share/days { Day }
+import ./letters
+import ./line
+import ./loan { Loan }
+import ./state { State, database }
+
+// Staff can change the time zone, and midnight falls on a quarter hour in all of them.
+pub fn run() {
+  jobs.every(database, "rounds", 15m, (db, tx) => {
+    make_round(edit db, edit tx) catch _ { panic("a round only looks up rows that it has found") }
+  })
+}
+
+fn make_round(edit db: State, edit tx: Tx) {
+  today = db.today(tx.now)
+  release_lapsed_holds(edit db, edit tx, today)
+  send_reminders(edit db, edit tx, today)
+}
+
+fn release_lapsed_holds(edit db: State, edit tx: Tx, today: Day) {
+  for id in db.recalls.all().keys() {
+    if db.recall(id).has_lapsed(today) {
+      line.explain_end(db, edit tx, id, "It wasn't picked up in time.")
+      line.leave(edit db, edit tx, id)
+    }
+  }
+}
+
+fn send_reminders(edit db: State, edit tx: Tx, today: Day) {
+  for id in db.loan_ids(:out) {
+    current = db.loan(id)
+    if needs_reminder(current, today) {
+      db.mail_borrower(edit tx, id, letters.reminder(db.item(current.item_id), current, today))
+      db.loans.put(id, Loan { ..current, reminded_on: today })
+    }
+  }
+}
+
+const days_of_warning = 2
+
+// A borrower is reminded once as the due date comes near, and once more when it has passed.
+fn needs_reminder(current: Loan, today: Day) -> Bool {
+  first_day: Int = if today > current.due { current.due + 1 } else { current.due - days_of_warning }
+  is_reminded = current.reminded_on is some(day) and day >= first_day
+  today >= first_day and not is_reminded
+}

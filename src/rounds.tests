@@ -1,0 +1,44 @@
+import server/scenarios { checkpoint, kill, start }
+import ../share/days { march }
+import ./desk
+import ./letters { subjects }
+import ./main { play }
+import ./scene { Campus, pass_days, recall }
+
+with scenarios
+
+// Lets days pass, and returns the subjects of the mail that the person got meanwhile.
+fn mail_after(days: Int, name: Str) -> List<Text> {
+  scenarios.wait(10s)
+  since = checkpoint()
+  pass_days(days)
+  subjects(since, name)
+}
+
+test "a hold lasts through its last day, and then passes to the next in line" {
+  play(() => {
+    campus = Campus()
+    loan_id = campus.lend(campus.camera, campus.ann)
+    for student in [campus.bo, campus.cy] { _ = recall(student.client, campus.camera) }
+    campus.take_back(loan_id)
+    expect mail_after(3, "bo").is_empty()
+    expect mail_after(1, "bo") == ["Your recall of Canon R6 has ended"]
+
+    hold = copy campus.sam.send(Server.desk.board()).holds[0]
+    expect hold.person == "cy" and hold.until == march(8)
+  })
+}
+
+test "a borrower is reminded once before the due date and once after, even across a restart" {
+  play(() => {
+    campus = Campus()
+    _ = campus.lend(campus.camera, campus.ann, until: 10)
+    expect mail_after(6, "ann").is_empty()
+    expect mail_after(1, "ann") == ["Canon R6 is due Wed, Mar 10"]
+    kill()
+    start([])
+    expect mail_after(2, "ann").is_empty()
+    expect mail_after(1, "ann") == ["Canon R6 is overdue"]
+    expect mail_after(1, "ann").is_empty()
+  })
+}
