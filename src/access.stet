@@ -20,6 +20,10 @@ pub fn State.borrower_of(self, _staff: Staff, loan_id: Str) -> Text {
   @borrowers.get(loan_id) else panic("a loan is saved with its borrower")
 }
 
+pub fn State.has_borrowed(self, _staff: Staff, person_id: Str) -> Bool {
+  @borrowers.count_by(it => it.person, person_id) > 0
+}
+
 pub fn State.own_loan_ids(self, user: User) -> List<Text> {
   claim every id in result { @borrowers.row(id) == user.id }
 
@@ -50,6 +54,10 @@ pub fn State.add_loan(edit self, id: Str, borrower_id: Str, take new_loan: Loan)
 
 pub fn State.recaller_of(self, _staff: Staff, recall_id: Str) -> Text {
   @recallers.get(recall_id) else panic("a recall is saved with its recaller")
+}
+
+pub fn State.recall_ids_of(self, _staff: Staff, person_id: Str) -> List<Text> {
+  @recallers.all_with_key(it => it.person, person_id).keys()
 }
 
 pub fn State.own_recall_ids(self, user: User) -> List<Text> {

@@ -1,10 +1,12 @@
 import test_tabs { open_tab }
 import server/scenarios { TestClient, anonymous, checkpoint }
 import ./account { mailed_code, signed_in }
+import ./desk
 import ./main { play }
 import ./people
 import ./reset
 import ./roles { Role }
+import ./scene { Campus, Student, recall }
 
 // Returns someone whom the admin has invited, and their account's id.
 pub fn invited(name: Str, role: Role = :student) -> (TestClient, Text) {
@@ -24,6 +26,7 @@ test "an admin invites someone as staff, demotes them, and disables them"
   play(() => {
     (office, since) = (signed_in("admin").open_tab("/account"), checkpoint())
     office.click("People")
+    office.click("Invite someone")
     office.type("Their name", "ann")
     office.type("Their email", "ann@example.com")
     office.type("Their role", "staff")
@@ -32,9 +35,12 @@ test "an admin invites someone as staff, demotes them, and disables them"
 
     ann = signed_in("ann")
     expect ann.send(Server.people.list()).size == 2
-    office.click("Make ann@example.com student")
+    office.click("Change ann@example.com")
+    office.click("Make student")
     expect ann.send(Server.people.list()) fails e and e.kind is :forbidden
-    office.click("Disable ann@example.com")
+    office.click("Change ann@example.com")
+    office.click("Disable")
+    office.click("Disable them")
     expect ann.send(Server.people.list()) fails e and e.kind is :signed_out
   })
 }
@@ -56,5 +62,31 @@ test "an admin can disable another, even the first, but not themselves" with sce
     ann.send(Server.people.set_disabled(id_of(ann, "admin"), true))
     expect first.send(Server.people.list()) fails e and e.kind is :signed_out
     expect ann.send(Server.people.set_disabled(ann_id, true)) fails e and e.kind is :forbidden
+  })
+}
+
+test "an item that's held for someone who is disabled passes to the next in line" with scenarios {
+  play(() => {
+    campus = Campus()
+    loan_id = campus.lend(campus.camera, campus.ann)
+    for student in [campus.bo, campus.cy] { _ = recall(student.client, campus.camera) }
+    campus.take_back(loan_id)
+    campus.sam.send(Server.people.set_disabled(campus.bo.id, true))
+    expect campus.sam.send(Server.desk.board()).holds.map(hold => hold.person) == ["cy"]
+  })
+}
+
+test "an invitation can be withdrawn, unless its person has borrowed something" with scenarios {
+  play(() => {
+    campus = Campus()
+    for name in ["di", "ed"] {
+      campus.sam.send(Server.people.invite(name, "{name}@example.com", :student))
+    }
+
+    di = Student { client: anonymous(), id: id_of(campus.sam, "di") }
+    _ = campus.lend(campus.camera, di)
+    expect campus.sam.send(Server.people.withdraw(di.id)) fails e
+      and e.message.contains("Disable them instead")
+    campus.sam.send(Server.people.withdraw(id_of(campus.sam, "ed")))
   })
 }
