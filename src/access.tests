@@ -10,7 +10,8 @@ import ./people { id_of, invited }
 import ./inventory { camera }
 import ./borrowing
 import ./desk
-import ./scene { recall }
+import ./recalls { recalling }
+import ./scene { Campus, recall }
 
 // This fails if a user can see or change what's another's, or use what's only for staff. It finds
 // each export by itself. What the app is meant to share is listed here.
@@ -26,9 +27,8 @@ test "each route keeps users apart" with scenarios {
   ])
 }
 
-// The test above lets a `:shared` route send anything. This one plays a scene twice, changing only
-// a secret, and fails if any route then sends an outsider something different. Copy it for each
-// thing that your app hides, such as a private title or a bid.
+// The test above lets a `:shared` route send anything. Each of these plays a scene twice, changing
+// only a secret, and fails if any route then sends an outsider something different.
 test "only staff can tell what a member's email address is" with scenarios {
   set_time_limit(5m)
   two_worlds.run(play, worlds => {
@@ -39,6 +39,36 @@ test "only staff can tell what a member's email address is" with scenarios {
       () => admin.post_call(Server.people.invite("Ann", "ann@example.com", :student)),
       () => admin.post_call(Server.people.invite("Ann", "amy@example.com", :student)),
     )
+  })
+}
+
+test "a student can't tell who holds an item, even by recalling it" with scenarios {
+  set_time_limit(5m)
+  two_worlds.run(play, worlds => {
+    Campus { sam, ann, bo, cy, camera: item_id, .. } = Campus()
+    due = date_of(march(29))
+    _ = worlds.secretly_either(
+      owner: sam,
+      outsiders: [cy.client, anonymous()],
+      () => sam.post_call(Server.desk.check_out(item_id, ann.id, due)),
+      () => sam.post_call(Server.desk.check_out(item_id, bo.id, due)),
+    )
+    _ = recall(cy.client, item_id)
+  })
+}
+
+test "neither the borrower nor the next in line can tell who recalled an item" with scenarios {
+  set_time_limit(5m)
+  two_worlds.run(play, worlds => {
+    (campus, di) = (Campus(), joined("di"))
+    _ = campus.lend(campus.camera, campus.ann)
+    _ = worlds.secretly_either(
+      owner: campus.sam,
+      outsiders: [campus.ann.client, di],
+      () => campus.bo.client.post_call(recalling(campus.camera, 8)),
+      () => campus.cy.client.post_call(recalling(campus.camera, 8)),
+    )
+    _ = recall(di, campus.camera)
   })
 }
 

@@ -44,7 +44,7 @@ export mutation add_closure(
   (first_day, last_day) = (first.day_number(), (last else first).day_number())
   check_closure_days(first_day, last_day, db.today(tx.now))
   closure = Closure { name, first: first_day, last: last_day }
-  if db.calendar.closures.has(closure) { return }
+  if db.calendar.closures.has(closure) { fail calls.invalid("That closure is already listed.") }
 
   db.calendar.closures.push(closure)
   clear_closed_days(edit db, edit tx)
@@ -73,11 +73,23 @@ export mutation remove_closure(_: Staff, edit db: State, edit tx: Tx, closure: C
 // Moves every due date and pickup that's now on a closed day.
 pub fn clear_closed_days(edit db: State, edit tx: Tx) {
   today = db.today(tx.now)
-  put_off_loans(edit db, edit tx, today)
   line.fit_holds_to_calendar(edit db, edit tx, today)
+  put_off_loans(edit db, edit tx, today)
+
+  prove every id in db.loan_ids(:out) {
+    db.loans.row(id) is some(open) and (open.due < today or db.calendar.is_open(open.due))
+  }
 }
 
 fn put_off_loans(edit db: State, edit tx: Tx, today: Day) {
+  claim if succeeds {
+    every key: Text {
+      if db.loans.row(key) is some(open) and open.is_out() and open.due >= today {
+        db.calendar.is_open(open.due)
+      }
+    }
+  }
+
   spec original = db.loans
   ids = db.loan_ids(:out)
   for done, id in ids {

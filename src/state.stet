@@ -1,12 +1,13 @@
 // What the server saves. Rows are held in memory, and each change is
 // synced to a log on disk before the reply is sent.
 part access
+part privacy
 part rules
 
 import calls
 import tzdata
 import unicode
-import server/backend { Staff, User }
+import server/backend { Now, Staff, User }
 import server/members
 import server/saved_state { Tx }
 import server/store
@@ -14,6 +15,7 @@ import ../share/calendar { Calendar }
 import ../share/days { Day }
 import ../share/equipment { ItemDetails, Whereabouts }
 import ../share/terms { Terms }
+import ./catalog
 import ./letters { Letter }
 import ./loan { Loan, Stage }
 import ./outbox
