@@ -4,6 +4,7 @@
 
 :root {
   --radius: 10px;
+  --navy: #141d3b;
   --hatching: repeating-linear-gradient(135deg, transparent 0 4px, var(--border) 4px 5px);
 }
 
@@ -11,7 +12,7 @@
 
 /* The frame */
 .card p, .card footer, .card header { margin: 0; max-width: none }
-.shell > header { background: #141d3b }
+.shell > header { background: var(--navy) }
 .shell nav .apart { margin-top: 1.25rem }
 .beside { display: grid; grid-template-columns: minmax(0, 1fr); gap: 1rem; align-items: start }
 @media (min-width: 68rem) { .beside { grid-template-columns: minmax(0, 1fr) 19rem } }

@@ -16,8 +16,8 @@ import ./loans_screen
 import ./people_screen
 import ./reset_screens
 import ./shell { Shell }
-import ./sign_in { SignInForm }
 import ./terms_screen
+import ./welcome { Welcome }
 
 // The page's settings, which an ordinary app leaves as they are.
 const config = site.Config {}
@@ -35,7 +35,7 @@ view Home() at "/" in Shell {
 view ErrorPage(error: CallError) at else in Layout {
   // If a session has just ended, the layout is already offering a sign-in.
   if error.kind is :signed_out and not Server.session_ended {
-    <SignInForm/>
+    <Welcome/>
   } else {
     <main class="flow narrow">
       <h1>{error.message}</h1>

@@ -29,3 +29,11 @@ pub view Field(label: Str, ...input) {<div><label>{label} <input .../></label></
 pub view Stat(label: Str, figure: Str, is_alarming: Bool = false) {
   <div><dt>{label}</dt><dd class.alarming={is_alarming}>{figure}</dd></div>
 }
+
+// One point about how lending works.
+pub view Clause(icon: icons.Drawing, title: Str, children: view()) {
+  <div class="clause">
+    <span class="tile"><Icon name={icon}/></span>
+    <div><h2>{title}</h2><p class="muted">children()</p></div>
+  </div>
+}

@@ -1,12 +1,12 @@
 // How lending works, in the desk's own numbers. Staff change them here.
 import editing { Draft }
-import icons { Icon }
+import icons
 import widgets/toasts
 import ../../share/days { count_days }
 import ../../share/terms { Terms }
 import ../../src/account
 import ../../src/policy
-import ./layout { Field }
+import ./layout { Clause, Field }
 import ./shell { Shell }
 
 view TermsScreen() at "/terms" in Shell {
@@ -54,13 +54,6 @@ view TermsInWords(terms: Terms, time_zone: Str) {
     <Clause icon={icons.receipt} title="Late fees have a limit">
       "Each item has a fee for every day that it's late, whether or not the desk is open. It stops at the item's price."
     </Clause>
-  </div>
-}
-
-pub view Clause(icon: icons.Drawing, title: Str, children: view()) {
-  <div class="clause">
-    <span class="tile"><Icon name={icon}/></span>
-    <div><h2>{title}</h2><p class="muted">children()</p></div>
   </div>
 }
 
