@@ -12,7 +12,9 @@
 
 /* The frame */
 .card p, .card footer, .card header { margin: 0; max-width: none }
-.shell > header { background: var(--navy) }
+.shell > header, .shell > header nav { background: var(--navy) }
+.shell > header nav a:is([aria-current], :hover) { background: #ffffff1c }
+.flow > .alert { max-width: none; margin-bottom: 1.5rem }
 .shell nav .apart { margin-top: 1.25rem }
 .beside { display: grid; grid-template-columns: minmax(0, 1fr); gap: 1rem; align-items: start }
 @media (min-width: 68rem) { .beside { grid-template-columns: minmax(0, 1fr) 19rem } }
@@ -20,13 +22,15 @@
 /* Forms */
 .pair { display: grid; grid-template-columns: 1fr 1fr; gap: 1rem; align-items: start }
 .buttons { display: inline-flex; gap: .25rem }
+input[role=combobox] { width: 100% }
 .short-form { max-width: 34rem }
 
 /* Items */
 .item-label { display: inline-flex; align-items: center; gap: .75rem; min-width: 0 }
+.item-link:not(:hover) { text-decoration: none }
 .item-name { display: block; font-weight: 600; color: var(--foreground); overflow-wrap: anywhere }
 .item-header { --tile: 3.5rem }
-.item-header hgroup { flex: 1 1 12rem }
+.item-header hgroup { flex: 1 1 12rem; margin-inline-start: .5rem }
 .description { white-space: pre-line; overflow-wrap: anywhere }
 .tag { display: block; font: 400 .75rem ui-monospace, monospace; color: var(--muted-foreground) }
 .tile {
@@ -60,12 +64,14 @@
 .listing footer small { display: block }
 
 /* Loans */
+.holds li { flex-wrap: wrap; justify-content: space-between; gap: .5rem .75rem }
+.holds li > div { flex: 1 1 18rem }
 .holds li > p { flex: 0 1 auto }
 .loan { --tile: 3rem; display: grid; gap: 1rem; grid-template-columns: minmax(0, 1fr) }
 .loan > header, .loan > footer { display: flex; flex-wrap: wrap; align-items: center; gap: .5rem 1rem }
 .loan > footer p { flex: 1 1 16rem }
 .loan .item-name { font-size: 1.1rem }
-.due { display: grid; margin-inline-start: auto; text-align: end }
+.loan .due { display: grid; margin-inline-start: auto; text-align: end }
 .due strong { font-size: 1.4rem; line-height: 1.2 }
 .moves { display: grid; gap: .5rem; margin: 0; padding: 0; list-style: none }
 .moves li { display: flex; gap: .6rem; margin: 0; max-width: none }
@@ -111,6 +117,7 @@
 
 /* Signing in */
 .sign-in { width: 100%; max-width: 24rem; margin-inline: auto }
+.sign-in button { width: 100% }
 .signed-out { visibility: hidden }
 .sign-in-again { width: 26rem; border: 0; background: none; box-shadow: none }
 .sign-in-again[open] { display: grid; gap: 1rem }

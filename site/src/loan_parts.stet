@@ -54,7 +54,9 @@ pub view LoanCell(loan: LoanSummary, field: Str) {
 
 // The same for the staff's tables, which name the borrower too.
 pub view LoanRowCell(row: LoanRow, field: Str) {
-  if field.strip_prefix("loan.") is some(part) {
+  if field == "loan.item.name" {
+    <a class="item-link" href="/inventory/{row.loan.item_id}"><ItemLabel item={row.loan.item}/></a>
+  } else if field.strip_prefix("loan.") is some(part) {
     <LoanCell loan={row.loan} field={part}/>
   } else {
     {row.borrower}

@@ -1,4 +1,4 @@
-.timeline { display: grid; gap: .5rem; padding-top: 1.1rem; grid-template-columns: minmax(0, 1fr) }
+.timeline { display: grid; gap: .5rem; margin: 0; padding-top: 1.1rem; grid-template-columns: minmax(0, 1fr) }
 .strip { display: flex; gap: 2px; height: 1.5rem }
 .strip span { position: relative; flex: 1; border-radius: 3px }
 .strip.dense { gap: 0 }
@@ -21,3 +21,8 @@ i.shut { background-color: var(--muted-foreground) }
 .legend div { display: flex; flex-wrap: wrap; justify-content: center; gap: 0 1rem }
 .legend small { white-space: nowrap }
 .legend i { display: inline-block; width: .7rem; height: .7rem; margin-inline-end: .35rem; border-radius: 2px }
+
+@media (max-width: 40rem) {
+  .legend { flex-wrap: wrap; row-gap: .25rem }
+  .legend div { order: 1; width: 100%; justify-content: start }
+}
