@@ -41,7 +41,7 @@ The brief doesn't settle these. Each says what the app does today.
 - Staff choose each due date. It has to be an open day, no sooner than the guaranteed period ends and at most two years away.
 - Those who recall an item form a line. When it comes back, it's held for the first of them, and can't be lent to anyone else.
 - If others are still in line when an item is picked up, the new checkout is recalled from the start.
-- A student can only have a few recalls at a time.
+- A student can only have a few recalls at a time. If theirs was a checkout's first, it counts until that item is due or back, even if they cancel it, and staff can still see that it was theirs.
 - Closing a day puts off the due dates and pickups that fall on it, unless it has already passed. Opening it again doesn't bring them back.
 - A closure can't begin in the past, and the desk has to keep at least one weekday open.
 - A renewal adds the usual loan's length to the due date. A loan that's overdue, or has ever been recalled, can't be renewed.

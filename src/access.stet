@@ -89,6 +89,18 @@ pub fn State.remove_recall(edit self, id: Str) {
   @recallers.remove(id)
 }
 
+pub fn State.first_recaller_of(self, _staff: Staff, loan_id: Str) -> Text? {
+  @first_recallers.get(loan_id)
+}
+
+pub fn State.loans_recalled_by(self, user: User) -> List<Loan> {
+  @first_recallers.all_with_key(it => it.person, user.id).keys().map(id => @loan(id))
+}
+
+pub fn State.set_first_recaller(edit self, loan_id: Str, person_id: Str) {
+  @first_recallers.put(loan_id, person_id)
+}
+
 // ## Mail
 // These let a student's mutation write to another student without finding out who that is.
 

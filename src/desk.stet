@@ -90,6 +90,10 @@ export mutation check_out(
   granted = if is_recalled { asked.recalled(db.calendar, today) } else { asked }
   loan_id = tx.new_id()
   db.add_loan(loan_id, borrower_id, granted)
+  if is_recalled {
+    db.set_first_recaller(loan_id, db.recaller_of(staff, waiting[1]))
+  }
+
   db.mail_borrower(edit tx, loan_id, letters.checked_out(db.item(item_id), granted))
   Receipt { loan_id, due: granted.due, is_recalled }
 }

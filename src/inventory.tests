@@ -65,6 +65,7 @@ test "staff see who has had an item and who wants it, and can shorten the line"
     tab.click("Remove cy")
     tab.click("Take them out")
     expect tab.is_visible("Remove bo") and not tab.is_visible("Remove cy")
+    expect column(tab, 6) == ["cy", "–"]
   })
 }
 

@@ -30,7 +30,7 @@ test "new terms apply to new checkouts, and not to earlier ones" with test_tabs 
   })
 }
 
-test "a student at their limit has to cancel a recall before placing another" {
+test "a student can't get round their limit on recalls by canceling each one" {
   play(() => {
     campus = Campus()
     bo = campus.bo.client
@@ -39,6 +39,9 @@ test "a student at their limit has to cancel a recall before placing another" {
     first = recall(bo, campus.camera)
     expect recall(bo, campus.drill) fails e and e.message.contains("only have 1 recall at a time")
     bo.send(Server.recalls.cancel(first))
+    pass_days(7)
+    expect recall(bo, campus.drill) fails e and e.message.contains("until its item is due")
+    pass_days(1)
     _ = recall(bo, campus.drill)
   })
 }

@@ -39,6 +39,22 @@ pub fn catalog_hides_recallers(
   proof_only(identical(before, after))
 }
 
+pub fn catalog_hides_first_recallers(
+  edit db: State,
+  user: User,
+  now: Now,
+  loan_id: Text,
+  other_id: Text,
+) -> ProofOnly<Bool> fails nothing {
+  claim result
+
+  if db.first_recallers.get(loan_id) == user.id or other_id == user.id { return proof_only(true) }
+  before = answer(() => catalog.list(user, db, now))
+  db.first_recallers.put(loan_id, other_id)
+  after = answer(() => catalog.list(user, db, now))
+  proof_only(identical(before, after))
+}
+
 // A refusal could give a person away too, so that's compared as well.
 type Answer<T, E> = shown(T) | refused(E)
 

@@ -18,6 +18,7 @@ pub fn offer_for(db: State, item_id: Str, today: Day) -> Offer {
 export mutation place(user: User, edit db: State, edit tx: Tx, seen: Seen<Offer>) -> Text {
   (item_id, today) = (seen.value.item_id, db.today(tx.now))
   check_may_recall(db, user, item_id)
+  check_within_limit(db, user, item_id, today)
   seen.check_unchanged(
     offer_for(db, item_id, today),
     message: "The day that you could expect it has changed. Check it, and try again.",
@@ -35,6 +36,7 @@ fn recall_open_loan(edit db: State, edit tx: Tx, item_id: Str, today: Day) {
   if recalled == current { return }
 
   db.loans.put(loan_id, recalled)
+  db.set_first_recaller(loan_id, tx.user_id)
   item = db.item(item_id)
   letter = if recalled.due < current.due {
     letters.due_date_moved(item, recalled)
@@ -55,10 +57,22 @@ fn check_may_recall(db: State, user: User, item_id: Str) {
   if db.whereabouts(item_id) is :on_shelf {
     fail calls.invalid("This item is on the shelf, so just ask for it at the desk.")
   }
+}
 
-  if db.own_recall_ids(user).size >= db.terms.recall_limit {
+// A canceled recall still counts while it's cutting a loan short. Otherwise one person could
+// shorten every checkout at the desk, by recalling and canceling each in turn.
+fn check_within_limit(db: State, user: User, item_id: Str, today: Day) {
+  var item_ids = Set.of(db.own_recall_ids(user).map(id => db.recall(id).item_id))
+  for recalled in db.loans_recalled_by(user) {
+    if recalled.is_out() and recalled.due >= today { item_ids.add(recalled.item_id) }
+  }
+
+  item_ids.add(item_id)
+  if item_ids.size > db.terms.recall_limit {
     limit = db.terms.recall_limit.with_noun("recall", "recalls")
-    fail calls.invalid("You can only have {limit} at a time. Cancel one first.")
+    fail calls.invalid(
+      "You can only have {limit} at a time. One that you've canceled may count until its item is due."
+    )
   }
 }
 

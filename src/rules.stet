@@ -19,6 +19,7 @@ pub State is saved_state.Stored {
       names: _,
       borrowers: _,
       recallers: _,
+      first_recallers: _,
     } = after
 
     is_staff = tx.role >= Role.staff.rank()
@@ -77,7 +78,9 @@ pub State is saved_state.Stored {
 
 // A hold that has lapsed is removed by a job, which acts for nobody.
 fn only_own_recalls(before: State, after: State, tx: Tx) -> Bool {
-  after.recallers.all_changes(before.recallers, (id, old_owner, new_owner) => {
+  signs_own_name =
+    after.first_recallers.all_changes(before.first_recallers, (_, _, owner) => owner == tx.user_id)
+  signs_own_name and after.recallers.all_changes(before.recallers, (id, old_owner, new_owner) => {
     if new_owner is some(owner) { return old_owner is none and owner == tx.user_id }
     old_owner == tx.user_id
       or (before.recalls.get(id) is some(recall) and recall.has_lapsed(after.today(tx.now)))

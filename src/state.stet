@@ -76,6 +76,9 @@ pub type State {
   names: store.Table<Text, UserName> = store.Table(),                            // by account id
   borrowers: store.Table<Text, Text, store.InMemory, ByPerson> = store.Table(),  // by loan id
   recallers: store.Table<Text, Text, store.InMemory, ByPerson> = store.Table(),  // by recall id
+
+  // Who first recalled each loan, by its id. This stays even if they cancel.
+  first_recallers: store.Table<Text, Text, store.InMemory, ByPerson> = store.Table(),
 }
 
 pub State is store.Tables

@@ -52,6 +52,7 @@ test "a student only places and cancels their own recalls" {
   rule = "a student only places and cancels their own recalls"
   expect broken_rule("cy", db => db.add_recall("another", "cy", recall)) is none
   expect broken_rule("ann", db => db.add_recall("another", "cy", recall)) == rule
+  expect broken_rule("ann", db => db.set_first_recaller("loan", "cy")) == rule
   expect broken_rule(each("bo", "sam"), db => db.remove_recall("recall")) is none
   expect broken_rule(each("ann", ""), db => db.remove_recall("recall")) == rule
 }

@@ -64,11 +64,15 @@ fn standing(saved: Loan, today: Day) -> Standing {
   if saved.recalled_on is none { :on_time } else { :recalled }
 }
 
-// Staff also see who the borrower is.
-pub data LoanRow { loan: LoanSummary, borrower: Text }
+// Staff also see who borrowed the item, and who first recalled it.
+pub data LoanRow { loan: LoanSummary, borrower: Text, recalled_by: Text? }
 
 pub LoanRow is fields.Fields { writes_null = true }
 
 pub fn loan_row(db: State, staff: Staff, id: Str, today: Day) -> LoanRow {
-  LoanRow { loan: summary(db, id, today), borrower: db.name_of(staff, db.borrower_of(staff, id)) }
+  LoanRow {
+    loan: summary(db, id, today),
+    borrower: db.name_of(staff, db.borrower_of(staff, id)),
+    recalled_by: db.first_recaller_of(staff, id).map(person_id => db.name_of(staff, person_id)),
+  }
 }

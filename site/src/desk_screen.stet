@@ -110,7 +110,7 @@ pub view ReturnButton(row: LoanRow) {
   action take_back() {
     skip if running
 
-    LoanRow { loan, borrower } = copy row
+    LoanRow { loan, borrower, .. } = copy row
     timing: Text = if loan.days_late > 0 { "{count_days(loan.days_late)} late" } else { "on time" }
     is_back = await dialog.confirm(
       "Is {loan.item.title()} back?",

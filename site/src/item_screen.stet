@@ -112,6 +112,7 @@ view History(loans: List<LoanRow>) {
     column("loan.due", "Due"),
     column("loan.returned_on", "Returned"),
     column("loan.fee", "Late fee"),
+    column("recalled_by", "Recalled by"),
   ]
   live table = data_table.table(loans, row => row.loan.id, @columns)
 

@@ -58,6 +58,8 @@ pub view LoanRowCell(row: LoanRow, field: Str) {
     <a class="item-link" href="/inventory/{row.loan.item_id}"><ItemLabel item={row.loan.item}/></a>
   } else if field.strip_prefix("loan.") is some(part) {
     <LoanCell loan={row.loan} field={part}/>
+  } else if field == "recalled_by" {
+    {row.recalled_by else "–"}
   } else {
     {row.borrower}
   }
