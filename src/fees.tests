@@ -88,3 +88,19 @@ test "a fee isn't collected at an amount that a new price has changed" {
     campus.sam.send(settling(loan_id, 3))
   })
 }
+
+test "a question about a fee goes away if a colleague settles it meanwhile" with test_tabs {
+  play(() => {
+    campus = Campus()
+    anns = campus.lend(campus.camera, campus.ann, until: 9)
+    _ = returned_late(campus, campus.bo)
+    campus.take_back(anns)
+    tab = campus.sam.open_tab("/fees")
+    tab.click("Waive ann's $5.00")
+    campus.sam.send(settling(anns, 5))
+    scenarios.wait(5s)
+
+    // Ann's row has gone, and its question with it.
+    expect not tab.is_visible("Waive it") and column(tab, 2) == ["bo"]
+  })
+}

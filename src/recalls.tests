@@ -94,3 +94,16 @@ test "a canceled hold passes down the line, and only its owner or staff can canc
     expect held_for(campus) == [("cy", march(4))]
   })
 }
+
+test "a recall is saved whole and once, even if the server crashes or its disk fails" {
+  set_time_limit(5m)
+  play(() => {
+    campus = Campus()
+    _ = campus.lend(campus.camera, campus.ann)
+    retrying = campus.bo.client.with_header("idempotency-key", "first-recall")
+    _ = simulate(() => retrying.post_call(recalling(campus.camera, 8)))
+    _ = retrying.send(recalling(campus.camera, 8))
+    expect campus.open_loans().map(it => (it.due, it.moves.size)) == [(march(8), 1)]
+    expect campus.sam.send(Server.desk.board()).waiting == 1
+  })
+}

@@ -1,0 +1,56 @@
+#!/bin/sh
+# Lends 2,000 items through the built server, and then closes the day on which they're all due.
+exec python3 - <<'PYTHON'
+import datetime, http.cookiejar, json, os, socket, subprocess, tempfile, time, urllib.request, uuid
+
+ITEMS = 2000
+with socket.socket() as probe:
+    probe.bind(("127.0.0.1", 0))
+    port = probe.getsockname()[1]
+site = f"http://127.0.0.1:{port}"
+browser = urllib.request.build_opener(
+    urllib.request.ProxyHandler({}), urllib.request.HTTPCookieProcessor(http.cookiejar.CookieJar()))
+
+
+def call(export, **arguments):
+    headers = {"content-type": "application/json", "origin": site, "idempotency-key": str(uuid.uuid4())}
+    request = urllib.request.Request(f"{site}/_calls/{export}", json.dumps(arguments).encode(), headers)
+    return json.loads(browser.open(request, timeout=30).read() or "null")
+
+
+def wait_for_server():
+    for _ in range(300):
+        try:
+            return browser.open(f"{site}/healthz")
+        except OSError:
+            time.sleep(0.1)
+
+
+def lend_everything_and_close():
+    call("account/sign_in", email="admin@example.com", password="a-password")
+    borrower = call("desk/borrowers")[0]["id"]
+    day = call("desk/choices")["usual_due"]
+    due = str(datetime.date(1970, 1, 1) + datetime.timedelta(day))
+    for number in range(ITEMS):
+        item = call("inventory/add", details={"name": "Camera", "tag": f"C{number}", "price": 100})
+        call("desk/check_out", item_id=item, borrower_id=borrower, due=due)
+
+    started = time.monotonic()
+    call("schedule/add_closure", name="Snow", first=due)
+    loans = call("desk/board")["loans"]
+    assert len(loans) == ITEMS and all(row["loan"]["due"] > day for row in loans)
+    assert len(call("catalog/list")["listings"]) == ITEMS
+    print(f"Moved and listed {ITEMS} loans in {time.monotonic() - started:.2f} s.")
+
+
+with tempfile.TemporaryDirectory() as folder:
+    settings = {"PORT": str(port), "DATA": f"{folder}/data",
+                "ADMIN_EMAIL": "admin@example.com", "ADMIN_PASSWORD": "a-password"}
+    server = subprocess.Popen([os.environ["PROGRAM"]], env=os.environ | settings, stderr=subprocess.DEVNULL)
+    try:
+        wait_for_server()
+        lend_everything_and_close()
+    finally:
+        server.terminate()
+        server.wait()
+PYTHON
