@@ -107,6 +107,21 @@ test "the timeline has a cell for each day, from the checkout to the first due d
   })
 }
 
+test "a borrower is told their guarantee, and no screen calls them late on their due day" {
+  play(() => {
+    campus = Campus()
+    _ = campus.lend(campus.camera, campus.ann, until: 10)
+    tab = campus.ann.client.open_tab("/loans")
+    expect tab.has_text(css(".loan"), "It's yours until at least Mon, Mar 8.")
+
+    pass_days(9)
+    tab.reload()
+    expect tab.texts(css(".due > *")) == ["Wed, Mar 10", "Due today"]
+    expect campus.bo.client.open_tab("/equipment").is_visible("Due Wed, Mar 10")
+    expect campus.sam.open_tab("/fees?group=growing").is_visible("Nothing is overdue.")
+  })
+}
+
 // ## Renewals
 
 fn renewing(loan_id: Str, due: Int) -> calls.ExportCall<Day> {

@@ -147,3 +147,24 @@ test "a student's calendar has only their own due dates, and nothing to edit" wi
     }
   })
 }
+
+test "in the middle of a closure, a student is told when the desk opens again" with test_tabs {
+  play(() => {
+    campus = Campus()
+    _ = campus.sam.send(opening_only([:thursday, :tuesday]))
+    for (first, last) in [(30, 30), (15, 19), (2, 4)] { campus.sam.send(closing(first, last)) }
+    pass_days(15)
+    tab = campus.ann.client.open_tab("/calendar")
+    expect tab.is_visible("The desk is closed today, and opens on Tue, Mar 23.")
+    expect tab.is_visible("Tuesday and Thursday")
+    expect tab.texts(css(".closure small")) == ["Mon, Mar 15 to Fri, Mar 19", "Tue, Mar 30"]
+  })
+}
+
+test "the due date that a checkout suggests is an open day" {
+  play(() => {
+    sam = Campus().sam
+    sam.send(closing(29, 30))
+    expect sam.send(Server.desk.choices()).usual_due == march(31)
+  })
+}
