@@ -36,16 +36,18 @@ The brief doesn't settle these. Each says what the app does today.
 - An item is never out to two people at once.
 
 ## Other rules that a user would notice
+- Until staff change them, the desk is open from Monday to Friday in UTC. A loan lasts 28 days, with 7 guaranteed, 3 of notice, 3 to pick up and one renewal, and a student may have 3 recalls.
 - A day is a calendar day in the desk's time zone, and an item is on time until the end of its due day.
 - No two items have the same tag, whatever its case.
 - Staff choose each due date. It has to be an open day, no sooner than the guaranteed period ends and at most two years away.
 - Those who recall an item form a line. When it comes back, it's held for the first of them, and can't be lent to anyone else.
 - If others are still in line when an item is picked up, the new checkout is recalled from the start.
-- A student can only have a few recalls at a time. If theirs was a checkout's first, it counts until that item is due or back, even if they cancel it, and staff can still see that it was theirs.
+- If a student's recall was a checkout's first, it counts toward their limit until that item is due or back, even if they cancel it, and staff can still see that it was theirs.
 - Closing a day puts off the due dates and pickups that fall on it, unless it has already passed. Opening it again doesn't bring them back.
 - A closure can't begin in the past, and the desk has to keep at least one weekday open.
 - A renewal adds the usual loan's length to the due date. A loan that's overdue, or has ever been recalled, can't be renewed.
-- Staff mark a fee as paid or waived, in full, once the item is back. The app takes no payments.
+- Staff mark a fee as paid or waived, in full, once the item is back. The app takes no payments, and its amounts are in dollars.
+- The fees screen lists the settled fees of the latest 500 checkouts that had one. Older ones are in each item's history.
 - An item is retired and not deleted. That cancels its recalls, but a checkout that it's on still has to be returned.
 - A borrower is emailed at checkout, at the first recall and when a closure moves their date. Someone in line is emailed when the item is held for them, and if the desk ends their recall.
 - A disabled account gets no mail.

@@ -28,7 +28,7 @@ view FeesScreen(edit group: Group = :owed) at "/fees" in Shell {
   </header>
   <dl class="stats">
     <Stat label="Owed for returned items" figure={total(@ledger.owed)}/>
-    <Stat label="Building up on overdue items" figure={total(@ledger.growing)}/>
+    <Stat label="Still building up" figure={total(@ledger.growing)}/>
   </dl>
   <tabs.Tabs
     id="fees"
