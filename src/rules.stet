@@ -148,9 +148,10 @@ fn caps_fees(before: State, after: State) -> Bool {
 }
 
 fn charges_once(before: State, after: State) -> Bool {
-  all_loan_edits(before, after, (was, loan) => {
-    loan.settlement == was.settlement
-      or (was.settlement is none and was.returned_on is some(day) and day > was.due)
+  after.loans.all_changes(before.loans, (_, old_loan, new_loan) => {
+    if new_loan?.settlement == old_loan?.settlement { return true }
+    was = old_loan else return false
+    was.settlement is none and was.returned_on is some(day) and day > was.due
   })
 }
 

@@ -76,6 +76,7 @@ pub fn clear_closed_days(edit db: State, edit tx: Tx) {
   line.fit_holds_to_calendar(edit db, edit tx, today)
   put_off_loans(edit db, edit tx, today)
 
+  // This is the form in which rules.stet asks for it.
   prove every id in db.loan_ids(:out) {
     db.loans.row(id) is some(open) and (open.due < today or db.calendar.is_open(open.due))
   }

@@ -15,10 +15,15 @@ const anns_loan = Loan {
 const recall = Recall { item_id: "camera", placed_on: march(2) }
 
 // Makes an edit on Tuesday, March 9, and returns the rule that it breaks. Only Sam is staff.
-fn broken_rule(user_id: Str, from: Loan = anns_loan, make_edit: fn(edit State)) -> Text? {
+fn broken_rule(
+  user_id: Str,
+  from: Loan = anns_loan,
+  borrower_id: Str = "ann",
+  make_edit: fn(edit State),
+) -> Text? {
   var before = State {}
   before.items.insert("camera", Item { details: camera })
-  before.add_loan("loan", "ann", from)
+  before.add_loan("loan", borrower_id, from)
   before.add_recall("recall", "bo", recall)
 
   role = if user_id == "sam" { Role.staff } else { Role.student }
@@ -122,12 +127,15 @@ test "a fee never exceeds the item's price" {
 
 test "only a late return is charged, and only once" {
   loan = each(anns_loan, Loan { ..returned_late, due: march(9) }, charged(returned_late, 5))
-  expect rule_against(loan, charged(loan, 10)) == "only a late return is charged, and only once"
+  rule = "only a late return is charged, and only once"
+  expect rule_against(loan, charged(loan, 10)) == rule
+  expect broken_rule("sam", db => db.add_loan("another", "bo", charged(returned_late, 5))) == rule
 }
 
 test "only staff settle a fee, and never their own" {
   rule = "only staff settle a fee, and never their own"
   paid = charged(returned_late, 5)
   expect broken_rule(each("ann", "bo"), returned_late, db => db.loans.put("loan", paid)) == rule
-  expect broken_rule("sam", db => db.add_loan("another", "sam", paid)) == rule
+  expect broken_rule("sam", returned_late, borrower_id: "sam", db => db.loans.put("loan", paid))
+    == rule
 }
