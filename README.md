@@ -20,7 +20,8 @@ These hold for every mutation and job (src/rules.stet):
 These hold for the functions that decide:
 - A first recall gives the earliest open day that leaves both the guaranteed period and the notice, unless the item is due by then anyway. A second changes nothing (src/loan.stet).
 - A late fee is nothing for an item that's on time, and is never over the price (src/loan.stet).
-- The catalog that a student gets is the same whichever other person holds or recalled an item (src/privacy.stet).
+
+A student's replies and refusals are the same whoever else holds or recalled each item, and whatever those people are called (src/privacy.stet). That covers the catalog, their own loans and recalls, the calendar, the terms, and placing a recall, canceling one and renewing. It says nothing of timing, mail or a call that panics, and a new export needs a proof of its own.
 
 The proofs take today's date and each day's weekday as given. Working those out is only tested.
 
@@ -28,7 +29,7 @@ The proofs take today's date and each day's weekday as given. Working those out 
 No loan is due before its guaranteed period ends, no item is out twice, and a student only places or cancels their own recalls. A change that broke one of these wouldn't be saved.
 
 ## What's only tested
-- **That no other reply tells a student who holds or recalled an item.** Loans and recalls name nobody, and the tables that do are private to State, behind src/access.stet. Tests play a scene with two different people, and compare all that a third is sent. Staff could still give a name away by typing it in a description.
+- **That the server as a whole never tells a student who holds or recalled an item.** Loans and recalls name nobody, and the tables that do are private to State, behind src/access.stet. Tests play a scene with two different people, and compare all that a third is sent. Staff could still give a name away by typing it in a description.
 - The order of the line, holds, the limit on recalls, renewals, mail and reminders.
 - The exact due dates and fees that the server sends, which src/model.tests compares with a plain model.
 - All that the page shows, and what happens with stale screens, races, lost replies and crashes.

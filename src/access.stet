@@ -4,6 +4,16 @@ part of state
 
 pub fn is_staff(user: User) -> Bool { user.role >= Role.staff.rank() }
 
+// Whose each loan or recall is, by its id.
+type People = store.Table<Text, Text, store.InMemory, ByPerson>
+
+fn ids_of(people: People, person_id: Str) -> List<Text> {
+  claim every id: Text { result.has(id) == (people.row(id) == person_id) }
+  claim every i in 1..result.size { result[i - 1] < result[i] }
+
+  people.all_with_key(it => it.person, person_id).keys()
+}
+
 // ## Names
 
 pub fn State.own_name(self, user: User) -> Text { @names.get(user.id) else "" }
@@ -27,7 +37,7 @@ pub fn State.has_borrowed(self, _staff: Staff, person_id: Str) -> Bool {
 pub fn State.own_loan_ids(self, user: User) -> List<Text> {
   claim every id in result { @borrowers.row(id) == user.id }
 
-  @borrowers.all_with_key(it => it.person, user.id).keys()
+  ids_of(@borrowers, user.id)
 }
 
 // Someone else's loan gets the same answer as one that doesn't exist.
@@ -57,14 +67,16 @@ pub fn State.recaller_of(self, _staff: Staff, recall_id: Str) -> Text {
 }
 
 pub fn State.recall_ids_of(self, _staff: Staff, person_id: Str) -> List<Text> {
-  @recallers.all_with_key(it => it.person, person_id).keys()
+  ids_of(@recallers, person_id)
 }
 
 pub fn State.own_recall_ids(self, user: User) -> List<Text> {
   claim every id in result { @recallers.row(id) == user.id }
 
-  @recallers.all_with_key(it => it.person, user.id).keys()
+  ids_of(@recallers, user.id)
 }
+
+pub fn State.is_own_recall(self, user: User, id: Str) -> Bool { @recallers.get(id) == user.id }
 
 // The front of the line is place 1.
 pub fn State.place_in_line(self, user: User, item_id: Str) -> Int? {
@@ -94,7 +106,7 @@ pub fn State.first_recaller_of(self, _staff: Staff, loan_id: Str) -> Text? {
 }
 
 pub fn State.loans_recalled_by(self, user: User) -> List<Loan> {
-  @first_recallers.all_with_key(it => it.person, user.id).keys().map(id => @loan(id))
+  ids_of(@first_recallers, user.id).map(id => @loan(id))
 }
 
 pub fn State.set_first_recaller(edit self, loan_id: Str, person_id: Str) {

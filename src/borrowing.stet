@@ -15,17 +15,17 @@ export query mine(user: User, db: State, now: Now) -> Overview {
   Overview {
     today,
     loans: db.own_loan_ids(user).map(id => summary(db, id, today)),
-    recalls: db.own_recall_ids(user).map(id => own_recall(db, user, id)),
+    recalls: db.own_recall_ids(user).map(id => own_recall(db, id)),
   }
 }
 
-fn own_recall(db: State, user: User, id: Str) -> OwnRecall {
+fn own_recall(db: State, id: Str) -> OwnRecall {
   item_id = db.recall(id).item_id
   OwnRecall {
     id,
     item: db.item(item_id).details,
     whereabouts: db.whereabouts(item_id),
-    place: db.place_in_line(user, item_id) else panic("their own recall is in the line"),
+    place: (db.line_for(item_id).find(id) else panic("a recall is in its item's line")) + 1,
   }
 }
 

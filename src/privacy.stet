@@ -1,63 +1,200 @@
-// Proofs that the catalog doesn't tell a student who holds or recalled an item. Each asks for it,
-// puts a different person on someone else's row, and asks again. Nothing calls these.
+// Proofs that no reply tells a student who holds or recalled an item. Each makes the same call at
+// two desks that differ only in who the other people are. Nothing calls these.
 part of state
 
-pub fn catalog_hides_holders(
-  edit db: State,
-  user: User,
-  now: Now,
-  loan_id: Text,
-  other_id: Text,
-) -> ProofOnly<Bool> fails nothing {
-  claim result
-
-  if db.borrowers.get(loan_id) == user.id or other_id == user.id { return proof_only(true) }
-  before = answer(() => catalog.list(user, db, now))
-  db.borrowers.put(loan_id, other_id)
-  after = answer(() => catalog.list(user, db, now))
-  proof_only(identical(before, after))
+// Any of the rows that name someone else may differ, and so may those people's names.
+pub spec fn State.looks_like(self, other: State, user: User) -> Bool {
+  identical(@calendar, other.calendar)
+    and identical(@terms, other.terms)
+    and identical(@time_zone, other.time_zone)
+    and identical(@items, other.items)
+    and identical(@loans, other.loans)
+    and identical(@recalls, other.recalls)
+    and @names.row(user.id) == other.names.row(user.id)
+    and has_same_rows(user, @borrowers, other.borrowers)
+    and has_same_rows(user, @recallers, other.recallers)
+    and has_same_rows(user, @first_recallers, other.first_recallers)
 }
 
-pub fn catalog_hides_recallers(
-  edit db: State,
-  user: User,
-  now: Now,
-  recall_id: Text,
-  other_id: Text,
-) -> ProofOnly<Bool> fails nothing {
+spec fn has_same_rows(user: User, one: People, other: People) -> Bool {
+  every id: Text { (one.row(id) == user.id) == (other.row(id) == user.id) }
+}
+
+// This doesn't call `is_staff`, or a mistake there would change the rule along with the code.
+pub spec fn is_student(user: User) -> Bool { user.role == Role.student.rank() }
+
+// ## Queries
+
+pub fn catalog_hides_others(db: State, other: State, user: User, now: Now) -> ProofOnly<Bool>
+    fails nothing {
+  proved require db.looks_like(other, user)
   claim result
 
-  if db.recallers.get(recall_id) == user.id or other_id == user.id { return proof_only(true) }
-  before = answer(() => catalog.list(user, db, now))
-  spec original = db
-  db.recallers.put(recall_id, other_id)
   prove every item_id: Text {
-    db.place_in_line(user, item_id) == original.place_in_line(user, item_id)
+    db.place_in_line(user, item_id) == other.place_in_line(user, item_id)
   }
 
-  after = answer(() => catalog.list(user, db, now))
-  proof_only(identical(before, after))
+  here = answer(() => catalog.list(user, db, now))
+  there = answer(() => catalog.list(user, other, now))
+  proof_only(identical(here, there))
 }
 
-pub fn catalog_hides_first_recallers(
-  edit db: State,
-  user: User,
-  now: Now,
-  loan_id: Text,
-  other_id: Text,
-) -> ProofOnly<Bool> fails nothing {
+pub fn own_loans_hide_others(db: State, other: State, user: User, now: Now) -> ProofOnly<Bool>
+    fails nothing {
+  proved require db.looks_like(other, user)
   claim result
 
-  if db.first_recallers.get(loan_id) == user.id or other_id == user.id { return proof_only(true) }
-  before = answer(() => catalog.list(user, db, now))
-  db.first_recallers.put(loan_id, other_id)
-  after = answer(() => catalog.list(user, db, now))
-  proof_only(identical(before, after))
+  proof finds_same_ids(user, db.borrowers, other.borrowers)
+  proof finds_same_ids(user, db.recallers, other.recallers)
+  here = answer(() => borrowing.mine(user, db, now))
+  there = answer(() => borrowing.mine(user, other, now))
+  proof_only(identical(here, there))
+}
+
+pub fn due_dates_hide_others(db: State, other: State, user: User) -> ProofOnly<Bool> fails nothing {
+  proved require db.looks_like(other, user) and is_student(user)
+  claim result
+
+  proof finds_same_ids(user, db.borrowers, other.borrowers)
+  here = answer(() => schedule.due_dates(user, db))
+  there = answer(() => schedule.due_dates(user, other))
+  proof_only(identical(here, there))
+}
+
+// These are the rest of the queries in which a student reads the State.
+pub fn settings_hide_others(db: State, other: State, user: User, now: Now) -> ProofOnly<Bool>
+    fails nothing {
+  proved require db.looks_like(other, user)
+  claim result
+
+  here = (
+    answer(() => schedule.current(user, db, now)),
+    answer(() => policy.current(user, db)),
+    answer(() => account.my_name(user, db)),
+  )
+  there = (
+    answer(() => schedule.current(user, other, now)),
+    answer(() => policy.current(user, other)),
+    answer(() => account.my_name(user, other)),
+  )
+  proof_only(identical(here, there))
+}
+
+// ## Mutations
+// Each also leaves the two desks looking alike, so it saves nothing that a later reply could leak.
+
+pub fn recalling_hides_others(
+  edit db: State,
+  edit tx: Tx,
+  twin: State,
+  user: User,
+  seen: Seen<Offer>,
+) -> ProofOnly<Bool> fails nothing {
+  proved require db.looks_like(twin, user)
+  claim result
+
+  var other = db.with_people_of(twin), other_tx = copy tx
+  proof maps_go_by_entries()
+  proof finds_same_ids(user, db.recallers, other.recallers)
+  proof finds_same_ids(user, db.first_recallers, other.first_recallers)
+  prove db.place_in_line(user, seen.value.item_id) == other.place_in_line(user, seen.value.item_id)
+
+  here: Answer<Text> = :shown(recalls.place(user, edit db, edit tx, seen)) catch e {
+    answer(() => fail e)
+  }
+
+  // allow(lost-edit): The other desk is only for comparing.
+  there: Answer<Text> = :shown(recalls.place(user, edit other, edit other_tx, seen)) catch e {
+    answer(() => fail e)
+  }
+
+  prove identical(here, there)
+  prove has_same_rows(user, db.first_recallers, other.first_recallers)
+  prove has_same_rows(user, db.recallers, other.recallers)
+  prove identical(db.loans, other.loans)
+  prove identical(db.recalls, other.recalls)
+  proof_only(identical(here, there) and db.looks_like(other, user))
+}
+
+pub fn canceling_hides_others(
+  edit db: State,
+  edit tx: Tx,
+  twin: State,
+  user: User,
+  id: Text,
+) -> ProofOnly<Bool> fails nothing {
+  proved require db.looks_like(twin, user) and is_student(user)
+  claim result
+
+  var other = db.with_people_of(twin), other_tx = copy tx
+  proof maps_go_by_entries()
+  here: Answer<()> = :shown(recalls.cancel(user, edit db, edit tx, id)) catch e {
+    answer(() => fail e)
+  }
+
+  // allow(lost-edit): The other desk is only for comparing.
+  there: Answer<()> = :shown(recalls.cancel(user, edit other, edit other_tx, id)) catch e {
+    answer(() => fail e)
+  }
+
+  prove identical(here, there)
+  prove has_same_rows(user, db.recallers, other.recallers)
+  prove identical(db.recalls, other.recalls)
+  proof_only(identical(here, there) and db.looks_like(other, user))
+}
+
+pub fn renewing_hides_others(
+  edit db: State,
+  edit tx: Tx,
+  twin: State,
+  user: User,
+  id: Text,
+  seen: Seen<Day>,
+) -> ProofOnly<Bool> fails nothing {
+  proved require db.looks_like(twin, user) and tx.user_id == user.id
+  claim result
+
+  var other = db.with_people_of(twin), other_tx = copy tx
+  here: Answer<Day> = :shown(borrowing.renew(user, edit db, edit tx, id, seen)) catch e {
+    answer(() => fail e)
+  }
+
+  // allow(lost-edit): The other desk is only for comparing.
+  there: Answer<Day> = :shown(borrowing.renew(user, edit other, edit other_tx, id, seen)) catch e {
+    answer(() => fail e)
+  }
+
+  proof_only(identical(here, there) and db.looks_like(other, user))
+}
+
+// ## Helpers
+
+fn State.with_people_of(self, other: State) -> State {
+  State {
+    ..copy self,
+    names: copy other.names,
+    borrowers: copy other.borrowers,
+    recallers: copy other.recallers,
+    first_recallers: copy other.first_recallers,
+  }
+}
+
+// An index gives a person's rows in the order of their ids, whoever has the other rows.
+proof fn finds_same_ids(user: User, one: People, other: People) {
+  require has_same_rows(user, one, other)
+  claim identical(ids_of(one, user.id), ids_of(other, user.id))
+
+  same_members_sorted(ids_of(one, user.id), ids_of(other, user.id), (a, b) => a < b)
 }
 
 // A refusal could give a person away too, so that's compared as well.
-type Answer<T, E> = shown(T) | refused(E)
+type Answer<T> = shown(T) | refused(CallError) | failed(error.Error)
 
-fn answer<T, E>(ask: fn() -> T fails E) -> Answer<T, E> {
-  :shown(ask() catch refusal { return :refused(refusal) })
+fn answer<T>(ask: fn() -> T fails CallError | error.Error) -> Answer<T> {
+  :shown(ask()) catch e {
+    match e {
+      CallError(refusal) => :refused(refusal)
+      error.Error(failure) => :failed(failure)
+    }
+  }
 }

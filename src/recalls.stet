@@ -4,6 +4,7 @@ import server/backend { Tx, User }
 import ../share/days { Day }
 import ./letters
 import ./line
+import ./loan { Loan }
 import ./state { Recall, State }
 
 // What a student decides on: when the item would be due once they had recalled it. That's none if
@@ -59,16 +60,9 @@ fn check_may_recall(db: State, user: User, item_id: Str) {
   }
 }
 
-// A canceled recall still counts while it's cutting a loan short. Otherwise one person could
-// shorten every checkout at the desk, by recalling and canceling each in turn.
 fn check_within_limit(db: State, user: User, item_id: Str, today: Day) {
-  var item_ids = Set.of(db.own_recall_ids(user).map(id => db.recall(id).item_id))
-  for recalled in db.loans_recalled_by(user) {
-    if recalled.is_out() and recalled.due >= today { item_ids.add(recalled.item_id) }
-  }
-
-  item_ids.add(item_id)
-  if item_ids.size > db.terms.recall_limit {
+  wanted_ids = db.own_recall_ids(user).map(id => db.recall(id).item_id) + [Text(item_id)]
+  if count_recalls(wanted_ids, db.loans_recalled_by(user), today) > db.terms.recall_limit {
     limit = db.terms.recall_limit.with_noun("recall", "recalls")
     fail calls.invalid(
       "You can only have {limit} at a time. One that you've canceled may count until its item is due."
@@ -76,12 +70,21 @@ fn check_within_limit(db: State, user: User, item_id: Str, today: Day) {
   }
 }
 
+// A canceled recall still counts while it's cutting a loan short. Otherwise one person could
+// shorten every checkout at the desk, by recalling and canceling each in turn.
+fn count_recalls(wanted_ids: [Text], recalled_loans: [Loan], today: Day) -> Int {
+  var item_ids = Set.of(wanted_ids)
+  for recalled in recalled_loans {
+    if recalled.is_out() and recalled.due >= today { item_ids.add(recalled.item_id) }
+  }
+
+  item_ids.size
+}
+
 // The checkout keeps its earlier date, for the reason in NOTES.md.
 export mutation cancel(user: User, edit db: State, edit tx: Tx, id: Text) {
   db.check_may_cancel(user, id)
-  if not db.own_recall_ids(user).has(id) {
-    line.explain_end(db, edit tx, id, "The desk canceled it.")
-  }
+  if not db.is_own_recall(user, id) { line.explain_end(db, edit tx, id, "The desk canceled it.") }
 
   line.leave(edit db, edit tx, id)
 }

@@ -4,7 +4,8 @@ part access
 part privacy
 part rules
 
-import calls
+import calls { CallError, Seen }
+import error
 import tzdata
 import unicode
 import server/backend { Now, Staff, User }
@@ -15,11 +16,17 @@ import ../share/calendar { Calendar }
 import ../share/days { Day }
 import ../share/equipment { ItemDetails, Whereabouts }
 import ../share/terms { Terms }
+import ./account
+import ./borrowing
 import ./catalog
 import ./letters { Letter }
 import ./loan { Loan, Stage }
 import ./outbox
+import ./policy
+import ./recalls { Offer }
 import ./roles { Role }
+import ./schedule
+import ./summaries { summary }
 
 // A form shows the message that follows each `where`.
 pub type UserName = Text
