@@ -25,7 +25,8 @@ The brief doesn't settle these. Each says what the app does today.
 - A recall always leaves the borrower their guaranteed period and their full notice.
 - Nothing falls due on a day when the desk is closed.
 - Whenever a due date moves, the borrower can see why.
-- A checkout keeps the terms that it began with.
+- A checkout begins on the terms and the price of its day, and keeps them.
+- A return is final, and fixes the due date.
 
 ### Fees
 - A late fee never exceeds the item's price.

@@ -9,11 +9,12 @@ Open http://127.0.0.1:8081, sign in as that admin, and set the desk's time zone 
 To check a change, run `stet prove --thorough` and `stet test --thorough --scripts`. If a saved type has changed, run `stet accept` too.
 
 ## What's proved
-These hold for every mutation and job (src/rules.stet):
+These hold for every mutation and job (src/rules.stet), even for a checkout that's recalled from the start:
 - A due date only comes forward in the change that first marks its checkout as recalled, and then leaves the full notice.
 - A due date is only ever set to an open day, and a change to the calendar leaves nothing due on a closed day that's still to come.
 - Each move of a due date adds an entry to its loan's history. That the entry gives the right reason is only tested.
-- A checkout keeps its borrower and its terms.
+- A checkout begins with a borrower, the desk's terms and its item's price and daily fee as they are that day, and keeps them. A retired item isn't lent.
+- A return is dated the day that it's recorded, and neither that day nor the due date changes afterward.
 - Only staff change the items, the calendar or the terms, or record a checkout or a return.
 - A fee is settled only once, only for a late return, for no more than the item's price, and only by staff other than its borrower.
 

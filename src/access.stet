@@ -26,6 +26,11 @@ pub fn State.forget(edit self, person_id: Str) { @names.remove(person_id) }
 
 // ## Who holds an item
 
+// Only a claim can call this, so it gives nothing away.
+pub spec fn State.is_lent_to(self, loan_id: Str, person_id: Str) -> Bool {
+  @borrowers.row(loan_id) == person_id
+}
+
 pub fn State.borrower_of(self, _staff: Staff, loan_id: Str) -> Text {
   @borrowers.get(loan_id) else panic("a loan is saved with its borrower")
 }

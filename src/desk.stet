@@ -75,6 +75,15 @@ export mutation check_out(
   borrower_id: Text,
   due: time.Date,
 ) -> Receipt {
+  // The rules can't see a request, so this ties the saved loan to what was asked for.
+  claim if succeeds {
+    db.loans.row(result.loan_id) is some(saved)
+      and db.is_lent_to(result.loan_id, borrower_id)
+      and saved.item_id == item_id
+      and saved.first_due() == due.day_number()
+      and saved.due == result.due
+  }
+
   today = db.today(tx.now)
   agreed = Agreement(db.terms, db.item(item_id).details, today)
   check_is_free_for(db, staff, item_id, borrower_id)

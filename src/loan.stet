@@ -59,6 +59,9 @@ pub fn Loan.stage(self) -> Stage {
 
 // ## Due dates
 
+// The date that staff chose at checkout.
+pub fn Loan.first_due(self) -> Day { @moves.first()?.was else @due }
+
 // Only the first recall has any effect. It brings the due date forward to the first open day that
 // leaves both the guaranteed period and the notice, if that's any sooner.
 pub fn Loan.recalled(self, calendar: Calendar, today: Day) -> Loan {

@@ -73,6 +73,14 @@ pub State is saved_state.Stored {
       settles_for_others(before, after, is_staff, tx.user_id),
     )
     proved require kept_cashier
+
+    kept_start =
+      tx.keeps_rule("a checkout begins on that day's terms", begins_on_terms(before, after, tx.now))
+    proved require kept_start
+
+    kept_return =
+      tx.keeps_rule("a return is dated today, and is final", ends_at_return(before, after, tx.now))
+    proved require kept_return
   }
 }
 
@@ -101,6 +109,33 @@ fn keeps_deals(before: State, after: State) -> Bool {
     and all_loan_edits(before, after, (was, loan) => {
       loan.item_id == was.item_id and loan.agreed == was.agreed
     })
+}
+
+// This doesn't call `Agreement.new`, or a mistake there would change the rule along with the code.
+fn begins_on_terms(before: State, after: State, now: Moment) -> Bool {
+  (today, terms) = (after.today(now), before.terms)
+  after.loans.all_changes(before.loans, (id, old_loan, new_loan) => {
+    (none, some(loan)) = (old_loan, new_loan) else return true
+    item = before.items.get(loan.item_id) else return false
+    after.borrowers.has(id)
+      and not item.is_retired
+      and loan.agreed.out_on == today
+      and loan.agreed.guaranteed_until - today == terms.guaranteed_days
+      and loan.agreed.notice_days == terms.notice_days
+      and loan.agreed.renewals == terms.renewals
+      and loan.agreed.renewal_days == terms.loan_days
+      and loan.agreed.daily_fee == item.details.daily_fee
+      and loan.agreed.price == item.details.price
+  })
+}
+
+// A fee goes by the due date and the day of the return, so neither may change afterward.
+fn ends_at_return(before: State, after: State, now: Moment) -> Bool {
+  today = after.today(now)
+  all_loan_edits(before, after, (was, loan) => {
+    if was.is_out() and loan.is_out() { return true }
+    loan.returned_on == (was.returned_on else today) and loan.due == was.due
+  })
 }
 
 fn explains_moves(before: State, after: State) -> Bool {
@@ -162,10 +197,15 @@ fn settles_for_others(before: State, after: State, is_staff: Bool, user_id: Str)
   })
 }
 
-// Tests each loan that was there before the change, as it was and as it is. None may be removed.
+// Tests each loan that changed, as it was and as it is. None may be removed. A new one is compared
+// with the checkout that staff asked for, since it may have been recalled from the start.
 fn all_loan_edits(before: State, after: State, rule: fn(Loan, Loan) -> Bool) -> Bool {
   after.loans.all_changes(before.loans, (_, old_loan, new_loan) => {
-    was = old_loan else return true
-    new_loan is some(loan) and rule(was, loan)
+    loan = new_loan else return false
+    if old_loan is some(was) { return rule(was, loan) }
+
+    due = loan.first_due()
+    due >= loan.agreed.guaranteed_until
+      and rule(Loan { item_id: loan.item_id, agreed: loan.agreed, due }, loan)
   })
 }

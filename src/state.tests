@@ -3,12 +3,19 @@
 import ../share/days { march }
 import ../share/money { Money }
 import ../share/moves { Move }
-import ./inventory { camera }
+import ./inventory { camera, drill }
 import ./loan { Agreement, Settlement }
 
 const anns_loan = Loan {
   item_id: "camera",
   agreed: Agreement(Terms {}, camera, march(1)),
+  due: march(29),
+}
+
+// A checkout that's made on the day of the edit.
+const drill_loan = Loan {
+  item_id: "drill",
+  agreed: Agreement(Terms {}, drill, march(9)),
   due: march(29),
 }
 
@@ -23,6 +30,12 @@ fn broken_rule(
 ) -> Text? {
   var before = State {}
   before.items.insert("camera", Item { details: camera })
+  before.items.insert("drill", Item { details: drill })
+  before.items.insert("retired", Item {
+    details: ItemDetails { ..drill, tag: "OLD" },
+    is_retired: true,
+  })
+
   before.add_loan("loan", borrower_id, from)
   before.add_recall("recall", "bo", recall)
 
@@ -36,6 +49,10 @@ fn broken_rule(
 
 fn rule_against(from: Loan, to: Loan) -> Text? {
   broken_rule("sam", from, db => db.loans.put("loan", to))
+}
+
+fn rule_against_lending(loan: Loan) -> Text? {
+  broken_rule("sam", db => db.add_loan("another", "ann", loan))
 }
 
 // Moves a due date, without any of loan.stet's care.
@@ -69,7 +86,7 @@ test "only staff run the desk" {
     1 => db.calendar.open_weekdays.push(:sunday)
     2 => db.terms.notice_days = 9
     3 => db.time_zone = "Asia/Tokyo"
-    4 => db.add_loan("another", "ann", Loan { ..anns_loan, item_id: "drill" })
+    4 => db.add_loan("another", "ann", drill_loan)
     else => db.loans.put("loan", Loan { ..anns_loan, returned_on: march(9) })
   })
 
@@ -82,6 +99,44 @@ test "a checkout keeps its borrower and its terms" {
   expect rule_against(anns_loan, Loan { ..anns_loan, agreed: shorter }) == rule
   expect broken_rule("sam", db => db.borrowers.put("loan", "bo")) == rule
   expect broken_rule("sam", db => db.loans.remove("loan")) == rule
+}
+
+test "a checkout begins on that day's terms" {
+  (rule, fair) = ("a checkout begins on that day's terms", drill_loan.agreed)
+  agreed = each(
+    Agreement { ..fair, out_on: march(8) },
+    Agreement { ..fair, guaranteed_until: march(15) },
+    Agreement { ..fair, notice_days: 2 },
+    Agreement { ..fair, renewals: 0 },
+    Agreement { ..fair, renewal_days: 27 },
+    Agreement { ..fair, daily_fee: 3 },
+    Agreement { ..fair, price: 25 },
+  )
+
+  expect rule_against_lending(drill_loan) is none
+  expect rule_against_lending(Loan { ..drill_loan, agreed }) == rule
+  expect rule_against_lending(Loan { ..drill_loan, item_id: each("retired", "nothing") }) == rule
+  expect broken_rule("sam", db => db.loans.insert("nobody's", drill_loan)) == rule
+}
+
+test "a return is dated today, and is final" {
+  rule = "a return is dated today, and is final"
+  expect rule_against(anns_loan, Loan { ..anns_loan, returned_on: march(9) }) is none
+  expect rule_against(anns_loan, Loan { ..anns_loan, returned_on: march(each(8, 10)) }) == rule
+
+  returned = Loan { ..anns_loan, returned_on: march(5) }
+  rewritten = each(anns_loan, Loan { ..returned, returned_on: march(9) }, forced(returned, 30))
+  expect rule_against(returned, rewritten) == rule
+  expect rule_against(anns_loan, Loan { ..forced(anns_loan, 30), returned_on: march(9) }) == rule
+}
+
+test "a checkout that's recalled from the start follows the same rules as any other" {
+  long_notice = Loan { ..drill_loan, agreed: Agreement { ..drill_loan.agreed, notice_days: 10 } }
+  rushed = forced(Loan { ..long_notice, recalled_on: march(9) }, 16)
+  expect rule_against_lending(rushed) == "a recall leaves the full notice"
+  expect rule_against_lending(Loan { ..rushed, due: march(22) })
+    == "every move of a due date has a reason"
+  expect rule_against_lending(forced(drill_loan, 16)) == "only its first recall shortens a checkout"
 }
 
 test "every move of a due date has a reason" {
