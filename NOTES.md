@@ -23,6 +23,7 @@ The brief doesn't settle these. Each says what the app does today.
 ### Due dates
 - Only a recall brings a due date forward, and a second recall never shortens the same checkout again.
 - A recall always leaves the borrower their guaranteed period and their full notice.
+- Only a closure or the borrower's own renewal puts off a due date.
 - Nothing falls due on a day when the desk is closed.
 - Whenever a due date moves, the borrower can see why.
 - A checkout begins on the terms and the price of its day, and keeps them.

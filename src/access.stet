@@ -46,8 +46,8 @@ pub fn State.own_loan_ids(self, user: User) -> List<Text> {
 }
 
 // Someone else's loan gets the same answer as one that doesn't exist.
-pub fn State.own_loan(self, user: User, id: Str) -> Loan {
-  if @borrowers.get(id) != user.id { fail calls.not_found("There's no such checkout.") }
+pub fn State.own_loan(self, tx: Tx, id: Str) -> Loan {
+  if @borrowers.get(id) != tx.user_id { fail calls.not_found("There's no such checkout.") }
   @loan(id)
 }
 

@@ -31,13 +31,13 @@ fn own_recall(db: State, id: Str) -> OwnRecall {
 
 // Taking the due date that they saw keeps a second tab from using up another renewal.
 export mutation renew(
-  user: User,
+  _: User,
   edit db: State,
   edit tx: Tx,
   loan_id: Text,
   seen_due: Seen<Day>,
 ) -> Day {
-  (current, today) = (db.own_loan(user, loan_id), db.today(tx.now))
+  (current, today) = (db.own_loan(tx, loan_id), db.today(tx.now))
   if current.renewal_refusal(today) is some(reason) { fail calls.invalid(reason) }
   seen_due.check_unchanged(current.due)
 

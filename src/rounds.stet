@@ -30,13 +30,21 @@ fn release_lapsed_holds(edit db: State, edit tx: Tx, today: Day) {
 }
 
 fn send_reminders(edit db: State, edit tx: Tx, today: Day) {
+  spec original = db.loans
   for id in db.loan_ids(:out) {
+    invariant every key: Text { is_same_or_reminded(original.row(key), db.loans.row(key)) }
+
     current = db.loan(id)
     if needs_reminder(current, today) {
       db.mail_borrower(edit tx, id, letters.reminder(db.item(current.item_id), current, today))
       db.loans.put(id, Loan { ..current, reminded_on: today })
     }
   }
+}
+
+spec fn is_same_or_reminded(old_loan: Loan?, new_loan: Loan?) -> Bool {
+  (some(was), some(now)) = (old_loan, new_loan) else return old_loan == new_loan
+  now == Loan { ..was, reminded_on: now.reminded_on }
 }
 
 const days_of_warning = 2

@@ -40,7 +40,7 @@ pub State is saved_state.Stored {
     proved require kept_deal
 
     kept_reasons =
-      tx.keeps_rule("every move of a due date has a reason", explains_moves(before, after))
+      tx.keeps_rule("every move of a due date has a reason", explains_moves(before, after, tx.now))
     proved require kept_reasons
 
     kept_once =
@@ -81,6 +81,18 @@ pub State is saved_state.Stored {
     kept_return =
       tx.keeps_rule("a return is dated today, and is final", ends_at_return(before, after, tx.now))
     proved require kept_return
+
+    kept_recaller = tx.keeps_rule(
+      "a checkout is only recalled for someone in its line",
+      recalls_for_someone(before, after, tx.now),
+    )
+    proved require kept_recaller
+
+    kept_later = tx.keeps_rule(
+      "only a closure or its borrower's renewal puts off a due date",
+      extends_with_cause(before, after, tx.user_id, tx.now),
+    )
+    proved require kept_later
   }
 }
 
@@ -106,7 +118,7 @@ fn leaves_desk(before: State, after: State) -> Bool {
 
 fn keeps_deals(before: State, after: State) -> Bool {
   after.borrowers.all_old_rows(before.borrowers, _ => false)
-    and all_loan_edits(before, after, (was, loan) => {
+    and all_loan_edits(before, after, (_, was, loan) => {
       loan.item_id == was.item_id and loan.agreed == was.agreed
     })
 }
@@ -132,29 +144,61 @@ fn begins_on_terms(before: State, after: State, now: Moment) -> Bool {
 // A fee goes by the due date and the day of the return, so neither may change afterward.
 fn ends_at_return(before: State, after: State, now: Moment) -> Bool {
   today = after.today(now)
-  all_loan_edits(before, after, (was, loan) => {
+  all_loan_edits(before, after, (_, was, loan) => {
     if was.is_out() and loan.is_out() { return true }
     loan.returned_on == (was.returned_on else today) and loan.due == was.due
   })
 }
 
-fn explains_moves(before: State, after: State) -> Bool {
-  all_loan_edits(before, after, (was, loan) => {
+// `extends_with_cause` tests which reason is given for a later date.
+fn explains_moves(before: State, after: State, now: Moment) -> Bool {
+  today = after.today(now)
+  all_loan_edits(before, after, (_, was, loan) => {
     if loan.due == was.due { return loan.moves == was.moves }
-    loan.moves.size > was.moves.size and loan.moves.last()?.due == loan.due
+    move = loan.moves.last() else return false
+    loan.moves == was.moves + [move]
+      and (move.on, move.was, move.due) == (today, was.due, loan.due)
+      and (move.cause is :recalled(_)) == (loan.due < was.due)
   })
 }
 
 fn shortens_once(before: State, after: State) -> Bool {
-  all_loan_edits(before, after, (was, loan) => {
+  all_loan_edits(before, after, (_, was, loan) => {
     if was.recalled_on is none { return loan.due >= was.due or loan.recalled_on is not none }
     loan.due >= was.due and loan.recalled_on == was.recalled_on
   })
 }
 
+fn recalls_for_someone(before: State, after: State, now: Moment) -> Bool {
+  today = after.today(now)
+  all_loan_edits(before, after, (id, was, loan) => {
+    if loan.recalled_on == was.recalled_on { return true }
+    person_id = after.first_recallers.get(id) else return false
+    loan.recalled_on == today
+      and loan.is_out()
+      and after.line_for(loan.item_id).any(recall_id => after.recallers.get(recall_id) == person_id)
+  })
+}
+
+// An overdue loan is never put off, since that would wipe out its fee.
+fn extends_with_cause(before: State, after: State, user_id: Str, now: Moment) -> Bool {
+  today = after.today(now)
+  all_loan_edits(before, after, (id, was, loan) => {
+    if loan.due <= was.due { return true }
+    was.due >= today and match loan.moves.last()?.cause {
+      some(:desk_closed) => loan.due == after.calendar.next_open(was.due)
+      some(:renewed) => before.borrowers.get(id) == user_id
+        and loan.recalled_on is none
+        and was.moves.count(move => move.cause is :renewed) < was.agreed.renewals
+        and loan.due == after.calendar.next_open(was.due + was.agreed.renewal_days)
+      else => false
+    }
+  })
+}
+
 fn leaves_notice(before: State, after: State, now: Moment) -> Bool {
   today = after.today(now)
-  all_loan_edits(before, after, (was, loan) => {
+  all_loan_edits(before, after, (_, was, loan) => {
     loan.due >= was.due or loan.due - today >= was.agreed.notice_days
   })
 }
@@ -199,13 +243,13 @@ fn settles_for_others(before: State, after: State, is_staff: Bool, user_id: Str)
 
 // Tests each loan that changed, as it was and as it is. None may be removed. A new one is compared
 // with the checkout that staff asked for, since it may have been recalled from the start.
-fn all_loan_edits(before: State, after: State, rule: fn(Loan, Loan) -> Bool) -> Bool {
-  after.loans.all_changes(before.loans, (_, old_loan, new_loan) => {
+fn all_loan_edits(before: State, after: State, rule: fn(Text, Loan, Loan) -> Bool) -> Bool {
+  after.loans.all_changes(before.loans, (id, old_loan, new_loan) => {
     loan = new_loan else return false
-    if old_loan is some(was) { return rule(was, loan) }
+    if old_loan is some(was) { return rule(id, was, loan) }
 
     due = loan.first_due()
     due >= loan.agreed.guaranteed_until
-      and rule(Loan { item_id: loan.item_id, agreed: loan.agreed, due }, loan)
+      and rule(id, Loan { item_id: loan.item_id, agreed: loan.agreed, due }, loan)
   })
 }

@@ -94,7 +94,10 @@ fn put_off_loans(edit db: State, edit tx: Tx, today: Day) {
   spec original = db.loans
   ids = db.loan_ids(:out)
   for done, id in ids {
-    invariant every key: Text { is_same_or_later(original.row(key), db.loans.row(key)) }
+    invariant every key: Text {
+      is_same_or_put_off(original.row(key), db.loans.row(key), db.calendar, today)
+    }
+
     invariant every key: Text {
       if db.loans.row(key) is some(other) and other.falls_due_while_closed(db.calendar, today) {
         ids[done..].has(key)
@@ -110,8 +113,23 @@ fn put_off_loans(edit db: State, edit tx: Tx, today: Day) {
   }
 }
 
-spec fn is_same_or_later(old_loan: Loan?, new_loan: Loan?) -> Bool {
+spec fn is_same_or_put_off(
+  old_loan: Loan?,
+  new_loan: Loan?,
+  calendar: Calendar,
+  today: Day,
+) -> Bool {
   (some(was), some(now)) = (old_loan, new_loan) else return old_loan == new_loan
-  now == was
-    or (now.due > was.due and now.moves.size > was.moves.size and now.moves.last()?.due == now.due)
+  if now == was { return true }
+  move = now.moves.last() else return false
+  was.falls_due_while_closed(calendar, today)
+    and now.recalled_on == was.recalled_on
+    and now.due > was.due
+    and calendar.is_open(now.due)
+    and (every day: Day {
+      if was.due <= day < now.due { not calendar.is_open(day) }
+    })
+    and now.moves == was.moves + [move]
+    and (move.on, move.was, move.due) == (today, was.due, now.due)
+    and move.cause is :desk_closed
 }

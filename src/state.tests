@@ -1,8 +1,9 @@
 // These tests break each rule in rules.stet on purpose. The mutations never do, so nothing else
 // would notice if a rule were weakened or removed.
+import ../share/calendar { Closure }
 import ../share/days { march }
 import ../share/money { Money }
-import ../share/moves { Move }
+import ../share/moves { Cause, Move }
 import ./inventory { camera, drill }
 import ./loan { Agreement, Settlement }
 
@@ -47,8 +48,16 @@ fn broken_rule(
   tx.broken_rule.map(rule => "{rule.text()}")
 }
 
-fn rule_against(from: Loan, to: Loan) -> Text? {
-  broken_rule("sam", from, db => db.loans.put("loan", to))
+fn rule_against(from: Loan, to: Loan, user_id: Str = "sam") -> Text? {
+  broken_rule(user_id, from, db => db.loans.put("loan", to))
+}
+
+// Bo is in the camera's line, and nobody else is.
+fn rule_against_recalling(to: Loan, user_id: Str = "bo") -> Text? {
+  broken_rule(user_id, db => {
+    db.loans.put("loan", to)
+    db.set_first_recaller("loan", user_id)
+  })
 }
 
 fn rule_against_lending(loan: Loan) -> Text? {
@@ -58,7 +67,8 @@ fn rule_against_lending(loan: Loan) -> Text? {
 // Moves a due date, without any of loan.stet's care.
 fn forced(from: Loan, day_of_month: Int) -> Loan {
   due = march(day_of_month)
-  move = Move { on: march(9), was: from.due, due, cause: :renewed, skipped: none }
+  cause: Cause = if due < from.due { :recalled(:guaranteed_period) } else { :renewed }
+  move = Move { on: march(9), was: from.due, due, cause, skipped: none }
   Loan { ..from, due, moves: from.moves + [move] }
 }
 
@@ -140,21 +150,69 @@ test "a checkout that's recalled from the start follows the same rules as any ot
 }
 
 test "every move of a due date has a reason" {
-  expect rule_against(anns_loan, forced(anns_loan, 30)) is none
-  expect rule_against(anns_loan, Loan { ..anns_loan, due: march(30) })
-    == "every move of a due date has a reason"
+  rule = "every move of a due date has a reason"
+  renewed = forced(anns_loan, 57)
+  expect rule_against(anns_loan, renewed, "ann") is none
+  expect rule_against(anns_loan, Loan { ..anns_loan, due: march(30) }) == rule
+  expect rule_against(renewed, Loan { ..renewed, moves: [] }) == rule
+
+  move = renewed.moves[0]
+  moves: List<Move> = each(
+    [Move { ..move, on: march(8) }],
+    [Move { ..move, was: march(30) }],
+    [Move { ..move, due: march(58) }],
+    [Move { ..move, cause: :recalled(:guaranteed_period) }],
+    [move, move],
+  )
+  expect rule_against(anns_loan, Loan { ..renewed, moves }, "ann") == rule
+}
+
+test "a checkout is only recalled for someone in its line" {
+  (rule, shortened) = ("a checkout is only recalled for someone in its line", forced(recalled, 22))
+  expect rule_against_recalling(shortened) is none
+  expect rule_against(anns_loan, each(recalled, shortened)) == rule
+  expect rule_against_recalling(shortened, "cy") == rule
+  expect rule_against_recalling(Loan { ..shortened, recalled_on: march(2) }) == rule
+  expect rule_against_lending(forced(Loan { ..drill_loan, recalled_on: march(9) }, 16)) == rule
+}
+
+const only_put_off = "only a closure or its borrower's renewal puts off a due date"
+
+test "only its borrower renews a loan, by the agreed length, and as often as was agreed" {
+  renewed = forced(anns_loan, 57)
+  expect rule_against(anns_loan, renewed, each("bo", "sam", "")) == only_put_off
+  expect rule_against(anns_loan, forced(anns_loan, each(54, 58)), "ann") == only_put_off
+  expect rule_against(renewed, forced(renewed, 85), "ann") == only_put_off
+  expect rule_against(recalled, forced(recalled, 57), "ann") == only_put_off
+
+  overdue = Loan { ..anns_loan, due: march(8) }
+  expect rule_against(overdue, forced(overdue, 36), "ann") == only_put_off
+}
+
+test "a closure only puts off what's still to fall due in it, and only until the desk opens" {
+  (due, closed, put_off_to, is_allowed) =
+    each((29, 29, 30, true), (29, 29, 31, false), (29, 22, 30, false), (8, 8, 9, false))
+  was = Loan { ..anns_loan, due: march(due) }
+  var put_off = forced(was, put_off_to)
+  put_off.moves[0].cause = :desk_closed
+  broken = broken_rule("sam", was, db => {
+    db.calendar.closures.push(Closure { name: "Snow", first: march(closed), last: march(closed) })
+    db.loans.put("loan", put_off)
+  })
+
+  expect broken == if is_allowed { none } else { some(only_put_off) }
 }
 
 test "only its first recall shortens a checkout" {
   rule = "only its first recall shortens a checkout"
-  expect rule_against(anns_loan, forced(recalled, 22)) is none
+  expect rule_against_recalling(forced(recalled, 22)) is none
   expect rule_against(anns_loan, forced(anns_loan, 22)) == rule
   expect rule_against(recalled, forced(recalled, 22)) == rule
   expect rule_against(recalled, anns_loan) == rule
 }
 
 test "a recall leaves the full notice" {
-  expect rule_against(anns_loan, forced(recalled, 12)) is none
+  expect rule_against_recalling(forced(recalled, 12)) is none
   expect rule_against(anns_loan, forced(recalled, 11)) == "a recall leaves the full notice"
 }
 
