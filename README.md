@@ -17,11 +17,13 @@ These hold for every mutation and job (src/rules.stet), even for a checkout that
 - A checkout begins with a borrower, the desk's terms and its item's price and daily fee as they are that day, and keeps them. A retired item isn't lent.
 - A return is dated the day that it's recorded, and neither that day nor the due date changes afterward.
 - Only staff change the items, the calendar or the terms, or record a checkout or a return.
-- A fee is settled only once, only for a late return, for no more than the item's price, and only by staff other than its borrower.
+- A fee is settled only once, only for a late return, and only by staff other than its borrower. It's the daily fee for each day late, or the item's price if that's less.
 
 These hold for the functions that decide:
 - A first recall gives the earliest open day that leaves both the guaranteed period and the notice, unless the item is due by then anyway. A second changes nothing (src/loan.stet).
 - A late fee is nothing for an item that's on time, and is never over the price (src/loan.stet).
+- A borrower is sent all of their loans and nobody else's, each with its saved due date and reasons, and with just the fee that has built up or was settled (src/borrowing.stet). Staff's lists use the same figures, but which loans are in those is only tested.
+- A checkout saves the item, the borrower and the first due date that staff asked for (src/desk.stet).
 
 A student's replies and refusals are the same whoever else holds or recalled each item, and whatever those people are called (src/privacy.stet). That covers the catalog, their own loans and recalls, the calendar, the terms, and placing a recall, canceling one and renewing. It says nothing of timing, mail or a call that panics, and a new export needs a proof of its own.
 

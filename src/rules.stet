@@ -93,6 +93,10 @@ pub State is saved_state.Stored {
       extends_with_cause(before, after, tx.user_id, tx.now),
     )
     proved require kept_later
+
+    kept_amount =
+      tx.keeps_rule("a fee is settled at just what has built up", charges_exactly(before, after))
+    proved require kept_amount
   }
 }
 
@@ -231,6 +235,16 @@ fn charges_once(before: State, after: State) -> Bool {
     if new_loan?.settlement == old_loan?.settlement { return true }
     was = old_loan else return false
     was.settlement is none and was.returned_on is some(day) and day > was.due
+  })
+}
+
+// This doesn't call `Loan.late_fee`, which is the code that it checks.
+fn charges_exactly(before: State, after: State) -> Bool {
+  all_loan_edits(before, after, (_, was, loan) => {
+    if loan.settlement == was.settlement { return true }
+    (some(item), some(day)) = (after.items.get(was.item_id), was.returned_on) else return false
+    built_up = was.agreed.daily_fee.units * (day - was.due)
+    loan.settlement?.amount.units == min(built_up, min(item.details.price, was.agreed.price).units)
   })
 }
 

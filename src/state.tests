@@ -227,15 +227,24 @@ test "nothing is left due on a day that's closed" {
 }
 
 const returned_late = Loan { ..anns_loan, due: march(8), returned_on: march(9) }
+const years_late = Loan { ..returned_late, returned_on: march(999) }
 
 fn charged(from: Loan, amount: Money) -> Loan {
   Loan { ..from, settlement: Settlement { amount, outcome: :paid, on: march(9) } }
 }
 
 test "a fee never exceeds the item's price" {
-  expect rule_against(returned_late, charged(returned_late, 1800)) is none
-  expect rule_against(returned_late, charged(returned_late, 1800.01))
-    == "a fee never exceeds the item's price"
+  expect rule_against(years_late, charged(years_late, 1800)) is none
+  loan = each(returned_late, years_late)
+  expect rule_against(loan, charged(loan, 1800.01)) == "a fee never exceeds the item's price"
+}
+
+test "a fee is settled at just what has built up" {
+  rule = "a fee is settled at just what has built up"
+  expect rule_against(returned_late, charged(returned_late, 5)) is none
+  amount: Money = each(-5, 0, 4.99, 5.01, 1800)
+  expect rule_against(returned_late, charged(returned_late, amount)) == rule
+  expect rule_against(years_late, charged(years_late, 1799.99)) == rule
 }
 
 test "only a late return is charged, and only once" {

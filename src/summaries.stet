@@ -34,6 +34,15 @@ pub data LoanSummary {
 pub LoanSummary is fields.Fields { writes_null = true }
 
 pub fn summary(db: State, id: Str, today: Day) -> LoanSummary {
+  claim succeeds == (db.loans.row(id) is some(found) and db.items.row(found.item_id) is not none)
+  claim if succeeds { result.id == id and result.is_true_of(db, today) }
+
+  // Until it's settled, nobody is shown a fee that's over the price, or one for being on time.
+  claim if succeeds and result.outcome is none {
+    0 <= result.fee <= result.item.price
+      and (result.fee == 0 or (result.returned_on else today) > result.due)
+  }
+
   saved = db.loan(id)
   item = db.item(saved.item_id).details
   LoanSummary {
@@ -55,6 +64,24 @@ pub fn summary(db: State, id: Str, today: Day) -> LoanSummary {
     fee_limit: saved.fee_limit(item.price),
     outcome: saved.settlement?.outcome,
   }
+}
+
+// The dates and the reasons are the saved ones, and the fee is what was settled or has built up.
+pub spec fn LoanSummary.is_true_of(self, db: State, today: Day) -> Bool {
+  saved = db.loans.row(@id) else return false
+  item = db.items.row(saved.item_id) else return false
+  days_late = max(0, (saved.returned_on else today) - saved.due)
+  limit = min(saved.agreed.price, item.details.price)
+  built_up = min(saved.agreed.daily_fee.units * days_late, limit.units)
+  @item == item.details
+    and @due == saved.due
+    and @moves == saved.moves
+    and @returned_on == saved.returned_on
+    and @days_late == days_late
+    and @daily_fee == saved.agreed.daily_fee
+    and @fee_limit == limit
+    and @fee.units == (saved.settlement?.amount.units else built_up)
+    and @outcome == saved.settlement?.outcome
 }
 
 fn standing(saved: Loan, today: Day) -> Standing {
