@@ -36,13 +36,14 @@ The brief doesn't settle these. Each says what the app does today.
 
 ### Items
 - An item is never out to two people at once.
+- An item that has a line is either recalled or held, and is only lent to the first in that line.
 
 ## Other rules that a user would notice
 - Until staff change them, the desk is open from Monday to Friday in UTC. A loan lasts 28 days, with 7 guaranteed, 3 of notice, 3 to pick up and one renewal, and a student may have 3 recalls.
 - A day is a calendar day in the desk's time zone, and an item is on time until the end of its due day.
 - No two items have the same tag, whatever its case.
 - Staff choose each due date. It has to be an open day, no sooner than the guaranteed period ends and at most two years away.
-- Those who recall an item form a line. When it comes back, it's held for the first of them, and can't be lent to anyone else.
+- Those who recall an item form a line. When it comes back, it's held for the first of them.
 - If others are still in line when an item is picked up, the new checkout is recalled from the start.
 - If a student's recall was a checkout's first, it counts toward their limit until that item is due or back, even if they cancel it, and staff can still see that it was theirs.
 - Closing a day puts off the due dates and pickups that fall on it, unless it has already passed. Opening it again doesn't bring them back.

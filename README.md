@@ -16,6 +16,7 @@ These hold for every mutation and job (src/rules.stet), even for a checkout that
 - Each move of a due date adds one entry to its loan's history, with the day, both dates, and whether a recall, a renewal or a closure caused it. No entry is rewritten. The rest of a reason's wording is only tested.
 - A checkout begins with a borrower, the desk's terms and its item's price and daily fee as they are that day, and keeps them. A retired item isn't lent.
 - A return is dated the day that it's recorded, and neither that day nor the due date changes afterward.
+- A student only places or cancels their own recalls, and an item that has a line is only lent to the first in it.
 - Only staff change the items, the calendar or the terms, or record a checkout or a return.
 - A fee is settled only once, only for a late return, and only by staff other than its borrower. It's the daily fee for each day late, or the item's price if that's less.
 
@@ -30,7 +31,7 @@ A student's replies and refusals are the same whoever else holds or recalled eac
 The proofs take today's date and each day's weekday as given. Working those out is only tested.
 
 ## What's checked on every change
-No loan is due before its guaranteed period ends, no item is out twice, and a student only places or cancels their own recalls. A change that broke one of these wouldn't be saved.
+No loan is due before its guaranteed period ends, no item is out twice, an item that has a line is either recalled or held, each recall has its recaller, and only staff set someone else's name. A change that broke one of these wouldn't be saved.
 
 ## What's only tested
 - **That the server as a whole never tells a student who holds or recalled an item.** Loans and recalls name nobody, and the tables that do are private to State, behind src/access.stet. Tests play a scene with two different people, and compare all that a third is sent. Staff could still give a name away by typing it in a description.

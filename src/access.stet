@@ -81,7 +81,7 @@ pub fn State.own_recall_ids(self, user: User) -> List<Text> {
   ids_of(@recallers, user.id)
 }
 
-pub fn State.is_own_recall(self, user: User, id: Str) -> Bool { @recallers.get(id) == user.id }
+pub fn State.is_own_recall(self, tx: Tx, id: Str) -> Bool { @recallers.get(id) == tx.user_id }
 
 // The front of the line is place 1.
 pub fn State.place_in_line(self, user: User, item_id: Str) -> Int? {
@@ -90,9 +90,9 @@ pub fn State.place_in_line(self, user: User, item_id: Str) -> Int? {
 }
 
 // Someone else's recall gets the same answer as one that doesn't exist.
-pub fn State.check_may_cancel(self, user: User, recall_id: Str) {
-  is_allowed =
-    @recallers.get(recall_id) is some(owner_id) and (owner_id == user.id or is_staff(user))
+pub fn State.check_may_cancel(self, tx: Tx, recall_id: Str) {
+  is_allowed = @recallers.get(recall_id) is some(owner_id)
+    and (owner_id == tx.user_id or tx.role >= Role.staff.rank())
   if not is_allowed { fail calls.not_found("That recall has already ended.") }
 }
 
@@ -104,6 +104,17 @@ pub fn State.add_recall(edit self, id: Str, recaller_id: Str, take recall: Recal
 pub fn State.remove_recall(edit self, id: Str) {
   @recalls.remove(id)
   @recallers.remove(id)
+}
+
+pub spec fn State.has_lost_only_lapsed_holds(self, before: State, today: Day) -> Bool {
+  every id: Text {
+    if @recallers.row(id) != before.recallers.row(id) {
+      @recallers.row(id) is none
+        and before.recalls.row(id) is some(recall)
+        and recall.held_until is some(last_day)
+        and last_day < today
+    }
+  }
 }
 
 pub fn State.first_recaller_of(self, _staff: Staff, loan_id: Str) -> Text? {

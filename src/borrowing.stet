@@ -12,13 +12,17 @@ pub data Overview { today: Day, loans: List<LoanSummary>, recalls: List<OwnRecal
 
 export query mine(user: User, db: State, now: Now) -> Overview {
   claim if succeeds {
-    every shown in result.loans { db.is_lent_to(shown.id, user.id) and shown.is_true_of(db, db.today(now)) }
+    every shown in result.loans {
+      db.is_lent_to(shown.id, user.id) and shown.is_true_of(db, db.today(now))
+    }
   }
 
   // No fee builds up where its borrower can't see it.
   claim if succeeds {
     every id: Text {
-      if db.is_lent_to(id, user.id) { any shown in result.loans { shown.id == id } }
+      if db.is_lent_to(id, user.id) {
+        any shown in result.loans { shown.id == id }
+      }
     }
   }
 

@@ -116,8 +116,11 @@ fn check_is_free_for(db: State, staff: Staff, item_id: Str, borrower_id: Str) {
     fail calls.invalid("That item is already checked out.", field: "item_id")
   }
 
-  if hold_on(db, staff, item_id) is some(hold) and hold.person_id != borrower_id {
-    fail calls.invalid("That item is held for {hold.person}, who recalled it.", field: "item_id")
+  first_id = db.line_for(item_id).first() else return
+  person_id = db.recaller_of(staff, first_id)
+  if person_id != borrower_id {
+    name = db.name_of(staff, person_id)
+    fail calls.invalid("That item is held for {name}, who recalled it.", field: "item_id")
   }
 }
 

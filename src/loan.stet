@@ -145,7 +145,8 @@ pub fn Loan.late_fee(self, price_now: Price, today: Day) -> Money {
   claim 0 <= result <= price_now and result <= @agreed.price
   claim if last_day <= @due { result == 0 }
   claim if last_day > @due {
-    result.units == min(@agreed.daily_fee.units * (last_day - @due), min(price_now, @agreed.price).units)
+    result.units
+      == min(@agreed.daily_fee.units * (last_day - @due), min(price_now, @agreed.price).units)
   }
 
   min(Money.units(@agreed.daily_fee.units * @days_late(today)), @fee_limit(price_now))

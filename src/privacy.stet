@@ -83,6 +83,10 @@ pub fn settings_hide_others(db: State, other: State, user: User, now: Now) -> Pr
 // ## Mutations
 // Each also leaves the two desks looking alike, so it saves nothing that a later reply could leak.
 
+pub spec fn is_made_by(tx: Tx, user: User) -> Bool {
+  tx.user_id == user.id and tx.role == user.role
+}
+
 pub fn recalling_hides_others(
   edit db: State,
   edit tx: Tx,
@@ -123,7 +127,7 @@ pub fn canceling_hides_others(
   user: User,
   id: Text,
 ) -> ProofOnly<Bool> fails nothing {
-  proved require db.looks_like(twin, user) and is_student(user)
+  proved require db.looks_like(twin, user) and is_made_by(tx, user) and is_student(user)
   claim result
 
   var other = db.with_people_of(twin), other_tx = copy tx
@@ -151,7 +155,7 @@ pub fn renewing_hides_others(
   id: Text,
   seen: Seen<Day>,
 ) -> ProofOnly<Bool> fails nothing {
-  proved require db.looks_like(twin, user) and tx.user_id == user.id
+  proved require db.looks_like(twin, user) and is_made_by(tx, user)
   claim result
 
   var other = db.with_people_of(twin), other_tx = copy tx

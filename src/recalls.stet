@@ -82,9 +82,9 @@ fn count_recalls(wanted_ids: [Text], recalled_loans: [Loan], today: Day) -> Int 
 }
 
 // The checkout keeps its earlier date, for the reason in NOTES.md.
-export mutation cancel(user: User, edit db: State, edit tx: Tx, id: Text) {
-  db.check_may_cancel(user, id)
-  if not db.is_own_recall(user, id) { line.explain_end(db, edit tx, id, "The desk canceled it.") }
+export mutation cancel(_: User, edit db: State, edit tx: Tx, id: Text) {
+  db.check_may_cancel(tx, id)
+  if not db.is_own_recall(tx, id) { line.explain_end(db, edit tx, id, "The desk canceled it.") }
 
   line.leave(edit db, edit tx, id)
 }

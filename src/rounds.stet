@@ -15,13 +15,25 @@ pub fn run() {
 }
 
 fn make_round(edit db: State, edit tx: Tx) {
-  today = db.today(tx.now)
-  release_lapsed_holds(edit db, edit tx, today)
-  send_reminders(edit db, edit tx, today)
+  release_lapsed_holds(edit db, edit tx)
+  send_reminders(edit db, edit tx)
 }
 
-fn release_lapsed_holds(edit db: State, edit tx: Tx, today: Day) {
+fn release_lapsed_holds(edit db: State, edit tx: Tx) {
+  claim db.has_lost_only_lapsed_holds(old db, db.today(tx.now))
+
+  today = db.today(tx.now)
+  spec original = db
   for id in db.recalls.all().keys() {
+    invariant db.has_lost_only_lapsed_holds(original, today)
+
+    // A hold that this round passes on hasn't lapsed, so the same round doesn't end it.
+    invariant every key: Text {
+      if db.recalls.row(key) is some(recall) and recall.has_lapsed(today) {
+        original.recalls.row(key) == recall
+      }
+    }
+
     if db.recall(id).has_lapsed(today) {
       line.explain_end(db, edit tx, id, "It wasn't picked up in time.")
       line.leave(edit db, edit tx, id)
@@ -29,7 +41,8 @@ fn release_lapsed_holds(edit db: State, edit tx: Tx, today: Day) {
   }
 }
 
-fn send_reminders(edit db: State, edit tx: Tx, today: Day) {
+fn send_reminders(edit db: State, edit tx: Tx) {
+  today = db.today(tx.now)
   spec original = db.loans
   for id in db.loan_ids(:out) {
     invariant every key: Text { is_same_or_reminded(original.row(key), db.loans.row(key)) }

@@ -27,10 +27,11 @@ pub State is saved_state.Stored {
     only_own_name = after.names.all_changes(before.names, (id, _, _) => id == tx.user_id)
     tx.guard_rule("only staff can set someone else's name", is_staff or only_own_name)
 
-    tx.guard_rule(
+    kept_own = tx.keeps_rule(
       "a student only places and cancels their own recalls",
       is_staff or only_own_recalls(before, after, tx),
     )
+    proved require kept_own
 
     kept_desk = tx.keeps_rule("only staff run the desk", is_staff or leaves_desk(before, after))
     proved require kept_desk
@@ -97,7 +98,52 @@ pub State is saved_state.Stored {
     kept_amount =
       tx.keeps_rule("a fee is settled at just what has built up", charges_exactly(before, after))
     proved require kept_amount
+
+    kept_turn =
+      tx.keeps_rule("an item is only lent to the first in its line", lends_in_turn(before, after))
+    proved require kept_turn
   }
+
+  // These are checked on every change, and on the rows that another release saved. Breaking one
+  // would make some queries panic for everyone.
+  fn invariants(before: State, after: State, edit checks: saved_state.Checks) {
+    has_recaller = after.recalls.all_changes(before.recalls, (id, _, _) => after.is_paired(id))
+      and after.recallers.all_changes(before.recallers, (id, _, _) => after.is_paired(id))
+    checks.guard_rule("a recall and its recaller are saved together", has_recaller)
+
+    is_served = after.recalls.all_old_rows(
+      before.recalls,
+      recall => after.serves_line(recall.item_id),
+    )
+      and after.recalls.all_new_values(
+        before.recalls,
+        recall => recall.item_id,
+        id => after.serves_line(id),
+      )
+      and after.loans.all_changes(before.loans, (_, _, new_loan) => {
+        new_loan is some(loan) and after.serves_line(loan.item_id)
+      })
+
+    checks.guard_rule("an item that has a line is either recalled or held", is_served)
+  }
+}
+
+fn State.is_paired(self, recall_id: Str) -> Bool {
+  @recalls.has(recall_id) == @recallers.has(recall_id)
+}
+
+fn State.serves_line(self, item_id: Str) -> Bool {
+  first_id = @line_for(item_id).first() else return true
+  if @open_loan_of(item_id) is some((_, loan)) { return loan.recalled_on is not none }
+  @recall(first_id).held_until is not none
+}
+
+fn lends_in_turn(before: State, after: State) -> Bool {
+  after.loans.all_changes(before.loans, (id, old_loan, new_loan) => {
+    (none, some(loan)) = (old_loan, new_loan) else return true
+    first_id = before.line_for(loan.item_id).first() else return true
+    after.borrowers.get(id) == before.recallers.get(first_id)
+  })
 }
 
 // A hold that has lapsed is removed by a job, which acts for nobody.

@@ -20,13 +20,18 @@ const drill_loan = Loan {
   due: march(29),
 }
 
-const recall = Recall { item_id: "camera", placed_on: march(2) }
+const camera_recall = Recall { item_id: "camera", placed_on: march(9) }
+
+// The tripod is held for Bo.
+const recall = Recall { item_id: "tripod", placed_on: march(2) }
+const hold = Recall { ..recall, held_until: march(9) }
 
 // Makes an edit on Tuesday, March 9, and returns the rule that it breaks. Only Sam is staff.
 fn broken_rule(
   user_id: Str,
   from: Loan = anns_loan,
   borrower_id: Str = "ann",
+  bos_recall: Recall = hold,
   make_edit: fn(edit State),
 ) -> Text? {
   var before = State {}
@@ -37,8 +42,9 @@ fn broken_rule(
     is_retired: true,
   })
 
+  before.items.insert("tripod", Item { details: ItemDetails { ..drill, tag: "TRI" } })
   before.add_loan("loan", borrower_id, from)
-  before.add_recall("recall", "bo", recall)
+  before.add_recall("recall", "bo", bos_recall)
 
   role = if user_id == "sam" { Role.staff } else { Role.student }
   var after = copy before
@@ -52,11 +58,11 @@ fn rule_against(from: Loan, to: Loan, user_id: Str = "sam") -> Text? {
   broken_rule(user_id, from, db => db.loans.put("loan", to))
 }
 
-// Bo is in the camera's line, and nobody else is.
-fn rule_against_recalling(to: Loan, user_id: Str = "bo") -> Text? {
-  broken_rule(user_id, db => {
+fn rule_against_recalling(to: Loan, placed: Recall = camera_recall) -> Text? {
+  broken_rule("cy", db => {
     db.loans.put("loan", to)
-    db.set_first_recaller("loan", user_id)
+    db.set_first_recaller("loan", "cy")
+    db.add_recall("second", "cy", placed)
   })
 }
 
@@ -82,11 +88,14 @@ test "only staff can set someone else's name" {
 
 test "a student only places and cancels their own recalls" {
   rule = "a student only places and cancels their own recalls"
-  expect broken_rule("cy", db => db.add_recall("another", "cy", recall)) is none
-  expect broken_rule("ann", db => db.add_recall("another", "cy", recall)) == rule
+  expect broken_rule("cy", db => db.add_recall("second", "cy", recall)) is none
+  expect broken_rule("ann", db => db.add_recall("second", "cy", recall)) == rule
   expect broken_rule("ann", db => db.set_first_recaller("loan", "cy")) == rule
   expect broken_rule(each("bo", "sam"), db => db.remove_recall("recall")) is none
   expect broken_rule(each("ann", ""), db => db.remove_recall("recall")) == rule
+
+  lapsed = Recall { ..hold, held_until: march(8) }
+  expect broken_rule("", bos_recall: lapsed, db => db.remove_recall("recall")) is none
 }
 
 test "only staff run the desk" {
@@ -171,7 +180,7 @@ test "a checkout is only recalled for someone in its line" {
   (rule, shortened) = ("a checkout is only recalled for someone in its line", forced(recalled, 22))
   expect rule_against_recalling(shortened) is none
   expect rule_against(anns_loan, each(recalled, shortened)) == rule
-  expect rule_against_recalling(shortened, "cy") == rule
+  expect rule_against_recalling(shortened, placed: recall) == rule
   expect rule_against_recalling(Loan { ..shortened, recalled_on: march(2) }) == rule
   expect rule_against_lending(forced(Loan { ..drill_loan, recalled_on: march(9) }, 16)) == rule
 }
@@ -260,4 +269,47 @@ test "only staff settle a fee, and never their own" {
   expect broken_rule(each("ann", "bo"), returned_late, db => db.loans.put("loan", paid)) == rule
   expect broken_rule("sam", returned_late, borrower_id: "sam", db => db.loans.put("loan", paid))
     == rule
+}
+
+test "an item is only lent to the first in its line" {
+  borrower_id = each("bo", "cy")
+  broken = broken_rule("sam", db => {
+    db.remove_recall("recall")
+    db.add_loan("another", borrower_id, Loan { ..drill_loan, item_id: "tripod" })
+  })
+
+  expect broken
+    == if borrower_id == "cy" {
+      some("an item is only lent to the first in its line")
+    } else {
+      none
+    }
+}
+
+test "a recall and its recaller are saved together" {
+  rule = "a recall and its recaller are saved together"
+  expect broken_rule("ann", db => db.recalls.remove("recall")) == rule
+  expect broken_rule("bo", db => db.recallers.remove("recall")) == rule
+  expect broken_rule("cy", db => db.recalls.insert("second", recall)) == rule
+}
+
+test "an item that has a line is either recalled or held" {
+  mistake = each(0..4)
+  broken = broken_rule("sam", db => match mistake {
+    0 => db.add_recall("second", "cy", camera_recall)
+    1 => db.recalls.put("recall", recall)
+    2 => db.add_loan("another", "bo", Loan { ..drill_loan, item_id: "tripod" })
+    else => db.add_recall("second", "cy", Recall { ..recall, item_id: "drill" })
+  })
+
+  rule = "an item that has a line is either recalled or held"
+  expect broken == rule
+
+  returned = Loan { ..recalled, returned_on: march(9) }
+  expect broken_rule(
+    "sam",
+    recalled,
+    bos_recall: camera_recall,
+    db => db.loans.put("loan", returned),
+  ) == rule
 }
