@@ -1,36 +1,107 @@
-// Plays a generated term against the real server, and compares the drill's due date and fee after
-// each event with a plain model that's written from the brief. The model shares no code with the
-// server, and counts in days of March.
+// Plays a term against the real server, and after each event compares what everyone is sent with a
+// plain model that's written from SPEC.md and NOTES.md. The model shares no logic with the server,
+// and counts in cents and in days of March. It also says which calls have to be accepted.
 import calls { Edit, Seen }
-import server/scenarios
+import server/scenarios { TestClient }
 import ../share/calendar { Closure }
 import ../share/days { Weekday, march }
+import ../share/equipment { ItemDetails, Whereabouts }
+import ../share/money { Money }
+import ../share/terms { Terms }
 import ./account { signed_in }
 import ./borrowing
+import ./catalog
+import ./desk
+import ./fees
+import ./inventory
 import ./main { play }
-import ./recalls
-import ./scene { Campus, pass_days, recall }
+import ./policy
+import ./recalls { recalling }
+import ./scene { Campus, Student, pass_days }
 import ./schedule { closing }
 
 type Few = Int where 0 <= it <= 6
+type Person = ann | bo | cy
+type Thing = drill | camera
+
+table Pricing | price: Int | daily_fee: Int {
+  cheap       | 300        | 250
+  dear        | 9_000      | 1_999
+  no_fee      | 2_400      | 0
+}
+
+type Policy = long_notice | strict | usual
+
+table terms_of(choice: Policy) -> Terms {
+  :long_notice => Terms { loan_days: 9, guaranteed_days: 2, notice_days: 8, renewals: 2 }
+  :strict      => Terms { guaranteed_days: 1, notice_days: 1, pickup_days: 1, recall_limit: 1 }
+  :usual       => Terms {}
+}
 
 type Event =
   | days_pass(Few)
-  | recall
-  | renew
-  | lend_again
-  | close(days_before_due: Few, more_days: Few)
+  | recall(Thing, Person)
+  | cancel(Thing, Person)
+  | renew(Thing)
+  | take_back(Thing)
+  | lend(Thing, Person, length: Few)
+  | pick_up(Thing)
+  | settle
+  | set_terms(Policy)
+  | set_price(Thing, Pricing)
+  | close(Thing, days_before: Few, more_days: Few)
   | remove_closures
   | close_only(weekday: Few)
 
+// ## The model
+
+data Checkout {
+  id: Text,
+  thing: Thing,
+  borrower: Person,
+  terms: Terms,
+  price: Int,
+  daily_fee: Int,
+  out_on: Int,
+  due: Int,
+  earlier_dues: List<Int> = [],
+  renewals: Int = 0,
+  recalled_by: Person? = none,
+  returned_on: Int? = none,
+  paid: Int? = none,
+}
+
+fn Checkout.move_to(edit self, day: Int) {
+  if day != @due { @earlier_dues.push(@due) }
+  @due = day
+}
+
+data Waiter { person: Person, recall_id: Text }
+
+data Stock {
+  id: Text,
+  price: Int,
+  daily_fee: Int,
+  line: List<Waiter> = [],
+  held_until: Int? = none,
+}
+
+fn Stock.place_of(self, person: Person) -> Int? {
+  (try @line.find_where(waiter => waiter.person == person)) + 1
+}
+
+fn Stock.leave_line(edit self, place: Int) {
+  @line.remove(place - 1)
+  if place == 1 { @held_until = none }
+}
+
 data Model {
+  stock: List<Stock>,
+  checkouts: List<Checkout> = [],
   today: Int = 1,
+  terms: Terms = Terms {},
   closed_weekdays: List<Int> = [5, 6],
   closed_days: List<Int> = [],
-  out_on: Int = 1,
-  due: Int = 15,
-  is_recalled: Bool = false,
-  is_renewed: Bool = false,
 }
 
 fn Model.open_from(self, first: Int) -> Int {
@@ -39,74 +110,319 @@ fn Model.open_from(self, first: Int) -> Int {
   day
 }
 
-fn Model.fee_in_cents(self) -> Int { ((@today - @due) * 250).clamp(0, 2400) }
+// The position of the checkout that it's out on.
+fn Model.find_out(self, thing: Thing) -> Int? {
+  @checkouts.find_where(it => it.thing == thing and it.returned_on is none)
+}
 
-// Makes the event happen both in the model and at the desk.
-fn Model.apply(edit self, event: Event, edit campus: Campus) {
-  loan_id = copy campus.open_loans()[0].id
-  calendar = campus.sam.send(Server.schedule.current()).calendar
+fn Model.whereabouts(self, thing: Thing) -> Whereabouts {
+  if @find_out(thing) is some(at) { return :out(march(@checkouts[at].due)) }
+  if @stock[Int(thing)].held_until is some(day) { :held(march(day)) } else { :on_shelf }
+}
+
+fn Model.fee(self, checkout: Checkout) -> Int {
+  days_late = (checkout.returned_on else @today) - checkout.due
+  price = min(checkout.price, @stock[Int(checkout.thing)].price)
+  checkout.paid else (days_late * checkout.daily_fee).clamp(0, price)
+}
+
+fn Model.is_owed(self, checkout: Checkout) -> Bool {
+  checkout.returned_on is not none and checkout.paid is none and @fee(checkout) > 0
+}
+
+fn Model.may_renew(self, checkout: Checkout) -> Bool {
+  checkout.returned_on is none
+    and checkout.recalled_by is none
+    and checkout.due >= @today
+    and checkout.renewals < checkout.terms.renewals
+}
+
+fn Model.may_recall(self, thing: Thing, person: Person) -> Bool {
+  others = Thing.all.count(other => other != thing and @counts_toward_limit(other, person))
+  @whereabouts(thing) is not :on_shelf
+    and not (@find_out(thing) is some(at) and @checkouts[at].borrower == person)
+    and @stock[Int(thing)].place_of(person) is none
+    and others < @terms.recall_limit
+}
+
+fn Model.counts_toward_limit(self, thing: Thing, person: Person) -> Bool {
+  if @stock[Int(thing)].place_of(person) is not none { return true }
+  checkout = @checkouts[@find_out(thing) else return false]
+  checkout.recalled_by == person and checkout.due >= @today
+}
+
+fn Model.due_if_recalled(self, thing: Thing) -> Int? {
+  Checkout { due, out_on, terms: agreed, recalled_by, .. } = @checkouts[try @find_out(thing)]
+  if recalled_by is not none { return due }
+  min(due, @open_from(max(out_on + agreed.guaranteed_days, @today + agreed.notice_days)))
+}
+
+// What follows from any event: a line recalls or holds its item, and nothing ends on a closed day.
+fn Model.catch_up(edit self, thing: Thing) {
+  var stock = @stock[Int(thing)]
+  if stock.held_until is some(day) and day < @today { stock.leave_line(1) }
+
+  if @find_out(thing) is some(at) {
+    var checkout = @checkouts[at]
+    if stock.line.first() is some(first) and checkout.recalled_by is none {
+      checkout.move_to(@due_if_recalled(thing) else panic("it's out"))
+      checkout.recalled_by = first.person
+    }
+
+    if checkout.due >= @today { checkout.move_to(@open_from(checkout.due)) }
+    @checkouts[at] = checkout
+  } else if not stock.line.is_empty() {
+    stock.held_until = @open_from(stock.held_until else (@today + @terms.pickup_days))
+  }
+
+  @stock[Int(thing)] = stock
+}
+
+// ## Events, which happen both in the model and at the desk
+
+fn student(campus: Campus, person: Person) -> Student {
+  [campus.ann, campus.bo, campus.cy][Int(person)]
+}
+
+fn client(campus: Campus, person: Person) -> TestClient { student(campus, person).client }
+
+fn Model.apply(edit self, edit campus: Campus, event: Event) {
   match event {
-    :days_pass(count) => {
-      @today += count
-      pass_days(count)
-
-      // A session only lasts for 30 days.
-      campus.sam = signed_in("sam")
-      campus.ann.client = signed_in("ann")
-      campus.bo.client = signed_in("bo")
+    :days_pass(count) => @let_days_pass(edit campus, count)
+    :recall(thing, person) => @recall(campus, thing, person)
+    :cancel(thing, person) => @cancel(campus, thing, person)
+    :renew(thing) => @renew(campus, thing)
+    :take_back(thing) => @take_back(campus, thing)
+    :lend(thing, person, length) => @lend(campus, thing, person, @today + 3 * length + 1)
+    :pick_up(thing) => {
+      person = @stock[Int(thing)].line.first()?.person else Person.ann
+      @lend(campus, thing, person, @open_from(@today + 10))
     }
-    :recall => {
-      if not @is_recalled { @due = min(@due, @open_from(max(@out_on + 7, @today + 3))) }
-      @is_recalled = true
-      campus.bo.client.send(Server.recalls.cancel(recall(campus.bo.client, campus.drill)))
+    :settle => @settle(campus)
+    :set_terms(choice) => {
+      _ = campus.sam.send(Server.policy.set_terms(Edit.of(@terms, terms_of(choice))))
+      @terms = terms_of(choice)
     }
-    :renew => {
-      is_refused =
-        campus.ann.client.send(Server.borrowing.renew(loan_id, Seen.of(march(@due)))) fails _
-      expect is_refused == (@is_recalled or @is_renewed or @today > @due)
-      if not is_refused { (@due, @is_renewed) = (@open_from(@due + 28), true) }
-    }
-    :lend_again => {
-      (@out_on, @due, @is_recalled, @is_renewed) = (@today, @open_from(@today + 10), false, false)
-      campus.take_back(loan_id)
-      _ = campus.lend(campus.drill, campus.ann, until: @due)
-    }
-    :close(days_before_due, more_days) => {
-      first = max(@today, @due - days_before_due)
-      closure = Closure {
-        name: "Spring break",
-        first: march(first),
-        last: march(first + more_days),
-      }
-
-      expect (campus.sam.send(closing(first, first + more_days)) fails _)
-        == calendar.closures.has(closure)
-      for day in first..=first + more_days { @closed_days.push(day) }
-    }
+    :set_price(thing, pricing) => @set_price(campus, thing, pricing)
+    :close(thing, days_before, more_days) => @close(campus, thing, days_before, more_days)
     :remove_closures => {
       @closed_days.clear()
-      for closure in calendar.closures { campus.sam.send(Server.schedule.remove_closure(closure)) }
+      for closure in campus.sam.send(Server.schedule.current()).calendar.closures {
+        campus.sam.send(Server.schedule.remove_closure(closure))
+      }
     }
     :close_only(weekday) => {
       @closed_weekdays = [weekday]
+      were_open = campus.sam.send(Server.schedule.current()).calendar.open_weekdays
       open = Weekday.all.filter(day => Int(day) != weekday)
-      _ = campus.sam.send(Server.schedule.set_weekdays(Edit.of(calendar.open_weekdays, open)))
+      _ = campus.sam.send(Server.schedule.set_weekdays(Edit.of(were_open, open)))
     }
   }
 
-  if @due >= @today { @due = @open_from(@due) }
+  for thing in Thing.all { @catch_up(thing) }
 }
 
-test "due dates and fees match a plain model" (events: [Event; 12]) with scenarios {
-  set_time_limit(5m)
+fn Model.let_days_pass(edit self, edit campus: Campus, count: Int) {
+  @today += count
+  pass_days(count)
+  scenarios.wait(5s)  // for the round that ends lapsed holds
+
+  // A session only lasts for 30 days.
+  campus.sam = signed_in("sam")
+  campus.ann.client = signed_in("ann")
+  campus.bo.client = signed_in("bo")
+  campus.cy.client = signed_in("cy")
+}
+
+fn Model.recall(edit self, campus: Campus, thing: Thing, person: Person) {
+  call = recalling(@stock[Int(thing)].id, @due_if_recalled(thing))
+  if @may_recall(thing, person) {
+    @stock[Int(thing)].line.push(Waiter { person, recall_id: client(campus, person).send(call) })
+  } else {
+    expect client(campus, person).send(call) fails e and e.kind is :invalid
+  }
+}
+
+fn Model.cancel(edit self, campus: Campus, thing: Thing, person: Person) {
+  edit stock = @stock[Int(thing)]
+  place = stock.place_of(person) else return
+  client(campus, person).send(Server.recalls.cancel(stock.line[place - 1].recall_id))
+  stock.leave_line(place)
+}
+
+fn Model.renew(edit self, campus: Campus, thing: Thing) {
+  at = @find_out(thing) else return
+  var checkout = @checkouts[at]
+  call = Server.borrowing.renew(checkout.id, Seen.of(march(checkout.due)))
+  if not @may_renew(checkout) {
+    expect client(campus, checkout.borrower).send(call) fails e and e.kind is :invalid
+    return
+  }
+
+  checkout.move_to(@open_from(checkout.due + checkout.terms.loan_days))
+  checkout.renewals += 1
+  expect client(campus, checkout.borrower).send(call) == march(checkout.due)
+  @checkouts[at] = checkout
+}
+
+fn Model.take_back(edit self, campus: Campus, thing: Thing) {
+  at = @find_out(thing) else return
+  @checkouts[at].returned_on = @today
+  returned = campus.sam.send(Server.desk.take_back(@checkouts[at].id))
+  expect returned.fee.units == @fee(@checkouts[at])
+  expect returned.hold_for == @stock[Int(thing)].line.first().map(it => Text(it.person.name))
+}
+
+fn Model.lend(edit self, campus: Campus, thing: Thing, borrower: Person, due: Int) {
+  Stock { id: item_id, price, daily_fee, line, .. } = copy @stock[Int(thing)]
+  is_their_turn = line.is_empty() or line[0].person == borrower
+  is_fair_day = due == @open_from(due) and due >= @today + @terms.guaranteed_days
+  if @find_out(thing) is not none or not is_their_turn or not is_fair_day {
+    expect campus.lend(item_id, student(campus, borrower), due) fails e and e.kind is :invalid
+    return
+  }
+
+  id = campus.lend(item_id, student(campus, borrower), due)
+  if not line.is_empty() { @stock[Int(thing)].leave_line(1) }
+  @checkouts.push(Checkout {
+    id,
+    thing,
+    borrower,
+    terms: @terms,
+    price,
+    daily_fee,
+    out_on: @today,
+    due,
+  })
+}
+
+fn Model.settle(edit self, campus: Campus) {
+  at = @checkouts.find_where(it => @is_owed(it)) else return
+  cents = @fee(@checkouts[at])
+  campus.sam.send(Server.fees.settle(@checkouts[at].id, Seen.of(Money.units(cents)), :paid))
+  @checkouts[at].paid = cents
+}
+
+fn Model.set_price(edit self, campus: Campus, thing: Thing, pricing: Pricing) {
+  edit stock = @stock[Int(thing)]
+  (stock.price, stock.daily_fee) = (pricing.price, pricing.daily_fee)
+  was = campus.sam.send(Server.inventory.item_file(stock.id)).stock.details
+  (price, daily_fee) = (Money.units(pricing.price), Money.units(pricing.daily_fee))
+  change = Edit.of(was, ItemDetails { ..was, price, daily_fee })
+  _ = campus.sam.send(Server.inventory.update(stock.id, change))
+}
+
+// The closure begins shortly before the item is due, or before its hold ends.
+fn Model.close(edit self, campus: Campus, thing: Thing, days_before: Int, more_days: Int) {
+  due = @find_out(thing).map(at => @checkouts[at].due)
+  first = max(@today, (due else @stock[Int(thing)].held_until else @today) - days_before)
+  last = first + more_days
+  closure = Closure { name: "Spring break", first: march(first), last: march(last) }
+  is_listed = campus.sam.send(Server.schedule.current()).calendar.closures.has(closure)
+  expect (campus.sam.send(closing(first, last)) fails _) == is_listed
+  for day in first..=last { @closed_days.push(day) }
+}
+
+// ## Comparing
+
+fn Model.compare_own_loans(self, campus: Campus, person: Person) {
+  shown = client(campus, person).send(Server.borrowing.mine())
+  own = @checkouts.filter(it => it.borrower == person)
+  expect shown.loans.map(it => (copy it.id, it.due, it.fee.units, it.may_renew))
+    == own.map(it => (copy it.id, march(it.due), @fee(it), @may_renew(it)))
+  expect shown.loans.map(it => it.moves.map(move => move.was))
+    == own.map(it => it.earlier_dues.map(day => march(day)))
+
+  expect shown.recalls.size == @stock.count(it => it.place_of(person) is not none)
+  for thing in Thing.all {
+    place = @stock[Int(thing)].place_of(person) else continue
+    id = @stock[Int(thing)].line[place - 1].recall_id
+    expect shown.recalls.first_where(it => it.id == id).map(it => (it.place, it.whereabouts))
+      == (place, @whereabouts(thing))
+  }
+}
+
+fn Model.compare_catalog(self, campus: Campus, person: Person) {
+  listings = client(campus, person).send(Server.catalog.list()).listings
+  for thing in Thing.all {
+    stock = @stock[Int(thing)]
+    shown = listings.first_where(it => it.id == stock.id) else panic("it isn't listed")
+    expect shown.whereabouts == @whereabouts(thing)
+    expect shown.offer.due == @due_if_recalled(thing).map(day => march(day))
+    expect shown.line_length == stock.line.size and shown.my_place == stock.place_of(person)
+  }
+}
+
+fn Model.compare_ledger(self, campus: Campus) {
+  ledger = campus.sam.send(Server.fees.ledger())
+  overdue = @checkouts.filter(it => it.returned_on is none and it.due < @today)
+  owed = @checkouts.filter(it => @is_owed(it))
+  paid = @checkouts.filter(it => it.paid is not none).reversed()  // The latest comes first.
+  for (rows, wanted) in [(ledger.growing, overdue), (ledger.owed, owed), (ledger.settled, paid)] {
+    expect rows.map(it => (copy it.borrower, it.loan.fee.units))
+      == wanted.map(it => (Text(it.borrower.name), @fee(it)))
+  }
+}
+
+// A term begins with Ann holding the drill until the 15th, and Bo the camera until the 8th.
+fn play_term(events: [Event]) {
   play(() => {
     var campus = Campus()
-    var model = Model {}
-    _ = campus.lend(campus.drill, campus.ann, until: model.due)
-    for event in events {
-      model.apply(event, edit campus)
-      shown = copy campus.open_loans()[0]
-      expect shown.due == march(model.due) and shown.fee.units == model.fee_in_cents()
+    var model = Model {
+      stock: [
+        Stock { id: campus.drill, price: 2_400, daily_fee: 250 },
+        Stock { id: campus.camera, price: 180_000, daily_fee: 500 },
+      ],
+    }
+
+    model.lend(campus, :drill, :ann, 15)
+    model.lend(campus, :camera, :bo, 8)
+    for turn, event in events {
+      model.apply(edit campus, event)
+      for person in Person.all { model.compare_own_loans(campus, person) }
+      model.compare_catalog(campus, Person.all[turn % 3])
+      model.compare_ledger(campus)
     }
   })
+}
+
+test "due dates, fees and lines match a plain model" (events: [Event; 24]) with scenarios {
+  set_time_limit(5m)
+  play_term(events)
+}
+
+test "they also match from a hold that has a line behind it" (choice: Policy, events: [Event; 12])
+    with scenarios {
+  set_time_limit(5m)
+  opening: List<Event> = [
+    :set_terms(choice), :recall(:drill, :bo), :recall(:drill, :cy), :days_pass(6), :days_pass(4),
+    :take_back(:drill), :recall(:drill, :ann),
+  ]
+  play_term(opening + events.list())
+}
+
+// Generated terms seldom get as far as these.
+test "a notice that's longer than the guaranteed period is kept, even at a pickup" with scenarios {
+  play_term([
+    :set_terms(:long_notice), :recall(:drill, :bo), :recall(:drill, :cy), :take_back(:drill),
+    :lend(:drill, :bo, each(1, 3)), :take_back(:camera), :pick_up(:camera), :set_terms(:strict),
+    :renew(:camera), :renew(:camera), :renew(:camera), :days_pass(2), :recall(:camera, :cy),
+    :recall(:camera, :bo),
+  ])
+}
+
+test "a hold is put off by a closure, and then lapses all the way down its line" with scenarios {
+  play_term([
+    :recall(:drill, :bo), :recall(:drill, :cy), :take_back(:drill), :recall(:drill, :ann),
+    :close(:drill, 0, 1), :days_pass(6), :cancel(:drill, :cy), :days_pass(1), :close(:drill, 0, 0),
+    :set_terms(:strict), :days_pass(2), :days_pass(1), :days_pass(1), :pick_up(:drill),
+  ])
+}
+
+test "a fee follows its item's price down until it's settled, and never up" with scenarios {
+  play_term([
+    :recall(:drill, :bo), :set_price(:drill, :dear), :days_pass(6), :days_pass(6), :days_pass(6),
+    :take_back(:drill), :set_price(:drill, :cheap), :settle, :set_price(:drill, :no_fee),
+    :pick_up(:drill), :days_pass(6), :days_pass(6), :take_back(:drill),
+  ])
 }
