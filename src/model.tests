@@ -353,6 +353,15 @@ fn Model.compare_catalog(self, campus: Campus, person: Person) {
   }
 }
 
+fn Model.compare_board(self, campus: Campus) {
+  board = campus.sam.send(Server.desk.board())
+  out = @checkouts.filter(it => it.returned_on is none)
+  expect board.loans.map(it => (copy it.borrower, copy it.recalled_by, it.loan.fee.units))
+    == out.map(it => (Text(it.borrower.name), it.recalled_by.map(by => Text(by.name)), @fee(it)))
+  expect board.holds.size == @stock.count(it => it.held_until is not none)
+  expect board.holds.size + board.waiting == @stock.sum(it => it.line.size)
+}
+
 fn Model.compare_ledger(self, campus: Campus) {
   ledger = campus.sam.send(Server.fees.ledger())
   overdue = @checkouts.filter(it => it.returned_on is none and it.due < @today)
@@ -381,6 +390,7 @@ fn play_term(events: [Event]) {
       model.apply(edit campus, event)
       for person in Person.all { model.compare_own_loans(campus, person) }
       model.compare_catalog(campus, Person.all[turn % 3])
+      model.compare_board(campus)
       model.compare_ledger(campus)
     }
   })
@@ -405,7 +415,8 @@ test "they also match from a hold that has a line behind it" (choice: Policy, ev
 test "a notice that's longer than the guaranteed period is kept, even at a pickup" with scenarios {
   play_term([
     :set_terms(:long_notice), :recall(:drill, :bo), :recall(:drill, :cy), :take_back(:drill),
-    :lend(:drill, :bo, each(1, 3)), :take_back(:camera), :pick_up(:camera), :set_terms(:strict),
+    :recall(:drill, :ann), :lend(:drill, :bo, each(1, 3)),
+    :take_back(:camera), :pick_up(:camera), :set_terms(:strict),
     :renew(:camera), :renew(:camera), :renew(:camera), :days_pass(2), :recall(:camera, :cy),
     :recall(:camera, :bo),
   ])
