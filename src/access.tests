@@ -11,7 +11,7 @@ import ./inventory { camera }
 import ./borrowing
 import ./desk
 import ./recalls { recalling }
-import ./scene { Campus, recall }
+import ./scene { Campus, pass_days, recall, student }
 
 // This fails if a user can see or change what's another's, or use what's only for staff. It finds
 // each export by itself. What the app is meant to share is listed here.
@@ -69,6 +69,73 @@ test "neither the borrower nor the next in line can tell who recalled an item" w
       () => campus.cy.client.post_call(recalling(campus.camera, 8)),
     )
     _ = recall(di, campus.camera)
+  })
+}
+
+// Either Bo or Cy recalls Ann's camera, and it's held for them. Di and then Ann line up behind.
+fn hold_for_either(edit worlds: two_worlds.Worlds) -> (Campus, TestClient) {
+  (campus, di) = (Campus(), joined("di"))
+  loan_id = campus.lend(campus.camera, campus.ann)
+  _ = worlds.secretly_either(
+    owner: campus.sam,
+    outsiders: [campus.ann.client, di],
+    () => campus.bo.client.post_call(recalling(campus.camera, 8)),
+    () => campus.cy.client.post_call(recalling(campus.camera, 8)),
+  )
+  _ = recall(di, campus.camera)
+  campus.take_back(loan_id)
+  _ = recall(campus.ann.client, campus.camera)
+  (campus, di)
+}
+
+fn own_places(client: TestClient) -> List<(Int, Whereabouts)> {
+  client.send(Server.borrowing.mine()).recalls.map(it => (it.place, it.whereabouts))
+}
+
+test "those in line can't tell whom an item is held for" with scenarios {
+  set_time_limit(5m)
+  two_worlds.run(play, worlds => {
+    (_, di) = hold_for_either(edit worlds)
+    expect own_places(di) == [(2, :held(march(4)))]
+  })
+}
+
+test "those in line can't tell whose hold lapsed" with scenarios {
+  set_time_limit(5m)
+  two_worlds.run(play, worlds => {
+    (_, di) = hold_for_either(edit worlds)
+    pass_days(4)
+    scenarios.wait(5s)
+    expect own_places(di) == [(1, :held(march(8)))]
+  })
+}
+
+test "those in line can't tell who picked an item up" with scenarios {
+  set_time_limit(5m)
+  two_worlds.run(play, worlds => {
+    (campus, di) = hold_for_either(edit worlds)
+    person_id = copy campus.sam.send(Server.desk.board()).holds[0].person_id
+    _ = campus.sam.send(Server.desk.check_out(campus.camera, person_id, date_of(march(29))))
+    expect own_places(di) == [(1, :out(march(8)))]
+  })
+}
+
+test "someone whose pickup is recalled from the start can't tell who is behind them"
+    with scenarios {
+  set_time_limit(5m)
+  two_worlds.run(play, worlds => {
+    (campus, di) = (Campus(), student("di"))
+    loan_id = campus.lend(campus.camera, campus.ann)
+    _ = recall(di.client, campus.camera)
+    _ = worlds.secretly_either(
+      owner: campus.sam,
+      outsiders: [di.client],
+      () => campus.bo.client.post_call(recalling(campus.camera, 8)),
+      () => campus.cy.client.post_call(recalling(campus.camera, 8)),
+    )
+    campus.take_back(loan_id)
+    _ = campus.lend(campus.camera, di)
+    expect di.client.send(Server.borrowing.mine()).loans[0].due == march(8)
   })
 }
 

@@ -1,7 +1,8 @@
 import server/scenarios { Checkpoint, checkpoint, kill, last_as_reply, set_peer, start, wait }
+import ./borrowing
 import ./main { play }
 import ./recalls
-import ./scene { Campus, recall }
+import ./scene { Campus, pass_days, recall, student }
 import ./schedule { closing }
 
 with scenarios
@@ -31,6 +32,35 @@ test "each person is mailed about their own side of a recall" {
     ]
     expect subjects(since, "bo") == ["Canon R6 is ready for you"]
     expect subjects(since, "cy") == ["Your recall of Canon R6 has ended"]
+  })
+}
+
+// The tests that compare two worlds don't look at mail.
+test "no letter names anyone else, from a recall through a lapsed hold to a pickup" {
+  play(() => {
+    campus = Campus()
+    names = ["quentin", "ximena", "yusuf", "zelda"]
+    students = names.map(name => student(name))
+    since = checkpoint()
+    loan_id = campus.lend(campus.camera, students[0])
+    for waiting in students[1..] { _ = recall(waiting.client, campus.camera) }
+    campus.take_back(loan_id)
+    pass_days(4)
+    wait(10s)
+    _ = campus.lend(campus.camera, students[2])
+    campus.sam.send(
+      Server.recalls.cancel(students[3].client.send(Server.borrowing.mine()).recalls[0].id)
+    )
+    pass_days(8)
+    wait(10s)
+
+    for at, name in names {
+      mails = since.outgoing_calls("MAIL {name}@example.com").map(call => last_as_reply([call]))
+      expect mails.size == [2, 2, 3, 1][at]
+      text = mails.map(mail => "{mail.header("to")} {mail.header("subject")} {mail.body}").join(" ")
+      expect names.filter(other => text.contains(other)) == [name]
+      expect not students.any(it => text.contains(it.id))
+    }
   })
 }
 
