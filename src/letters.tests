@@ -4,6 +4,7 @@ import ./main { play }
 import ./recalls
 import ./scene { Campus, pass_days, recall, student }
 import ./schedule { closing }
+import ./people
 
 with scenarios
 
@@ -61,6 +62,18 @@ test "no letter names anyone else, from a recall through a lapsed hold to a pick
       expect names.filter(other => text.contains(other)) == [name]
       expect not students.any(it => text.contains(it.id))
     }
+  })
+}
+
+test "a disabled account gets no mail" {
+  play(() => {
+    campus = Campus()
+    _ = campus.lend(campus.camera, campus.ann)
+    wait(10s)
+    campus.sam.send(Server.people.set_disabled(campus.ann.id, true))
+    since = checkpoint()
+    _ = recall(campus.bo.client, campus.camera)
+    expect subjects(since, "ann").is_empty()
   })
 }
 

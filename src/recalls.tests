@@ -4,6 +4,7 @@ import ../share/days { march }
 import ./desk
 import ./main { play }
 import ./scene { Campus, pass_days }
+import ./borrowing
 
 with scenarios
 
@@ -39,6 +40,42 @@ test "two recalls at the same time both join the line, and move the date once" {
     expect replies.all(reply => reply.status() == 200)
     expect campus.open_loans().map(it => (it.due, it.moves.size)) == [(march(8), 1)]
     expect campus.sam.send(Server.desk.board()).waiting == 2
+  })
+}
+
+test "a renewal that races with a recall doesn't outlast it" {
+  play(() => {
+    campus = Campus()
+    renewing = Server.borrowing.renew(campus.lend(campus.camera, campus.ann), Seen.of(march(29)))
+    replies = simulate(only: [], () => {
+      tasks.map_index(2, i => match i {
+        0 => campus.bo.client.post_call(recalling(campus.camera, 8))
+        else => campus.ann.client.post_call(renewing)
+      })
+    })
+
+    expect replies[0].status() == 200
+    was_renewed = replies[1].status() == 200
+    expect was_renewed or replies[1].contains("It has been recalled")
+    expect campus.open_loans().map(it => (it.due, it.moves.size))
+      == [(march(8), if was_renewed { 2 } else { 1 })]
+  })
+}
+
+test "a return that races with a canceled recall is held for the next in line" {
+  play(() => {
+    campus = Campus()
+    returning = Server.desk.take_back(campus.lend(campus.camera, campus.ann))
+    canceling = Server.recalls.cancel(campus.bo.client.send(recalling(campus.camera, 8)))
+    _ = campus.cy.client.send(recalling(campus.camera, 8))
+    replies = simulate(only: [], () => {
+      tasks.map_index(2, i => match i {
+        0 => campus.sam.post_call(returning)
+        else => campus.bo.client.post_call(canceling)
+      })
+    })
+
+    expect replies.all(reply => reply.status() == 200) and held_for(campus) == [("cy", march(4))]
   })
 }
 
