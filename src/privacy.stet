@@ -173,13 +173,16 @@ pub fn renewing_hides_others(
 
 // ## Helpers
 
+// This lists what's public, so a field that's added later counts as a secret.
 fn State.with_people_of(self, other: State) -> State {
   State {
-    ..copy self,
-    names: copy other.names,
-    borrowers: copy other.borrowers,
-    recallers: copy other.recallers,
-    first_recallers: copy other.first_recallers,
+    ..copy other,
+    calendar: @calendar,
+    terms: @terms,
+    time_zone: @time_zone,
+    items: copy @items,
+    loans: copy @loans,
+    recalls: copy @recalls,
   }
 }
 
