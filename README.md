@@ -11,32 +11,36 @@ To check a change, run `stet prove --thorough` and `stet test --thorough --scrip
 ## What's proved
 These hold for every mutation and job (src/rules.stet), even for a checkout that's recalled from the start:
 - A due date only comes forward in the change that first marks its checkout as recalled, and then leaves the full notice. That change has to name someone who is in the item's line.
-- A due date is only put off by a closure, to the next open day, or by its own borrower's renewal, for the agreed length. An overdue loan is never put off, and one that's recalled or has no renewals left is never renewed.
+- A due date is only put off by a closure, to the next open day, or by its own borrower's renewal, for the agreed length and then to an open day. An overdue loan is never put off, and one that's recalled or has no renewals left is never renewed.
 - A due date is only ever set to an open day, and a change to the calendar leaves nothing due on a closed day that's still to come.
 - Each move of a due date adds one entry to its loan's history, with the day, both dates, and whether a recall, a renewal or a closure caused it. No entry is rewritten. The rest of a reason's wording is only tested.
 - A checkout begins with a borrower, the desk's terms and its item's price and daily fee as they are that day, and keeps them. A retired item isn't lent.
 - A return is dated the day that it's recorded, and neither that day nor the due date changes afterward.
-- A student only places or cancels their own recalls, and an item that has a line is only lent to the first in it.
+- A student only places or cancels their own recalls, though any change may end a hold that has lapsed. An item that has a line is only lent to the first in it.
 - Only staff change the items, the calendar or the terms, or record a checkout or a return.
-- A fee is settled only once, only for a late return, and only by staff other than its borrower. It's the daily fee for each day late, or the item's price if that's less.
+- A fee is settled only once, only for a late return, and only by staff other than its borrower. It's the daily fee for each day late, up to the lower of the item's price at checkout and its price now.
 
 These hold for the functions that decide:
 - A first recall gives the earliest open day that leaves both the guaranteed period and the notice, unless the item is due by then anyway. A second changes nothing (src/loan.stet).
 - A late fee is nothing for an item that's on time, and is never over the price (src/loan.stet).
-- A borrower is sent all of their loans and nobody else's, each with its saved due date and reasons, and with just the fee that has built up or was settled (src/borrowing.stet). Staff's lists use the same figures, but which loans are in those is only tested.
+- A borrower is sent all of their loans and nobody else's, each with its saved due date and reasons, and with just the fee that has built up or was settled (src/borrowing.stet). Staff's lists use the same function for each loan, but are only tested.
 - A checkout saves the item, the borrower and the first due date that staff asked for (src/desk.stet).
 
-A student's replies and refusals are the same whoever else holds or recalled each item, and whatever those people are called (src/privacy.stet). That covers the catalog, their own loans and recalls, the calendar, the terms, and placing a recall, canceling one and renewing. It says nothing of timing, mail or a call that panics, and a new export needs a proof of its own.
+A student's replies and refusals are the same whoever else holds or recalled each item, and whatever those people are called (src/privacy.stet). That covers the catalog, their own loans and recalls, the calendar and its due dates, the terms, and placing a recall, canceling one and renewing.
 
-The proofs take today's date and each day's weekday as given. Working those out is only tested.
+### Where the proofs stop
+- They take the caller, today's date and each day's weekday as given, and trust Stet's store.
+- They don't say that a valid request is accepted.
+- The rules are about this release's changes, and not about rows that an earlier one saved.
+- The proofs of privacy say nothing of timing, mail, signing in or a call that panics. They don't stop a job or a change by staff from copying a name into a row that students can read. A new export needs a proof of its own.
 
 ## What's checked on every change
 No loan is due before its guaranteed period ends, no item is out twice, an item that has a line is either recalled or held, each recall has its recaller, and only staff set someone else's name. A change that broke one of these wouldn't be saved.
 
 ## What's only tested
-- **That the server as a whole never tells a student who holds or recalled an item.** Loans and recalls name nobody, and the tables that do are private to State, behind src/access.stet. Tests play a scene with two different people, and compare all that a third is sent. Staff could still give a name away by typing it in a description.
-- The order of the line, holds, the limit on recalls, renewals, mail and reminders.
-- The exact due dates and fees that the server sends, which src/model.tests compares with a plain model.
+- **That the server as a whole never tells a student who holds or recalled an item.** Tests play a scene with two different people, through a recall, a hold, a lapsed hold or a pickup, and compare all that others are sent. Another looks for names in the mail. Staff could still give a name away by typing it in a description.
+- **That valid requests are accepted,** along with the order of the line, how long a hold lasts, who may recall what, and the fees screen's lists. src/model.tests compares those, and each due date and fee, with a plain model of two items and three students, while the terms, prices and calendar change.
+- Working out today's date, accounts, mail and reminders.
 - All that the page shows, and what happens with stale screens, races, lost replies and crashes.
 
 ## Finding your way
