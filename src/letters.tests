@@ -108,3 +108,18 @@ test "the notice of a recall outlasts a mail outage and a restart" {
     ]
   })
 }
+
+test "mail that was held up doesn't give a borrower the date that a recall has since replaced" {
+  play(() => {
+    campus = Campus()
+    set_peer("smtp", :down)
+    _ = campus.lend(campus.camera, campus.ann)
+    wait(1h)
+    _ = recall(campus.bo.client, campus.camera)
+
+    since = checkpoint()
+    set_peer("smtp", :ok)
+    wait(20m)
+    expect subjects(since, "ann") == ["Canon R6 is now due Mon, Mar 8"]
+  })
+}
