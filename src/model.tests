@@ -2,9 +2,9 @@
 // plain model that's written from SPEC.md and NOTES.md. The model shares no logic with the server,
 // and counts in cents and in days of March. It also says which calls have to be accepted.
 import calls { Edit, Seen }
-import server/scenarios { TestClient }
+import server/scenarios { TestClient, checkpoint, last_as_reply, set_peer }
 import ../share/calendar { Closure }
-import ../share/days { Weekday, march }
+import ../share/days { Weekday, day_name, march }
 import ../share/equipment { ItemDetails, Whereabouts }
 import ../share/money { Money }
 import ../share/terms { Terms }
@@ -22,7 +22,11 @@ import ./schedule { closing }
 
 type Few = Int where 0 <= it <= 6
 type Person = ann | bo | cy
-type Thing = drill | camera
+
+table Thing | title: Str  | tag: Str {
+  drill     | "Drill kit" | "KIT-1"
+  camera    | "Canon R6"  | "CAM-1"
+}
 
 table Pricing | price: Int | daily_fee: Int {
   cheap       | 300        | 250
@@ -374,18 +378,23 @@ fn Model.compare_ledger(self, campus: Campus) {
 }
 
 // A term begins with Ann holding the drill until the 15th, and Bo the camera until the 8th.
+fn begin_term(campus: Campus) -> Model {
+  var model = Model {
+    stock: [
+      Stock { id: campus.drill, price: 2_400, daily_fee: 250 },
+      Stock { id: campus.camera, price: 180_000, daily_fee: 500 },
+    ],
+  }
+
+  model.lend(campus, :drill, :ann, 15)
+  model.lend(campus, :camera, :bo, 8)
+  model
+}
+
 fn play_term(events: [Event]) {
   play(() => {
     var campus = Campus()
-    var model = Model {
-      stock: [
-        Stock { id: campus.drill, price: 2_400, daily_fee: 250 },
-        Stock { id: campus.camera, price: 180_000, daily_fee: 500 },
-      ],
-    }
-
-    model.lend(campus, :drill, :ann, 15)
-    model.lend(campus, :camera, :bo, 8)
+    var model = begin_term(campus)
     for turn, event in events {
       model.apply(edit campus, event)
       for person in Person.all { model.compare_own_loans(campus, person) }
@@ -436,4 +445,46 @@ test "a fee follows its item's price down until it's settled, and never up" with
     :take_back(:drill), :set_price(:drill, :cheap), :settle, :set_price(:drill, :no_fee),
     :pick_up(:drill), :days_pass(6), :days_pass(6), :take_back(:drill),
   ])
+}
+
+// ## Mail
+
+// All that a letter could truly tell the person about an item, as things stand.
+fn Model.news_of(self, thing: Thing, person: Person) -> List<Text> {
+  (stock, item) = (@stock[Int(thing)], "{thing.title} ({thing.tag})")
+  var news = List<Text>()
+  if @find_out(thing) is some(at) and @checkouts[at].borrower == person {
+    news.push("The due date for {item} is {day_name(march(@checkouts[at].due))}.")
+  }
+
+  if stock.place_of(person) == 1 and stock.held_until is some(day) {
+    news.push("We're holding {item} at the desk until {day_name(march(day))}.")
+  }
+
+  if stock.place_of(person) is none { news.push("Your recall of {thing.title} has ended") }
+  news
+}
+
+test "mail that's held up for a term says only what's true when it arrives" (events: [Event; 12])
+    with scenarios {
+  set_time_limit(5m)
+  opening: List<Event> = [:recall(:drill, :bo), :recall(:drill, :cy), :take_back(:drill)]
+  play(() => {
+    var campus = Campus()
+    set_peer("smtp", :down)
+    var model = begin_term(campus)
+    for event in opening + events.list() { model.apply(edit campus, event) }
+
+    since = checkpoint()
+    set_peer("smtp", :ok)
+    scenarios.wait(20m)
+    for person in Person.all {
+      news = Thing.all.flat_map(thing => model.news_of(thing, person))
+      for call in since.outgoing_calls("MAIL {person.name}@example.com") {
+        mail = last_as_reply([call])
+        text = "{mail.header("subject")} {mail.body}"
+        expect news.any(it => text.contains(it))
+      }
+    }
+  })
 }
