@@ -139,3 +139,19 @@ pub fn State.mail_borrower(self, edit tx: Tx, loan_id: Str, letter: Letter) {
 pub fn State.mail_recaller(self, edit tx: Tx, recall_id: Str, letter: Letter) {
   if @recallers.get(recall_id) is some(person_id) { outbox.post(edit tx, person_id, letter) }
 }
+
+// Only the outbox makes an Envelope, so a query can't use this to ask about someone else.
+pub fn State.is_still_true(self, envelope: Envelope) -> Bool {
+  news = envelope.news else return true
+  match news {
+    :due(item_id, day) => @open_loan_of(item_id) is some((loan_id, loan))
+      and @borrowers.get(loan_id) == envelope.person_id
+      and loan.due == day
+    :held(item_id, until) => @recall_by(envelope.person_id, item_id)?.held_until == until
+    :out_of_line(item_id) => @recall_by(envelope.person_id, item_id) is none
+  }
+}
+
+fn State.recall_by(self, person_id: Str, item_id: Str) -> Recall? {
+  ids_of(@recallers, person_id).map(id => @recall(id)).first_where(it => it.item_id == item_id)
+}

@@ -3,12 +3,20 @@
 import ../share/days { Day, day_name }
 import ../share/money { dollars }
 import ./loan { Loan }
-import ./state { Item }
+import ./state { Item, Recall }
 
-pub data Letter { subject: Text, text: Text }
+// What a letter tells its reader about an item. Mail can be held up, and letters can overtake each
+// other, so one is only sent while this is still true.
+pub type News =
+  | due(item_id: Text, day: Day)
+  | held(item_id: Text, until: Day)
+  | out_of_line(item_id: Text)
+
+pub data Letter { news: News, subject: Text, text: Text }
 
 pub fn checked_out(item: Item, loan: Loan) -> Letter {
   Letter {
+    news: :due(loan.item_id, loan.due),
     subject: "You've borrowed {item.details.name}",
     text: "{due_line(item, loan)} {recall_line(loan)}",
   }
@@ -22,6 +30,7 @@ fn recall_line(loan: Loan) -> Text {
 pub fn due_date_moved(item: Item, loan: Loan) -> Letter {
   move = loan.moves.last() else panic("a due date only moves with a reason")
   Letter {
+    news: :due(loan.item_id, loan.due),
     subject: "{item.details.name} is now due {day_name(loan.due)}",
     text: "{due_line(item, loan)} It had been due on {day_name(move.was)}.\n\n{move.reason()}",
   }
@@ -30,6 +39,7 @@ pub fn due_date_moved(item: Item, loan: Loan) -> Letter {
 // For a recall that didn't move the date.
 pub fn wanted_back(item: Item, loan: Loan) -> Letter {
   Letter {
+    news: :due(loan.item_id, loan.due),
     subject: "Someone is waiting for {item.details.name}",
     text: "{due_line(item, loan)} It has been recalled, which doesn't change that date.",
   }
@@ -40,20 +50,26 @@ pub fn reminder(item: Item, loan: Loan, today: Day) -> Letter {
   fee =
     "{dollars(loan.agreed.daily_fee)} a day, up to {dollars(loan.fee_limit(item.details.price))}"
   Letter {
+    news: :due(loan.item_id, loan.due),
     subject: "{item.details.name} is {standing}",
     text: "{due_line(item, loan)} After that, the late fee is {fee}.",
   }
 }
 
-pub fn held(item: Item, until: Day) -> Letter {
+pub fn held(item: Item, recall: Recall, until: Day) -> Letter {
   Letter {
+    news: :held(recall.item_id, until),
     subject: "{item.details.name} is ready for you",
     text: "We're holding {item.details.title()} at the desk until {day_name(until)}.",
   }
 }
 
-pub fn recall_ended(item: Item, why: Str) -> Letter {
-  Letter { subject: "Your recall of {item.details.name} has ended", text: why }
+pub fn recall_ended(item: Item, recall: Recall, why: Str) -> Letter {
+  Letter {
+    news: :out_of_line(recall.item_id),
+    subject: "Your recall of {item.details.name} has ended",
+    text: why,
+  }
 }
 
 fn due_line(item: Item, loan: Loan) -> Text {

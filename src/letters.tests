@@ -123,3 +123,17 @@ test "mail that was held up doesn't give a borrower the date that a recall has s
     expect subjects(since, "ann") == ["Canon R6 is now due Mon, Mar 8"]
   })
 }
+
+test "a letter waits for the one before it, if the relay is slow to take that" {
+  play(() => {
+    campus = Campus()
+    since = checkpoint()
+    set_peer("smtp", :slow(30s))
+    _ = campus.lend(campus.camera, campus.ann)
+    wait(1s)
+    _ = recall(campus.bo.client, campus.camera)
+    expect subjects(since, "ann") == ["You've borrowed Canon R6"]
+    wait(1m)
+    expect subjects(since, "ann") == ["Canon R6 is now due Mon, Mar 8", "You've borrowed Canon R6"]
+  })
+}

@@ -18,13 +18,13 @@ fn hold(edit db: State, edit tx: Tx, recall_id: Str, at_least_until: Day) {
   recall = db.recall(recall_id)
   held_until = db.calendar.next_open(at_least_until)
   db.recalls.put(recall_id, Recall { ..recall, held_until })
-  db.mail_recaller(edit tx, recall_id, letters.held(db.item(recall.item_id), held_until))
+  db.mail_recaller(edit tx, recall_id, letters.held(db.item(recall.item_id), recall, held_until))
 }
 
 // Call this before removing a recall that its owner didn't cancel.
 pub fn explain_end(db: State, edit tx: Tx, recall_id: Str, why: Str) {
-  item = db.item(db.recall(recall_id).item_id)
-  db.mail_recaller(edit tx, recall_id, letters.recall_ended(item, why))
+  recall = db.recall(recall_id)
+  db.mail_recaller(edit tx, recall_id, letters.recall_ended(db.item(recall.item_id), recall, why))
 }
 
 pub fn leave(edit db: State, edit tx: Tx, recall_id: Str) {

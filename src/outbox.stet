@@ -6,13 +6,19 @@ import smtp
 import server/jobs
 import server/mail
 import server/saved_state { Tx }
-import ./letters { Letter }
+import ./letters { Letter, News }
 import ./mail_settings { Mailer }
 import ./state { database }
 
-data Envelope { person_id: Text, subject: Text, text: Text }
+// `news` is none if an earlier release posted the letter.
+pub type Envelope {
+  pub readonly person_id: Text,
+  pub readonly news: News? = none,
+  subject: Text,
+  text: Text,
+}
 
-Envelope is Json { is_saved = true }
+pub Envelope is Json { is_saved = true }
 
 data Outbox {}
 
@@ -24,6 +30,7 @@ Outbox is jobs.Queue {
 pub fn post(edit tx: Tx, person_id: Str, letter: Letter) {
   Outbox {}.add(edit tx, person_id, Envelope {
     person_id,
+    news: letter.news,
     subject: letter.subject,
     text: letter.text,
   })
@@ -36,12 +43,14 @@ pub fn deliver() {
     return
   }
 
-  Outbox {}.run_calls(database, :one_peer, job => send(mailer, site_url, job))
+  // A person's letters go one at a time, so that a slow one can't arrive after its correction.
+  options = jobs.Options { max_concurrent_per_owner: 1 }
+  Outbox {}.run_calls(database, :one_peer, job => send(mailer, site_url, job), options: options)
 }
 
 fn send(mailer: Mailer, site_url: Href, job: jobs.Job<Envelope>) {
   member = database.members().get(job.value.person_id) else return
-  if member.disabled { return }
+  if member.disabled or not database.state().is_still_true(job.value) { return }
 
   address =
     smtp.Address.parse_international(member.name) else fail jobs.give_up(error.other("bad address"))

@@ -21,7 +21,7 @@ import ./borrowing
 import ./catalog
 import ./letters { Letter }
 import ./loan { Loan, Stage }
-import ./outbox
+import ./outbox { Envelope }
 import ./policy
 import ./recalls { Offer }
 import ./roles { Role }
