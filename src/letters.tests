@@ -137,3 +137,21 @@ test "a letter waits for the one before it, if the relay is slow to take that" {
     expect subjects(since, "ann") == ["Canon R6 is now due Mon, Mar 8", "You've borrowed Canon R6"]
   })
 }
+
+test "the notice of a recall is sent, even if the relay refused it or was down for days" {
+  play(() => {
+    campus = Campus()
+    _ = campus.lend(campus.camera, campus.ann)
+    wait(10s)
+    set_peer("smtp", each(:status(550), :down))
+    _ = recall(campus.bo.client, campus.camera)
+    wait(10s)
+    pass_days(4)
+    wait(20m)
+
+    since = checkpoint()
+    set_peer("smtp", :ok)
+    wait(20m)
+    expect subjects(since, "ann") == ["Canon R6 is now due Mon, Mar 8"]
+  })
+}
