@@ -449,29 +449,46 @@ test "a fee follows its item's price down until it's settled, and never up" with
 
 // ## Mail
 
-// All that a letter could truly tell the person about an item, as things stand.
-fn Model.news_of(self, thing: Thing, person: Person) -> List<Text> {
-  (stock, item) = (@stock[Int(thing)], "{thing.title} ({thing.tag})")
-  var news = List<Text>()
-  if @find_out(thing) is some(at) and @checkouts[at].borrower == person {
-    news.push("The due date for {item} is {day_name(march(@checkouts[at].due))}.")
+fn title_of(thing: Thing) -> Text { "{thing.title} ({thing.tag})" }
+
+fn due_date_of(checkout: Checkout) -> Text {
+  "The due date for {title_of(checkout.thing)} is {day_name(march(checkout.due))}."
+}
+
+// What the person has to be told. Someone who has renewed a loan saw its new date on the page.
+fn Model.needed_news(self, person: Person) -> List<Text> {
+  var news = @open_checkouts(person).filter(it => it.renewals == 0).map(due_date_of)
+  for thing in Thing.all {
+    stock = @stock[Int(thing)]
+    if stock.place_of(person) == 1 and stock.held_until is some(day) {
+      news.push("We're holding {title_of(thing)} at the desk until {day_name(march(day))}.")
+    }
   }
 
-  if stock.place_of(person) == 1 and stock.held_until is some(day) {
-    news.push("We're holding {item} at the desk until {day_name(march(day))}.")
-  }
-
-  if stock.place_of(person) is none { news.push("Your recall of {thing.title} has ended") }
   news
 }
 
-test "mail that's held up for a term says only what's true when it arrives" (events: [Event; 12])
-    with scenarios {
+// All that a letter could truly tell them.
+fn Model.true_news(self, person: Person) -> List<Text> {
+  unwanted = Thing.all.filter(thing => @stock[Int(thing)].place_of(person) is none)
+  @needed_news(person)
+    + @open_checkouts(person).map(due_date_of)
+    + unwanted.map(thing => Text("Your recall of {thing.title} has ended"))
+}
+
+fn Model.open_checkouts(self, person: Person) -> List<Checkout> {
+  @checkouts.filter(it => it.borrower == person and it.returned_on is none)
+}
+
+test "after a term with no mail, each person is told their dates, and nothing that's out of date" (
+  is_refused: Bool,
+  events: [Event; 12],
+) with scenarios {
   set_time_limit(5m)
   opening: List<Event> = [:recall(:drill, :bo), :recall(:drill, :cy), :take_back(:drill)]
   play(() => {
     var campus = Campus()
-    set_peer("smtp", :down)
+    set_peer("smtp", if is_refused { :status(550) } else { :down })
     var model = begin_term(campus)
     for event in opening + events.list() { model.apply(edit campus, event) }
 
@@ -479,12 +496,11 @@ test "mail that's held up for a term says only what's true when it arrives" (eve
     set_peer("smtp", :ok)
     scenarios.wait(20m)
     for person in Person.all {
-      news = Thing.all.flat_map(thing => model.news_of(thing, person))
-      for call in since.outgoing_calls("MAIL {person.name}@example.com") {
-        mail = last_as_reply([call])
-        text = "{mail.header("subject")} {mail.body}"
-        expect news.any(it => text.contains(it))
-      }
+      texts = since.outgoing_calls("MAIL {person.name}@example.com")
+        .map(call => last_as_reply([call]))
+        .map(mail => Text("{mail.header("subject")} {mail.body}"))
+      expect texts.all(text => model.true_news(person).any(news => text.contains(news)))
+      expect model.needed_news(person).all(news => texts.any(text => text.contains(news)))
     }
   })
 }
