@@ -53,7 +53,7 @@ The brief doesn't settle these. Each says what the app does today.
 - The fees screen lists the settled fees of the latest 500 checkouts that had one. Older ones are in each item's history.
 - An item is retired and not deleted. That cancels its recalls, but a checkout that it's on still has to be returned.
 - A borrower is emailed at checkout, at the first recall and when a closure moves their date. Someone in line is emailed when the item is held for them, and if the desk ends their recall.
-- A letter that's held up isn't sent once it's out of date, as when its due date has moved, its item is back or its hold has ended.
+- A letter that can't be sent is tried again until it's out of date, as when its due date has moved, its item is back or its hold has ended.
 - A disabled account gets no mail.
 - A hold that isn't picked up by its last day passes to the next in line.
 - A borrower gets one reminder two days before the due date, and one when it has passed.

@@ -43,8 +43,12 @@ pub fn deliver() {
     return
   }
 
-  // A person's letters go one at a time, so that a slow one can't arrive after its correction.
-  options = jobs.Options { max_concurrent_per_owner: 1 }
+  options = jobs.Options {
+    // A relay that's over its sending limit may refuse a letter as if its address were bad.
+    give_up: :not_ever,
+    // A person's letters go one at a time, so that a slow one can't arrive after its correction.
+    max_concurrent_per_owner: 1,
+  }
   Outbox {}.run_calls(database, :one_peer, job => send(mailer, site_url, job), options: options)
 }
 
