@@ -1,10 +1,10 @@
 import tasks
 import test_tabs { BrowserTab, css }
-import server/scenarios { becomes_true, kill, start }
+import server/scenarios { anonymous, becomes_true, kill, start }
 import ../share/days { date_of, march }
 import ./main { play }
-import ./people
-import ./scene { Campus, column, pass_days, recall }
+import ./people { id_of }
+import ./scene { Campus, Student, column, pass_days, recall }
 
 with scenarios
 
@@ -159,5 +159,17 @@ test "staff set a recalled item aside, and hand it over" with test_tabs {
     tab.click("Record checkout")
     expect tab.is_visible("Checked out. Others are waiting, so it's due Mon, Mar 8.")
     expect column(tab, 2) == ["bo"] and not tab.is_visible("Held for pickup")
+  })
+}
+
+test "staff can tell which of two people with the same name has an item" with test_tabs {
+  play(() => {
+    campus = Campus()
+    campus.sam.send(Server.people.invite("ann", "other@example.com", :student))
+    namesake = Student { client: anonymous(), id: id_of(campus.sam, "other") }
+    _ = campus.lend(campus.camera, campus.ann, until: 8)
+    _ = campus.lend(campus.drill, namesake, until: 9)
+    tab = campus.sam.open_tab("/desk")
+    expect column(tab, 2) == ["ann ann@example.com", "ann other@example.com"]
   })
 }
