@@ -1,4 +1,4 @@
-import test_tabs { open_tab }
+import test_tabs { css, open_tab }
 import server/scenarios { TestClient, anonymous, checkpoint }
 import ./account { mailed_code, signed_in }
 import ./desk
@@ -6,7 +6,7 @@ import ./main { play }
 import ./people
 import ./reset
 import ./roles { Role }
-import ./scene { Campus, Student, recall }
+import ./scene { Campus, Student, pass_days, recall, student }
 
 // Returns someone whom the admin has invited, and their account's id.
 pub fn invited(name: Str, role: Role = :student) -> (TestClient, Text) {
@@ -88,5 +88,42 @@ test "an invitation can be withdrawn, unless its person has borrowed something" 
     expect campus.sam.send(Server.people.withdraw(di.id)) fails e
       and e.message.contains("Disable them instead")
     campus.sam.send(Server.people.withdraw(id_of(campus.sam, "ed")))
+  })
+}
+
+// A name is also the first part of its address, so each mention of someone has it twice.
+fn names_with_addresses(text: Str, names: [Str]) -> Bool {
+  names.any(name => text.contains(name)) and names.all(name => {
+    text.split_text(name).size - 1 == 2 * (text.split_text("{name}@example.com").size - 1)
+  })
+}
+
+test "wherever staff are told who someone is, they're given the address too"
+    with scenarios, test_tabs {
+  play(() => {
+    campus = Campus()
+    names: [Str] = ["quentin", "ximena", "yusuf"]
+    students = names.map(name => student(name))
+    loan_ids = [campus.camera, campus.drill].map(id => campus.lend(id, students[0], until: 8))
+    for waiting in students[1..] { _ = recall(waiting.client, campus.camera) }
+    _ = recall(students[1].client, campus.drill)
+    pass_days(9)
+    campus.take_back(loan_ids[1])
+    expect campus.lend(campus.drill, campus.ann) fails e and names_with_addresses(e.message, names)
+
+    (address, clicks): (Text, List<Text>) = each(
+      ("/desk", ["Return CAM-1", "Record return"]),
+      ("/desk", ["Hand over KIT-1"]),
+      ("/fees?group=growing", []),
+      ("/fees", [css("tbody button", text: "Waive")]),
+      ("/fees", [css("tbody button", text: "Collect"), "Mark as paid", "Settled"]),
+      ("/inventory/{campus.camera}", [css("ol.list li:first-child button")]),
+    )
+    tab = campus.sam.open_tab(address)
+    expect names_with_addresses(tab.screen(), names)
+    for target in clicks {
+      tab.click(target)
+      expect names_with_addresses(tab.screen(), names)
+    }
   })
 }
