@@ -14,7 +14,7 @@ The brief doesn't settle these. Each says what the app does today.
 ### Who may see and do what
 - **A visitor** can only join, sign in or reset a password.
 - **A student** sees the equipment, when each item is due back, how many people are waiting for it, and the desk's calendar and terms. They see their own loans, recalls and fees. They can recall an item, cancel their own recall and renew their own loan.
-- **Staff** can also list items, set the calendar and the terms, record checkouts and returns, cancel any recall, settle fees, and invite or disable students. They see who holds and who recalled each item.
+- **Staff** can also list items, set the calendar and the terms, record checkouts and returns, cancel any recall, settle fees, and invite or disable students. They see who holds and who recalled each item, by name and email address.
 - **An admin** can also give out roles.
 
 ### Privacy

@@ -33,6 +33,7 @@ input[role=combobox] { width: 100% }
 .item-header hgroup { flex: 1 1 12rem; margin-inline-start: .5rem }
 .description { white-space: pre-line; overflow-wrap: anywhere }
 .tag { display: block; font: 400 .75rem ui-monospace, monospace; color: var(--muted-foreground) }
+.address { display: block; color: var(--muted-foreground) }
 .tile {
   display: inline-grid; place-items: center; flex: none;
   width: var(--tile, 2.25rem); aspect-ratio: 1; border-radius: 26%;

@@ -18,7 +18,10 @@ fn ids_of(people: People, person_id: Str) -> List<Text> {
 
 pub fn State.own_name(self, user: User) -> Text { @names.get(user.id) else "" }
 
-pub fn State.name_of(self, _staff: Staff, person_id: Str) -> Text { @names.get(person_id) else "" }
+pub fn State.contact_of(self, _staff: Staff, accounts: Members, person_id: Str) -> Contact {
+  member = accounts.get(person_id) else panic("an account isn't removed while a row refers to it")
+  Contact { name: @names.get(person_id) else "", email: member.name }
+}
 
 pub fn State.set_name(edit self, person_id: Str, name: UserName) { @names.put(person_id, name) }
 

@@ -2,42 +2,41 @@
 import calls
 import time
 import server/backend { Now, Staff, Tx }
+import server/members { Members }
+import ../share/contact { Contact }
 import ../share/days { Day, day_name }
 import ../share/equipment { ItemDetails }
 import ../share/money { Money }
 import ./letters
 import ./line
 import ./loan { Agreement, Loan }
-import ./state { Recall, State, database }
+import ./state { Recall, State }
 import ./summaries { LoanRow, loan_row }
 
 // An item that has come back, and is set aside for the person who recalled it.
-pub data Hold { key item_id: Text, item: ItemDetails, person_id: Text, person: Text, until: Day }
+pub data Hold { key item_id: Text, item: ItemDetails, person_id: Text, person: Contact, until: Day }
 
 // `waiting` counts the recalls that aren't holds yet.
 pub data Board { today: Day, loans: List<LoanRow>, holds: List<Hold>, waiting: Int }
 
-export query board(staff: Staff, db: State, now: Now) -> Board {
+export query board(staff: Staff, now: Now) -> Board {
+  (db, accounts) = state.with_accounts()
   today = db.today(now)
-  loans = db.loan_ids(:out).map(id => loan_row(db, staff, id, today))
-  holds = db.recalls.all().keys().filter_map(id => hold_from(db, staff, id))
+  loans = db.loan_ids(:out).map(id => loan_row(db, staff, accounts, id, today))
+  holds = db.recalls.all().keys().filter_map(id => hold_from(db, staff, accounts, id))
   Board { today, loans, holds, waiting: db.recalls.size() - holds.size }
 }
 
-fn hold_from(db: State, staff: Staff, recall_id: Str) -> Hold? {
+fn hold_from(db: State, staff: Staff, accounts: Members, recall_id: Str) -> Hold? {
   Recall { item_id, held_until, .. } = db.recall(recall_id)
   person_id = db.recaller_of(staff, recall_id)
   Hold {
     item_id,
     item: db.item(item_id).details,
     person_id,
-    person: db.name_of(staff, person_id),
+    person: db.contact_of(staff, accounts, person_id),
     until: try held_until,
   }
-}
-
-fn hold_on(db: State, staff: Staff, item_id: Str) -> Hold? {
-  hold_from(db, staff, try db.line_for(item_id).first())
 }
 
 pub data Choice { id: Text, label: Text }
@@ -57,11 +56,11 @@ export query choices(_: Staff, db: State, now: Now) -> Choices {
   }
 }
 
-// Anyone can join under any name, so staff go by the confirmed address too.
 export query borrowers(staff: Staff) -> List<Choice> {
-  database.members().list().items.filter(member => not member.disabled).map(member => Choice {
+  (db, accounts) = state.with_accounts()
+  accounts.list().items.filter(member => not member.disabled).map(member => Choice {
     id: member.id,
-    label: "{database.state().name_of(staff, member.id)} ({member.name})",
+    label: db.contact_of(staff, accounts, member.id).label(),
   })
 }
 
@@ -86,7 +85,7 @@ export mutation check_out(
 
   today = db.today(tx.now)
   agreed = Agreement(db.terms, db.item(item_id).details, today)
-  check_is_free_for(db, staff, item_id, borrower_id)
+  check_is_free_for(db, tx, staff, item_id, borrower_id)
   check_may_borrow(tx, borrower_id)
   check_due_day(db, agreed, due.day_number())
 
@@ -107,7 +106,7 @@ export mutation check_out(
   Receipt { loan_id, due: granted.due, is_recalled }
 }
 
-fn check_is_free_for(db: State, staff: Staff, item_id: Str, borrower_id: Str) {
+fn check_is_free_for(db: State, tx: Tx, staff: Staff, item_id: Str, borrower_id: Str) {
   if db.item(item_id).is_retired {
     fail calls.invalid("That item has been retired.", field: "item_id")
   }
@@ -119,8 +118,8 @@ fn check_is_free_for(db: State, staff: Staff, item_id: Str, borrower_id: Str) {
   first_id = db.line_for(item_id).first() else return
   person_id = db.recaller_of(staff, first_id)
   if person_id != borrower_id {
-    name = db.name_of(staff, person_id)
-    fail calls.invalid("That item is held for {name}, who recalled it.", field: "item_id")
+    person = db.contact_of(staff, tx.members, person_id).label()
+    fail calls.invalid("That item is held for {person}, who recalled it.", field: "item_id")
   }
 }
 
@@ -146,7 +145,7 @@ fn check_due_day(db: State, agreed: Agreement, due: Day) {
   }
 }
 
-pub data Returned { fee: Money, hold_for: Text? }
+pub data Returned { fee: Money, hold_for: Contact? }
 
 // This takes the loan's id and not the item's, so an old screen can't end a later checkout.
 export mutation take_back(staff: Staff, edit db: State, edit tx: Tx, loan_id: Text) -> Returned {
@@ -158,6 +157,8 @@ export mutation take_back(staff: Staff, edit db: State, edit tx: Tx, loan_id: Te
   line.advance(edit db, edit tx, saved.item_id)
   Returned {
     fee: saved.late_fee(db.item(saved.item_id).details.price, today),
-    hold_for: hold_on(db, staff, saved.item_id)?.person,
+    hold_for: db.line_for(saved.item_id)
+      .first()
+      .map(id => db.contact_of(staff, tx.members, db.recaller_of(staff, id))),
   }
 }

@@ -102,7 +102,7 @@ test "staff check an item out, and take it back" with test_tabs {
     expect tab.is_visible("The desk is closed on Sundays. It next opens on Mon, Mar 22.")
     tab.type("Due back", "2027-03-22")
     tab.click("Record checkout")
-    expect column(tab, 2) == ["ann"] and column(tab, 3) == ["Mon, Mar 22"]
+    expect column(tab, 2) == ["ann ann@example.com"] and column(tab, 3) == ["Mon, Mar 22"]
 
     tab.click("Return CAM-1")
     tab.click("Record return")
@@ -118,7 +118,7 @@ test "a checkout whose reply is lost still ends well" with test_tabs {
     tab.set_network(:lost_reply(1))
     tab.click("Record checkout")
     expect becomes_true(30s, () => tab.is_visible("Checked out until Mon, Mar 29."))
-    expect column(tab, 2) == ["ann"]
+    expect column(tab, 2) == ["ann ann@example.com"]
   })
 }
 
@@ -134,11 +134,12 @@ test "the desk lists what's out, soonest due first, with its fee" with test_tabs
     pass_days(1)
     tab.reload()
     expect tab.texts(css(".stats dd")) == ["2", "1", "1", "0"]
-    expect column(tab, 2) == ["bo", "ann"] and column(tab, 4) == ["3 days late", "Due today"]
+    expect column(tab, 2) == ["bo bo@example.com", "ann ann@example.com"]
+      and column(tab, 4) == ["3 days late", "Due today"]
     expect column(tab, 5) == ["$7.50", "–"]
     tab.click("Return KIT-1")
     tab.click("Record return")
-    expect tab.is_visible("Returned. bo owes $7.50.")
+    expect tab.is_visible("Returned. bo (bo@example.com) owes $7.50.")
   })
 }
 
@@ -151,14 +152,14 @@ test "staff set a recalled item aside, and hand it over" with test_tabs {
     expect column(tab, 4) == ["Recalled"]
     tab.click("Return CAM-1")
     tab.click("Record return")
-    expect tab.is_visible("Set it aside for bo, who recalled it.")
-    expect tab.is_visible("For bo until Thu, Mar 4")
+    expect tab.is_visible("Set it aside for bo (bo@example.com), who recalled it.")
+    expect tab.is_visible("For bo (bo@example.com) until Thu, Mar 4")
     expect tab.texts(css(".stats dd")) == ["0", "0", "0", "1"]
 
     tab.click("Hand over CAM-1")
     tab.click("Record checkout")
     expect tab.is_visible("Checked out. Others are waiting, so it's due Mon, Mar 8.")
-    expect column(tab, 2) == ["bo"] and not tab.is_visible("Held for pickup")
+    expect column(tab, 2) == ["bo bo@example.com"] and not tab.is_visible("Held for pickup")
   })
 }
 

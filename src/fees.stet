@@ -11,15 +11,16 @@ pub data Ledger { owed: List<LoanRow>, growing: List<LoanRow>, settled: List<Loa
 // Older fees are still in each item's history.
 const most_settled = 500
 
-export query ledger(staff: Staff, db: State, now: Now) -> Ledger {
+export query ledger(staff: Staff, now: Now) -> Ledger {
+  (db, accounts) = state.with_accounts()
   today = db.today(now)
   overdue_ids = db.loan_ids(:out).filter(id => db.loan(id).due < today)
   var settled_ids = db.loan_ids(:settled).reversed()
   settled_ids.truncate(most_settled)
   Ledger {
-    owed: db.loan_ids(:owing).map(id => loan_row(db, staff, id, today)),
-    growing: overdue_ids.map(id => loan_row(db, staff, id, today)),
-    settled: settled_ids.map(id => loan_row(db, staff, id, today)),
+    owed: db.loan_ids(:owing).map(id => loan_row(db, staff, accounts, id, today)),
+    growing: overdue_ids.map(id => loan_row(db, staff, accounts, id, today)),
+    settled: settled_ids.map(id => loan_row(db, staff, accounts, id, today)),
   }
 }
 

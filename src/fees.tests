@@ -30,7 +30,7 @@ test "staff settle a fee, and the borrower no longer owes it" with test_tabs {
 
     (button, answer, outcome) =
       each(("Collect", "Mark as paid", "paid"), ("Waive", "Waive it", "waived"))
-    tab.click("{button} ann's $5.00")
+    tab.click("{button} $5.00 from ann (ann@example.com)")
     tab.click(answer)
     expect tab.texts(css(".stats dd")) == ["$0.00", "$10.00"]
     tab.click("Building up")
@@ -96,11 +96,11 @@ test "a question about a fee goes away if a colleague settles it meanwhile" with
     _ = returned_late(campus, campus.bo)
     campus.take_back(anns)
     tab = campus.sam.open_tab("/fees")
-    tab.click("Waive ann's $5.00")
+    tab.click("Waive $5.00 from ann (ann@example.com)")
     campus.sam.send(settling(anns, 5))
     scenarios.wait(5s)
 
     // Ann's row has gone, and its question with it.
-    expect not tab.is_visible("Waive it") and column(tab, 2) == ["bo"]
+    expect not tab.is_visible("Waive it") and column(tab, 2) == ["bo bo@example.com"]
   })
 }

@@ -2,6 +2,8 @@
 import calls { Edit, Seen }
 import fields
 import server/backend { Now, Staff, Tx }
+import server/members { Members }
+import ../share/contact { Contact }
 import ../share/days { Day }
 import ../share/equipment { ItemDetails }
 import ./line
@@ -30,25 +32,26 @@ fn stock_row(db: State, id: Str) -> StockRow {
   StockRow { id, details: item.details, status, line_length: db.line_for(id).size }
 }
 
-pub data Waiter { key recall_id: Text, name: Text, since: Day }
+pub data Waiter { key recall_id: Text, person: Contact, since: Day }
 
 // The newest loan comes first.
 pub data ItemFile { stock: StockRow, line: List<Waiter>, loans: List<LoanRow> }
 
-export query item_file(staff: Staff, db: State, now: Now, id: Text) -> ItemFile {
+export query item_file(staff: Staff, now: Now, id: Text) -> ItemFile {
+  (db, accounts) = state.with_accounts()
   today = db.today(now)
   loan_ids = db.loans.all_with_key(it => it.item, id).reversed().keys()
   ItemFile {
     stock: stock_row(db, id),
-    line: waiters(db, staff, id),
-    loans: loan_ids.map(loan_id => loan_row(db, staff, loan_id, today)),
+    line: waiters(db, staff, accounts, id),
+    loans: loan_ids.map(loan_id => loan_row(db, staff, accounts, loan_id, today)),
   }
 }
 
-fn waiters(db: State, staff: Staff, item_id: Str) -> List<Waiter> {
+fn waiters(db: State, staff: Staff, accounts: Members, item_id: Str) -> List<Waiter> {
   db.line_for(item_id).map(recall_id => Waiter {
     recall_id,
-    name: db.name_of(staff, db.recaller_of(staff, recall_id)),
+    person: db.contact_of(staff, accounts, db.recaller_of(staff, recall_id)),
     since: db.recall(recall_id).placed_on,
   })
 }
@@ -81,7 +84,7 @@ export mutation retire(
   id: Text,
   seen_line: Seen<List<Waiter>>,
 ) {
-  seen_line.check_unchanged(waiters(db, staff, id))
+  seen_line.check_unchanged(waiters(db, staff, tx.members, id))
   db.items.put(id, Item { ..db.item(id), is_retired: true })
   for recall_id in db.line_for(id) {
     line.explain_end(db, edit tx, recall_id, "The desk no longer lends this item.")

@@ -60,12 +60,14 @@ test "staff see who has had an item and who wants it, and can shorten the line"
 
     tab.click("Canon R6 (CAM-1)")
     expect tab.texts(css(".stats dd")) == ["$1,800.00", "$5.00", "2"]
-    expect column(tab, 1) == ["ann", "cy"] and column(tab, 2) == ["Mar 2, 2027", "Mar 1, 2027"]
+    expect column(tab, 1) == ["ann ann@example.com", "cy cy@example.com"]
+      and column(tab, 2) == ["Mar 2, 2027", "Mar 1, 2027"]
     expect tab.texts(css("ol.list li")).map(text => Text(text.first_bytes(2))) == ["cy", "bo"]
-    tab.click("Remove cy")
+    tab.click("Remove cy (cy@example.com)")
     tab.click("Take them out")
-    expect tab.is_visible("Remove bo") and not tab.is_visible("Remove cy")
-    expect column(tab, 6) == ["cy", "–"]
+    expect tab.is_visible("Remove bo (bo@example.com)")
+      and not tab.is_visible("Remove cy (cy@example.com)")
+    expect column(tab, 6) == ["cy cy@example.com", "–"]
   })
 }
 

@@ -274,7 +274,7 @@ fn Model.take_back(edit self, campus: Campus, thing: Thing) {
   @checkouts[at].returned_on = @today
   returned = campus.sam.send(Server.desk.take_back(@checkouts[at].id))
   expect returned.fee.units == @fee(@checkouts[at])
-  expect returned.hold_for == @stock[Int(thing)].line.first().map(it => Text(it.person.name))
+  expect returned.hold_for?.name == @stock[Int(thing)].line.first().map(it => Text(it.person.name))
 }
 
 fn Model.lend(edit self, campus: Campus, thing: Thing, borrower: Person, due: Int) {
@@ -360,8 +360,9 @@ fn Model.compare_catalog(self, campus: Campus, person: Person) {
 fn Model.compare_board(self, campus: Campus) {
   board = campus.sam.send(Server.desk.board())
   out = @checkouts.filter(it => it.returned_on is none)
-  expect board.loans.map(it => (copy it.borrower, copy it.recalled_by, it.loan.fee.units))
-    == out.map(it => (Text(it.borrower.name), it.recalled_by.map(by => Text(by.name)), @fee(it)))
+  expect board.loans.map(
+    it => (copy it.borrower.name, it.recalled_by.map(by => copy by.name), it.loan.fee.units)
+  ) == out.map(it => (Text(it.borrower.name), it.recalled_by.map(by => Text(by.name)), @fee(it)))
   expect board.holds.size == @stock.count(it => it.held_until is not none)
   expect board.holds.size + board.waiting == @stock.sum(it => it.line.size)
 }
@@ -372,7 +373,7 @@ fn Model.compare_ledger(self, campus: Campus) {
   owed = @checkouts.filter(it => @is_owed(it))
   paid = @checkouts.filter(it => it.paid is not none).reversed()  // The latest comes first.
   for (rows, wanted) in [(ledger.growing, overdue), (ledger.owed, owed), (ledger.settled, paid)] {
-    expect rows.map(it => (copy it.borrower, it.loan.fee.units))
+    expect rows.map(it => (copy it.borrower.name, it.loan.fee.units))
       == wanted.map(it => (Text(it.borrower.name), @fee(it)))
   }
 }

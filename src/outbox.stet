@@ -49,6 +49,7 @@ pub fn deliver() {
     // A person's letters go one at a time, so that a slow one can't arrive after its correction.
     max_concurrent_per_owner: 1,
   }
+
   Outbox {}.run_calls(database, :one_peer, job => send(mailer, site_url, job), options: options)
 }
 

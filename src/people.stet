@@ -41,9 +41,10 @@ pub data Person {
 pub Person is fields.Fields
 
 export query list(staff: Staff) -> List<Person> {
-  database.members().list().items.map(member => Person {
+  (db, accounts) = state.with_accounts()
+  accounts.list().items.map(member => Person {
     id: member.id,
-    name: database.state().name_of(staff, member.id),
+    name: db.contact_of(staff, accounts, member.id).name,
     email: member.name,
     role: roles.with_rank(member.role),
     is_invited: member.invited,

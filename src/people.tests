@@ -72,7 +72,7 @@ test "an item that's held for someone who is disabled passes to the next in line
     for student in [campus.bo, campus.cy] { _ = recall(student.client, campus.camera) }
     campus.take_back(loan_id)
     campus.sam.send(Server.people.set_disabled(campus.bo.id, true))
-    expect campus.sam.send(Server.desk.board()).holds.map(hold => hold.person) == ["cy"]
+    expect campus.sam.send(Server.desk.board()).holds.map(hold => hold.person.name) == ["cy"]
   })
 }
 
@@ -116,13 +116,18 @@ test "wherever staff are told who someone is, they're given the address too"
       ("/desk", ["Hand over KIT-1"]),
       ("/fees?group=growing", []),
       ("/fees", [css("tbody button", text: "Waive")]),
-      ("/fees", [css("tbody button", text: "Collect"), "Mark as paid", "Settled"]),
+      ("/fees", [css("tbody button", text: "Collect"), "Mark as paid"]),
       ("/inventory/{campus.camera}", [css("ol.list li:first-child button")]),
     )
     tab = campus.sam.open_tab(address)
     expect names_with_addresses(tab.screen(), names)
     for target in clicks {
       tab.click(target)
+      if target == "Mark as paid" {
+        expect tab.is_visible("Nobody owes anything.")
+        tab.click("Settled")
+      }
+
       expect names_with_addresses(tab.screen(), names)
     }
   })

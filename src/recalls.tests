@@ -13,7 +13,7 @@ pub fn recalling(item_id: Str, due: Int?) -> calls.ExportCall<Text> {
 }
 
 fn held_for(campus: Campus) -> List<(Text, Day)> {
-  campus.sam.send(Server.desk.board()).holds.map(hold => (copy hold.person, hold.until))
+  campus.sam.send(Server.desk.board()).holds.map(hold => (copy hold.person.name, hold.until))
 }
 
 test "a recall brings the date forward, and a second one leaves it" {
@@ -109,7 +109,7 @@ test "a returned item goes to the first in line, whose loan is short if others a
     anns_loan = campus.lend(campus.camera, campus.ann)
     for student in [campus.bo, campus.cy] { _ = student.client.send(recalling(campus.camera, 8)) }
     pass_days(2)
-    expect campus.sam.send(Server.desk.take_back(anns_loan)).hold_for == "bo"
+    expect campus.sam.send(Server.desk.take_back(anns_loan)).hold_for?.name == "bo"
     expect held_for(campus) == [("bo", march(8))]  // Three days from Wednesday is a Saturday.
 
     expect campus.lend(campus.camera, campus.cy) fails e and e.message.contains("held for bo")

@@ -25,7 +25,7 @@ test "a hold lasts through its last day, and then passes to the next in line" {
     expect mail_after(1, "bo") == ["Your recall of Canon R6 has ended"]
 
     hold = copy campus.sam.send(Server.desk.board()).holds[0]
-    expect hold.person == "cy" and hold.until == march(8)
+    expect hold.person.name == "cy" and hold.until == march(8)
   })
 }
 

@@ -9,10 +9,11 @@ import error
 import tzdata
 import unicode
 import server/backend { Now, Staff, User }
-import server/members
+import server/members { Members }
 import server/saved_state { Tx }
 import server/store
 import ../share/calendar { Calendar }
+import ../share/contact { Contact }
 import ../share/days { Day }
 import ../share/equipment { ItemDetails, Whereabouts }
 import ../share/terms { Terms }
@@ -129,6 +130,13 @@ pub fn State.whereabouts(self, item_id: Str) -> Whereabouts {
 }
 
 pub const database = saved_state.Database<State>.new()
+
+// For a query that names people, since one that takes `db` can't see the accounts. They're read
+// second, so they include everyone that the State refers to.
+pub fn with_accounts() -> (Frozen<State>, Frozen<Members>) {
+  db = database.state()
+  (db, database.members())
+}
 
 // Users sign in with an email address that they've shown is theirs. Their session is in a cookie.
 pub const store_options: saved_state.Options = saved_state.Options {

@@ -1,6 +1,8 @@
 // A loan as the page shows it, to its borrower or to staff.
 import fields
 import server/backend { Staff }
+import server/members { Members }
+import ../share/contact { Contact }
 import ../share/days { Day }
 import ../share/equipment { ItemDetails }
 import ../share/money { Money, Outcome }
@@ -92,14 +94,15 @@ fn standing(saved: Loan, today: Day) -> Standing {
 }
 
 // Staff also see who borrowed the item, and who first recalled it.
-pub data LoanRow { loan: LoanSummary, borrower: Text, recalled_by: Text? }
+pub data LoanRow { loan: LoanSummary, borrower: Contact, recalled_by: Contact? }
 
 pub LoanRow is fields.Fields { writes_null = true }
 
-pub fn loan_row(db: State, staff: Staff, id: Str, today: Day) -> LoanRow {
+pub fn loan_row(db: State, staff: Staff, accounts: Members, id: Str, today: Day) -> LoanRow {
   LoanRow {
     loan: summary(db, id, today),
-    borrower: db.name_of(staff, db.borrower_of(staff, id)),
-    recalled_by: db.first_recaller_of(staff, id).map(person_id => db.name_of(staff, person_id)),
+    borrower: db.contact_of(staff, accounts, db.borrower_of(staff, id)),
+    recalled_by: db.first_recaller_of(staff, id)
+      .map(person_id => db.contact_of(staff, accounts, person_id)),
   }
 }

@@ -61,7 +61,7 @@ view DeskScreen() at "/desk" in Shell {
   if @pickup is some(hold) {
     <CheckoutDialog
       item={Choice { id: hold.item_id, label: hold.item.title() }}
-      person={Choice { id: hold.person_id, label: hold.person }}
+      person={Choice { id: hold.person_id, label: hold.person.label() }}
       on.close={@pickup = none}
     />
   }
@@ -70,7 +70,11 @@ view DeskScreen() at "/desk" in Shell {
 view HoldRow(hold: Hold, on.pick_up) {
   <li>
     <div><ItemLabel item={hold.item}/></div>
-    <p>"For " <strong>{hold.person}</strong> " until {day_name(hold.until)}"</p>
+    <p>
+      "For "
+      <strong>{hold.person.name}</strong>
+      " ({hold.person.email}) until {day_name(hold.until)}"
+    </p>
     <button class="small" aria-label="Hand over {hold.item.tag}" on.click={on.pick_up()}>
       "Hand over"
     </button>
@@ -87,7 +91,7 @@ const standings: List<FilterOption> = [
 view OpenLoans(loans: List<LoanRow>) {
   live columns = [
     column("loan.item.name", "Item", also_shows: ["loan.item.tag"]),
-    column("borrower", "Borrower"),
+    column("borrower.name", "Borrower", also_shows: ["borrower.email"]),
     column("loan.due", "Due", searchable: false),
     column("loan.standing", "Status", options: standings),
     column("loan.fee", "Late fee"),
@@ -114,20 +118,24 @@ pub view ReturnButton(row: LoanRow) {
     timing: Text = if loan.days_late > 0 { "{count_days(loan.days_late)} late" } else { "on time" }
     is_back = await dialog.confirm(
       "Is {loan.item.title()} back?",
-      detail: "{borrower} is returning it {timing}.",
+      detail: "{borrower.label()} is returning it {timing}.",
       accept: "Record return",
     )
     if not is_back { return }
 
     returned = await Server.desk.take_back(loan.id)
     if returned.fee > 0 {
-      toasts.show("Returned. {borrower} owes {dollars(returned.fee)}.", kind: :warning)
+      toasts.show("Returned. {borrower.label()} owes {dollars(returned.fee)}.", kind: :warning)
     } else {
       toasts.show("Returned, with nothing to pay.", kind: :success)
     }
 
-    if returned.hold_for is some(name) {
-      toasts.show("Set it aside for {name}, who recalled it.", kind: :warning, duration: 15s)
+    if returned.hold_for is some(person) {
+      toasts.show(
+        "Set it aside for {person.label()}, who recalled it.",
+        kind: :warning,
+        duration: 15s,
+      )
     }
   }
 

@@ -55,7 +55,7 @@ fn rows_in(ledger: Ledger, group: Group) -> List<LoanRow> {
 view FeeTable(rows: List<LoanRow>, group: Group) {
   live columns = [
     column("loan.item.name", "Item", also_shows: ["loan.item.tag"]),
-    column("borrower", "Borrower"),
+    column("borrower.name", "Borrower", also_shows: ["borrower.email"]),
     column("loan.returned_on", "Returned", searchable: false),
     column("loan.days_late", "Days late"),
     column("loan.fee", "Fee"),
@@ -77,7 +77,7 @@ view FeeTable(rows: List<LoanRow>, group: Group) {
 
 view SettleButtons(row: LoanRow) {
   live decision = calls.deciding_on(row.loan.fee)
-  live fee = "{row.borrower}'s {dollars(row.loan.fee)}"
+  live fee = "{dollars(row.loan.fee)} from {row.borrower.label()}"
 
   action settle(outcome: Outcome, question: Text, answer: Text) {
     skip if running
@@ -91,7 +91,7 @@ view SettleButtons(row: LoanRow) {
     <button
       class="ghost small"
       aria-label="Waive {@fee}"
-      on.click={settle(:waived, "Waive {@fee}?", "Waive it")}
+      on.click={settle(:waived, "Waive the fee of {@fee}?", "Waive it")}
     >
       "Waive"
     </button>

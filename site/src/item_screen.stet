@@ -85,14 +85,16 @@ view RetireButton(file: ItemFile) {
 }
 
 view WaiterRow(waiter: Waiter) {
+  live person = waiter.person.label()
+
   <li>
-    <div>{waiter.name}<small>"Recalled it on {short_date(waiter.since)}"</small></div>
+    <div>{@person}<small>"Recalled it on {short_date(waiter.since)}"</small></div>
     <button
       class="small"
-      aria-label="Remove {waiter.name}"
+      aria-label="Remove {@person}"
       on.click={
         if await dialog.confirm(
-          "Take {waiter.name} out of the line?",
+          "Take {@person} out of the line?",
           accept: "Take them out",
           is_destructive: true,
         ) {
@@ -107,12 +109,12 @@ view WaiterRow(waiter: Waiter) {
 
 view History(loans: List<LoanRow>) {
   live columns = [
-    column("borrower", "Borrower"),
+    column("borrower.name", "Borrower", also_shows: ["borrower.email"]),
     column("loan.out_on", "Out"),
     column("loan.due", "Due"),
     column("loan.returned_on", "Returned"),
     column("loan.fee", "Late fee"),
-    column("recalled_by", "Recalled by"),
+    column("recalled_by.name", "Recalled by", also_shows: ["recalled_by.email"]),
   ]
   live table = data_table.table(loans, row => row.loan.id, @columns)
 

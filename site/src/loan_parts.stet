@@ -1,6 +1,7 @@
 // How a loan is shown wherever it's listed.
 import icons { Icon }
 import widgets/menus
+import ../../share/contact { Contact }
 import ../../share/days { count_days, day_name, full_date, short_date }
 import ../../share/money { dollars }
 import ../../share/moves { Cause, Move }
@@ -58,11 +59,17 @@ pub view LoanRowCell(row: LoanRow, field: Str) {
     <a class="item-link" href="/inventory/{row.loan.item_id}"><ItemLabel item={row.loan.item}/></a>
   } else if field.strip_prefix("loan.") is some(part) {
     <LoanCell loan={row.loan} field={part}/>
-  } else if field == "recalled_by" {
-    {row.recalled_by else "–"}
+  } else if field == "borrower.name" {
+    <ContactLabel person={row.borrower}/>
+  } else if row.recalled_by is some(person) {
+    <ContactLabel person={person}/>
   } else {
-    {row.borrower}
+    "–"
   }
+}
+
+view ContactLabel(person: Contact) {
+  <span>{person.name} <small class="address">{person.email}</small></span>
 }
 
 view DueCell(loan: LoanSummary) {
