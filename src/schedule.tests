@@ -168,3 +168,14 @@ test "the due date that a checkout suggests is an open day" {
     expect sam.send(Server.desk.choices()).usual_due == march(31)
   })
 }
+
+test "a closure whose last day is a year too late doesn't look like a week's break" with test_tabs {
+  play(() => {
+    campus = Campus()
+    _ = campus.lend(campus.camera, campus.ann, until: 16)
+    campus.sam.send(closing(15, 19 + 366))
+    tab = campus.sam.open_tab("/calendar")
+    expect tab.texts(css(".closure small")) == ["Mon, Mar 15 to Sun, Mar 19, 2028"]
+    expect campus.ann.client.open_tab("/loans").texts(css(".due strong")) == ["Mon, Mar 20, 2028"]
+  })
+}
