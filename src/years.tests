@@ -1,0 +1,76 @@
+// Wherever a screen or a letter gives a date that isn't in the present year, it has to say which.
+import test_tabs
+import server/scenarios { TestClient, checkpoint, last_as_reply, wait }
+import ./account { signed_in }
+import ./main { play }
+import ./scene { Campus, pass_days, recall }
+import ./schedule { closing }
+
+with scenarios, test_tabs
+
+// Each scene keeps some months for the other year. This expects the text to have a date in them.
+fn expect_year(text: Str, months: [Str], year: Int) {
+  words = text.replace("\n", " ").split(' ').list()
+  dated =
+    List.filled_by(words.size, at => at).filter(at => months.any(it => words[at].ends_with(it)))
+  expect not dated.is_empty()
+  for at in dated { expect words.get(at + 2)?.starts_with("{year}") == true }
+}
+
+// Opens a screen, and returns all that it shows before and after each click.
+fn shown(client: TestClient, address: Str, clicks: [Str]) -> Text {
+  tab = client.open_tab(address)
+  var text = tab.screen()
+  for label in clicks {
+    tab.click(label)
+    text.add(tab.screen())
+  }
+
+  text
+}
+
+test "a date in a later year is given with its year" {
+  play(() => {
+    campus = Campus()
+    (sam, ann, bo) = (campus.sam, campus.ann.client, campus.bo.client)
+    drill_loan = campus.lend(campus.drill, campus.cy)
+    _ = campus.lend(campus.camera, campus.ann)
+    _ = recall(bo, campus.drill)
+    campus.take_back(drill_loan)
+    wait(10s)
+
+    // The desk is closed until January 3, 2028.
+    since = checkpoint()
+    sam.send(closing(1, 309))
+    wait(10s)
+    text: Text = match each(0..9) {
+      0 => shown(ann, "/loans", ["Renew CAM-1"])
+      1 => shown(bo, "/loans", [])
+      2 => shown(bo, "/equipment", ["Recall CAM-1"])
+      3 => shown(bo, "/calendar", [])
+      4 => shown(sam, "/desk", ["Why CAM-1's date moved"])
+      5 => shown(sam, "/desk", ["Hand over KIT-1", "Record checkout"])
+      6 => campus.lend(campus.drill, campus.bo, until: 309) catch e { "{e.message}" }
+      7 => Text(last_as_reply(since.outgoing_calls("MAIL ann@example.com")).header("subject"))
+      else => Text(last_as_reply(since.outgoing_calls("MAIL bo@example.com")).body)
+    }
+
+    expect_year(text, ["Jan", "Feb"], 2028)
+  })
+}
+
+test "a date in an earlier year is given with its year" {
+  play(() => {
+    campus = Campus()
+    _ = campus.lend(campus.camera, campus.ann)
+    _ = recall(campus.bo.client, campus.camera)
+    pass_days(400)
+    text = match each(0..3) {
+      0 => shown(signed_in("ann"), "/loans", [])
+      1 => shown(signed_in("cy"), "/equipment", ["Recall CAM-1"])
+      else => shown(signed_in("sam"), "/inventory/{campus.camera}", ["Why CAM-1's date moved"])
+    }
+
+    expect_year(text, ["Mar"], 2027)
+  })
+}
