@@ -41,6 +41,7 @@ The brief doesn't settle these. Each says what the app does today.
 ## Other rules that a user would notice
 - Until staff change them, the desk is open from Monday to Friday in UTC. A loan lasts 28 days, with 7 guaranteed, 3 of notice, 3 to pick up and one renewal, and a student may have 3 recalls.
 - A day is a calendar day in the desk's time zone, and an item is on time until the end of its due day.
+- A date is shown with its year unless that's the present one.
 - No two items have the same tag, whatever its case.
 - Staff choose each due date. It has to be an open day, no sooner than the guaranteed period ends and at most two years away.
 - Those who recall an item form a line. When it comes back, it's held for the first of them.

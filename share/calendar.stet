@@ -50,7 +50,10 @@ pub fn Calendar.why_closed(self, day: Day) -> ClosedDay? {
   if @is_open(day) { none } else { ClosedDay { day, closure: @closure_on(day)?.name } }
 }
 
-pub fn ClosedDay.sentence(self) -> Text {
-  if @closure is some(name) { return "The desk is closed on {day_name(@day)} ({name})." }
+pub fn ClosedDay.sentence(self, today: Day) -> Text {
+  if @closure is some(name) {
+    return "The desk is closed on {day_name(@day, today)} ({name})."
+  }
+
   "The desk is closed on {weekday_of(@day).label}s."
 }

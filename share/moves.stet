@@ -18,5 +18,5 @@ pub fn Move.reason(self) -> Text {
     :desk_closed => "The calendar changed."
   }
 
-  if @skipped is some(closed) { "{cause} {closed.sentence()}" } else { cause }
+  if @skipped is some(closed) { "{cause} {closed.sentence(@on)}" } else { cause }
 }

@@ -42,7 +42,7 @@ fn hold_from(db: State, staff: Staff, accounts: Members, recall_id: Str) -> Hold
 pub data Choice { id: Text, label: Text }
 
 // What the form for a checkout offers.
-pub data Choices { items: List<Choice>, usual_due: Day, guaranteed_until: Day }
+pub data Choices { today: Day, items: List<Choice>, usual_due: Day, guaranteed_until: Day }
 
 export query choices(_: Staff, db: State, now: Now) -> Choices {
   today = db.today(now)
@@ -50,6 +50,7 @@ export query choices(_: Staff, db: State, now: Now) -> Choices {
     .to_list()
     .filter(((id, item)) => not item.is_retired and db.open_loan_of(id) is none)
   Choices {
+    today,
     items: free_items.map(((id, item)) => Choice { id, label: item.details.title() }),
     usual_due: db.calendar.next_open(today + db.terms.loan_days),
     guaranteed_until: today + db.terms.guaranteed_days,
@@ -102,7 +103,7 @@ export mutation check_out(
     db.set_first_recaller(loan_id, db.recaller_of(staff, waiting[1]))
   }
 
-  db.mail_borrower(edit tx, loan_id, letters.checked_out(db.item(item_id), granted))
+  db.mail_borrower(edit tx, loan_id, letters.checked_out(db.item(item_id), granted, today))
   Receipt { loan_id, due: granted.due, is_recalled }
 }
 
@@ -131,7 +132,7 @@ fn check_may_borrow(tx: Tx, person_id: Str) {
 
 fn check_due_day(db: State, agreed: Agreement, due: Day) {
   if due < agreed.guaranteed_until {
-    until = day_name(agreed.guaranteed_until)
+    until = day_name(agreed.guaranteed_until, agreed.out_on)
     fail calls.invalid("A borrower is guaranteed the item until {until}.", field: "due")
   }
 
@@ -140,8 +141,8 @@ fn check_due_day(db: State, agreed: Agreement, due: Day) {
   }
 
   if db.calendar.why_closed(due) is some(closed) {
-    next = day_name(db.calendar.next_open(due))
-    fail calls.invalid("{closed.sentence()} It next opens on {next}.", field: "due")
+    next = day_name(db.calendar.next_open(due), agreed.out_on)
+    fail calls.invalid("{closed.sentence(agreed.out_on)} It next opens on {next}.", field: "due")
   }
 }
 

@@ -14,53 +14,53 @@ pub type News =
 
 pub data Letter { news: News, subject: Text, text: Text }
 
-pub fn checked_out(item: Item, loan: Loan) -> Letter {
+pub fn checked_out(item: Item, loan: Loan, today: Day) -> Letter {
   Letter {
     news: :due(loan.item_id, loan.due),
     subject: "You've borrowed {item.details.name}",
-    text: "{due_line(item, loan)} {recall_line(loan)}",
+    text: "{due_line(item, loan, today)} {recall_line(loan, today)}",
   }
 }
 
-fn recall_line(loan: Loan) -> Text {
+fn recall_line(loan: Loan, today: Day) -> Text {
   if loan.recalled_on is not none { return "Someone is already waiting for it." }
-  "A recall could make that sooner, but not before {day_name(loan.agreed.guaranteed_until)}."
+  "A recall could make that sooner, but not before {day_name(loan.agreed.guaranteed_until, today)}."
 }
 
-pub fn due_date_moved(item: Item, loan: Loan) -> Letter {
+pub fn due_date_moved(item: Item, loan: Loan, today: Day) -> Letter {
   move = loan.moves.last() else panic("a due date only moves with a reason")
   Letter {
     news: :due(loan.item_id, loan.due),
-    subject: "{item.details.name} is now due {day_name(loan.due)}",
-    text: "{due_line(item, loan)} It had been due on {day_name(move.was)}.\n\n{move.reason()}",
+    subject: "{item.details.name} is now due {day_name(loan.due, today)}",
+    text: "{due_line(item, loan, today)} It had been due on {day_name(move.was, today)}.\n\n{move.reason()}",
   }
 }
 
 // For a recall that didn't move the date.
-pub fn wanted_back(item: Item, loan: Loan) -> Letter {
+pub fn wanted_back(item: Item, loan: Loan, today: Day) -> Letter {
   Letter {
     news: :due(loan.item_id, loan.due),
     subject: "Someone is waiting for {item.details.name}",
-    text: "{due_line(item, loan)} It has been recalled, which doesn't change that date.",
+    text: "{due_line(item, loan, today)} It has been recalled, which doesn't change that date.",
   }
 }
 
 pub fn reminder(item: Item, loan: Loan, today: Day) -> Letter {
-  standing: Text = if today > loan.due { "overdue" } else { "due {day_name(loan.due)}" }
+  standing: Text = if today > loan.due { "overdue" } else { "due {day_name(loan.due, today)}" }
   fee =
     "{dollars(loan.agreed.daily_fee)} a day, up to {dollars(loan.fee_limit(item.details.price))}"
   Letter {
     news: :due(loan.item_id, loan.due),
     subject: "{item.details.name} is {standing}",
-    text: "{due_line(item, loan)} After that, the late fee is {fee}.",
+    text: "{due_line(item, loan, today)} After that, the late fee is {fee}.",
   }
 }
 
-pub fn held(item: Item, recall: Recall, until: Day) -> Letter {
+pub fn held(item: Item, recall: Recall, until: Day, today: Day) -> Letter {
   Letter {
     news: :held(recall.item_id, until),
     subject: "{item.details.name} is ready for you",
-    text: "We're holding {item.details.title()} at the desk until {day_name(until)}.",
+    text: "We're holding {item.details.title()} at the desk until {day_name(until, today)}.",
   }
 }
 
@@ -72,6 +72,6 @@ pub fn recall_ended(item: Item, recall: Recall, why: Str) -> Letter {
   }
 }
 
-fn due_line(item: Item, loan: Loan) -> Text {
-  "The due date for {item.details.title()} is {day_name(loan.due)}."
+fn due_line(item: Item, loan: Loan, today: Day) -> Text {
+  "The due date for {item.details.title()} is {day_name(loan.due, today)}."
 }

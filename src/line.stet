@@ -18,7 +18,8 @@ fn hold(edit db: State, edit tx: Tx, recall_id: Str, at_least_until: Day) {
   recall = db.recall(recall_id)
   held_until = db.calendar.next_open(at_least_until)
   db.recalls.put(recall_id, Recall { ..recall, held_until })
-  db.mail_recaller(edit tx, recall_id, letters.held(db.item(recall.item_id), recall, held_until))
+  letter = letters.held(db.item(recall.item_id), recall, held_until, db.today(tx.now))
+  db.mail_recaller(edit tx, recall_id, letter)
 }
 
 // Call this before removing a recall that its owner didn't cancel.

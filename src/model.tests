@@ -452,17 +452,19 @@ test "a fee follows its item's price down until it's settled, and never up" with
 
 fn title_of(thing: Thing) -> Text { "{thing.title} ({thing.tag})" }
 
-fn due_date_of(checkout: Checkout) -> Text {
-  "The due date for {title_of(checkout.thing)} is {day_name(march(checkout.due))}."
+fn Model.name_of(self, day: Int) -> Text { day_name(march(day), march(@today)) }
+
+fn Model.due_date_of(self, checkout: Checkout) -> Text {
+  "The due date for {title_of(checkout.thing)} is {@name_of(checkout.due)}."
 }
 
 // What the person has to be told. Someone who has renewed a loan saw its new date on the page.
 fn Model.needed_news(self, person: Person) -> List<Text> {
-  var news = @open_checkouts(person).filter(it => it.renewals == 0).map(due_date_of)
+  var news = @open_checkouts(person).filter(it => it.renewals == 0).map(it => @due_date_of(it))
   for thing in Thing.all {
     stock = @stock[Int(thing)]
     if stock.place_of(person) == 1 and stock.held_until is some(day) {
-      news.push("We're holding {title_of(thing)} at the desk until {day_name(march(day))}.")
+      news.push("We're holding {title_of(thing)} at the desk until {@name_of(day)}.")
     }
   }
 
@@ -473,7 +475,7 @@ fn Model.needed_news(self, person: Person) -> List<Text> {
 fn Model.true_news(self, person: Person) -> List<Text> {
   unwanted = Thing.all.filter(thing => @stock[Int(thing)].place_of(person) is none)
   @needed_news(person)
-    + @open_checkouts(person).map(due_date_of)
+    + @open_checkouts(person).map(it => @due_date_of(it))
     + unwanted.map(thing => Text("Your recall of {thing.title} has ended"))
 }
 

@@ -40,9 +40,9 @@ fn recall_open_loan(edit db: State, edit tx: Tx, item_id: Str, today: Day) {
   db.set_first_recaller(loan_id, tx.user_id)
   item = db.item(item_id)
   letter = if recalled.due < current.due {
-    letters.due_date_moved(item, recalled)
+    letters.due_date_moved(item, recalled, today)
   } else {
-    letters.wanted_back(item, recalled)
+    letters.wanted_back(item, recalled, today)
   }
 
   db.mail_borrower(edit tx, loan_id, letter)

@@ -108,7 +108,7 @@ fn put_off_loans(edit db: State, edit tx: Tx, today: Day) {
     if current.falls_due_while_closed(db.calendar, today) {
       moved = current.put_off(db.calendar, today)
       db.loans.put(id, moved)
-      db.mail_borrower(edit tx, id, letters.due_date_moved(db.item(moved.item_id), moved))
+      db.mail_borrower(edit tx, id, letters.due_date_moved(db.item(moved.item_id), moved, today))
     }
   }
 }

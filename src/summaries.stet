@@ -17,6 +17,7 @@ pub data LoanSummary {
   key id: Text,
   item_id: Text,
   item: ItemDetails,
+  today: Day,
   standing: Standing,
   out_on: Day,
   guaranteed_until: Day,
@@ -51,6 +52,7 @@ pub fn summary(db: State, id: Str, today: Day) -> LoanSummary {
     id,
     item_id: saved.item_id,
     item,
+    today,
     standing: standing(saved, today),
     out_on: saved.agreed.out_on,
     guaranteed_until: saved.agreed.guaranteed_until,

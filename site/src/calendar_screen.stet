@@ -3,7 +3,7 @@ import icons { Icon }
 import locale
 import widgets/dialog
 import ../../share/calendar { Closure, OpenWeekdays }
-import ../../share/days { Weekday, day_name }
+import ../../share/days { Day, Weekday, day_name }
 import ../../src/account
 import ../../src/schedule
 import ./calendar_forms { ClosureDialog, WeekdaysForm }
@@ -27,7 +27,7 @@ view CalendarScreen() at "/calendar" in Shell {
       if @next_open == @current.today {
         <p>"The desk is open today."</p>
       } else {
-        <p>"The desk is closed today, and opens on {day_name(@next_open)}."</p>
+        <p>"The desk is closed today, and opens on {day_name(@next_open, @current.today)}."</p>
       }
     </hgroup>
     if @is_staff {
@@ -56,7 +56,7 @@ view CalendarScreen() at "/calendar" in Shell {
         <h2>"Closures"</h2>
         if @closures.is_empty() { <p class="muted">"None are planned."</p> }
         for closure in @closures key "{closure.first} {closure.last} {closure.name}" {
-          <ClosureRow closure={closure} may_remove={@is_staff}/>
+          <ClosureRow closure={closure} today={@current.today} may_remove={@is_staff}/>
         }
       </div>
     </div>
@@ -68,13 +68,13 @@ fn weekday_list(open: OpenWeekdays) -> Text {
   locale.list(Weekday.all.filter(day => open.has(day)).map(day => Text(day.label)))
 }
 
-view ClosureRow(closure: Closure, may_remove: Bool) {
+view ClosureRow(closure: Closure, today: Day, may_remove: Bool) {
   <div class="closure">
     <p>
       <strong>{closure.name}</strong>
       <small class="muted">
-        {day_name(closure.first)}
-        if closure.last != closure.first { " to {day_name(closure.last)}" }
+        {day_name(closure.first, today)}
+        if closure.last != closure.first { " to {day_name(closure.last, today)}" }
       </small>
     </p>
     if may_remove {

@@ -131,11 +131,11 @@ fn outlook(listing: Listing, today: Day) -> Text {
   ahead = "There's a line, with {listing.line_length.with_noun("person", "people")} ahead of you."
   due = listing.offer.due else return ahead
   effect: Text = if listing.whereabouts != :out(due) {
-    "That brings its due date forward to {day_name(due)}."
+    "That brings its due date forward to {day_name(due, today)}."
   } else if due < today {
-    "It was due on {day_name(due)}, and hasn't come back yet."
+    "It was due on {day_name(due, today)}, and hasn't come back yet."
   } else {
-    "It's due on {day_name(due)}, and a recall can't make that any sooner."
+    "It's due on {day_name(due, today)}, and a recall can't make that any sooner."
   }
 
   if listing.line_length > 0 { "{effect} {ahead}" } else { effect }

@@ -3,7 +3,7 @@ import text_search
 import widgets/combobox { Option, SearchableSelect }
 import widgets/dialog
 import widgets/toasts
-import ../../share/days { date_of, day_name }
+import ../../share/days { Day, date_of, day_name }
 import ../../src/desk { Choice, Receipt }
 import ./layout { Field }
 
@@ -17,7 +17,7 @@ pub view CheckoutDialog(item: Choice? = none, person: Choice? = none, on.close) 
       // allow(unchecked-edit): This only suggests a due date for a new checkout.
       <form
         on.submit={
-          announce(await Server.desk.check_out(form))
+          announce(await Server.desk.check_out(form), choices.today)
           await on.close()
         }
       >
@@ -44,7 +44,7 @@ pub view CheckoutDialog(item: Choice? = none, person: Choice? = none, on.close) 
           required
         />
         <p class="muted">
-          "No recall can make it due before {day_name(choices.guaranteed_until)}."
+          "No recall can make it due before {day_name(choices.guaranteed_until, choices.today)}."
         </p>
         <footer>
           <button type="button" on.click={on.close()}>"Cancel"</button>
@@ -55,8 +55,8 @@ pub view CheckoutDialog(item: Choice? = none, person: Choice? = none, on.close) 
   }
 }
 
-fn announce(receipt: Receipt) {
-  due = day_name(receipt.due)
+fn announce(receipt: Receipt, today: Day) {
+  due = day_name(receipt.due, today)
   if receipt.is_recalled {
     toasts.show(
       "Checked out. Others are waiting, so it's due {due}.",

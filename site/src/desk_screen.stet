@@ -3,7 +3,7 @@ import icons { Icon }
 import extra/data_table { DataTable, FilterOption, column }
 import widgets/dialog
 import widgets/toasts
-import ../../share/days { count_days, day_name, full_date, weekday_of }
+import ../../share/days { Day, count_days, day_name, full_date, weekday_of }
 import ../../share/money { dollars }
 import ../../src/desk { Choice, Hold }
 import ../../src/policy
@@ -49,7 +49,9 @@ view DeskScreen() at "/desk" in Shell {
     <section>
       <h2>"Held for pickup"</h2>
       <ul class="list holds">
-        for hold in @board.holds { <HoldRow hold={hold} on.pick_up={@pickup = hold}/> }
+        for hold in @board.holds {
+          <HoldRow hold={hold} today={@board.today} on.pick_up={@pickup = hold}/>
+        }
       </ul>
     </section>
   }
@@ -67,13 +69,13 @@ view DeskScreen() at "/desk" in Shell {
   }
 }
 
-view HoldRow(hold: Hold, on.pick_up) {
+view HoldRow(hold: Hold, today: Day, on.pick_up) {
   <li>
     <div><ItemLabel item={hold.item}/></div>
     <p>
       "For "
       <strong>{hold.person.name}</strong>
-      " ({hold.person.email}) until {day_name(hold.until)}"
+      " ({hold.person.email}) until {day_name(hold.until, today)}"
     </p>
     <button class="small" aria-label="Hand over {hold.item.tag}" on.click={on.pick_up()}>
       "Hand over"

@@ -30,9 +30,9 @@ pub view ItemLabel(item: ItemDetails) {
 pub view WhereaboutsStatus(whereabouts: Whereabouts, today: Day) {
   match whereabouts {
     :on_shelf => <span class="status success">"On the shelf"</span>
-    :out(due) if due < today => <span class="status danger">"Was due {day_name(due)}"</span>
-    :out(due) => <span class="status primary">"Due {day_name(due)}"</span>
-    :held(until) => <span class="status warning">"Held until {day_name(until)}"</span>
+    :out(due) if due < today => <span class="status danger">"Was due {day_name(due, today)}"</span>
+    :out(due) => <span class="status primary">"Due {day_name(due, today)}"</span>
+    :held(until) => <span class="status warning">"Held until {day_name(until, today)}"</span>
   }
 }
 

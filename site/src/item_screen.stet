@@ -2,7 +2,7 @@
 import calls
 import extra/data_table { column }
 import widgets/dialog
-import ../../share/days { short_date }
+import ../../share/days { full_date }
 import ../../share/money { dollars }
 import ../../src/desk { Choice }
 import ../../src/inventory { ItemFile, Waiter }
@@ -88,7 +88,7 @@ view WaiterRow(waiter: Waiter) {
   live person = waiter.person.label()
 
   <li>
-    <div>{@person}<small>"Recalled it on {short_date(waiter.since)}"</small></div>
+    <div>{@person}<small>"Recalled it on {full_date(waiter.since)}"</small></div>
     <button
       class="small"
       aria-label="Remove {@person}"

@@ -16,12 +16,12 @@ pub view LoanCard(loan: LoanSummary, calendar: Calendar, today: Day) {
       <ItemLabel item={loan.item}/>
       <StandingBadge loan={loan}/>
       <p class="due" class.alarming={loan.standing is :overdue}>
-        <strong>{day_name(loan.due)}</strong>
+        <strong>{day_name(loan.due, today)}</strong>
         <small>{countdown(loan.due - today)}</small>
       </p>
     </header>
     <Timeline loan={loan} calendar={calendar} today={today}/>
-    <Moves moves={loan.moves}/>
+    <Moves moves={loan.moves} today={today}/>
     if loan.fee > 0 { <FeeMeter loan={loan}/> }
     if loan.standing is not :overdue {
       <footer>
@@ -39,7 +39,7 @@ view RenewButton(loan: LoanSummary) {
     aria-label="Renew {loan.item.tag}"
     on.click={
       due = await Server.borrowing.renew(loan.id, @decision.seen)
-      toasts.show("Renewed until {day_name(due)}.", kind: :success)
+      toasts.show("Renewed until {day_name(due, loan.today)}.", kind: :success)
     }
   >
     "Renew"
@@ -58,12 +58,12 @@ fn countdown(days_left: Int) -> Text {
 // Says what a recall could still do to the loan.
 fn assurance(loan: LoanSummary, today: Day) -> Text {
   if loan.recalled_on is some(day) {
-    return "Someone recalled this on {short_date(day)}. No other recall can shorten it."
+    return "Someone recalled this on {short_date(day, today)}. No other recall can shorten it."
   }
 
   notice = "A recall would give you at least {count_days(loan.notice_days)} of notice."
   if today > loan.guaranteed_until { return notice }
-  "It's yours until at least {day_name(loan.guaranteed_until)}. {notice}"
+  "It's yours until at least {day_name(loan.guaranteed_until, today)}. {notice}"
 }
 
 view FeeMeter(loan: LoanSummary) {

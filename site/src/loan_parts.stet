@@ -2,7 +2,7 @@
 import icons { Icon }
 import widgets/menus
 import ../../share/contact { Contact }
-import ../../share/days { count_days, day_name, full_date, short_date }
+import ../../share/days { Day, count_days, day_name, full_date, short_date }
 import ../../share/money { dollars }
 import ../../share/moves { Cause, Move }
 import ../../src/summaries { LoanRow, LoanSummary }
@@ -18,17 +18,17 @@ pub view StandingBadge(loan: LoanSummary) {
   }
 }
 
-pub view Moves(moves: [Move]) {
+pub view Moves(moves: [Move], today: Day) {
   if moves.is_empty() { return }
   <ol class="moves" aria-label="Why the due date moved">
     for i, move in moves key i {
       <li>
         <Icon name={icon_of(move.cause)}/>
         <p>
-          <strong>"{short_date(move.was)} → {short_date(move.due)}."</strong>
+          <strong>"{short_date(move.was, today)} → {short_date(move.due, today)}."</strong>
           " {move.reason()}"
         </p>
-        <small class="muted">"on {short_date(move.on)}"</small>
+        <small class="muted">"on {short_date(move.on, today)}"</small>
       </li>
     }
   </ol>
@@ -82,10 +82,10 @@ view DueCell(loan: LoanSummary) {
         popup_class="moves-popup"
       >
         view label() { <Icon name={icons.history}/> }
-        <Moves moves={loan.moves}/>
+        <Moves moves={loan.moves} today={loan.today}/>
       </menus.Popover>
     }
-    {day_name(loan.due)}
+    {day_name(loan.due, loan.today)}
   </span>
 }
 

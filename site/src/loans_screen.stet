@@ -30,7 +30,10 @@ view LoansScreen() at "/loans" in Shell {
   </header>
   <dl class="stats">
     <Stat label="Borrowed" figure="{@out.size}"/>
-    <Stat label="First due" figure={@out.first().map(loan => day_name(loan.due)) else "–"}/>
+    <Stat
+      label="First due"
+      figure={@out.first().map(loan => day_name(loan.due, @mine.today)) else "–"}
+    />
     <Stat label="Late fees" figure={dollars(@owed)} is_alarming={@owed > 0}/>
   </dl>
   if not @mine.recalls.is_empty() {
@@ -55,7 +58,7 @@ view RecallRow(recall: OwnRecall, today: Day) {
   <li>
     <div><ItemLabel item={recall.item}/></div>
     if recall.place == 1 and recall.whereabouts is :held(until) {
-      <p class="badge success">"Ready! Pick it up by {day_name(until)}"</p>
+      <p class="badge success">"Ready! Pick it up by {day_name(until, today)}"</p>
     } else {
       <WhereaboutsStatus whereabouts={recall.whereabouts} today={today}/>
       <p class="badge">"No. {recall.place} in line"</p>

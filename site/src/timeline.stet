@@ -28,19 +28,19 @@ pub view Timeline(loan: LoanSummary, calendar: Calendar, today: Day) {
           class="period-{period.name}"
           class.shut={is_closed}
           class.today={day == today}
-          data-tip="{day_name(day)}: {period.label}{if is_closed { ", desk closed" } else { "" }}"
+          data-tip="{day_name(day, today)}: {period.label}{if is_closed { ", desk closed" } else { "" }}"
         ></span>
       }
     </div>
     <div class="legend">
-      <small>"Out {short_date(loan.out_on)}"</small>
+      <small>"Out {short_date(loan.out_on, today)}"</small>
       <div>
         for period in Period.all if @periods.has(period) {
           <small><i class="period-{period.name}"></i>{period.label}</small>
         }
         if @last > today { <small><i class="shut"></i>"Desk closed"</small> }
       </div>
-      <small>{short_date(@last)}</small>
+      <small>{short_date(@last, today)}</small>
     </div>
   </div>
 }
