@@ -158,3 +158,13 @@ test "a renewal can't undo a recall, wipe out a fee, or touch someone else's loa
     expect ann.send(renewing(late, 8)) fails e and e.message.contains("has been returned")
   })
 }
+
+test "a borrower whose item is due tomorrow isn't promised three days of notice" {
+  play(() => {
+    campus = Campus()
+    _ = campus.lend(campus.camera, campus.ann, until: 11)
+    pass_days(9)
+    expect campus.ann.client.open_tab("/loans").texts(css(".loan footer p"))
+      == ["A recall wouldn't change this date, but you couldn't renew after one."]
+  })
+}
