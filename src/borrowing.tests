@@ -168,3 +168,19 @@ test "a borrower whose item is due tomorrow isn't promised three days of notice"
       == ["A recall wouldn't change this date, but you couldn't renew after one."]
   })
 }
+
+test "on each day of a loan, a recall does what its card said that one would" {
+  play(() => {
+    campus = Campus()
+    _ = campus.lend(campus.camera, campus.ann, until: 12)
+    today = each(1..=12)
+    pass_days(today - 1)
+    promise = campus.ann.client.open_tab("/loans").texts(css(".loan footer p")).join(" ")
+    _ = recall(campus.bo.client, campus.camera)
+
+    due = campus.open_loans()[0].due
+    expect promise.contains("at least 3 days of notice") == (due >= march(today + 3))
+    expect promise.contains("at least 3 days of notice")
+      or (promise.contains("wouldn't change this date") and due == march(12))
+  })
+}
