@@ -61,6 +61,12 @@ fn assurance(loan: LoanSummary, today: Day) -> Text {
     return "Someone recalled this on {short_date(day, today)}. No other recall can shorten it."
   }
 
+  // A recall never gives extra time, so it can't leave more notice than there are days left.
+  if loan.due - today < loan.notice_days {
+    renewal: Str = if loan.may_renew { ", but you couldn't renew after one" } else { "" }
+    return "A recall wouldn't change this date{renewal}."
+  }
+
   notice = "A recall would give you at least {count_days(loan.notice_days)} of notice."
   if today > loan.guaranteed_until { return notice }
   "It's yours until at least {day_name(loan.guaranteed_until, today)}. {notice}"

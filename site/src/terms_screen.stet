@@ -43,7 +43,7 @@ view TermsInWords(terms: Terms, time_zone: Str) {
       "However soon someone recalls an item, you can keep it for at least that long."
     </Clause>
     <Clause icon={icons.undo_2} title="{count_days(terms.notice_days)} of notice">
-      "A recall can bring your due date forward just once, and always leaves you that much time. Neither of you learns who the other is."
+      "A recall can bring your due date forward just once, and then leaves you at least that much time. It never puts a date off. Neither of you learns who the other is."
     </Clause>
     <Clause icon={icons.bookmark_check} title="{count_days(terms.pickup_days)} to pick up">
       "When an item that you recalled comes back, it's held for you. You can have {terms.recall_limit.with_noun("recall", "recalls")} at a time."
