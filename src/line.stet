@@ -11,14 +11,15 @@ pub fn advance(edit db: State, edit tx: Tx, item_id: Str) {
   first = db.recall(recall_id)
   if first.held_until is not none or db.open_loan_of(item_id) is not none { return }
 
-  hold(edit db, edit tx, recall_id, db.today(tx.now) + db.terms.pickup_days)
+  today = db.today(tx.now)
+  hold(edit db, edit tx, recall_id, today + db.terms.pickup_days, today)
 }
 
-fn hold(edit db: State, edit tx: Tx, recall_id: Str, at_least_until: Day) {
+fn hold(edit db: State, edit tx: Tx, recall_id: Str, at_least_until: Day, today: Day) {
   recall = db.recall(recall_id)
   held_until = db.calendar.next_open(at_least_until)
   db.recalls.put(recall_id, Recall { ..recall, held_until })
-  letter = letters.held(db.item(recall.item_id), recall, held_until, db.today(tx.now))
+  letter = letters.held(db.item(recall.item_id), recall, held_until, today)
   db.mail_recaller(edit tx, recall_id, letter)
 }
 
@@ -37,7 +38,7 @@ pub fn leave(edit db: State, edit tx: Tx, recall_id: Str) {
 pub fn fit_holds_to_calendar(edit db: State, edit tx: Tx, today: Day) {
   for (id, recall) in db.recalls.all().to_list() {
     if recall.held_until is some(day) and day >= today and not db.calendar.is_open(day) {
-      hold(edit db, edit tx, id, day)
+      hold(edit db, edit tx, id, day, today)
     }
   }
 }

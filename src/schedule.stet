@@ -72,14 +72,23 @@ export mutation remove_closure(_: Staff, edit db: State, edit tx: Tx, closure: C
 
 // Moves every due date and pickup that's now on a closed day.
 pub fn clear_closed_days(edit db: State, edit tx: Tx) {
+  claim if succeeds {
+    every key: Text {
+      is_same_or_put_off((old db).loans.row(key), db.loans.row(key), db.calendar, db.today(tx.now))
+    }
+  }
+
+  // This is the form in which rules.stet asks for it.
+  claim if succeeds {
+    every id in db.loan_ids(:out) {
+      db.loans.row(id) is some(open)
+        and (open.due < db.today(tx.now) or db.calendar.is_open(open.due))
+    }
+  }
+
   today = db.today(tx.now)
   line.fit_holds_to_calendar(edit db, edit tx, today)
   put_off_loans(edit db, edit tx, today)
-
-  // This is the form in which rules.stet asks for it.
-  prove every id in db.loan_ids(:out) {
-    db.loans.row(id) is some(open) and (open.due < today or db.calendar.is_open(open.due))
-  }
 }
 
 fn put_off_loans(edit db: State, edit tx: Tx, today: Day) {
@@ -89,6 +98,10 @@ fn put_off_loans(edit db: State, edit tx: Tx, today: Day) {
         db.calendar.is_open(open.due)
       }
     }
+  }
+
+  claim every key: Text {
+    is_same_or_put_off((old db).loans.row(key), db.loans.row(key), db.calendar, today)
   }
 
   spec original = db.loans
@@ -123,7 +136,7 @@ spec fn is_same_or_put_off(
   if now == was { return true }
   move = now.moves.last() else return false
   was.falls_due_while_closed(calendar, today)
-    and now.recalled_on == was.recalled_on
+    and now == Loan { ..was, due: now.due, moves: now.moves }
     and now.due > was.due
     and calendar.is_open(now.due)
     and (every day: Day {
