@@ -3,11 +3,16 @@
 ## Open questions
 The brief doesn't settle these. Each says what the app does today.
 
-- **Do closed days count toward a late fee?** They do, so something that's due on Friday and comes back on Monday is three days late. A change of opening days then can't rewrite a fee.
-- **Does a recall give more time, if the item was due before the notice would end?** No. A recall only brings a date forward, so that date stays.
-- **Does the old due date come back if a recall is canceled?** No. A checkout can only be shortened once, so a friend could otherwise protect it by recalling and canceling.
-- **Which price limits a fee, if the price changes?** The lower of the price at checkout and the price now, until the fee is settled.
-- **Who counts as a student?** Anyone who joins with a confirmed email address. Staff can disable an account, and share/joining.stet can require an invitation.
+- **Who counts as a student?** Anyone who joins with a confirmed email address, at any domain. So a stranger can shorten loans, and a second address brings three more recalls. Staff can disable an account, and share/joining.stet can require an invitation.
+- **Can staff correct a date?** No. A closure with the wrong year puts loans off for a year, even recalled ones, and removing it doesn't bring them back. A due date or a return that was recorded by mistake can't be edited either. A correction would be a way to shorten a loan without a recall.
+- **Can a closure be recorded afterward, as for yesterday's snow?** No. What was due that day is then late, and holds that ended on it have lapsed. Staff can waive each fee.
+- **Does notice run from the recall, or from when the borrower hears of it?** From the recall. Mail that's held up uses up the notice, and a disabled borrower is never told, though their fee builds up.
+- **Do closed days count toward a late fee?** They do, so something that's due on Friday and comes back on Monday is three days late, and a week's break adds a week. A change of opening days then can't rewrite a fee.
+- **Does a recall give more time, if the item was due before the notice would end?** No. A recall only brings a date forward, so that date stays, even if it's today. The loan can't be renewed after that.
+- **Does the old due date come back if a recall is canceled?** No, and nor does the renewal. A checkout can only be shortened once, so a friend could otherwise protect it by recalling and canceling.
+- **Can a retired item be renewed?** Yes, since a checkout keeps its terms. Nobody can recall it, so the desk has no way to get it back sooner.
+- **Which price limits a fee, if the price changes?** The lower of the price at checkout and the price now, until the fee is settled. So staff can cut their own fee by lowering a price, though they can't settle it.
+- **Does a change of time zone protect what's due that day?** No. If it's already tomorrow in the new zone, those loans are a day late at once.
 
 ## Rules that must always hold
 

@@ -14,7 +14,7 @@ These hold for every mutation and job (src/rules.stet), even for a checkout that
 - A due date is only put off by a closure, to the next open day, or by its own borrower's renewal, for the agreed length and then to an open day. An overdue loan is never put off, and one that's recalled or has no renewals left is never renewed.
 - A due date is only ever set to an open day, and a change to the calendar leaves nothing due on a closed day that's still to come.
 - Each move of a due date adds one entry to its loan's history, with the day, both dates, and whether a recall, a renewal or a closure caused it. No entry is rewritten. The rest of a reason's wording is only tested.
-- A checkout begins with a borrower, the desk's terms and its item's price and daily fee as they are that day, and keeps them. A retired item isn't lent.
+- A checkout begins with a borrower, the desk's terms and its item's price and daily fee as they are that day, and keeps them. A retired item isn't checked out.
 - A return is dated the day that it's recorded, and neither that day nor the due date changes afterward.
 - A student only places or cancels their own recalls, though any change may end a hold that has lapsed. An item that has a line is only lent to the first in it.
 - Only staff change the items, the calendar or the terms, or record a checkout or a return.
@@ -31,6 +31,8 @@ A student's replies and refusals are the same whoever else holds or recalled eac
 ### Where the proofs stop
 - They take the caller, today's date and each day's weekday as given, and trust Stet's store.
 - They don't say that a valid request is accepted.
+- They don't say that a recall shortens anything. That placing one saves the date from src/loan.stet is only tested.
+- They say nothing of a hold's last day, or of which item a recall is for. A mistake could cut a hold short, end it on a closed day or move someone to another line, and only tests would notice.
 - The rules are about this release's changes, and not about rows that an earlier one saved.
 - The proofs of privacy say nothing of timing, mail, signing in or a call that panics. They don't stop a job or a change by staff from copying a name into a row that students can read. A new export needs a proof of its own.
 
@@ -38,9 +40,10 @@ A student's replies and refusals are the same whoever else holds or recalled eac
 No loan is due before its guaranteed period ends, no item is out twice, an item that has a line is either recalled or held, each recall has its recaller, and only staff set someone else's name. A change that broke one of these wouldn't be saved.
 
 ## What's only tested
-- **That the server as a whole never tells a student who holds or recalled an item.** Tests play a scene with two different people, through a recall, a hold, a lapsed hold or a pickup, and compare all that others are sent. Another looks for names in the mail. Staff could still give a name away by typing it in a description.
+- **That the server as a whole never tells a student who holds or recalled an item.** Tests play a scene with two different people, through a recall, a hold, a lapsed hold or a pickup, and compare all that others are sent. Another looks for names in the mail. Staff could still give a name away by typing it in a description, or as the reason for a closure.
 - **That valid requests are accepted,** along with the order of the line, how long a hold lasts, who may recall what, and the fees screen's lists. src/model.tests compares those, and each due date and fee, with a plain model of two items and three students, while the terms, prices and calendar change.
-- Working out today's date, accounts, mail and reminders.
+- **That mail is true and isn't lost.** The same model plays a term while the relay is down or refusing. Each person then has to be sent their due dates and holds, and nothing that's out of date.
+- Working out today's date, accounts and reminders.
 - All that the page shows, and what happens with stale screens, races, lost replies and crashes.
 
 ## Finding your way
