@@ -4,15 +4,10 @@
 The brief doesn't settle these. Each says what the app does today.
 
 - **Who counts as a student?** Anyone who joins with a confirmed email address, at any domain. So a stranger can shorten loans, and a second address brings three more recalls. Staff can disable an account, and share/joining.stet can require an invitation.
-- **Can staff correct a date?** No. A closure with the wrong year puts loans off for a year, even recalled ones, and removing it doesn't bring them back. A due date or a return that was recorded by mistake can't be edited either. A correction would be a way to shorten a loan without a recall.
+- **What stops a closure with the wrong year?** Nothing. It puts loans off for a year, and removing it doesn't bring them back.
 - **Can a closure be recorded afterward, as for yesterday's snow?** No. What was due that day is then late, and holds that ended on it have lapsed. Staff can waive each fee.
-- **Does notice run from the recall, or from when the borrower hears of it?** From the recall. Mail that's held up uses up the notice, and a disabled borrower is never told, though their fee builds up.
-- **Do closed days count toward a late fee?** They do, so something that's due on Friday and comes back on Monday is three days late, and a week's break adds a week. A change of opening days then can't rewrite a fee.
-- **Does a recall give more time, if the item was due before the notice would end?** No. A recall only brings a date forward, so that date stays, even if it's today. The loan can't be renewed after that.
-- **Does the old due date come back if a recall is canceled?** No, and nor does the renewal. A checkout can only be shortened once, so a friend could otherwise protect it by recalling and canceling.
+- **Is a disabled borrower told of a recall?** No, though their fee builds up.
 - **Can a retired item be renewed?** Yes, since a checkout keeps its terms. Nobody can recall it, so the desk has no way to get it back sooner.
-- **Which price limits a fee, if the price changes?** The lower of the price at checkout and the price now, until the fee is settled. So staff can cut their own fee by lowering a price, though they can't settle it.
-- **Does a change of time zone protect what's due that day?** No. If it's already tomorrow in the new zone, those loans are a day late at once.
 
 ## Rules that must always hold
 
@@ -27,7 +22,10 @@ The brief doesn't settle these. Each says what the app does today.
 
 ### Due dates
 - Only a recall brings a due date forward, and a second recall never shortens the same checkout again.
-- A recall always leaves the borrower their guaranteed period and their full notice.
+- A recall always leaves the borrower their guaranteed period and their full notice. Notice runs from the recall, even if its letter is held up.
+- A recall never gives more time. If the item was due before the notice would end, that date stays.
+- Canceling a recall restores neither the due date nor the renewal. A checkout can only be shortened once, so a friend could otherwise protect it by recalling and canceling.
+- Staff can't edit a due date or the day of a return.
 - Only a closure or the borrower's own renewal puts off a due date.
 - Nothing falls due on a day when the desk is closed.
 - Whenever a due date moves, the borrower can see why.
@@ -35,7 +33,8 @@ The brief doesn't settle these. Each says what the app does today.
 - A return is final, and fixes the due date.
 
 ### Fees
-- A late fee never exceeds the item's price.
+- A late fee never exceeds the item's price. That's the lower of its price at checkout and its price now, until the fee is settled.
+- Closed days count toward a fee, so something that's due on Friday and comes back on Monday is three days late.
 - Nobody pays for something that came back on time, and nobody is charged twice.
 - Nobody settles their own fee.
 
@@ -46,6 +45,7 @@ The brief doesn't settle these. Each says what the app does today.
 ## Other rules that a user would notice
 - Until staff change them, the desk is open from Monday to Friday in UTC. A loan lasts 28 days, with 7 guaranteed, 3 of notice, 3 to pick up and one renewal, and a student may have 3 recalls.
 - A day is a calendar day in the desk's time zone, and an item is on time until the end of its due day.
+- A new time zone applies at once. If it's already tomorrow there, what was due today is a day late.
 - A date is shown with its year unless that's the present one.
 - No two items have the same tag, whatever its case.
 - Staff choose each due date. It has to be an open day, no sooner than the guaranteed period ends and at most two years away.

@@ -63,6 +63,18 @@ test "an item is on time until midnight where the desk is" with test_tabs {
   })
 }
 
+test "a new time zone applies at once, even if it's already tomorrow there" {
+  play(() => {
+    campus = Campus()
+    _ = campus.lend(campus.camera, campus.ann, until: 8)
+    pass_days(7)
+    move_clock(7h)  // It's now 16:00 on the 8th in UTC, and 1:00 on the 9th in Tokyo.
+    expect campus.open_loans()[0].fee == 0
+    _ = campus.sam.send(Server.policy.set_time_zone(Edit.of("UTC", "Asia/Tokyo")))
+    expect campus.open_loans().map(it => (it.due, it.fee.units)) == [(march(8), 500)]
+  })
+}
+
 test "only staff set the terms, and a time zone has to be a real one" {
   play(() => {
     campus = Campus()
