@@ -1,6 +1,7 @@
 import test_tabs { css }
 import server/scenarios { becomes_true }
 import ../share/days { march }
+import ./inventory { Waiter }
 import ./main { play }
 import ./recalls
 import ./scene { Campus, column, pass_days, recall }
@@ -156,6 +157,28 @@ test "a renewal can't undo a recall, wipe out a fee, or touch someone else's loa
     expect ann.send(renewing(late, 8)) fails e and e.message.contains("overdue")
     campus.take_back(late)
     expect ann.send(renewing(late, 8)) fails e and e.message.contains("has been returned")
+  })
+}
+
+test "a retired item can't be renewed until it's restored, and its card says why" {
+  play(() => {
+    campus = Campus()
+    loan_id = campus.lend(campus.camera, campus.ann)
+    tab = campus.ann.client.open_tab("/loans")
+    expect tab.is_visible("Renew CAM-1")
+    campus.sam.send(Server.inventory.retire(campus.camera, Seen.of(List<Waiter>())))
+
+    // This is what a screen that was already open would send.
+    why = "The desk no longer lends this item, so it can't be renewed."
+    expect campus.ann.client.send(renewing(loan_id, 29)) fails e and e.message == why
+    tab.reload()
+    expect tab.is_visible(why) and not tab.is_visible("Renew CAM-1")
+    expect tab.texts(css(".due strong")) == ["Mon, Mar 29"]
+
+    campus.sam.send(Server.inventory.restore(campus.camera))
+    tab.reload()
+    tab.click("Renew CAM-1")
+    expect tab.is_visible("Renewed until Mon, Apr 26.") and not tab.is_visible(why)
   })
 }
 
