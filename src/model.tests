@@ -53,6 +53,7 @@ type Event =
   | settle
   | set_terms(Policy)
   | set_price(Thing, Pricing)
+  | retire_or_restore(Thing)
   | close(Thing, days_before: Few, more_days: Few)
   | remove_closures
   | close_only(weekday: Few)
@@ -88,6 +89,7 @@ data Stock {
   daily_fee: Int,
   line: List<Waiter> = [],
   held_until: Int? = none,
+  is_retired: Bool = false,
 }
 
 fn Stock.place_of(self, person: Person) -> Int? {
@@ -137,6 +139,7 @@ fn Model.is_owed(self, checkout: Checkout) -> Bool {
 fn Model.may_renew(self, checkout: Checkout) -> Bool {
   checkout.returned_on is none
     and checkout.recalled_by is none
+    and not @stock[Int(checkout.thing)].is_retired
     and checkout.due >= @today
     and checkout.renewals < checkout.terms.renewals
 }
@@ -144,6 +147,7 @@ fn Model.may_renew(self, checkout: Checkout) -> Bool {
 fn Model.may_recall(self, thing: Thing, person: Person) -> Bool {
   others = Thing.all.count(other => other != thing and @counts_toward_limit(other, person))
   @whereabouts(thing) is not :on_shelf
+    and not @stock[Int(thing)].is_retired
     and not (@find_out(thing) is some(at) and @checkouts[at].borrower == person)
     and @stock[Int(thing)].place_of(person) is none
     and others < @terms.recall_limit
@@ -208,6 +212,7 @@ fn Model.apply(edit self, edit campus: Campus, event: Event) {
       @terms = terms_of(choice)
     }
     :set_price(thing, pricing) => @set_price(campus, thing, pricing)
+    :retire_or_restore(thing) => @retire_or_restore(campus, thing)
     :close(thing, days_before, more_days) => @close(campus, thing, days_before, more_days)
     :remove_closures => {
       @closed_days.clear()
@@ -278,10 +283,10 @@ fn Model.take_back(edit self, campus: Campus, thing: Thing) {
 }
 
 fn Model.lend(edit self, campus: Campus, thing: Thing, borrower: Person, due: Int) {
-  Stock { id: item_id, price, daily_fee, line, .. } = copy @stock[Int(thing)]
+  Stock { id: item_id, price, daily_fee, line, is_retired, .. } = copy @stock[Int(thing)]
   is_their_turn = line.is_empty() or line[0].person == borrower
   is_fair_day = due == @open_from(due) and due >= @today + @terms.guaranteed_days
-  if @find_out(thing) is not none or not is_their_turn or not is_fair_day {
+  if @find_out(thing) is not none or is_retired or not is_their_turn or not is_fair_day {
     expect campus.lend(item_id, student(campus, borrower), due) fails e and e.kind is :invalid
     return
   }
@@ -314,6 +319,18 @@ fn Model.set_price(edit self, campus: Campus, thing: Thing, pricing: Pricing) {
   (price, daily_fee) = (Money.units(pricing.price), Money.units(pricing.daily_fee))
   change = Edit.of(was, ItemDetails { ..was, price, daily_fee })
   _ = campus.sam.send(Server.inventory.update(stock.id, change))
+}
+
+fn Model.retire_or_restore(edit self, campus: Campus, thing: Thing) {
+  edit stock = @stock[Int(thing)]
+  if stock.is_retired {
+    campus.sam.send(Server.inventory.restore(stock.id))
+  } else {
+    line = campus.sam.send(Server.inventory.item_file(stock.id)).line
+    campus.sam.send(Server.inventory.retire(stock.id, Seen.of(line)))
+  }
+
+  stock = Stock { ..stock, is_retired: not stock.is_retired, line: [], held_until: none }
 }
 
 // The closure begins shortly before the item is due, or before its hold ends.
@@ -350,7 +367,8 @@ fn Model.compare_catalog(self, campus: Campus, person: Person) {
   listings = client(campus, person).send(Server.catalog.list()).listings
   for thing in Thing.all {
     stock = @stock[Int(thing)]
-    shown = listings.first_where(it => it.id == stock.id) else panic("it isn't listed")
+    expect listings.any(it => it.id == stock.id) == not stock.is_retired
+    shown = listings.first_where(it => it.id == stock.id) else continue
     expect shown.whereabouts == @whereabouts(thing)
     expect shown.offer.due == @due_if_recalled(thing).map(day => march(day))
     expect shown.line_length == stock.line.size and shown.my_place == stock.place_of(person)

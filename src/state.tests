@@ -198,6 +198,11 @@ test "only its borrower renews a loan, by the agreed length, and as often as was
   expect rule_against(overdue, forced(overdue, 36), "ann") == only_put_off
 }
 
+test "a retired item isn't renewed" {
+  retired = Loan { ..anns_loan, item_id: "retired" }
+  expect rule_against(retired, forced(retired, 57), "ann") == only_put_off
+}
+
 test "a closure only puts off what's still to fall due in it, and only until the desk opens" {
   (due, closed, put_off_to, is_allowed) =
     each((29, 29, 30, true), (29, 29, 31, false), (29, 22, 30, false), (8, 8, 9, false))
