@@ -34,4 +34,6 @@ pub ItemDetails is fields.Fields
 
 pub fn ItemDetails.title(self) -> Text { "{@name} ({@tag})" }
 
+pub const retired_refusal = "The desk no longer lends this item, so it can't be renewed."
+
 pub type Whereabouts = on_shelf | out(due: Day) | held(until: Day)

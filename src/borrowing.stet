@@ -53,7 +53,8 @@ export mutation renew(
   seen_due: Seen<Day>,
 ) -> Day {
   (current, today) = (db.own_loan(tx, loan_id), db.today(tx.now))
-  if current.renewal_refusal(today) is some(reason) { fail calls.invalid(reason) }
+  is_retired = db.item(current.item_id).is_retired
+  if current.renewal_refusal(is_retired, today) is some(reason) { fail calls.invalid(reason) }
   seen_due.check_unchanged(current.due)
 
   renewed = current.renewed(db.calendar, today)

@@ -8,7 +8,7 @@ import ../share/equipment { ItemDetails }
 import ../share/money { Money, Outcome }
 import ../share/moves { Move }
 import ./loan { Loan }
-import ./state { State }
+import ./state { Item, State }
 
 // The most pressing comes first, which is how a table sorts them.
 pub type Standing = overdue | due_today | recalled | on_time | returned
@@ -17,6 +17,7 @@ pub data LoanSummary {
   key id: Text,
   item_id: Text,
   item: ItemDetails,
+  is_retired: Bool,
   today: Day,
   standing: Standing,
   out_on: Day,
@@ -47,11 +48,12 @@ pub fn summary(db: State, id: Str, today: Day) -> LoanSummary {
   }
 
   saved = db.loan(id)
-  item = db.item(saved.item_id).details
+  Item { details: item, is_retired } = db.item(saved.item_id)
   LoanSummary {
     id,
     item_id: saved.item_id,
     item,
+    is_retired,
     today,
     standing: standing(saved, today),
     out_on: saved.agreed.out_on,
@@ -60,7 +62,7 @@ pub fn summary(db: State, id: Str, today: Day) -> LoanSummary {
     due: saved.due,
     moves: saved.moves,
     recalled_on: saved.recalled_on,
-    may_renew: saved.renewal_refusal(today) is none,
+    may_renew: saved.renewal_refusal(is_retired, today) is none,
     returned_on: saved.returned_on,
     days_late: saved.days_late(today),
     daily_fee: saved.agreed.daily_fee,
