@@ -1,10 +1,15 @@
-import server/scenarios { Checkpoint, checkpoint, kill, last_as_reply, set_peer, start, wait }
+import server/scenarios {
+  Checkpoint, anonymous, checkpoint, kill, last_as_reply, set_peer, start, wait,
+}
+import ./account
 import ./borrowing
 import ./main { play }
 import ./recalls
 import ./scene { Campus, pass_days, recall, student }
 import ./schedule { closing }
-import ./people
+import ./people { id_of }
+import ./reset
+import ./rounds { mail_after }
 
 with scenarios
 
@@ -65,7 +70,7 @@ test "no letter names anyone else, from a recall through a lapsed hold to a pick
   })
 }
 
-test "a disabled account gets no mail" {
+test "a disabled borrower is told of a recall and reminded, and still can't sign in" {
   play(() => {
     campus = Campus()
     _ = campus.lend(campus.camera, campus.ann)
@@ -73,7 +78,35 @@ test "a disabled account gets no mail" {
     campus.sam.send(Server.people.set_disabled(campus.ann.id, true))
     since = checkpoint()
     _ = recall(campus.bo.client, campus.camera)
-    expect subjects(since, "ann").is_empty()
+    expect subjects(since, "ann") == ["Canon R6 is now due Mon, Mar 8"]
+    expect mail_after(4, "ann").is_empty()
+    expect mail_after(1, "ann") == ["Canon R6 is due Mon, Mar 8"]
+    expect mail_after(2, "ann").is_empty()
+    expect mail_after(1, "ann") == ["Canon R6 is overdue"]
+
+    signing_in = Server.account.sign_in("ann@example.com", "a-password")
+    expect anonymous().send(signing_in) fails e and e.code == "shut_out"
+  })
+}
+
+test "a disabled account gets no mail about a hold, a password, an invitation or joining" {
+  play(() => {
+    campus = Campus()
+    loan_id = campus.lend(campus.camera, campus.bo)
+    _ = recall(campus.ann.client, campus.camera)
+    set_peer("smtp", :down)
+    campus.take_back(loan_id)
+    campus.sam.send(Server.people.invite("di", "di@example.com", :student))
+    for name in ["ann", "di"] {
+      campus.sam.send(Server.people.set_disabled(id_of(campus.sam, name), true))
+      anonymous().send(Server.reset.send_link("{name}@example.com"))
+      anonymous().send(Server.account.join(name, "{name}@example.com", "a-password", none))
+    }
+
+    since = checkpoint()
+    set_peer("smtp", :ok)
+    wait(20m)
+    expect subjects(since, "ann") + subjects(since, "di") == []
   })
 }
 

@@ -8,7 +8,7 @@ import ./scene { Campus, pass_days, recall }
 with scenarios
 
 // Lets days pass, and returns the subjects of the mail that the person got meanwhile.
-fn mail_after(days: Int, name: Str) -> List<Text> {
+pub fn mail_after(days: Int, name: Str) -> List<Text> {
   scenarios.wait(10s)
   since = checkpoint()
   pass_days(days)
