@@ -15,6 +15,7 @@ import ./desk
 import ./fees
 import ./inventory
 import ./main { play }
+import ./people
 import ./policy
 import ./recalls { recalling }
 import ./scene { Campus, Student, pass_days }
@@ -108,6 +109,7 @@ data Model {
   terms: Terms = Terms {},
   closed_weekdays: List<Int> = [5, 6],
   closed_days: List<Int> = [],
+  disabled: Person? = none,
 }
 
 fn Model.open_from(self, first: Int) -> Int {
@@ -333,6 +335,16 @@ fn Model.retire_or_restore(edit self, campus: Campus, thing: Thing) {
   stock = Stock { ..stock, is_retired: not stock.is_retired, line: [], held_until: none }
 }
 
+// They can't make any more calls, so this only comes at the end of a term.
+fn Model.disable(edit self, campus: Campus, person: Person) {
+  campus.sam.send(Server.people.set_disabled(student(campus, person).id, true))
+  @disabled = person
+  for thing in Thing.all {
+    if @stock[Int(thing)].place_of(person) is some(place) { @stock[Int(thing)].leave_line(place) }
+    @catch_up(thing)
+  }
+}
+
 // The closure begins shortly before the item is due, or before its hold ends.
 fn Model.close(edit self, campus: Campus, thing: Thing, days_before: Int, more_days: Int) {
   due = @find_out(thing).map(at => @checkouts[at].due)
@@ -489,9 +501,11 @@ fn Model.needed_news(self, person: Person) -> List<Text> {
   news
 }
 
-// All that a letter could truly tell them.
+// All that a letter could truly tell them. Someone who is disabled only hears of what they have
+// out.
 fn Model.true_news(self, person: Person) -> List<Text> {
-  unwanted = Thing.all.filter(thing => @stock[Int(thing)].place_of(person) is none)
+  unwanted =
+    Thing.all.filter(thing => person != @disabled and @stock[Int(thing)].place_of(person) is none)
   @needed_news(person)
     + @open_checkouts(person).map(it => @due_date_of(it))
     + unwanted.map(thing => Text("Your recall of {thing.title} has ended"))
@@ -503,6 +517,7 @@ fn Model.open_checkouts(self, person: Person) -> List<Checkout> {
 
 test "after a term with no mail, each person is told their dates, and nothing that's out of date" (
   is_refused: Bool,
+  leaver: Person?,
   events: [Event; 12],
 ) with scenarios {
   set_time_limit(5m)
@@ -512,6 +527,7 @@ test "after a term with no mail, each person is told their dates, and nothing th
     set_peer("smtp", if is_refused { :status(550) } else { :down })
     var model = begin_term(campus)
     for event in opening + events.list() { model.apply(edit campus, event) }
+    if leaver is some(person) { model.disable(campus, person) }
 
     since = checkpoint()
     set_peer("smtp", :ok)
