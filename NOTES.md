@@ -6,7 +6,6 @@ The brief doesn't settle these. Each says what the app does today.
 - **Who counts as a student?** Anyone who joins with a confirmed email address, at any domain. So a stranger can shorten loans, and a second address brings three more recalls. Staff can disable an account, and share/joining.stet can require an invitation.
 - **What stops a closure with the wrong year?** Nothing. It puts loans off for a year, and removing it doesn't bring them back.
 - **Can a closure be recorded afterward, as for yesterday's snow?** No. What was due that day is then late, and holds that ended on it have lapsed. Staff can waive each fee.
-- **Is a disabled borrower told of a recall?** No, though their fee builds up.
 
 ## Rules that must always hold
 
@@ -59,6 +58,6 @@ The brief doesn't settle these. Each says what the app does today.
 - An item is retired and not deleted. That cancels its recalls, but a checkout that it's on still has to be returned.
 - A borrower is emailed at checkout, at the first recall and when a closure moves their date. Someone in line is emailed when the item is held for them, and if the desk ends their recall.
 - A letter that can't be sent is tried again until it's out of date, as when its due date has moved, its item is back or its hold has ended.
-- A disabled account gets no mail.
+- A disabled account still gets every letter about an item that it has out, including reminders. It gets no other mail, not even a code to join, and can't sign in.
 - A hold that isn't picked up by its last day passes to the next in line.
 - A borrower gets one reminder two days before the due date, and one when it has passed.

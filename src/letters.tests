@@ -85,7 +85,7 @@ test "a disabled borrower is told of a recall and reminded, and still can't sign
     expect mail_after(1, "ann") == ["Canon R6 is overdue"]
 
     signing_in = Server.account.sign_in("ann@example.com", "a-password")
-    expect anonymous().send(signing_in) fails e and e.code == "shut_out"
+    expect anonymous().send(signing_in) fails e and e.message == "That account has been disabled."
   })
 }
 

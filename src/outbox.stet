@@ -55,7 +55,10 @@ pub fn deliver() {
 
 fn send(mailer: Mailer, site_url: Href, job: jobs.Job<Envelope>) {
   member = database.members().get(job.value.person_id) else return
-  if member.disabled or not database.state().is_still_true(job.value) { return }
+  if not database.state().is_still_true(job.value) { return }
+
+  // A disabled borrower can't sign in, so mail is the only way that they learn of a due date.
+  if member.disabled and job.value.news is not some(:due(_, _)) { return }
 
   address =
     smtp.Address.parse_international(member.name) else fail jobs.give_up(error.other("bad address"))

@@ -59,7 +59,7 @@ view PersonMenu(person: Person, is_admin: Bool) {
   action disable() {
     skip if running
 
-    detail = "They'll be signed out, and their recalls will be canceled. Their loans and fees stay."
+    detail = "They'll be signed out, and their recalls will be canceled. Their loans and fees stay, and they'll still be emailed about what they have out."
     if await dialog.confirm(
       "Disable {person.name}?",
       detail: detail,
