@@ -88,6 +88,22 @@ test "a closure that makes no sense is refused, with the reason" {
   })
 }
 
+test "a closure of more than 120 days is refused, and moves nothing" {
+  play(() => {
+    campus = Campus()
+    _ = campus.lend(campus.camera, campus.ann, until: 15)
+
+    // The first ends on March 19, 2028, and the second is from May 3 to August 31.
+    for (first, last) in [(15, 19 + 366), (64, 184)] {
+      expect campus.sam.send(closing(first, last)) fails e and e.message.contains("120 days")
+    }
+
+    expect due_days(campus) == [march(15)]
+    expect campus.sam.send(Server.schedule.current()).calendar.closures.is_empty()
+    campus.sam.send(closing(64, 183))
+  })
+}
+
 test "a student can't change the calendar" {
   play(() => {
     ann = Campus().ann.client
