@@ -62,6 +62,10 @@ pub State is saved_state.Stored {
     )
     proved require kept_clear
 
+    kept_short =
+      tx.keeps_rule("a new closure lasts at most 120 days", closes_briefly(before, after))
+    proved require kept_short
+
     kept_price = tx.keeps_rule("a fee never exceeds the item's price", caps_fees(before, after))
     proved require kept_price
 
@@ -264,6 +268,13 @@ fn clears_days(before: State, after: State, now: Moment) -> Bool {
   today = after.today(now)
   after.loan_ids(:out).all(id => {
     after.loans.get(id) is some(loan) and (loan.due < today or after.calendar.is_open(loan.due))
+  })
+}
+
+// This isn't a `where` on Closure, since an earlier release may have saved a longer one.
+fn closes_briefly(before: State, after: State) -> Bool {
+  after.calendar == before.calendar or after.calendar.closures.all(closure => {
+    before.calendar.closures.has(closure) or closure.last - closure.first + 1 <= 120
   })
 }
 

@@ -240,6 +240,16 @@ test "nothing is left due on a day that's closed" {
     == "nothing is left due on a day that's closed"
 }
 
+fn rule_against_closing(first: Int, last: Int) -> Text? {
+  closure = Closure { name: "Summer", first: march(first), last: march(last) }
+  broken_rule("sam", db => db.calendar.closures.push(closure))
+}
+
+test "a new closure lasts at most 120 days" {
+  expect rule_against_closing(31, 150) is none
+  expect rule_against_closing(31, 151) == "a new closure lasts at most 120 days"
+}
+
 const returned_late = Loan { ..anns_loan, due: march(8), returned_on: march(9) }
 const years_late = Loan { ..returned_late, returned_on: march(999) }
 
