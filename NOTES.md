@@ -4,7 +4,6 @@
 The brief doesn't settle these. Each says what the app does today.
 
 - **Who counts as a student?** Anyone who joins with a confirmed email address, at any domain. So a stranger can shorten loans, and a second address brings three more recalls. Staff can disable an account, and share/joining.stet can require an invitation.
-- **What stops a closure with the wrong year?** Nothing. It puts loans off for a year, and removing it doesn't bring them back.
 - **Can a closure be recorded afterward, as for yesterday's snow?** No. What was due that day is then late, and holds that ended on it have lapsed. Staff can waive each fee.
 
 ## Rules that must always hold
@@ -51,7 +50,8 @@ The brief doesn't settle these. Each says what the app does today.
 - If others are still in line when an item is picked up, the new checkout is recalled from the start.
 - If a student's recall was a checkout's first, it counts toward their limit until that item is due or back, even if they cancel it, and staff can still see that it was theirs.
 - Closing a day puts off the due dates and pickups that fall on it, unless it has already passed. Opening it again doesn't bring them back.
-- A closure can't begin in the past, and the desk has to keep at least one weekday open.
+- A closure can't begin in the past. It lasts at most 120 days, counting both ends, and a longer one can be entered in parts.
+- The desk has to keep at least one weekday open.
 - A renewal adds the usual loan's length to the due date. A loan that's overdue, or has ever been recalled, can't be renewed. Nor can one whose item is retired, until that's restored, and its card says so.
 - Staff mark a fee as paid or waived, in full, once the item is back. The app takes no payments, and its amounts are in dollars.
 - The fees screen lists the settled fees of the latest 500 checkouts that had one. Older ones are in each item's history.

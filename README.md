@@ -13,6 +13,7 @@ These hold for every mutation and job (src/rules.stet), even for a checkout that
 - A due date only comes forward in the change that first marks its checkout as recalled, and then leaves the full notice. That change has to name someone who is in the item's line.
 - A due date is only put off by a closure, to the next open day, or by its own borrower's renewal, for the agreed length and then to an open day. An overdue loan is never put off, and one that's recalled, has no renewals left or is of a retired item is never renewed.
 - A due date is only ever set to an open day, and a change to the calendar leaves nothing due on a closed day that's still to come.
+- A new closure lasts at most 120 days.
 - Each move of a due date adds one entry to its loan's history, with the day, both dates, and whether a recall, a renewal or a closure caused it. No entry is rewritten. The rest of a reason's wording is only tested.
 - A checkout begins with a borrower, the desk's terms and its item's price and daily fee as they are that day, and keeps them. A retired item isn't checked out.
 - A return is dated the day that it's recorded, and neither that day nor the due date changes afterward.

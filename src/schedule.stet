@@ -50,6 +50,9 @@ export mutation add_closure(
   clear_closed_days(edit db, edit tx)
 }
 
+// What a closure puts off never comes back, so this limits what a mistyped year can do.
+const longest_closure = 120
+
 fn check_closure_days(first: Day, last: Day, today: Day) {
   if first < today {
     fail calls.invalid("That day has already passed.", field: "first")
@@ -61,6 +64,13 @@ fn check_closure_days(first: Day, last: Day, today: Day) {
 
   if last - today > days.furthest_ahead {
     fail calls.invalid("A closure has to end within the next two years.")
+  }
+
+  if last - first + 1 > longest_closure {
+    fail calls.invalid(
+      "A closure can last at most {longest_closure} days. Check the years, or enter a longer one in parts.",
+      field: "last",
+    )
   }
 }
 

@@ -185,13 +185,20 @@ test "the due date that a checkout suggests is an open day" {
   })
 }
 
-test "a closure whose last day is a year too late doesn't look like a week's break" with test_tabs {
+test "a closure that's entered in parts adds up, and its dates in next year say so" with test_tabs {
   play(() => {
     campus = Campus()
     _ = campus.lend(campus.camera, campus.ann, until: 16)
-    campus.sam.send(closing(15, 19 + 366))
-    tab = campus.sam.open_tab("/calendar")
-    expect tab.texts(css(".closure small")) == ["Mon, Mar 15 to Sun, Mar 19, 2028"]
+    for (first, last) in [(15, 134), (135, 254), (255, 374), (375, 19 + 366)] {
+      campus.sam.send(closing(first, last))
+    }
+
+    expect campus.sam.open_tab("/calendar").texts(css(".closure small")) == [
+      "Mon, Mar 15 to Mon, Jul 12",
+      "Tue, Jul 13 to Tue, Nov 9",
+      "Wed, Nov 10 to Wed, Mar 8, 2028",
+      "Thu, Mar 9, 2028 to Sun, Mar 19, 2028",
+    ]
     expect campus.ann.client.open_tab("/loans").texts(css(".due strong")) == ["Mon, Mar 20, 2028"]
   })
 }

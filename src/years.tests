@@ -41,7 +41,7 @@ test "a date in a later year is given with its year" {
 
     // The desk is closed until January 3, 2028.
     since = checkpoint()
-    sam.send(closing(1, 309))
+    for (first, last) in [(241, 309), (121, 240), (1, 120)] { sam.send(closing(first, last)) }
     wait(10s)
     text: Text = match each(0..9) {
       0 => shown(ann, "/loans", ["Renew CAM-1"])
