@@ -1,10 +1,18 @@
+import calls { Seen }
 import tasks
 import test_tabs { css }
 import server/scenarios
 import ../share/days { date_of, march }
+import ../share/equipment { ItemDetails }
+import ../share/money { Money, dollars }
+import ./borrowing
 import ./desk
+import ./fees
+import ./inventory { camera }
+import ./letters { subjects }
 import ./main { play }
-import ./scene { Campus, pass_days, recall }
+import ./scene { Campus, Student, pass_days, recall, student }
+import ./summaries { LoanSummary }
 
 with scenarios
 
@@ -110,6 +118,71 @@ test "a student can't change the calendar" {
     expect ann.send(closing(15, 19)) fails e and e.kind is :forbidden
     expect ann.send(opening_only([:sunday])) fails e and e.kind is :forbidden
     expect ann.send(Server.schedule.remove_closure(spring_break)) fails e and e.kind is :forbidden
+  })
+}
+
+// ## Closures that are recorded afterward
+
+// The first three loans were due on the 9th, and Di's on the 8th. Bo's and Cy's came back on the
+// 10th, and Cy has paid. It's now the 11th.
+fn after_snow() -> (Campus, List<Student>) {
+  campus = Campus()
+  students: List<Student> = [campus.ann, campus.bo, campus.cy, student("di")]
+  loan_ids = List.filled_by(4, at => {
+    item_id = campus.sam.send(Server.inventory.add(ItemDetails { ..camera, tag: "C-{at}" }))
+    campus.lend(item_id, students[at], until: [9, 9, 9, 8][at])
+  })
+
+  pass_days(9)
+  for loan_id in loan_ids[1..3] { campus.take_back(loan_id) }
+  campus.sam.send(Server.fees.settle(loan_ids[2], Seen.of(Money.units(500)), :paid))
+  pass_days(1)
+  scenarios.wait(10s)
+  (campus, students)
+}
+
+fn first_loan(borrower: Student) -> LoanSummary {
+  copy borrower.client.send(Server.borrowing.mine()).loans[0]
+}
+
+fn dues_and_fees(students: [Student]) -> List<(Day, Text)> {
+  students.map(first_loan).map(it => (it.due, dollars(it.fee)))
+}
+
+test "a snow day puts off what was due then and isn't settled, and removing it changes nothing"
+    with test_tabs {
+  play(() => {
+    (campus, students) = after_snow()
+    expect first_loan(campus.ann).fee == 10
+    since = scenarios.checkpoint()
+    tab = campus.sam.open_tab("/calendar")
+    tab.click("Add a closure")
+    tab.type("Reason", "Snow")
+    tab.type("First day", "2027-03-09")
+    tab.click("Close the desk")
+
+    wanted: List<(Day, Text)> = [
+      (march(10), "$5.00"), (march(10), "$0.00"), (march(9), "$5.00"), (march(8), "$15.00"),
+    ]
+    expect dues_and_fees(students) == wanted and first_loan(campus.cy).outcome is some(:paid)
+    reason = "The calendar changed. The desk is closed on Tue, Mar 9 (Snow)."
+    expect students.map(it => first_loan(it).moves.map(move => move.reason()).join(" "))
+      == [reason, reason, "", ""]
+    expect ["ann", "bo", "cy", "di"].map(name => subjects(since, name).join(" "))
+      == ["Canon R6 is now due Wed, Mar 10", "", "", ""]
+
+    tab.click("Remove Snow")
+    tab.click("Remove closure")
+    expect tab.is_visible("None are planned.") and dues_and_fees(students) == wanted
+  })
+}
+
+test "a closure may begin 14 days ago, and no earlier" {
+  play(() => {
+    sam = Campus().sam
+    pass_days(21)
+    expect sam.send(closing(7, 8)) fails e and e.message.contains("more than 14 days ago")
+    sam.send(closing(8, 8))
   })
 }
 
