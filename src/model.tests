@@ -56,6 +56,7 @@ type Event =
   | set_price(Thing, Pricing)
   | retire_or_restore(Thing)
   | close(Thing, days_before: Few, more_days: Few)
+  | snow(Thing, days_before: Few, more_days: Few)
   | remove_closures
   | close_only(weekday: Few)
 
@@ -216,6 +217,10 @@ fn Model.apply(edit self, edit campus: Campus, event: Event) {
     :set_price(thing, pricing) => @set_price(campus, thing, pricing)
     :retire_or_restore(thing) => @retire_or_restore(campus, thing)
     :close(thing, days_before, more_days) => @close(campus, thing, days_before, more_days)
+    :snow(thing, days_before, more_days) => {
+      due = @checkouts.last_where(it => it.thing == thing)?.due else panic("both begin on loan")
+      @add_closure(campus, due - days_before, due - days_before + more_days)
+    }
     :remove_closures => {
       @closed_days.clear()
       for closure in campus.sam.send(Server.schedule.current()).calendar.closures {
@@ -349,11 +354,24 @@ fn Model.disable(edit self, campus: Campus, person: Person) {
 fn Model.close(edit self, campus: Campus, thing: Thing, days_before: Int, more_days: Int) {
   due = @find_out(thing).map(at => @checkouts[at].due)
   first = max(@today, (due else @stock[Int(thing)].held_until else @today) - days_before)
-  last = first + more_days
+  @add_closure(campus, first, first + more_days)
+}
+
+fn Model.add_closure(edit self, campus: Campus, first: Int, last: Int) {
   closure = Closure { name: "Spring break", first: march(first), last: march(last) }
   is_listed = campus.sam.send(Server.schedule.current()).calendar.closures.has(closure)
-  expect (campus.sam.send(closing(first, last)) fails _) == is_listed
+  is_refused = is_listed or first < @today - 14
+  expect (campus.sam.send(closing(first, last)) fails _) == is_refused
+  if is_refused { return }
+
   for day in first..=last { @closed_days.push(day) }
+  reopens = @open_from(last)
+  for edit checkout in @checkouts {
+    was_on_time = checkout.returned_on is some(day) and day <= checkout.due
+    if first <= checkout.due <= last and checkout.paid is none and not was_on_time {
+      checkout.move_to(reopens)
+    }
+  }
 }
 
 // ## Comparing
@@ -451,6 +469,20 @@ test "they also match from a hold that has a line behind it" (choice: Policy, ev
   play_term(opening + events.list())
 }
 
+test "they also match from one loan that's overdue and one that came back late" (
+  pricing: Pricing,
+  events: [Event; 8],
+  more_days: Few,
+) with scenarios {
+  set_time_limit(5m)
+  opening: List<Event> = [
+    :take_back(:drill), :set_price(:drill, pricing), :lend(:drill, :cy, 3), :days_pass(6),
+    :days_pass(6), :take_back(:drill),
+  ]
+  closing_days: List<Event> = [:snow(:drill, 0, 0), :snow(:camera, 0, more_days), :remove_closures]
+  play_term(opening + events.list() + closing_days)
+}
+
 // Generated terms seldom get as far as these.
 test "a notice that's longer than the guaranteed period is kept, even at a pickup" with scenarios {
   play_term([
@@ -475,6 +507,23 @@ test "a fee follows its item's price down until it's settled, and never up" with
     :recall(:drill, :bo), :set_price(:drill, :dear), :days_pass(6), :days_pass(6), :days_pass(6),
     :take_back(:drill), :set_price(:drill, :cheap), :settle, :set_price(:drill, :no_fee),
     :pick_up(:drill), :days_pass(6), :days_pass(6), :take_back(:drill),
+  ])
+}
+
+test "a late return is put off by a closure even if it has no fee, and not by a weekday"
+    with scenarios {
+  play_term([
+    :take_back(:drill), :set_price(:drill, each(:no_fee, :dear)), :lend(:drill, :cy, 3),
+    :days_pass(6), :days_pass(6), :take_back(:drill), :close_only(0), :close_only(3),
+    :snow(:drill, 0, 0), :snow(:drill, 0, 2), :snow(:drill, 0, 0), :snow(:camera, 0, 6),
+    :renew(:camera),
+  ])
+}
+
+test "a closure doesn't bring back a hold that has lapsed" with scenarios {
+  play_term([
+    :recall(:camera, :ann), :recall(:camera, :cy), :take_back(:camera), :days_pass(4),
+    :snow(:camera, 4, 0),
   ])
 }
 

@@ -66,6 +66,24 @@ pub State is saved_state.Stored {
       tx.keeps_rule("a new closure lasts at most 120 days", closes_briefly(before, after))
     proved require kept_short
 
+    kept_prompt = tx.keeps_rule(
+      "a new closure begins at most 14 days ago",
+      closes_promptly(before, after, tx.now),
+    )
+    proved require kept_prompt
+
+    kept_excused = tx.keeps_rule(
+      "a new closure leaves nothing that's out or owing due in it",
+      clears_closures(before, after),
+    )
+    proved require kept_excused
+
+    kept_harmless = tx.keeps_rule(
+      "a change to the calendar costs no borrower time or money",
+      closes_harmlessly(before, after, tx.now),
+    )
+    proved require kept_harmless
+
     kept_price = tx.keeps_rule("a fee never exceeds the item's price", caps_fees(before, after))
     proved require kept_price
 
@@ -195,13 +213,20 @@ fn begins_on_terms(before: State, after: State, now: Moment) -> Bool {
   })
 }
 
-// A fee goes by the due date and the day of the return, so neither may change afterward.
+// A fee goes by the due date and the day of the return, so only a closure may change it afterward.
 fn ends_at_return(before: State, after: State, now: Moment) -> Bool {
   today = after.today(now)
   all_loan_edits(before, after, (_, was, loan) => {
     if was.is_out() and loan.is_out() { return true }
-    loan.returned_on == (was.returned_on else today) and loan.due == was.due
+    loan.returned_on == (was.returned_on else today)
+      and (loan.due == was.due or (not was.is_out() and is_excused(before, after, was)))
   })
+}
+
+// Whether this change adds a closure that has the loan's due date, while its fee is still open.
+fn is_excused(before: State, after: State, was: Loan) -> Bool {
+  (was.is_out() or (was.returned_on is some(day) and day > was.due and was.settlement is none))
+    and not all_new_closures(before, after, it => was.due < it.first or was.due > it.last)
 }
 
 // `extends_with_cause` tests which reason is given for a later date.
@@ -234,14 +259,17 @@ fn recalls_for_someone(before: State, after: State, now: Moment) -> Bool {
   })
 }
 
-// An overdue loan is never put off, since that would wipe out its fee.
+// Putting off an overdue or returned loan wipes out some of its fee, so that takes a new closure.
 fn extends_with_cause(before: State, after: State, user_id: Str, now: Moment) -> Bool {
   today = after.today(now)
   all_loan_edits(before, after, (id, was, loan) => {
     if loan.due <= was.due { return true }
-    was.due >= today and match loan.moves.last()?.cause {
-      some(:desk_closed) => loan.due == after.calendar.next_open(was.due)
-      some(:renewed) => before.borrowers.get(id) == user_id
+    is_running = was.is_out() and was.due >= today
+    match loan.moves.last()?.cause {
+      some(:desk_closed) => (is_running or is_excused(before, after, was))
+        and loan.due == after.calendar.next_open(was.due)
+      some(:renewed) => is_running
+        and before.borrowers.get(id) == user_id
         and loan.recalled_on is none
         and after.items.get(loan.item_id)?.is_retired == false
         and was.moves.count(move => move.cause is :renewed) < was.agreed.renewals
@@ -273,9 +301,38 @@ fn clears_days(before: State, after: State, now: Moment) -> Bool {
 
 // This isn't a `where` on Closure, since an earlier release may have saved a longer one.
 fn closes_briefly(before: State, after: State) -> Bool {
-  after.calendar == before.calendar or after.calendar.closures.all(closure => {
-    before.calendar.closures.has(closure) or closure.last - closure.first + 1 <= 120
+  all_new_closures(before, after, closure => closure.last - closure.first + 1 <= 120)
+}
+
+fn closes_promptly(before: State, after: State, now: Moment) -> Bool {
+  today = after.today(now)
+  all_new_closures(before, after, closure => today - closure.first <= 14)
+}
+
+fn clears_closures(before: State, after: State) -> Bool {
+  all_new_closures(before, after, closure => {
+    after.has_none_due_in(:out, closure) and after.has_none_due_in(:owing, closure)
   })
+}
+
+fn State.has_none_due_in(self, stage: Stage, closure: Closure) -> Bool {
+  @loan_ids(stage).all(id => {
+    @loans.get(id) is some(loan) and (loan.due < closure.first or loan.due > closure.last)
+  })
+}
+
+// Besides the days late, a fee only goes by its item's price and by what was agreed.
+fn closes_harmlessly(before: State, after: State, now: Moment) -> Bool {
+  if after.calendar == before.calendar { return true }
+
+  today = after.today(now)
+  after.time_zone == before.time_zone
+    and after.items.all_changes(before.items, (_, _, _) => false)
+    and all_loan_edits(before, after, (_, was, loan) => {
+      loan.due >= was.due
+        and loan.days_late(today) <= was.days_late(today)
+        and loan.settlement == was.settlement
+    })
 }
 
 fn caps_fees(before: State, after: State) -> Bool {
@@ -324,4 +381,9 @@ fn all_loan_edits(before: State, after: State, rule: fn(Text, Loan, Loan) -> Boo
     due >= loan.agreed.guaranteed_until
       and rule(id, Loan { item_id: loan.item_id, agreed: loan.agreed, due }, loan)
   })
+}
+
+fn all_new_closures(before: State, after: State, rule: fn(Closure) -> Bool) -> Bool {
+  after.calendar == before.calendar
+    or after.calendar.closures.all(it => before.calendar.closures.has(it) or rule(it))
 }

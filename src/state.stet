@@ -12,7 +12,7 @@ import server/backend { Now, Staff, User }
 import server/members { Members }
 import server/saved_state { Tx }
 import server/store
-import ../share/calendar { Calendar }
+import ../share/calendar { Calendar, Closure }
 import ../share/contact { Contact }
 import ../share/days { Day }
 import ../share/equipment { ItemDetails, Whereabouts }

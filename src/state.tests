@@ -203,18 +203,71 @@ test "a retired item isn't renewed" {
   expect rule_against(retired, forced(retired, 57), "ann") == only_put_off
 }
 
-test "a closure only puts off what's still to fall due in it, and only until the desk opens" {
-  (due, closed, put_off_to, is_allowed) =
-    each((29, 29, 30, true), (29, 29, 31, false), (29, 22, 30, false), (8, 8, 9, false))
+// Closes one day, and saves the loan as it's given.
+fn rule_against_snow(day_of_month: Int, from: Loan, to: Loan) -> Text? {
+  day = march(day_of_month)
+  broken_rule("sam", from, db => {
+    db.calendar.closures.push(Closure { name: "Snow", first: day, last: day })
+    db.loans.put("loan", to)
+  })
+}
+
+fn put_off(from: Loan, day_of_month: Int) -> Loan {
+  var moved = forced(from, day_of_month)
+  moved.moves[0].cause = :desk_closed
+  moved
+}
+
+test "a closure only puts off what falls due in it, and only until the desk opens" {
+  (due, closed, put_off_to, is_allowed) = each(
+    (29, 29, 30, true),
+    (29, 29, 31, false),
+    (29, 22, 30, false),
+    (8, 8, 9, true),
+    (8, 8, 10, false),
+    (8, 5, 9, false),
+  )
   was = Loan { ..anns_loan, due: march(due) }
-  var put_off = forced(was, put_off_to)
-  put_off.moves[0].cause = :desk_closed
+  expect rule_against_snow(closed, was, put_off(was, put_off_to))
+    == if is_allowed { none } else { some(only_put_off) }
+}
+
+test "closing a weekday doesn't put off a date that has passed" {
+  was = each(Loan { ..anns_loan, due: march(8) }, returned_late)
   broken = broken_rule("sam", was, db => {
-    db.calendar.closures.push(Closure { name: "Snow", first: march(closed), last: march(closed) })
-    db.loans.put("loan", put_off)
+    db.calendar.open_weekdays = [:tuesday]
+    db.loans.put("loan", put_off(was, 9))
   })
 
-  expect broken == if is_allowed { none } else { some(only_put_off) }
+  expect broken == if was.is_out() { only_put_off } else { "a return is dated today, and is final" }
+}
+
+test "a closure only puts off a returned loan if it was late and isn't settled" {
+  expect rule_against_snow(8, returned_late, put_off(returned_late, 9)) is none
+  was = each(Loan { ..returned_late, returned_on: march(8) }, charged(returned_late, 5))
+  expect rule_against_snow(8, was, put_off(was, 9)) == "a return is dated today, and is final"
+}
+
+test "a new closure leaves nothing that's out or owing due in it" {
+  was = each(Loan { ..anns_loan, due: march(8) }, returned_late)
+  expect rule_against_snow(8, was, was)
+    == "a new closure leaves nothing that's out or owing due in it"
+}
+
+test "a change to the calendar costs no borrower time or money" {
+  rule = "a change to the calendar costs no borrower time or money"
+  expect rule_against_snow(2, anns_loan, forced(recalled, 22)) == rule
+  expect rule_against_snow(2, returned_late, Loan { ..returned_late, returned_on: march(10) })
+    == rule
+  expect rule_against_snow(2, charged(returned_late, 5), charged(returned_late, 4)) == rule
+
+  dearer = Item { details: ItemDetails { ..camera, price: 2000 } }
+  broken = broken_rule("sam", db => {
+    db.calendar.open_weekdays.push(:sunday)
+    db.items.put("camera", dearer)
+  })
+
+  expect broken == rule
 }
 
 test "only its first recall shortens a checkout" {
@@ -248,6 +301,11 @@ fn rule_against_closing(first: Int, last: Int) -> Text? {
 test "a new closure lasts at most 120 days" {
   expect rule_against_closing(31, 150) is none
   expect rule_against_closing(31, 151) == "a new closure lasts at most 120 days"
+}
+
+test "a new closure begins at most 14 days ago" {
+  expect rule_against_closing(-5, 1) is none
+  expect rule_against_closing(-6, 1) == "a new closure begins at most 14 days ago"
 }
 
 const returned_late = Loan { ..anns_loan, due: march(8), returned_on: march(9) }
