@@ -4,7 +4,6 @@
 The brief doesn't settle these. Each says what the app does today.
 
 - **Who counts as a student?** Anyone who joins with a confirmed email address, at any domain. So a stranger can shorten loans, and a second address brings three more recalls. Staff can disable an account, and share/joining.stet can require an invitation.
-- **Can a closure be recorded afterward, as for yesterday's snow?** No. What was due that day is then late, and holds that ended on it have lapsed. Staff can waive each fee.
 
 ## Rules that must always hold
 
@@ -24,10 +23,12 @@ The brief doesn't settle these. Each says what the app does today.
 - Canceling a recall restores neither the due date nor the renewal. A checkout can only be shortened once, so a friend could otherwise protect it by recalling and canceling.
 - Staff can't edit a due date or the day of a return.
 - Only a closure or the borrower's own renewal puts off a due date.
-- Nothing falls due on a day when the desk is closed.
+- Nothing falls due on a day when the desk is closed. Once a closure is saved, nothing that's out or has an unsettled fee is due on one of its days.
+- A closure never raises a fee, changes a settled one, or brings a date forward.
+- An overdue or returned loan's due date only moves when a closure that has that day is added. Changing the weekdays or the time zone, or removing a closure, moves no date that has passed.
 - Whenever a due date moves, the borrower can see why.
 - A checkout begins on the terms and the price of its day, and keeps them.
-- A return is final, and fixes the due date.
+- The day of a return is final. So is the due date of a loan that came back on time, or whose fee is settled.
 
 ### Fees
 - A late fee never exceeds the item's price. That's the lower of its price at checkout and its price now, until the fee is settled.
@@ -49,14 +50,15 @@ The brief doesn't settle these. Each says what the app does today.
 - Those who recall an item form a line. When it comes back, it's held for the first of them.
 - If others are still in line when an item is picked up, the new checkout is recalled from the start.
 - If a student's recall was a checkout's first, it counts toward their limit until that item is due or back, even if they cancel it, and staff can still see that it was theirs.
-- Closing a day puts off the due dates and pickups that fall on it, unless it has already passed. Opening it again doesn't bring them back.
-- A closure can't begin in the past. It lasts at most 120 days, counting both ends, and a longer one can be entered in parts.
+- Closing a day puts off the due dates and pickups that are still to come on it. Opening it again doesn't bring them back.
+- A closure also puts off what was due in it and is overdue, or came back late and isn't settled, even if it has no fee. That moves to the next open day by today's calendar, even if that has passed too, and its fee runs from then.
+- A closure may begin up to 14 days before today, and staff see it listed until 14 days after it ends. It lasts at most 120 days, counting both ends, and a longer one can be entered in parts.
 - The desk has to keep at least one weekday open.
 - A renewal adds the usual loan's length to the due date. A loan that's overdue, or has ever been recalled, can't be renewed. Nor can one whose item is retired, until that's restored, and its card says so.
 - Staff mark a fee as paid or waived, in full, once the item is back. The app takes no payments, and its amounts are in dollars.
 - The fees screen lists the settled fees of the latest 500 checkouts that had one. Older ones are in each item's history.
 - An item is retired and not deleted. That cancels its recalls, but a checkout that it's on still has to be returned.
-- A borrower is emailed at checkout, at the first recall and when a closure moves their date. Someone in line is emailed when the item is held for them, and if the desk ends their recall.
+- A borrower is emailed at checkout, at the first recall and when a closure moves the date of something that they still have. Someone in line is emailed when the item is held for them, and if the desk ends their recall.
 - A letter that can't be sent is tried again until it's out of date, as when its due date has moved, its item is back or its hold has ended.
 - A disabled account still gets every letter about an item that it has out, including reminders. It gets no other mail, not even a code to join, and can't sign in.
 - A hold that isn't picked up by its last day passes to the next in line.

@@ -6,17 +6,21 @@ A college desk lends cameras and tool kits for weeks at a time. A student can re
 
 Open http://127.0.0.1:8081, sign in as that admin, and set the desk's time zone under Terms. Students join by themselves, and mail is printed until you set a relay. Admins give out roles under People, and can demote or disable each other. It needs Node 22.15 or later.
 
+Staff can record a closure up to 14 days after it began, as for a snow day. That puts off the loans that were due then, but holds that have lapsed stay lapsed.
+
 To check a change, run `stet prove --thorough` and `stet test --thorough --scripts`. If a saved type has changed, run `stet accept` too.
 
 ## What's proved
 These hold for every mutation and job (src/rules.stet), even for a checkout that's recalled from the start:
 - A due date only comes forward in the change that first marks its checkout as recalled, and then leaves the full notice. That change has to name someone who is in the item's line.
-- A due date is only put off by a closure, to the next open day, or by its own borrower's renewal, for the agreed length and then to an open day. An overdue loan is never put off, and one that's recalled, has no renewals left or is of a retired item is never renewed.
+- A due date is only put off by a closure, to the next open day, or by its own borrower's renewal, for the agreed length and then to an open day. A loan that's overdue, returned or recalled, has no renewals left or is of a retired item is never renewed.
+- An overdue or returned loan is only put off by adding a closure that has its due date. One that came back on time, or whose fee is settled, never moves.
 - A due date is only ever set to an open day, and a change to the calendar leaves nothing due on a closed day that's still to come.
-- A new closure lasts at most 120 days.
+- A new closure begins at most 14 days ago, lasts at most 120 days, and leaves nothing that's out or has an unsettled fee due in it.
+- A change to the calendar never raises a fee, changes a settled one, or brings a due date forward.
 - Each move of a due date adds one entry to its loan's history, with the day, both dates, and whether a recall, a renewal or a closure caused it. No entry is rewritten. The rest of a reason's wording is only tested.
 - A checkout begins with a borrower, the desk's terms and its item's price and daily fee as they are that day, and keeps them. A retired item isn't checked out.
-- A return is dated the day that it's recorded, and neither that day nor the due date changes afterward.
+- A return is dated the day that it's recorded, and that day never changes.
 - A student only places or cancels their own recalls, though any change may end a hold that has lapsed. An item that has a line is only lent to the first in it.
 - Only staff change the items, the calendar or the terms, or record a checkout or a return.
 - A fee is settled only once, only for a late return, and only by staff other than its borrower. It's the daily fee for each day late, up to the lower of the item's price at checkout and its price now.

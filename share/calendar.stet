@@ -11,6 +11,9 @@ pub type ClosureName = Text
 // A holiday or a break, which includes its first and last days.
 pub data Closure { name: ClosureName, first: Day, last: Day } where first <= last
 
+// Staff can record a closure this many days after it began, as they would a snow day.
+pub const furthest_back = 14
+
 pub data Calendar {
   open_weekdays: OpenWeekdays = [:monday, :tuesday, :wednesday, :thursday, :friday],
   closures: List<Closure> = [],

@@ -1,6 +1,6 @@
 // One checkout, and the rules for its due date and its late fee. A loan doesn't say who borrowed
 // the item or who recalled it, so nothing that's worked out from one can give them away.
-import ../share/calendar { Calendar }
+import ../share/calendar { Calendar, Closure }
 import ../share/days { Day }
 import ../share/equipment { ItemDetails, retired_refusal }
 import ../share/money { DailyFee, Money, Outcome, Price }
@@ -96,13 +96,32 @@ spec fn Loan.may_be_recalled_to(self, day: Day, calendar: Calendar, today: Day) 
   day >= @agreed.guaranteed_until and day - today >= @agreed.notice_days and calendar.is_open(day)
 }
 
-// A due date that has passed doesn't count, since the desk was open at the time.
-pub fn Loan.falls_due_while_closed(self, calendar: Calendar, today: Day) -> Bool {
-  @is_out() and @due >= today and not calendar.is_open(@due)
+// It's out, or it came back late and isn't settled. Any other loan's due date is final.
+pub fn Loan.may_be_put_off(self) -> Bool {
+  day = @returned_on else return true
+  day > @due and @settlement is none
+}
+
+// The calendar doesn't say which weekdays were open in the past. So a due date that has passed only
+// counts if it's in the closure that's being `added`.
+pub fn Loan.falls_due_while_closed(
+  self,
+  calendar: Calendar,
+  today: Day,
+  added: Closure? = none,
+) -> Bool {
+  is_in_added = added is some(closure) and closure.first <= @due <= closure.last
+  not calendar.is_open(@due)
+    and ((@is_out() and @due >= today) or (is_in_added and @may_be_put_off()))
 }
 
 pub fn Loan.put_off(self, calendar: Calendar, today: Day) -> Loan {
   claim result.due >= @due and calendar.is_open(result.due)
+
+  // On no day does the borrower owe more for it.
+  claim every price: Price {
+    every day: Day { result.late_fee(price, day) <= @late_fee(price, day) }
+  }
 
   @moved_to(@due, :desk_closed, calendar, today)
 }

@@ -315,7 +315,7 @@ fn clears_closures(before: State, after: State) -> Bool {
   })
 }
 
-fn State.has_none_due_in(self, stage: Stage, closure: Closure) -> Bool {
+pub fn State.has_none_due_in(self, stage: Stage, closure: Closure) -> Bool {
   @loan_ids(stage).all(id => {
     @loans.get(id) is some(loan) and (loan.due < closure.first or loan.due > closure.last)
   })

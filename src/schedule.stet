@@ -2,7 +2,7 @@
 import calls { Edit }
 import time
 import server/backend { Now, Staff, Tx, User }
-import ../share/calendar { Calendar, Closure, ClosureName, OpenWeekdays }
+import ../share/calendar { Calendar, Closure, ClosureName, OpenWeekdays, furthest_back }
 import ../share/days { Day }
 import ./letters
 import ./line
@@ -47,15 +47,15 @@ export mutation add_closure(
   if db.calendar.closures.has(closure) { fail calls.invalid("That closure is already listed.") }
 
   db.calendar.closures.push(closure)
-  clear_closed_days(edit db, edit tx)
+  clear_closed_days(edit db, edit tx, added: closure)
 }
 
 // What a closure puts off never comes back, so this limits what a mistyped year can do.
 const longest_closure = 120
 
 fn check_closure_days(first: Day, last: Day, today: Day) {
-  if first < today {
-    fail calls.invalid("That day has already passed.", field: "first")
+  if today - first > furthest_back {
+    fail calls.invalid("A closure can't begin more than {furthest_back} days ago.", field: "first")
   }
 
   if last < first {
@@ -80,15 +80,22 @@ export mutation remove_closure(_: Staff, edit db: State, edit tx: Tx, closure: C
   clear_closed_days(edit db, edit tx)
 }
 
-// Moves every due date and pickup that's now on a closed day.
-pub fn clear_closed_days(edit db: State, edit tx: Tx) {
+// Moves every due date and pickup that's now on a closed day. Of those that have passed, it only
+// moves the due dates in a closure that has just been `added`.
+pub fn clear_closed_days(edit db: State, edit tx: Tx, added: Closure? = none) {
   claim if succeeds {
     every key: Text {
-      is_same_or_put_off((old db).loans.row(key), db.loans.row(key), db.calendar, db.today(tx.now))
+      is_same_or_put_off(
+        (old db).loans.row(key),
+        db.loans.row(key),
+        db.calendar,
+        db.today(tx.now),
+        added,
+      )
     }
   }
 
-  // This is the form in which rules.stet asks for it.
+  // These are the forms in which rules.stet asks for it.
   claim if succeeds {
     every id in db.loan_ids(:out) {
       db.loans.row(id) is some(open)
@@ -96,42 +103,49 @@ pub fn clear_closed_days(edit db: State, edit tx: Tx) {
     }
   }
 
+  claim if succeeds and added is some(closure) and db.calendar.closures.has(closure) {
+    db.has_none_due_in(:out, closure) and db.has_none_due_in(:owing, closure)
+  }
+
   today = db.today(tx.now)
   line.fit_holds_to_calendar(edit db, edit tx, today)
-  put_off_loans(edit db, edit tx, today)
+  put_off_loans(edit db, edit tx, today, added)
 }
 
-fn put_off_loans(edit db: State, edit tx: Tx, today: Day) {
+fn put_off_loans(edit db: State, edit tx: Tx, today: Day, added: Closure?) {
   claim if succeeds {
     every key: Text {
-      if db.loans.row(key) is some(open) and open.is_out() and open.due >= today {
-        db.calendar.is_open(open.due)
+      if db.loans.row(key) is some(loan) {
+        not loan.falls_due_while_closed(db.calendar, today, added)
       }
     }
   }
 
   claim every key: Text {
-    is_same_or_put_off((old db).loans.row(key), db.loans.row(key), db.calendar, today)
+    is_same_or_put_off((old db).loans.row(key), db.loans.row(key), db.calendar, today, added)
   }
 
   spec original = db.loans
-  ids = db.loan_ids(:out)
+  ids = db.loan_ids(:out) + (added.map(closure => db.loan_ids_due_in(closure)) else [])
   for done, id in ids {
     invariant every key: Text {
-      is_same_or_put_off(original.row(key), db.loans.row(key), db.calendar, today)
+      is_same_or_put_off(original.row(key), db.loans.row(key), db.calendar, today, added)
     }
 
     invariant every key: Text {
-      if db.loans.row(key) is some(other) and other.falls_due_while_closed(db.calendar, today) {
+      if db.loans.row(key) is some(other)
+          and other.falls_due_while_closed(db.calendar, today, added) {
         ids[done..].has(key)
       }
     }
 
     current = db.loan(id)
-    if current.falls_due_while_closed(db.calendar, today) {
+    if current.falls_due_while_closed(db.calendar, today, added) {
       moved = current.put_off(db.calendar, today)
       db.loans.put(id, moved)
-      db.mail_borrower(edit tx, id, letters.due_date_moved(db.item(moved.item_id), moved, today))
+      if moved.is_out() {
+        db.mail_borrower(edit tx, id, letters.due_date_moved(db.item(moved.item_id), moved, today))
+      }
     }
   }
 }
@@ -141,11 +155,12 @@ spec fn is_same_or_put_off(
   new_loan: Loan?,
   calendar: Calendar,
   today: Day,
+  added: Closure?,
 ) -> Bool {
   (some(was), some(now)) = (old_loan, new_loan) else return old_loan == new_loan
   if now == was { return true }
   move = now.moves.last() else return false
-  was.falls_due_while_closed(calendar, today)
+  was.falls_due_while_closed(calendar, today, added)
     and now == Loan { ..was, due: now.due, moves: now.moves }
     and now.due > was.due
     and calendar.is_open(now.due)

@@ -90,7 +90,8 @@ test "a checkout that races with a closure isn't left due in it" {
 test "a closure that makes no sense is refused, with the reason" {
   play(() => {
     sam = Campus().sam
-    expect sam.send(closing(0, 3)) fails e and e.message == "That day has already passed."
+    expect sam.send(closing(-14, 3)) fails e
+      and e.message == "A closure can't begin more than 14 days ago."
     expect sam.send(closing(9, 8)) fails e and e.message.contains("can't be before the first")
     expect sam.send(closing(9, 900)) fails e and e.message.contains("within the next two years")
   })

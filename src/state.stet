@@ -44,14 +44,21 @@ pub ItemIndexes is store.Indexes<Text, Item> {
 // "cam-1" and "CAM-1" are the same tag.
 pub fn tag_key(tag: Str) -> Text { unicode.name_key(tag) }
 
-// `out` has the item's id for as long as it's out, so an item can't be out twice.
-pub data LoanIndexes { item: store.Index<Text>, out: store.Index<Text>, stage: store.Index<Int> }
+// `out` has the item's id for as long as it's out, so an item can't be out twice. `due` only has
+// the loans that a closure may put off.
+pub data LoanIndexes {
+  item: store.Index<Text>,
+  out: store.Index<Text>,
+  stage: store.Index<Int>,
+  due: store.Index<Int>,
+}
 
 pub LoanIndexes is store.Indexes<Text, Loan> {
   fn add_keys(edit self, _id: Text, saved: Loan) {
     @item.add(saved.item_id)
     @stage.add(Int(saved.stage()))
     if saved.is_out() { @out.add_unique(saved.item_id) }
+    if saved.may_be_put_off() { @due.add(saved.due) }
   }
 }
 
@@ -107,7 +114,21 @@ pub fn State.loan(self, id: Str) -> Loan {
 }
 
 pub fn State.loan_ids(self, stage: Stage) -> List<Text> {
+  claim every id: Text { result.has(id) == (@loans.row(id)?.stage() == stage) }
+
   @loans.all_with_key(it => it.stage, Int(stage)).keys()
+}
+
+// The loans that the closure puts off, if it's added.
+pub fn State.loan_ids_due_in(self, closure: Closure) -> List<Text> {
+  claim every id: Text {
+    result.has(id)
+      == (@loans.row(id) is some(saved)
+        and saved.may_be_put_off()
+        and closure.first <= saved.due <= closure.last)
+  }
+
+  @loans.all_by(it => it.due).from(closure.first).through(closure.last).keys()
 }
 
 pub fn State.open_loan_of(self, item_id: Str) -> (Text, Loan)? {

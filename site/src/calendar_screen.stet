@@ -2,7 +2,7 @@
 import icons { Icon }
 import locale
 import widgets/dialog
-import ../../share/calendar { Closure, OpenWeekdays }
+import ../../share/calendar { Closure, OpenWeekdays, furthest_back }
 import ../../share/days { Day, Weekday, day_name }
 import ../../src/account
 import ../../src/schedule
@@ -16,8 +16,11 @@ view CalendarScreen() at "/calendar" in Shell {
   live is_staff = await Server.account.is_staff()
   live calendar = @current.calendar
   live next_open = @calendar.next_open(@current.today)
-  live closures =
-    @calendar.closures.filter(it => it.last >= @current.today).sorted_by(it => it.first)
+
+  // Staff also see the recent ones, so that they can check or remove one that they've just
+  // recorded.
+  live listed_from: Int = @current.today - if @is_staff { furthest_back } else { 0 }
+  live closures = @calendar.closures.filter(it => it.last >= @listed_from).sorted_by(it => it.first)
   var is_adding = false
 
   <title>"Calendar"</title>
