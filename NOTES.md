@@ -53,6 +53,7 @@ The brief doesn't settle these. Each says what the app does today.
 - Closing a day puts off the due dates and pickups that are still to come on it. Opening it again doesn't bring them back.
 - A closure also puts off what was due in it and is overdue, or came back late and isn't settled, even if it has no fee. That moves to the next open day by today's calendar, even if that has passed too, and its fee runs from then.
 - A closure may begin up to 14 days before today, and staff see it listed until 14 days after it ends. It lasts at most 120 days, counting both ends, and a longer one can be entered in parts.
+- A closure's form can't be saved until it has said how many loans would move, and to which day, or that none would.
 - The desk has to keep at least one weekday open.
 - A renewal adds the usual loan's length to the due date. A loan that's overdue, or has ever been recalled, can't be renewed. Nor can one whose item is retired, until that's restored, and its card says so.
 - Staff mark a fee as paid or waived, in full, once the item is back. The app takes no payments, and its amounts are in dollars.

@@ -46,7 +46,7 @@ No loan is due before its guaranteed period ends, no item is out twice, an item 
 
 ## What's only tested
 - **That the server as a whole never tells a student who holds or recalled an item.** Tests play a scene with two different people, through a recall, a hold, a lapsed hold or a pickup, and compare all that others are sent. Another looks for names in the mail. Staff could still give a name away by typing it in a description, or as the reason for a closure.
-- **That valid requests are accepted,** along with the order of the line, how long a hold lasts, who may recall what, and the fees screen's lists. src/model.tests compares those, and each due date and fee, with a plain model of two items and three students, while the terms, prices and calendar change.
+- **That valid requests are accepted,** along with the order of the line, how long a hold lasts, who may recall what, what a closure's form says would move, and the fees screen's lists. src/model.tests compares those, and each due date and fee, with a plain model of two items and three students, while the terms, prices and calendar change.
 - **That mail is true and isn't lost.** The same model plays a term while the relay is down or refusing. Each person then has to be sent their due dates and holds, and nothing that's out of date. One who is disabled has to be sent just their due dates.
 - Working out today's date, accounts and reminders.
 - All that the page shows, and what happens with stale screens, races, lost replies and crashes.

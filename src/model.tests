@@ -4,7 +4,7 @@
 import calls { Edit, Seen }
 import server/scenarios { TestClient, checkpoint, last_as_reply, set_peer }
 import ../share/calendar { Closure }
-import ../share/days { Weekday, day_name, march }
+import ../share/days { Weekday, date_of, day_name, march }
 import ../share/equipment { ItemDetails, Whereabouts }
 import ../share/money { Money }
 import ../share/terms { Terms }
@@ -361,17 +361,24 @@ fn Model.add_closure(edit self, campus: Campus, first: Int, last: Int) {
   closure = Closure { name: "Spring break", first: march(first), last: march(last) }
   is_listed = campus.sam.send(Server.schedule.current()).calendar.closures.has(closure)
   is_refused = is_listed or first < @today - 14
+  asking = Server.schedule.forecast(date_of(march(first)), date_of(march(last)))
+  forecast = some(campus.sam.send(asking)) catch _ { none }
+  expect (forecast is none) == (first < @today - 14)
   expect (campus.sam.send(closing(first, last)) fails _) == is_refused
   if is_refused { return }
 
   for day in first..=last { @closed_days.push(day) }
   reopens = @open_from(last)
+  var moved = 0
   for edit checkout in @checkouts {
     was_on_time = checkout.returned_on is some(day) and day <= checkout.due
     if first <= checkout.due <= last and checkout.paid is none and not was_on_time {
       checkout.move_to(reopens)
+      moved += 1
     }
   }
+
+  expect forecast?.loan_count == moved and forecast?.due == march(reopens)
 }
 
 // ## Comparing

@@ -33,6 +33,25 @@ export mutation set_weekdays(
   db.calendar.open_weekdays
 }
 
+// What a closure would do. All the loans that it puts off go to the same day.
+pub data Forecast { today: Day, loan_count: Int, due: Day }
+
+export query forecast(
+  _: Staff,
+  db: State,
+  now: Now,
+  first: time.Date,
+  last: time.Date?,
+) -> Forecast {
+  (first_day, last_day, today) = (first.day_number(), (last else first).day_number(), db.today(now))
+  check_closure_days(first_day, last_day, today)
+  Forecast {
+    today,
+    loan_count: db.loan_ids_due_in(first_day, last_day).size,
+    due: db.calendar.next_open(last_day + 1),
+  }
+}
+
 export mutation add_closure(
   _: Staff,
   edit db: State,
@@ -126,7 +145,7 @@ fn put_off_loans(edit db: State, edit tx: Tx, today: Day, added: Closure?) {
   }
 
   spec original = db.loans
-  ids = db.loan_ids(:out) + (added.map(closure => db.loan_ids_due_in(closure)) else [])
+  ids = db.loan_ids(:out) + (added.map(it => db.loan_ids_due_in(it.first, it.last)) else [])
   for done, id in ids {
     invariant every key: Text {
       is_same_or_put_off(original.row(key), db.loans.row(key), db.calendar, today, added)

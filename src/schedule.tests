@@ -160,6 +160,7 @@ test "a snow day puts off what was due then and isn't settled, and removing it c
     tab.click("Add a closure")
     tab.type("Reason", "Snow")
     tab.type("First day", "2027-03-09")
+    expect tab.is_visible("2 loans would move to Wed, Mar 10.")
     tab.click("Close the desk")
 
     wanted: List<(Day, Text)> = [
@@ -210,6 +211,48 @@ test "staff close a weekday and a break, and the borrower sees why their date mo
       "Mar 12 → Mar 15. The calendar changed. The desk is closed on Fridays.",
       "Mar 15 → Mar 16. The calendar changed. The desk is closed on Mon, Mar 15 (Stocktaking).",
     ]
+  })
+}
+
+test "the form for a closure says what would move, and canceling it moves nothing" with test_tabs {
+  play(() => {
+    campus = Campus()
+    lens = campus.sam.send(Server.inventory.add(ItemDetails { ..camera, tag: "LENS" }))
+    for (item_id, due) in [(campus.camera, 15), (campus.drill, 17), (lens, 22)] {
+      _ = campus.lend(item_id, campus.ann, until: due)
+    }
+
+    tab = campus.sam.open_tab("/calendar")
+    tab.click("Add a closure")
+    tab.type("Reason", "Spring break")
+    tab.type("First day", "2027-03-23")
+    expect tab.is_visible("No loans would move.")
+    tab.type("First day", "2027-03-15")
+    expect tab.is_visible("1 loan would move to Tue, Mar 16.")
+    tab.type("Last day (optional)", "2028-03-19")
+    expect tab.has_text(css("dialog"), "at most 120 days") and tab.is_disabled("Close the desk")
+    tab.type("Last day (optional)", "2027-03-19")
+    expect tab.is_visible("2 loans would move to Mon, Mar 22.")
+
+    tab.click("Cancel")
+    expect due_days(campus) == [march(15), march(17), march(22)]
+  })
+}
+
+test "the form follows a colleague's checkout, and waits to hear what new dates would move"
+    with test_tabs {
+  play(() => {
+    campus = Campus()
+    tab = campus.sam.open_tab("/calendar")
+    tab.click("Add a closure")
+    tab.type("Reason", "Stocktaking")
+    tab.type("First day", "2027-03-15")
+    _ = campus.lend(campus.camera, campus.ann, until: 15)
+    expect scenarios.becomes_true(15s, () => tab.is_visible("1 loan would move to Tue, Mar 16."))
+
+    tab.set_network(:offline)
+    tab.type("First day", "2027-03-16")
+    expect tab.is_disabled("Close the desk") and not tab.has_text(css("dialog"), "would move")
   })
 }
 

@@ -119,16 +119,14 @@ pub fn State.loan_ids(self, stage: Stage) -> List<Text> {
   @loans.all_with_key(it => it.stage, Int(stage)).keys()
 }
 
-// The loans that the closure puts off, if it's added.
-pub fn State.loan_ids_due_in(self, closure: Closure) -> List<Text> {
+// The loans that a closure of these days would put off.
+pub fn State.loan_ids_due_in(self, first: Day, last: Day) -> List<Text> {
   claim every id: Text {
     result.has(id)
-      == (@loans.row(id) is some(saved)
-        and saved.may_be_put_off()
-        and closure.first <= saved.due <= closure.last)
+      == (@loans.row(id) is some(saved) and saved.may_be_put_off() and first <= saved.due <= last)
   }
 
-  @loans.all_by(it => it.due).from(closure.first).through(closure.last).keys()
+  @loans.all_by(it => it.due).from(first).through(last).keys()
 }
 
 pub fn State.open_loan_of(self, item_id: Str) -> (Text, Loan)? {
