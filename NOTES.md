@@ -11,7 +11,7 @@ The brief doesn't settle these. Each says what the app does today.
 - **A visitor** can only join, sign in or reset a password.
 - **A student** sees the equipment, when each item is due back, how many people are waiting for it, and the desk's calendar and terms. They see their own loans, recalls and fees. They can recall an item, cancel their own recall and renew their own loan.
 - **Staff** can also list items, set the calendar and the terms, record checkouts and returns, cancel any recall, settle fees, and invite or disable students. They see who holds and who recalled each item, by name and email address.
-- **An admin** can also give out roles.
+- **An admin** can also give out roles, and see and change the list of the college's mail domains.
 
 ### Privacy
 - A student never learns who holds an item, or who recalled one.
@@ -45,6 +45,8 @@ The brief doesn't settle these. Each says what the app does today.
 - A day is a calendar day in the desk's time zone, and an item is on time until the end of its due day.
 - A new time zone applies at once. If it's already tomorrow there, what was due today is a day late.
 - A date is shown with its year unless that's the present one.
+- A mail domain is kept in lower case. It needs a dot, can't be an IP address, and is written in ASCII, so one with other letters is entered in its xn-- form.
+- While no mail domain is listed, anyone may join, and the desk screen warns staff of that.
 - No two items have the same tag, whatever its case.
 - Staff choose each due date. It has to be an open day, no sooner than the guaranteed period ends and at most two years away.
 - Those who recall an item form a line. When it comes back, it's held for the first of them.

@@ -22,7 +22,7 @@ These hold for every mutation and job (src/rules.stet), even for a checkout that
 - A checkout begins with a borrower, the desk's terms and its item's price and daily fee as they are that day, and keeps them. A retired item isn't checked out.
 - A return is dated the day that it's recorded, and that day never changes.
 - A student only places or cancels their own recalls, though any change may end a hold that has lapsed. An item that has a line is only lent to the first in it.
-- Only staff change the items, the calendar or the terms, or record a checkout or a return.
+- Only staff change the items, the calendar or the terms, or record a checkout or a return. Only an admin changes the mail domains.
 - A fee is settled only once, only for a late return, and only by staff other than its borrower. It's the daily fee for each day late, up to the lower of the item's price at checkout and its price now.
 
 These hold for the functions that decide:

@@ -165,6 +165,7 @@ fn set_up_users(name: Str) -> Customer {
       "/_calls/people/*",
       "/_calls/inventory/*",
       "/_calls/desk/*",
+      "/_calls/domains/*",
       "/_calls/fees/*",
       "/_calls/policy/* except /_calls/policy/current",
       "/_calls/schedule/set_weekdays",
@@ -172,7 +173,11 @@ fn set_up_users(name: Str) -> Customer {
       "/_calls/schedule/add_closure",
       "/_calls/schedule/remove_closure",
     ],
-    refused: [(signed_out, "/_calls/account/my_name"), (clerk, only_for_admins)],
+    refused: [
+      (signed_out, "/_calls/account/my_name"),
+      (clerk, only_for_admins),
+      (clerk, "/_calls/domains/*"),
+    ],
     leavers: [(leaver, admin.new_call(Server.people.set_disabled(leaver_id, true)))],
   }
 }

@@ -17,14 +17,26 @@ import ./summaries { LoanRow, loan_row }
 pub data Hold { key item_id: Text, item: ItemDetails, person_id: Text, person: Contact, until: Day }
 
 // `waiting` counts the recalls that aren't holds yet.
-pub data Board { today: Day, loans: List<LoanRow>, holds: List<Hold>, waiting: Int }
+pub data Board {
+  today: Day,
+  loans: List<LoanRow>,
+  holds: List<Hold>,
+  waiting: Int,
+  has_domains: Bool,
+}
 
 export query board(staff: Staff, now: Now) -> Board {
   (db, accounts) = state.with_accounts()
   today = db.today(now)
   loans = db.loan_ids(:out).map(id => loan_row(db, staff, accounts, id, today))
   holds = db.recalls.all().keys().filter_map(id => hold_from(db, staff, accounts, id))
-  Board { today, loans, holds, waiting: db.recalls.size() - holds.size }
+  Board {
+    today,
+    loans,
+    holds,
+    waiting: db.recalls.size() - holds.size,
+    has_domains: not db.mail_domains.is_empty(),
+  }
 }
 
 fn hold_from(db: State, staff: Staff, accounts: Members, recall_id: Str) -> Hold? {

@@ -6,6 +6,7 @@ import ./account_mail
 import ./borrowing
 import ./catalog
 import ./desk
+import ./domains
 import ./fees
 import ./inventory
 import ./outbox
@@ -30,6 +31,7 @@ pub fn add(edit router: backend.Router) {
   borrowing.add_routes(edit router)
   catalog.add_routes(edit router)
   desk.add_routes(edit router)
+  domains.add_routes(edit router)
   fees.add_routes(edit router)
   inventory.add_routes(edit router)
   people.add_routes(edit router)

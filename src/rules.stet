@@ -13,6 +13,7 @@ pub State is saved_state.Stored {
       calendar: _,
       terms: _,
       time_zone: _,
+      mail_domains: _,
       items: _,
       loans: _,
       recalls: _,
@@ -35,6 +36,12 @@ pub State is saved_state.Stored {
 
     kept_desk = tx.keeps_rule("only staff run the desk", is_staff or leaves_desk(before, after))
     proved require kept_desk
+
+    kept_domains = tx.keeps_rule(
+      "only an admin changes the mail domains",
+      tx.role >= Role.admin.rank() or after.mail_domains == before.mail_domains,
+    )
+    proved require kept_domains
 
     kept_deal =
       tx.keeps_rule("a checkout keeps its borrower and its terms", keeps_deals(before, after))

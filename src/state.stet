@@ -83,6 +83,7 @@ pub type State {
   pub calendar: Calendar = Calendar {},
   pub terms: Terms = Terms {},
   pub time_zone: Text = "UTC",
+  pub mail_domains: List<Text> = [],  // in lower case
   pub items: store.Table<Text, Item, store.InMemory, ItemIndexes> = store.Table(),
   pub loans: store.Table<Text, Loan, store.InMemory, LoanIndexes> = store.Table(),
   pub recalls: store.Table<Text, Recall, store.InMemory, RecallIndexes> = store.Table(),

@@ -26,7 +26,8 @@ const camera_recall = Recall { item_id: "camera", placed_on: march(9) }
 const recall = Recall { item_id: "tripod", placed_on: march(2) }
 const hold = Recall { ..recall, held_until: march(9) }
 
-// Makes an edit on Tuesday, March 9, and returns the rule that it breaks. Only Sam is staff.
+// Makes an edit on Tuesday, March 9, and returns the rule that it breaks. Sam is staff, and Ada an
+// admin.
 fn broken_rule(
   user_id: Str,
   from: Loan = anns_loan,
@@ -46,7 +47,12 @@ fn broken_rule(
   before.add_loan("loan", borrower_id, from)
   before.add_recall("recall", "bo", bos_recall)
 
-  role = if user_id == "sam" { Role.staff } else { Role.student }
+  role: Role = match user_id {
+    "ada" => :admin
+    "sam" => :staff
+    else => :student
+  }
+
   var after = copy before
   var tx = saved_state.fake_tx(user_id, days.date_of(march(9)).start_of_day(), role.rank())
   make_edit(edit after)
@@ -110,6 +116,12 @@ test "only staff run the desk" {
   })
 
   expect broken == if user_id == "ann" { some("only staff run the desk") } else { none }
+}
+
+test "only an admin changes the mail domains" {
+  expect broken_rule("ada", db => db.mail_domains.push("college.example")) is none
+  expect broken_rule(each("sam", "ann", ""), db => db.mail_domains.push("college.example"))
+    == "only an admin changes the mail domains"
 }
 
 test "a checkout keeps its borrower and its terms" {

@@ -4,7 +4,9 @@ import extra/data_table { DataTable, FilterOption, column }
 import widgets/dialog
 import widgets/toasts
 import ../../share/days { Day, count_days, day_name, full_date, weekday_of }
+import ../../share/joining { anyone_may_join }
 import ../../share/money { dollars }
+import ../../src/account
 import ../../src/desk { Choice, Hold }
 import ../../src/policy
 import ../../src/summaries { LoanRow }
@@ -17,6 +19,7 @@ import ./shell { Shell }
 view DeskScreen() at "/desk" in Shell {
   live board = await Server.desk.board()
   live settings = await Server.policy.current()
+  live is_admin = await Server.account.is_admin()
   live overdue = @board.loans.count(row => row.loan.standing is :overdue)
   var is_lending = false
   var pickup: Hold? = none
@@ -36,6 +39,18 @@ view DeskScreen() at "/desk" in Shell {
     <p class="alert">
       <span>
         "For now, each day ends at midnight UTC. " <a href="/terms">"Set the desk's time zone"</a>
+      </span>
+    </p>
+  }
+  if anyone_may_join and not @board.has_domains {
+    <p class="alert warning">
+      <span>
+        "No mail domain is listed, so anyone can join and recall items. "
+        if @is_admin {
+          <a href="/people">"List the college's domains"</a>
+        } else {
+          "Ask an admin to list the college's."
+        }
       </span>
     </p>
   }

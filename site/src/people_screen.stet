@@ -7,6 +7,7 @@ import widgets/menus
 import ../../src/account
 import ../../src/people { Person }
 import ../../src/roles { Role }
+import ./domains_form { DomainsCard }
 import ./layout { Field }
 import ./shell { Shell }
 
@@ -32,6 +33,7 @@ view PeopleScreen() at "/people" in Shell {
       <Icon name={icons.user_plus}/>"Invite someone"
     </button>
   </header>
+  if @is_admin { <DomainsCard/> }
   <DataTable table={@table} label="People">
     view cell(person, field) {
       match field {
