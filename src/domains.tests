@@ -1,8 +1,11 @@
-import test_tabs { css }
-import server/scenarios { TestClient }
-import ./account { signed_in }
+import test_tabs { css, open_tab }
+import server/scenarios { TestClient, anonymous, checkpoint, wait }
+import ../share/days { march }
+import ./account { mailed_code, signed_in }
 import ./main { play }
 import ./people { invited }
+import ./reset
+import ./scene { Campus, recall }
 
 with scenarios
 
@@ -74,5 +77,71 @@ test "the desk warns staff until an admin lists a domain, and again if it's remo
     tab.click(css(".chip-remove"))
     tab.click("Save domains")
     expect sam.open_tab("/desk").has_text(css("main"), warning)
+  })
+}
+
+// ## Joining
+
+fn joining(address: Str, code: Text? = none) -> calls.ExportCall<()> {
+  Server.account.join("Someone", address, "a-password", code)
+}
+
+fn ask_for_code(name: Str, domain: Str) -> Text {
+  since = checkpoint()
+  anonymous().send(joining("{name}@{domain}"))
+  mailed_code(name, since, domain.lower_ascii())
+}
+
+fn join_at(name: Str, domain: Str) {
+  anonymous().send(joining("{name}@{domain}", ask_for_code(name, domain)))
+}
+
+test "a stranger is told the college's domains, and is mailed nothing" with test_tabs {
+  play(() => {
+    list_domains(signed_in("admin"), ["college.example", "alumni.example"])
+    join_at("a", "College.Example")
+    _ = signed_in("a", "college.example")
+
+    (tab, since) = (open_tab("/"), checkpoint())
+    tab.click("Create an account")
+    tab.type("Email", each("a@mail.example", "a@notcollege.example", "a@cs.college.example"))
+    tab.type("Name", "Stranger")
+    tab.type("Password", "a-password")
+    tab.click("Join")
+    wait(1m)
+    expect since.outgoing_calls("MAIL").is_empty()
+    expect tab.is_visible(
+      "To join, use an address at college.example or alumni.example, or ask the desk to invite you."
+    )
+  })
+}
+
+test "staff can still invite any address, and that guest can recall" {
+  play(() => {
+    campus = Campus()
+    list_domains(signed_in("admin"), ["college.example"])
+    _ = campus.lend(campus.camera, campus.ann)
+    since = checkpoint()
+    campus.sam.send(Server.people.invite("Guest", "guest@mail.example", :student))
+    code = mailed_code("guest", since, "mail.example")
+    anonymous().send(Server.reset.set_password(code, "a-password"))
+    _ = recall(signed_in("guest", "mail.example"), campus.camera)
+    expect campus.open_loans()[0].due == march(8)
+  })
+}
+
+test "listing a domain ends a stranger's code, and leaves an earlier account as it is" {
+  play(() => {
+    campus = Campus()
+    _ = campus.lend(campus.camera, campus.ann)
+    join_at("b", "mail.example")
+    code = ask_for_code("c", "mail.example")
+    list_domains(signed_in("admin"), ["college.example"])
+
+    expect anonymous().send(joining("c@mail.example", code)) fails e
+      and e.message.contains("college.example")
+    expect anonymous().send(Server.account.sign_in("c@mail.example", "a-password")) fails _
+    _ = recall(signed_in("b", "mail.example"), campus.camera)
+    expect campus.open_loans()[0].due == march(8)
   })
 }
