@@ -1,9 +1,11 @@
+import tasks
 import test_tabs { css, open_tab }
-import server/scenarios { TestClient, anonymous, checkpoint, wait }
+import server/scenarios { TestClient, anonymous, checkpoint, start, wait }
 import ../share/days { march }
 import ./account { mailed_code, signed_in }
 import ./main { play }
 import ./people { invited }
+import ./people
 import ./reset
 import ./scene { Campus, recall }
 
@@ -143,5 +145,96 @@ test "listing a domain ends a stranger's code, and leaves an earlier account as 
     expect anonymous().send(Server.account.sign_in("c@mail.example", "a-password")) fails _
     _ = recall(signed_in("b", "mail.example"), campus.camera)
     expect campus.open_loans()[0].due == march(8)
+  })
+}
+
+table Host | text: Str {
+  college  | "college.example"
+  capitals | "COLLEGE.Example"
+  longer   | "notcollege.example"
+  below    | "cs.college.example"
+  above    | "college.example.mail.example"
+  other    | "mail.example"
+}
+
+table Mailbox | text: Str {
+  plain       | "a"
+  tagged      | "a+b"
+  disguised   | "college.example"
+}
+
+fn account_count() -> Int { signed_in("admin").send(Server.people.list()).size }
+
+test "an address gets a code and an account just when its domain is listed, or none is" (
+  listed: [Host?; 2],
+  mailbox: Mailbox,
+  host: Host,
+  has_code_already: Bool,
+) {
+  play(() => {
+    address: Text = "{mailbox.text}@{host.text}"
+    code = if has_code_already { some(ask_for_code(mailbox.text, host.text)) } else { none }
+    domains = listed.filter_map(it => it.map(listed_host => Text(listed_host.text)))
+    list_domains(signed_in("admin"), domains)
+
+    if domains.is_empty() or domains.any(it => it.equals_no_case_ascii(host.text)) {
+      anonymous().send(joining(address, code else ask_for_code(mailbox.text, host.text)))
+      expect account_count() == 2
+    } else {
+      since = checkpoint()
+      expect anonymous().send(joining(address, code)) fails e
+        and domains.all(it => e.message.contains(it.lower_ascii()))
+      wait(1m)
+      expect since.outgoing_calls("MAIL").is_empty() and account_count() == 1
+    }
+  })
+}
+
+test "an address that only seems to be the college's gets no code" {
+  play(() => {
+    list_domains(signed_in("admin"), ["college.example"])
+    since = checkpoint()
+    address = each(
+      "college.example",
+      "@college.example",
+      "a@mail.example@college.example",
+      "a@college.example@mail.example",
+      "a%mail.example@college.example",
+      "mail.example!a@college.example",
+      "a@mail.example,b@college.example",
+      "\"a@mail.example\"@college.example",
+      "a@college.example.",
+      "a@сollege.example",
+    )
+    _ = anonymous().post_call(joining(address))
+    wait(1m)
+    expect since.outgoing_calls("MAIL").is_empty()
+  })
+}
+
+test "a stranger who joins just as a domain is listed either gets in first, or is told why not" {
+  play(() => {
+    (admin, code) = (signed_in("admin"), ask_for_code("c", "mail.example"))
+    listing = Server.domains.set(Edit.of(List<Text>(), ["college.example"]))
+    replies = simulate(only: [], () => tasks.map_index(2, i => {
+      if i == 0 {
+        anonymous().post_call(joining("c@mail.example", code))
+      } else {
+        admin.post_call(listing)
+      }
+    }))
+
+    expect replies[1].status() == 200
+    expect account_count() == if replies[0].contains("use an address at") { 1 } else { 2 }
+  })
+}
+
+test "a new ADMIN_EMAIL has to be at a listed domain too" {
+  play(() => {
+    list_domains(signed_in("admin"), ["college.example"])
+    start(["ADMIN_EMAIL=root@mail.example"])
+    expect account_count() == 1
+    start(["ADMIN_EMAIL=root@college.example"])
+    expect signed_in("root", "college.example").send(Server.people.list()).size == 2
   })
 }

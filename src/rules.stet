@@ -28,6 +28,11 @@ pub State is saved_state.Stored {
     only_own_name = after.names.all_changes(before.names, (id, _, _) => id == tx.user_id)
     tx.guard_rule("only staff can set someone else's name", is_staff or only_own_name)
 
+    tx.guard_rule(
+      "a new account is invited, or is at a listed domain",
+      admits_no_stranger(before, after, tx),
+    )
+
     kept_own = tx.keeps_rule(
       "a student only places and cancels their own recalls",
       is_staff or only_own_recalls(before, after, tx),
@@ -165,6 +170,15 @@ fn State.serves_line(self, item_id: Str) -> Bool {
   first_id = @line_for(item_id).first() else return true
   if @open_loan_of(item_id) is some((_, loan)) { return loan.recalled_on is not none }
   @recall(first_id).held_until is not none
+}
+
+// However an account is made, it's given its name in the same change.
+fn admits_no_stranger(before: State, after: State, tx: Tx) -> Bool {
+  after.mail_domains.is_empty() or after.names.all_changes(before.names, (id, old_name, _) => {
+    if old_name is not none { return true }
+    member = tx.members.get(id) else return false
+    member.invited or after.mail_domains.any(it => member.name.lower_ascii().ends_with("@{it}"))
+  })
 }
 
 fn lends_in_turn(before: State, after: State) -> Bool {

@@ -124,6 +124,19 @@ test "only an admin changes the mail domains" {
     == "only an admin changes the mail domains"
 }
 
+// An account with a password takes a server to make, so the stranger here has no address at all.
+test "a new account is invited, or is at a listed domain" {
+  before = State { mail_domains: ["college.example"] }
+  var after = copy before
+  var tx = saved_state.fake_tx("ada", Moment.epoch(), Role.admin.rank())
+  guest = members.add_account(edit tx, "di@mail.example", members.no_password(), database)
+  is_invited = each(true, false)
+  after.set_name(if is_invited { guest.id } else { "stranger" }, "Di")
+  saved_state.run_rules(before, after, edit tx)
+  expect tx.broken_rule.map(rule => "{rule.text()}")
+    == if is_invited { none } else { some("a new account is invited, or is at a listed domain") }
+}
+
 test "a checkout keeps its borrower and its terms" {
   rule = "a checkout keeps its borrower and its terms"
   shorter = Agreement { ..anns_loan.agreed, guaranteed_until: march(2) }
