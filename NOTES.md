@@ -1,9 +1,7 @@
 # Notes
 
 ## Open questions
-The brief doesn't settle these. Each says what the app does today.
-
-- **Who counts as a student?** Anyone who joins with a confirmed email address, at any domain. So a stranger can shorten loans, and a second address brings three more recalls. Staff can disable an account, and share/joining.stet can require an invitation.
+- **Does ADMIN_EMAIL count as an invitation?** Today it doesn't. While domains are listed, a new one has to be at one of them. Otherwise no admin is added, and the server logs a warning and goes on.
 
 ## Rules that must always hold
 
@@ -12,6 +10,9 @@ The brief doesn't settle these. Each says what the app does today.
 - **A student** sees the equipment, when each item is due back, how many people are waiting for it, and the desk's calendar and terms. They see their own loans, recalls and fees. They can recall an item, cancel their own recall and renew their own loan.
 - **Staff** can also list items, set the calendar and the terms, record checkouts and returns, cancel any recall, settle fees, and invite or disable students. They see who holds and who recalled each item, by name and email address.
 - **An admin** can also give out roles, and see and change the list of the college's mail domains.
+
+### Joining
+- While mail domains are listed, no other address gets an account without an invitation.
 
 ### Privacy
 - A student never learns who holds an item, or who recalled one.
@@ -46,6 +47,8 @@ The brief doesn't settle these. Each says what the app does today.
 - A new time zone applies at once. If it's already tomorrow there, what was due today is a day late.
 - A date is shown with its year unless that's the present one.
 - A mail domain is kept in lower case. It needs a dot, can't be an IP address, and is written in ASCII, so one with other letters is entered in its xn-- form.
+- While any mail domain is listed, joining needs an address at exactly one of them, whatever its case. Any other is refused, with the domains named, and gets no code. A code from before the list changed doesn't get round that.
+- Staff can invite any address, and a change to the list leaves existing accounts as they are.
 - While no mail domain is listed, anyone may join, and the desk screen warns staff of that.
 - No two items have the same tag, whatever its case.
 - Staff choose each due date. It has to be an open day, no sooner than the guaranteed period ends and at most two years away.

@@ -1,10 +1,12 @@
 # Equipment Desk
 
-A college desk lends cameras and tool kits for weeks at a time. A student can recall something that's out, which brings its due date forward as far as the guaranteed period and the notice allow, and it's held for them when it comes back. Borrowers see their due dates, why any moved, and their late fees. Staff list items, keep the calendar, record checkouts and returns, and settle fees. NOTES.md has the rules, and the questions that the brief left open.
+A college desk lends cameras and tool kits for weeks at a time. A student can recall something that's out, which brings its due date forward as far as the guaranteed period and the notice allow, and it's held for them when it comes back. Borrowers see their due dates, why any moved, and their late fees. Staff list items, keep the calendar, record checkouts and returns, and settle fees. NOTES.md has the rules, and any open questions.
 
     ADMIN_EMAIL=you@example.com ADMIN_PASSWORD=a-long-password stet run --watch
 
-Open http://127.0.0.1:8081, sign in as that admin, and set the desk's time zone under Terms. Students join by themselves, and mail is printed until you set a relay. Admins give out roles under People, and can demote or disable each other. It needs Node 22.15 or later.
+Open http://127.0.0.1:8081, sign in as that admin, set the desk's time zone under Terms, and list the college's mail domains under People. Mail is printed until you set a relay. Admins give out roles under People, and can demote or disable each other. It needs Node 22.15 or later.
+
+Students join by themselves, with an address at one of those domains, and staff can invite anyone else. Until a domain is listed, anyone may join. The app goes by address, so two college addresses count as two people, each with their own recalls. That includes ann@ and ann+2@, if the college delivers both.
 
 Staff can record a closure up to 14 days after it began, as for a snow day. That puts off the loans that were due then, but holds that have lapsed stay lapsed.
 
@@ -39,15 +41,16 @@ A student's replies and refusals are the same whoever else holds or recalled eac
 - They don't say that a recall shortens anything. That placing one saves the date from src/loan.stet is only tested.
 - They say nothing of a hold's last day, or of which item a recall is for. A mistake could cut a hold short, end it on a closed day or move someone to another line, and only tests would notice.
 - The rules are about this release's changes, and not about rows that an earlier one saved.
-- The proofs of privacy say nothing of timing, mail, signing in or a call that panics. They don't stop a job or a change by staff from copying a name into a row that students can read. A new export needs a proof of its own.
+- The proofs of privacy say nothing of timing, mail, joining, signing in or a call that panics. They don't stop a job or a change by staff from copying a name into a row that students can read. A new export needs a proof of its own.
 
 ## What's checked on every change
-No loan is due before its guaranteed period ends, no item is out twice, an item that has a line is either recalled or held, each recall has its recaller, and only staff set someone else's name. A change that broke one of these wouldn't be saved.
+No loan is due before its guaranteed period ends, no item is out twice, an item that has a line is either recalled or held, each recall has its recaller, only staff set someone else's name, and while domains are listed, a new account is either invited or at one of them. A change that broke one of these wouldn't be saved.
 
 ## What's only tested
 - **That the server as a whole never tells a student who holds or recalled an item.** Tests play a scene with two different people, through a recall, a hold, a lapsed hold or a pickup, and compare all that others are sent. Another looks for names in the mail. Staff could still give a name away by typing it in a description, or as the reason for a closure.
 - **That valid requests are accepted,** along with the order of the line, how long a hold lasts, who may recall what, what a closure's form says would move, and the fees screen's lists. src/model.tests compares those, and each due date and fee, with a plain model of two items and three students, while the terms, prices and calendar change.
 - **That mail is true and isn't lost.** The same model plays a term while the relay is down or refusing. Each person then has to be sent their due dates and holds, and nothing that's out of date. One who is disabled has to be sent just their due dates.
+- That an address at another domain is told the domains and gets no code, and which entries count as domains.
 - Working out today's date, accounts and reminders.
 - All that the page shows, and what happens with stale screens, races, lost replies and crashes.
 
@@ -63,5 +66,5 @@ For a hosting service, run `stet release --verify --target x86_64-linux-gnu` and
 - HOST=0.0.0.0 serves other machines, and PORT is 8080 by default. HOSTS lists the names that people call it by, separated by commas, such as notes.example.com or a router's nas.lan or nas.fritz.box. The server refuses any other, apart from an address or a local name such as localhost.
 - STET_BEHIND_PROXY=https says that a proxy in front of it handles TLS. With no proxy, as on a local network, set it to `none`. Passwords and cookies then travel unencrypted.
 - DATA is the folder that it saves in, which has to be on a disk that lasts. After the first start, set DATA_THERE=1, so that it won't start empty if that disk is missing. Back it up with `out/backup --from FOLDER --to NEW_FOLDER`, and never with cp.
-- ADMIN_EMAIL and ADMIN_PASSWORD add an admin. Use an address that's yours, since its mail can reset the password. If no admin can sign in, a new address adds another.
+- ADMIN_EMAIL and ADMIN_PASSWORD add an admin. Use an address that's yours, since its mail can reset the password. If no admin can sign in, a new address adds another. Once mail domains are listed, it has to be at one of them.
 - SMTP is the mail relay's HOST:PORT, and SMTP_LOGIN is user:password@HOST if it needs a login. MAIL_FROM is the sender's address, and SITE_URL is where a mail's links lead.

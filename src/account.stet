@@ -3,6 +3,7 @@ import calls
 import server/backend { Password, Session, User }
 import ../share/joining { anyone_may_join }
 import ./account_mail
+import ./domains
 import ./roles { Role }
 import ./state { database, State }
 
@@ -28,7 +29,9 @@ export mutation join(
 
   if not anyone_may_join { fail calls.forbidden("You need an invitation to join.") }
   account_mail.check_can_send()
+  domains.check_may_join(database.state().mail_domains, email)
   backend.sign_up_with_code(edit session, email, password, code, database, (draft, user) => {
+    domains.check_new_account(draft.state, user)
     draft.state.set_name(user.id, name)
   })
 }

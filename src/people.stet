@@ -11,6 +11,7 @@ import server/members
 import server/password_reset
 import ./account { UserName }
 import ./account_mail
+import ./domains
 import ./line
 import ./roles
 import ./roles { Role }
@@ -24,7 +25,10 @@ pub fn add_first_admin() {
     "ADMIN_PASSWORD",
     database,
     Role.admin.rank(),
-    (draft, admin) => { draft.state.set_name(admin.id, "Admin") },
+    (draft, admin) => {
+      domains.check_new_account(draft.state, admin)
+      draft.state.set_name(admin.id, "Admin")
+    },
   )
 }
 

@@ -35,6 +35,7 @@ pub view ClosureDialog(on.close) {
   var last: time.Date? = none
 
   <dialog.Dialog aria-label="New closure" on.close={on.close()}>
+    // allow(unchecked-edit): This adds a closure, and its dates start out blank.
     <form
       on.submit={
         await Server.schedule.add_closure(form)
