@@ -2,6 +2,8 @@
 
 ## Open questions
 - **Does ADMIN_EMAIL count as an invitation?** Today it doesn't. While domains are listed, a new one has to be at one of them. Otherwise no admin is added, and the server logs a warning and goes on.
+- **May staff record a past closure that cuts their own fee?** Today they may, as it moves every loan that was due then. They still can't settle that fee, and the loan shows the closure as its reason.
+- **Which weekdays apply to a closure in the past?** Today's, since the app keeps no history of them. If Saturdays were opened after a snowy Friday, its loans move to a Saturday on which the desk was still closed.
 
 ## Rules that must always hold
 

@@ -179,6 +179,23 @@ test "a snow day puts off what was due then and isn't settled, and removing it c
   })
 }
 
+test "a fee that's paid just as its snow day is recorded is either paid or put off, and not both" {
+  play(() => {
+    campus = Campus()
+    loan_id = campus.lend(campus.camera, campus.ann, until: 8)
+    pass_days(9)
+    campus.take_back(loan_id)
+    paying = Server.fees.settle(loan_id, Seen.of(Money.units(1000)), :paid)
+    _ = simulate(only: [], () => tasks.map_index(2, i => {
+      if i == 0 { campus.sam.post_call(paying) } else { campus.sam.post_call(closing(8, 8)) }
+    }))
+
+    is_paid = first_loan(campus.ann).outcome is not none
+    expect dues_and_fees([campus.ann])
+      == [if is_paid { (march(8), "$10.00") } else { (march(9), "$5.00") }]
+  })
+}
+
 test "a closure may begin 14 days ago, and no earlier" {
   play(() => {
     sam = Campus().sam

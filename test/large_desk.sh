@@ -36,9 +36,11 @@ def lend_everything_and_close():
         call("desk/check_out", item_id=item, borrower_id=borrower, due=due)
 
     started = time.monotonic()
+    forecast = call("schedule/forecast", first=due)
     call("schedule/add_closure", name="Snow", first=due)
     loans = call("desk/board")["loans"]
     assert len(loans) == ITEMS and all(row["loan"]["due"] > day for row in loans)
+    assert forecast["loan_count"] == ITEMS and all(row["loan"]["due"] == forecast["due"] for row in loans)
     assert len(call("catalog/list")["listings"]) == ITEMS
     print(f"Moved and listed {ITEMS} loans in {time.monotonic() - started:.2f} s.")
 
