@@ -103,16 +103,16 @@ export mutation check_out(
   check_due_day(db, agreed, due.day_number())
 
   // Any line begins with this borrower, and those behind them still want the item back.
+  if db.line_for(item_id).first() is some(recall_id) { db.remove_recall(recall_id) }
   waiting = db.line_for(item_id)
-  is_recalled = waiting.size > 1
-  if waiting.first() is some(recall_id) { db.remove_recall(recall_id) }
+  is_recalled = not waiting.is_empty()
 
   asked = Loan { item_id, agreed, due: due.day_number() }
   granted = if is_recalled { asked.recalled(db.calendar, today) } else { asked }
   loan_id = tx.new_id()
   db.add_loan(loan_id, borrower_id, granted)
   if is_recalled {
-    db.set_first_recaller(loan_id, db.recaller_of(staff, waiting[1]))
+    db.set_first_recaller(loan_id, db.recaller_of(staff, waiting[0]))
   }
 
   db.mail_borrower(edit tx, loan_id, letters.checked_out(db.item(item_id), granted, today))
