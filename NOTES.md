@@ -1,16 +1,15 @@
 # Notes
 
 ## Open questions
-- **Does ADMIN_EMAIL count as an invitation?** Today it doesn't. While domains are listed, a new one has to be at one of them. Otherwise no admin is added, and the server logs a warning and goes on.
-- **May staff record a past closure that cuts their own fee?** Today they may, as it moves every loan that was due then. They still can't settle that fee, and the loan shows the closure as its reason.
-- **Which weekdays apply to a closure in the past?** Today's, since the app keeps no history of them. If Saturdays were opened after a snowy Friday, its loans move to a Saturday on which the desk was still closed.
+- **Does a retired copy that's still out count as having a copy?** Today it does, so its borrower can't recall the model. Otherwise restoring it could recall their loan for themselves.
+- **Should a recall stop counting toward the limit once another copy has served it?** Today it doesn't. The loan that it shortened keeps its date, so it counts until that copy is due or back, as a canceled one does.
 
 ## Rules that must always hold
 
 ### Who may see and do what
 - **A visitor** can only join, sign in or reset a password.
-- **A student** sees the equipment, when each item is due back, how many people are waiting for it, and the desk's calendar and terms. They see their own loans, recalls and fees. They can recall an item, cancel their own recall and renew their own loan.
-- **Staff** can also list items, set the calendar and the terms, record checkouts and returns, cancel any recall, settle fees, and invite or disable students. They see who holds and who recalled each item, by name and email address.
+- **A student** sees the equipment, when each item is due back, how many people are waiting for each model, and the desk's calendar and terms. They see their own loans, recalls and fees. They can recall a model, cancel their own recall and renew their own loan.
+- **Staff** can also list items, group them as models, set the calendar and the terms, record checkouts and returns, cancel any recall, settle fees, and invite or disable students. They see who holds and who recalled each item, by name and email address.
 - **An admin** can also give out roles, and see and change the list of the college's mail domains.
 
 ### Joining
@@ -41,7 +40,11 @@
 
 ### Items
 - An item is never out to two people at once.
-- An item that has a line is either recalled or held, and is only lent to the first in that line.
+- A model that has a line has a copy that's either recalled or held.
+- While anyone in a model's line has no hold, none of its copies is on the shelf.
+- A loan only becomes recalled at a moment when its model's line isn't covered without it. A line is *covered* when each person in it without a hold can be matched to a different recalled copy that's out, and is neither overdue nor retired.
+- A held copy is held for one person, and is lent to nobody else.
+- An existing item isn't moved while its old or new model has a line.
 
 ## Other rules that a user would notice
 - Until staff change them, the desk is open from Monday to Friday in UTC. A loan lasts 28 days, with 7 guaranteed, 3 of notice, 3 to pick up and one renewal, and a student may have 3 recalls.
@@ -50,24 +53,37 @@
 - A date is shown with its year unless that's the present one.
 - A mail domain is kept in lower case. It needs a dot, can't be an IP address, and is written in ASCII, so one with other letters is entered in its xn-- form.
 - While any mail domain is listed, joining needs an address at exactly one of them, whatever its case. Any other is refused, with the domains named, and gets no code. A code from before the list changed doesn't get round that.
+- ADMIN_EMAIL isn't an invitation. While domains are listed, a new one has to be at one of them. Otherwise no admin is added, and the server logs a warning and goes on.
 - Staff can invite any address, and a change to the list leaves existing accounts as they are.
 - While no mail domain is listed, anyone may join, and the desk screen warns staff of that.
 - No two items have the same tag, whatever its case.
 - Staff choose each due date. It has to be an open day, no sooner than the guaranteed period ends and at most two years away.
-- Those who recall an item form a line. When it comes back, it's held for the first of them.
-- If others are still in line when an item is picked up, the new checkout is recalled from the start.
+- Staff can group items as copies of one named model, add a new copy, and take one out. Each keeps its own name, tag, price, fee and history. An ungrouped item, whatever its name, is a model of one.
+- No two models have the same name, whatever its case. A model lasts for as long as it has a copy, even a retired one.
+- The catalog has one card for each model, with how many copies are on the shelf, out and held, the soonest due date and the line's length. Retired copies are left out. If the copies' fees or prices differ, it gives the highest.
+- Those who recall a model form one line. A recall is refused while a copy is on the shelf, or if they have a copy or are already in line. People who have a hold count in the line's length and its places.
+- A student is first told their place, and the new due date if a loan would be shortened. The recall is refused if that date has since changed, or if it would now shorten a loan that they weren't told of. It isn't refused just because their place has changed.
+- If a line isn't covered after someone joins it, or after a copy is checked out, retired or restored, one more loan is recalled, if any is left. Nothing else recalls a loan.
+- That's the unrecalled loan, even one that's just beginning, that would then be due soonest. It's never of a retired copy, and is overdue only if there's no other. On a tie, it's the one that loses the fewest days, and then the one checked out first.
+- It counts as the recall of whoever just joined, or else of the first person who wasn't covered. Its date stays, even if another copy serves the line.
+- A copy that comes back, is added or restored, or is freed from a hold, is held for the first in line who has no hold, or else goes on the shelf. Each hold has its own last day, and its letter gives the tag.
+- Lending someone in line a copy from the shelf also ends their recall, and frees their hold.
+- A model counts once toward a student's limit.
 - If a student's recall was a checkout's first, it counts toward their limit until that item is due or back, even if they cancel it, and staff can still see that it was theirs.
 - Closing a day puts off the due dates and pickups that are still to come on it. Opening it again doesn't bring them back.
 - A closure also puts off what was due in it and is overdue, or came back late and isn't settled, even if it has no fee. That moves to the next open day by today's calendar, even if that has passed too, and its fee runs from then.
+- Staff may record a past closure that cuts their own fee, as it moves every loan that was due then. They still can't settle that fee, and the loan shows the closure as its reason.
+- A closure in the past goes by today's weekdays, since no history of them is kept. If Saturdays were opened after a snowy Friday, its loans move to a Saturday on which the desk was still closed.
 - A closure may begin up to 14 days before today, and staff see it listed until 14 days after it ends. It lasts at most 120 days, counting both ends, and a longer one can be entered in parts.
 - A closure's form can't be saved until it has said how many loans would move, and to which day, or that none would.
 - The desk has to keep at least one weekday open.
-- A renewal adds the usual loan's length to the due date. A loan that's overdue, or has ever been recalled, can't be renewed. Nor can one whose item is retired, until that's restored, and its card says so.
+- A renewal adds the usual loan's length to the due date. A loan that's overdue, or has ever been recalled, can't be renewed. Nor can one whose item is retired, until that's restored, or whose model's line isn't covered, and its card says why.
 - Staff mark a fee as paid or waived, in full, once the item is back. The app takes no payments, and its amounts are in dollars.
 - The fees screen lists the settled fees of the latest 500 checkouts that had one. Older ones are in each item's history.
-- An item is retired and not deleted. That cancels its recalls, but a checkout that it's on still has to be returned.
-- A borrower is emailed at checkout, at the first recall and when a closure moves the date of something that they still have. Someone in line is emailed when the item is held for them, and if the desk ends their recall.
+- An item is retired and not deleted. A checkout that it's on still has to be returned. Only retiring a model's last copy cancels the line.
+- If a held copy is retired, its person keeps their place and is told. They get a copy from the shelf if there is one.
+- A borrower is emailed at checkout, at the first recall and when a closure moves the date of something that they still have. Someone in line is emailed when a copy is held for them, if that copy is retired, and if the desk ends their recall.
 - A letter that can't be sent is tried again until it's out of date, as when its due date has moved, its item is back or its hold has ended.
 - A disabled account still gets every letter about an item that it has out, including reminders. It gets no other mail, not even a code to join, and can't sign in.
-- A hold that isn't picked up by its last day passes to the next in line.
+- A hold that isn't picked up by its last day ends that person's recall, and frees the copy.
 - A borrower gets one reminder two days before the due date, and one when it has passed.
