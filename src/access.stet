@@ -114,8 +114,8 @@ pub spec fn State.has_lost_only_lapsed_holds(self, before: State, today: Day) ->
     if @recallers.row(id) != before.recallers.row(id) {
       @recallers.row(id) is none
         and before.recalls.row(id) is some(recall)
-        and recall.held_until is some(last_day)
-        and last_day < today
+        and recall.hold is some(hold)
+        and hold.until < today
     }
   }
 }
@@ -150,11 +150,16 @@ pub fn State.is_still_true(self, envelope: Envelope) -> Bool {
     :due(item_id, day) => @open_loan_of(item_id) is some((loan_id, loan))
       and @borrowers.get(loan_id) == envelope.person_id
       and loan.due == day
-    :held(item_id, until) => @recall_by(envelope.person_id, item_id)?.held_until == until
+    :held(item_id, until) => @hold_for(envelope.person_id, item_id)?.until == until
     :out_of_line(item_id) => @recall_by(envelope.person_id, item_id) is none
   }
 }
 
-fn State.recall_by(self, person_id: Str, item_id: Str) -> Recall? {
-  ids_of(@recallers, person_id).map(id => @recall(id)).first_where(it => it.item_id == item_id)
+fn State.recall_by(self, person_id: Str, model_id: Str) -> Recall? {
+  ids_of(@recallers, person_id).map(id => @recall(id)).first_where(it => it.model_id == model_id)
+}
+
+fn State.hold_for(self, person_id: Str, item_id: Str) -> Hold? {
+  recall_id = try @recall_holding(item_id)
+  if @recallers.get(recall_id) == person_id { @recall(recall_id).hold } else { none }
 }

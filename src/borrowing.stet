@@ -35,7 +35,7 @@ export query mine(user: User, db: State, now: Now) -> Overview {
 }
 
 fn own_recall(db: State, id: Str) -> OwnRecall {
-  item_id = db.recall(id).item_id
+  item_id = db.recall(id).model_id
   OwnRecall {
     id,
     item: db.item(item_id).details,

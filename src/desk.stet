@@ -10,7 +10,7 @@ import ../share/money { Money }
 import ./letters
 import ./line
 import ./loan { Agreement, Loan }
-import ./state { Recall, State }
+import ./state { State }
 import ./summaries { LoanRow, loan_row }
 
 // An item that has come back, and is set aside for the person who recalled it.
@@ -40,14 +40,14 @@ export query board(staff: Staff, now: Now) -> Board {
 }
 
 fn hold_from(db: State, staff: Staff, accounts: Members, recall_id: Str) -> Hold? {
-  Recall { item_id, held_until, .. } = db.recall(recall_id)
+  state.Hold { item_id, until } = try db.recall(recall_id).hold
   person_id = db.recaller_of(staff, recall_id)
   Hold {
     item_id,
     item: db.item(item_id).details,
     person_id,
     person: db.contact_of(staff, accounts, person_id),
-    until: try held_until,
+    until,
   }
 }
 
@@ -128,8 +128,8 @@ fn check_is_free_for(db: State, tx: Tx, staff: Staff, item_id: Str, borrower_id:
     fail calls.invalid("That item is already checked out.", field: "item_id")
   }
 
-  first_id = db.line_for(item_id).first() else return
-  person_id = db.recaller_of(staff, first_id)
+  recall_id = db.recall_holding(item_id) else return
+  person_id = db.recaller_of(staff, recall_id)
   if person_id != borrower_id {
     person = db.contact_of(staff, tx.members, person_id).label()
     fail calls.invalid("That item is held for {person}, who recalled it.", field: "item_id")
@@ -167,11 +167,10 @@ export mutation take_back(staff: Staff, edit db: State, edit tx: Tx, loan_id: Te
   if not saved.is_out() { fail calls.invalid("That return has already been recorded.") }
 
   db.loans.put(loan_id, Loan { ..saved, returned_on: today })
-  line.advance(edit db, edit tx, saved.item_id)
+  line.offer_copy(edit db, edit tx, saved.item_id)
   Returned {
     fee: saved.late_fee(db.item(saved.item_id).details.price, today),
-    hold_for: db.line_for(saved.item_id)
-      .first()
+    hold_for: db.recall_holding(saved.item_id)
       .map(id => db.contact_of(staff, tx.members, db.recaller_of(staff, id))),
   }
 }

@@ -3,7 +3,7 @@
 import ../share/days { Day, day_name }
 import ../share/money { dollars }
 import ./loan { Loan }
-import ./state { Item, Recall }
+import ./state { Hold, Item, Recall }
 
 // What a letter tells its reader about an item. Mail can be held up, and letters can overtake each
 // other, so one is only sent while this is still true.
@@ -56,17 +56,17 @@ pub fn reminder(item: Item, loan: Loan, today: Day) -> Letter {
   }
 }
 
-pub fn held(item: Item, recall: Recall, until: Day, today: Day) -> Letter {
+pub fn held(item: Item, hold: Hold, today: Day) -> Letter {
   Letter {
-    news: :held(recall.item_id, until),
+    news: :held(hold.item_id, hold.until),
     subject: "{item.details.name} is ready for you",
-    text: "We're holding {item.details.title()} at the desk until {day_name(until, today)}.",
+    text: "We're holding {item.details.title()} at the desk until {day_name(hold.until, today)}.",
   }
 }
 
 pub fn recall_ended(item: Item, recall: Recall, why: Str) -> Letter {
   Letter {
-    news: :out_of_line(recall.item_id),
+    news: :out_of_line(recall.model_id),
     subject: "Your recall of {item.details.name} has ended",
     text: why,
   }

@@ -27,7 +27,7 @@ export mutation place(user: User, edit db: State, edit tx: Tx, seen: Seen<Offer>
 
   recall_open_loan(edit db, edit tx, item_id, today)
   id = tx.new_id()
-  db.add_recall(id, tx.user_id, Recall { item_id, placed_on: today })
+  db.add_recall(id, tx.user_id, Recall { model_id: item_id, placed_on: today })
   id
 }
 
@@ -61,7 +61,7 @@ fn check_may_recall(db: State, user: User, item_id: Str) {
 }
 
 fn check_within_limit(db: State, user: User, item_id: Str, today: Day) {
-  wanted_ids = db.own_recall_ids(user).map(id => db.recall(id).item_id) + [Text(item_id)]
+  wanted_ids = db.own_recall_ids(user).map(id => db.recall(id).model_id) + [Text(item_id)]
   if count_recalls(wanted_ids, db.loans_recalled_by(user), today) > db.terms.recall_limit {
     limit = db.terms.recall_limit.with_noun("recall", "recalls")
     fail calls.invalid(

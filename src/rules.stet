@@ -133,9 +133,8 @@ pub State is saved_state.Stored {
       tx.keeps_rule("a fee is settled at just what has built up", charges_exactly(before, after))
     proved require kept_amount
 
-    kept_turn =
-      tx.keeps_rule("an item is only lent to the first in its line", lends_in_turn(before, after))
-    proved require kept_turn
+    kept_hold = tx.keeps_rule("a held copy is lent to nobody else", respects_holds(before, after))
+    proved require kept_hold
   }
 
   // These are checked on every change, and on the rows that another release saved. Breaking one
@@ -147,11 +146,11 @@ pub State is saved_state.Stored {
 
     is_served = after.recalls.all_old_rows(
       before.recalls,
-      recall => after.serves_line(recall.item_id),
+      recall => after.serves_line(recall.model_id),
     )
       and after.recalls.all_new_values(
         before.recalls,
-        recall => recall.item_id,
+        recall => recall.model_id,
         id => after.serves_line(id),
       )
       and after.loans.all_changes(before.loans, (_, _, new_loan) => {
@@ -169,7 +168,7 @@ fn State.is_paired(self, recall_id: Str) -> Bool {
 fn State.serves_line(self, item_id: Str) -> Bool {
   first_id = @line_for(item_id).first() else return true
   if @open_loan_of(item_id) is some((_, loan)) { return loan.recalled_on is not none }
-  @recall(first_id).held_until is not none
+  @recall(first_id).hold is not none
 }
 
 // However an account is made, it's given its name in the same change.
@@ -181,11 +180,11 @@ fn admits_no_stranger(before: State, after: State, tx: Tx) -> Bool {
   })
 }
 
-fn lends_in_turn(before: State, after: State) -> Bool {
+fn respects_holds(before: State, after: State) -> Bool {
   after.loans.all_changes(before.loans, (id, old_loan, new_loan) => {
     (none, some(loan)) = (old_loan, new_loan) else return true
-    first_id = before.line_for(loan.item_id).first() else return true
-    after.borrowers.get(id) == before.recallers.get(first_id)
+    recall_id = before.recall_holding(loan.item_id) else return true
+    after.borrowers.get(id) == before.recallers.get(recall_id)
   })
 }
 

@@ -62,15 +62,45 @@ pub LoanIndexes is store.Indexes<Text, Loan> {
   }
 }
 
-// A place in the line for an item. It's removed when it's canceled, picked up or left too long.
-pub data Recall { item_id: Text, placed_on: Day, held_until: Day? = none }
+// A copy that's set aside for someone, through the day `until`.
+pub data Hold { item_id: Text, until: Day }
 
-pub fn Recall.has_lapsed(self, today: Day) -> Bool { @held_until is some(day) and day < today }
+// A place in the line for a model. It's removed when it's canceled, picked up or left too long.
+pub data Recall { model_id: Text, placed_on: Day, hold: Hold? = none }
 
-pub data RecallIndexes { item: store.Index<Text> }
+pub Recall is store.Row {
+  version = 2
+
+  fn upgrade(take old: RecallV1) -> Recall {
+    hold = old.held_until.map(until => Hold { item_id: old.item_id, until })
+    Recall { model_id: old.item_id, placed_on: old.placed_on, hold }
+  }
+}
+
+// This was saved before there were models, when each line was for one item.
+data RecallV1 { item_id: Text, placed_on: Day, held_until: Day? = none }
+
+pub RecallV1 is store.Row
+
+pub fn Recall.has_lapsed(self, today: Day) -> Bool { @hold is some(hold) and hold.until < today }
+
+// `held` has the id of the copy that's set aside, so a copy can't be held for two people. `waiting`
+// only has the recalls without a hold, under their model's id.
+pub data RecallIndexes {
+  model: store.Index<Text>,
+  waiting: store.Index<Text>,
+  held: store.Index<Text>,
+}
 
 pub RecallIndexes is store.Indexes<Text, Recall> {
-  fn add_keys(edit self, _id: Text, recall: Recall) { @item.add(recall.item_id) }
+  fn add_keys(edit self, _id: Text, recall: Recall) {
+    @model.add(recall.model_id)
+    if recall.hold is some(hold) {
+      @held.add_unique(hold.item_id)
+    } else {
+      @waiting.add(recall.model_id)
+    }
+  }
 }
 
 pub data ByPerson { person: store.Index<Text> }
@@ -138,15 +168,25 @@ pub fn State.recall(self, id: Str) -> Recall {
   @recalls.get(id) else panic("a recall's id is checked before it's used")
 }
 
-// The ids of an item's recalls, oldest first.
-pub fn State.line_for(self, item_id: Str) -> List<Text> {
-  @recalls.all_with_key(it => it.item, item_id).keys()
+// The ids of a model's recalls, oldest first.
+pub fn State.line_for(self, model_id: Str) -> List<Text> {
+  @recalls.all_with_key(it => it.model, model_id).keys()
+}
+
+// The first in line who has no hold.
+pub fn State.first_waiting(self, model_id: Str) -> Text? {
+  @recalls.all_with_key(it => it.waiting, model_id).keys().first()
+}
+
+// The id of the recall that the copy is held for.
+pub fn State.recall_holding(self, item_id: Str) -> Text? {
+  (try @recalls.find(it => it.held, item_id)).0
 }
 
 pub fn State.whereabouts(self, item_id: Str) -> Whereabouts {
   if @open_loan_of(item_id) is some((_, current)) { return :out(current.due) }
-  first_id = @line_for(item_id).first() else return :on_shelf
-  :held(@recall(first_id).held_until else panic("an item that's in is held for the first in line"))
+  (_, recall) = @recalls.find(it => it.held, item_id) else return :on_shelf
+  :held(recall.hold?.until else panic("only a recall with a hold is in that index"))
 }
 
 pub const database = saved_state.Database<State>.new()

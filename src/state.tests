@@ -20,11 +20,11 @@ const drill_loan = Loan {
   due: march(29),
 }
 
-const camera_recall = Recall { item_id: "camera", placed_on: march(9) }
+const camera_recall = Recall { model_id: "camera", placed_on: march(9) }
 
 // The tripod is held for Bo.
-const recall = Recall { item_id: "tripod", placed_on: march(2) }
-const hold = Recall { ..recall, held_until: march(9) }
+const recall = Recall { model_id: "tripod", placed_on: march(2) }
+const hold = Recall { ..recall, hold: Hold { item_id: "tripod", until: march(9) } }
 
 // Makes an edit on Tuesday, March 9, and returns the rule that it breaks. Sam is staff, and Ada an
 // admin.
@@ -100,7 +100,7 @@ test "a student only places and cancels their own recalls" {
   expect broken_rule(each("bo", "sam"), db => db.remove_recall("recall")) is none
   expect broken_rule(each("ann", ""), db => db.remove_recall("recall")) == rule
 
-  lapsed = Recall { ..hold, held_until: march(8) }
+  lapsed = Recall { ..hold, hold: Hold { item_id: "tripod", until: march(8) } }
   expect broken_rule("", bos_recall: lapsed, db => db.remove_recall("recall")) is none
 }
 
@@ -369,7 +369,7 @@ test "only staff settle a fee, and never their own" {
     == rule
 }
 
-test "an item is only lent to the first in its line" {
+test "a held copy is lent to nobody else" {
   borrower_id = each("bo", "cy")
   broken = broken_rule("sam", db => {
     db.remove_recall("recall")
@@ -377,11 +377,7 @@ test "an item is only lent to the first in its line" {
   })
 
   expect broken
-    == if borrower_id == "cy" {
-      some("an item is only lent to the first in its line")
-    } else {
-      none
-    }
+    == if borrower_id == "cy" { some("a held copy is lent to nobody else") } else { none }
 }
 
 test "a recall and its recaller are saved together" {
@@ -397,7 +393,7 @@ test "an item that has a line is either recalled or held" {
     0 => db.add_recall("second", "cy", camera_recall)
     1 => db.recalls.put("recall", recall)
     2 => db.add_loan("another", "bo", Loan { ..drill_loan, item_id: "tripod" })
-    else => db.add_recall("second", "cy", Recall { ..recall, item_id: "drill" })
+    else => db.add_recall("second", "cy", Recall { ..recall, model_id: "drill" })
   })
 
   rule = "an item that has a line is either recalled or held"
@@ -410,4 +406,10 @@ test "an item that has a line is either recalled or held" {
     bos_recall: camera_recall,
     db => db.loans.put("loan", returned),
   ) == rule
+}
+
+test "a recall that was saved before there were models is for its item, and keeps its hold" {
+  saved = RecallV1 { item_id: "tripod", placed_on: march(2) }
+  expect Recall.upgrade(saved) == recall
+  expect Recall.upgrade(RecallV1 { ..saved, held_until: march(9) }) == hold
 }
