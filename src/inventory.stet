@@ -5,16 +5,23 @@ import server/backend { Now, Staff, Tx }
 import server/members { Members }
 import ../share/contact { Contact }
 import ../share/days { Day }
-import ../share/equipment { ItemDetails }
+import ../share/equipment { ItemDetails, ItemName }
 import ./line
-import ./state { Item, State }
+import ./state { Item, Model, State }
 import ./summaries { LoanRow, loan_row }
 
 pub type Status = on_shelf | out | held | retired
 
-pub data StockRow { key id: Text, details: ItemDetails, status: Status, line_length: Int }
+// `model` is the model's name, and is none for an ungrouped item.
+pub data StockRow {
+  key id: Text,
+  details: ItemDetails,
+  model: Text?,
+  status: Status,
+  line_length: Int,
+}
 
-pub StockRow is fields.Fields
+pub StockRow is fields.Fields { writes_null = true }
 
 export query list(_: Staff, db: State) -> List<StockRow> {
   db.items.all().keys().map(id => stock_row(db, id))
@@ -29,13 +36,24 @@ fn stock_row(db: State, id: Str) -> StockRow {
     :held(_) => :held
   }
 
-  StockRow { id, details: item.details, status, line_length: db.line_for(id).size }
+  StockRow {
+    id,
+    details: item.details,
+    model: item.model?.name,
+    status,
+    line_length: db.line_for(id).size,
+  }
 }
 
 pub data Waiter { key recall_id: Text, person: Contact, since: Day }
 
-// The newest loan comes first.
-pub data ItemFile { stock: StockRow, line: List<Waiter>, loans: List<LoanRow> }
+// `copies` are those of the item's model. The newest loan comes first.
+pub data ItemFile {
+  stock: StockRow,
+  copies: List<StockRow>,
+  line: List<Waiter>,
+  loans: List<LoanRow>,
+}
 
 export query item_file(staff: Staff, now: Now, id: Text) -> ItemFile {
   (db, accounts) = state.with_accounts()
@@ -43,6 +61,7 @@ export query item_file(staff: Staff, now: Now, id: Text) -> ItemFile {
   loan_ids = db.loans.all_with_key(it => it.item, id).reversed().keys()
   ItemFile {
     stock: stock_row(db, id),
+    copies: db.copies_of(db.item(id).model_id(id)).map(copy_id => stock_row(db, copy_id)),
     line: waiters(db, staff, accounts, id),
     loans: loan_ids.map(loan_id => loan_row(db, staff, accounts, loan_id, today)),
   }
@@ -101,4 +120,22 @@ fn check_tag_is_free(db: State, item_id: Str, tag: Str) {
       and other_id != item_id {
     fail calls.invalid("{other.details.name} already has that tag.", field: "tag")
   }
+}
+
+// ## Models
+
+export query model_names(_: Staff, db: State) -> List<Text> {
+  Set.of(db.items.all().values().filter_map(item => item.model.map(it => Text(it.name)))).keys()
+}
+
+// Makes the item a copy of the model that has this name, or else of a new one.
+export mutation group(_: Staff, edit db: State, edit tx: Tx, id: Text, name: ItemName) {
+  model = db.model_named(name) else Model { id: tx.new_id(), name }
+  move_item(edit db, id, model)
+}
+
+export mutation ungroup(_: Staff, edit db: State, id: Text) { move_item(edit db, id, none) }
+
+fn move_item(edit db: State, id: Str, model: Model?) {
+  db.items.put(id, Item { ..db.item(id), model })
 }

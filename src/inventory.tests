@@ -56,7 +56,7 @@ test "staff see who has had an item and who wants it, and can shorten the line"
     _ = campus.lend(campus.camera, campus.ann)
     for student in [campus.cy, campus.bo] { _ = recall(student.client, campus.camera) }
     tab = campus.sam.open_tab("/inventory")
-    expect column(tab, 3) == ["Checked out", "On the shelf"] and column(tab, 4) == ["2", "0"]
+    expect column(tab, 4) == ["Checked out", "On the shelf"] and column(tab, 5) == ["2", "0"]
 
     tab.click("Canon R6 (CAM-1)")
     expect tab.texts(css(".stats dd")) == ["$1,800.00", "$5.00", "2"]
@@ -105,5 +105,49 @@ test "a retired item can't be found, recalled or lent until it's restored"
 
     tab.click("Put back in service")
     _ = campus.lend(campus.camera, campus.cy)
+  })
+}
+
+// ## Models
+
+test "staff group items by a model's name, whatever its case, and take one out"
+    with scenarios, test_tabs {
+  play(() => {
+    campus = Campus()
+    twin = campus.sam.send(Server.inventory.add(ItemDetails { ..camera, tag: "CAM-2", price: 900 }))
+    tab = campus.sam.open_tab("/inventory/{campus.camera}")
+    tab.click("Group as a copy")
+    expect tab.value("Model") == "Canon R6"
+    tab.type("Model", "R6 body")
+    tab.click("Group it")
+
+    tab.visit("/inventory/{twin}")
+    tab.click("Group as a copy")
+    if each(true, false) {
+      tab.type("Model", "r6 BODY")
+    } else {
+      tab.type("Model", "bod")
+      tab.click("R6 body")
+    }
+
+    tab.click("Group it")
+    expect tab.is_visible("Copies of R6 body")
+      and tab.texts(css(".copies .tag")) == ["CAM-1", "CAM-2"]
+    expect tab.texts(css(".stats dd"))[0] == "$900.00"
+
+    tab.click("Take this one out")
+    tab.visit("/inventory")
+    expect column(tab, 2) == ["R6 body", "–", "–"]
+  })
+}
+
+test "a student can't group items, or take one out" with scenarios {
+  play(() => {
+    campus = Campus()
+    call = each(
+      Server.inventory.group(campus.camera, "Canon R6"),
+      Server.inventory.ungroup(campus.camera),
+    )
+    expect campus.ann.client.send(call) fails e and e.kind is :forbidden
   })
 }

@@ -15,7 +15,7 @@ import server/store
 import ../share/calendar { Calendar, Closure }
 import ../share/contact { Contact }
 import ../share/days { Day }
-import ../share/equipment { ItemDetails, Whereabouts }
+import ../share/equipment { ItemDetails, ItemName, Whereabouts }
 import ../share/terms { Terms }
 import ./account
 import ./borrowing
@@ -33,12 +33,26 @@ import ./summaries { summary }
 pub type UserName = Text
   where not it.is_blank() and it.char_count() <= 100, "Enter a name of up to 100 characters."
 
-pub data Item { details: ItemDetails, is_retired: Bool = false }
+// A model has no row of its own, and lasts for as long as an item names it. It never changes.
+pub data Model { id: Text, name: ItemName }
 
-pub data ItemIndexes { tag: store.Index<Text> }
+pub data Item { details: ItemDetails, is_retired: Bool = false, model: Model? = none }
+
+// An ungrouped item is a model of one, which has the item's own id.
+pub fn Item.model_id(self, own_id: Str) -> Text { @model?.id else own_id }
+
+pub data ItemIndexes {
+  tag: store.Index<Text>,
+  model: store.Index<Text>,
+  model_name: store.Index<Text>,
+}
 
 pub ItemIndexes is store.Indexes<Text, Item> {
-  fn add_keys(edit self, _id: Text, item: Item) { @tag.add_unique(tag_key(item.details.tag)) }
+  fn add_keys(edit self, id: Text, item: Item) {
+    @tag.add_unique(tag_key(item.details.tag))
+    @model.add(item.model_id(id))
+    if item.model is some(model) { @model_name.add(unicode.name_key(model.name)) }
+  }
 }
 
 // "cam-1" and "CAM-1" are the same tag.
@@ -138,6 +152,16 @@ fn day_in(time_zone: Str, now: Moment) -> Day {
 
 pub fn State.item(self, id: Str) -> Item {
   @items.get(id) else fail calls.not_found("There's no such item.")
+}
+
+// The ids of a model's copies, including those that are retired.
+pub fn State.copies_of(self, model_id: Str) -> List<Text> {
+  @items.all_with_key(it => it.model, model_id).keys()
+}
+
+pub fn State.model_named(self, name: Str) -> Model? {
+  copies = @items.all_with_key(it => it.model_name, unicode.name_key(name)).limit(1).values()
+  (try copies.first()).model
 }
 
 pub fn State.loan(self, id: Str) -> Loan {

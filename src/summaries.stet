@@ -48,7 +48,7 @@ pub fn summary(db: State, id: Str, today: Day) -> LoanSummary {
   }
 
   saved = db.loan(id)
-  Item { details: item, is_retired } = db.item(saved.item_id)
+  Item { details: item, is_retired, .. } = db.item(saved.item_id)
   LoanSummary {
     id,
     item_id: saved.item_id,

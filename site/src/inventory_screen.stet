@@ -14,6 +14,7 @@ view InventoryScreen() at "/inventory" in Shell {
   live statuses = Status.all.map(it => FilterOption { value: it.name, label: status_label(it) })
   live columns = [
     column("details.name", "Item", also_shows: ["details.tag"]),
+    column("model", "Model", cell_class: "wide-only"),
     column("details.category", "Category", options: @categories, cell_class: "wide-only"),
     column("status", "Status", options: @statuses),
     column("line_length", "In line"),
@@ -44,6 +45,7 @@ view InventoryScreen() at "/inventory" in Shell {
         >
           <ItemLabel item={row.details}/>
         </a>
+        "model" => "{row.model else "–"}"
         "status" => <StockStatus status={row.status}/>
         "line_length" => "{row.line_length}"
         "details.category" => "{row.details.category.label}"

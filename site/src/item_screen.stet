@@ -14,6 +14,7 @@ import ./item_forms { EditItemDialog }
 import ./item_parts { CategoryTile, StockStatus }
 import ./layout { Stat }
 import ./loan_parts { LoanRowCell }
+import ./model_section { ModelSection }
 import ./shell { Shell }
 
 view ItemScreen(id: Text) at "/inventory/{id}" in Shell {
@@ -51,6 +52,7 @@ view ItemScreen(id: Text) at "/inventory/{id}" in Shell {
       </ol>
     </section>
   }
+  <ModelSection key={id} stock={@file.stock} copies={@file.copies}/>
   <History loans={@file.loans}/>
   if @is_editing {
     <EditItemDialog id={id} details={@details} on.close={@is_editing = false}/>
