@@ -37,3 +37,25 @@ pub fn ItemDetails.title(self) -> Text { "{@name} ({@tag})" }
 pub const retired_refusal = "The desk no longer lends this item, so it can't be renewed."
 
 pub type Whereabouts = on_shelf | out(due: Day) | held(until: Day)
+
+pub data ModelCopy { item: ItemDetails, whereabouts: Whereabouts }
+
+// A model as a student sees it, without its retired copies. An ungrouped item has no `model_name`.
+pub data Lineup { model_name: Text?, copies: List<ModelCopy> } where not copies.is_empty()
+
+pub fn Lineup.name(self) -> Text { @model_name else @copies[0].item.name }
+
+// What a button calls it.
+pub fn Lineup.short_name(self) -> Text { @model_name else @copies[0].item.tag }
+
+pub fn Lineup.soonest_due(self) -> Day? {
+  @copies.filter_map(it => if it.whereabouts is :out(due) { some(due) } else { none }).min()
+}
+
+// Where the copy is that someone could hope to get first.
+pub fn Lineup.whereabouts(self) -> Whereabouts {
+  if @copies.any(it => it.whereabouts is :on_shelf) { return :on_shelf }
+  if @soonest_due() is some(due) { return :out(due) }
+  last_days = @copies.filter_map(it => if it.whereabouts is :held(day) { some(day) } else { none })
+  :held(last_days.min() else panic("a copy is on the shelf, out or held"))
+}

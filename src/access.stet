@@ -59,7 +59,12 @@ pub fn State.open_loans_seen_by(self, user: User) -> List<Loan> {
   ids.map(id => @loan(id)).filter(it => it.is_out())
 }
 
-pub fn State.is_holding(self, user: User, item_id: Str) -> Bool {
+// A retired copy counts too, or restoring it could recall someone's loan for themselves.
+pub fn State.has_copy(self, user: User, model_id: Str) -> Bool {
+  @copies_of(model_id).any(id => @is_holding(user, id))
+}
+
+fn State.is_holding(self, user: User, item_id: Str) -> Bool {
   @open_loan_of(item_id) is some((loan_id, _)) and @borrowers.get(loan_id) == user.id
 }
 
@@ -87,8 +92,8 @@ pub fn State.own_recall_ids(self, user: User) -> List<Text> {
 pub fn State.is_own_recall(self, tx: Tx, id: Str) -> Bool { @recallers.get(id) == tx.user_id }
 
 // The front of the line is place 1.
-pub fn State.place_in_line(self, user: User, item_id: Str) -> Int? {
-  are_own = @line_for(item_id).map(id => @recallers.get(id) == user.id)
+pub fn State.place_in_line(self, user: User, model_id: Str) -> Int? {
+  are_own = @line_for(model_id).map(id => @recallers.get(id) == user.id)
   (try are_own.find(true)) + 1
 }
 
@@ -151,7 +156,8 @@ pub fn State.is_still_true(self, envelope: Envelope) -> Bool {
       and @borrowers.get(loan_id) == envelope.person_id
       and loan.due == day
     :held(item_id, until) => @hold_for(envelope.person_id, item_id)?.until == until
-    :out_of_line(item_id) => @recall_by(envelope.person_id, item_id) is none
+    // An item that was a model of one may have been grouped since.
+    :out_of_line(id) => @recall_by(envelope.person_id, @model_of(id)) is none
   }
 }
 

@@ -89,7 +89,7 @@ fn hold_for_either(edit worlds: two_worlds.Worlds) -> (Campus, TestClient) {
 }
 
 fn own_places(client: TestClient) -> List<(Int, Whereabouts)> {
-  client.send(Server.borrowing.mine()).recalls.map(it => (it.place, it.whereabouts))
+  client.send(Server.borrowing.mine()).recalls.map(it => (it.place, it.lineup.whereabouts()))
 }
 
 test "those in line can't tell whom an item is held for" with scenarios {

@@ -2,11 +2,12 @@
 import calls { Seen }
 import server/backend { Now, Tx, User }
 import ../share/days { Day }
-import ../share/equipment { ItemDetails, Whereabouts }
+import ../share/equipment { Lineup, ModelCopy }
 import ./state { State }
 import ./summaries { LoanSummary, summary }
 
-pub data OwnRecall { key id: Text, item: ItemDetails, whereabouts: Whereabouts, place: Int }
+// `held` is the copy that's ready for them.
+pub data OwnRecall { key id: Text, lineup: Lineup, held: ModelCopy?, place: Int }
 
 pub data Overview { today: Day, loans: List<LoanSummary>, recalls: List<OwnRecall> }
 
@@ -35,12 +36,12 @@ export query mine(user: User, db: State, now: Now) -> Overview {
 }
 
 fn own_recall(db: State, id: Str) -> OwnRecall {
-  item_id = db.recall(id).model_id
+  recall = db.recall(id)
   OwnRecall {
     id,
-    item: db.item(item_id).details,
-    whereabouts: db.whereabouts(item_id),
-    place: (db.line_for(item_id).find(id) else panic("a recall is in its item's line")) + 1,
+    lineup: db.lineup(recall.model_id),
+    held: recall.hold.map(it => db.model_copy(it.item_id)),
+    place: (db.line_for(recall.model_id).find(id) else panic("a recall is in its line")) + 1,
   }
 }
 

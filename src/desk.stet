@@ -102,21 +102,19 @@ export mutation check_out(
   check_may_borrow(tx, borrower_id)
   check_due_day(db, agreed, due.day_number())
 
-  // Any line begins with this borrower, and those behind them still want the item back.
-  if db.line_for(item_id).first() is some(recall_id) { db.remove_recall(recall_id) }
-  waiting = db.line_for(item_id)
-  is_recalled = not waiting.is_empty()
-
-  asked = Loan { item_id, agreed, due: due.day_number() }
-  granted = if is_recalled { asked.recalled(db.calendar, today) } else { asked }
   loan_id = tx.new_id()
-  db.add_loan(loan_id, borrower_id, granted)
-  if is_recalled {
-    db.set_first_recaller(loan_id, db.recaller_of(staff, waiting[0]))
-  }
+  db.add_loan(loan_id, borrower_id, Loan { item_id, agreed, due: due.day_number() })
 
+  // Whichever copy they get, the borrower is done waiting. The rest of the line may not be.
+  model_id = db.model_of(item_id)
+  own_id = db.line_for(model_id).first_where(id => db.recaller_of(staff, id) == borrower_id)
+  if own_id is some(recall_id) { line.leave(edit db, edit tx, recall_id) }
+  recalled_id = line.recall_for_uncovered(edit db, staff, model_id, today)
+  if recalled_id is some(id) and id != loan_id { line.tell_of_recall(db, edit tx, id) }
+
+  granted = db.loan(loan_id)
   db.mail_borrower(edit tx, loan_id, letters.checked_out(db.item(item_id), granted, today))
-  Receipt { loan_id, due: granted.due, is_recalled }
+  Receipt { loan_id, due: granted.due, is_recalled: recalled_id == loan_id }
 }
 
 fn check_is_free_for(db: State, tx: Tx, staff: Staff, item_id: Str, borrower_id: Str) {

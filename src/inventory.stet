@@ -41,13 +41,15 @@ fn stock_row(db: State, id: Str) -> StockRow {
     details: item.details,
     model: item.model?.name,
     status,
-    line_length: db.line_for(id).size,
+    line_length: db.line_length(item.model_id(id)),
   }
 }
 
-pub data Waiter { key recall_id: Text, person: Contact, since: Day }
+pub data HeldCopy { tag: Text, until: Day }
 
-// `copies` are those of the item's model. The newest loan comes first.
+pub data Waiter { key recall_id: Text, person: Contact, since: Day, held: HeldCopy? }
+
+// `copies` and `line` are those of the item's model. The newest loan comes first.
 pub data ItemFile {
   stock: StockRow,
   copies: List<StockRow>,
@@ -61,17 +63,19 @@ export query item_file(staff: Staff, now: Now, id: Text) -> ItemFile {
   loan_ids = db.loans.all_with_key(it => it.item, id).reversed().keys()
   ItemFile {
     stock: stock_row(db, id),
-    copies: db.copies_of(db.item(id).model_id(id)).map(copy_id => stock_row(db, copy_id)),
+    copies: db.copies_of(db.model_of(id)).map(copy_id => stock_row(db, copy_id)),
     line: waiters(db, staff, accounts, id),
     loans: loan_ids.map(loan_id => loan_row(db, staff, accounts, loan_id, today)),
   }
 }
 
 fn waiters(db: State, staff: Staff, accounts: Members, item_id: Str) -> List<Waiter> {
-  db.line_for(item_id).map(recall_id => Waiter {
+  db.line_for(db.model_of(item_id)).map(recall_id => Waiter {
     recall_id,
     person: db.contact_of(staff, accounts, db.recaller_of(staff, recall_id)),
     since: db.recall(recall_id).placed_on,
+    held: db.recall(recall_id).hold
+      .map(it => HeldCopy { tag: db.item(it.item_id).details.tag, until: it.until }),
   })
 }
 
@@ -137,5 +141,16 @@ export mutation group(_: Staff, edit db: State, edit tx: Tx, id: Text, name: Ite
 export mutation ungroup(_: Staff, edit db: State, id: Text) { move_item(edit db, id, none) }
 
 fn move_item(edit db: State, id: Str, model: Model?) {
-  db.items.put(id, Item { ..db.item(id), model })
+  saved = db.item(id)
+  moved = Item { ..saved, model }
+  if moved == saved { return }
+  if db.line_length(saved.model_id(id)) > 0 {
+    fail calls.invalid("This item can't be moved while people are in line for it.")
+  }
+
+  if db.line_length(moved.model_id(id)) > 0 {
+    fail calls.invalid("An existing item can't join a model while people are in line for that.")
+  }
+
+  db.items.put(id, moved)
 }

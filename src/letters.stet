@@ -10,7 +10,7 @@ import ./state { Hold, Item, Recall }
 pub type News =
   | due(item_id: Text, day: Day)
   | held(item_id: Text, until: Day)
-  | out_of_line(item_id: Text)
+  | out_of_line(item_id: Text)  // This id is a model's.
 
 pub data Letter { news: News, subject: Text, text: Text }
 
@@ -36,8 +36,10 @@ pub fn due_date_moved(item: Item, loan: Loan, today: Day) -> Letter {
   }
 }
 
-// For a recall that didn't move the date.
-pub fn wanted_back(item: Item, loan: Loan, today: Day) -> Letter {
+// For a loan that has just been recalled, which may not have moved its date.
+pub fn recalled(item: Item, loan: Loan, today: Day) -> Letter {
+  if loan.moves.last()?.cause is some(:recalled(_)) { return due_date_moved(item, loan, today) }
+
   Letter {
     news: :due(loan.item_id, loan.due),
     subject: "Someone is waiting for {item.details.name}",
@@ -67,7 +69,7 @@ pub fn held(item: Item, hold: Hold, today: Day) -> Letter {
 pub fn recall_ended(item: Item, recall: Recall, why: Str) -> Letter {
   Letter {
     news: :out_of_line(recall.model_id),
-    subject: "Your recall of {item.details.name} has ended",
+    subject: "Your recall of {item.model?.name else item.details.name} has ended",
     text: why,
   }
 }

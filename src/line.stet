@@ -1,14 +1,41 @@
-// The line for an item is its recalls, oldest first. Once the item is back, it's held for whoever
-// is at the front.
-import server/backend { Tx }
+// The line for a model is its recalls, oldest first. Loans are recalled to cover it, and whichever
+// copy comes back is held for the first person who has no hold.
+import server/backend { Staff, Tx }
 import ../share/days { Day }
 import ./letters
+import ./loan
 import ./state { Hold, Recall, State }
+
+// ## Recalling loans
+
+// If the line isn't covered, this recalls one more loan in that person's name, and returns its id.
+// The caller tells the borrower.
+pub fn recall_one_more(edit db: State, model_id: Str, person_id: Str, today: Day) -> Text? {
+  if db.first_uncovered(model_id, today) is none { return none }
+  (loan_id, chosen) = try loan.next_to_recall(db.open_loans_of(model_id), db.calendar, today)
+  db.loans.put(loan_id, chosen.recalled(db.calendar, today))
+  db.set_first_recaller(loan_id, person_id)
+  loan_id
+}
+
+// The same when nobody has just joined, so it's for the first person who isn't covered.
+pub fn recall_for_uncovered(edit db: State, staff: Staff, model_id: Str, today: Day) -> Text? {
+  person_id = db.recaller_of(staff, try db.first_uncovered(model_id, today))
+  recall_one_more(edit db, model_id, person_id, today)
+}
+
+pub fn tell_of_recall(db: State, edit tx: Tx, loan_id: Str) {
+  recalled = db.loan(loan_id)
+  letter = letters.recalled(db.item(recalled.item_id), recalled, db.today(tx.now))
+  db.mail_borrower(edit tx, loan_id, letter)
+}
+
+// ## Holds
 
 // If the copy is on the shelf, this holds it for the first in line who has no hold.
 pub fn offer_copy(edit db: State, edit tx: Tx, item_id: Str) {
-  if db.whereabouts(item_id) is not :on_shelf { return }
-  recall_id = db.first_waiting(item_id) else return
+  if db.item(item_id).is_retired or db.whereabouts(item_id) is not :on_shelf { return }
+  recall_id = db.waiting_for(db.model_of(item_id)).first() else return
 
   today = db.today(tx.now)
   hold(edit db, edit tx, recall_id, item_id, today + db.terms.pickup_days)
@@ -23,7 +50,8 @@ fn hold(edit db: State, edit tx: Tx, recall_id: Str, item_id: Str, at_least_unti
 // Call this before removing a recall that its owner didn't cancel.
 pub fn explain_end(db: State, edit tx: Tx, recall_id: Str, why: Str) {
   recall = db.recall(recall_id)
-  db.mail_recaller(edit tx, recall_id, letters.recall_ended(db.item(recall.model_id), recall, why))
+  item = db.item(db.copies_of(recall.model_id).first() else panic("a line's model has a copy"))
+  db.mail_recaller(edit tx, recall_id, letters.recall_ended(item, recall, why))
 }
 
 pub fn leave(edit db: State, edit tx: Tx, recall_id: Str) {

@@ -96,6 +96,28 @@ spec fn Loan.may_be_recalled_to(self, day: Day, calendar: Calendar, today: Day) 
   day >= @agreed.guaranteed_until and day - today >= @agreed.notice_days and calendar.is_open(day)
 }
 
+// Of a model's open loans and their ids, finds the one to recall next. Ids are in checkout order.
+pub fn next_to_recall(loans: [(Text, Loan)], calendar: Calendar, today: Day) -> (Text, Loan)? {
+  claim (result is none) == loans.all(((_, it)) => it.recalled_on is not none)
+  claim if result is some(chosen) { loans.has(chosen) and chosen.1.recalled_on is none }
+
+  // The line isn't left hoping for an overdue loan, or a later one, while there's a better one.
+  claim if result is some((_, chosen)) {
+    every pair in loans {
+      if pair.1.recalled_on is none and pair.1.due >= today {
+        chosen.due >= today
+          and chosen.recalled(calendar, today).due <= pair.1.recalled(calendar, today).due
+      }
+    }
+  }
+
+  unrecalled = loans.filter(((_, it)) => it.recalled_on is none)
+  unrecalled.min_by(((id, it)) => {
+    due = it.recalled(calendar, today).due
+    (it.due < today, due, it.due - due, id[..])
+  })
+}
+
 // It's out, or it came back late and isn't settled. Any other loan's due date is final.
 pub fn Loan.may_be_put_off(self) -> Bool {
   day = @returned_on else return true

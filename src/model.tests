@@ -395,7 +395,9 @@ fn Model.compare_own_loans(self, campus: Campus, person: Person) {
   for thing in Thing.all {
     place = @stock[Int(thing)].place_of(person) else continue
     id = @stock[Int(thing)].line[place - 1].recall_id
-    expect shown.recalls.first_where(it => it.id == id).map(it => (it.place, it.whereabouts))
+    expect shown.recalls
+        .first_where(it => it.id == id)
+        .map(it => (it.place, it.lineup.whereabouts()))
       == (place, @whereabouts(thing))
   }
 }
@@ -406,7 +408,7 @@ fn Model.compare_catalog(self, campus: Campus, person: Person) {
     stock = @stock[Int(thing)]
     expect listings.any(it => it.id == stock.id) == not stock.is_retired
     shown = listings.first_where(it => it.id == stock.id) else continue
-    expect shown.whereabouts == @whereabouts(thing)
+    expect shown.lineup.whereabouts() == @whereabouts(thing)
     expect shown.offer.due == @due_if_recalled(thing).map(day => march(day))
     expect shown.line_length == stock.line.size and shown.my_place == stock.place_of(person)
   }

@@ -101,7 +101,8 @@ pub fn recalling_hides_others(
   proof maps_go_by_entries()
   proof finds_same_ids(user, db.recallers, other.recallers)
   proof finds_same_ids(user, db.first_recallers, other.first_recallers)
-  prove db.place_in_line(user, seen.value.item_id) == other.place_in_line(user, seen.value.item_id)
+  prove db.place_in_line(user, seen.value.model_id)
+    == other.place_in_line(user, seen.value.model_id)
 
   here: Answer<Text> = :shown(recalls.place(user, edit db, edit tx, seen)) catch e {
     answer(() => fail e)

@@ -8,8 +8,8 @@ import ./borrowing
 
 with scenarios
 
-pub fn recalling(item_id: Str, due: Int?) -> calls.ExportCall<Text> {
-  Server.recalls.place(Seen.of(Offer { item_id, due: due.map(day => march(day)) }))
+pub fn recalling(model_id: Str, due: Int?) -> calls.ExportCall<Text> {
+  Server.recalls.place(Seen.of(Offer { model_id, due: due.map(day => march(day)), shortens: true }))
 }
 
 fn held_for(campus: Campus) -> List<(Text, Day)> {

@@ -135,29 +135,47 @@ pub State is saved_state.Stored {
 
     kept_hold = tx.keeps_rule("a held copy is lent to nobody else", respects_holds(before, after))
     proved require kept_hold
+
+    kept_need = tx.keeps_rule(
+      "a loan is only recalled if its line isn't covered without it",
+      recalls_only_in_need(before, after, tx.now),
+    )
+    proved require kept_need
+
+    kept_model = tx.keeps_rule(
+      "an item isn't moved while it or its new model has a line",
+      moves_no_line(before, after),
+    )
+    proved require kept_model
   }
 
   // These are checked on every change, and on the rows that another release saved. Breaking one
-  // would make some queries panic for everyone.
+  // would strand someone in line, or make some queries panic for everyone.
   fn invariants(before: State, after: State, edit checks: saved_state.Checks) {
     has_recaller = after.recalls.all_changes(before.recalls, (id, _, _) => after.is_paired(id))
       and after.recallers.all_changes(before.recallers, (id, _, _) => after.is_paired(id))
     checks.guard_rule("a recall and its recaller are saved together", has_recaller)
 
-    is_served = after.recalls.all_old_rows(
-      before.recalls,
-      recall => after.serves_line(recall.model_id),
+    checks.guard_rule(
+      "a held copy is in, and is of the model that was recalled",
+      holds_are_real(before, after),
     )
+    checks.guard_rule(
+      "no copy is on the shelf while someone waits for one",
+      shelves_nothing_wanted(before, after),
+    )
+
+    is_served = after.recalls.all_old_rows(before.recalls, it => after.serves_line(it.model_id))
       and after.recalls.all_new_values(
         before.recalls,
-        recall => recall.model_id,
+        it => it.model_id,
         id => after.serves_line(id),
       )
-      and after.loans.all_changes(before.loans, (_, _, new_loan) => {
-        new_loan is some(loan) and after.serves_line(loan.item_id)
+      and after.items.all_changes(before.items, (id, old_item, _) => {
+        old_item is none or after.serves_line(after.model_of(id))
       })
 
-    checks.guard_rule("an item that has a line is either recalled or held", is_served)
+    checks.guard_rule("a model that has a line has a copy that's recalled or held", is_served)
   }
 }
 
@@ -165,10 +183,48 @@ fn State.is_paired(self, recall_id: Str) -> Bool {
   @recalls.has(recall_id) == @recallers.has(recall_id)
 }
 
-fn State.serves_line(self, item_id: Str) -> Bool {
-  first_id = @line_for(item_id).first() else return true
-  if @open_loan_of(item_id) is some((_, loan)) { return loan.recalled_on is not none }
-  @recall(first_id).hold is not none
+fn State.serves_line(self, model_id: Str) -> Bool {
+  @line_length(model_id) > @waiting_count(model_id)
+    or @line_length(model_id) == 0
+    or @copies_in_service(model_id).any(id => @open_loan_of(id)?.1.recalled_on is not none)
+}
+
+fn State.waiting_count(self, model_id: Str) -> Int { @recalls.count_by(it => it.waiting, model_id) }
+
+fn holds_are_real(before: State, after: State) -> Bool {
+  all_touched_copies(before, after, item_id => {
+    recall_id = after.recall_holding(item_id) else return true
+    after.items.get(item_id)?.is_retired == false
+      and after.open_loan_of(item_id) is none
+      and after.model_of(item_id) == after.recall(recall_id).model_id
+  })
+}
+
+// This can be broken by freeing a copy, or by leaving someone without a hold.
+fn shelves_nothing_wanted(before: State, after: State) -> Bool {
+  all_touched_copies(before, after, id => not after.is_wanted_on_shelf(id))
+    and after.recalls.all_new_values(
+      before.recalls,
+      it => (copy it.model_id, it.hold is none),
+      ((model_id, is_waiting)) => {
+        not is_waiting or not after.copies_of(model_id).any(id => after.is_wanted_on_shelf(id))
+      },
+    )
+}
+
+fn State.is_wanted_on_shelf(self, item_id: Str) -> Bool {
+  @waiting_count(@model_of(item_id)) > 0
+    and @items.get(item_id)?.is_retired == false
+    and @whereabouts(item_id) is :on_shelf
+}
+
+// Tests the id of each item that changed, or that has a loan or a hold that did.
+fn all_touched_copies(before: State, after: State, rule: fn(Text) -> Bool) -> Bool {
+  after.items.all_changes(before.items, (id, _, _) => rule(id))
+    and after.loans.all_changes(before.loans, (_, _, loan) => loan is some(it) and rule(it.item_id))
+    and after.recalls.all_changes(before.recalls, (_, old_recall, new_recall) => {
+      [old_recall?.hold, new_recall?.hold].all(hold => hold.map(it => rule(it.item_id)) else true)
+    })
 }
 
 // However an account is made, it's given its name in the same change.
@@ -185,6 +241,32 @@ fn respects_holds(before: State, after: State) -> Bool {
     (none, some(loan)) = (old_loan, new_loan) else return true
     recall_id = before.recall_holding(loan.item_id) else return true
     after.borrowers.get(id) == before.recallers.get(recall_id)
+  })
+}
+
+fn recalls_only_in_need(before: State, after: State, now: Moment) -> Bool {
+  today = after.today(now)
+  all_loan_edits(before, after, (_, was, loan) => {
+    loan.recalled_on == was.recalled_on or not after.is_covered_without(loan.item_id, today)
+  })
+}
+
+// Any such copy can serve anyone in line, so they can be matched if there are enough of them.
+pub fn State.is_covered_without(self, item_id: Str, today: Day) -> Bool {
+  model_id = @model_of(item_id)
+  @waiting_for(model_id).size <= @copies_in_service(model_id).count(id => {
+    id != item_id
+      and @open_loan_of(id) is some((_, loan))
+      and loan.recalled_on is not none
+      and loan.due >= today
+  })
+}
+
+fn moves_no_line(before: State, after: State) -> Bool {
+  after.items.all_changes(before.items, (id, old_item, new_item) => {
+    (some(was), some(item)) = (old_item, new_item) else return true
+    item.model == was.model
+      or (before.line_length(was.model_id(id)) == 0 and before.line_length(item.model_id(id)) == 0)
   })
 }
 
@@ -275,7 +357,8 @@ fn recalls_for_someone(before: State, after: State, now: Moment) -> Bool {
     person_id = after.first_recallers.get(id) else return false
     loan.recalled_on == today
       and loan.is_out()
-      and after.line_for(loan.item_id).any(recall_id => after.recallers.get(recall_id) == person_id)
+      and after.line_for(after.model_of(loan.item_id))
+        .any(recall_id => after.recallers.get(recall_id) == person_id)
   })
 }
 

@@ -51,10 +51,10 @@ pub fn Campus.open_loans(self) -> List<LoanSummary> {
   @sam.send(Server.desk.board()).loans.map(row => copy row.loan)
 }
 
-// Recalls an item as the catalog offers it, and returns the recall's id.
-pub fn recall(client: TestClient, item_id: Str) -> Text {
+// Recalls a model as the catalog offers it, and returns the recall's id.
+pub fn recall(client: TestClient, model_id: Str) -> Text {
   listings = client.send(Server.catalog.list()).listings
-  listing = listings.first_where(it => it.id == item_id) else panic("it isn't listed")
+  listing = listings.first_where(it => it.id == model_id) else panic("it isn't listed")
   client.send(Server.recalls.place(Seen.of(listing.offer)))
 }
 

@@ -15,7 +15,7 @@ import server/store
 import ../share/calendar { Calendar, Closure }
 import ../share/contact { Contact }
 import ../share/days { Day }
-import ../share/equipment { ItemDetails, ItemName, Whereabouts }
+import ../share/equipment { ItemDetails, ItemName, Lineup, ModelCopy, Whereabouts }
 import ../share/terms { Terms }
 import ./account
 import ./borrowing
@@ -41,9 +41,11 @@ pub data Item { details: ItemDetails, is_retired: Bool = false, model: Model? = 
 // An ungrouped item is a model of one, which has the item's own id.
 pub fn Item.model_id(self, own_id: Str) -> Text { @model?.id else own_id }
 
+// `in_service` only has the items that aren't retired, under their model's id.
 pub data ItemIndexes {
   tag: store.Index<Text>,
   model: store.Index<Text>,
+  in_service: store.Index<Text>,
   model_name: store.Index<Text>,
 }
 
@@ -51,6 +53,7 @@ pub ItemIndexes is store.Indexes<Text, Item> {
   fn add_keys(edit self, id: Text, item: Item) {
     @tag.add_unique(tag_key(item.details.tag))
     @model.add(item.model_id(id))
+    if not item.is_retired { @in_service.add(item.model_id(id)) }
     if item.model is some(model) { @model_name.add(unicode.name_key(model.name)) }
   }
 }
@@ -154,9 +157,22 @@ pub fn State.item(self, id: Str) -> Item {
   @items.get(id) else fail calls.not_found("There's no such item.")
 }
 
+pub fn State.model_of(self, item_id: Str) -> Text {
+  @items.get(item_id)?.model_id(item_id) else item_id
+}
+
 // The ids of a model's copies, including those that are retired.
 pub fn State.copies_of(self, model_id: Str) -> List<Text> {
   @items.all_with_key(it => it.model, model_id).keys()
+}
+
+pub fn State.copies_in_service(self, model_id: Str) -> List<Text> {
+  claim every id: Text {
+    result.has(id)
+      == (@items.row(id) is some(item) and not item.is_retired and item.model_id(id) == model_id)
+  }
+
+  @items.all_with_key(it => it.in_service, model_id).keys()
 }
 
 pub fn State.model_named(self, name: Str) -> Model? {
@@ -188,6 +204,11 @@ pub fn State.open_loan_of(self, item_id: Str) -> (Text, Loan)? {
   @loans.find(it => it.out, item_id)
 }
 
+// The open loans of a model's copies, apart from any that are retired, with their ids.
+pub fn State.open_loans_of(self, model_id: Str) -> List<(Text, Loan)> {
+  @copies_in_service(model_id).filter_map(id => @open_loan_of(id))
+}
+
 pub fn State.recall(self, id: Str) -> Recall {
   @recalls.get(id) else panic("a recall's id is checked before it's used")
 }
@@ -197,9 +218,31 @@ pub fn State.line_for(self, model_id: Str) -> List<Text> {
   @recalls.all_with_key(it => it.model, model_id).keys()
 }
 
-// The first in line who has no hold.
-pub fn State.first_waiting(self, model_id: Str) -> Text? {
-  @recalls.all_with_key(it => it.waiting, model_id).keys().first()
+pub fn State.line_length(self, model_id: Str) -> Int { @recalls.count_by(it => it.model, model_id) }
+
+// The part of the line that has no hold.
+pub fn State.waiting_for(self, model_id: Str) -> List<Text> {
+  claim every id: Text {
+    result.has(id)
+      == (@recalls.row(id) is some(recall) and recall.model_id == model_id and recall.hold is none)
+  }
+
+  @recalls.all_with_key(it => it.waiting, model_id).keys()
+}
+
+// How many people without a hold the model's recalled loans can serve.
+pub fn State.cover(self, model_id: Str, today: Day) -> Int {
+  @copies_in_service(model_id).count(id => @is_on_its_way(id, today))
+}
+
+pub fn State.is_on_its_way(self, item_id: Str, today: Day) -> Bool {
+  @open_loan_of(item_id) is some((_, loan)) and loan.recalled_on is not none and loan.due >= today
+}
+
+// The recall of the first person whom no loan covers. It's none if the line is covered.
+pub fn State.first_uncovered(self, model_id: Str, today: Day) -> Text? {
+  waiting = @waiting_for(model_id)
+  if waiting.is_empty() { none } else { waiting.get(@cover(model_id, today)) }
 }
 
 // The id of the recall that the copy is held for.
@@ -211,6 +254,16 @@ pub fn State.whereabouts(self, item_id: Str) -> Whereabouts {
   if @open_loan_of(item_id) is some((_, current)) { return :out(current.due) }
   (_, recall) = @recalls.find(it => it.held, item_id) else return :on_shelf
   :held(recall.hold?.until else panic("only a recall with a hold is in that index"))
+}
+
+pub fn State.model_copy(self, item_id: Str) -> ModelCopy {
+  ModelCopy { item: @item(item_id).details, whereabouts: @whereabouts(item_id) }
+}
+
+pub fn State.lineup(self, model_id: Str) -> Lineup {
+  ids = @copies_in_service(model_id)
+  if ids.is_empty() { fail calls.invalid("The desk no longer lends this item.") }
+  Lineup { model_name: @item(ids[0]).model?.name, copies: ids.map(id => @model_copy(id)) }
 }
 
 pub const database = saved_state.Database<State>.new()

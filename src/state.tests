@@ -46,7 +46,10 @@ fn broken_rule(
   before.items.insert("tripod", Item { details: ItemDetails { ..drill, tag: "TRI" } })
   before.add_loan("loan", borrower_id, from)
   before.add_recall("recall", "bo", bos_recall)
+  rule_broken_by(user_id, before, make_edit)
+}
 
+fn rule_broken_by(user_id: Str, before: State, make_edit: fn(edit State)) -> Text? {
   role: Role = match user_id {
     "ada" => :admin
     "sam" => :staff
@@ -387,17 +390,26 @@ test "a recall and its recaller are saved together" {
   expect broken_rule("cy", db => db.recalls.insert("second", recall)) == rule
 }
 
-test "an item that has a line is either recalled or held" {
-  mistake = each(0..4)
-  broken = broken_rule("sam", db => match mistake {
-    0 => db.add_recall("second", "cy", camera_recall)
-    1 => db.recalls.put("recall", recall)
-    2 => db.add_loan("another", "bo", Loan { ..drill_loan, item_id: "tripod" })
-    else => db.add_recall("second", "cy", Recall { ..recall, model_id: "drill" })
-  })
+test "a model that has a line has a copy that's recalled or held" {
+  rule = "a model that has a line has a copy that's recalled or held"
+  expect broken_rule("sam", db => db.add_recall("second", "cy", camera_recall)) == rule
 
-  rule = "an item that has a line is either recalled or held"
-  expect broken == rule
+  retired = Item { details: camera, is_retired: true }
+  expect broken_rule(
+    "sam",
+    recalled,
+    bos_recall: camera_recall,
+    db => db.items.put("camera", retired),
+  ) == rule
+}
+
+test "no copy is on the shelf while someone waits for one" {
+  rule = "no copy is on the shelf while someone waits for one"
+  expect broken_rule("sam", db => db.recalls.put("recall", recall)) == rule
+  expect broken_rule("sam", db => db.add_recall("second", "cy", Recall {
+    ..recall,
+    model_id: "drill",
+  })) == rule
 
   returned = Loan { ..recalled, returned_on: march(9) }
   expect broken_rule(
@@ -406,6 +418,73 @@ test "an item that has a line is either recalled or held" {
     bos_recall: camera_recall,
     db => db.loans.put("loan", returned),
   ) == rule
+
+  expect broken_rule("sam", recalled, bos_recall: camera_recall, db => add_twin(edit db)) == rule
+  passed_over = broken_rule("sam", db => {
+    db.add_recall("second", "cy", recall)
+    db.remove_recall("recall")
+  })
+
+  expect passed_over == rule
+}
+
+test "a held copy is in, and is of the model that was recalled" {
+  mistake = each(0..3)
+  broken = broken_rule("sam", db => match mistake {
+    0 => db.add_loan("another", "bo", Loan { ..drill_loan, item_id: "tripod" })
+    1 => db.items.put("tripod", Item {
+      details: ItemDetails { ..drill, tag: "TRI" },
+      is_retired: true,
+    })
+    else =>
+      db.recalls.put("recall", Recall { ..hold, hold: Hold { item_id: "drill", until: march(9) } })
+  })
+
+  expect broken == "a held copy is in, and is of the model that was recalled"
+}
+
+// This is a second copy of Ann's camera. No route would give a model an item's id.
+fn add_twin(edit db: State, is_retired: Bool = false) {
+  details = ItemDetails { ..camera, tag: "CAM-2" }
+  db.items.insert("twin", Item { details, is_retired, model: Model { id: "camera", name: "R6" } })
+}
+
+// The twin is out on a loan that's given, and Cy's recall is about to shorten Ann's too.
+fn rule_against_recalling_beside(twins_loan: Loan, is_retired: Bool, ahead: Int = 0) -> Text? {
+  var before = State {}
+  before.items.insert("camera", Item { details: camera })
+  add_twin(edit before, is_retired)
+  before.add_loan("loan", "ann", anns_loan)
+  before.add_loan("another", "bo", Loan { ..twins_loan, item_id: "twin" })
+  for number in 0..ahead { before.add_recall("{number}", "di", camera_recall) }
+  rule_broken_by("cy", before, db => {
+    db.add_recall("second", "cy", camera_recall)
+    db.loans.put("loan", forced(recalled, 22))
+    db.set_first_recaller("loan", "cy")
+  })
+}
+
+test "a loan is only recalled if its line isn't covered without it" {
+  due_today = Loan { ..recalled, due: march(9) }
+  expect rule_against_recalling_beside(each(recalled, due_today), false)
+    == "a loan is only recalled if its line isn't covered without it"
+  expect rule_against_recalling_beside(recalled, false, ahead: 1) is none
+  expect rule_against_recalling_beside(recalled, true) is none
+  expect rule_against_recalling_beside(anns_loan, false) is none
+  expect rule_against_recalling_beside(Loan { ..recalled, due: march(8) }, false) is none
+}
+
+fn rule_against_moving(item_id: Str, model_id: Str) -> Text? {
+  broken_rule("sam", db => {
+    _ = db.items.update(item_id, item => { item.model = Model { id: model_id, name: "Kit" } })
+  })
+}
+
+test "an item isn't moved while it or its new model has a line" {
+  rule = "an item isn't moved while it or its new model has a line"
+  expect rule_against_moving("drill", "kit") is none
+  expect rule_against_moving("tripod", "kit") == rule
+  expect rule_against_moving("drill", "tripod") == rule
 }
 
 test "a recall that was saved before there were models is for its item, and keeps its hold" {

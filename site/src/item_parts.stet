@@ -1,7 +1,7 @@
 // How an item is shown wherever it's listed.
 import icons { Icon }
 import ../../share/days { Day, day_name }
-import ../../share/equipment { Category, ItemDetails, Whereabouts }
+import ../../share/equipment { Category, ItemDetails, Lineup, Whereabouts }
 import ../../src/inventory { Status }
 
 table icon_of(category: Category) -> icons.Drawing {
@@ -18,11 +18,27 @@ pub view CategoryTile(category: Category) {
 }
 
 pub view ItemLabel(item: ItemDetails) {
+  <Label category={item.category} name={item.name} detail={item.tag}/>
+}
+
+pub view ModelLabel(lineup: Lineup) {
+  if lineup.model_name is some(name) {
+    <Label
+      category={lineup.copies[0].item.category}
+      name={name}
+      detail={lineup.copies.size.with_noun("copy", "copies")}
+    />
+  } else {
+    <ItemLabel item={lineup.copies[0].item}/>
+  }
+}
+
+view Label(category: Category, name: Str, detail: Str) {
   <span class="item-label">
-    <CategoryTile category={item.category}/>
+    <CategoryTile category={category}/>
     <span>
-      <span class="item-name">{item.name}</span>
-      <small class="tag">{item.tag}</small>
+      <span class="item-name">{name}</span>
+      <small class="tag">{detail}</small>
     </span>
   </span>
 }

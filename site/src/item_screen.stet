@@ -47,7 +47,7 @@ view ItemScreen(id: Text) at "/inventory/{id}" in Shell {
   if not @file.line.is_empty() {
     <section>
       <h2>"Waiting for it"</h2>
-      <ol class="list">
+      <ol class="list holds">
         for waiter in @file.line { <WaiterRow waiter={waiter}/> }
       </ol>
     </section>
@@ -91,6 +91,9 @@ view WaiterRow(waiter: Waiter) {
 
   <li>
     <div>{@person}<small>"Recalled it on {full_date(waiter.since)}"</small></div>
+    if waiter.held is some(held) {
+      <span class="status warning">"{held.tag} is held until {full_date(held.until)}"</span>
+    }
     <button
       class="small"
       aria-label="Remove {@person}"

@@ -7,7 +7,7 @@ import ../../src/borrowing { OwnRecall }
 import ../../src/recalls
 import ../../src/schedule
 import ../../src/summaries { LoanSummary }
-import ./item_parts { ItemLabel, WhereaboutsStatus }
+import ./item_parts { ItemLabel, ModelLabel, WhereaboutsStatus }
 import ./layout { Stat }
 import ./loan_card { LoanCard }
 import ./loan_parts { LoanCell }
@@ -56,19 +56,20 @@ view LoansScreen() at "/loans" in Shell {
 
 view RecallRow(recall: OwnRecall, today: Day) {
   <li>
-    <div><ItemLabel item={recall.item}/></div>
-    if recall.place == 1 and recall.whereabouts is :held(until) {
+    if recall.held is some(held) and held.whereabouts is :held(until) {
+      <div><ItemLabel item={held.item}/></div>
       <p class="badge success">"Ready! Pick it up by {day_name(until, today)}"</p>
     } else {
-      <WhereaboutsStatus whereabouts={recall.whereabouts} today={today}/>
+      <div><ModelLabel lineup={recall.lineup}/></div>
+      <WhereaboutsStatus whereabouts={recall.lineup.whereabouts()} today={today}/>
       <p class="badge">"No. {recall.place} in line"</p>
     }
     <button
       class="small"
-      aria-label="Cancel your recall of {recall.item.tag}"
+      aria-label="Cancel your recall of {recall.lineup.short_name()}"
       on.click={
         is_sure = await dialog.confirm(
-          "Give up your place for {recall.item.name}?",
+          "Give up your place for {recall.lineup.name()}?",
           accept: "Cancel recall",
           decline: "Keep my place",
           is_destructive: true,

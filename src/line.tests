@@ -1,0 +1,261 @@
+// Scenes in which several cameras are copies of one model, and so share a line.
+import calls { Edit }
+import tasks
+import test_tabs { css }
+import server/scenarios { checkpoint }
+import ../share/days { date_of, march }
+import ../share/equipment { ItemDetails }
+import ../share/terms { Terms }
+import ./borrowing
+import ./catalog
+import ./desk
+import ./inventory { camera }
+import ./letters { subjects }
+import ./main { play }
+import ./policy
+import ./recalls { recalling }
+import ./scene { Campus, Student, pass_days, recall, student }
+
+with scenarios
+
+// Ann, Bo and Cy borrow the copies. The four others have borrowed nothing.
+data Fleet {
+  campus: Campus,
+  model_id: Text,
+  copies: List<Text>,
+  loans: List<Text> = [],
+  alma: Student,
+  bert: Student,
+  cleo: Student,
+  dirk: Student,
+}
+
+// Groups CAM-1 and so on as one model, and lends the first of them until those days of March.
+fn Fleet.new(size: Int, lent_until: [Int]) -> Fleet {
+  campus = Campus()
+  var copies: List<Text> = [campus.camera]
+  for number in 2..=size { copies.push(add_camera(campus, number)) }
+  for id in copies { campus.sam.send(Server.inventory.group(id, "R6 body")) }
+
+  var fleet = Fleet {
+    campus,
+    model_id: campus.sam.send(Server.catalog.list()).listings[0].id,
+    copies,
+    alma: student("alma"),
+    bert: student("bert"),
+    cleo: student("cleo"),
+    dirk: student("dirk"),
+  }
+
+  for at, until in lent_until {
+    fleet.loans.push(campus.lend(copies[at], [campus.ann, campus.bo, campus.cy][at], until))
+  }
+
+  fleet
+}
+
+fn add_camera(campus: Campus, number: Int) -> Text {
+  campus.sam.send(Server.inventory.add(ItemDetails { ..camera, tag: "CAM-{number}" }))
+}
+
+fn Fleet.recall(self, who: Student) -> Text { recall(who.client, @model_id) }
+
+// The day of March on which each open loan is due, in the order of their checkouts.
+fn Fleet.dues(self) -> List<Int> { @campus.open_loans().map(it => it.due - march(0)) }
+
+// Whose recall each of those counts as.
+fn Fleet.recallers(self) -> List<Text> {
+  @campus.sam.send(Server.desk.board()).loans.map(it => Text(it.recalled_by?.name else "nobody"))
+}
+
+fn Fleet.holds(self) -> List<Text> {
+  @campus.sam.send(Server.desk.board()).holds
+    .map(it => "{it.item.tag} for {it.person.name} until {it.until - march(0)}")
+}
+
+fn Fleet.shelf(self) -> List<Text> {
+  file = @campus.sam.send(Server.inventory.item_file(@copies[0]))
+  file.copies.filter(it => it.status is :on_shelf).map(it => Text(it.details.tag))
+}
+
+test "a model has one card, and can't be recalled while a copy is on the shelf" with test_tabs {
+  play(() => {
+    fleet = Fleet(2, [29])
+    _ = add_camera(fleet.campus, 9)
+    tab = fleet.alma.client.open_tab("/equipment?category=camera")
+    expect tab.texts(css(".item-label")) == ["Canon R6 CAM-9", "R6 body 2 copies"]
+    expect tab.texts(css(".counts")) == ["1 on the shelf, 1 out, 0 held"]
+    expect tab.is_visible("Another is due Mon, Mar 29") and not tab.is_visible("Recall R6 body")
+    tab.type("Search", each("body", "cam-2"))
+    expect tab.texts(css(".item-name")) == ["R6 body"]
+
+    expect fleet.recall(fleet.alma) fails e and e.message.contains("on the shelf")
+    expect fleet.alma.client.send(recalling(fleet.copies[0], 8)) fails e and e.kind is :not_found
+    expect fleet.dues() == [29]
+  })
+}
+
+test "each recall shortens the one loan that would be back soonest, and loses least"
+    with test_tabs {
+  play(() => {
+    fleet = Fleet(3, [29, 22])
+    pass_days(3)
+    _ = fleet.campus.lend(fleet.copies[2], fleet.campus.cy, until: 12)
+    expect fleet.recall(fleet.campus.ann) fails e and e.message == "You have this item yourself."
+
+    tab = fleet.alma.client.open_tab("/equipment")
+    expect tab.is_visible("0 on the shelf, 3 out, 0 held") and tab.is_visible("Due Fri, Mar 12")
+    scenarios.wait(10s)
+    since = checkpoint()
+    tab.click("Recall R6 body")
+    expect tab.has_text(
+      css("dialog"),
+      "That brings one copy's due date forward to Mon, Mar 8. You'd be first in line.",
+    )
+    tab.click("Recall it")
+    expect fleet.dues() == [29, 8, 12]
+    expect ["ann", "bo", "cy"].map(name => subjects(since, name).join(", "))
+      == ["", "Canon R6 is now due Mon, Mar 8", ""]
+    expect fleet.recall(fleet.alma) fails e and e.message == "You've already recalled this item."
+
+    _ = fleet.recall(fleet.bert)
+    expect fleet.dues() == [8, 8, 12]
+    _ = fleet.recall(fleet.cleo)
+    expect fleet.dues() == [8, 8, 11]
+
+    last = fleet.dirk.client.open_tab("/equipment")
+    last.click("Recall R6 body")
+    expect last.has_text(css("dialog"), "your recall wouldn't shorten any loan.")
+    expect last.has_text(css("dialog"), "so you'd be no. 4.")
+    last.click("Recall it")
+    expect last.is_visible("You're no. 4") and last.is_visible("4 in line")
+    expect fleet.dues() == [8, 8, 11] and fleet.recallers() == ["bert", "alma", "cleo"]
+  })
+}
+
+test "a recalled loan covers whoever is in line, and keeps its date if another copy serves them" {
+  play(() => {
+    fleet = Fleet(3, [29, 29, 29])
+    fleet.alma.client.send(Server.recalls.cancel(fleet.recall(fleet.alma)))
+    _ = fleet.recall(fleet.alma)
+    expect fleet.dues() == [8, 29, 29]
+    renewing = Server.borrowing.renew(fleet.loans[1], calls.Seen.of(march(29)))
+    expect "{date_of(fleet.campus.bo.client.send(renewing))}" == "2027-04-26"
+
+    pass_days(1)
+    fleet.campus.take_back(fleet.loans[2])
+    expect fleet.holds() == ["CAM-3 for alma until 5"] and fleet.dues() == [8, 57]
+    fleet.campus.take_back(fleet.loans[0])
+    expect fleet.shelf() == ["CAM-1"]
+  })
+}
+
+test "each hold has its own copy and last day, and a pickup is recalled if someone isn't covered"
+    with test_tabs {
+  play(() => {
+    fleet = Fleet(2, [29, 29])
+    campus = fleet.campus
+    for who in [fleet.alma, fleet.bert, fleet.cleo] { _ = fleet.recall(who) }
+    expect fleet.dues() == [8, 8]
+    for loan_id in fleet.loans.reversed() {
+      pass_days(1)
+      campus.take_back(loan_id)
+    }
+
+    expect fleet.holds() == ["CAM-2 for alma until 5", "CAM-1 for bert until 8"]
+    expect campus.sam.open_tab("/inventory/{campus.camera}").texts(css("ol.list .status"))
+      == ["CAM-2 is held until Mar 5, 2027", "CAM-1 is held until Mar 8, 2027"]
+    expect fleet.bert.client.open_tab("/loans").texts(css(".holds li"))
+      == ["Canon R6 CAM-1 Ready! Pick it up by Mon, Mar 8 Cancel"]
+    expect fleet.cleo.client.open_tab("/loans").texts(css(".holds li"))
+      == ["R6 body 2 copies Held until Fri, Mar 5 No. 3 in line Cancel"]
+    expect fleet.dirk.client.open_tab("/equipment").is_visible("0 on the shelf, 0 out, 2 held")
+
+    expect campus.lend(fleet.copies[1], fleet.bert) fails e and e.message.contains("held for alma")
+    _ = campus.lend(fleet.copies[0], fleet.bert, until: 31)
+    expect fleet.dues() == [10] and fleet.recallers() == ["cleo"]
+
+    pass_days(3)
+    scenarios.wait(5s)
+    expect fleet.holds() == ["CAM-2 for cleo until 9"]
+  })
+}
+
+test "a pickup recalls another loan in its place, if that would be back sooner" {
+  play(() => {
+    fleet = Fleet(3, [29, 29, 29])
+    for who in [fleet.alma, fleet.bert] { _ = fleet.recall(who) }
+    pass_days(8)
+    fleet.campus.take_back(fleet.loans[0])
+    scenarios.wait(10s)
+
+    // CAM-2 is overdue, so it no longer covers Bert.
+    since = checkpoint()
+    _ = fleet.campus.lend(fleet.copies[0], fleet.alma)
+    expect fleet.dues() == [8, 12, 29] and fleet.recallers() == ["bert", "bert", "nobody"]
+    expect subjects(since, "cy") == ["Canon R6 is now due Fri, Mar 12"]
+    expect subjects(since, "alma") == ["You've borrowed Canon R6"]
+  })
+}
+
+test "an item can't be moved into or out of a model that has a line" {
+  play(() => {
+    fleet = Fleet(2, [29, 29])
+    (sam, drill) = (fleet.campus.sam, fleet.campus.drill)
+    recall_id = fleet.recall(fleet.alma)
+    expect sam.send(Server.inventory.ungroup(fleet.copies[1])) fails e and e.kind is :invalid
+    expect sam.send(Server.inventory.group(drill, "R6 body")) fails e and e.kind is :invalid
+
+    // An ungrouped item is a model of one.
+    _ = fleet.campus.lend(drill, fleet.campus.cy)
+    _ = recall(fleet.bert.client, drill)
+    expect sam.send(Server.inventory.group(drill, "Drills")) fails e and e.kind is :invalid
+
+    sam.send(Server.recalls.cancel(recall_id))
+    sam.send(Server.inventory.ungroup(fleet.copies[1]))
+  })
+}
+
+test "a model counts once toward the limit, until the loan that was shortened is due" {
+  play(() => {
+    fleet = Fleet(2, [29, 29])
+    (campus, alma) = (fleet.campus, fleet.alma.client)
+    _ = campus.sam.send(Server.policy.set_terms(Edit.of(Terms {}, Terms { recall_limit: 1 })))
+    _ = campus.lend(campus.drill, campus.cy)
+    for _ in 0..2 {
+      alma.send(Server.recalls.cancel(fleet.recall(fleet.alma)))
+      expect recall(alma, campus.drill) fails e and e.message.contains("only have 1 recall")
+    }
+
+    pass_days(7)
+    expect recall(alma, campus.drill) fails e and e.message.contains("only have 1 recall")
+    pass_days(1)
+    _ = recall(alma, campus.drill)
+  })
+}
+
+test "a recall is refused if it would now shorten a loan, and its student was told it wouldn't" {
+  play(() => {
+    fleet = Fleet(2, [29, 29])
+    fleet.alma.client.send(Server.recalls.cancel(fleet.recall(fleet.alma)))
+    offer = copy fleet.cleo.client.send(Server.catalog.list()).listings[0].offer
+    _ = fleet.recall(fleet.bert)
+    expect fleet.cleo.client.send(Server.recalls.place(calls.Seen.of(offer))) fails e
+      and e.code == "changed_elsewhere"
+    expect fleet.dues() == [8, 29]
+  })
+}
+
+test "two recalls at the same time shorten two loans, and two returns then make two holds" {
+  play(() => {
+    fleet = Fleet(3, [29, 29, 29])
+    replies = simulate(only: [], () => tasks.map_index(2, i => {
+      [fleet.alma, fleet.bert][i].client.post_call(recalling(fleet.model_id, 8))
+    }))
+
+    expect replies.all(reply => reply.status() == 200) and fleet.dues() == [8, 8, 29]
+    _ = tasks.map_index(2, i => fleet.campus.sam.post_call(Server.desk.take_back(fleet.loans[i])))
+    holds = fleet.campus.sam.send(Server.desk.board()).holds
+    expect holds.map(it => Text(it.item.tag)).sorted() == ["CAM-1", "CAM-2"]
+  })
+}
