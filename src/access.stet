@@ -79,6 +79,10 @@ pub fn State.recaller_of(self, _staff: Staff, recall_id: Str) -> Text {
   @recallers.get(recall_id) else panic("a recall is saved with its recaller")
 }
 
+pub fn State.held_for(self, staff: Staff, accounts: Members, item_id: Str) -> Contact? {
+  @contact_of(staff, accounts, @recaller_of(staff, try @recall_holding(item_id)))
+}
+
 pub fn State.recall_ids_of(self, _staff: Staff, person_id: Str) -> List<Text> {
   ids_of(@recallers, person_id)
 }
@@ -156,6 +160,8 @@ pub fn State.is_still_true(self, envelope: Envelope) -> Bool {
       and @borrowers.get(loan_id) == envelope.person_id
       and loan.due == day
     :held(item_id, until) => @hold_for(envelope.person_id, item_id)?.until == until
+    :hold_lost(recall_id, item_id) =>
+      @recalls.get(recall_id) is some(recall) and recall.hold?.item_id != item_id
     // An item that was a model of one may have been grouped since.
     :out_of_line(id) => @recall_by(envelope.person_id, @model_of(id)) is none
   }

@@ -168,7 +168,6 @@ export mutation take_back(staff: Staff, edit db: State, edit tx: Tx, loan_id: Te
   line.offer_copy(edit db, edit tx, saved.item_id)
   Returned {
     fee: saved.late_fee(db.item(saved.item_id).details.price, today),
-    hold_for: db.recall_holding(saved.item_id)
-      .map(id => db.contact_of(staff, tx.members, db.recaller_of(staff, id))),
+    hold_for: db.held_for(staff, tx.members, saved.item_id),
   }
 }

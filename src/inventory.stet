@@ -108,15 +108,34 @@ export mutation retire(
   seen_line: Seen<List<Waiter>>,
 ) {
   seen_line.check_unchanged(waiters(db, staff, tx.members, id))
-  db.items.put(id, Item { ..db.item(id), is_retired: true })
-  for recall_id in db.line_for(id) {
-    line.explain_end(db, edit tx, recall_id, "The desk no longer lends this item.")
-    db.remove_recall(recall_id)
+  saved = db.item(id)
+  if saved.is_retired { return }
+
+  db.items.put(id, Item { ..saved, is_retired: true })
+  model_id = saved.model_id(id)
+  if db.copies_in_service(model_id).is_empty() {
+    for recall_id in db.line_for(model_id) {
+      line.explain_end(db, edit tx, recall_id, "The desk no longer lends this item.")
+      db.remove_recall(recall_id)
+    }
+  } else {
+    line.replace_held_copy(edit db, edit tx, id)
+    cover_line(edit db, edit tx, staff, model_id)
   }
 }
 
-export mutation restore(_: Staff, edit db: State, id: Text) {
-  db.items.put(id, Item { ..db.item(id), is_retired: false })
+export mutation restore(staff: Staff, edit db: State, edit tx: Tx, id: Text) {
+  saved = db.item(id)
+  if not saved.is_retired { return }
+
+  db.items.put(id, Item { ..saved, is_retired: false })
+  line.offer_copy(edit db, edit tx, id)
+  cover_line(edit db, edit tx, staff, saved.model_id(id))
+}
+
+fn cover_line(edit db: State, edit tx: Tx, staff: Staff, model_id: Str) {
+  loan_id = line.recall_for_uncovered(edit db, staff, model_id, db.today(tx.now)) else return
+  line.tell_of_recall(db, edit tx, loan_id)
 }
 
 fn check_tag_is_free(db: State, item_id: Str, tag: Str) {
@@ -139,6 +158,24 @@ export mutation group(_: Staff, edit db: State, edit tx: Tx, id: Text, name: Ite
 }
 
 export mutation ungroup(_: Staff, edit db: State, id: Text) { move_item(edit db, id, none) }
+
+pub data Added { item_id: Text, hold_for: Contact? }
+
+// This takes the model's name and not one of its copies, which might have been taken out since.
+export mutation add_copy(
+  staff: Staff,
+  edit db: State,
+  edit tx: Tx,
+  model_name: Text,
+  details: ItemDetails,
+) -> Added {
+  model = db.model_named(model_name) else fail calls.not_found("There's no such model.")
+  item_id = tx.new_id()
+  check_tag_is_free(db, item_id, details.tag)
+  db.items.insert(item_id, Item { details, model })
+  line.offer_copy(edit db, edit tx, item_id)
+  Added { item_id, hold_for: db.held_for(staff, tx.members, item_id) }
+}
 
 fn move_item(edit db: State, id: Str, model: Model?) {
   saved = db.item(id)

@@ -11,6 +11,7 @@ pub type News =
   | due(item_id: Text, day: Day)
   | held(item_id: Text, until: Day)
   | out_of_line(item_id: Text)  // This id is a model's.
+  | hold_lost(recall_id: Text, item_id: Text)
 
 pub data Letter { news: News, subject: Text, text: Text }
 
@@ -63,6 +64,14 @@ pub fn held(item: Item, hold: Hold, today: Day) -> Letter {
     news: :held(hold.item_id, hold.until),
     subject: "{item.details.name} is ready for you",
     text: "We're holding {item.details.title()} at the desk until {day_name(hold.until, today)}.",
+  }
+}
+
+pub fn hold_lost(item: Item, recall_id: Str, item_id: Str) -> Letter {
+  Letter {
+    news: :hold_lost(recall_id, item_id),
+    subject: "{item.details.title()} is no longer held for you",
+    text: "The desk has retired that copy. You keep your place in line for another.",
   }
 }
 

@@ -47,6 +47,18 @@ fn hold(edit db: State, edit tx: Tx, recall_id: Str, item_id: Str, at_least_unti
   db.mail_recaller(edit tx, recall_id, letters.held(db.item(item_id), held, db.today(tx.now)))
 }
 
+// If a copy that has just been retired was held, its person waits for another, or gets it at once.
+pub fn replace_held_copy(edit db: State, edit tx: Tx, item_id: Str) {
+  recall_id = db.recall_holding(item_id) else return
+  recall = db.recall(recall_id)
+  db.recalls.put(recall_id, Recall { ..recall, hold: none })
+  db.mail_recaller(edit tx, recall_id, letters.hold_lost(db.item(item_id), recall_id, item_id))
+
+  copy_ids = db.copies_in_service(recall.model_id)
+  spare_id = copy_ids.first_where(id => db.whereabouts(id) is :on_shelf) else return
+  offer_copy(edit db, edit tx, spare_id)
+}
+
 // Call this before removing a recall that its owner didn't cancel.
 pub fn explain_end(db: State, edit tx: Tx, recall_id: Str, why: Str) {
   recall = db.recall(recall_id)

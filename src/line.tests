@@ -1,8 +1,8 @@
 // Scenes in which several cameras are copies of one model, and so share a line.
-import calls { Edit }
+import calls { Edit, Seen }
 import tasks
 import test_tabs { css }
-import server/scenarios { checkpoint }
+import server/scenarios { checkpoint, set_peer }
 import ../share/days { date_of, march }
 import ../share/equipment { ItemDetails }
 import ../share/terms { Terms }
@@ -139,7 +139,7 @@ test "a recalled loan covers whoever is in line, and keeps its date if another c
     fleet.alma.client.send(Server.recalls.cancel(fleet.recall(fleet.alma)))
     _ = fleet.recall(fleet.alma)
     expect fleet.dues() == [8, 29, 29]
-    renewing = Server.borrowing.renew(fleet.loans[1], calls.Seen.of(march(29)))
+    renewing = Server.borrowing.renew(fleet.loans[1], Seen.of(march(29)))
     expect "{date_of(fleet.campus.bo.client.send(renewing))}" == "2027-04-26"
 
     pass_days(1)
@@ -240,7 +240,7 @@ test "a recall is refused if it would now shorten a loan, and its student was to
     fleet.alma.client.send(Server.recalls.cancel(fleet.recall(fleet.alma)))
     offer = copy fleet.cleo.client.send(Server.catalog.list()).listings[0].offer
     _ = fleet.recall(fleet.bert)
-    expect fleet.cleo.client.send(Server.recalls.place(calls.Seen.of(offer))) fails e
+    expect fleet.cleo.client.send(Server.recalls.place(Seen.of(offer))) fails e
       and e.code == "changed_elsewhere"
     expect fleet.dues() == [8, 29]
   })
@@ -257,5 +257,120 @@ test "two recalls at the same time shorten two loans, and two returns then make 
     _ = tasks.map_index(2, i => fleet.campus.sam.post_call(Server.desk.take_back(fleet.loans[i])))
     holds = fleet.campus.sam.send(Server.desk.board()).holds
     expect holds.map(it => Text(it.item.tag)).sorted() == ["CAM-1", "CAM-2"]
+  })
+}
+
+// ## Adding, retiring and restoring copies
+
+fn Fleet.retire(self, at: Int) {
+  line = @campus.sam.send(Server.inventory.item_file(@copies[at])).line
+  @campus.sam.send(Server.inventory.retire(@copies[at], Seen.of(line)))
+}
+
+fn Fleet.restore(self, at: Int) { @campus.sam.send(Server.inventory.restore(@copies[at])) }
+
+fn place_of(who: Student) -> Int? {
+  who.client.send(Server.borrowing.mine()).recalls.first()?.place
+}
+
+test "a new copy is held for the line, and is freed if its person takes one from the shelf"
+    with test_tabs {
+  play(() => {
+    fleet = Fleet(2, [29, 29])
+    campus = fleet.campus
+    for who in [fleet.alma, fleet.bert] { _ = fleet.recall(who) }
+    pass_days(1)
+    campus.take_back(fleet.loans[0])
+    _ = campus.lend(fleet.copies[0], fleet.alma, until: 30)
+    expect fleet.dues() == [8, 30] and fleet.recallers() == ["bert", "nobody"]
+
+    tab = campus.sam.open_tab("/inventory/{campus.camera}")
+    tab.click("Add a copy")
+    expect tab.value("Name") == "Canon R6" and tab.value("Tag") == ""
+    tab.type("Tag", "CAM-3")
+    tab.click("Add")
+    expect tab.is_visible("Set it aside for bert (bert@example.com), who recalled it.")
+    expect fleet.holds() == ["CAM-3 for bert until 5"]
+
+    campus.take_back(fleet.loans[1])
+    expect fleet.shelf() == ["CAM-2"]
+    _ = campus.lend(fleet.copies[1], fleet.bert)
+    expect place_of(fleet.bert) is none and fleet.shelf() == ["CAM-3"]
+  })
+}
+
+test "retiring a held copy keeps its person's place, and only the last copy ends the line" {
+  play(() => {
+    fleet = Fleet(2, [29, 29])
+    _ = fleet.recall(fleet.alma)
+    expect fleet.dues() == [8, 29]
+    pass_days(1)
+    fleet.campus.take_back(fleet.loans[0])
+    scenarios.wait(10s)
+
+    var since = checkpoint()
+    fleet.retire(0)
+    expect subjects(since, "alma") == ["Canon R6 (CAM-1) is no longer held for you"]
+    expect subjects(since, "bo") == ["Canon R6 is now due Mon, Mar 8"]
+    expect place_of(fleet.alma) == 1 and fleet.holds().is_empty()
+    expect fleet.dues() == [8] and fleet.recallers() == ["alma"]
+
+    since = checkpoint()
+    fleet.retire(1)
+    expect subjects(since, "alma") == ["Your recall of R6 body has ended"]
+    expect place_of(fleet.alma) is none and fleet.dues() == [8]
+  })
+}
+
+test "someone whose held copy is retired gets one from the shelf, if there is one" {
+  play(() => {
+    fleet = Fleet(2, [29, 29])
+    _ = fleet.recall(fleet.alma)
+    for loan_id in fleet.loans { fleet.campus.take_back(loan_id) }
+    pass_days(1)
+    fleet.retire(0)
+    expect fleet.holds() == ["CAM-2 for alma until 5"] and fleet.shelf().is_empty()
+  })
+}
+
+test "a restored copy is held for the line, and a letter about its retirement is then dropped" {
+  play(() => {
+    fleet = Fleet(2, [29, 29])
+    _ = fleet.recall(fleet.alma)
+    set_peer("smtp", :down)
+    fleet.campus.take_back(fleet.loans[0])
+    fleet.retire(0)
+    pass_days(1)
+    fleet.restore(0)
+    expect fleet.holds() == ["CAM-1 for alma until 5"]
+
+    since = checkpoint()
+    set_peer("smtp", :ok)
+    scenarios.wait(20m)
+    expect subjects(since, "alma") == ["Canon R6 is ready for you"]
+  })
+}
+
+test "a retired copy's loan is only recalled once it's restored" {
+  play(() => {
+    fleet = Fleet(2, [29, 29])
+    fleet.retire(0)
+    expect fleet.recall(fleet.campus.ann) fails e and e.message == "You have this item yourself."
+    for who in [fleet.alma, fleet.bert] { _ = fleet.recall(who) }
+    expect fleet.dues() == [29, 8]
+    fleet.restore(0)
+    expect fleet.dues() == [8, 8] and fleet.recallers() == ["bert", "alma"]
+  })
+}
+
+test "retiring or restoring a copy a second time recalls nothing" {
+  play(() => {
+    fleet = Fleet(3, [29, 29, 29])
+    fleet.retire(2)
+    _ = fleet.recall(fleet.alma)
+    pass_days(8)
+    fleet.retire(2)
+    fleet.restore(1)
+    expect fleet.dues() == [8, 29, 29]
   })
 }

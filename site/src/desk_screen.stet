@@ -11,7 +11,7 @@ import ../../src/desk { Choice, Hold }
 import ../../src/policy
 import ../../src/summaries { LoanRow }
 import ./checkout_dialog { CheckoutDialog }
-import ./item_parts { ItemLabel }
+import ./item_parts { ItemLabel, announce_hold }
 import ./layout { Stat }
 import ./loan_parts { LoanRowCell }
 import ./shell { Shell }
@@ -147,13 +147,7 @@ pub view ReturnButton(row: LoanRow) {
       toasts.show("Returned, with nothing to pay.", kind: :success)
     }
 
-    if returned.hold_for is some(person) {
-      toasts.show(
-        "Set it aside for {person.label()}, who recalled it.",
-        kind: :warning,
-        duration: 15s,
-      )
-    }
+    if returned.hold_for is some(person) { announce_hold(person) }
   }
 
   <button class="small" aria-label="Return {row.loan.item.tag}" on.click={take_back()}>

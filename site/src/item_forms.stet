@@ -2,8 +2,10 @@
 import editing { Draft }
 import widgets/dialog
 import widgets/toasts
+import ../../share/contact { Contact }
 import ../../share/equipment { Category, ItemDetails }
 import ../../src/inventory
+import ./item_parts { announce_hold }
 import ./layout { Field }
 
 pub view NewItemDialog(on.close) {
@@ -28,6 +30,44 @@ pub view NewItemDialog(on.close) {
       </footer>
     </form>
   </dialog.Dialog>
+}
+
+// The form starts from one of the model's copies, apart from its tag.
+pub view NewCopyDialog(model_name: Text, like: ItemDetails, on.close) {
+  var draft = Draft<ItemDetails>.blank().preset(blank => {
+    blank.name.set(like.name)
+    blank.category.set(like.category)
+    blank.description.set(like.description)
+    blank.price.set(like.price)
+    blank.daily_fee.set(like.daily_fee)
+  })
+
+  <dialog.Dialog aria-label="New copy" on.close={on.close()}>
+    <form
+      edits={edit @draft}
+      key={model_name}
+      on.submit={
+        announce((await Server.inventory.add_copy(model_name, form)).hold_for)
+        form.reset()
+        await on.close()
+      }
+    >
+      <h2>"New copy of {model_name}"</h2>
+      <ItemFields item={edit @draft}/>
+      <footer>
+        <button type="button" on.click={on.close()}>"Cancel"</button>
+        <button class="primary">"Add"</button>
+      </footer>
+    </form>
+  </dialog.Dialog>
+}
+
+fn announce(hold_for: Contact?) {
+  if hold_for is some(person) {
+    announce_hold(person)
+  } else {
+    toasts.show("The copy is on the shelf.", kind: :success)
+  }
 }
 
 pub view EditItemDialog(id: Text, details: ItemDetails, on.close) {

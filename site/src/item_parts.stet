@@ -1,5 +1,7 @@
 // How an item is shown wherever it's listed.
 import icons { Icon }
+import widgets/toasts
+import ../../share/contact { Contact }
 import ../../share/days { Day, day_name }
 import ../../share/equipment { Category, ItemDetails, Lineup, Whereabouts }
 import ../../src/inventory { Status }
@@ -68,4 +70,8 @@ pub view StockStatus(status: Status) {
   >
     {status_label(status)}
   </span>
+}
+
+pub fn announce_hold(person: Contact) {
+  toasts.show("Set it aside for {person.label()}, who recalled it.", kind: :warning, duration: 15s)
 }

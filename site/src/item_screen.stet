@@ -68,7 +68,13 @@ view RetireButton(file: ItemFile) {
   action retire() {
     skip if running
 
-    detail = "It leaves the catalog, and any recalls of it are canceled. Its history stays."
+    recalls: Str = if file.stock.model is none {
+      "any recalls of it are canceled"
+    } else {
+      "its line waits for another copy, or is canceled if this is the last"
+    }
+
+    detail = "It leaves the catalog, and {recalls}. Its history stays."
     if await dialog.confirm(
       "Retire this item?",
       detail: detail,

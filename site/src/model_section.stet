@@ -3,16 +3,19 @@ import text_search
 import widgets/combobox
 import widgets/dialog
 import ../../src/inventory { StockRow }
+import ./item_forms { NewCopyDialog }
 import ./item_parts { ItemLabel, StockStatus }
 
 pub view ModelSection(stock: StockRow, copies: List<StockRow>) {
   var is_grouping = false
+  var is_adding = false
 
   <section>
     if stock.model is some(name) {
       <header>
         <h2>"Copies of {name}"</h2>
         <button on.click={await Server.inventory.ungroup(stock.id)}>"Take this one out"</button>
+        <button on.click={@is_adding = true}>"Add a copy"</button>
       </header>
       <ul class="list copies">
         for other in copies {
@@ -34,6 +37,9 @@ pub view ModelSection(stock: StockRow, copies: List<StockRow>) {
       <p class="muted">"This item isn't grouped, so it has a card and a line of its own."</p>
     }
   </section>
+  if @is_adding and stock.model is some(name) {
+    <NewCopyDialog model_name={name} like={stock.details} on.close={@is_adding = false}/>
+  }
   if @is_grouping {
     <GroupDialog stock={stock} on.close={@is_grouping = false}/>
   }
