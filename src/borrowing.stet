@@ -4,7 +4,7 @@ import server/backend { Now, Tx, User }
 import ../share/days { Day }
 import ../share/equipment { Lineup, ModelCopy }
 import ./state { State }
-import ./summaries { LoanSummary, summary }
+import ./summaries { LoanSummary, summary, uncovered_models }
 
 // `held` is the copy that's ready for them.
 pub data OwnRecall { key id: Text, lineup: Lineup, held: ModelCopy?, place: Int }
@@ -28,9 +28,11 @@ export query mine(user: User, db: State, now: Now) -> Overview {
   }
 
   today = db.today(now)
+  loan_ids = db.own_loan_ids(user)
+  uncovered = uncovered_models(db, loan_ids, today)
   Overview {
     today,
-    loans: db.own_loan_ids(user).map(id => summary(db, id, today)),
+    loans: loan_ids.map(id => summary(db, id, uncovered, today)),
     recalls: db.own_recall_ids(user).map(id => own_recall(db, id)),
   }
 }
@@ -55,7 +57,11 @@ export mutation renew(
 ) -> Day {
   (current, today) = (db.own_loan(tx, loan_id), db.today(tx.now))
   is_retired = db.item(current.item_id).is_retired
-  if current.renewal_refusal(is_retired, today) is some(reason) { fail calls.invalid(reason) }
+  is_uncovered = db.first_uncovered(db.model_of(current.item_id), today) is not none
+  if current.renewal_refusal(is_retired, is_uncovered, today) is some(reason) {
+    fail calls.invalid(reason)
+  }
+
   seen_due.check_unchanged(current.due)
 
   renewed = current.renewed(db.calendar, today)

@@ -11,7 +11,7 @@ import ./letters
 import ./line
 import ./loan { Agreement, Loan }
 import ./state { State }
-import ./summaries { LoanRow, loan_row }
+import ./summaries { LoanRow, loan_rows }
 
 // An item that has come back, and is set aside for the person who recalled it.
 pub data Hold { key item_id: Text, item: ItemDetails, person_id: Text, person: Contact, until: Day }
@@ -28,7 +28,7 @@ pub data Board {
 export query board(staff: Staff, now: Now) -> Board {
   (db, accounts) = state.with_accounts()
   today = db.today(now)
-  loans = db.loan_ids(:out).map(id => loan_row(db, staff, accounts, id, today))
+  loans = loan_rows(db, staff, accounts, db.loan_ids(:out), today)
   holds = db.recalls.all().keys().filter_map(id => hold_from(db, staff, accounts, id))
   Board {
     today,

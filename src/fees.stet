@@ -4,7 +4,7 @@ import server/backend { Now, Staff, Tx }
 import ../share/money { Money, Outcome }
 import ./loan { Loan, Settlement }
 import ./state { State }
-import ./summaries { LoanRow, loan_row }
+import ./summaries { LoanRow, loan_rows }
 
 pub data Ledger { owed: List<LoanRow>, growing: List<LoanRow>, settled: List<LoanRow> }
 
@@ -18,9 +18,9 @@ export query ledger(staff: Staff, now: Now) -> Ledger {
   var settled_ids = db.loan_ids(:settled).reversed()
   settled_ids.truncate(most_settled)
   Ledger {
-    owed: db.loan_ids(:owing).map(id => loan_row(db, staff, accounts, id, today)),
-    growing: overdue_ids.map(id => loan_row(db, staff, accounts, id, today)),
-    settled: settled_ids.map(id => loan_row(db, staff, accounts, id, today)),
+    owed: loan_rows(db, staff, accounts, db.loan_ids(:owing), today),
+    growing: loan_rows(db, staff, accounts, overdue_ids, today),
+    settled: loan_rows(db, staff, accounts, settled_ids, today),
   }
 }
 

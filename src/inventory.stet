@@ -8,7 +8,7 @@ import ../share/days { Day }
 import ../share/equipment { ItemDetails, ItemName }
 import ./line
 import ./state { Item, Model, State }
-import ./summaries { LoanRow, loan_row }
+import ./summaries { LoanRow, loan_rows }
 
 pub type Status = on_shelf | out | held | retired
 
@@ -65,7 +65,7 @@ export query item_file(staff: Staff, now: Now, id: Text) -> ItemFile {
     stock: stock_row(db, id),
     copies: db.copies_of(db.model_of(id)).map(copy_id => stock_row(db, copy_id)),
     line: waiters(db, staff, accounts, id),
-    loans: loan_ids.map(loan_id => loan_row(db, staff, accounts, loan_id, today)),
+    loans: loan_rows(db, staff, accounts, loan_ids, today),
   }
 }
 

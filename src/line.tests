@@ -198,6 +198,33 @@ test "a pickup recalls another loan in its place, if that would be back sooner" 
   })
 }
 
+test "an overdue loan covers nobody, is recalled last, and leaves the others unable to renew"
+    with test_tabs {
+  play(() => {
+    fleet = Fleet(3, [8, 29, 29])
+    cy = fleet.campus.cy.client
+    pass_days(9)
+    _ = fleet.recall(fleet.alma)
+    expect fleet.dues() == [8, 15, 29]
+    pass_days(5)
+    tab = cy.open_tab("/loans")
+    expect tab.is_visible("Renew CAM-3")
+
+    pass_days(1)
+    tab.reload()
+    why = "Others are waiting for a copy of this, so it can't be renewed for now."
+    expect tab.is_visible(why) and not tab.is_visible("Renew CAM-3")
+    expect cy.send(Server.borrowing.renew(fleet.loans[2], Seen.of(march(29)))) fails e
+      and e.message == why
+    expect fleet.dues() == [8, 15, 29]
+
+    _ = fleet.recall(fleet.bert)
+    expect fleet.dues() == [8, 15, 19] and fleet.recallers() == ["nobody", "alma", "bert"]
+    _ = fleet.recall(fleet.cleo)
+    expect fleet.dues() == [8, 15, 19] and fleet.recallers() == ["cleo", "alma", "bert"]
+  })
+}
+
 test "an item can't be moved into or out of a model that has a line" {
   play(() => {
     fleet = Fleet(2, [29, 29])

@@ -2,7 +2,7 @@
 // the item or who recalled it, so nothing that's worked out from one can give them away.
 import ../share/calendar { Calendar, Closure }
 import ../share/days { Day }
-import ../share/equipment { ItemDetails, retired_refusal }
+import ../share/equipment { ItemDetails, retired_refusal, uncovered_refusal }
 import ../share/money { DailyFee, Money, Outcome, Price }
 import ../share/moves { Cause, Move }
 import ../share/terms { DayCount, Renewals, Terms }
@@ -158,12 +158,13 @@ pub fn Loan.renewals_left(self) -> Int {
   @agreed.renewals - @moves.count(move => move.cause is :renewed)
 }
 
-pub fn Loan.renewal_refusal(self, is_retired: Bool, today: Day) -> Text? {
+pub fn Loan.renewal_refusal(self, is_retired: Bool, is_uncovered: Bool, today: Day) -> Text? {
   if not @is_out() { return "That item has been returned." }
   if is_retired { return retired_refusal }
   if @recalled_on is not none { return "It has been recalled, so it can't be renewed." }
   if @due < today { return "It's overdue, so it can't be renewed." }
   if @renewals_left() <= 0 { return "It has no renewals left." }
+  if is_uncovered { return uncovered_refusal }
   none
 }
 

@@ -375,6 +375,7 @@ fn extends_with_cause(before: State, after: State, user_id: Str, now: Moment) ->
         and before.borrowers.get(id) == user_id
         and loan.recalled_on is none
         and after.items.get(loan.item_id)?.is_retired == false
+        and before.first_uncovered(before.model_of(loan.item_id), today) is none
         and was.moves.count(move => move.cause is :renewed) < was.agreed.renewals
         and loan.due == after.calendar.next_open(was.due + was.agreed.renewal_days)
       else => false

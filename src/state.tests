@@ -231,6 +231,14 @@ test "a retired item isn't renewed" {
   expect rule_against(retired, forced(retired, 57), "ann") == only_put_off
 }
 
+test "a loan isn't renewed while its line isn't covered" {
+  expect broken_rule(
+    "ann",
+    bos_recall: camera_recall,
+    db => db.loans.put("loan", forced(anns_loan, 57)),
+  ) == only_put_off
+}
+
 // Closes one day, and saves the loan as it's given.
 fn rule_against_snow(day_of_month: Int, from: Loan, to: Loan) -> Text? {
   day = march(day_of_month)

@@ -4,7 +4,7 @@ import server/backend { Staff }
 import server/members { Members }
 import ../share/contact { Contact }
 import ../share/days { Day }
-import ../share/equipment { ItemDetails }
+import ../share/equipment { ItemDetails, uncovered_refusal }
 import ../share/money { Money, Outcome }
 import ../share/moves { Move }
 import ./loan { Loan }
@@ -13,6 +13,7 @@ import ./state { Item, State }
 // The most pressing comes first, which is how a table sorts them.
 pub type Standing = overdue | due_today | recalled | on_time | returned
 
+// `is_needed` says that it could be renewed, if only its model's line were covered.
 pub data LoanSummary {
   key id: Text,
   item_id: Text,
@@ -27,6 +28,7 @@ pub data LoanSummary {
   moves: List<Move>,
   recalled_on: Day?,
   may_renew: Bool,
+  is_needed: Bool,
   returned_on: Day?,
   days_late: Int,
   daily_fee: Money,
@@ -37,7 +39,15 @@ pub data LoanSummary {
 
 pub LoanSummary is fields.Fields { writes_null = true }
 
-pub fn summary(db: State, id: Str, today: Day) -> LoanSummary {
+// Which of these loans' models have a line that isn't covered. That takes a look at every copy, so
+// it's worked out once for a whole list.
+pub fn uncovered_models(db: State, loan_ids: [Text], today: Day) -> Set<Text> {
+  open_loans = loan_ids.map(id => db.loan(id)).filter(it => it.is_out())
+  model_ids = Set.of(open_loans.map(it => db.model_of(it.item_id))).keys()
+  Set.of(model_ids.filter(id => db.first_uncovered(id, today) is not none))
+}
+
+pub fn summary(db: State, id: Str, uncovered: Set<Text>, today: Day) -> LoanSummary {
   claim succeeds == (db.loans.row(id) is some(found) and db.items.row(found.item_id) is not none)
   claim if succeeds { result.id == id and result.is_true_of(db, today) }
 
@@ -49,6 +59,7 @@ pub fn summary(db: State, id: Str, today: Day) -> LoanSummary {
 
   saved = db.loan(id)
   Item { details: item, is_retired, .. } = db.item(saved.item_id)
+  refusal = saved.renewal_refusal(is_retired, uncovered.has(db.model_of(saved.item_id)), today)
   LoanSummary {
     id,
     item_id: saved.item_id,
@@ -62,7 +73,8 @@ pub fn summary(db: State, id: Str, today: Day) -> LoanSummary {
     due: saved.due,
     moves: saved.moves,
     recalled_on: saved.recalled_on,
-    may_renew: saved.renewal_refusal(is_retired, today) is none,
+    may_renew: refusal is none,
+    is_needed: refusal == uncovered_refusal,
     returned_on: saved.returned_on,
     days_late: saved.days_late(today),
     daily_fee: saved.agreed.daily_fee,
@@ -102,11 +114,18 @@ pub data LoanRow { loan: LoanSummary, borrower: Contact, recalled_by: Contact? }
 
 pub LoanRow is fields.Fields { writes_null = true }
 
-pub fn loan_row(db: State, staff: Staff, accounts: Members, id: Str, today: Day) -> LoanRow {
-  LoanRow {
-    loan: summary(db, id, today),
+pub fn loan_rows(
+  db: State,
+  staff: Staff,
+  accounts: Members,
+  ids: [Text],
+  today: Day,
+) -> List<LoanRow> {
+  uncovered = uncovered_models(db, ids, today)
+  ids.map(id => LoanRow {
+    loan: summary(db, id, uncovered, today),
     borrower: db.contact_of(staff, accounts, db.borrower_of(staff, id)),
     recalled_by: db.first_recaller_of(staff, id)
       .map(person_id => db.contact_of(staff, accounts, person_id)),
-  }
+  })
 }

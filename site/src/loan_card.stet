@@ -3,7 +3,7 @@ import calls
 import widgets/toasts
 import ../../share/calendar { Calendar }
 import ../../share/days { Day, count_days, day_name, short_date }
-import ../../share/equipment { retired_refusal }
+import ../../share/equipment { retired_refusal, uncovered_refusal }
 import ../../share/money { dollars }
 import ../../src/borrowing
 import ../../src/summaries { LoanSummary }
@@ -25,6 +25,7 @@ pub view LoanCard(loan: LoanSummary, calendar: Calendar, today: Day) {
     <Moves moves={loan.moves} today={today}/>
     if loan.fee > 0 { <FeeMeter loan={loan}/> }
     if loan.is_retired { <p>{retired_refusal}</p> }
+    if loan.is_needed { <p>{uncovered_refusal}</p> }
     if loan.standing is not :overdue {
       <footer>
         <p class="muted">{assurance(loan, today)}</p>

@@ -36,7 +36,7 @@ view TermsInWords(terms: Terms, time_zone: Str) {
     <Clause icon={icons.backpack} title="Borrow for {count_days(terms.loan_days)}">
       "That's the usual loan, and staff can give you a different date. "
       if terms.renewals > 0 {
-        "You get {terms.renewals.with_noun("renewal", "renewals")}, unless the item is recalled or overdue."
+        "You get {terms.renewals.with_noun("renewal", "renewals")}, unless the item is recalled or overdue, or others are still waiting for a copy."
       }
     </Clause>
     <Clause icon={icons.shield_check} title="{count_days(terms.guaranteed_days)} guaranteed">
@@ -46,7 +46,7 @@ view TermsInWords(terms: Terms, time_zone: Str) {
       "A recall can bring your due date forward just once, and then leaves you at least that much time. It never puts a date off. Neither of you learns who the other is."
     </Clause>
     <Clause icon={icons.bookmark_check} title="{count_days(terms.pickup_days)} to pick up">
-      "When an item that you recalled comes back, it's held for you. You can have {terms.recall_limit.with_noun("recall", "recalls")} at a time."
+      "When it's your turn, whichever copy comes back first is held for you. You can have {terms.recall_limit.with_noun("recall", "recalls")} at a time."
     </Clause>
     <Clause icon={icons.calendar_days} title="Never due on a closed day">
       "A date that would fall on one moves to the next open day. Days end at midnight, {time_zone} time."
