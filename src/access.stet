@@ -60,12 +60,9 @@ pub fn State.open_loans_seen_by(self, user: User) -> List<Loan> {
 }
 
 // A retired copy counts too, or restoring it could recall someone's loan for themselves.
-pub fn State.has_copy(self, user: User, model_id: Str) -> Bool {
-  @copies_of(model_id).any(id => @is_holding(user, id))
-}
-
-fn State.is_holding(self, user: User, item_id: Str) -> Bool {
-  @open_loan_of(item_id) is some((loan_id, _)) and @borrowers.get(loan_id) == user.id
+pub fn State.models_lent_to(self, user: User) -> List<Text> {
+  open_loans = @own_loan_ids(user).filter_map(id => @loans.get(id)).filter(it => it.is_out())
+  open_loans.map(it => @model_of(it.item_id))
 }
 
 pub fn State.add_loan(edit self, id: Str, borrower_id: Str, take new_loan: Loan) {

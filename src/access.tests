@@ -3,7 +3,7 @@ import server/access_test { Customer }
 import server/scenarios { TestClient, anonymous }
 import server/two_worlds
 import ../share/days { date_of, march }
-import ../share/equipment { ItemDetails }
+import ../share/equipment { ItemDetails, Whereabouts }
 import ./account { joined, signed_in }
 import ./main { play }
 import ./people { id_of, invited }

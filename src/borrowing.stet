@@ -41,8 +41,11 @@ fn own_recall(db: State, id: Str) -> OwnRecall {
   recall = db.recall(id)
   OwnRecall {
     id,
-    lineup: db.lineup(recall.model_id),
-    held: recall.hold.map(it => db.model_copy(it.item_id)),
+    lineup: db.stock().lineup(recall.model_id),
+    held: recall.hold.map(it => ModelCopy {
+      item: db.item(it.item_id).details,
+      whereabouts: :held(it.until),
+    }),
     place: (db.line_for(recall.model_id).find(id) else panic("a recall is in its line")) + 1,
   }
 }
@@ -57,7 +60,7 @@ export mutation renew(
 ) -> Day {
   (current, today) = (db.own_loan(tx, loan_id), db.today(tx.now))
   is_retired = db.item(current.item_id).is_retired
-  is_uncovered = db.first_uncovered(db.model_of(current.item_id), today) is not none
+  is_uncovered = db.stock().first_uncovered(db.model_of(current.item_id), today) is not none
   if current.renewal_refusal(is_retired, is_uncovered, today) is some(reason) {
     fail calls.invalid(reason)
   }

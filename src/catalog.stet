@@ -19,18 +19,23 @@ pub data Catalog { today: Day, listings: List<Listing> }
 
 export query list(user: User, db: State, now: Now) -> Catalog {
   today = db.today(now)
-  items = db.items.all().to_list().filter(((_, item)) => not item.is_retired)
-  model_ids = Set.of(items.map(((id, item)) => item.model_id(id))).keys()
-  Catalog { today, listings: model_ids.map(id => listing(db, user, id, today)) }
+  own_ids = Set.of(db.models_lent_to(user))
+  Catalog {
+    today,
+    listings: db.stock()
+      .models_in_service()
+      .map(id => listing(db, user, id, own_ids.has(id), today)),
+  }
 }
 
-fn listing(db: State, user: User, id: Str, today: Day) -> Listing {
+fn listing(db: State, user: User, id: Str, is_mine: Bool, today: Day) -> Listing {
+  line_length = db.line_length(id)
   Listing {
     id,
-    lineup: db.lineup(id),
-    line_length: db.line_length(id),
-    offer: offer_for(db, id, today),
-    is_mine: db.has_copy(user, id),
-    my_place: db.place_in_line(user, id),
+    lineup: db.stock().lineup(id),
+    line_length,
+    offer: offer_for(db.stock(), id, today),
+    is_mine,
+    my_place: if line_length == 0 { none } else { db.place_in_line(user, id) },
   }
 }

@@ -96,6 +96,16 @@ export mutation check_out(
       and saved.due == result.due
   }
 
+  // These are the forms in which rules.stet asks for it.
+  spec was = old db
+  spec day = was.today(old tx.now)
+  claim if succeeds { db.begins_loan(was, result.loan_id, item_id, day) }
+  claim if succeeds {
+    every id: Text {
+      if id != result.loan_id { db.is_same_or_recalled(id, was.loans.row(id), day) }
+    }
+  }
+
   today = db.today(tx.now)
   agreed = Agreement(db.terms, db.item(item_id).details, today)
   check_is_free_for(db, tx, staff, item_id, borrower_id)

@@ -29,7 +29,7 @@ export query list(_: Staff, db: State) -> List<StockRow> {
 
 fn stock_row(db: State, id: Str) -> StockRow {
   item = db.item(id)
-  status: Status = match db.whereabouts(id) {
+  status: Status = match db.stock().whereabouts(id) {
     _ if item.is_retired => :retired
     :on_shelf => :on_shelf
     :out(_) => :out
@@ -113,7 +113,7 @@ export mutation retire(
 
   db.items.put(id, Item { ..saved, is_retired: true })
   model_id = saved.model_id(id)
-  if db.copies_in_service(model_id).is_empty() {
+  if db.stock().copies_in_service(model_id).is_empty() {
     for recall_id in db.line_for(model_id) {
       line.explain_end(db, edit tx, recall_id, "The desk no longer lends this item.")
       db.remove_recall(recall_id)

@@ -3,30 +3,37 @@
 import server/backend { Staff, Tx }
 import ../share/days { Day }
 import ./letters
-import ./loan
 import ./state { Hold, Recall, State }
+import ./stock { covers_no_more_without }
 
 // ## Recalling loans
 
 // If the line isn't covered, this recalls one more loan in that person's name, and returns its id.
 // The caller tells the borrower.
 pub fn recall_one_more(edit db: State, model_id: Str, person_id: Str, today: Day) -> Text? {
-  if db.first_uncovered(model_id, today) is none { return none }
-  (loan_id, chosen) = try loan.next_to_recall(db.open_loans_of(model_id), db.calendar, today)
+  proved require db.is_in_line(person_id, model_id)
+  claim db.is_signed_by(old db, person_id)
+  claim every id: Text { db.is_same_or_recalled(id, (old db).loans.row(id), today) }
+
+  (loan_id, chosen) = try db.stock().loan_to_recall(model_id, 0, today)
+  spec original = db.loans
   db.loans.put(loan_id, chosen.recalled(db.calendar, today))
   db.set_first_recaller(loan_id, person_id)
+  spec copies = db.stock().copies_in_service(model_id)
+  proof covers_no_more_without(original, db.loans, copies, loan_id, chosen.item_id, today)
   loan_id
 }
 
 // The same when nobody has just joined, so it's for the first person who isn't covered.
 pub fn recall_for_uncovered(edit db: State, staff: Staff, model_id: Str, today: Day) -> Text? {
-  person_id = db.recaller_of(staff, try db.first_uncovered(model_id, today))
+  person_id = db.recaller_of(staff, try db.stock().first_uncovered(model_id, today))
   recall_one_more(edit db, model_id, person_id, today)
 }
 
 pub fn tell_of_recall(db: State, edit tx: Tx, loan_id: Str) {
-  recalled = db.loan(loan_id)
-  letter = letters.recalled(db.item(recalled.item_id), recalled, db.today(tx.now))
+  recalled = db.loans.get(loan_id) else panic("it has just been saved")
+  item = db.items.get(recalled.item_id) else panic("an item is never deleted")
+  letter = letters.recalled(item, recalled, db.today(tx.now))
   db.mail_borrower(edit tx, loan_id, letter)
 }
 
@@ -34,8 +41,8 @@ pub fn tell_of_recall(db: State, edit tx: Tx, loan_id: Str) {
 
 // If the copy is on the shelf, this holds it for the first in line who has no hold.
 pub fn offer_copy(edit db: State, edit tx: Tx, item_id: Str) {
-  if db.item(item_id).is_retired or db.whereabouts(item_id) is not :on_shelf { return }
-  recall_id = db.waiting_for(db.model_of(item_id)).first() else return
+  if db.item(item_id).is_retired or db.stock().whereabouts(item_id) is not :on_shelf { return }
+  recall_id = db.stock().waiting_for(db.model_of(item_id)).first() else return
 
   today = db.today(tx.now)
   hold(edit db, edit tx, recall_id, item_id, today + db.terms.pickup_days)
@@ -54,9 +61,9 @@ pub fn replace_held_copy(edit db: State, edit tx: Tx, item_id: Str) {
   db.recalls.put(recall_id, Recall { ..recall, hold: none })
   db.mail_recaller(edit tx, recall_id, letters.hold_lost(db.item(item_id), recall_id, item_id))
 
-  copy_ids = db.copies_in_service(recall.model_id)
-  spare_id = copy_ids.first_where(id => db.whereabouts(id) is :on_shelf) else return
-  offer_copy(edit db, edit tx, spare_id)
+  if db.stock().spare_copy(recall.model_id) is some(spare_id) {
+    offer_copy(edit db, edit tx, spare_id)
+  }
 }
 
 // Call this before removing a recall that its owner didn't cancel.

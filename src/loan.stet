@@ -69,6 +69,8 @@ pub fn Loan.recalled(self, calendar: Calendar, today: Day) -> Loan {
   claim if @recalled_on is not none { identical(result, self) }
   claim if result.due != @due { @may_be_recalled_to(result.due, calendar, today) }
 
+  claim if @recalled_on is none { result.is_first_recall_of(self, calendar, today) }
+
   // Whoever recalled it doesn't wait a day longer than they have to.
   claim if @recalled_on is none {
     every day: Day {
@@ -90,6 +92,19 @@ pub fn Loan.recalled(self, calendar: Calendar, today: Day) -> Loan {
     if earliest > notice_ends { :guaranteed_period } else { :notice(@agreed.notice_days) }
   )
   marked.moved_to(earliest, cause, calendar, today)
+}
+
+pub spec fn Loan.is_first_recall_of(self, was: Loan, calendar: Calendar, today: Day) -> Bool {
+  is_marked = was.recalled_on is none
+    and self == Loan { ..was, recalled_on: today, due: @due, moves: @moves }
+  if @due == was.due { return is_marked and @moves == was.moves }
+  move = @moves.last() else return false
+  is_marked
+    and @due < was.due
+    and was.may_be_recalled_to(@due, calendar, today)
+    and @moves == was.moves + [move]
+    and (move.on, move.was, move.due) == (today, was.due, @due)
+    and move.cause is :recalled(_)
 }
 
 spec fn Loan.may_be_recalled_to(self, day: Day, calendar: Calendar, today: Day) -> Bool {

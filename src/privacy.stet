@@ -30,8 +30,11 @@ pub fn catalog_hides_others(db: State, other: State, user: User, now: Now) -> Pr
   proved require db.looks_like(other, user)
   claim result
 
-  prove every item_id: Text {
-    db.place_in_line(user, item_id) == other.place_in_line(user, item_id)
+  proof maps_go_by_entries()
+  proof finds_same_ids(user, db.borrowers, other.borrowers)
+  prove identical(db.stock(), other.stock())
+  prove every model_id: Text {
+    db.place_in_line(user, model_id) == other.place_in_line(user, model_id)
   }
 
   here = answer(() => catalog.list(user, db, now))
@@ -44,6 +47,7 @@ pub fn own_loans_hide_others(db: State, other: State, user: User, now: Now) -> P
   proved require db.looks_like(other, user)
   claim result
 
+  proof maps_go_by_entries()
   proof finds_same_ids(user, db.borrowers, other.borrowers)
   proof finds_same_ids(user, db.recallers, other.recallers)
   here = answer(() => borrowing.mine(user, db, now))
@@ -87,6 +91,24 @@ pub spec fn is_made_by(tx: Tx, user: User) -> Bool {
   tx.user_id == user.id and tx.role == user.role
 }
 
+// Each recall and each loan that has changed is now in that person's name, and no other is touched.
+pub spec fn State.is_signed_by(self, before: State, person_id: Str) -> Bool {
+  every id: Text {
+    @recallers.row(id)
+        == (if @recalls.row(id) == before.recalls.row(id) {
+          before.recallers.row(id)
+        } else {
+          some(person_id)
+        })
+      and @first_recallers.row(id)
+        == (if @loans.row(id) == before.loans.row(id) {
+          before.first_recallers.row(id)
+        } else {
+          some(person_id)
+        })
+  }
+}
+
 pub fn recalling_hides_others(
   edit db: State,
   edit tx: Tx,
@@ -101,8 +123,28 @@ pub fn recalling_hides_others(
   proof maps_go_by_entries()
   proof finds_same_ids(user, db.recallers, other.recallers)
   proof finds_same_ids(user, db.first_recallers, other.first_recallers)
-  prove db.place_in_line(user, seen.value.model_id)
-    == other.place_in_line(user, seen.value.model_id)
+  proof finds_same_ids(user, db.borrowers, other.borrowers)
+  (model_id, today) = (copy seen.value.model_id, db.today(tx.now))
+  prove identical(db.stock(), other.stock())
+  prove db.place_in_line(user, model_id) == other.place_in_line(user, model_id)
+
+  // The call is too large to compare whole, so this first compares the parts that only read.
+  refusals = (
+    answer(() => recalls.check_may_recall(db, user, model_id)),
+    answer(() => recalls.check_may_recall(other, user, model_id)),
+    answer(() => recalls.check_within_limit(db, user, model_id, today)),
+    answer(() => recalls.check_within_limit(other, user, model_id, today)),
+  )
+  prove identical(refusals.0, refusals.1)
+  prove identical(refusals.2, refusals.3)
+  prove identical(
+    recalls.offer_for(db.stock(), model_id, today),
+    recalls.offer_for(other.stock(), model_id, today),
+  )
+  proof unfold recalls.place
+  proof unfold line.recall_one_more
+  proof unfold State.add_recall
+  proof unfold State.set_first_recaller
 
   here: Answer<Text> = :shown(recalls.place(user, edit db, edit tx, seen)) catch e {
     answer(() => fail e)
@@ -114,10 +156,10 @@ pub fn recalling_hides_others(
   }
 
   prove identical(here, there)
+  prove identical(db.recalls, other.recalls)
+  prove identical(db.loans, other.loans)
   prove has_same_rows(user, db.first_recallers, other.first_recallers)
   prove has_same_rows(user, db.recallers, other.recallers)
-  prove identical(db.loans, other.loans)
-  prove identical(db.recalls, other.recalls)
   proof_only(identical(here, there) and db.looks_like(other, user))
 }
 

@@ -186,7 +186,7 @@ fn State.is_paired(self, recall_id: Str) -> Bool {
 fn State.serves_line(self, model_id: Str) -> Bool {
   @line_length(model_id) > @waiting_count(model_id)
     or @line_length(model_id) == 0
-    or @copies_in_service(model_id).any(id => @open_loan_of(id)?.1.recalled_on is not none)
+    or @stock().copies_in_service(model_id).any(id => @open_loan_of(id)?.1.recalled_on is not none)
 }
 
 fn State.waiting_count(self, model_id: Str) -> Int { @recalls.count_by(it => it.waiting, model_id) }
@@ -215,7 +215,7 @@ fn shelves_nothing_wanted(before: State, after: State) -> Bool {
 fn State.is_wanted_on_shelf(self, item_id: Str) -> Bool {
   @waiting_count(@model_of(item_id)) > 0
     and @items.get(item_id)?.is_retired == false
-    and @whereabouts(item_id) is :on_shelf
+    and @stock().whereabouts(item_id) is :on_shelf
 }
 
 // Tests the id of each item that changed, or that has a loan or a hold that did.
@@ -247,18 +247,8 @@ fn respects_holds(before: State, after: State) -> Bool {
 fn recalls_only_in_need(before: State, after: State, now: Moment) -> Bool {
   today = after.today(now)
   all_loan_edits(before, after, (_, was, loan) => {
-    loan.recalled_on == was.recalled_on or not after.is_covered_without(loan.item_id, today)
-  })
-}
-
-// Any such copy can serve anyone in line, so they can be matched if there are enough of them.
-pub fn State.is_covered_without(self, item_id: Str, today: Day) -> Bool {
-  model_id = @model_of(item_id)
-  @waiting_for(model_id).size <= @copies_in_service(model_id).count(id => {
-    id != item_id
-      and @open_loan_of(id) is some((_, loan))
-      and loan.recalled_on is not none
-      and loan.due >= today
+    loan.recalled_on == was.recalled_on
+      or not after.stock().is_covered_without(after.model_of(loan.item_id), loan.item_id, today)
   })
 }
 
@@ -354,12 +344,25 @@ fn recalls_for_someone(before: State, after: State, now: Moment) -> Bool {
   today = after.today(now)
   all_loan_edits(before, after, (id, was, loan) => {
     if loan.recalled_on == was.recalled_on { return true }
-    person_id = after.first_recallers.get(id) else return false
-    loan.recalled_on == today
-      and loan.is_out()
-      and after.line_for(after.model_of(loan.item_id))
-        .any(recall_id => after.recallers.get(recall_id) == person_id)
+    loan.recalled_on == today and loan.is_out() and after.has_recaller_in_line(id, loan.item_id)
   })
+}
+
+fn State.has_recaller_in_line(self, loan_id: Str, item_id: Str) -> Bool {
+  claim result == @was_recalled_from_line(loan_id, item_id)
+
+  person_id = @first_recallers.get(loan_id) else return false
+  @line_for(@model_of(item_id)).any(recall_id => @recallers.get(recall_id) == person_id)
+}
+
+pub spec fn State.was_recalled_from_line(self, loan_id: Str, item_id: Str) -> Bool {
+  @first_recallers.row(loan_id) is some(person_id) and @is_in_line(person_id, @model_of(item_id))
+}
+
+pub spec fn State.is_in_line(self, person_id: Str, model_id: Str) -> Bool {
+  any id: Text {
+    @recalls.row(id)?.model_id == model_id and @recallers.row(id) == person_id
+  }
 }
 
 // Putting off an overdue or returned loan wipes out some of its fee, so that takes a new closure.
@@ -375,7 +378,7 @@ fn extends_with_cause(before: State, after: State, user_id: Str, now: Moment) ->
         and before.borrowers.get(id) == user_id
         and loan.recalled_on is none
         and after.items.get(loan.item_id)?.is_retired == false
-        and before.first_uncovered(before.model_of(loan.item_id), today) is none
+        and before.stock().first_uncovered(before.model_of(loan.item_id), today) is none
         and was.moves.count(move => move.cause is :renewed) < was.agreed.renewals
         and loan.due == after.calendar.next_open(was.due + was.agreed.renewal_days)
       else => false
@@ -490,4 +493,35 @@ fn all_loan_edits(before: State, after: State, rule: fn(Text, Loan, Loan) -> Boo
 fn all_new_closures(before: State, after: State, rule: fn(Closure) -> Bool) -> Bool {
   after.calendar == before.calendar
     or after.calendar.closures.all(it => before.calendar.closures.has(it) or rule(it))
+}
+
+// ## What a checkout or a recall has to claim, for the rules above to be proved
+
+pub spec fn State.begins_loan(self, before: State, id: Str, item_id: Str, today: Day) -> Bool {
+  (some(saved), some(item)) = (@loans.row(id), before.items.row(item_id)) else return false
+  before.loans.row(id) is none
+    and before.borrowers.row(id) is none
+    and @borrowers.differs_only_at(before.borrowers, id)
+    and @borrowers.row(id) is not none
+    and (if before.recall_holding(item_id) is some(recall_id) {
+      @borrowers.row(id) == before.recallers.row(recall_id)
+    })
+    and not item.is_retired
+    and saved.agreed == Agreement(before.terms, item.details, today)
+    and saved.first_due() >= saved.agreed.guaranteed_until
+    and @calendar.is_open(saved.first_due())
+    and @is_same_or_recalled(
+      id,
+      Loan { item_id, agreed: saved.agreed, due: saved.first_due() },
+      today,
+    )
+}
+
+pub spec fn State.is_same_or_recalled(self, id: Str, old_loan: Loan?, today: Day) -> Bool {
+  if @loans.row(id) == old_loan { return true }
+  (some(was), some(now)) = (old_loan, @loans.row(id)) else return false
+  was.is_out()
+    and now.is_first_recall_of(was, @calendar, today)
+    and @was_recalled_from_line(id, was.item_id)
+    and not @stock().is_covered_without(@model_of(was.item_id), was.item_id, today)
 }

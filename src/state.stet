@@ -15,18 +15,20 @@ import server/store
 import ../share/calendar { Calendar, Closure }
 import ../share/contact { Contact }
 import ../share/days { Day }
-import ../share/equipment { ItemDetails, ItemName, Lineup, ModelCopy, Whereabouts }
+import ../share/equipment { ItemDetails, ItemName }
 import ../share/terms { Terms }
 import ./account
 import ./borrowing
 import ./catalog
 import ./letters { Letter }
-import ./loan { Loan, Stage }
+import ./line
+import ./loan { Agreement, Loan, Stage }
 import ./outbox { Envelope }
 import ./policy
 import ./recalls { Offer }
 import ./roles { Role }
 import ./schedule
+import ./stock { Stock }
 import ./summaries { summary }
 
 // A form shows the message that follows each `where`.
@@ -126,14 +128,18 @@ pub ByPerson is store.Indexes<Text, Text> {
   fn add_keys(edit self, _id: Text, person_id: Text) { @person.add(person_id) }
 }
 
+pub type Items = store.Table<Text, Item, store.InMemory, ItemIndexes>
+pub type Loans = store.Table<Text, Loan, store.InMemory, LoanIndexes>
+pub type Recalls = store.Table<Text, Recall, store.InMemory, RecallIndexes>
+
 pub type State {
   pub calendar: Calendar = Calendar {},
   pub terms: Terms = Terms {},
   pub time_zone: Text = "UTC",
   pub mail_domains: List<Text> = [],  // in lower case
-  pub items: store.Table<Text, Item, store.InMemory, ItemIndexes> = store.Table(),
-  pub loans: store.Table<Text, Loan, store.InMemory, LoanIndexes> = store.Table(),
-  pub recalls: store.Table<Text, Recall, store.InMemory, RecallIndexes> = store.Table(),
+  pub items: Items = store.Table(),
+  pub loans: Loans = store.Table(),
+  pub recalls: Recalls = store.Table(),
 
   // Only these tables say who anyone is. They're private, so the way to them is access.stet.
   names: store.Table<Text, UserName> = store.Table(),                            // by account id
@@ -153,6 +159,10 @@ fn day_in(time_zone: Str, now: Moment) -> Day {
   zone.to_local(now).date.day_number()
 }
 
+pub fn State.stock(self) -> Stock {
+  Stock { calendar: @calendar, items: @items, loans: @loans, recalls: @recalls }
+}
+
 pub fn State.item(self, id: Str) -> Item {
   @items.get(id) else fail calls.not_found("There's no such item.")
 }
@@ -164,15 +174,6 @@ pub fn State.model_of(self, item_id: Str) -> Text {
 // The ids of a model's copies, including those that are retired.
 pub fn State.copies_of(self, model_id: Str) -> List<Text> {
   @items.all_with_key(it => it.model, model_id).keys()
-}
-
-pub fn State.copies_in_service(self, model_id: Str) -> List<Text> {
-  claim every id: Text {
-    result.has(id)
-      == (@items.row(id) is some(item) and not item.is_retired and item.model_id(id) == model_id)
-  }
-
-  @items.all_with_key(it => it.in_service, model_id).keys()
 }
 
 pub fn State.model_named(self, name: Str) -> Model? {
@@ -204,66 +205,22 @@ pub fn State.open_loan_of(self, item_id: Str) -> (Text, Loan)? {
   @loans.find(it => it.out, item_id)
 }
 
-// The open loans of a model's copies, apart from any that are retired, with their ids.
-pub fn State.open_loans_of(self, model_id: Str) -> List<(Text, Loan)> {
-  @copies_in_service(model_id).filter_map(id => @open_loan_of(id))
-}
-
 pub fn State.recall(self, id: Str) -> Recall {
   @recalls.get(id) else panic("a recall's id is checked before it's used")
 }
 
 // The ids of a model's recalls, oldest first.
 pub fn State.line_for(self, model_id: Str) -> List<Text> {
+  claim every id: Text { result.has(id) == (@recalls.row(id)?.model_id == model_id) }
+
   @recalls.all_with_key(it => it.model, model_id).keys()
 }
 
 pub fn State.line_length(self, model_id: Str) -> Int { @recalls.count_by(it => it.model, model_id) }
 
-// The part of the line that has no hold.
-pub fn State.waiting_for(self, model_id: Str) -> List<Text> {
-  claim every id: Text {
-    result.has(id)
-      == (@recalls.row(id) is some(recall) and recall.model_id == model_id and recall.hold is none)
-  }
-
-  @recalls.all_with_key(it => it.waiting, model_id).keys()
-}
-
-// How many people without a hold the model's recalled loans can serve.
-pub fn State.cover(self, model_id: Str, today: Day) -> Int {
-  @copies_in_service(model_id).count(id => @is_on_its_way(id, today))
-}
-
-pub fn State.is_on_its_way(self, item_id: Str, today: Day) -> Bool {
-  @open_loan_of(item_id) is some((_, loan)) and loan.recalled_on is not none and loan.due >= today
-}
-
-// The recall of the first person whom no loan covers. It's none if the line is covered.
-pub fn State.first_uncovered(self, model_id: Str, today: Day) -> Text? {
-  waiting = @waiting_for(model_id)
-  if waiting.is_empty() { none } else { waiting.get(@cover(model_id, today)) }
-}
-
 // The id of the recall that the copy is held for.
 pub fn State.recall_holding(self, item_id: Str) -> Text? {
   (try @recalls.find(it => it.held, item_id)).0
-}
-
-pub fn State.whereabouts(self, item_id: Str) -> Whereabouts {
-  if @open_loan_of(item_id) is some((_, current)) { return :out(current.due) }
-  (_, recall) = @recalls.find(it => it.held, item_id) else return :on_shelf
-  :held(recall.hold?.until else panic("only a recall with a hold is in that index"))
-}
-
-pub fn State.model_copy(self, item_id: Str) -> ModelCopy {
-  ModelCopy { item: @item(item_id).details, whereabouts: @whereabouts(item_id) }
-}
-
-pub fn State.lineup(self, model_id: Str) -> Lineup {
-  ids = @copies_in_service(model_id)
-  if ids.is_empty() { fail calls.invalid("The desk no longer lends this item.") }
-  Lineup { model_name: @item(ids[0]).model?.name, copies: ids.map(id => @model_copy(id)) }
 }
 
 pub const database = saved_state.Database<State>.new()

@@ -44,7 +44,7 @@ pub LoanSummary is fields.Fields { writes_null = true }
 pub fn uncovered_models(db: State, loan_ids: [Text], today: Day) -> Set<Text> {
   open_loans = loan_ids.map(id => db.loan(id)).filter(it => it.is_out())
   model_ids = Set.of(open_loans.map(it => db.model_of(it.item_id))).keys()
-  Set.of(model_ids.filter(id => db.first_uncovered(id, today) is not none))
+  Set.of(model_ids.filter(id => db.stock().first_uncovered(id, today) is not none))
 }
 
 pub fn summary(db: State, id: Str, uncovered: Set<Text>, today: Day) -> LoanSummary {

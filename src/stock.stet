@@ -1,0 +1,150 @@
+// Where each model's copies are, and whether its line is covered. A Stock only has the tables that
+// name nobody, so nothing that's worked out from one can give a person away.
+import ../share/calendar { Calendar }
+import ../share/days { Day }
+import ../share/equipment { Lineup, ModelCopy, Whereabouts }
+import ./loan { Loan, next_to_recall }
+import ./state { Items, Loans, Recalls }
+
+pub data Stock {
+  calendar: read Calendar,
+  items: read Items,
+  loans: read Loans,
+  recalls: read Recalls,
+}
+
+// ## Copies
+
+pub fn Stock.models_in_service(self) -> List<Text> {
+  items = @items.all().to_list().filter(((_, item)) => not item.is_retired)
+  Set.of(items.map(((id, item)) => item.model_id(id))).keys()
+}
+
+pub fn Stock.copies_in_service(self, model_id: Str) -> List<Text> {
+  claim every id: Text {
+    result.has(id)
+      == (@items.row(id) is some(item) and not item.is_retired and item.model_id(id) == model_id)
+  }
+
+  @items.all_with_key(it => it.in_service, model_id).keys()
+}
+
+pub fn Stock.whereabouts(self, item_id: Str) -> Whereabouts {
+  if @loans.find(it => it.out, item_id) is some((_, current)) { return :out(current.due) }
+  (_, recall) = @recalls.find(it => it.held, item_id) else return :on_shelf
+  :held(recall.hold?.until else panic("only a recall with a hold is in that index"))
+}
+
+// The id of one of the model's copies that's on the shelf.
+pub fn Stock.spare_copy(self, model_id: Str) -> Text? {
+  @copies_in_service(model_id).first_where(id => @whereabouts(id) is :on_shelf)
+}
+
+// The model has to have a copy in service.
+pub fn Stock.lineup(self, model_id: Str) -> Lineup {
+  items = @items.all_with_key(it => it.in_service, model_id).to_list()
+  copies = items.map(((id, it)) => ModelCopy { item: it.details, whereabouts: @whereabouts(id) })
+  Lineup { model_name: items[0].1.model?.name, copies }
+}
+
+// The open loans of a model's copies, apart from any that are retired, with their ids.
+pub fn Stock.open_loans_of(self, model_id: Str) -> List<(Text, Loan)> {
+  claim every pair in result { @is_open_loan_of(model_id, pair.0, pair.1) }
+
+  @copies_in_service(model_id).filter_map(id => @loans.find(it => it.out, id))
+}
+
+pub spec fn Stock.is_open_loan_of(self, model_id: Str, loan_id: Str, saved: Loan) -> Bool {
+  identical(@loans.row(loan_id), some(saved))
+    and saved.is_out()
+    and @items.row(saved.item_id) is some(item)
+    and not item.is_retired
+    and item.model_id(saved.item_id) == model_id
+}
+
+// ## Cover
+
+// The ids of the recalls that have no hold, oldest first.
+pub fn Stock.waiting_for(self, model_id: Str) -> List<Text> {
+  claim every id: Text {
+    result.has(id)
+      == (@recalls.row(id) is some(recall) and recall.model_id == model_id and recall.hold is none)
+  }
+
+  @recalls.all_with_key(it => it.waiting, model_id).keys()
+}
+
+// How many people without a hold the model's recalled loans can serve.
+pub fn Stock.cover(self, model_id: Str, today: Day) -> Int {
+  claim result == @copies_in_service(model_id).count(id => has_covering_loan(@loans, id, today))
+
+  @copies_in_service(model_id).count(id => @is_on_its_way(id, today))
+}
+
+fn Stock.is_on_its_way(self, item_id: Str, today: Day) -> Bool {
+  claim result == has_covering_loan(@loans, item_id, today)
+
+  (_, current) = @loans.find(it => it.out, item_id) else return false
+  current.recalled_on is not none and current.due >= today
+}
+
+spec fn has_covering_loan(loans: Loans, item_id: Str, today: Day) -> Bool {
+  any id: Text {
+    loans.row(id) is some(saved)
+      and saved.item_id == item_id
+      and saved.is_out()
+      and saved.recalled_on is not none
+      and saved.due >= today
+  }
+}
+
+// The recall of the first person whom no loan covers. It's none if the line is covered.
+pub fn Stock.first_uncovered(self, model_id: Str, today: Day) -> Text? {
+  claim (result is none) == (@waiting_for(model_id).size <= @cover(model_id, today))
+  claim if result is some(id) { @recalls.row(id)?.model_id == model_id }
+
+  waiting = @waiting_for(model_id)
+  if waiting.is_empty() { none } else { waiting.get(@cover(model_id, today)) }
+}
+
+// The loan to recall, with its id, if the line wouldn't be covered once that many more had joined.
+pub fn Stock.loan_to_recall(self, model_id: Str, joining: Size, today: Day) -> (Text, Loan)? {
+  claim if result is some((id, chosen)) {
+    @is_open_loan_of(model_id, id, chosen)
+      and chosen.recalled_on is none
+      and @cover(model_id, today) < @waiting_for(model_id).size + joining
+  }
+
+  if @cover(model_id, today) >= @waiting_for(model_id).size + joining { return none }
+  next_to_recall(@open_loans_of(model_id), @calendar, today)
+}
+
+// This is for rules.stet. Any such copy can serve anyone in line, so they can be matched if there
+// are enough of them.
+pub fn Stock.is_covered_without(self, model_id: Str, item_id: Str, today: Day) -> Bool {
+  spec copies = @copies_in_service(model_id)
+  claim result
+    == (@waiting_for(model_id).size
+      <= copies.count(id => id != item_id and has_covering_loan(@loans, id, today)))
+
+  others = @copies_in_service(model_id).count(id => id != item_id and @is_on_its_way(id, today))
+  @waiting_for(model_id).size <= others
+}
+
+// Editing one copy's loan does nothing for what the other copies cover.
+pub proof fn covers_no_more_without(
+  was: Loans,
+  now: Loans,
+  copies: [Text],
+  loan_id: Text,
+  item_id: Text,
+  today: Day,
+) {
+  require now.differs_only_at(was, loan_id) and now.row(loan_id)?.item_id == item_id
+  claim copies.count(id => id != item_id and has_covering_loan(now, id, today))
+    <= copies.count(id => has_covering_loan(was, id, today))
+
+  prove every id in copies {
+    if id != item_id and has_covering_loan(now, id, today) { has_covering_loan(was, id, today) }
+  }
+}
