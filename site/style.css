@@ -29,6 +29,7 @@ input[role=combobox] { width: 100% }
 .item-label { display: inline-flex; align-items: center; gap: .75rem; min-width: 0 }
 .item-link:not(:hover) { text-decoration: none }
 .item-name { display: block; font-weight: 600; color: var(--foreground); overflow-wrap: anywhere }
+.copies li { align-items: center }
 .item-header { --tile: 3.5rem }
 .item-header hgroup { flex: 1 1 12rem; margin-inline-start: .5rem }
 .description { white-space: pre-line; overflow-wrap: anywhere }

@@ -135,7 +135,7 @@ test "staff group items by a model's name, whatever its case, and take one out"
       and tab.texts(css(".copies .tag")) == ["CAM-1", "CAM-2"]
     expect tab.texts(css(".stats dd"))[0] == "$900.00"
 
-    tab.click("Take this one out")
+    tab.click("Ungroup CAM-2")
     tab.visit("/inventory")
     expect column(tab, 2) == ["R6 body", "–", "–"]
   })

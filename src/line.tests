@@ -95,6 +95,16 @@ test "a model has one card, and can't be recalled while a copy is on the shelf" 
   })
 }
 
+test "a model's card gives the most that one of its copies could cost" with test_tabs {
+  play(() => {
+    fleet = Fleet(1, [])
+    dearer = ItemDetails { ..camera, tag: "CAM-2", price: 900, daily_fee: 8 }
+    _ = fleet.campus.sam.send(Server.inventory.add_copy("R6 body", dearer))
+    expect fleet.alma.client.open_tab("/equipment")
+      .is_visible("If late, at most $8.00 a day, up to $1,800.00")
+  })
+}
+
 test "each recall shortens the one loan that would be back soonest, and loses least"
     with test_tabs {
   play(() => {
@@ -225,12 +235,15 @@ test "an overdue loan covers nobody, is recalled last, and leaves the others una
   })
 }
 
-test "an item can't be moved into or out of a model that has a line" {
+test "an item can't be moved into or out of a model that has a line" with test_tabs {
   play(() => {
     fleet = Fleet(2, [29, 29])
     (sam, drill) = (fleet.campus.sam, fleet.campus.drill)
     recall_id = fleet.recall(fleet.alma)
-    expect sam.send(Server.inventory.ungroup(fleet.copies[1])) fails e and e.kind is :invalid
+    tab = sam.open_tab("/inventory/{fleet.copies[1]}")
+    tab.click("Ungroup CAM-2")
+    expect tab.has_text(css("body"), "This item can't be moved while people are in line for it.")
+    expect tab.is_visible("Waiting for a copy") and tab.is_visible("Copies of R6 body")
     expect sam.send(Server.inventory.group(drill, "R6 body")) fails e and e.kind is :invalid
 
     // An ungrouped item is a model of one.

@@ -14,7 +14,7 @@ view InventoryScreen() at "/inventory" in Shell {
   live statuses = Status.all.map(it => FilterOption { value: it.name, label: status_label(it) })
   live columns = [
     column("details.name", "Item", also_shows: ["details.tag"]),
-    column("model", "Model", cell_class: "wide-only"),
+    column("model", "Model"),
     column("details.category", "Category", options: @categories, cell_class: "wide-only"),
     column("status", "Status", options: @statuses),
     column("line_length", "In line"),

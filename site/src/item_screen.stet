@@ -46,7 +46,7 @@ view ItemScreen(id: Text) at "/inventory/{id}" in Shell {
   </dl>
   if not @file.line.is_empty() {
     <section>
-      <h2>"Waiting for it"</h2>
+      <h2>"Waiting for {if @file.stock.model is none { "it" } else { "a copy" }}"</h2>
       <ol class="list holds">
         for waiter in @file.line { <WaiterRow waiter={waiter}/> }
       </ol>

@@ -14,8 +14,10 @@ pub view ModelSection(stock: StockRow, copies: List<StockRow>) {
     if stock.model is some(name) {
       <header>
         <h2>"Copies of {name}"</h2>
-        <button on.click={await Server.inventory.ungroup(stock.id)}>"Take this one out"</button>
-        <button on.click={@is_adding = true}>"Add a copy"</button>
+        <span class="buttons">
+          <button on.click={await Server.inventory.ungroup(stock.id)}>"Ungroup {stock.details.tag}"</button>
+          <button on.click={@is_adding = true}>"Add a copy"</button>
+        </span>
       </header>
       <ul class="list copies">
         for other in copies {
