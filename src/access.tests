@@ -139,6 +139,33 @@ test "someone whose pickup is recalled from the start can't tell who is behind t
   })
 }
 
+test "nobody can tell whom another copy is held for, or whose held copy was retired"
+    with scenarios {
+  set_time_limit(5m)
+  is_retired = each(true, false)
+  two_worlds.run(play, worlds => {
+    (campus, di, ed) = (Campus(), student("di"), joined("ed"))
+    campus.sam.send(Server.inventory.group(campus.camera, "R6"))
+    twin = campus.sam.send(Server.inventory.add_copy("R6", ItemDetails { ..camera, tag: "CAM-2" }))
+    loan_ids = [campus.lend(campus.camera, campus.ann), campus.lend(twin.item_id, di)]
+    model_id = copy ed.send(Server.catalog.list()).listings[0].id
+    _ = worlds.secretly_either(
+      owner: campus.sam,
+      outsiders: [di.client, ed],
+      () => campus.bo.client.post_call(recalling(model_id, 8)),
+      () => campus.cy.client.post_call(recalling(model_id, 8)),
+    )
+    _ = recall(ed, model_id)
+    for loan_id in loan_ids { campus.take_back(loan_id) }
+    if is_retired {
+      line = campus.sam.send(Server.inventory.item_file(campus.camera)).line
+      campus.sam.send(Server.inventory.retire(campus.camera, Seen.of(line)))
+    }
+
+    expect own_places(ed) == [(2, :held(march(4)))]
+  })
+}
+
 // List what a lower role may use after `except`, so that a route that's added later is refused too.
 const only_for_admins = """
   /_calls/people/* except /_calls/people/list /_calls/people/invite /_calls/people/withdraw

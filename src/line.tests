@@ -2,7 +2,7 @@
 import calls { Edit, Seen }
 import tasks
 import test_tabs { css }
-import server/scenarios { checkpoint, set_peer }
+import server/scenarios { Checkpoint, checkpoint, last_as_reply, set_peer }
 import ../share/days { date_of, march }
 import ../share/equipment { ItemDetails }
 import ../share/terms { Terms }
@@ -78,6 +78,22 @@ fn Fleet.shelf(self) -> List<Text> {
   file.copies.filter(it => it.status is :on_shelf).map(it => Text(it.details.tag))
 }
 
+// No student's screens or mail have another's name or id. access.tests looks for subtler leaks.
+fn Fleet.expect_no_names(self, since: Checkpoint) {
+  names = ["ann", "bo", "cy", "alma", "bert", "cleo", "dirk"]
+  students = [@campus.ann, @campus.bo, @campus.cy, @alma, @bert, @cleo, @dirk]
+  scenarios.wait(10s)
+  for at, name in names {
+    tab = students[at].client.open_tab("/loans")
+    tab.visit("/equipment")
+    mails = since.outgoing_calls("MAIL {name}@example.com").map(call => last_as_reply([call]))
+    text = tab.received_text() + mails.map(it => " {it.header("subject")} {it.body}").join("")
+    words = text.bytes.map(byte => if byte is 'a'..='z' | 'A'..='Z' { byte } else { ' ' })
+    expect names.filter(other => words.contains(" {other} ")) == [name]
+    expect students.all(it => it.id == students[at].id or not text.contains(it.id))
+  }
+}
+
 test "a model has one card, and can't be recalled while a copy is on the shelf" with test_tabs {
   play(() => {
     fleet = Fleet(2, [29])
@@ -140,6 +156,7 @@ test "each recall shortens the one loan that would be back soonest, and loses le
     last.click("Recall it")
     expect last.is_visible("You're no. 4") and last.is_visible("4 in line")
     expect fleet.dues() == [8, 8, 11] and fleet.recallers() == ["bert", "alma", "cleo"]
+    fleet.expect_no_names(since)
   })
 }
 

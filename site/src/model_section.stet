@@ -15,7 +15,9 @@ pub view ModelSection(stock: StockRow, copies: List<StockRow>) {
       <header>
         <h2>"Copies of {name}"</h2>
         <span class="buttons">
-          <button on.click={await Server.inventory.ungroup(stock.id)}>"Ungroup {stock.details.tag}"</button>
+          <button on.click={await Server.inventory.ungroup(stock.id)}>
+            "Ungroup {stock.details.tag}"
+          </button>
           <button on.click={@is_adding = true}>"Add a copy"</button>
         </span>
       </header>
