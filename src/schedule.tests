@@ -196,6 +196,17 @@ test "a fee that's paid just as its snow day is recorded is either paid or put o
   })
 }
 
+test "staff may record a snow day that cuts their own fee" {
+  play(() => {
+    campus = Campus()
+    sam = Student { client: campus.sam, id: campus.sam_id }
+    _ = campus.lend(campus.camera, sam, until: 8)
+    pass_days(9)
+    campus.sam.send(closing(8, 8))
+    expect dues_and_fees([sam]) == [(march(9), "$5.00")]
+  })
+}
+
 test "a closure may begin 14 days ago, and no earlier" {
   play(() => {
     sam = Campus().sam
