@@ -6,6 +6,8 @@ A college desk lends cameras and tool kits for weeks at a time. A student can re
 
 Open http://127.0.0.1:8081, sign in as that admin, set the desk's time zone under Terms, and list the college's mail domains under People. Mail is printed until you set a relay. Admins give out roles under People, and can demote or disable each other. It needs Node 22.15 or later.
 
+To group identical items as copies of one model, open each under Inventory and give it the model's name. They then share one card and one line. Only as many loans are recalled as the line needs, and whichever copy comes back first is held. That screen also shows the line and who each copy is held for, and adds or ungroups a copy.
+
 Students join by themselves, with an address at one of those domains, and staff can invite anyone else. Until a domain is listed, anyone may join. The app goes by address, so two college addresses count as two people, each with their own recalls. That includes ann@ and ann+2@, if the college delivers both.
 
 Staff can record a closure up to 14 days after it began, as for a snow day. That puts off the loans that were due then, but holds that have lapsed stay lapsed.
@@ -14,8 +16,9 @@ To check a change, run `stet prove --thorough` and `stet test --thorough --scrip
 
 ## What's proved
 These hold for every mutation and job (src/rules.stet), even for a checkout that's recalled from the start:
-- A due date only comes forward in the change that first marks its checkout as recalled, and then leaves the full notice. That change has to name someone who is in the item's line.
-- A due date is only put off by a closure, to the next open day, or by its own borrower's renewal, for the agreed length and then to an open day. A loan that's overdue, returned or recalled, has no renewals left or is of a retired item is never renewed.
+- A due date only comes forward in the change that first marks its checkout as recalled, and then leaves the full notice. That change has to name someone who is in the line for its model.
+- A loan only becomes recalled in a change that ends with its model's line not covered without it.
+- A due date is only put off by a closure, to the next open day, or by its own borrower's renewal, for the agreed length and then to an open day. A loan that's overdue, returned or recalled, has no renewals left, is of a retired item or has a line that isn't covered is never renewed.
 - An overdue or returned loan is only put off by adding a closure that has its due date. One that came back on time, or whose fee is settled, never moves.
 - A due date is only ever set to an open day, and a change to the calendar leaves nothing due on a closed day that's still to come.
 - A new closure begins at most 14 days ago, lasts at most 120 days, and leaves nothing that's out or has an unsettled fee due in it.
@@ -23,12 +26,15 @@ These hold for every mutation and job (src/rules.stet), even for a checkout that
 - Each move of a due date adds one entry to its loan's history, with the day, both dates, and whether a recall, a renewal or a closure caused it. No entry is rewritten. The rest of a reason's wording is only tested.
 - A checkout begins with a borrower, the desk's terms and its item's price and daily fee as they are that day, and keeps them. A retired item isn't checked out.
 - A return is dated the day that it's recorded, and that day never changes.
-- A student only places or cancels their own recalls, though any change may end a hold that has lapsed. An item that has a line is only lent to the first in it.
+- A student only places or cancels their own recalls, though any change may end a hold that has lapsed.
+- A held copy is only lent to the person that it's held for.
+- An existing item isn't moved while its old or new model has a line.
 - Only staff change the items, the calendar or the terms, or record a checkout or a return. Only an admin changes the mail domains.
 - A fee is settled only once, only for a late return, and only by staff other than its borrower. It's the daily fee for each day late, up to the lower of the item's price at checkout and its price now.
 
 These hold for the functions that decide:
 - A first recall gives the earliest open day that leaves both the guaranteed period and the notice, unless the item is due by then anyway. A second changes nothing (src/loan.stet).
+- Of the loans that it's given, the one chosen for a recall is unrecalled. If any unrecalled one isn't overdue, the chosen one isn't either, and none of those would be due sooner (src/loan.stet). Finding all of a model's loans, breaking ties and choosing among overdue ones are only tested.
 - A late fee is nothing for an item that's on time, and is never over the price (src/loan.stet).
 - A borrower is sent all of their loans and nobody else's, each with its saved due date and reasons, and with just the fee that has built up or was settled (src/borrowing.stet). Staff's lists use the same function for each loan, but are only tested.
 - A checkout saves the item, the borrower and the first due date that staff asked for (src/desk.stet).
@@ -38,26 +44,28 @@ A student's replies and refusals are the same whoever else holds or recalled eac
 ### Where the proofs stop
 - They take the caller, today's date and each day's weekday as given, and trust Stet's store.
 - They don't say that a valid request is accepted.
-- They don't say that a recall shortens anything. That placing one saves the date from src/loan.stet is only tested.
-- They say nothing of a hold's last day, or of which item a recall is for. A mistake could cut a hold short, end it on a closed day or move someone to another line, and only tests would notice.
+- They don't say that a recall shortens anything. That a line which isn't covered gets one more loan recalled, with the date from src/loan.stet and in the right person's name, is only tested.
+- They say nothing of a hold's last day, of who gets the next hold, or of which model a recall is for. A mistake could cut a hold short, end it on a closed day, give it out of turn or move someone to another line, and only tests would notice.
 - The rules are about this release's changes, and not about rows that an earlier one saved.
 - The proofs of privacy say nothing of timing, mail, joining, signing in or a call that panics. They don't stop a job or a change by staff from copying a name into a row that students can read. A new export needs a proof of its own.
 
 ## What's checked on every change
-No loan is due before its guaranteed period ends, no item is out twice, an item that has a line is either recalled or held, each recall has its recaller, only staff set someone else's name, and while domains are listed, a new account is either invited or at one of them. A change that broke one of these wouldn't be saved.
+No loan is due before its guaranteed period ends, no item is out twice, no copy is on the shelf while anyone in its line has no hold, a model that has a line has a copy that's recalled or held, a held copy is held for one person and is neither out nor retired, each recall has its recaller, only staff set someone else's name, and while domains are listed, a new account is either invited or at one of them. A change that broke one of these wouldn't be saved.
 
 ## What's only tested
-- **That the server as a whole never tells a student who holds or recalled an item.** Tests play a scene with two different people, through a recall, a hold, a lapsed hold or a pickup, and compare all that others are sent. Another looks for names in the mail. Staff could still give a name away by typing it in a description, or as the reason for a closure.
+- **That the server as a whole never tells a student who holds or recalled an item.** Tests play a scene with two different people, through a recall, a hold, a lapsed hold, a pickup or a retired copy, and compare all that others are sent. Another looks for names in the mail. Staff could still give a name away by typing it in a description, or as the reason for a closure.
 - **That valid requests are accepted,** along with the order of the line, how long a hold lasts, who may recall what, what a closure's form says would move, and the fees screen's lists. src/model.tests compares those, and each due date and fee, with a plain model of two items and three students, while the terms, prices and calendar change.
+- **How copies share a line.** src/line_model.tests compares which loan is recalled, what a student is told first, each hold, renewals and the mail with a plain model of three or more copies and six students. src/line.tests has worked cases.
 - **That mail is true and isn't lost.** The same model plays a term while the relay is down or refusing. Each person then has to be sent their due dates and holds, and nothing that's out of date. One who is disabled has to be sent just their due dates.
 - That an address at another domain is told the domains and gets no code, and which entries count as domains.
+- That a recall which an earlier release saved keeps its item and its hold. Opening a whole desk that one saved was tried by hand.
 - Working out today's date, accounts and reminders.
 - All that the page shows, and what happens with stale screens, races, lost replies and crashes.
 
 ## Finding your way
-Start at src/loan.stet, and then read state.stet, rules.stet and access.stet. The files that src/routes.stet lists export what the screens in site/src/ call, and share/ has what both sides use.
+Start at src/loan.stet, and then read state.stet, stock.stet, line.stet, rules.stet and access.stet. The files that src/routes.stet lists export what the screens in site/src/ call, and share/ has what both sides use.
 
-The page uses Stet's look, data_table, dialog, toasts, tabs, menus, tooltips, combobox, avatar and icons. The catalog is cards and the calendar is a grid of days, so neither is a data_table. The time zone is a plain select, since it's set once from a fixed list. There are no shortcuts, since each job is a click or two from the first screen.
+The page uses Stet's look, data_table, dialog, toasts, tabs, menus, tooltips, combobox, avatar and icons. The catalog is cards, the calendar is a grid of days and a model's copies are a plain list of links, so none is a data_table. The time zone is a plain select, since it's set once from a fixed list. There are no shortcuts, since each job is a click or two from the first screen.
 
 ## Putting it online
 Stet's pages are experimental, and `stet doc KNOWN.pages` lists their known bugs.
@@ -65,6 +73,6 @@ Stet's pages are experimental, and `stet doc KNOWN.pages` lists their known bugs
 For a hosting service, run `stet release --verify --target x86_64-linux-gnu` and then `stet deploy docker`, which adds a Dockerfile and out/backup. Ship everything in out/, and give it these settings. `stet doc DEPLOY BACKUPS` has the rest.
 - HOST=0.0.0.0 serves other machines, and PORT is 8080 by default. HOSTS lists the names that people call it by, separated by commas, such as notes.example.com or a router's nas.lan or nas.fritz.box. The server refuses any other, apart from an address or a local name such as localhost.
 - STET_BEHIND_PROXY=https says that a proxy in front of it handles TLS. With no proxy, as on a local network, set it to `none`. Passwords and cookies then travel unencrypted.
-- DATA is the folder that it saves in, which has to be on a disk that lasts. After the first start, set DATA_THERE=1, so that it won't start empty if that disk is missing. Back it up with `out/backup --from FOLDER --to NEW_FOLDER`, and never with cp.
+- DATA is the folder that it saves in, which has to be on a disk that lasts. After the first start, set DATA_THERE=1, so that it won't start empty if that disk is missing. Back it up with `out/backup --from FOLDER --to NEW_FOLDER`, and never with cp. Do that before an upgrade too, since a release from before models can't open what this one saves.
 - ADMIN_EMAIL and ADMIN_PASSWORD add an admin. Use an address that's yours, since its mail can reset the password. If no admin can sign in, a new address adds another. Once mail domains are listed, it has to be at one of them.
 - SMTP is the mail relay's HOST:PORT, and SMTP_LOGIN is user:password@HOST if it needs a login. MAIL_FROM is the sender's address, and SITE_URL is where a mail's links lead.
