@@ -1,15 +1,15 @@
 # Notes
 
 ## Open questions
-- **Does a retired copy that's still out count as having a copy?** Today it does, so its borrower can't recall the model. Otherwise restoring it could recall their loan for themselves.
-- **Should a recall stop counting toward the limit once another copy has served it?** Today it doesn't. The loan that it shortened keeps its date, so it counts until that copy is due or back, as a canceled one does.
+- **What if the desk is closed on the semester's last day?** Nothing may fall due on it, and no renewal may pass it. So today a renewal ends on the last open day before it, and the checkout form suggests that day too.
+- **Should a loan that's due after the last day be renewable?** Today it isn't, until that day has passed or is changed. Ending it on the last day would bring its date forward, which only a recall may do.
 
 ## Rules that must always hold
 
 ### Who may see and do what
 - **A visitor** can only join, sign in or reset a password.
-- **A student** sees the equipment, when each item is due back, how many people are waiting for each model, and the desk's calendar and terms. They see their own loans, recalls and fees. They can recall a model, cancel their own recall and renew their own loan.
-- **Staff** can also list items, group them as models, set the calendar and the terms, record checkouts and returns, cancel any recall, settle fees, and invite or disable students. They see who holds and who recalled each item, by name and email address.
+- **A student** sees the equipment, when each item is due back, how many people are waiting for each model, and the desk's calendar, its terms and the semester's last day. They see their own loans, recalls and fees. They can recall a model, cancel their own recall and renew their own loan.
+- **Staff** can also list items, group them as models, set the calendar, the terms and the semester's last day, record checkouts and returns, cancel any recall, settle fees, and invite or disable students. They see who holds and who recalled each item, by name and email address.
 - **An admin** can also give out roles, and see and change the list of the college's mail domains.
 
 ### Joining
@@ -25,6 +25,8 @@
 - Canceling a recall restores neither the due date nor the renewal. A checkout can only be shortened once, so a friend could otherwise protect it by recalling and canceling.
 - Staff can't edit a due date or the day of a return.
 - Only a closure or the borrower's own renewal puts off a due date.
+- Until the semester's last day has passed, no renewal takes a loan past it.
+- Setting, changing or clearing the last day moves no due date.
 - Nothing falls due on a day when the desk is closed. Once a closure is saved, nothing that's out or has an unsettled fee is due on one of its days.
 - A closure never raises a fee, changes a settled one, or brings a date forward.
 - An overdue or returned loan's due date only moves when a closure that has that day is added. Changing the weekdays or the time zone, or removing a closure, moves no date that has passed.
@@ -44,6 +46,7 @@
 - While anyone in a model's line has no hold, none of its copies is on the shelf.
 - A loan only becomes recalled at a moment when its model's line isn't covered without it. A line is *covered* when each person in it without a hold can be matched to a different recalled copy that's out, and is neither overdue nor retired.
 - A held copy is held for one person, and is lent to nobody else.
+- While anyone in a model's line has no hold, a copy that comes back is only lent to the first of them, even in the change that records its return.
 - An existing item isn't moved while its old or new model has a line.
 
 ## Other rules that a user would notice
@@ -58,10 +61,11 @@
 - While no mail domain is listed, anyone may join, and the desk screen warns staff of that.
 - No two items have the same tag, whatever its case.
 - Staff choose each due date. It has to be an open day, no sooner than the guaranteed period ends and at most two years away.
+- If the usual due date would be after the semester's last day, the checkout form suggests the last day, or the earliest day that staff may choose if that's later. They can still choose a later one.
 - Staff can group items as copies of one named model, add a new copy, and take one out. Each keeps its own name, tag, price, fee and history. An ungrouped item, whatever its name, is a model of one.
 - No two models have the same name, whatever its case. A model lasts for as long as it has a copy, even a retired one.
 - The catalog has one card for each model, with how many copies are on the shelf, out and held, the soonest due date and the line's length. Retired copies are left out. If the copies' fees or prices differ, it gives the highest.
-- Those who recall a model form one line. A recall is refused while a copy is on the shelf, or if they have a copy or are already in line. People who have a hold count in the line's length and its places.
+- Those who recall a model form one line. A recall is refused while a copy is on the shelf, or if they have a copy, even a retired one, or are already in line. People who have a hold count in the line's length and its places.
 - A student is first told their place, and the new due date if a loan would be shortened. The recall is refused if that date has since changed, or if it would now shorten a loan that they weren't told of. It isn't refused just because their place has changed.
 - If a line isn't covered after someone joins it, or after a copy is checked out, retired or restored, one more loan is recalled, if any is left. Nothing else recalls a loan.
 - That's the unrecalled loan, even one that's just beginning, that would then be due soonest. It's never of a retired copy, and is overdue only if there's no other. On a tie, it's the one that loses the fewest days, and then the one checked out first.
@@ -69,7 +73,7 @@
 - A copy that comes back, is added or restored, or is freed from a hold, is held for the first in line who has no hold, or else goes on the shelf. Each hold has its own last day, and its letter gives the tag.
 - Lending someone in line a copy from the shelf also ends their recall, and frees their hold.
 - A model counts once toward a student's limit.
-- If a student's recall was a checkout's first, it counts toward their limit until that item is due or back, even if they cancel it, and staff can still see that it was theirs.
+- If a student's recall was a checkout's first, it counts toward their limit until that item is due or back, even if they cancel it or another copy serves them, and staff can still see that it was theirs.
 - Closing a day puts off the due dates and pickups that are still to come on it. Opening it again doesn't bring them back.
 - A closure also puts off what was due in it and is overdue, or came back late and isn't settled, even if it has no fee. That moves to the next open day by today's calendar, even if that has passed too, and its fee runs from then.
 - Staff may record a past closure that cuts their own fee, as it moves every loan that was due then. They still can't settle that fee, and the loan shows the closure as its reason.
@@ -78,6 +82,9 @@
 - A closure's form can't be saved until it has said how many loans would move, and to which day, or that none would.
 - The desk has to keep at least one weekday open.
 - A renewal adds the usual loan's length to the due date. A loan that's overdue, or has ever been recalled, can't be renewed. Nor can one whose item is retired, until that's restored, or whose model's line isn't covered, and its card says why.
+- Staff can set, change or clear one last day for the semester, from today to two years (731 days) ahead. It isn't one of a checkout's terms, so it applies to loans that are already out. Once it has passed it has no effect, but stays on the calendar until staff change it.
+- A renewal that would end after the last day ends on it instead, says so in its reason, and still uses up a renewal. If no open day is left between a loan's due date and the last day, it can't be renewed, and its card says why.
+- The last day doesn't limit a recall, a hold or a closure, so a closure can still put a loan off past it.
 - Staff mark a fee as paid or waived, in full, once the item is back. The app takes no payments, and its amounts are in dollars.
 - The fees screen lists the settled fees of the latest 500 checkouts that had one. Older ones are in each item's history.
 - An item is retired and not deleted. A checkout that it's on still has to be returned. Only retiring a model's last copy cancels the line.
