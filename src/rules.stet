@@ -136,6 +136,12 @@ pub State is saved_state.Stored {
     kept_hold = tx.keeps_rule("a held copy is lent to nobody else", respects_holds(before, after))
     proved require kept_hold
 
+    kept_turn = tx.keeps_rule(
+      "a copy that comes back is only lent to the first who is waiting for one",
+      lends_in_turn(before, after),
+    )
+    proved require kept_turn
+
     kept_need = tx.keeps_rule(
       "a loan is only recalled if its line isn't covered without it",
       recalls_only_in_need(before, after, tx.now),
@@ -173,6 +179,11 @@ pub State is saved_state.Stored {
       )
       and after.items.all_changes(before.items, (id, old_item, _) => {
         old_item is none or after.serves_line(after.model_of(id))
+      })
+      and after.loans.all_changes(before.loans, (_, old_loan, new_loan) => {
+        // Only a return can do it, and a closure may edit the loan of every copy.
+        (some(was), some(loan)) = (old_loan, new_loan) else return true
+        loan.is_out() == was.is_out() or after.serves_line(after.model_of(loan.item_id))
       })
 
     checks.guard_rule("a model that has a line has a copy that's recalled or held", is_served)
@@ -241,6 +252,17 @@ fn respects_holds(before: State, after: State) -> Bool {
     (none, some(loan)) = (old_loan, new_loan) else return true
     recall_id = before.recall_holding(loan.item_id) else return true
     after.borrowers.get(id) == before.recallers.get(recall_id)
+  })
+}
+
+// A copy that's returned and lent in one change is never held or on the shelf, so the rules about
+// those don't see it.
+fn lends_in_turn(before: State, after: State) -> Bool {
+  after.loans.all_changes(before.loans, (id, old_loan, new_loan) => {
+    (none, some(loan)) = (old_loan, new_loan) else return true
+    if before.open_loan_of(loan.item_id) is none { return true }
+    first_id = before.stock().waiting_for(before.model_of(loan.item_id)).first() else return true
+    after.borrowers.get(id) == before.recallers.get(first_id)
   })
 }
 

@@ -391,6 +391,56 @@ test "a held copy is lent to nobody else" {
     == if borrower_id == "cy" { some("a held copy is lent to nobody else") } else { none }
 }
 
+const relent = Loan { ..anns_loan, agreed: Agreement(Terms {}, camera, march(9)) }
+
+// One change takes back Ann's recalled camera and lends it again, while Bo and then Cy have no
+// hold.
+fn rule_against_relending(borrower_id: Str, is_recalled: Bool, leaving: [Str] = []) -> Text? {
+  var before = State {}
+  before.items.insert("camera", Item { details: camera })
+  before.add_loan("loan", "ann", recalled)
+  for name in ["bo", "cy"] { before.add_recall(name, name, camera_recall) }
+
+  rule_broken_by("sam", before, db => {
+    db.loans.put("loan", Loan { ..recalled, returned_on: march(9) })
+    db.add_loan("another", borrower_id, relent)
+    for name in leaving { db.remove_recall(name) }
+    if is_recalled {
+      db.loans.put("another", forced(Loan { ..relent, recalled_on: march(9) }, 16))
+      db.set_first_recaller("another", "cy")
+    }
+  })
+}
+
+test "a copy that comes back is only lent to the first who is waiting for one" {
+  rule = "a copy that comes back is only lent to the first who is waiting for one"
+  expect rule_against_relending(each("di", "ann", "cy"), each(false, true)) == rule
+  expect rule_against_relending("di", false, leaving: ["bo", "cy"]) == rule
+  expect rule_against_relending("bo", true, leaving: ["bo"]) is none
+}
+
+test "a return doesn't leave a line with no copy that's recalled or held" {
+  rule = "a model that has a line has a copy that's recalled or held"
+  expect rule_against_relending("bo", false) == rule
+  expect rule_against_relending("bo", false, leaving: ["bo"]) == rule
+}
+
+test "a copy that comes back may be lent to anyone if all those in its line have a hold" {
+  twins_hold = Recall { ..camera_recall, hold: Hold { item_id: "twin", until: march(9) } }
+  var before = State {}
+  before.items.insert("camera", Item { details: camera })
+  add_twin(edit before)
+  before.add_loan("loan", "ann", recalled)
+  before.add_recall("recall", "bo", twins_hold)
+
+  broken = rule_broken_by("sam", before, db => {
+    db.loans.put("loan", Loan { ..recalled, returned_on: march(9) })
+    db.add_loan("another", "di", relent)
+  })
+
+  expect broken is none
+}
+
 test "a recall and its recaller are saved together" {
   rule = "a recall and its recaller are saved together"
   expect broken_rule("ann", db => db.recalls.remove("recall")) == rule
