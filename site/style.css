@@ -100,6 +100,7 @@ input[role=combobox] { width: 100% }
 .day.past { border-color: transparent }
 .day.closed { background: var(--hatching), var(--muted) }
 .day.past, .day.closed { color: var(--muted-foreground) }
+.day.last-day { border-color: var(--primary-text); box-shadow: inset 0 0 0 1px var(--primary-text) }
 .day[aria-current] b, .due-count { background: var(--primary); color: var(--primary-foreground) }
 .due-count { padding: 0 .45rem; border-radius: 1rem; font-size: .75rem; white-space: nowrap }
 .past .due-count { background: var(--destructive); color: var(--background) }

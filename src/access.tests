@@ -196,6 +196,7 @@ fn set_up_users(name: Str) -> Customer {
       "/_calls/fees/*",
       "/_calls/policy/* except /_calls/policy/current",
       "/_calls/schedule/set_weekdays",
+      "/_calls/schedule/set_last_day",
       "/_calls/schedule/forecast",
       "/_calls/schedule/add_closure",
       "/_calls/schedule/remove_closure",

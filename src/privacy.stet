@@ -7,6 +7,7 @@ pub spec fn State.looks_like(self, other: State, user: User) -> Bool {
   identical(@calendar, other.calendar)
     and identical(@terms, other.terms)
     and identical(@time_zone, other.time_zone)
+    and identical(@last_day, other.last_day)
     and identical(@items, other.items)
     and identical(@loans, other.loans)
     and identical(@recalls, other.recalls)
@@ -223,6 +224,7 @@ fn State.with_people_of(self, other: State) -> State {
     calendar: @calendar,
     terms: @terms,
     time_zone: @time_zone,
+    last_day: @last_day,
     items: copy @items,
     loans: copy @loans,
     recalls: copy @recalls,

@@ -13,6 +13,7 @@ pub State is saved_state.Stored {
       calendar: _,
       terms: _,
       time_zone: _,
+      last_day: _,
       mail_domains: _,
       items: _,
       loans: _,
@@ -95,6 +96,12 @@ pub State is saved_state.Stored {
       closes_harmlessly(before, after, tx.now),
     )
     proved require kept_harmless
+
+    kept_dates = tx.keeps_rule(
+      "a change to the last day moves no due date",
+      after.last_day == before.last_day or moves_no_date(before, after),
+    )
+    proved require kept_dates
 
     kept_price = tx.keeps_rule("a fee never exceeds the item's price", caps_fees(before, after))
     proved require kept_price
@@ -298,6 +305,7 @@ fn leaves_desk(before: State, after: State) -> Bool {
   after.calendar == before.calendar
     and after.terms == before.terms
     and after.time_zone == before.time_zone
+    and after.last_day == before.last_day
     and after.items.all_changes(before.items, (_, _, _) => false)
     and after.loans.all_new_values(before.loans, loan => loan.returned_on, _ => false)
 }
@@ -462,6 +470,10 @@ fn closes_harmlessly(before: State, after: State, now: Moment) -> Bool {
         and loan.days_late(today) <= was.days_late(today)
         and loan.settlement == was.settlement
     })
+}
+
+fn moves_no_date(before: State, after: State) -> Bool {
+  all_loan_edits(before, after, (_, was, loan) => loan.due == was.due)
 }
 
 fn caps_fees(before: State, after: State) -> Bool {

@@ -1,18 +1,18 @@
-// When the desk is open. Closing a day puts off whatever was due on it.
+// When the desk is open, and when the semester ends. Closing a day puts off whatever was due on it.
 import calls { Edit }
 import time
 import server/backend { Now, Staff, Tx, User }
 import ../share/calendar { Calendar, Closure, ClosureName, OpenWeekdays, furthest_back }
-import ../share/days { Day }
+import ../share/days { Day, date_of }
 import ./letters
 import ./line
 import ./loan { Loan }
 import ./state { State }
 
-pub data Schedule { today: Day, calendar: Calendar }
+pub data Schedule { today: Day, calendar: Calendar, last_day: Day? }
 
 export query current(_: User, db: State, now: Now) -> Schedule {
-  Schedule { today: db.today(now), calendar: db.calendar }
+  Schedule { today: db.today(now), calendar: db.calendar, last_day: db.last_day }
 }
 
 pub data DueDate { day: Day, item: Text }
@@ -31,6 +31,22 @@ export mutation set_weekdays(
   db.calendar.open_weekdays = weekdays.over(db.calendar.open_weekdays)
   clear_closed_days(edit db, edit tx)
   db.calendar.open_weekdays
+}
+
+export mutation set_last_day(
+  _: Staff,
+  edit db: State,
+  edit tx: Tx,
+  change: Edit<time.Date?>,
+) -> time.Date? {
+  date = change.over(db.last_day.map(date_of))
+  (last_day, today) = (date?.day_number(), db.today(tx.now))
+  if last_day is some(day) and not (0 <= day - today <= days.furthest_ahead) {
+    fail calls.invalid("Choose a day from today up to two years ahead.")
+  }
+
+  db.last_day = last_day
+  date
 }
 
 // What a closure would do. All the loans that it puts off go to the same day.

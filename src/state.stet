@@ -136,6 +136,7 @@ pub type State {
   pub calendar: Calendar = Calendar {},
   pub terms: Terms = Terms {},
   pub time_zone: Text = "UTC",
+  pub last_day: Day? = none,          // of the semester, even if it has passed
   pub mail_domains: List<Text> = [],  // in lower case
   pub items: Items = store.Table(),
   pub loans: Loans = store.Table(),

@@ -108,13 +108,14 @@ test "a student only places and cancels their own recalls" {
 }
 
 test "only staff run the desk" {
-  (user_id, job) = (each("sam", "ann"), each(0..6))
+  (user_id, job) = (each("sam", "ann"), each(0..7))
   broken = broken_rule(user_id, db => match job {
     0 => db.items.remove("camera")
     1 => db.calendar.open_weekdays.push(:sunday)
     2 => db.terms.notice_days = 9
     3 => db.time_zone = "Asia/Tokyo"
     4 => db.add_loan("another", "ann", drill_loan)
+    5 => db.last_day = march(47)
     else => db.loans.put("loan", Loan { ..anns_loan, returned_on: march(9) })
   })
 
@@ -304,6 +305,15 @@ test "a change to the calendar costs no borrower time or money" {
   })
 
   expect broken == rule
+}
+
+test "a change to the last day moves no due date" {
+  broken = broken_rule("sam", db => {
+    db.last_day = march(22)
+    db.loans.put("loan", forced(recalled, 22))
+  })
+
+  expect broken == "a change to the last day moves no due date"
 }
 
 test "only its first recall shortens a checkout" {

@@ -1,4 +1,4 @@
-// The forms in which staff say when the desk is open.
+// The forms in which staff say when the desk is open, and when the semester ends.
 import editing { Draft }
 import time
 import widgets/dialog
@@ -27,6 +27,29 @@ pub view WeekdaysForm(open_weekdays: OpenWeekdays) {
       }
     </div>
     <footer><button>"Save open days"</button></footer>
+  </form>
+}
+
+pub view LastDayForm(last_day: time.Date?) {
+  var draft = Draft.of(last_day)
+
+  <form
+    edits={edit @draft}
+    key={1}
+    on.submit={
+      await Server.schedule.set_last_day(form)
+      toasts.show("The semester's end is saved.", kind: :success)
+    }
+  >
+    <Field label="Semester's last day" type="date" value={edit @draft}/>
+    <footer>
+      <button>"Save last day"</button>
+      if last_day is not none {
+        <button class="ghost" aria-label="Clear last day" on.click={@draft.set(none)}>
+          "Clear"
+        </button>
+      }
+    </footer>
   </form>
 }
 

@@ -3,10 +3,10 @@ import icons { Icon }
 import locale
 import widgets/dialog
 import ../../share/calendar { Closure, OpenWeekdays, furthest_back }
-import ../../share/days { Day, Weekday, day_name }
+import ../../share/days { Day, Weekday, date_of, day_name }
 import ../../src/account
 import ../../src/schedule
-import ./calendar_forms { ClosureDialog, WeekdaysForm }
+import ./calendar_forms { ClosureDialog, LastDayForm, WeekdaysForm }
 import ./month_grid { MonthGrid }
 import ./shell { Shell }
 
@@ -41,7 +41,12 @@ view CalendarScreen() at "/calendar" in Shell {
   </header>
   <div class="beside">
     <div class="card stack">
-      <MonthGrid calendar={@calendar} today={@current.today} due_dates={@due_dates}/>
+      <MonthGrid
+        calendar={@calendar}
+        today={@current.today}
+        last_day={@current.last_day}
+        due_dates={@due_dates}
+      />
     </div>
     <div class="stack">
       <div class="card stack">
@@ -54,6 +59,11 @@ view CalendarScreen() at "/calendar" in Shell {
         <small class="muted">
           "Nothing falls due on a closed day. It moves to the next open one."
         </small>
+      </div>
+      <div class="card stack">
+        <h2>"End of the semester"</h2>
+        <p>{semester_end(@current.last_day, @current.today)}</p>
+        if @is_staff { <LastDayForm last_day={@current.last_day.map(date_of)}/> }
       </div>
       <div class="card stack">
         <h2>"Closures"</h2>
@@ -69,6 +79,15 @@ view CalendarScreen() at "/calendar" in Shell {
 
 fn weekday_list(open: OpenWeekdays) -> Text {
   locale.list(Weekday.all.filter(day => open.has(day)).map(day => Text(day.label)))
+}
+
+fn semester_end(last_day: Day?, today: Day) -> Text {
+  day = last_day else return "No last day is set."
+  if day < today {
+    return "The last day was {day_name(day, today)}. It no longer limits renewals."
+  }
+
+  "The last day is {day_name(day, today)}. No renewal goes past it."
 }
 
 view ClosureRow(closure: Closure, today: Day, may_remove: Bool) {

@@ -5,7 +5,7 @@ import ../../share/calendar { Calendar }
 import ../../share/days { Day, Weekday, date_of }
 import ../../src/schedule { DueDate }
 
-pub view MonthGrid(calendar: Calendar, today: Day, due_dates: [DueDate]) {
+pub view MonthGrid(calendar: Calendar, today: Day, last_day: Day?, due_dates: [DueDate]) {
   var months_ahead = 0
   live this_month = date_of(today).year_month()
   live month = @this_month.plus_months(@months_ahead) else @this_month
@@ -34,6 +34,7 @@ pub view MonthGrid(calendar: Calendar, today: Day, due_dates: [DueDate]) {
         day={day}
         today={today}
         calendar={calendar}
+        is_last={day == last_day}
         due={due_dates.filter(it => it.day == day)}
       />
     }
@@ -41,16 +42,18 @@ pub view MonthGrid(calendar: Calendar, today: Day, due_dates: [DueDate]) {
 }
 
 // The desk's weekdays may have been different then, so a past day isn't shown as open or closed.
-view DayCell(day: Day, today: Day, calendar: Calendar, due: [DueDate]) {
+view DayCell(day: Day, today: Day, calendar: Calendar, is_last: Bool, due: [DueDate]) {
   live is_closed = day >= today and not calendar.is_open(day)
 
   <div
     class="day"
     class.past={day < today}
     class.closed={@is_closed}
+    class.last-day={is_last}
     aria-current={if day == today { "date" }}
   >
     <b>"{date_of(day).day}"</b>
+    if is_last { <small>"Last day"</small> }
     if @is_closed {
       <small>{calendar.closure_on(day)?.name else "Closed"}</small>
     }
