@@ -46,6 +46,18 @@ pub fn Calendar.next_open(self, day: Day) -> Day {
   candidate
 }
 
+// Returns the last open day that's on or before `day`.
+pub fn Calendar.previous_open(self, day: Day) -> Day {
+  claim result <= day and @is_open(result)
+  claim every skipped: Day {
+    if result < skipped <= day { not @is_open(skipped) }
+  }
+
+  var candidate: Day = day
+  while not @is_open(candidate) { candidate -= 1 }
+  candidate
+}
+
 // `closure` is none if the desk is never open on that day of the week.
 pub data ClosedDay { day: Day, closure: Text? }
 

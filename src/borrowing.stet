@@ -61,13 +61,15 @@ export mutation renew(
   (current, today) = (db.own_loan(tx, loan_id), db.today(tx.now))
   is_retired = db.item(current.item_id).is_retired
   is_uncovered = db.stock().first_uncovered(db.model_of(current.item_id), today) is not none
-  if current.renewal_refusal(is_retired, is_uncovered, today) is some(reason) {
+  last_day = db.coming_last_day(today)
+  if current.renewal_refusal(is_retired, is_uncovered, db.calendar, last_day, today)
+      is some(reason) {
     fail calls.invalid(reason)
   }
 
   seen_due.check_unchanged(current.due)
 
-  renewed = current.renewed(db.calendar, today)
+  renewed = current.renewed(db.calendar, last_day, today)
   db.loans.put(loan_id, renewed)
   renewed.due
 }

@@ -2,7 +2,7 @@
 // the item or who recalled it, so nothing that's worked out from one can give them away.
 import ../share/calendar { Calendar, Closure }
 import ../share/days { Day }
-import ../share/equipment { ItemDetails, retired_refusal, uncovered_refusal }
+import ../share/equipment { ItemDetails, last_day_refusal, retired_refusal, uncovered_refusal }
 import ../share/money { DailyFee, Money, Outcome, Price }
 import ../share/moves { Cause, Move }
 import ../share/terms { DayCount, Renewals, Terms }
@@ -163,29 +163,61 @@ pub fn Loan.put_off(self, calendar: Calendar, today: Day) -> Loan {
   @moved_to(@due, :desk_closed, calendar, today)
 }
 
-pub fn Loan.renewed(self, calendar: Calendar, today: Day) -> Loan {
-  claim result.due >= @due + @agreed.renewal_days and calendar.is_open(result.due)
+// Whether the desk opens again after the due date, by the semester's last day if there is one.
+pub fn Loan.has_time_to_gain(self, calendar: Calendar, last_day: Day?) -> Bool {
+  last = last_day else return true
+  calendar.previous_open(last) > @due
+}
 
-  @moved_to(@due + @agreed.renewal_days, :renewed, calendar, today)
+pub fn Loan.renewed(self, calendar: Calendar, last_day: Day?, today: Day) -> Loan {
+  require @has_time_to_gain(calendar, last_day)
+  claim result.due > @due and calendar.is_open(result.due)
+  claim if last_day is some(last) { result.due <= last }
+
+  // It's only shorter than agreed if every later open day is past the last day.
+  claim result.due >= @due + @agreed.renewal_days
+    or (last_day is some(last) and every day: Day {
+      if result.due < day <= last { not calendar.is_open(day) }
+    })
+
+  wanted: Day = @due + @agreed.renewal_days
+  if last_day is some(last) and calendar.next_open(wanted) > last {
+    return @moved_to(last, :renewed_to_last_day(last), calendar, today)
+  }
+
+  @moved_to(wanted, :renewed, calendar, today)
 }
 
 pub fn Loan.renewals_left(self) -> Int {
-  @agreed.renewals - @moves.count(move => move.cause is :renewed)
+  @agreed.renewals - @moves.count(move => move.cause is :renewed | :renewed_to_last_day(_))
 }
 
-pub fn Loan.renewal_refusal(self, is_retired: Bool, is_uncovered: Bool, today: Day) -> Text? {
+pub fn Loan.renewal_refusal(
+  self,
+  is_retired: Bool,
+  is_uncovered: Bool,
+  calendar: Calendar,
+  last_day: Day?,
+  today: Day,
+) -> Text? {
   if not @is_out() { return "That item has been returned." }
   if is_retired { return retired_refusal }
   if @recalled_on is not none { return "It has been recalled, so it can't be renewed." }
   if @due < today { return "It's overdue, so it can't be renewed." }
+  if not @has_time_to_gain(calendar, last_day) { return last_day_refusal }
   if @renewals_left() <= 0 { return "It has no renewals left." }
   if is_uncovered { return uncovered_refusal }
   none
 }
 
-// Every due date moves by way of this, so each lands on an open day and has a reason.
+// Every due date moves by way of this, so each lands on an open day and has a reason. That's the
+// next open day, unless it mustn't pass the last day.
 fn Loan.moved_to(self, wanted: Day, cause: Cause, calendar: Calendar, today: Day) -> Loan {
-  due = calendar.next_open(wanted)
+  due = match cause {
+    :renewed_to_last_day(_) => calendar.previous_open(wanted)
+    else => calendar.next_open(wanted)
+  }
+
   move = Move { on: today, was: @due, due, cause, skipped: calendar.why_closed(wanted) }
   Loan { ..self, due, moves: @moves + [move] }
 }

@@ -54,7 +54,7 @@ test "a closure puts off a due date, unless that has passed" {
 }
 
 test "a renewal counts from the due date" {
-  renewed = loan_due(16).renewed(weekdays, march(2))
+  renewed = loan_due(16).renewed(weekdays, none, march(2))
   expect renewed.due == march(44) and renewed.renewals_left() == 0
 }
 

@@ -136,6 +136,12 @@ pub State is saved_state.Stored {
     )
     proved require kept_later
 
+    kept_semester = tx.keeps_rule(
+      "until the last day has passed, no renewal takes a loan past it",
+      renews_within_semester(before, after, tx.now),
+    )
+    proved require kept_semester
+
     kept_amount =
       tx.keeps_rule("a fee is settled at just what has built up", charges_exactly(before, after))
     proved require kept_amount
@@ -401,18 +407,40 @@ fn extends_with_cause(before: State, after: State, user_id: Str, now: Moment) ->
   all_loan_edits(before, after, (id, was, loan) => {
     if loan.due <= was.due { return true }
     is_running = was.is_out() and was.due >= today
-    match loan.moves.last()?.cause {
-      some(:desk_closed) => (is_running or is_excused(before, after, was))
+    cause = loan.moves.last()?.cause else return false
+    if cause is :desk_closed {
+      return (is_running or is_excused(before, after, was))
         and loan.due == after.calendar.next_open(was.due)
-      some(:renewed) => is_running
-        and before.borrowers.get(id) == user_id
-        and loan.recalled_on is none
-        and after.items.get(loan.item_id)?.is_retired == false
-        and before.stock().first_uncovered(before.model_of(loan.item_id), today) is none
-        and was.moves.count(move => move.cause is :renewed) < was.agreed.renewals
-        and loan.due == after.calendar.next_open(was.due + was.agreed.renewal_days)
-      else => false
     }
+
+    is_running
+      and before.borrowers.get(id) == user_id
+      and loan.recalled_on is none
+      and after.items.get(loan.item_id)?.is_retired == false
+      and before.stock().first_uncovered(before.model_of(loan.item_id), today) is none
+      and was.moves.count(move => move.cause is :renewed | :renewed_to_last_day(_))
+        < was.agreed.renewals
+      and after.is_renewal_of(was, loan.due, cause, today)
+  })
+}
+
+// A renewal is for the agreed length, unless the last day cuts it short and its reason says so.
+fn State.is_renewal_of(self, was: Loan, due: Day, cause: Cause, today: Day) -> Bool {
+  usual = @calendar.next_open(was.due + was.agreed.renewal_days)
+  match cause {
+    :renewed => due == usual
+    :renewed_to_last_day(last) =>
+      @last_day == last and today <= last < usual and due == @calendar.previous_open(last)
+    else => false
+  }
+}
+
+// This doesn't call `coming_last_day`, or a mistake there would change the rule along with the
+// code.
+fn renews_within_semester(before: State, after: State, now: Moment) -> Bool {
+  last = after.last_day else return true
+  last < after.today(now) or all_loan_edits(before, after, (_, was, loan) => {
+    loan.due <= was.due or loan.due <= last or loan.moves.last()?.cause is some(:desk_closed)
   })
 }
 

@@ -1,12 +1,20 @@
 // The semester's last day. Days count from March 1, so April 16 is 47 and May 14 is 75.
-import calls { Edit }
+import calls { Edit, Seen }
+import tasks
 import test_tabs { css }
 import time
-import server/scenarios { TestClient, becomes_true }
+import server/scenarios { TestClient, becomes_true, checkpoint }
 import ../share/days { Day, date_of, march }
+import ../share/equipment { ItemDetails }
+import ../share/terms { Terms }
+import ./borrowing
+import ./inventory { camera }
+import ./letters { subjects }
 import ./main { play }
-import ./scene { Campus, pass_days }
-import ./schedule
+import ./policy
+import ./scene { Campus, Student, pass_days, recall }
+import ./schedule { closing }
+import ./summaries { LoanSummary }
 
 with scenarios, test_tabs
 
@@ -87,5 +95,159 @@ test "a last day that has passed says so, and can still be cleared" {
     expect tab.is_visible("The last day was Tue, Mar 2. It no longer limits renewals.")
     tab.click("Clear last day")
     expect last_day_seen_by(sam) is none
+  })
+}
+
+// ## Renewals
+
+const why_not = "A later due date would be past the semester's last day, so it can't be renewed."
+
+fn loan_of(student: Student) -> LoanSummary {
+  student.client.send(Server.borrowing.mine()).loans[0]
+}
+
+fn renew(student: Student) -> Day {
+  loan = loan_of(student)
+  student.client.send(Server.borrowing.renew(loan.id, Seen.of(loan.due)))
+}
+
+fn reasons_shown(student: Student) -> List<Text> {
+  student.client.open_tab("/loans").texts(css(".moves p"))
+}
+
+fn allow_two_renewals(campus: Campus) {
+  _ = campus.sam.send(Server.policy.set_terms(Edit.of(Terms {}, Terms { renewals: 2 })))
+}
+
+test "only a renewal that would end after the last day is cut short, and its reason says so" {
+  play(() => {
+    campus = Campus()
+    set_last_day(campus.sam, 47)
+    lens = campus.sam.send(Server.inventory.add(ItemDetails { ..camera, tag: "LENS" }))
+    _ = campus.lend(campus.camera, campus.ann, until: 8)
+    _ = campus.lend(campus.drill, campus.bo, until: 19)
+    _ = campus.lend(lens, campus.cy, until: 29)
+
+    students = [campus.ann, campus.bo, campus.cy]
+    expect students.map(it => renew(it)) == [march(36), march(47), march(47)]
+    expect students.flat_map(it => reasons_shown(it)) == [
+      "Mar 8 → Apr 5. Renewed.",
+      "Mar 19 → Apr 16. Renewed.",
+      "Mar 29 → Apr 16. Renewed until the semester ends, on Fri, Apr 16.",
+    ]
+    expect students.map(it => it.client.open_tab("/loans").is_visible(why_not))
+      == [false, true, true]
+  })
+}
+
+test "the last day applies to a loan that's already out, and moves no date itself" {
+  play(() => {
+    campus = Campus()
+    allow_two_renewals(campus)
+    _ = campus.lend(campus.camera, campus.ann)
+    scenarios.wait(10s)  // for the checkout's letter
+    since = checkpoint()
+    set_last_day(campus.sam, 47)
+    expect loan_of(campus.ann).due == march(29) and subjects(since, "ann").is_empty()
+
+    tab = campus.ann.client.open_tab("/loans")
+    tab.click("Renew CAM-1")
+    expect tab.is_visible("Renewed until Fri, Apr 16.")
+    expect tab.is_visible(why_not) and not tab.is_visible("Renew CAM-1")
+    expect renew(campus.ann) fails e and e.message == why_not
+
+    set_last_day(campus.sam, none)
+    tab.reload()
+    expect tab.texts(css(".due strong")) == ["Fri, Apr 16"] and not tab.is_visible(why_not)
+    expect renew(campus.ann) == march(75)
+    expect renew(campus.ann) fails e and e.message == "It has no renewals left."
+  })
+}
+
+test "a renewal doesn't run on through the summer's closure" {
+  play(() => {
+    campus = Campus()
+    set_last_day(campus.sam, 75)
+    campus.sam.send(closing(76, 175))
+    _ = campus.lend(campus.camera, campus.ann, until: 50)
+    expect renew(campus.ann) == march(75)
+  })
+}
+
+test "a loan that's due after the last day isn't renewed until that has passed" {
+  play(() => {
+    campus = Campus()
+    set_last_day(campus.sam, 19)
+    due = each(22, 29)
+    _ = campus.lend(campus.camera, campus.ann, until: due)
+    for days in [0, 18] {
+      pass_days(days)
+      expect renew(campus.ann) fails e and e.message == why_not
+      expect campus.ann.client.open_tab("/loans").is_visible(why_not)
+    }
+
+    pass_days(1)
+    expect renew(campus.ann) == march(due + 28)
+  })
+}
+
+test "if the desk is closed on the last day, a renewal ends on the open day before it" {
+  play(() => {
+    campus = Campus()
+    allow_two_renewals(campus)
+    set_last_day(campus.sam, 48)
+    campus.sam.send(closing(47, 47))
+
+    // From the 19th, the agreed length ends before the last day, but the next open day is after it.
+    _ = campus.lend(campus.camera, campus.ann, until: each(19, 29))
+    expect renew(campus.ann) == march(46)
+    expect reasons_shown(campus.ann)[0].ends_with(
+      "Apr 15. Renewed until the semester ends, on Sat, Apr 17. The desk is closed on Saturdays."
+    )
+    expect renew(campus.ann) fails e and e.message == why_not
+  })
+}
+
+test "a loan that was renewed to the last day is recalled as usual" {
+  play(() => {
+    campus = Campus()
+    allow_two_renewals(campus)
+    set_last_day(campus.sam, 47)
+    _ = campus.lend(campus.camera, campus.ann)
+    expect renew(campus.ann) == march(47)
+    pass_days(1)
+    _ = recall(campus.bo.client, campus.camera)
+    expect loan_of(campus.ann).due == march(8)
+
+    set_last_day(campus.sam, 61)
+    expect loan_of(campus.ann).due == march(8)
+    expect renew(campus.ann) fails e and e.message.contains("has been recalled")
+  })
+}
+
+test "a closure still puts a loan off past the last day" {
+  play(() => {
+    campus = Campus()
+    set_last_day(campus.sam, 47)
+    _ = campus.lend(campus.camera, campus.ann)
+    _ = renew(campus.ann)
+    campus.sam.send(closing(47, 47))
+    expect loan_of(campus.ann).due == march(50)
+  })
+}
+
+test "a renewal that's made just as the last day is set gets one date, with the matching reason" {
+  play(() => {
+    campus = Campus()
+    renewing = Server.borrowing.renew(campus.lend(campus.camera, campus.ann), Seen.of(march(29)))
+    setting = Server.schedule.set_last_day(Edit<time.Date?>.of(none, date_of(march(47))))
+    _ = simulate(only: [], () => tasks.map_index(2, i => {
+      if i == 0 { campus.ann.client.post_call(renewing) } else { campus.sam.post_call(setting) }
+    }))
+
+    expect last_day_seen_by(campus.sam) == march(47)
+    shown = reasons_shown(campus.ann)
+    expect shown == ["Mar 29 → Apr 26. Renewed."]
+      or shown == ["Mar 29 → Apr 16. Renewed until the semester ends, on Fri, Apr 16."]
   })
 }

@@ -16,6 +16,7 @@ import ../share/calendar { Calendar, Closure }
 import ../share/contact { Contact }
 import ../share/days { Day }
 import ../share/equipment { ItemDetails, ItemName }
+import ../share/moves { Cause }
 import ../share/terms { Terms }
 import ./account
 import ./borrowing
@@ -154,6 +155,11 @@ pub type State {
 pub State is store.Tables
 
 pub fn State.today(self, now: Moment) -> Day { day_in(@time_zone, now) }
+
+// The semester's last day, unless that has passed.
+pub fn State.coming_last_day(self, today: Day) -> Day? {
+  if @last_day is some(day) and day >= today { day } else { none }
+}
 
 fn day_in(time_zone: Str, now: Moment) -> Day {
   zone = tzdata.load(time_zone) else panic("a time zone is checked before it's saved")

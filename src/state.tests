@@ -227,6 +227,43 @@ test "only its borrower renews a loan, by the agreed length, and as often as was
   expect rule_against(overdue, forced(overdue, 36), "ann") == only_put_off
 }
 
+// Ann's loan is put off to that day, at a desk that has this last day. Her usual renewal is to 57.
+fn rule_against_renewing(last_day: Int?, to: Int, cause: Cause, from: Loan = anns_loan) -> Text? {
+  var before = State { last_day: last_day.map(day => march(day)) }
+  before.items.insert("camera", Item { details: camera })
+  before.add_loan("loan", "ann", from)
+  var renewed = forced(from, to)
+  renewed.moves[from.moves.size].cause = cause
+  rule_broken_by("ann", before, db => db.loans.put("loan", renewed))
+}
+
+test "until the last day has passed, no renewal takes a loan past it" {
+  expect rule_against_renewing(each(9, 29, 56), 57, :renewed)
+    == "until the last day has passed, no renewal takes a loan past it"
+  expect rule_against_renewing(each(8, 57), 57, :renewed) is none
+}
+
+test "only the last day cuts a renewal short, and its reason names that day" {
+  (last_day, to, named, is_allowed) = each<(Int?, Int, Int, Bool)>(
+    (some(47), 47, 47, true),
+    (some(48), 47, 48, true),
+    (some(48), 50, 48, false),
+    (some(47), 46, 47, false),
+    (some(47), 46, 46, false),
+    (some(58), 58, 58, false),
+    (none, 47, 47, false),
+  )
+  expect rule_against_renewing(last_day, to, :renewed_to_last_day(march(named)))
+    == if is_allowed { none } else { some(only_put_off) }
+  expect rule_against_renewing(47, 47, :renewed) == only_put_off
+}
+
+test "a renewal to the last day counts as one of those that were agreed" {
+  var once = forced(anns_loan, 47)
+  once.moves[0].cause = :renewed_to_last_day(march(47))
+  expect rule_against_renewing(none, 75, :renewed, from: once) == only_put_off
+}
+
 test "a retired item isn't renewed" {
   retired = Loan { ..anns_loan, item_id: "retired" }
   expect rule_against(retired, forced(retired, 57), "ann") == only_put_off

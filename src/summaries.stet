@@ -4,7 +4,7 @@ import server/backend { Staff }
 import server/members { Members }
 import ../share/contact { Contact }
 import ../share/days { Day }
-import ../share/equipment { ItemDetails, uncovered_refusal }
+import ../share/equipment { ItemDetails, last_day_refusal, uncovered_refusal }
 import ../share/money { Money, Outcome }
 import ../share/moves { Move }
 import ./loan { Loan }
@@ -14,6 +14,7 @@ import ./state { Item, State }
 pub type Standing = overdue | due_today | recalled | on_time | returned
 
 // `is_needed` says that it could be renewed, if only its model's line were covered.
+// `is_at_last_day` says that the semester's last day leaves a renewal no time to add.
 pub data LoanSummary {
   key id: Text,
   item_id: Text,
@@ -29,6 +30,7 @@ pub data LoanSummary {
   recalled_on: Day?,
   may_renew: Bool,
   is_needed: Bool,
+  is_at_last_day: Bool,
   returned_on: Day?,
   days_late: Int,
   daily_fee: Money,
@@ -59,7 +61,8 @@ pub fn summary(db: State, id: Str, uncovered: Set<Text>, today: Day) -> LoanSumm
 
   saved = db.loan(id)
   Item { details: item, is_retired, .. } = db.item(saved.item_id)
-  refusal = saved.renewal_refusal(is_retired, uncovered.has(db.model_of(saved.item_id)), today)
+  (is_uncovered, last_day) = (uncovered.has(db.model_of(saved.item_id)), db.coming_last_day(today))
+  refusal = saved.renewal_refusal(is_retired, is_uncovered, db.calendar, last_day, today)
   LoanSummary {
     id,
     item_id: saved.item_id,
@@ -75,6 +78,7 @@ pub fn summary(db: State, id: Str, uncovered: Set<Text>, today: Day) -> LoanSumm
     recalled_on: saved.recalled_on,
     may_renew: refusal is none,
     is_needed: refusal == uncovered_refusal,
+    is_at_last_day: refusal == last_day_refusal,
     returned_on: saved.returned_on,
     days_late: saved.days_late(today),
     daily_fee: saved.agreed.daily_fee,

@@ -3,7 +3,7 @@ import calls
 import widgets/toasts
 import ../../share/calendar { Calendar }
 import ../../share/days { Day, count_days, day_name, short_date }
-import ../../share/equipment { retired_refusal, uncovered_refusal }
+import ../../share/equipment { last_day_refusal, retired_refusal, uncovered_refusal }
 import ../../share/money { dollars }
 import ../../src/borrowing
 import ../../src/summaries { LoanSummary }
@@ -26,6 +26,7 @@ pub view LoanCard(loan: LoanSummary, calendar: Calendar, today: Day) {
     if loan.fee > 0 { <FeeMeter loan={loan}/> }
     if loan.is_retired { <p>{retired_refusal}</p> }
     if loan.is_needed { <p>{uncovered_refusal}</p> }
+    if loan.is_at_last_day { <p>{last_day_refusal}</p> }
     if loan.standing is not :overdue {
       <footer>
         <p class="muted">{assurance(loan, today)}</p>

@@ -35,9 +35,10 @@ pub view Moves(moves: [Move], today: Day) {
 }
 
 table icon_of(cause: Cause) -> icons.Drawing {
-  :recalled(_) => icons.undo_2
-  :renewed     => icons.refresh_cw
-  :desk_closed => icons.calendar_off
+  :recalled(_)            => icons.undo_2
+  :renewed                => icons.refresh_cw
+  :renewed_to_last_day(_) => icons.refresh_cw
+  :desk_closed            => icons.calendar_off
 }
 
 // One cell of any table of loans.

@@ -36,7 +36,7 @@ view TermsInWords(terms: Terms, time_zone: Str) {
     <Clause icon={icons.backpack} title="Borrow for {count_days(terms.loan_days)}">
       "That's the usual loan, and staff can give you a different date. "
       if terms.renewals > 0 {
-        "You get {terms.renewals.with_noun("renewal", "renewals")}, unless the item is recalled or overdue, or others are still waiting for a copy."
+        "You get {terms.renewals.with_noun("renewal", "renewals")}, unless the item is recalled or overdue, or others are still waiting for a copy. No renewal goes past the semester's last day, if one is on the calendar."
       }
     </Clause>
     <Clause icon={icons.shield_check} title="{count_days(terms.guaranteed_days)} guaranteed">
