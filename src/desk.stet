@@ -53,7 +53,7 @@ fn hold_from(db: State, staff: Staff, accounts: Members, recall_id: Str) -> Hold
 
 pub data Choice { id: Text, label: Text }
 
-// What the form for a checkout offers.
+// What the form for a checkout offers. `usual_due` allows for the semester's last day.
 pub data Choices { today: Day, items: List<Choice>, usual_due: Day, guaranteed_until: Day }
 
 export query choices(_: Staff, db: State, now: Now) -> Choices {
@@ -64,9 +64,19 @@ export query choices(_: Staff, db: State, now: Now) -> Choices {
   Choices {
     today,
     items: free_items.map(((id, item)) => Choice { id, label: item.details.title() }),
-    usual_due: db.calendar.next_open(today + db.terms.loan_days),
+    usual_due: suggested_due(db, today),
     guaranteed_until: today + db.terms.guaranteed_days,
   }
+}
+
+fn suggested_due(db: State, today: Day) -> Day {
+  // It's never a day that staff would be refused for being closed or too soon.
+  claim db.calendar.is_open(result) and result >= today + db.terms.guaranteed_days
+
+  usual = db.calendar.next_open(today + db.terms.loan_days)
+  last = db.coming_last_day(today) else return usual
+  if usual <= last { return usual }
+  max(db.calendar.previous_open(last), db.calendar.next_open(today + db.terms.guaranteed_days))
 }
 
 export query borrowers(staff: Staff) -> List<Choice> {

@@ -251,3 +251,35 @@ test "a renewal that's made just as the last day is set gets one date, with the 
       or shown == ["Mar 29 → Apr 16. Renewed until the semester ends, on Fri, Apr 16."]
   })
 }
+
+// ## The checkout form
+
+fn suggested(campus: Campus) -> Text {
+  tab = campus.sam.open_tab("/desk")
+  tab.click("Check out")
+  tab.value("Due back")
+}
+
+test "the checkout form suggests the last day until that's too soon, and staff may go past it" {
+  play(() => {
+    campus = Campus()
+    set_last_day(campus.sam, 19)
+    expect suggested(campus) == "2027-03-19"
+    _ = campus.lend(campus.camera, campus.ann, until: 29)
+    pass_days(14)
+    expect suggested(campus) == "2027-03-22"
+    pass_days(7)
+    expect suggested(campus) == "2027-04-19" and renew(campus.ann) == march(57)
+  })
+}
+
+test "the form only suggests a day when the desk is open" {
+  play(() => {
+    campus = Campus()
+    campus.sam.send(closing(8, 9))
+    (last_day, date) =
+      each((1, "2027-03-10"), (9, "2027-03-10"), (21, "2027-03-19"), (30, "2027-03-29"))
+    set_last_day(campus.sam, last_day)
+    expect suggested(campus) == date
+  })
+}
