@@ -20,6 +20,7 @@ import ./policy
 import ./recalls { recalling }
 import ./scene { Campus, Student, pass_days }
 import ./schedule { closing }
+import ./semester { set_last_day }
 
 type Few = Int where 0 <= it <= 6
 type Person = ann | bo | cy
@@ -59,6 +60,8 @@ type Event =
   | snow(Thing, days_before: Few, more_days: Few)
   | remove_closures
   | close_only(weekday: Few)
+  | end_semester(weeks_ahead: Few, more_days: Few)
+  | clear_last_day
 
 // ## The model
 
@@ -110,6 +113,7 @@ data Model {
   terms: Terms = Terms {},
   closed_weekdays: List<Int> = [5, 6],
   closed_days: List<Int> = [],
+  last_day: Int? = none,
   disabled: Person? = none,
 }
 
@@ -117,6 +121,22 @@ fn Model.open_from(self, first: Int) -> Int {
   var day = first
   while @closed_days.has(day) or @closed_weekdays.has((day - 1) % 7) { day += 1 }
   day
+}
+
+// Where a loan ends if it's meant to run until that day. It's none if that would be after the last
+// day, and no day is open from `earliest` to then.
+fn Model.end_in_semester(self, earliest: Int, wanted: Int) -> Int? {
+  last = @last_day else return @open_from(wanted)
+  if last < @today or @open_from(wanted) <= last { return @open_from(wanted) }
+  for day in reverse earliest..=last {
+    if @open_from(day) == day { return day }
+  }
+
+  none
+}
+
+fn Model.due_if_renewed(self, checkout: Checkout) -> Int? {
+  @end_in_semester(checkout.due + 1, checkout.due + checkout.terms.loan_days)
 }
 
 // The position of the checkout that it's out on.
@@ -145,6 +165,7 @@ fn Model.may_renew(self, checkout: Checkout) -> Bool {
     and not @stock[Int(checkout.thing)].is_retired
     and checkout.due >= @today
     and checkout.renewals < checkout.terms.renewals
+    and @due_if_renewed(checkout) is not none
 }
 
 fn Model.may_recall(self, thing: Thing, person: Person) -> Bool {
@@ -233,6 +254,14 @@ fn Model.apply(edit self, edit campus: Campus, event: Event) {
       open = Weekday.all.filter(day => Int(day) != weekday)
       _ = campus.sam.send(Server.schedule.set_weekdays(Edit.of(were_open, open)))
     }
+    :end_semester(weeks_ahead, more_days) => {
+      @last_day = @today + 7 * weeks_ahead + more_days
+      set_last_day(campus.sam, @last_day)
+    }
+    :clear_last_day => {
+      @last_day = none
+      set_last_day(campus.sam, none)
+    }
   }
 
   for thing in Thing.all { @catch_up(thing) }
@@ -275,7 +304,7 @@ fn Model.renew(edit self, campus: Campus, thing: Thing) {
     return
   }
 
-  checkout.move_to(@open_from(checkout.due + checkout.terms.loan_days))
+  checkout.move_to(@due_if_renewed(checkout) else panic("it may be renewed"))
   checkout.renewals += 1
   expect client(campus, checkout.borrower).send(call) == march(checkout.due)
   @checkouts[at] = checkout
@@ -424,6 +453,12 @@ fn Model.compare_board(self, campus: Campus) {
   expect board.holds.size + board.waiting == @stock.sum(it => it.line.size)
 }
 
+fn Model.compare_suggestion(self, campus: Campus) {
+  earliest = @open_from(@today + @terms.guaranteed_days)
+  due = @end_in_semester(earliest, @today + @terms.loan_days) else earliest
+  expect campus.sam.send(Server.desk.choices()).usual_due == march(due)
+}
+
 fn Model.compare_ledger(self, campus: Campus) {
   ledger = campus.sam.send(Server.fees.ledger())
   overdue = @checkouts.filter(it => it.returned_on is none and it.due < @today)
@@ -458,6 +493,7 @@ fn play_term(events: [Event]) {
       for person in Person.all { model.compare_own_loans(campus, person) }
       model.compare_catalog(campus, Person.all[turn % 3])
       model.compare_board(campus)
+      model.compare_suggestion(campus)
       model.compare_ledger(campus)
     }
   })
@@ -490,6 +526,21 @@ test "they also match from one loan that's overdue and one that came back late" 
   ]
   closing_days: List<Event> = [:snow(:drill, 0, 0), :snow(:camera, 0, more_days), :remove_closures]
   play_term(opening + events.list() + closing_days)
+}
+
+test "they also match when loans are renewed near the semester's end" (
+  choice: Policy,
+  weeks_ahead: Few,
+  more_days: Few,
+  events: [Event; 4],
+) with scenarios {
+  set_time_limit(5m)
+  opening: List<Event> = [
+    :set_terms(choice), :take_back(:camera), :pick_up(:camera),
+    :end_semester(weeks_ahead, more_days), :renew(:camera),
+  ]
+  renewals: List<Event> = [:renew(:drill), :renew(:camera), :clear_last_day, :renew(:camera)]
+  play_term(opening + events.list() + renewals)
 }
 
 // Generated terms seldom get as far as these.
