@@ -7,10 +7,11 @@ import server/scenarios { TestClient, becomes_true, checkpoint }
 import ../share/days { Day, date_of, march }
 import ../share/equipment { ItemDetails }
 import ../share/terms { Terms }
+import ./account { signed_in }
 import ./borrowing
 import ./inventory { camera }
 import ./letters { subjects }
-import ./main { play }
+import ./main { play, play_on }
 import ./policy
 import ./scene { Campus, Student, pass_days, recall }
 import ./schedule { closing }
@@ -281,5 +282,27 @@ test "the form only suggests a day when the desk is open" {
       each((1, "2027-03-10"), (9, "2027-03-10"), (21, "2027-03-19"), (30, "2027-03-29"))
     set_last_day(campus.sam, last_day)
     expect suggested(campus) == date
+  })
+}
+
+// ## Older data
+
+// The release before this one saved these in a scene, where Sam lent Ann the camera until March 29.
+const old_state_0: [u8] = embed "old_desk/state.0"
+const old_state_1: [u8] = embed "old_desk/state.1"
+const old_state_end: [u8] = embed "old_desk/state.end"
+
+test "a desk that was saved before there was a last day has none, and renews as usual" {
+  files: [(Str, [u8])] = [
+    ("data/state.0", old_state_0),
+    ("data/state.1", old_state_1),
+    ("data/state.end", old_state_end),
+  ]
+  play_on(files, () => {
+    ann = signed_in("ann")
+    expect last_day_seen_by(ann) is none
+    tab = ann.open_tab("/loans")
+    tab.click("Renew CAM-1")
+    expect tab.texts(css(".moves p")) == ["Mar 29 → Apr 26. Renewed."]
   })
 }
