@@ -1,5 +1,6 @@
 #!/bin/sh
-# Lends 2,000 items through the built server, and then closes the day on which they're all due.
+# Lends 2,000 items through the built server, and then closes the day on which they're all due. It
+# then renews them all, at the end of a semester whose last day is deep in a closure.
 exec python3 - <<'PYTHON'
 import datetime, http.cookiejar, json, os, socket, subprocess, tempfile, time, urllib.request, uuid
 
@@ -18,6 +19,10 @@ def call(export, **arguments):
     return json.loads(browser.open(request, timeout=30).read() or "null")
 
 
+def date_of(day):
+    return str(datetime.date(1970, 1, 1) + datetime.timedelta(day))
+
+
 def wait_for_server():
     for _ in range(300):
         try:
@@ -30,7 +35,7 @@ def lend_everything_and_close():
     call("account/sign_in", email="admin@example.com", password="a-password")
     borrower = call("desk/borrowers")[0]["id"]
     day = call("desk/choices")["usual_due"]
-    due = str(datetime.date(1970, 1, 1) + datetime.timedelta(day))
+    due = date_of(day)
     for number in range(ITEMS):
         item = call("inventory/add", details={"name": "Camera", "tag": f"C{number}", "price": 100})
         call("desk/check_out", item_id=item, borrower_id=borrower, due=due)
@@ -45,6 +50,19 @@ def lend_everything_and_close():
     print(f"Moved and listed {ITEMS} loans in {time.monotonic() - started:.2f} s.")
 
 
+def renew_everything():
+    loans = call("borrowing/mine")["loans"]
+    last_open = loans[0]["due"] + 7
+    call("schedule/add_closure", name="Summer", first=date_of(last_open + 1), last=date_of(last_open + 120))
+
+    started = time.monotonic()
+    call("schedule/set_last_day", change={"was": None, "now": date_of(last_open + 120)})
+    for loan in loans:
+        assert call("borrowing/renew", loan_id=loan["id"], seen_due=loan["due"]) == last_open
+    assert sum(loan["is_at_last_day"] for loan in call("borrowing/mine")["loans"]) == ITEMS
+    print(f"Renewed and listed {ITEMS} loans in {time.monotonic() - started:.2f} s.")
+
+
 with tempfile.TemporaryDirectory() as folder:
     settings = {"PORT": str(port), "DATA": f"{folder}/data",
                 "ADMIN_EMAIL": "admin@example.com", "ADMIN_PASSWORD": "a-password"}
@@ -52,6 +70,7 @@ with tempfile.TemporaryDirectory() as folder:
     try:
         wait_for_server()
         lend_everything_and_close()
+        renew_everything()
     finally:
         server.terminate()
         server.wait()
