@@ -10,6 +10,8 @@ To group identical items as copies of one model, open each under Inventory and g
 
 Students join by themselves, with an address at one of those domains, and staff can invite anyone else. Until a domain is listed, anyone may join. The app goes by address, so two college addresses count as two people, each with their own recalls. That includes ann@ and ann+2@, if the college delivers both.
 
+Set the semester's last day under Calendar. Until it has passed, no renewal goes past it, and the checkout form suggests it. If the desk is closed that day, both use the open day before. Staff can still lend until later, and a closure can still put a loan off past it.
+
 Staff can record a closure up to 14 days after it began, as for a snow day. That puts off the loans that were due then, but holds that have lapsed stay lapsed.
 
 To check a change, run `stet prove --thorough` and `stet test --thorough --scripts`. If a saved type has changed, run `stet accept` too.
@@ -18,18 +20,21 @@ To check a change, run `stet prove --thorough` and `stet test --thorough --scrip
 These hold for every mutation and job (src/rules.stet), even for a checkout that's recalled from the start:
 - A due date only comes forward in the change that first marks its checkout as recalled, and then leaves the full notice. That change has to name someone who is in the line for its model.
 - A loan only becomes recalled in a change that ends with its model's line not covered without it.
-- A due date is only put off by a closure, to the next open day, or by its own borrower's renewal, for the agreed length and then to an open day. A loan that's overdue, returned or recalled, has no renewals left, is of a retired item or has a line that isn't covered is never renewed.
+- A due date is only put off by a closure, to the next open day, or by its own borrower's renewal, for the agreed length and then to an open day. A renewal is only shorter if it would end after a last day that hasn't passed, and then ends on the last open day up to that. A loan that's overdue, returned or recalled, has no renewals left, is of a retired item or has a line that isn't covered is never renewed.
+- Until the semester's last day has passed, no renewal takes a loan past it.
+- Setting, changing or clearing the last day moves no due date.
 - An overdue or returned loan is only put off by adding a closure that has its due date. One that came back on time, or whose fee is settled, never moves.
 - A due date is only ever set to an open day, and a change to the calendar leaves nothing due on a closed day that's still to come.
 - A new closure begins at most 14 days ago, lasts at most 120 days, and leaves nothing that's out or has an unsettled fee due in it.
 - A change to the calendar never raises a fee, changes a settled one, or brings a due date forward.
-- Each move of a due date adds one entry to its loan's history, with the day, both dates, and whether a recall, a renewal or a closure caused it. No entry is rewritten. The rest of a reason's wording is only tested.
+- Each move of a due date adds one entry to its loan's history, with the day, both dates, and whether a recall, a renewal or a closure caused it. A renewal that was cut short names the last day. No entry is rewritten. The rest of a reason's wording is only tested.
 - A checkout begins with a borrower, the desk's terms and its item's price and daily fee as they are that day, and keeps them. A retired item isn't checked out.
 - A return is dated the day that it's recorded, and that day never changes.
 - A student only places or cancels their own recalls, though any change may end a hold that has lapsed.
 - A held copy is only lent to the person that it's held for.
+- No change takes a copy back and lends it past the first in its line who has no hold.
 - An existing item isn't moved while its old or new model has a line.
-- Only staff change the items, the calendar or the terms, or record a checkout or a return. Only an admin changes the mail domains.
+- Only staff change the items, the calendar, the terms or the last day, or record a checkout or a return. Only an admin changes the mail domains.
 - A fee is settled only once, only for a late return, and only by staff other than its borrower. It's the daily fee for each day late, up to the lower of the item's price at checkout and its price now.
 
 These hold for the functions that decide:
@@ -37,9 +42,10 @@ These hold for the functions that decide:
 - Of the loans that it's given, the one chosen for a recall is unrecalled. If any unrecalled one isn't overdue, the chosen one isn't either, and none of those would be due sooner (src/loan.stet). Finding all of a model's loans, breaking ties and choosing among overdue ones are only tested.
 - A late fee is nothing for an item that's on time, and is never over the price (src/loan.stet).
 - A borrower is sent all of their loans and nobody else's, each with its saved due date and reasons, and with just the fee that has built up or was settled (src/borrowing.stet). Staff's lists use the same function for each loan, but are only tested.
+- The due date that the server suggests for a checkout is an open day, and leaves the guaranteed period (src/desk.stet). Which such day it is is only tested.
 - A checkout saves the item, the borrower and the first due date that staff asked for (src/desk.stet).
 
-A student's replies and refusals are the same whoever else holds or recalled each item, and whatever those people are called (src/privacy.stet). That covers the catalog, their own loans and recalls, the calendar and its due dates, the terms, and placing a recall, canceling one and renewing.
+A student's replies and refusals are the same whoever else holds or recalled each item, and whatever those people are called (src/privacy.stet). That covers the catalog, their own loans and recalls, the calendar with its due dates and last day, the terms, and placing a recall, canceling one and renewing.
 
 ### Where the proofs stop
 - They take the caller, today's date and each day's weekday as given, and trust Stet's store.
@@ -54,11 +60,12 @@ No loan is due before its guaranteed period ends, no item is out twice, no copy 
 
 ## What's only tested
 - **That the server as a whole never tells a student who holds or recalled an item.** Tests play a scene with two different people, through a recall, a hold, a lapsed hold, a pickup or a retired copy, and compare all that others are sent. Another looks for names in the mail. Staff could still give a name away by typing it in a description, or as the reason for a closure.
-- **That valid requests are accepted,** along with the order of the line, how long a hold lasts, who may recall what, what a closure's form says would move, and the fees screen's lists. src/model.tests compares those, and each due date and fee, with a plain model of two items and three students, while the terms, prices and calendar change.
+- **That valid requests are accepted,** along with the order of the line, how long a hold lasts, who may recall what, what a closure's form says would move, the date that the checkout form suggests, and the fees screen's lists. src/model.tests compares those, and each due date and fee, with a plain model of two items and three students, while the terms, prices, calendar and last day change.
 - **How copies share a line.** src/line_model.tests compares which loan is recalled, what a student is told first, each hold, renewals and the mail with a plain model of three or more copies and six students. src/line.tests has worked cases.
 - **That mail is true and isn't lost.** The same model plays a term while the relay is down or refusing. Each person then has to be sent their due dates and holds, and nothing that's out of date. One who is disabled has to be sent just their due dates.
+- That a last day is from today to two years ahead, that setting it mails nobody, and that a loan can be renewed again once it has passed. src/semester.tests has worked cases.
 - That an address at another domain is told the domains and gets no code, and which entries count as domains.
-- That a recall which an earlier release saved keeps its item and its hold. Opening a whole desk that one saved was tried by hand.
+- That a desk which was saved before there was a last day still opens (src/old_desk/), and that a recall from before models keeps its item and its hold.
 - Working out today's date, accounts and reminders.
 - All that the page shows, and what happens with stale screens, races, lost replies and crashes.
 
@@ -73,6 +80,6 @@ Stet's pages are experimental, and `stet doc KNOWN.pages` lists their known bugs
 For a hosting service, run `stet release --verify --target x86_64-linux-gnu` and then `stet deploy docker`, which adds a Dockerfile and out/backup. Ship everything in out/, and give it these settings. `stet doc DEPLOY BACKUPS` has the rest.
 - HOST=0.0.0.0 serves other machines, and PORT is 8080 by default. HOSTS lists the names that people call it by, separated by commas, such as notes.example.com or a router's nas.lan or nas.fritz.box. The server refuses any other, apart from an address or a local name such as localhost.
 - STET_BEHIND_PROXY=https says that a proxy in front of it handles TLS. With no proxy, as on a local network, set it to `none`. Passwords and cookies then travel unencrypted.
-- DATA is the folder that it saves in, which has to be on a disk that lasts. After the first start, set DATA_THERE=1, so that it won't start empty if that disk is missing. Back it up with `out/backup --from FOLDER --to NEW_FOLDER`, and never with cp. Do that before an upgrade too, since a release from before models can't open what this one saves.
+- DATA is the folder that it saves in, which has to be on a disk that lasts. After the first start, set DATA_THERE=1, so that it won't start empty if that disk is missing. Back it up with `out/backup --from FOLDER --to NEW_FOLDER`, and never with cp. Do that before an upgrade too, since a release from before the semester's last day can't open what this one saves.
 - ADMIN_EMAIL and ADMIN_PASSWORD add an admin. Use an address that's yours, since its mail can reset the password. If no admin can sign in, a new address adds another. Once mail domains are listed, it has to be at one of them.
 - SMTP is the mail relay's HOST:PORT, and SMTP_LOGIN is user:password@HOST if it needs a login. MAIL_FROM is the sender's address, and SITE_URL is where a mail's links lead.
