@@ -17,43 +17,57 @@ Staff can record a closure up to 14 days after it began, as for a snow day. That
 To check a change, run `stet prove --thorough` and `stet test --thorough --scripts`. If a saved type has changed, run `stet accept` too.
 
 ## What's proved
-These hold for every mutation and job (src/rules.stet), even for a checkout that's recalled from the start:
-- A due date only comes forward in the change that first marks its checkout as recalled, and then leaves the full notice. That change has to name someone who is in the line for its model.
-- A loan only becomes recalled in a change that ends with its model's line not covered without it.
-- A due date is only put off by a closure, to the next open day, or by its own borrower's renewal, for the agreed length and then to an open day. A renewal is only shorter if it would end after a last day that hasn't passed, and then ends on the last open day up to that. A loan that's overdue, returned or recalled, has no renewals left, is of a retired item or has a line that isn't covered is never renewed.
-- Until the semester's last day has passed, no renewal takes a loan past it.
-- Setting, changing or clearing the last day moves no due date.
-- An overdue or returned loan is only put off by adding a closure that has its due date. One that came back on time, or whose fee is settled, never moves.
-- A due date is only ever set to an open day, and a change to the calendar leaves nothing due on a closed day that's still to come.
-- A new closure begins at most 14 days ago, lasts at most 120 days, and leaves nothing that's out or has an unsettled fee due in it.
-- A change to the calendar never raises a fee, changes a settled one, or brings a due date forward.
-- Each move of a due date adds one entry to its loan's history, with the day, both dates, and whether a recall, a renewal or a closure caused it. A renewal that was cut short names the last day. No entry is rewritten. The rest of a reason's wording is only tested.
-- A checkout begins with a borrower, the desk's terms and its item's price and daily fee as they are that day, and keeps them. A retired item isn't checked out.
-- A return is dated the day that it's recorded, and that day never changes.
-- A student only places or cancels their own recalls, though any change may end a hold that has lapsed.
-- A held copy is only lent to the person that it's held for.
-- No change takes a copy back and lends it past the first in its line who has no hold.
-- An existing item isn't moved while its old or new model has a line.
-- Only staff change the items, the calendar, the terms or the last day, or record a checkout or a return. Only an admin changes the mail domains.
-- A fee is settled only once, only for a late return, and only by staff other than its borrower. It's the daily fee for each day late, up to the lower of the item's price at checkout and its price now.
+A model's line is *covered* when each person in it who has no hold can be matched to a different recalled copy that's out, and is neither overdue nor retired.
 
-These hold for the functions that decide:
+These hold for every change that the server saves (src/rules.stet).
+
+**Recalls and holds**
+- Only a loan's first recall brings its due date forward, and it leaves the full notice. That's so even for a loan that's recalled at checkout.
+- A loan is only recalled for someone in its model's line, and only if the line isn't covered without it.
+- A student only places or cancels their own recalls. A hold that has lapsed may be ended by any change.
+- A held copy is only lent to the person that it's held for.
+- If one change records a copy's return and lends it again while anyone in its line has no hold, it goes to the first of them. No screen does both at once. That an ordinary return is held for that person is only tested.
+- An existing item isn't moved into or out of a model that has a line.
+
+**Renewals and the semester's last day**
+- A due date is only put off by its own borrower's renewal, or because the desk is closed that day.
+- A renewal adds the agreed length, and runs on to an open day. If that would pass a last day that's today or later, it ends on that day, or on the open day before it if the desk is closed.
+- Until the last day has passed, no renewal takes a loan past it. A checkout or a closure still can.
+- A loan is never renewed if it's overdue, returned or recalled, has no renewals left, is of a retired item, or has a line that isn't covered.
+- Setting, changing or clearing the last day moves no due date.
+
+**Closed days**
+- A due date is only ever set to an open day. Closing a day that's still to come leaves nothing due on it, and moves loans just to the next open day.
+- A new closure begins at most 14 days ago, and lasts at most 120 days. Nothing that's out or has an unsettled fee is left due in it.
+- An overdue or returned loan is only put off by adding a closure that includes its due date. One that came back on time, or whose fee is settled, never moves.
+- A change to the open weekdays or the closures never raises a fee, changes a settled one, or brings a due date forward.
+
+**Records and fees**
+- A checkout begins with a borrower, and with that day's terms, price and daily fee, and keeps them. A retired item isn't checked out.
+- Each move of a due date adds one entry to its loan's history, and no entry is rewritten. It has the day, both dates, and whether a recall, a renewal or a closed day caused it, and the last day if that cut a renewal short. Putting an entry into words is only tested.
+- A return is dated the day that it's recorded, and that day never changes.
+- A fee is settled only once, only for a late return, and only by staff other than its borrower. It's the daily fee for each day late, up to the item's price at checkout or at settling, whichever is lower. Any of the staff can lower a price, even while they owe a fee for that item.
+- Only staff change the items, the calendar, the terms or the last day, or record a checkout or a return. Only an admin changes the mail domains.
+
+These hold for single functions:
 - A first recall gives the earliest open day that leaves both the guaranteed period and the notice, unless the item is due by then anyway. A second changes nothing (src/loan.stet).
-- Of the loans that it's given, the one chosen for a recall is unrecalled. If any unrecalled one isn't overdue, the chosen one isn't either, and none of those would be due sooner (src/loan.stet). Finding all of a model's loans, breaking ties and choosing among overdue ones are only tested.
+- Of the loans that haven't been recalled, a recall chooses the one that would then be due soonest, and an overdue one only if there's no other (src/loan.stet). Finding all of a model's loans, breaking ties and choosing among overdue ones are only tested.
 - A late fee is nothing for an item that's on time, and is never over the price (src/loan.stet).
-- A borrower is sent all of their loans and nobody else's, each with its saved due date and reasons, and with just the fee that has built up or was settled (src/borrowing.stet). Staff's lists use the same function for each loan, but are only tested.
-- The due date that the server suggests for a checkout is an open day, and leaves the guaranteed period (src/desk.stet). Which such day it is is only tested.
+- The server's reply for My loans has all of that person's loans and nobody else's, each with its saved due date and history, and the fee that has built up or was settled (src/borrowing.stet). Whether a card offers a renewal, the reason that it gives if not, and staff's lists are only tested.
+- The due date that the server suggests for a checkout is an open day, and leaves the guaranteed period (src/desk.stet). That it keeps to the semester's last day where it can is only tested.
 - A checkout saves the item, the borrower and the first due date that staff asked for (src/desk.stet).
 
-A student's replies and refusals are the same whoever else holds or recalled each item, and whatever those people are called (src/privacy.stet). That covers the catalog, their own loans and recalls, the calendar with its due dates and last day, the terms, and placing a recall, canceling one and renewing.
+The server's replies and refusals to a student are the same whoever else holds or recalled each item, and whatever those people are called (src/privacy.stet). That covers the catalog, their own loans and recalls, the calendar with its due dates and last day, the terms, and placing a recall, canceling one and renewing. That a student is refused staff's lists, which do name people, is only tested.
 
 ### Where the proofs stop
-- They take the caller, today's date and each day's weekday as given, and trust Stet's store.
-- They don't say that a valid request is accepted.
-- They don't say that a recall shortens anything. That a line which isn't covered gets one more loan recalled, with the date from src/loan.stet and in the right person's name, is only tested.
+- They take as given who is calling and their role, today's date and each day's weekday, and they trust Stet's store.
+- They don't say that a valid request is accepted. Apart from a checkout, they don't say that what's saved is what was asked for. So it's only tested that the last day or the closure that staff enter is the one that's saved, or that a fee they waive isn't marked as paid.
+- They look up a copy's hold and its open loan in the same way as the code that they check, so only tests would notice a mistake there.
+- They don't say that a recall shortens anything. That a line which isn't covered gets one more loan recalled, with the earliest date and in the right person's name, is only tested.
 - They say nothing of a hold's last day, of who gets the next hold, or of which model a recall is for. A mistake could cut a hold short, end it on a closed day, give it out of turn or move someone to another line, and only tests would notice.
-- The rules are about this release's changes, and not about rows that an earlier one saved.
-- The proofs of privacy say nothing of timing, mail, joining, signing in or a call that panics. They don't stop a job or a change by staff from copying a name into a row that students can read. A new export needs a proof of its own.
+- They count notice from the day of the recall, and don't say that the borrower was told.
+- They're about the changes that this release makes, and not about what an earlier one saved.
+- The proofs of privacy say nothing of timing, mail, joining, signing in or a call that panics. They don't stop a job or a change by staff from copying a name to where students can read it. Each new call that a student can make needs a proof of its own.
 
 ## What's checked on every change
 No loan is due before its guaranteed period ends, no item is out twice, no copy is on the shelf while anyone in its line has no hold, a model that has a line has a copy that's recalled or held, a held copy is held for one person and is neither out nor retired, each recall has its recaller, only staff set someone else's name, and while domains are listed, a new account is either invited or at one of them. A change that broke one of these wouldn't be saved.
