@@ -431,3 +431,75 @@ test "retiring or restoring a copy a second time recalls nothing" {
     expect fleet.dues() == [8, 29, 29]
   })
 }
+
+// ## Lines that a late copy leaves uncovered
+
+test "when a recalled copy is late, another is recalled without anyone asking" {
+  play(() => {
+    fleet = Fleet(2, [29, 75])
+    _ = fleet.recall(fleet.alma)
+
+    // A scene starts just after 09:00, so this is ten to midnight on the 8th.
+    scenarios.move_clock(24h * 7 + 14h + 50m)
+    scenarios.wait(10s)
+    expect fleet.dues() == [8, 75]
+
+    since = checkpoint()
+    scenarios.wait(20m)
+    expect fleet.dues() == [8, 12] and fleet.recallers() == ["alma", "alma"]
+    expect fleet.campus.open_loans()[1].moves.map(it => it.cause) == [:recalled(:notice(3))]
+    scenarios.wait(1h)
+    expect subjects(since, "bo") == ["Canon R6 is now due Fri, Mar 12"]
+
+    pass_days(1)
+    fleet.campus.take_back(fleet.loans[0])
+    expect fleet.holds() == ["CAM-1 for alma until 15"] and fleet.dues() == [12]
+  })
+}
+
+fn Fleet.dues_after(self, days: Int) -> List<Int> {
+  pass_days(days)
+  scenarios.wait(5s)
+  @dues()
+}
+
+test "as many more are recalled as the line needs, each for whoever isn't covered" with test_tabs {
+  play(() => {
+    fleet = Fleet(5, [29, 29, 29])
+    for at, who in [fleet.cleo, fleet.dirk] { _ = fleet.campus.lend(fleet.copies[3 + at], who) }
+    for who in [fleet.alma, fleet.bert] { _ = fleet.recall(who) }
+    since = checkpoint()
+    expect fleet.dues_after(7) == [8, 8, 29, 29, 29]
+    expect fleet.dues_after(1) == [8, 8, 12, 12, 29]
+    expect fleet.recallers() == ["alma", "bert", "alma", "bert", "nobody"]
+    expect fleet.dues_after(3) == [8, 8, 12, 12, 29]
+
+    // The 13th is a Saturday.
+    expect fleet.dues_after(1) == [8, 8, 12, 12, 16] and fleet.recallers()[4] == "alma"
+    expect fleet.dues_after(10) == [8, 8, 12, 12, 16]
+    fleet.expect_no_names(since)
+  })
+}
+
+test "a lapsed hold is passed on first, which may leave nothing to recall" {
+  play(() => {
+    fleet = Fleet(3, [29, 29, 29])
+    for who in [fleet.alma, fleet.bert] { _ = fleet.recall(who) }
+    pass_days(2)
+    fleet.campus.take_back(fleet.loans[0])
+    expect fleet.holds() == ["CAM-1 for alma until 8"]
+    expect fleet.dues_after(6) == [8, 29] and fleet.recallers() == ["bert", "nobody"]
+    expect fleet.holds() == ["CAM-1 for bert until 12"]
+  })
+}
+
+test "an overdue loan isn't recalled unless someone asks" {
+  play(() => {
+    fleet = Fleet(3, [8, 29, 29])
+    pass_days(9)
+    _ = fleet.recall(fleet.alma)
+    expect fleet.dues() == [8, 15, 29]
+    expect fleet.dues_after(6) == [8, 15, 19]
+    expect fleet.dues_after(6) == [8, 15, 19] and fleet.recallers() == ["nobody", "alma", "alma"]
+  })
+}
