@@ -146,6 +146,13 @@ fn Model.recall_one_more(edit self, joined: Person? = none) {
   @checkouts[at].recalled_by = joined else uncovered
 }
 
+// Whether a loan that's on time could still be recalled for someone who isn't covered.
+fn Model.is_stalled(self) -> Bool {
+  @first_uncovered() is not none and @checkouts.any(it => {
+    it.recalled_by is none and it.due >= @today and not @units[it.unit].is_retired
+  })
+}
+
 fn Model.fill_holds(edit self) {
   for unit in @shelf() {
     at = @line.find_where(it => it.held is none) else return
@@ -223,11 +230,13 @@ fn Model.apply(edit self, event: Event) {
 fn Model.let_days_pass(edit self, count: Int) {
   @today += count
   pass_days(count)
-  scenarios.wait(5s)  // for the round that ends lapsed holds
+  scenarios.wait(if count == 0 { 15m } else { 5s })  // for a round
   while @line.find_where(it => it.held is not none and it.until < @today) is some(at) {
     _ = @line.remove(at)
     @fill_holds()
   }
+
+  while @is_stalled() { @recall_one_more() }
 
   // A session only lasts for 30 days.
   if @today < 30 { return }
@@ -395,6 +404,8 @@ fn play_term(events: [Event]) {
       model.compare_student(Person.all[turn % 6])
     }
 
+    model.let_days_pass(0)
+    model.compare_desk()
     model.compare_mail()
   })
 }
@@ -434,4 +445,18 @@ test "they also match from a line whose recalled loan is overdue" (
   set_time_limit(5m)
   overdue: List<Event> = [:days_pass(6), :days_pass(3)]
   play_term(lend_all(lengths, choice) + overdue + events.list())
+}
+
+test "they also match from a long line that has more copies to call on" (
+  lengths: [Few; 5],
+  choice: Policy,
+  events: [Event; 6],
+) with scenarios {
+  set_time_limit(5m)
+  opening: List<Event> = [
+    :add_copy, :add_copy, :lend(1, :ann, lengths[0]), :lend(2, :ann, lengths[1]),
+    :set_terms(choice), :lend(0, :bo, lengths[2]), :lend(4, :bo, lengths[3]),
+    :lend(3, :bo, lengths[4]), :recall(:cy), :recall(:di), :days_pass(6), :days_pass(3),
+  ]
+  play_term(opening + events.list())
 }

@@ -15,6 +15,10 @@ pub fn run() {
 }
 
 fn make_round(edit db: State, edit tx: Tx) {
+  claim if succeeds {
+    every model_id: Text { not db.stock().is_stalled(model_id, db.today(tx.now)) }
+  }
+
   release_lapsed_holds(edit db, edit tx)
   send_reminders(edit db, edit tx)
 }

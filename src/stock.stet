@@ -119,6 +119,16 @@ pub fn Stock.loan_to_recall(self, model_id: Str, joining: Size, today: Day) -> (
   next_to_recall(@open_loans_of(model_id), @calendar, today)
 }
 
+// The line isn't covered, though a loan that's neither recalled nor overdue could help to cover it.
+pub spec fn Stock.is_stalled(self, model_id: Str, today: Day) -> Bool {
+  @waiting_for(model_id).size > @cover(model_id, today) and any id: Text {
+    @loans.row(id) is some(saved)
+      and @is_open_loan_of(model_id, id, saved)
+      and saved.recalled_on is none
+      and saved.due >= today
+  }
+}
+
 // This is for rules.stet. Any such copy can serve anyone in line, so they can be matched if there
 // are enough of them.
 pub fn Stock.is_covered_without(self, model_id: Str, item_id: Str, today: Day) -> Bool {
