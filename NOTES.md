@@ -44,6 +44,7 @@ None.
 - A model that has a line has a copy that's either recalled or held.
 - While anyone in a model's line has no hold, none of its copies is on the shelf.
 - A loan only becomes recalled at a moment when its model's line isn't covered without it. A line is *covered* when each person in it without a hold can be matched to a different recalled copy that's out, and is neither overdue nor retired.
+- No line stays uncovered for over a quarter of an hour while a loan that could cover it is left, which is one that's neither recalled, overdue nor of a retired copy.
 - A held copy is held for one person, and is lent to nobody else.
 - While anyone in a model's line has no hold, a copy that comes back is only lent to the first of them, even in the change that records its return.
 - An existing item isn't moved while its old or new model has a line.
@@ -66,9 +67,10 @@ None.
 - The catalog has one card for each model, with how many copies are on the shelf, out and held, the soonest due date and the line's length. Retired copies are left out. If the copies' fees or prices differ, it gives the highest.
 - Those who recall a model form one line. A recall is refused while a copy is on the shelf, or if they have a copy, even a retired one, or are already in line. People who have a hold count in the line's length and its places.
 - A student is first told their place, and the new due date if a loan would be shortened. The recall is refused if that date has since changed, or if it would now shorten a loan that they weren't told of. It isn't refused just because their place has changed.
-- If a line isn't covered after someone joins it, or after a copy is checked out, retired or restored, one more loan is recalled, if any is left. Nothing else recalls a loan.
-- That's the unrecalled loan, even one that's just beginning, that would then be due soonest. It's never of a retired copy, and is overdue only if there's no other. On a tie, it's the one that loses the fewest days, and then the one checked out first.
-- It counts as the recall of whoever just joined, or else of the first person who wasn't covered. Its date stays, even if another copy serves the line.
+- If a line isn't covered after someone joins it, or after a copy is checked out, retired or restored, one more loan is recalled, if any is left.
+- Every quarter of an hour, even on a closed day, lapsed holds are passed on. Then loans are recalled for each line that isn't covered, one by one, until it is or none is left that could cover it. So that never recalls an overdue loan. Nothing else recalls one.
+- The loan that's chosen is the unrecalled one, even if it's just beginning, that would then be due soonest. It's never of a retired copy, and is overdue only if there's no other. On a tie, it's the one that loses the fewest days, and then the one checked out first.
+- It counts as the recall of whoever just joined, or else of the first person who wasn't covered. Its date stays, even if another copy serves the line or a late one comes back.
 - A copy that comes back, is added or restored, or is freed from a hold, is held for the first in line who has no hold, or else goes on the shelf. Each hold has its own last day, and its letter gives the tag.
 - Lending someone in line a copy from the shelf also ends their recall, and frees their hold.
 - A model counts once toward a student's limit.

@@ -134,7 +134,9 @@ pub fn State.loans_recalled_by(self, user: User) -> List<Loan> {
   ids_of(@first_recallers, user.id).map(id => @loan(id))
 }
 
-pub fn State.set_first_recaller(edit self, loan_id: Str, person_id: Str) {
+// This takes the id of their recall, so that a round can name someone without learning who it is.
+pub fn State.set_first_recaller(edit self, loan_id: Str, recall_id: Str) {
+  person_id = @recallers.get(recall_id) else panic("a recall is saved with its recaller")
   @first_recallers.put(loan_id, person_id)
 }
 

@@ -129,7 +129,7 @@ export mutation check_out(
   model_id = db.model_of(item_id)
   own_id = db.line_for(model_id).first_where(id => db.recaller_of(staff, id) == borrower_id)
   if own_id is some(recall_id) { line.leave(edit db, edit tx, recall_id) }
-  recalled_id = line.recall_for_uncovered(edit db, staff, model_id, today)
+  recalled_id = line.recall_for_uncovered(edit db, model_id, today)
   if recalled_id is some(id) and id != loan_id { line.tell_of_recall(db, edit tx, id) }
 
   granted = db.loan(loan_id)

@@ -120,21 +120,21 @@ export mutation retire(
     }
   } else {
     line.replace_held_copy(edit db, edit tx, id)
-    cover_line(edit db, edit tx, staff, model_id)
+    cover_line(edit db, edit tx, model_id)
   }
 }
 
-export mutation restore(staff: Staff, edit db: State, edit tx: Tx, id: Text) {
+export mutation restore(_: Staff, edit db: State, edit tx: Tx, id: Text) {
   saved = db.item(id)
   if not saved.is_retired { return }
 
   db.items.put(id, Item { ..saved, is_retired: false })
   line.offer_copy(edit db, edit tx, id)
-  cover_line(edit db, edit tx, staff, saved.model_id(id))
+  cover_line(edit db, edit tx, saved.model_id(id))
 }
 
-fn cover_line(edit db: State, edit tx: Tx, staff: Staff, model_id: Str) {
-  loan_id = line.recall_for_uncovered(edit db, staff, model_id, db.today(tx.now)) else return
+fn cover_line(edit db: State, edit tx: Tx, model_id: Str) {
+  loan_id = line.recall_for_uncovered(edit db, model_id, db.today(tx.now)) else return
   line.tell_of_recall(db, edit tx, loan_id)
 }
 

@@ -1,6 +1,6 @@
 // The line for a model is its recalls, oldest first. Loans are recalled to cover it, and whichever
 // copy comes back is held for the first person who has no hold.
-import server/backend { Staff, Tx }
+import server/backend { Tx }
 import ../share/days { Day }
 import ./letters
 import ./state { Hold, Recall, State }
@@ -8,26 +8,35 @@ import ./stock { covers_no_more_without }
 
 // ## Recalling loans
 
-// If the line isn't covered, this recalls one more loan in that person's name, and returns its id.
-// The caller tells the borrower.
-pub fn recall_one_more(edit db: State, model_id: Str, person_id: Str, today: Day) -> Text? {
-  proved require db.is_in_line(person_id, model_id)
-  claim db.is_signed_by(old db, person_id)
+// If the line isn't covered, this recalls one more loan in the name of whoever placed that recall,
+// and returns its id. The caller tells the borrower.
+pub fn recall_one_more(edit db: State, model_id: Str, recall_id: Str, today: Day) -> Text? {
+  proved require db.recalls.row(recall_id)?.model_id == model_id
+  claim db.is_signed_for(old db, recall_id)
   claim every id: Text { db.is_same_or_recalled(id, (old db).loans.row(id), today) }
 
   (loan_id, chosen) = try db.stock().loan_to_recall(model_id, 0, today)
   spec original = db.loans
   db.loans.put(loan_id, chosen.recalled(db.calendar, today))
-  db.set_first_recaller(loan_id, person_id)
+  db.set_first_recaller(loan_id, recall_id)
   spec copies = db.stock().copies_in_service(model_id)
   proof covers_no_more_without(original, db.loans, copies, loan_id, chosen.item_id, today)
   loan_id
 }
 
 // The same when nobody has just joined, so it's for the first person who isn't covered.
-pub fn recall_for_uncovered(edit db: State, staff: Staff, model_id: Str, today: Day) -> Text? {
-  person_id = db.recaller_of(staff, try db.stock().first_uncovered(model_id, today))
-  recall_one_more(edit db, model_id, person_id, today)
+pub fn recall_for_uncovered(edit db: State, model_id: Str, today: Day) -> Text? {
+  recall_id = try db.stock().first_uncovered(model_id, today)
+  recall_one_more(edit db, model_id, recall_id, today)
+}
+
+// Recalls loans until the line is covered, or only overdue ones are left, which can't cover it.
+pub fn recall_until_covered(edit db: State, edit tx: Tx, model_id: Str) {
+  today = db.today(tx.now)
+  while db.stock().loan_to_recall(model_id, 0, today) is some((_, next)) and next.due >= today {
+    loan_id = recall_for_uncovered(edit db, model_id, today) else panic("there's a loan to recall")
+    tell_of_recall(db, edit tx, loan_id)
+  }
 }
 
 pub fn tell_of_recall(db: State, edit tx: Tx, loan_id: Str) {

@@ -78,6 +78,14 @@ fn Fleet.shelf(self) -> List<Text> {
   file.copies.filter(it => it.status is :on_shelf).map(it => Text(it.details.tag))
 }
 
+// Lets days pass, and stops before the last one's first round. It gets there by a new time zone, at
+// just after 11:00 UTC.
+fn Fleet.pass_days_but_no_round(self, days: Int) {
+  scenarios.move_clock(24h * (days - 1) + 2h)
+  scenarios.wait(5s)
+  _ = @campus.sam.send(Server.policy.set_time_zone(Edit.of("UTC", "Pacific/Kiritimati")))
+}
+
 // No student's screens or mail have another's name or id. access.tests looks for subtler leaks.
 fn Fleet.expect_no_names(self, since: Checkpoint) {
   names = ["ann", "bo", "cy", "alma", "bert", "cleo", "dirk"]
@@ -212,7 +220,7 @@ test "a pickup recalls another loan in its place, if that would be back sooner" 
   play(() => {
     fleet = Fleet(3, [29, 29, 29])
     for who in [fleet.alma, fleet.bert] { _ = fleet.recall(who) }
-    pass_days(8)
+    fleet.pass_days_but_no_round(8)
     fleet.campus.take_back(fleet.loans[0])
     scenarios.wait(10s)
 
@@ -237,7 +245,7 @@ test "an overdue loan covers nobody, is recalled last, and leaves the others una
     tab = cy.open_tab("/loans")
     expect tab.is_visible("Renew CAM-3")
 
-    pass_days(1)
+    fleet.pass_days_but_no_round(1)
     tab.reload()
     why = "Others are waiting for a copy of this, so it can't be renewed for now."
     expect tab.is_visible(why) and not tab.is_visible("Renew CAM-3")
@@ -425,7 +433,7 @@ test "retiring or restoring a copy a second time recalls nothing" {
     fleet = Fleet(3, [29, 29, 29])
     fleet.retire(2)
     _ = fleet.recall(fleet.alma)
-    pass_days(8)
+    fleet.pass_days_but_no_round(8)
     fleet.retire(2)
     fleet.restore(1)
     expect fleet.dues() == [8, 29, 29]
@@ -501,5 +509,21 @@ test "an overdue loan isn't recalled unless someone asks" {
     expect fleet.dues() == [8, 15, 29]
     expect fleet.dues_after(6) == [8, 15, 19]
     expect fleet.dues_after(6) == [8, 15, 19] and fleet.recallers() == ["nobody", "alma", "alma"]
+  })
+}
+
+test "a line that a new time zone leaves uncovered waits no longer, even across a restart" {
+  play(() => {
+    fleet = Fleet(3, [29, 29, 29])
+    _ = fleet.recall(fleet.alma)
+    fleet.pass_days_but_no_round(8)
+    expect fleet.dues() == [8, 29, 29]
+    if each(false, true) {
+      scenarios.kill()
+      scenarios.start([])
+    }
+
+    scenarios.wait(15m)
+    expect fleet.dues() == [8, 12, 29]
   })
 }

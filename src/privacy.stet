@@ -110,6 +110,10 @@ pub spec fn State.is_signed_by(self, before: State, person_id: Str) -> Bool {
   }
 }
 
+pub spec fn State.is_signed_for(self, before: State, recall_id: Str) -> Bool {
+  @is_signed_by(before, before.recallers.row(recall_id) else "")
+}
+
 pub fn recalling_hides_others(
   edit db: State,
   edit tx: Tx,

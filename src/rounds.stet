@@ -1,4 +1,4 @@
-// What happens just because a new day has begun.
+// What happens without anyone asking, mostly because a new day has begun.
 import server/jobs
 import server/saved_state { Tx }
 import ../share/days { Day }
@@ -20,6 +20,7 @@ fn make_round(edit db: State, edit tx: Tx) {
   }
 
   release_lapsed_holds(edit db, edit tx)
+  cover_lines(edit db, edit tx)
   send_reminders(edit db, edit tx)
 }
 
@@ -42,6 +43,13 @@ fn release_lapsed_holds(edit db: State, edit tx: Tx) {
       line.explain_end(db, edit tx, id, "It wasn't picked up in time.")
       line.leave(edit db, edit tx, id)
     }
+  }
+}
+
+// A recalled loan stops covering its line once it's overdue.
+fn cover_lines(edit db: State, edit tx: Tx) {
+  for model_id in Set.of(db.recalls.all().values().map(it => copy it.model_id)) {
+    line.recall_until_covered(edit db, edit tx, model_id)
   }
 }
 

@@ -295,15 +295,24 @@ fn moves_no_line(before: State, after: State) -> Bool {
   })
 }
 
-// A hold that has lapsed is removed by a job, which acts for nobody.
+// A round acts for nobody. It removes a hold that has lapsed, and names someone else for a loan
+// that it recalls, which is never an overdue one.
 fn only_own_recalls(before: State, after: State, tx: Tx) -> Bool {
-  signs_own_name =
-    after.first_recallers.all_changes(before.first_recallers, (_, _, owner) => owner == tx.user_id)
+  signs_own_name = after.first_recallers.all_changes(before.first_recallers, (id, _, owner) => {
+    owner == tx.user_id
+      or (tx.user_id == "" and recalls_in_time(before, after, id, after.today(tx.now)))
+  })
+
   signs_own_name and after.recallers.all_changes(before.recallers, (id, old_owner, new_owner) => {
     if new_owner is some(owner) { return old_owner is none and owner == tx.user_id }
     old_owner == tx.user_id
       or (before.recalls.get(id) is some(recall) and recall.has_lapsed(after.today(tx.now)))
   })
+}
+
+fn recalls_in_time(before: State, after: State, loan_id: Str, today: Day) -> Bool {
+  (some(was), some(loan)) = (before.loans.get(loan_id), after.loans.get(loan_id)) else return false
+  was.recalled_on is none and loan.recalled_on is not none and was.due >= today
 }
 
 // A checkout and a return each give `returned_on` a new value.

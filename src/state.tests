@@ -70,7 +70,7 @@ fn rule_against(from: Loan, to: Loan, user_id: Str = "sam") -> Text? {
 fn rule_against_recalling(to: Loan, placed: Recall = camera_recall) -> Text? {
   broken_rule("cy", db => {
     db.loans.put("loan", to)
-    db.set_first_recaller("loan", "cy")
+    db.first_recallers.put("loan", "cy")
     db.add_recall("second", "cy", placed)
   })
 }
@@ -99,12 +99,26 @@ test "a student only places and cancels their own recalls" {
   rule = "a student only places and cancels their own recalls"
   expect broken_rule("cy", db => db.add_recall("second", "cy", recall)) is none
   expect broken_rule("ann", db => db.add_recall("second", "cy", recall)) == rule
-  expect broken_rule("ann", db => db.set_first_recaller("loan", "cy")) == rule
+  expect broken_rule("ann", db => db.first_recallers.put("loan", "cy")) == rule
   expect broken_rule(each("bo", "sam"), db => db.remove_recall("recall")) is none
   expect broken_rule(each("ann", ""), db => db.remove_recall("recall")) == rule
 
   lapsed = Recall { ..hold, hold: Hold { item_id: "tripod", until: march(8) } }
   expect broken_rule("", bos_recall: lapsed, db => db.remove_recall("recall")) is none
+}
+
+test "a round only names someone for a loan that it recalls, and that isn't overdue" {
+  rule = "a student only places and cancels their own recalls"
+  (user_id, due) = (each("", "cy"), each(8, 9, 29))
+  was = Loan { ..anns_loan, due: march(due) }
+  broken = broken_rule(user_id, was, bos_recall: camera_recall, db => {
+    db.loans.put("loan", Loan { ..was, recalled_on: march(9) })
+    db.set_first_recaller("loan", "recall")
+  })
+
+  expect broken == if user_id == "" and due >= 9 { none } else { some(rule) }
+  expect broken_rule("", each(anns_loan, recalled), db => db.first_recallers.put("loan", "bo"))
+    == rule
 }
 
 test "only staff run the desk" {
@@ -454,7 +468,7 @@ fn rule_against_relending(borrower_id: Str, is_recalled: Bool, leaving: [Str] = 
     for name in leaving { db.remove_recall(name) }
     if is_recalled {
       db.loans.put("another", forced(Loan { ..relent, recalled_on: march(9) }, 16))
-      db.set_first_recaller("another", "cy")
+      db.first_recallers.put("another", "cy")
     }
   })
 }
@@ -565,7 +579,7 @@ fn rule_against_recalling_beside(twins_loan: Loan, is_retired: Bool, ahead: Int 
   rule_broken_by("cy", before, db => {
     db.add_recall("second", "cy", camera_recall)
     db.loans.put("loan", forced(recalled, 22))
-    db.set_first_recaller("loan", "cy")
+    db.first_recallers.put("loan", "cy")
   })
 }
 
