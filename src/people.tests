@@ -132,3 +132,63 @@ test "wherever staff are told who someone is, they're given the address too"
     }
   })
 }
+
+// ## Removing an admin
+
+// Mails an invitation, and returns the code in its link.
+fn invite_to(admin: TestClient, name: Str, role: Role, domain: Str = "example.com") -> Text {
+  since = checkpoint()
+  admin.send(Server.people.invite(name, "{name}@{domain}", role))
+  mailed_code(name, since, domain)
+}
+
+fn accept(code: Str) {
+  anonymous().send(Server.reset.set_password(code, "a-password"))
+}
+
+fn person_named(staff: TestClient, name: Str) -> Person {
+  staff.send(Server.people.list()).first_where(it => it.name == name) else panic("not listed")
+}
+
+test "once an admin is removed, the invitations that were waiting only make students"
+    with scenarios, test_tabs {
+  play(() => {
+    (p, (q, q_id)) = (signed_in("admin"), invited("q", :admin))
+    x_code = invite_to(q, "x", :admin, "outside.example")
+    y_code = invite_to(q, "y", :student, "outside.example")
+    _ = q.send(Server.people.set_role(person_named(q, "y").id, :admin))
+    z_code = invite_to(p, "z", :staff, "college.example")
+    accept(invite_to(q, "w", :staff, "college.example"))
+
+    tab = p.open_tab("/people")
+    tab.click("Change q@example.com")
+    for label in each<List<Text>>(["Disable", "Disable them"], ["Make staff"], ["Make student"]) {
+      tab.click(label)
+    }
+
+    _ = p.send(Server.people.set_disabled(q_id, false))
+    for (name, code) in [("x", x_code), ("y", y_code)] {
+      accept(code)
+      expect signed_in(name, "outside.example").send(Server.people.list()) fails e
+        and e.kind is :forbidden
+    }
+
+    expect ["w", "z"].map(name => person_named(p, name).role) == [:staff, :student]
+    told = "x@outside.example (was admin), y@outside.example (was admin), and z@college.example (was staff)."
+    expect tab.has_text(css("body"), "These invitations now only make students: {told}")
+
+    tab.click("Change z@college.example")
+    tab.click("Make staff")
+    accept(z_code)
+    expect person_named(signed_in("z", "college.example"), "z").role is :staff
+  })
+}
+
+test "disabling a student or one of the staff changes no invitation" with scenarios {
+  play(() => {
+    (admin, (_, id)) = (signed_in("admin"), invited("ann", each(:student, :staff)))
+    _ = invite_to(admin, "x", :admin)
+    _ = admin.send(Server.people.set_disabled(id, true))
+    expect person_named(admin, "x").role is :admin
+  })
+}
