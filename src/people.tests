@@ -136,13 +136,13 @@ test "wherever staff are told who someone is, they're given the address too"
 // ## Removing an admin
 
 // Mails an invitation, and returns the code in its link.
-fn invite_to(admin: TestClient, name: Str, role: Role, domain: Str = "example.com") -> Text {
+pub fn invite_to(admin: TestClient, name: Str, role: Role, domain: Str = "example.com") -> Text {
   since = checkpoint()
   admin.send(Server.people.invite(name, "{name}@{domain}", role))
   mailed_code(name, since, domain)
 }
 
-fn accept(code: Str) {
+pub fn accept(code: Str) {
   anonymous().send(Server.reset.set_password(code, "a-password"))
 }
 
