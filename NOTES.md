@@ -13,6 +13,7 @@ None.
 
 ### Joining
 - While mail domains are listed, no other address gets an account without an invitation.
+- Once an admin is removed, no invitation that was waiting makes anyone staff or an admin, unless an admin gives the role again.
 
 ### Privacy
 - A student never learns who holds an item, or who recalled one.
@@ -58,6 +59,7 @@ None.
 - While any mail domain is listed, joining needs an address at exactly one of them, whatever its case. Any other is refused, with the domains named, and gets no code. A code from before the list changed doesn't get round that.
 - ADMIN_EMAIL isn't an invitation. While domains are listed, a new one has to be at one of them. Otherwise no admin is added, and the server logs a warning and goes on.
 - Staff can invite any address, and a change to the list leaves existing accounts as they are.
+- An admin is removed when they're disabled or demoted while they can sign in, so not if they're only invited, or already disabled. Every invitation to be staff or an admin then becomes a student's, even one that's disabled or has expired. The admin who did it is told each address and the role that it had. Enabling or promoting the removed admin gives no role back.
 - While no mail domain is listed, anyone may join, and the desk screen warns staff of that.
 - No two items have the same tag, whatever its case.
 - Staff choose each due date. It has to be an open day, no sooner than the guaranteed period ends and at most two years away.

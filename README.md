@@ -10,6 +10,8 @@ To group identical items as copies of one model, open each under Inventory and g
 
 Students join by themselves, with an address at one of those domains, and staff can invite anyone else. Until a domain is listed, anyone may join. The app goes by address, so two college addresses count as two people, each with their own recalls. That includes ann@ and ann+2@, if the college delivers both.
 
+When you disable or demote an admin who can sign in, every invitation to be staff or an admin that hasn't been accepted becomes a student's, whoever sent it. People then lists those addresses until you dismiss the list or reload, and you can give the roles back. **Accounts that have been accepted keep their roles,** even if the removed admin made them, so look through the staff and admins for any that you don't know.
+
 Set the semester's last day under Calendar. Until it has passed, no renewal goes past it, and the checkout form suggests it. If the desk is closed that day, both use the open day before. Staff can still lend until later, and a closure can still put a loan off past it.
 
 Staff can record a closure up to 14 days after it began, as for a snow day. That puts off the loans that were due then, but holds that have lapsed stay lapsed.
@@ -77,6 +79,7 @@ No loan is due before its guaranteed period ends, no item is out twice, no copy 
 - **That valid requests are accepted,** along with the order of the line, how long a hold lasts, who may recall what, what a closure's form says would move, the date that the checkout form suggests, and the fees screen's lists. src/model.tests compares those, and each due date and fee, with a plain model of two items and three students, while the terms, prices, calendar and last day change.
 - **How copies share a line.** src/line_model.tests compares which loan is recalled, what a student is told first, each hold, renewals and the mail with a plain model of three or more copies and six students. src/line.tests has worked cases.
 - **That mail is true and isn't lost.** The same model plays a term while the relay is down or refusing. Each person then has to be sent their due dates and holds, and nothing that's out of date. One who is disabled has to be sent just their due dates.
+- **That a removed admin's invitations give no role.** src/people_model.tests compares everyone's role, and what the admin is told, with a plain model while people are invited, accept, and are promoted, demoted and disabled.
 - That a last day is from today to two years ahead, that setting it mails nobody, and that a loan can be renewed again once it has passed. src/semester.tests has worked cases.
 - That an address at another domain is told the domains and gets no code, and which entries count as domains.
 - That a desk which was saved before there was a last day still opens (src/old_desk/), and that a recall from before models keeps its item and its hold.

@@ -118,6 +118,11 @@ input[role=combobox] { width: 100% }
 .clause { display: flex; align-items: start; gap: 1rem; padding-block: .25rem }
 .clause h2, .clause p { margin: 0 }
 
+/* People */
+.lost-roles { align-items: start }
+.lost-roles > div { flex: 1; min-width: 0; overflow-wrap: anywhere }
+.lost-roles p, .lost-roles ul { margin-block: 0 .25rem; max-width: none }
+
 /* Signing in */
 .sign-in { width: 100%; max-width: 24rem; margin-inline: auto }
 .sign-in button { width: 100% }

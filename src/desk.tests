@@ -28,7 +28,7 @@ test "a checkout needs a due date that's open, and that leaves the guaranteed pe
 test "nothing is lent to someone whose account is disabled" {
   play(() => {
     campus = Campus()
-    campus.sam.send(Server.people.set_disabled(campus.ann.id, true))
+    _ = campus.sam.send(Server.people.set_disabled(campus.ann.id, true))
     expect campus.lend(campus.camera, campus.ann) fails e
       and e.message == "That person has no active account."
   })

@@ -75,7 +75,7 @@ test "a disabled borrower is told of a recall and reminded, and still can't sign
     campus = Campus()
     _ = campus.lend(campus.camera, campus.ann)
     wait(10s)
-    campus.sam.send(Server.people.set_disabled(campus.ann.id, true))
+    _ = campus.sam.send(Server.people.set_disabled(campus.ann.id, true))
     since = checkpoint()
     _ = recall(campus.bo.client, campus.camera)
     expect subjects(since, "ann") == ["Canon R6 is now due Mon, Mar 8"]
@@ -98,7 +98,7 @@ test "a disabled account gets no mail about a hold, a password, an invitation or
     campus.take_back(loan_id)
     campus.sam.send(Server.people.invite("di", "di@example.com", :student))
     for name in ["ann", "di"] {
-      campus.sam.send(Server.people.set_disabled(id_of(campus.sam, name), true))
+      _ = campus.sam.send(Server.people.set_disabled(id_of(campus.sam, name), true))
       anonymous().send(Server.reset.send_link("{name}@example.com"))
       anonymous().send(Server.account.join(name, "{name}@example.com", "a-password", none))
     }

@@ -371,7 +371,7 @@ fn Model.retire_or_restore(edit self, campus: Campus, thing: Thing) {
 
 // They can't make any more calls, so this only comes at the end of a term.
 fn Model.disable(edit self, campus: Campus, person: Person) {
-  campus.sam.send(Server.people.set_disabled(student(campus, person).id, true))
+  _ = campus.sam.send(Server.people.set_disabled(student(campus, person).id, true))
   @disabled = person
   for thing in Thing.all {
     if @stock[Int(thing)].place_of(person) is some(place) { @stock[Int(thing)].leave_line(place) }

@@ -89,9 +89,20 @@ export mutation withdraw(staff: Staff, edit db: State, edit tx: Tx, id: Text) {
   db.forget(id)
 }
 
-export mutation set_role(staff: Staff, edit _db: State, edit tx: Tx, id: Text, role: Role) {
+// An invitation that has become a student's, and the role that it would have given.
+pub data LostRole { email: Text, role: Role }
+
+export mutation set_role(
+  staff: Staff,
+  edit _db: State,
+  edit tx: Tx,
+  id: Text,
+  role: Role,
+) -> List<LostRole> {
   roles.check_at_least(staff.role, :admin)
+  removes_admin = is_working_admin(tx, id) and role is not :admin
   members.set_role(edit tx, id, role.rank(), members.as_staff(staff), database)
+  if removes_admin { demote_invitations(staff, edit tx) } else { [] }
 }
 
 // For someone who has left. They're signed out and can't sign in, and lose their places in line.
@@ -101,11 +112,30 @@ export mutation set_disabled(
   edit tx: Tx,
   id: Text,
   is_disabled: Bool,
-) {
+) -> List<LostRole> {
+  removes_admin = is_working_admin(tx, id) and is_disabled
   if is_disabled {
     members.disable(edit tx, id, members.as_staff(staff), database)
     for recall_id in db.recall_ids_of(staff, id) { line.leave(edit db, edit tx, recall_id) }
   } else {
     members.enable(edit tx, id, members.as_staff(staff), database)
   }
+
+  if removes_admin { demote_invitations(staff, edit tx) } else { [] }
+}
+
+fn is_working_admin(tx: Tx, id: Str) -> Bool {
+  member = tx.members.get(id) else return false
+  member.role >= Role.admin.rank() and not member.disabled and not member.invited
+}
+
+// An admin who is removed may have a link to come back by. They could have given any invitation its
+// role, whoever sent it, so none is spared.
+fn demote_invitations(staff: Staff, edit tx: Tx) -> List<LostRole> {
+  waiting = tx.members.list().items.filter(it => it.invited and it.role > Role.student.rank())
+  for member in waiting {
+    members.set_role(edit tx, member.id, Role.student.rank(), members.as_staff(staff), database)
+  }
+
+  waiting.map(it => LostRole { email: it.name, role: roles.with_rank(it.role) })
 }

@@ -1,3 +1,4 @@
+import tasks
 import test_tabs { css, open_tab }
 import server/scenarios { TestClient, anonymous, checkpoint }
 import ./account { mailed_code, signed_in }
@@ -59,7 +60,7 @@ test "staff can't give a role, or change their equals or an admin" with scenario
 test "an admin can disable another, even the first, but not themselves" with scenarios {
   play(() => {
     ((ann, ann_id), first) = (invited("ann", :admin), signed_in("admin"))
-    ann.send(Server.people.set_disabled(id_of(ann, "admin"), true))
+    _ = ann.send(Server.people.set_disabled(id_of(ann, "admin"), true))
     expect first.send(Server.people.list()) fails e and e.kind is :signed_out
     expect ann.send(Server.people.set_disabled(ann_id, true)) fails e and e.kind is :forbidden
   })
@@ -71,7 +72,7 @@ test "an item that's held for someone who is disabled passes to the next in line
     loan_id = campus.lend(campus.camera, campus.ann)
     for student in [campus.bo, campus.cy] { _ = recall(student.client, campus.camera) }
     campus.take_back(loan_id)
-    campus.sam.send(Server.people.set_disabled(campus.bo.id, true))
+    _ = campus.sam.send(Server.people.set_disabled(campus.bo.id, true))
     expect campus.sam.send(Server.desk.board()).holds.map(hold => hold.person.name) == ["cy"]
   })
 }
@@ -174,8 +175,11 @@ test "once an admin is removed, the invitations that were waiting only make stud
     }
 
     expect ["w", "z"].map(name => person_named(p, name).role) == [:staff, :student]
-    told = "x@outside.example (was admin), y@outside.example (was admin), and z@college.example (was staff)."
-    expect tab.has_text(css("body"), "These invitations now only make students: {told}")
+    expect tab.texts(css("[role=alert] li")) == [
+      "x@outside.example (was admin)",
+      "y@outside.example (was admin)",
+      "z@college.example (was staff)",
+    ]
 
     tab.click("Change z@college.example")
     tab.click("Make staff")
@@ -190,5 +194,43 @@ test "disabling a student or one of the staff changes no invitation" with scenar
     _ = invite_to(admin, "x", :admin)
     _ = admin.send(Server.people.set_disabled(id, true))
     expect person_named(admin, "x").role is :admin
+  })
+}
+
+test "the admin is still told if the reply is lost, or the person's row leaves the table"
+    with scenarios, test_tabs {
+  play(() => {
+    (admin, (q, _)) = (signed_in("admin"), invited("q", :admin))
+    _ = invite_to(q, "x", :admin)
+    tab = admin.open_tab("/people")
+    tab.type(css("input[type=search]"), "admin")
+    tab.click("Change q@example.com")
+    tab.set_network(each(:ok, :lost_reply(1)))
+    tab.click("Make staff")
+    scenarios.wait(1m)
+    expect not tab.is_visible("Change q@example.com")
+    expect tab.is_visible("x@example.com (was admin)") and tab.is_focused(css(".lost-roles"))
+    tab.click("Dismiss")
+    expect not tab.is_visible("x@example.com (was admin)")
+  })
+}
+
+test "an invitation that's sent or accepted just as its admin is removed doesn't slip through"
+    with scenarios {
+  play(() => {
+    (admin, (q, q_id)) = (signed_in("admin"), invited("q", :admin))
+    code = invite_to(q, "x", :admin)
+    removal = each(Server.people.set_disabled(q_id, true), Server.people.set_role(q_id, :staff))
+    replies = simulate(only: [], () => tasks.map_index(3, i => match i {
+      0 => admin.post_call(removal)
+      1 => anonymous().post_call(Server.reset.set_password(code, "a-password"))
+      else => q.post_call(Server.people.invite("y", "y@example.com", :admin))
+    }))
+
+    // If X accepted first, they're an admin. Otherwise they're a student, and the admin was told.
+    x = person_named(admin, "x")
+    expect replies[0].status() == 200 and not x.is_invited
+    expect x.role == if replies[0].contains("x@example.com") { :student } else { :admin }
+    expect admin.send(Server.people.list()).all(it => it.name != "y" or it.role is :student)
   })
 }

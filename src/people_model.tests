@@ -3,7 +3,7 @@
 import server/scenarios { TestClient }
 import ./account { signed_in }
 import ./main { play }
-import ./people { accept, id_of, invite_to }
+import ./people { LostRole, accept, id_of, invite_to }
 import ./roles { Role }
 
 type Name = q | r | x | y
@@ -34,6 +34,7 @@ fn Model.find(self, name: Name) -> Int? { @accounts.find_where(it => it.name == 
 
 fn Model.apply(edit self, event: Event) {
   admin_count = @accounts.count(it => it.is_working_admin())
+  var told = List<LostRole>()
   match event {
     :invite(name, role, sender) => @invite(name, role, sender)
     :accept(name) => {
@@ -49,24 +50,30 @@ fn Model.apply(edit self, event: Event) {
     }
     :set_role(name, role) => {
       @accounts[@find(name) else return].role = role
-      _ = @admin.send(Server.people.set_role(id_of(@admin, name.name), role))
+      told = @admin.send(Server.people.set_role(id_of(@admin, name.name), role))
     }
     :disable(name) => {
       at = @find(name) else return
       @accounts[at] = Account { ..@accounts[at], is_disabled: true, code: none }
-      _ = @admin.send(Server.people.set_disabled(id_of(@admin, name.name), true))
+      told = @admin.send(Server.people.set_disabled(id_of(@admin, name.name), true))
     }
     :enable(name) => {
       @accounts[@find(name) else return].is_disabled = false
-      _ = @admin.send(Server.people.set_disabled(id_of(@admin, name.name), false))
+      told = @admin.send(Server.people.set_disabled(id_of(@admin, name.name), false))
     }
   }
 
   // It doesn't matter how the desk came to have one admin fewer.
-  if @accounts.count(it => it.is_working_admin()) >= admin_count { return }
+  is_removal = @accounts.count(it => it.is_working_admin()) < admin_count
+  var lost = List<LostRole>()
   for edit account in @accounts {
-    if not account.has_accepted { account.role = :student }
+    if is_removal and not account.has_accepted and account.role is not :student {
+      lost.push(LostRole { email: "{account.name.name}@example.com", role: account.role })
+      account.role = :student
+    }
   }
+
+  expect told == lost
 }
 
 fn Model.invite(edit self, name: Name, role: Role, sender: Name) {

@@ -5,11 +5,14 @@ import extra/data_table { DataTable, column }
 import widgets/dialog
 import widgets/menus
 import ../../src/account
-import ../../src/people { Person }
+import ../../src/people { LostRole, Person }
 import ../../src/roles { Role }
 import ./domains_form { DomainsCard }
 import ./layout { Field }
 import ./shell { Shell }
+
+// These stay until they're dismissed, since nothing else says which roles there are to give back.
+var lost_roles: List<LostRole> = []
 
 view PeopleScreen() at "/people" in Shell {
   live everyone = await Server.people.list()
@@ -34,6 +37,7 @@ view PeopleScreen() at "/people" in Shell {
     </button>
   </header>
   if @is_admin { <DomainsCard/> }
+  if @is_admin and not @lost_roles.is_empty() { <LostRolesAlert key={@lost_roles.size}/> }
   <DataTable table={@table} label="People">
     view cell(person, field) {
       match field {
@@ -68,14 +72,14 @@ view PersonMenu(person: Person, is_admin: Bool) {
       accept: "Disable them",
       is_destructive: true,
     ) {
-      await Server.people.set_disabled(person.id, true)
+      @lost_roles.extend(await Server.people.set_disabled(person.id, true))
     }
   }
 
   <menus.Menu class="ghost icon small" aria-label="Change {person.email}">
     view label() { <Icon name={icons.ellipsis}/> }
     for role in Role.all.filter(it => is_admin and it != person.role) key role {
-      <menus.MenuItem on.click={Server.people.set_role(person.id, role)}>
+      <menus.MenuItem on.click={@lost_roles.extend(await Server.people.set_role(person.id, role))}>
         "Make {role.name}"
       </menus.MenuItem>
     }
@@ -92,6 +96,19 @@ view PersonMenu(person: Person, is_admin: Bool) {
       </menus.MenuItem>
     }
   </menus.Menu>
+}
+
+// This takes the focus, which brings it into view from far down the table.
+view LostRolesAlert() {
+  <div class="alert warning lost-roles" role="alert" tabindex="-1" autofocus>
+    <div>
+      <p>"An admin was removed, so these invitations now only make students. You can give the roles back."</p>
+      <ul>
+        for i, lost in @lost_roles key i { <li>"{lost.email} (was {lost.role.name})"</li> }
+      </ul>
+    </div>
+    <button class="small" on.click={@lost_roles.clear()}>"Dismiss"</button>
+  </div>
 }
 
 view InviteDialog(is_admin: Bool, on.close) {
