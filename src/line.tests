@@ -527,3 +527,28 @@ test "a line that a new time zone leaves uncovered waits no longer, even across 
     expect fleet.dues() == [8, 12, 29]
   })
 }
+
+// ## The catalog's card
+
+test "a student's card says that their copy is ready, and until when" with test_tabs {
+  play(() => {
+    fleet = Fleet(3, [29, 29, 29])
+    campus = fleet.campus
+    drill_loan = campus.lend(campus.drill, fleet.dirk)
+    _ = recall(fleet.alma.client, campus.drill)
+    for who in [fleet.alma, fleet.bert, fleet.cleo] { _ = fleet.recall(who) }
+    for loan_id in [fleet.loans[0], drill_loan] { campus.take_back(loan_id) }
+    pass_days(1)
+    campus.take_back(fleet.loans[1])
+
+    // Each has the drill's card, and then the cameras'.
+    cards = [fleet.alma, fleet.bert, fleet.cleo].map(
+      who => who.client.open_tab("/equipment").texts(css(".listing footer"))
+    )
+    expect cards[0]
+      == ["Ready! Pick it up by Thu, Mar 4 1 in line", "Ready! Pick it up by Thu, Mar 4 3 in line"]
+    expect cards[1]
+      == ["Held until Thu, Mar 4 1 in line Recall", "Ready! Pick it up by Fri, Mar 5 3 in line"]
+    expect cards[2][1] == "Due Mon, Mar 8 3 in line You're no. 3"
+  })
+}
