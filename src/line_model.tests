@@ -1,6 +1,7 @@
 // Plays a term with several copies of one model, and after each event compares the real server with
 // a plain model that's written from NOTES.md. model.tests does that for ungrouped items and fees.
 import calls { Edit, Seen }
+import test_tabs { css }
 import server/scenarios { checkpoint, last_as_reply, set_peer }
 import ../share/days { day_name, march }
 import ../share/equipment { ItemDetails, Whereabouts }
@@ -349,6 +350,22 @@ fn Model.compare_student(self, person: Person) {
   expect shown.is_mine == @checkouts.any(it => it.borrower == person)
 }
 
+// What the person reads at the foot of the model's card, which is the last.
+fn Model.compare_card(self, person: Person) {
+  at = @find_waiter(person) else return
+  (waiter, tab) = (@line[at], @students[Int(person)].client.open_tab("/equipment"))
+  card = tab.texts(css(".listing footer"))[2]
+  if waiter.held is none {
+    expect card.ends_with(if at == 0 { "You're next" } else { "You're no. {at + 1}" })
+    expect not card.contains("Ready")
+  } else {
+    until = day_name(march(waiter.until), march(@today))
+    expect card == "Ready! Pick it up by {until} {@line.size} in line"
+  }
+
+  tab.close()
+}
+
 // Returns what the person has to be told, and what else a letter could truly tell them.
 fn Model.news(self, person: Person) -> (List<Text>, List<Text>) {
   var needed = List<Text>(), allowed = List<Text>()
@@ -384,19 +401,25 @@ fn Model.compare_mail(self) {
   }
 }
 
-// A term begins with three copies on the shelf. No mail can be sent until its end.
+// A term begins with three copies on the shelf.
+fn begin_term() -> Model {
+  campus = Campus()
+  students = [campus.ann, campus.bo, campus.cy, student("di"), student("ed"), student("flo")]
+  var model = Model { campus, students: students.list() }
+  for unit in 0..3 {
+    id = campus.sam.send(Server.inventory.add(ItemDetails { ..camera, tag: tag_of(unit) }))
+    campus.sam.send(Server.inventory.group(id, "R6"))
+    model.units.push(Unit { id })
+  }
+
+  model.id = copy campus.sam.send(Server.catalog.list()).listings[2].id
+  model
+}
+
+// No mail can be sent until the term's end.
 fn play_term(events: [Event]) {
   play(() => {
-    campus = Campus()
-    students = [campus.ann, campus.bo, campus.cy, student("di"), student("ed"), student("flo")]
-    var model = Model { campus, students: students.list() }
-    for unit in 0..3 {
-      id = campus.sam.send(Server.inventory.add(ItemDetails { ..camera, tag: tag_of(unit) }))
-      campus.sam.send(Server.inventory.group(id, "R6"))
-      model.units.push(Unit { id })
-    }
-
-    model.id = copy campus.sam.send(Server.catalog.list()).listings[2].id
+    var model = begin_term()
     set_peer("smtp", :down)
     for turn, event in events {
       model.apply(event)
@@ -459,4 +482,20 @@ test "they also match from a long line that has more copies to call on" (
     :lend(3, :bo, lengths[4]), :recall(:cy), :recall(:di), :days_pass(6), :days_pass(3),
   ]
   play_term(opening + events.list())
+}
+
+test "wherever the other copies are, a card gives a student their own hold, or else their place" (
+  lengths: [Few; 3],
+  events: [Event; 5],
+) with scenarios, test_tabs {
+  set_time_limit(5m)
+  opening: List<Event> = [:recall(:ed), :recall(:flo), :take_back(2), :days_pass(1), :take_back(1)]
+  spares: List<Event> = [:add_copy, :add_copy]
+  play(() => {
+    var model = begin_term()
+    for stretch in [lend_all(lengths, :usual) + opening, events.list(), spares] {
+      for event in stretch { model.apply(event) }
+      for person in Person.all { model.compare_card(person) }
+    }
+  })
 }
