@@ -67,6 +67,7 @@ None.
 - Staff can group items as copies of one named model, add a new copy, and take one out. Each keeps its own name, tag, price, fee and history. An ungrouped item, whatever its name, is a model of one.
 - No two models have the same name, whatever its case. A model lasts for as long as it has a copy, even a retired one.
 - The catalog has one card for each model, with how many copies are on the shelf, out and held, the soonest due date and the line's length. Retired copies are left out. If the copies' fees or prices differ, it gives the highest.
+- While a copy is held for a student, their card says that it's ready and gives their own last day to pick it up, in place of any due date and their place.
 - Those who recall a model form one line. A recall is refused while a copy is on the shelf, or if they have a copy, even a retired one, or are already in line. People who have a hold count in the line's length and its places.
 - A student is first told their place, and the new due date if a loan would be shortened. The recall is refused if that date has since changed, or if it would now shorten a loan that they weren't told of. It isn't refused just because their place has changed.
 - If a line isn't covered after someone joins it, or after a copy is checked out, retired or restored, one more loan is recalled, if any is left.

@@ -5,7 +5,7 @@ import ../share/equipment { Lineup }
 import ./recalls { Offer, offer_for }
 import ./state { State }
 
-// The id is the model's.
+// The id is the model's. `ready_until` is the last day of the student's own hold.
 pub data Listing {
   key id: Text,
   lineup: Lineup,
@@ -13,6 +13,7 @@ pub data Listing {
   offer: Offer,
   is_mine: Bool,
   my_place: Int?,
+  ready_until: Day?,
 }
 
 pub data Catalog { today: Day, listings: List<Listing> }
@@ -30,12 +31,18 @@ export query list(user: User, db: State, now: Now) -> Catalog {
 
 fn listing(db: State, user: User, id: Str, is_mine: Bool, today: Day) -> Listing {
   line_length = db.line_length(id)
+  my_place = if line_length == 0 { none } else { db.place_in_line(user, id) }
   Listing {
     id,
     lineup: db.stock().lineup(id),
     line_length,
     offer: offer_for(db.stock(), id, today),
     is_mine,
-    my_place: if line_length == 0 { none } else { db.place_in_line(user, id) },
+    my_place,
+    ready_until: if my_place is some(place) {
+      db.recall(db.line_for(id)[place - 1]).hold?.until
+    } else {
+      none
+    },
   }
 }

@@ -347,6 +347,10 @@ fn Model.compare_student(self, person: Person) {
     == @in_service().map(unit => (tag_of(unit), @whereabouts(unit)))
   expect shown.offer == @offer() and shown.line_length == @line.size
   expect shown.my_place == at.map(it => it + 1)
+  expect shown.ready_until
+    == @line
+      .first_where(it => it.person == person and it.held is not none)
+      .map(it => march(it.until))
   expect shown.is_mine == @checkouts.any(it => it.borrower == person)
 }
 

@@ -11,7 +11,7 @@ import ../../share/equipment { Category, Lineup }
 import ../../share/money { dollars }
 import ../../src/catalog { Listing }
 import ../../src/recalls
-import ./item_parts { ModelLabel, WhereaboutsStatus }
+import ./item_parts { ModelLabel, ReadyBadge, WhereaboutsStatus }
 import ./shell { Shell }
 
 view CatalogScreen(
@@ -95,20 +95,26 @@ view ListingCard(listing: Listing, today: Day) {
     <small class="muted">{late_fee(@lineup)}</small>
     <footer>
       <div>
-        <WhereaboutsStatus whereabouts={@whereabouts} today={today}/>
-        if @whereabouts is :on_shelf and @lineup.soonest_due() is some(due) {
-          <small class="muted">
-            "Another {if due < today { "was" } else { "is" }} due {day_name(due, today)}"
-          </small>
+        if listing.ready_until is some(until) {
+          <ReadyBadge until={until} today={today}/>
+        } else {
+          <WhereaboutsStatus whereabouts={@whereabouts} today={today}/>
+          if @whereabouts is :on_shelf and @lineup.soonest_due() is some(due) {
+            <small class="muted">
+              "Another {if due < today { "was" } else { "is" }} due {day_name(due, today)}"
+            </small>
+          }
         }
         if listing.line_length > 0 { <small class="muted">"{listing.line_length} in line"</small> }
       </div>
       if listing.is_mine {
         <span class="badge primary">"You have it"</span>
       } else if listing.my_place is some(place) {
-        <span class="badge primary">
-          if place == 1 { "You're next" } else { "You're no. {place}" }
-        </span>
+        if listing.ready_until is none {
+          <span class="badge primary">
+            if place == 1 { "You're next" } else { "You're no. {place}" }
+          </span>
+        }
       } else if @whereabouts is not :on_shelf {
         <RecallButton listing={listing} today={today}/>
       }

@@ -54,6 +54,10 @@ pub view WhereaboutsStatus(whereabouts: Whereabouts, today: Day) {
   }
 }
 
+pub view ReadyBadge(until: Day, today: Day) {
+  <p class="badge success">"Ready! Pick it up by {day_name(until, today)}"</p>
+}
+
 pub table status_label(status: Status) -> Str {
   :on_shelf => "On the shelf"
   :out      => "Checked out"

@@ -7,7 +7,7 @@ import ../../src/borrowing { OwnRecall }
 import ../../src/recalls
 import ../../src/schedule
 import ../../src/summaries { LoanSummary }
-import ./item_parts { ItemLabel, ModelLabel, WhereaboutsStatus }
+import ./item_parts { ItemLabel, ModelLabel, ReadyBadge, WhereaboutsStatus }
 import ./layout { Stat }
 import ./loan_card { LoanCard }
 import ./loan_parts { LoanCell }
@@ -58,7 +58,7 @@ view RecallRow(recall: OwnRecall, today: Day) {
   <li>
     if recall.held is some(held) and held.whereabouts is :held(until) {
       <div><ItemLabel item={held.item}/></div>
-      <p class="badge success">"Ready! Pick it up by {day_name(until, today)}"</p>
+      <ReadyBadge until={until} today={today}/>
     } else {
       <div><ModelLabel lineup={recall.lineup}/></div>
       <WhereaboutsStatus whereabouts={recall.lineup.whereabouts()} today={today}/>
