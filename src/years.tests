@@ -1,10 +1,16 @@
 // Wherever a screen or a letter gives a date that isn't in the present year, it has to say which.
-import test_tabs
+import calls { Seen }
+import test_tabs { css }
 import server/scenarios { TestClient, checkpoint, last_as_reply, wait }
+import ../share/days { march }
+import ../share/equipment { ItemDetails }
 import ./account { signed_in }
+import ./borrowing
+import ./inventory { camera }
 import ./main { play }
 import ./scene { Campus, pass_days, recall }
 import ./schedule { closing }
+import ./semester { set_last_day }
 
 with scenarios, test_tabs
 
@@ -72,5 +78,51 @@ test "a date in an earlier year is given with its year" {
     }
 
     expect_year(text, ["Mar"], 2027)
+  })
+}
+
+// ## Reasons
+
+// The reasons that a screen gives for one loan, without the two dates that each begins with.
+fn reasons_read(name: Str, address: Str, tag: Str) -> List<Text> {
+  tab = signed_in(name).open_tab(address)
+  is_card = tab.count(css("article.loan")) > 0
+  if not is_card { tab.click("Why {tag}'s date moved") }
+  texts = tab.texts(css(if is_card { "article[aria-label*={tag}] .moves p" } else { ".moves p" }))
+  texts.map(it => Text(it.cut_text(". ").1 else panic("a reason follows the dates")))
+}
+
+fn renew(name: Str, loan_id: Str, due: Int) {
+  _ = signed_in(name).send(Server.borrowing.renew(loan_id, Seen.of(march(due))))
+}
+
+// December 1 is day 276, and January 3, 2028 is day 309.
+test "a reason's date has its year unless that's the year in which it's read" {
+  play(() => {
+    (name, address) = each(("ann", "/loans"), ("sam", "/desk"))
+    campus = Campus()
+    campus.sam.send(closing(8, 8))
+    set_last_day(campus.sam, 47)
+    lens = campus.sam.send(Server.inventory.add(ItemDetails { ..camera, tag: "LENS" }))
+    lens_loan = campus.lend(lens, campus.ann, until: 304)
+    _ = campus.lend(campus.camera, campus.ann)
+    _ = recall(campus.bo.client, campus.camera)
+    renew("ann", campus.lend(campus.drill, campus.ann), 29)
+    (recalled, renewed) =
+      ("Recalled, leaving the whole guaranteed period.", "Renewed until the semester ends, on")
+    expect reasons_read(name, address, "CAM-1")
+      == ["{recalled} The desk is closed on Mon, Mar 8 (Spring break)."]
+    expect reasons_read(name, address, "KIT-1") == ["{renewed} Fri, Apr 16."]
+
+    pass_days(275)
+    set_last_day(signed_in("sam"), 320)
+    renew("ann", lens_loan, 304)
+    expect reasons_read(name, address, "LENS") == ["{renewed} Fri, Jan 14, 2028."]
+
+    pass_days(33)
+    expect reasons_read(name, address, "CAM-1")
+      == ["{recalled} The desk is closed on Mon, Mar 8, 2027 (Spring break)."]
+    expect reasons_read(name, address, "KIT-1") == ["{renewed} Fri, Apr 16, 2027."]
+    expect reasons_read(name, address, "LENS") == ["{renewed} Fri, Jan 14."]
   })
 }
