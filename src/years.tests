@@ -1,8 +1,9 @@
 // Wherever a screen or a letter gives a date that isn't in the present year, it has to say which.
 import calls { Seen }
 import test_tabs { css }
+import time
 import server/scenarios { TestClient, checkpoint, last_as_reply, wait }
-import ../share/days { march }
+import ../share/days { date_of, march }
 import ../share/equipment { ItemDetails }
 import ./account { signed_in }
 import ./borrowing
@@ -11,6 +12,7 @@ import ./main { play }
 import ./scene { Campus, pass_days, recall }
 import ./schedule { closing }
 import ./semester { set_last_day }
+import ./desk
 
 with scenarios, test_tabs
 
@@ -124,5 +126,53 @@ test "a reason's date has its year unless that's the year in which it's read" {
       == ["{recalled} The desk is closed on Mon, Mar 8, 2027 (Spring break)."]
     expect reasons_read(name, address, "KIT-1") == ["{renewed} Fri, Apr 16, 2027."]
     expect reasons_read(name, address, "LENS") == ["{renewed} Fri, Jan 14."]
+  })
+}
+
+type Weeks = Int where 0 <= it <= 60
+
+// This is only for Mondays, and doesn't call `day_name`, which is the code that it checks.
+fn monday_as_read(day: Int, read_on: Int) -> Text {
+  date = date_of(march(day))
+  year: Text = if date.year == date_of(march(read_on)).year { "" } else { ", {date.year}" }
+  "Mon, {time.month_names[date.month - 1].first_bytes(3)} {date.day}{year}"
+}
+
+test "that's so for every reason that has a date, on each screen, whenever it's written and read" (
+  lent_after: Weeks,
+  length: Weeks,
+  read_after: Weeks,
+) {
+  set_time_limit(5m)
+  play(() => {
+    var campus = Campus()
+    pass_days(7 * lent_after)
+    campus.sam = signed_in("sam")
+    today = 1 + 7 * lent_after
+    (due, last_day, read_on) =
+      (today + 14 + 7 * length, today + 28 + 7 * length, today + 7 * read_after)
+    loan_id = campus.lend(campus.camera, campus.ann, until: due)
+    set_last_day(campus.sam, last_day)
+    for day in [today + 7, due, last_day] { campus.sam.send(closing(day, day)) }
+    renew("ann", loan_id, due + 1)
+    _ = recall(signed_in("bo"), campus.camera)
+    pass_days(read_on - today)
+
+    [notice, first, last] = [today + 7, due, last_day].map(day => monday_as_read(day, read_on))
+      else panic("there are three")
+    wanted: List<Text> = [
+      "The calendar changed. The desk is closed on {first} (Spring break).",
+      "Renewed until the semester ends, on {last}. The desk is closed on {last} (Spring break).",
+      "Recalled, leaving the whole guaranteed period. The desk is closed on {notice} (Spring break).",
+    ]
+    expect reasons_read("ann", "/loans", "CAM-1") == wanted
+    expect reasons_read("sam", "/desk", "CAM-1") == wanted
+    expect reasons_read("sam", "/inventory/{campus.camera}", "CAM-1") == wanted
+    if read_on > today + 8 {
+      expect reasons_read("sam", "/fees?group=growing", "CAM-1") == wanted
+    }
+
+    _ = signed_in("sam").send(Server.desk.take_back(loan_id))
+    expect reasons_read("ann", "/loans", "CAM-1") == wanted
   })
 }
