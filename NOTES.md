@@ -54,7 +54,7 @@ None.
 - Until staff change them, the desk is open from Monday to Friday in UTC. A loan lasts 28 days, with 7 guaranteed, 3 of notice, 3 to pick up and one renewal, and a student may have 3 recalls.
 - A day is a calendar day in the desk's time zone, and an item is on time until the end of its due day.
 - A new time zone applies at once. If it's already tomorrow there, what was due today is a day late.
-- A date is shown with its year unless that's the present one.
+- A date is shown with its year unless that's the year in which it's being read, even in the reason for an old move. A letter goes by the year in which it was written.
 - A mail domain is kept in lower case. It needs a dot, can't be an IP address, and is written in ASCII, so one with other letters is entered in its xn-- form.
 - While any mail domain is listed, joining needs an address at exactly one of them, whatever its case. Any other is refused, with the domains named, and gets no code. A code from before the list changed doesn't get round that.
 - ADMIN_EMAIL isn't an invitation. While domains are listed, a new one has to be at one of them. Otherwise no admin is added, and the server logs a warning and goes on.

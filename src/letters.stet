@@ -33,7 +33,7 @@ pub fn due_date_moved(item: Item, loan: Loan, today: Day) -> Letter {
   Letter {
     news: :due(loan.item_id, loan.due),
     subject: "{item.details.name} is now due {day_name(loan.due, today)}",
-    text: "{due_line(item, loan, today)} It had been due on {day_name(move.was, today)}.\n\n{move.reason()}",
+    text: "{due_line(item, loan, today)} It had been due on {day_name(move.was, today)}.\n\n{move.reason(today)}",
   }
 }
 

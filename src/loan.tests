@@ -13,7 +13,7 @@ fn loan_due(day_of_month: Int) -> Loan {
   Loan { item_id: "drill", agreed: Agreement(Terms {}, drill, march(1)), due: march(day_of_month) }
 }
 
-fn reasons(loan: Loan) -> List<Text> { loan.moves.map(move => move.reason()) }
+fn reasons(loan: Loan) -> List<Text> { loan.moves.map(move => move.reason(march(1))) }
 
 test "an early recall leaves the guaranteed period" {
   loan = loan_due(29).recalled(weekdays, march(each(1, 4)))

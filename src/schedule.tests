@@ -168,7 +168,7 @@ test "a snow day puts off what was due then and isn't settled, and removing it c
     ]
     expect dues_and_fees(students) == wanted and first_loan(campus.cy).outcome is some(:paid)
     reason = "The calendar changed. The desk is closed on Tue, Mar 9 (Snow)."
-    expect students.map(it => first_loan(it).moves.map(move => move.reason()).join(" "))
+    expect students.map(it => first_loan(it).moves.map(move => move.reason(march(1))).join(" "))
       == [reason, reason, "", ""]
     expect ["ann", "bo", "cy", "di"].map(name => subjects(since, name).join(" "))
       == ["Canon R6 is now due Wed, Mar 10", "", "", ""]

@@ -26,7 +26,7 @@ pub view Moves(moves: [Move], today: Day) {
         <Icon name={icon_of(move.cause)}/>
         <p>
           <strong>"{short_date(move.was, today)} → {short_date(move.due, today)}."</strong>
-          " {move.reason()}"
+          " {move.reason(today)}"
         </p>
         <small class="muted">"on {short_date(move.on, today)}"</small>
       </li>
