@@ -1,7 +1,7 @@
 // The semester's last day. Days count from March 1, so April 16 is 47 and May 14 is 75.
 import calls { Edit, Seen }
 import tasks
-import test_tabs { css }
+import test_tabs { BrowserTab, css }
 import time
 import server/scenarios { TestClient, becomes_true, checkpoint }
 import ../share/days { Day, date_of, march }
@@ -96,6 +96,32 @@ test "a last day that has passed says so, and can still be cleared" {
     expect tab.is_visible("The last day was Tue, Mar 2. It no longer limits renewals.")
     tab.click("Clear last day")
     expect last_day_seen_by(sam) is none
+  })
+}
+
+const field = "Semester's last day"
+
+// Staff open the calendar, with May 14 as the last day, and click the month in its field. Measuring
+// that moves the test to Chromium, where a date's parts are edited one by one.
+fn editing_last_day(sam: TestClient) -> BrowserTab {
+  set_last_day(sam, 75)
+  tab = sam.open_tab("/calendar")
+  tab.point_at(field, 18, tab.bounding_box(field).height / 2)
+  tab.click(field)
+  tab
+}
+
+test "a last day that's half erased isn't saved, but one click clears it" {
+  play(() => {
+    sam = Campus().sam
+    tab = editing_last_day(sam)
+    tab.press("backspace")
+    tab.click("Save last day")
+    expect tab.count(css(".field-error")) == 1 and last_day_seen_by(sam) == march(75)
+
+    tab.click("Clear last day")
+    expect tab.is_visible("No last day is set.") and last_day_seen_by(sam) is none
+    expect tab.value(field) == "" and tab.count(css(".field-error, input:invalid")) == 0
   })
 }
 
