@@ -125,6 +125,33 @@ test "a last day that's half erased isn't saved, but one click clears it" {
   })
 }
 
+table Key | label: Str {
+  erase   | "backspace"
+  next    | "right"
+  up      | "up"
+  zero    | "0"
+  nine    | "9"
+}
+
+test "whatever has been typed in its field, one click clears the last day and empties that" (
+  keys: [Key; 6],
+) {
+  set_time_limit(5m)
+  play(() => {
+    sam = Campus().sam
+    tab = editing_last_day(sam)
+    for key in keys { tab.press(key.label) }
+    tab.click("Clear last day")
+    expect tab.is_visible("No last day is set.") and last_day_seen_by(sam) is none
+
+    // A half-filled field has no value either, but it's invalid.
+    expect tab.value(field) == "" and tab.count(css(".field-error, input:invalid")) == 0
+    tab.type(field, "2027-04-16")
+    tab.click("Save last day")
+    expect last_day_seen_by(sam) == march(47)
+  })
+}
+
 // ## Renewals
 
 const why_not = "A later due date would be past the semester's last day, so it can't be renewed."
