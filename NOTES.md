@@ -87,6 +87,7 @@ None.
 - The desk has to keep at least one weekday open.
 - A renewal adds the usual loan's length to the due date. A loan that's overdue, or has ever been recalled, can't be renewed. Nor can one whose item is retired, until that's restored, or whose model's line isn't covered, and its card says why.
 - Staff can set, change or clear one last day for the semester, from today to two years (731 days) ahead. It isn't one of a checkout's terms, so it applies to loans that are already out. Once it has passed it has no effect, but stays on the calendar until staff change it.
+- Clear clears the last day whatever is in its field, and leaves that empty. A half-erased date can't be saved.
 - A renewal that would end after the last day ends on it instead, says so in its reason, and still uses up a renewal. If no open day is left between a loan's due date and the last day, it can't be renewed, and its card says why.
 - If the desk is closed on the last day, a renewal ends on the last open day before it, and the checkout form suggests that day too.
 - A loan that's due after the last day can't be renewed until that day has passed or is changed. Ending it on the last day would bring its date forward, which only a recall may do.

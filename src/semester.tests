@@ -87,6 +87,19 @@ test "an old screen doesn't undo a colleague's last day" {
   })
 }
 
+test "a Clear that arrives late doesn't undo one either" {
+  play(() => {
+    sam = Campus().sam
+    set_last_day(sam, 47)
+    tab = sam.open_tab("/calendar")
+    tab.set_network(:late_request(2s))
+    tab.click("Clear last day")
+    set_last_day(sam, 75)
+    scenarios.wait(10s)
+    expect last_day_seen_by(sam) == march(75) and tab.value(field) == "2027-05-14"
+  })
+}
+
 test "a last day that has passed says so, and can still be cleared" {
   play(() => {
     sam = Campus().sam

@@ -1,4 +1,5 @@
 // The forms in which staff say when the desk is open, and when the semester ends.
+import calls { Edit }
 import editing { Draft }
 import time
 import widgets/dialog
@@ -45,7 +46,17 @@ pub view LastDayForm(last_day: time.Date?) {
     <footer>
       <button>"Save last day"</button>
       if last_day is not none {
-        <button class="ghost" aria-label="Clear last day" on.click={@draft.set(none)}>
+        // This doesn't submit the form, which a half-erased date would stop.
+        <button
+          type="button"
+          class="ghost"
+          aria-label="Clear last day"
+          on.click={
+            _ = await Server.schedule.set_last_day(Edit.of(last_day, none))
+            form.reset()
+            toasts.show("The semester's end is saved.", kind: :success)
+          }
+        >
           "Clear"
         </button>
       }
