@@ -4,7 +4,7 @@ import server/backend { Tx }
 import ../share/days { Day }
 import ./letters
 import ./state { Hold, Recall, State }
-import ./stock { covers_no_more_without }
+import ./stock { covers_no_more_without, covers_one_at_most, falls_no_shorter }
 
 // ## Recalling loans
 
@@ -30,13 +30,45 @@ pub fn recall_for_uncovered(edit db: State, model_id: Str, today: Day) -> Text? 
   recall_one_more(edit db, model_id, recall_id, today)
 }
 
-// Recalls loans until the line is covered, or only overdue ones are left, which can't cover it.
-pub fn recall_until_covered(edit db: State, edit tx: Tx, model_id: Str) {
-  today = db.today(tx.now)
-  while db.stock().loan_to_recall(model_id, 0, today) is some((_, next)) and next.due >= today {
-    loan_id = recall_for_uncovered(edit db, model_id, today) else panic("there's a loan to recall")
-    tell_of_recall(db, edit tx, loan_id)
+// Recalls loans until the line is covered, or none is left that could cover it.
+pub fn recall_until_covered(edit db: State, edit tx: Tx, model_id: Str, today: Day) {
+  claim not db.stock().is_stalled(model_id, today)
+  claim db.has_only_covered_lines(old db, today)
+
+  spec original = db
+  loop {
+    invariant db.has_only_covered_lines(original, today)
+
+    spec was = db
+    recalled_id = recall_unless_overdue(edit db, model_id, today)
+    proof state.covers_in_turn(original, was, db, today)
+    tell_of_recall(db, edit tx, recalled_id else return)
   }
+}
+
+// An overdue loan covers nobody, and is only chosen if there's no other.
+fn recall_unless_overdue(edit db: State, model_id: Str, today: Day) -> Text? {
+  claim if result is none { not db.stock().is_stalled(model_id, today) }
+  claim db.has_only_covered_lines(old db, today)
+
+  (loan_id, next) = try db.stock().loan_to_recall(model_id, 0, today)
+  if next.due < today { return none }
+
+  spec was = db.stock()
+  recalled_id = recall_for_uncovered(edit db, model_id, today)
+  prove recalled_id == loan_id
+  prove db.stock().has_lost_no_cover(was, today)
+  prove every id: Text { db.stock().shortfall(id, today) <= was.shortfall(id, today) } by {
+    falls_no_shorter(was, db.stock(), id, today)
+  }
+
+  prove every id: Text {
+    db.stock().shortfall(id, today) >= min(was.shortfall(id, today), 0)
+  } by {
+    covers_one_at_most(was, db.stock(), loan_id, id, today)
+  }
+
+  recalled_id
 }
 
 pub fn tell_of_recall(db: State, edit tx: Tx, loan_id: Str) {

@@ -134,14 +134,16 @@ pub fn recalling_hides_others(
   prove db.place_in_line(user, model_id) == other.place_in_line(user, model_id)
 
   // The call is too large to compare whole, so this first compares the parts that only read.
-  refusals = (
-    answer(() => recalls.check_may_recall(db, user, model_id)),
-    answer(() => recalls.check_may_recall(other, user, model_id)),
+  limits = (
     answer(() => recalls.check_within_limit(db, user, model_id, today)),
     answer(() => recalls.check_within_limit(other, user, model_id, today)),
   )
+  prove identical(limits.0, limits.1)
+  refusals = (
+    answer(() => recalls.check_may_recall(db, user, model_id)),
+    answer(() => recalls.check_may_recall(other, user, model_id)),
+  )
   prove identical(refusals.0, refusals.1)
-  prove identical(refusals.2, refusals.3)
   prove identical(
     recalls.offer_for(db.stock(), model_id, today),
     recalls.offer_for(other.stock(), model_id, today),

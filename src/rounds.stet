@@ -6,6 +6,7 @@ import ./letters
 import ./line
 import ./loan { Loan }
 import ./state { State, database }
+import ./stock { falls_no_shorter }
 
 // Staff can change the time zone, and midnight falls on a quarter hour in all of them.
 pub fn run() {
@@ -20,8 +21,11 @@ fn make_round(edit db: State, edit tx: Tx) {
   }
 
   release_lapsed_holds(edit db, edit tx)
+  spec released = db
   cover_lines(edit db, edit tx)
+  spec covered = db
   send_reminders(edit db, edit tx)
+  proof state.covers_in_turn(released, covered, db, db.today(tx.now))
 }
 
 fn release_lapsed_holds(edit db: State, edit tx: Tx) {
@@ -48,22 +52,46 @@ fn release_lapsed_holds(edit db: State, edit tx: Tx) {
 
 // A recalled loan stops covering its line once it's overdue.
 fn cover_lines(edit db: State, edit tx: Tx) {
-  for model_id in Set.of(db.recalls.all().values().map(it => copy it.model_id)) {
-    line.recall_until_covered(edit db, edit tx, model_id)
+  claim every model_id: Text { not db.stock().is_stalled(model_id, db.today(tx.now)) }
+  claim db.has_only_covered_lines(old db, db.today(tx.now))
+
+  today = db.today(tx.now)
+  spec original = db
+  model_ids = db.stock().models_in_demand()
+  for done, model_id in model_ids {
+    invariant db.has_only_covered_lines(original, today)
+    invariant every id: Text {
+      if db.stock().is_stalled(id, today) { model_ids[done..].has(id) }
+    }
+
+    spec was = db
+    line.recall_until_covered(edit db, edit tx, model_id, today)
+    proof state.covers_in_turn(original, was, db, today)
   }
 }
 
 fn send_reminders(edit db: State, edit tx: Tx) {
+  claim if succeeds { db.has_only_covered_lines(old db, db.today(tx.now)) }
+
   today = db.today(tx.now)
-  spec original = db.loans
+  spec original = db.stock()
   for id in db.loan_ids(:out) {
-    invariant every key: Text { is_same_or_reminded(original.row(key), db.loans.row(key)) }
+    invariant every key: Text {
+      is_same_or_reminded(original.loans.row(key), db.loans.row(key))
+    }
 
     current = db.loan(id)
     if needs_reminder(current, today) {
       db.mail_borrower(edit tx, id, letters.reminder(db.item(current.item_id), current, today))
       db.loans.put(id, Loan { ..current, reminded_on: today })
     }
+  }
+
+  prove every id: Text {
+    db.stock().shortfall(id, today) == original.shortfall(id, today)
+  } by {
+    falls_no_shorter(original, db.stock(), id, today)
+    falls_no_shorter(db.stock(), original, id, today)
   }
 }
 

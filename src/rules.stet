@@ -596,3 +596,40 @@ pub spec fn State.is_same_or_recalled(self, id: Str, old_loan: Loan?, today: Day
     and @was_recalled_from_line(id, was.item_id)
     and not @stock().is_covered_without(@model_of(was.item_id), was.item_id, today)
 }
+
+// ## What a round has to claim
+
+// Reminders aside, each loan is as it was, or else was on time and is recalled for a line that
+// needs it.
+pub spec fn State.has_only_covered_lines(self, before: State, today: Day) -> Bool {
+  identical(@calendar, before.calendar)
+    and identical(@items, before.items)
+    and identical(@recalls, before.recalls)
+    and identical(@recallers, before.recallers)
+    and (every id: Text { @is_same_or_needed(before, id, today) })
+    and every model_id: Text {
+      was = before.stock().shortfall(model_id, today)
+      min(was, 0) <= @stock().shortfall(model_id, today) <= was
+    }
+}
+
+pub proof fn covers_in_turn(first: State, second: State, third: State, today: Day) {
+  require second.has_only_covered_lines(first, today)
+    and third.has_only_covered_lines(second, today)
+  claim third.has_only_covered_lines(first, today)
+  claim every model_id: Text {
+    if third.stock().is_stalled(model_id, today) { second.stock().is_stalled(model_id, today) }
+  }
+}
+
+pub spec fn State.is_same_or_needed(self, before: State, id: Str, today: Day) -> Bool {
+  is_same_name = @first_recallers.row(id) == before.first_recallers.row(id)
+  (some(was), some(saved)) = (before.loans.row(id), @loans.row(id))
+    else return is_same_name and @loans.row(id) == before.loans.row(id)
+  now = Loan { ..saved, reminded_on: was.reminded_on }
+  if now == was { return is_same_name }
+  was.due >= today
+    and now.is_first_recall_of(was, @calendar, today)
+    and @was_recalled_from_line(id, was.item_id)
+    and @stock().needs(@model_of(was.item_id), id, today)
+}

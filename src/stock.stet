@@ -26,7 +26,13 @@ pub fn Stock.copies_in_service(self, model_id: Str) -> List<Text> {
       == (@items.row(id) is some(item) and not item.is_retired and item.model_id(id) == model_id)
   }
 
+  claim is_permutation(result, @ids_in_service(model_id))
+
   @items.all_with_key(it => it.in_service, model_id).keys()
+}
+
+spec fn Stock.ids_in_service(self, model_id: Str) -> [Text] {
+  @items.rows_with(it => it.in_service, Text(model_id)).keys()
 }
 
 pub fn Stock.whereabouts(self, item_id: Str) -> Whereabouts {
@@ -50,8 +56,27 @@ pub fn Stock.lineup(self, model_id: Str) -> Lineup {
 // The open loans of a model's copies, apart from any that are retired, with their ids.
 pub fn Stock.open_loans_of(self, model_id: Str) -> List<(Text, Loan)> {
   claim every pair in result { @is_open_loan_of(model_id, pair.0, pair.1) }
+  claim every id: Text {
+    if @loans.row(id) is some(saved) and @is_open_loan_of(model_id, id, saved) {
+      result.has((id, saved))
+    }
+  }
 
-  @copies_in_service(model_id).filter_map(id => @loans.find(it => it.out, id))
+  @copies_in_service(model_id).filter_map(id => @open_loan_of(id))
+}
+
+fn Stock.open_loan_of(self, item_id: Str) -> (Text, Loan)? {
+  claim if result is some((id, saved)) {
+    identical(@loans.row(id), some(saved)) and saved.is_out() and saved.item_id == item_id
+  }
+
+  claim every id: Text {
+    if @loans.row(id) is some(saved) and saved.is_out() and saved.item_id == item_id {
+      identical(result, some((id, saved)))
+    }
+  }
+
+  @loans.find(it => it.out, item_id)
 }
 
 pub spec fn Stock.is_open_loan_of(self, model_id: Str, loan_id: Str, saved: Loan) -> Bool {
@@ -64,6 +89,24 @@ pub spec fn Stock.is_open_loan_of(self, model_id: Str, loan_id: Str, saved: Loan
 
 // ## Cover
 
+// The ids of the models that have a line.
+pub fn Stock.models_in_demand(self) -> List<Text> {
+  claim every model_id: Text {
+    result.has(model_id) or @recalls.rows_with(it => it.waiting, model_id).is_empty()
+  }
+
+  model_ids = Set.of(@recalls.all().values().map(it => copy it.model_id)).keys()
+  prove every id: Text {
+    if @recalls.row(id) is some(recall) { model_ids.has(recall.model_id) }
+  }
+
+  prove every model_id: Text {
+    every _ in @recalls.rows_with(it => it.waiting, model_id).keys() { model_ids.has(model_id) }
+  }
+
+  model_ids
+}
+
 // The ids of the recalls that have no hold, oldest first.
 pub fn Stock.waiting_for(self, model_id: Str) -> List<Text> {
   claim every id: Text {
@@ -71,12 +114,15 @@ pub fn Stock.waiting_for(self, model_id: Str) -> List<Text> {
       == (@recalls.row(id) is some(recall) and recall.model_id == model_id and recall.hold is none)
   }
 
+  claim result.size == @recalls.rows_with(it => it.waiting, Text(model_id)).size()
+
   @recalls.all_with_key(it => it.waiting, model_id).keys()
 }
 
 // How many people without a hold the model's recalled loans can serve.
 pub fn Stock.cover(self, model_id: Str, today: Day) -> Int {
   claim result == @copies_in_service(model_id).count(id => has_covering_loan(@loans, id, today))
+  claim result == @ids_in_service(model_id).count(id => has_covering_loan(@loans, id, today))
 
   @copies_in_service(model_id).count(id => @is_on_its_way(id, today))
 }
@@ -98,6 +144,23 @@ spec fn has_covering_loan(loans: Loans, item_id: Str, today: Day) -> Bool {
   }
 }
 
+// How many more people are waiting than its recalled loans can serve. Unlike the code above, this
+// is sure to return, which a loop's proof needs.
+pub spec fn Stock.shortfall(self, model_id: Str, today: Day) -> Int {
+  @recalls.rows_with(it => it.waiting, Text(model_id)).size()
+    - @ids_in_service(model_id).count(id => has_covering_loan(@loans, id, today))
+}
+
+// The line isn't covered, though a loan that's neither recalled nor overdue could help to cover it.
+pub spec fn Stock.is_stalled(self, model_id: Str, today: Day) -> Bool {
+  @shortfall(model_id, today) > 0 and any id: Text {
+    @loans.row(id) is some(saved)
+      and @is_open_loan_of(model_id, id, saved)
+      and saved.recalled_on is none
+      and saved.due >= today
+  }
+}
+
 // The recall of the first person whom no loan covers. It's none if the line is covered.
 pub fn Stock.first_uncovered(self, model_id: Str, today: Day) -> Text? {
   claim (result is none) == (@waiting_for(model_id).size <= @cover(model_id, today))
@@ -115,18 +178,11 @@ pub fn Stock.loan_to_recall(self, model_id: Str, joining: Size, today: Day) -> (
       and @cover(model_id, today) < @waiting_for(model_id).size + joining
   }
 
+  claim if result is not none { @shortfall(model_id, today) + joining > 0 }
+  claim if @is_stalled(model_id, today) { result is some((_, chosen)) and chosen.due >= today }
+
   if @cover(model_id, today) >= @waiting_for(model_id).size + joining { return none }
   next_to_recall(@open_loans_of(model_id), @calendar, today)
-}
-
-// The line isn't covered, though a loan that's neither recalled nor overdue could help to cover it.
-pub spec fn Stock.is_stalled(self, model_id: Str, today: Day) -> Bool {
-  @waiting_for(model_id).size > @cover(model_id, today) and any id: Text {
-    @loans.row(id) is some(saved)
-      and @is_open_loan_of(model_id, id, saved)
-      and saved.recalled_on is none
-      and saved.due >= today
-  }
 }
 
 // This is for rules.stet. Any such copy can serve anyone in line, so they can be matched if there
@@ -137,8 +193,32 @@ pub fn Stock.is_covered_without(self, model_id: Str, item_id: Str, today: Day) -
     == (@waiting_for(model_id).size
       <= copies.count(id => id != item_id and has_covering_loan(@loans, id, today)))
 
+  claim if copies.has(item_id) and has_covering_loan(@loans, item_id, today) {
+    result == (@shortfall(model_id, today) < 0)
+  }
+
+  proof counts_once(@loans, copies, item_id, today)
   others = @copies_in_service(model_id).count(id => id != item_id and @is_on_its_way(id, today))
   @waiting_for(model_id).size <= others
+}
+
+proof fn counts_once(loans: Loans, copies: [Text], item_id: Str, today: Day) {
+  require every i in 0..copies.size {
+    every j in 0..i { copies[j] != copies[i] }
+  }
+
+  claim if copies.has(item_id) and has_covering_loan(loans, item_id, today) {
+    copies.count(id => id != item_id and has_covering_loan(loans, id, today))
+      == copies.count(id => has_covering_loan(loans, id, today)) - 1
+  }
+
+  at = copies.find(item_id) else return
+  count_differs_at(
+    copies,
+    at,
+    id => has_covering_loan(loans, id, today),
+    id => id != item_id and has_covering_loan(loans, id, today),
+  )
 }
 
 // Editing one copy's loan does nothing for what the other copies cover.
@@ -156,5 +236,59 @@ pub proof fn covers_no_more_without(
 
   prove every id in copies {
     if id != item_id and has_covering_loan(now, id, today) { has_covering_loan(was, id, today) }
+  }
+}
+
+// ## What a round does to cover
+
+// Some loans may have been recalled, but none has become overdue, and nothing else matters to a
+// line.
+pub spec fn Stock.has_lost_no_cover(self, was: Stock, today: Day) -> Bool {
+  identical(@items, was.items) and identical(@recalls, was.recalls) and every id: Text {
+    match (was.loans.row(id), @loans.row(id)) {
+      (some(before), some(after)) => after.item_id == before.item_id
+        and after.is_out() == before.is_out()
+        and (after.due >= today) == (before.due >= today)
+        and (before.recalled_on is none or after.recalled_on is not none)
+      (before, after) => before == after
+    }
+  }
+}
+
+pub proof fn falls_no_shorter(was: Stock, now: Stock, model_id: Text, today: Day) {
+  require now.has_lost_no_cover(was, today)
+  claim now.shortfall(model_id, today) <= was.shortfall(model_id, today)
+
+  prove every id in was.ids_in_service(model_id) {
+    if has_covering_loan(was.loans, id, today) { has_covering_loan(now.loans, id, today) }
+  }
+}
+
+// The loan helps to cover this model's line, which has no cover to spare.
+pub spec fn Stock.needs(self, model_id: Str, loan_id: Str, today: Day) -> Bool {
+  @loans.row(loan_id) is some(saved)
+    and @is_open_loan_of(model_id, loan_id, saved)
+    and saved.recalled_on is not none
+    and saved.due >= today
+    and @shortfall(model_id, today) >= 0
+}
+
+// Editing one loan covers one more person at most, and only in its own model's line.
+pub proof fn covers_one_at_most(was: Stock, now: Stock, loan_id: Text, model_id: Text, today: Day) {
+  require identical(now.items, was.items) and identical(now.recalls, was.recalls)
+  require now.loans.differs_only_at(was.loans, loan_id) and now.loans.row(loan_id) is not none
+
+  spec is_its_own =
+    now.loans.row(loan_id) is some(saved) and now.is_open_loan_of(model_id, loan_id, saved)
+  claim now.shortfall(model_id, today) >= was.shortfall(model_id, today) - Int(is_its_own)
+
+  edited = now.loans.row(loan_id) else return
+  copies = was.ids_in_service(model_id)
+  covers_no_more_without(was.loans, now.loans, copies, loan_id, edited.item_id, today)
+  counts_once(now.loans, copies, edited.item_id, today)
+  if not is_its_own or not has_covering_loan(now.loans, edited.item_id, today) {
+    prove every id in copies {
+      if has_covering_loan(now.loans, id, today) { has_covering_loan(was.loans, id, today) }
+    }
   }
 }

@@ -102,7 +102,9 @@ view PersonMenu(person: Person, is_admin: Bool) {
 view LostRolesAlert() {
   <div class="alert warning lost-roles" role="alert" tabindex="-1" autofocus>
     <div>
-      <p>"An admin was removed, so these invitations now only make students. You can give the roles back."</p>
+      <p>
+        "An admin was removed, so these invitations now only make students. You can give the roles back."
+      </p>
       <ul>
         for i, lost in @lost_roles key i { <li>"{lost.email} (was {lost.role.name})"</li> }
       </ul>
