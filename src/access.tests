@@ -166,6 +166,29 @@ test "nobody can tell whom another copy is held for, or whose held copy was reti
   })
 }
 
+test "neither borrower can tell whom a round recalled a second copy for" with scenarios {
+  set_time_limit(5m)
+  two_worlds.run(play, worlds => {
+    (campus, di) = (Campus(), student("di"))
+    campus.sam.send(Server.inventory.group(campus.camera, "R6"))
+    twin = campus.sam.send(Server.inventory.add_copy("R6", ItemDetails { ..camera, tag: "CAM-2" }))
+    for (item_id, who) in [(campus.camera, campus.ann), (twin.item_id, di)] {
+      _ = who.client.send(Server.borrowing.renew(campus.lend(item_id, who), Seen.of(march(29))))
+    }
+
+    model_id = copy di.client.send(Server.catalog.list()).listings[0].id
+    _ = worlds.secretly_either(
+      owner: campus.sam,
+      outsiders: [campus.ann.client, di.client],
+      () => campus.bo.client.post_call(recalling(model_id, 8)),
+      () => campus.cy.client.post_call(recalling(model_id, 8)),
+    )
+    pass_days(8)
+    scenarios.wait(5s)
+    expect di.client.send(Server.borrowing.mine()).loans[0].due == march(12)
+  })
+}
+
 // List what a lower role may use after `except`, so that a route that's added later is refused too.
 const only_for_admins = """
   /_calls/people/* except /_calls/people/list /_calls/people/invite /_calls/people/withdraw

@@ -12,6 +12,7 @@ import ./borrowing
 import ./inventory { camera }
 import ./letters { subjects }
 import ./main { play, play_on }
+import ./people { invited }
 import ./policy
 import ./scene { Campus, Student, pass_days, recall }
 import ./schedule { closing }
@@ -151,7 +152,7 @@ test "whatever has been typed in its field, one click clears the last day and em
 ) {
   set_time_limit(5m)
   play(() => {
-    sam = Campus().sam
+    sam = invited("sam", :staff).0
     tab = editing_last_day(sam)
     for key in keys { tab.press(key.label) }
     tab.click("Clear last day")

@@ -1,10 +1,10 @@
 #!/bin/sh
 # Lends 2,000 copies of one model through the built server, and serves a line for it. Nothing that's
-# done then may take time for each pair of copies.
+# done then may take time for each pair of copies. It then removes an admin while 2,000 invitations wait.
 exec python3 - <<'PYTHON'
 import datetime, http.cookiejar, json, os, re, socket, subprocess, tempfile, time, urllib.request, uuid
 
-COPIES, STUDENTS = 2000, 4
+COPIES, STUDENTS, INVITATIONS = 2000, 4, 2000
 with socket.socket() as probe:
     probe.bind(("127.0.0.1", 0))
     port = probe.getsockname()[1]
@@ -70,6 +70,13 @@ def serve_a_line(log):
     assert [hold["item"]["tag"] for hold in staff("desk/board")["holds"]] == [f"C{COPIES - 1}", "NEW"]
     assert len(staff("inventory/list")) == COPIES + 1
     assert students[-1]("borrowing/mine")["recalls"][0]["place"] == STUDENTS
+    assert ["ready_until" in student("catalog/list")["listings"][0] for student in students] == [True, True, False, False]
+
+    leaver = staff("people/list")[-1]["id"]
+    staff("people/set_role", id=leaver, role="admin")
+    for number in range(INVITATIONS):
+        staff("people/invite", name="Guest", email=f"g{number}@example.com", role="staff")
+    assert len(staff("people/set_disabled", id=leaver, is_disabled=True)) == INVITATIONS
     print("Slowest:", ", ".join(f"{export} {slowest[export]:.3f} s" for export in sorted(slowest)))
 
 
