@@ -6,7 +6,7 @@ A college desk lends cameras and tool kits for weeks at a time. A student can re
 
 Open http://127.0.0.1:8081, sign in as that admin, set the desk's time zone under Terms, and list the college's mail domains under People. Mail is printed until you set a relay. Admins give out roles under People, and can demote or disable each other. It needs Node 22.15 or later.
 
-To group identical items as copies of one model, open each under Inventory and give it the model's name. They then share one card and one line. Only as many loans are recalled as the line needs, and whichever copy comes back first is held. That screen also shows the line and who each copy is held for, and adds or ungroups a copy.
+To group identical items as copies of one model, open each under Inventory and give it the model's name. They then share one card and one line. Only as many loans are recalled as the line needs, and whichever copy comes back first is held. If a recalled copy is late, another is recalled within a quarter of an hour. That screen also shows the line and who each copy is held for, and adds or ungroups a copy.
 
 Students join by themselves, with an address at one of those domains, and staff can invite anyone else. Until a domain is listed, anyone may join. The app goes by address, so two college addresses count as two people, each with their own recalls. That includes ann@ and ann+2@, if the college delivers both.
 
@@ -26,7 +26,7 @@ These hold for every change that the server saves (src/rules.stet).
 **Recalls and holds**
 - Only a loan's first recall brings its due date forward, and it leaves the full notice. That's so even for a loan that's recalled at checkout.
 - A loan is only recalled for someone in its model's line, and only if the line isn't covered without it.
-- A student only places or cancels their own recalls. A hold that has lapsed may be ended by any change.
+- A student only places or cancels their own recalls. A hold that has lapsed may be ended by any change. A change that nobody is signed in for, such as the server's own round, may name someone for a loan that it recalls, unless that's overdue.
 - A held copy is only lent to the person that it's held for.
 - If one change records a copy's return and lends it again while anyone in its line has no hold, it goes to the first of them. No screen does both at once. That an ordinary return is held for that person is only tested.
 - An existing item isn't moved into or out of a model that has a line.
@@ -54,6 +54,7 @@ These hold for every change that the server saves (src/rules.stet).
 These hold for single functions:
 - A first recall gives the earliest open day that leaves both the guaranteed period and the notice, unless the item is due by then anyway. A second changes nothing (src/loan.stet).
 - Of the loans that haven't been recalled, a recall chooses the one that would then be due soonest, and an overdue one only if there's no other (src/loan.stet). Finding all of a model's loans, breaking ties and choosing among overdue ones are only tested.
+- After a round, no line is left uncovered while one of its copies that isn't retired has a loan that's neither recalled nor overdue (src/rounds.stet). That a round comes every quarter of an hour, and passes lapsed holds on first, is only tested.
 - A late fee is nothing for an item that's on time, and is never over the price (src/loan.stet).
 - The server's reply for My loans has all of that person's loans and nobody else's, each with its saved due date and history, and the fee that has built up or was settled (src/borrowing.stet). Whether a card offers a renewal, the reason that it gives if not, and staff's lists are only tested.
 - The due date that the server suggests for a checkout is an open day, and leaves the guaranteed period (src/desk.stet). That it keeps to the semester's last day where it can is only tested.
@@ -65,7 +66,7 @@ The server's replies and refusals to a student are the same whoever else holds o
 - They take as given who is calling and their role, today's date and each day's weekday, and they trust Stet's store.
 - They don't say that a valid request is accepted. Apart from a checkout, they don't say that what's saved is what was asked for. So it's only tested that the last day or the closure that staff enter is the one that's saved, or that a fee they waive isn't marked as paid.
 - They look up a copy's hold and its open loan in the same way as the code that they check, so only tests would notice a mistake there.
-- They don't say that a recall shortens anything. That a line which isn't covered gets one more loan recalled, with the earliest date and in the right person's name, is only tested.
+- They don't say that a recall shortens anything. It's only tested that joining, a checkout, retiring or restoring recalls one more loan for a line that isn't covered, and that any recall has the earliest date and is in the right person's name.
 - They say nothing of a hold's last day, of who gets the next hold, or of which model a recall is for. A mistake could cut a hold short, end it on a closed day, give it out of turn or move someone to another line, and only tests would notice.
 - They count notice from the day of the recall, and don't say that the borrower was told.
 - They're about the changes that this release makes, and not about what an earlier one saved.
@@ -75,9 +76,9 @@ The server's replies and refusals to a student are the same whoever else holds o
 No loan is due before its guaranteed period ends, no item is out twice, no copy is on the shelf while anyone in its line has no hold, a model that has a line has a copy that's recalled or held, a held copy is held for one person and is neither out nor retired, each recall has its recaller, only staff set someone else's name, and while domains are listed, a new account is either invited or at one of them. A change that broke one of these wouldn't be saved.
 
 ## What's only tested
-- **That the server as a whole never tells a student who holds or recalled an item.** Tests play a scene with two different people, through a recall, a hold, a lapsed hold, a pickup or a retired copy, and compare all that others are sent. Another looks for names in the mail. Staff could still give a name away by typing it in a description, or as the reason for a closure.
+- **That the server as a whole never tells a student who holds or recalled an item.** Tests play a scene with two different people, through a recall, a round's recall, a hold, a lapsed hold, a pickup or a retired copy, and compare all that others are sent. Another looks for names in the mail. Staff could still give a name away by typing it in a description, or as the reason for a closure.
 - **That valid requests are accepted,** along with the order of the line, how long a hold lasts, who may recall what, what a closure's form says would move, the date that the checkout form suggests, and the fees screen's lists. src/model.tests compares those, and each due date and fee, with a plain model of two items and three students, while the terms, prices, calendar and last day change.
-- **How copies share a line.** src/line_model.tests compares which loan is recalled, what a student is told first, each hold, renewals and the mail with a plain model of three or more copies and six students. src/line.tests has worked cases.
+- **How copies share a line.** src/line_model.tests compares which loan is recalled, what a student is told first, each hold, what a waiting student's card says, renewals and the mail with a plain model of three or more copies and six students. src/line.tests has worked cases.
 - **That mail is true and isn't lost.** The same model plays a term while the relay is down or refusing. Each person then has to be sent their due dates and holds, and nothing that's out of date. One who is disabled has to be sent just their due dates.
 - **That a removed admin's invitations give no role.** src/people_model.tests compares everyone's role, and what the admin is told, with a plain model while people are invited, accept, and are promoted, demoted and disabled.
 - That a last day is from today to two years ahead, that setting it mails nobody, and that a loan can be renewed again once it has passed. src/semester.tests has worked cases.
@@ -89,7 +90,7 @@ No loan is due before its guaranteed period ends, no item is out twice, no copy 
 ## Finding your way
 Start at src/loan.stet, and then read state.stet, stock.stet, line.stet, rules.stet and access.stet. The files that src/routes.stet lists export what the screens in site/src/ call, and share/ has what both sides use.
 
-The page uses Stet's look, data_table, dialog, toasts, tabs, menus, tooltips, combobox, avatar and icons. The catalog is cards, the calendar is a grid of days and a model's copies are a plain list of links, so none is a data_table. The time zone is a plain select, since it's set once from a fixed list. There are no shortcuts, since each job is a click or two from the first screen.
+The page uses Stet's look, data_table, dialog, toasts, tabs, menus, tooltips, combobox, avatar and icons. The catalog is cards, the calendar is a grid of days and a model's copies are a plain list of links, so none is a data_table. The time zone is a plain select, since it's set once from a fixed list. The invitations that lost their roles are listed in an alert, since a toast would cover the menus that give those back. There are no shortcuts, since each job is a click or two from the first screen.
 
 ## Putting it online
 Stet's pages are experimental, and `stet doc KNOWN.pages` lists their known bugs.
