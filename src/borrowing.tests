@@ -1,11 +1,15 @@
+import calls { Edit }
 import test_tabs { css }
 import server/scenarios { becomes_true }
 import ../share/days { march }
+import ../share/terms { Terms }
 import ./inventory { Waiter }
 import ./main { play }
+import ./policy
 import ./recalls
 import ./scene { Campus, column, pass_days, recall }
 import ./schedule { closing }
+import ./semester { set_last_day }
 
 with scenarios, test_tabs
 
@@ -160,6 +164,8 @@ test "a renewal can't undo a recall, wipe out a fee, or touch someone else's loa
   })
 }
 
+const no_longer_lent = "The desk no longer lends this item, so it can't be renewed."
+
 test "a retired item can't be renewed until it's restored, and its card says why" {
   play(() => {
     campus = Campus()
@@ -169,16 +175,57 @@ test "a retired item can't be renewed until it's restored, and its card says why
     campus.sam.send(Server.inventory.retire(campus.camera, Seen.of(List<Waiter>())))
 
     // This is what a screen that was already open would send.
-    why = "The desk no longer lends this item, so it can't be renewed."
-    expect campus.ann.client.send(renewing(loan_id, 29)) fails e and e.message == why
+    expect campus.ann.client.send(renewing(loan_id, 29)) fails e and e.message == no_longer_lent
     tab.reload()
-    expect tab.is_visible(why) and not tab.is_visible("Renew CAM-1")
+    expect tab.is_visible(no_longer_lent) and not tab.is_visible("Renew CAM-1")
     expect tab.texts(css(".due strong")) == ["Mon, Mar 29"]
 
     campus.sam.send(Server.inventory.restore(campus.camera))
     tab.reload()
     tab.click("Renew CAM-1")
-    expect tab.is_visible("Renewed until Mon, Apr 26.") and not tab.is_visible(why)
+    expect tab.is_visible("Renewed until Mon, Apr 26.") and not tab.is_visible(no_longer_lent)
+  })
+}
+
+// Ann's only card has no Renew button. This returns the reasons that it gives, and what she's told
+// if she asks anyway.
+fn reasons_against_renewing(campus: Campus, loan_id: Str, due: Int) -> (List<Text>, Text) {
+  tab = campus.ann.client.open_tab("/loans")
+  expect tab.count(css(".loan")) == 1 and tab.count(css(".loan button")) == 0
+  _ = campus.ann.client.send(renewing(loan_id, due)) catch e {
+    return (tab.texts(css(".loan > p")), "{e.message}")
+  }
+
+  panic("it was renewed")
+}
+
+test "a card gives at most one reason against renewing, and none for having no renewals left" {
+  play(() => {
+    campus = Campus()
+    _ = campus.sam.send(Server.policy.set_terms(Edit.of(Terms {}, Terms { renewals: 0 })))
+    loan_id = campus.lend(campus.drill, campus.ann)
+    expect reasons_against_renewing(campus, loan_id, 29) == ([], "It has no renewals left.")
+
+    set_last_day(campus.sam, 29)
+    too_late = "A later due date would be past the semester's last day, so it can't be renewed."
+    expect reasons_against_renewing(campus, loan_id, 29) == ([too_late], too_late)
+
+    campus.sam.send(Server.inventory.retire(campus.drill, Seen.of(List<Waiter>())))
+    expect reasons_against_renewing(campus, loan_id, 29) == ([no_longer_lent], no_longer_lent)
+  })
+}
+
+test "an overdue loan's card only gives a reason against renewing while its item is retired" {
+  play(() => {
+    campus = Campus()
+    loan_id = campus.lend(campus.drill, campus.ann, until: 8)
+    campus.sam.send(Server.inventory.retire(campus.drill, Seen.of(List<Waiter>())))
+    pass_days(8)
+    expect reasons_against_renewing(campus, loan_id, 8) == ([no_longer_lent], no_longer_lent)
+
+    campus.sam.send(Server.inventory.restore(campus.drill))
+    expect reasons_against_renewing(campus, loan_id, 8)
+      == ([], "It's overdue, so it can't be renewed.")
   })
 }
 

@@ -3,7 +3,10 @@ import server/scenarios {
 }
 import ./account
 import ./borrowing
-import ./main { play }
+import ./catalog
+import ./desk
+import ./inventory
+import ./main { play, play_on }
 import ./recalls
 import ./scene { Campus, pass_days, recall, student }
 import ./schedule { closing }
@@ -186,5 +189,60 @@ test "the notice of a recall is sent, even if the relay refused it or was down f
     set_peer("smtp", :ok)
     wait(20m)
     expect subjects(since, "ann") == ["Canon R6 is now due Mon, Mar 8"]
+  })
+}
+
+test "a pickup that's recalled at once gets one letter, which has the earlier date" {
+  play(() => {
+    campus = Campus()
+    loan_id = campus.lend(campus.drill, campus.cy)
+    for waiting in [campus.ann, campus.bo] { _ = recall(waiting.client, campus.drill) }
+    campus.take_back(loan_id)
+    wait(10s)
+
+    since = checkpoint()
+    _ = campus.lend(campus.drill, campus.ann)
+    expect campus.sam.send(Server.desk.board()).loans.map(it => it.recalled_by?.name) == ["bo"]
+    expect subjects(since, "ann") == ["You've borrowed Drill kit"]
+    expect last_as_reply(since.outgoing_calls("MAIL ann@example.com")).body.lines()[0]
+      == "The due date for Drill kit (KIT-1) is Mon, Mar 8. Someone is already waiting for it."
+  })
+}
+
+test "a letter that a recall has ended is dropped if they've since recalled the item's new model" {
+  play(() => {
+    campus = Campus()
+    _ = campus.lend(campus.camera, campus.cy)
+    set_peer("smtp", :down)
+    recall_ids = [campus.ann, campus.bo].map(it => recall(it.client, campus.camera))
+    for id in recall_ids { campus.sam.send(Server.recalls.cancel(id)) }
+    campus.sam.send(Server.inventory.group(campus.camera, "R6"))
+    _ = recall(campus.ann.client, campus.sam.send(Server.catalog.list()).listings[0].id)
+
+    since = checkpoint()
+    set_peer("smtp", :ok)
+    wait(20m)
+    expect subjects(since, "bo") == ["Your recall of Canon R6 has ended"]
+    expect subjects(since, "ann").is_empty()
+  })
+}
+
+// An earlier release saved these in a scene, with the relay down. Sam lent Ann the camera until
+// March 29, Bo recalled it, and Sam canceled that recall.
+const waiting_0: [u8] = embed "waiting_letters/state.0"
+const waiting_1: [u8] = embed "waiting_letters/state.1"
+const waiting_end: [u8] = embed "waiting_letters/state.end"
+
+test "the letters that an earlier release left waiting are sent, unless they're out of date" {
+  files: [(Str, [u8])] = [
+    ("data/state.0", waiting_0),
+    ("data/state.1", waiting_1),
+    ("data/state.end", waiting_end),
+  ]
+  play_on(files, () => {
+    since = checkpoint()
+    wait(20m)
+    expect subjects(since, "ann") == ["Canon R6 is now due Mon, Mar 8"]
+    expect subjects(since, "bo") == ["Your recall of Canon R6 has ended"]
   })
 }

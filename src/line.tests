@@ -14,7 +14,9 @@ import ./letters { subjects }
 import ./main { play }
 import ./policy
 import ./recalls { recalling }
+import ./rounds { mail_after }
 import ./scene { Campus, Student, pass_days, recall, student }
+import ./schedule { closing }
 
 with scenarios
 
@@ -59,6 +61,11 @@ fn add_camera(campus: Campus, number: Int) -> Text {
 }
 
 fn Fleet.recall(self, who: Student) -> Text { recall(who.client, @model_id) }
+
+fn Fleet.edit_copy(self, at: Int, details: ItemDetails) {
+  was = @campus.sam.send(Server.inventory.item_file(@copies[at])).stock.details
+  _ = @campus.sam.send(Server.inventory.update(@copies[at], Edit.of(was, details)))
+}
 
 // The day of March on which each open loan is due, in the order of their checkouts.
 fn Fleet.dues(self) -> List<Int> { @campus.open_loans().map(it => it.due - march(0)) }
@@ -213,6 +220,32 @@ test "each hold has its own copy and last day, and a pickup is recalled if someo
     pass_days(3)
     scenarios.wait(5s)
     expect fleet.holds() == ["CAM-2 for cleo until 9"]
+  })
+}
+
+test "every screen gives a held copy's present tag, and its present last day" with test_tabs {
+  play(() => {
+    fleet = Fleet(2, [29, 29])
+    (sam, alma) = (fleet.campus.sam, fleet.alma.client)
+    for who in [fleet.alma, fleet.bert] { _ = fleet.recall(who) }
+    pass_days(1)
+    fleet.campus.take_back(fleet.loans[1])
+    fleet.edit_copy(1, ItemDetails { ..camera, tag: "CAM-9" })
+    sam.send(closing(5, 8))
+
+    expect sam.open_tab("/desk").texts(css(".holds li"))
+      == ["Canon R6 CAM-9 For alma (alma@example.com) until Tue, Mar 9 Hand over"]
+    expect sam.open_tab("/inventory/{fleet.copies[0]}").texts(css("ol.list li")) == [
+      "alma (alma@example.com) Recalled it on Mar 1, 2027 CAM-9 is held until Mar 9, 2027 Remove",
+      "bert (bert@example.com) Recalled it on Mar 1, 2027 Remove",
+    ]
+    expect alma.open_tab("/loans").texts(css(".holds li"))
+      == ["Canon R6 CAM-9 Ready! Pick it up by Tue, Mar 9 Cancel"]
+    cards = [fleet.alma, fleet.bert].map(
+      who => who.client.open_tab("/equipment?category=camera").texts(css(".listing footer"))
+    )
+    expect cards
+      == [["Ready! Pick it up by Tue, Mar 9 2 in line"], ["Due Tue, Mar 9 2 in line You're no. 2"]]
   })
 }
 
@@ -428,6 +461,19 @@ test "a retired copy's loan is only recalled once it's restored" {
   })
 }
 
+test "retiring is refused if a held copy's tag has changed since it was seen, but not its price" {
+  play(() => {
+    fleet = Fleet(2, [29, 29])
+    sam = fleet.campus.sam
+    _ = fleet.recall(fleet.alma)
+    fleet.campus.take_back(fleet.loans[0])
+    seen = Seen.of(sam.send(Server.inventory.item_file(fleet.copies[1])).line)
+    tag = each("CAM-1", "CAM-9")
+    fleet.edit_copy(0, ItemDetails { ..camera, tag, price: 900 })
+    expect (sam.send(Server.inventory.retire(fleet.copies[1], seen)) fails _) == (tag == "CAM-9")
+  })
+}
+
 test "retiring or restoring a copy a second time recalls nothing" {
   play(() => {
     fleet = Fleet(3, [29, 29, 29])
@@ -462,6 +508,21 @@ test "when a recalled copy is late, another is recalled without anyone asking" {
     pass_days(1)
     fleet.campus.take_back(fleet.loans[0])
     expect fleet.holds() == ["CAM-1 for alma until 15"] and fleet.dues() == [12]
+  })
+}
+
+test "a round's recall is mailed to its borrower once, even if it moves no date" with test_tabs {
+  play(() => {
+    fleet = Fleet(2, [8, 10])
+    _ = fleet.recall(fleet.alma)
+    expect fleet.dues_after(7) == [8, 10] and fleet.recallers() == ["alma", "nobody"]
+
+    expect mail_after(1, "bo") == ["Someone is waiting for Canon R6"]
+    expect fleet.dues() == [8, 10] and fleet.recallers() == ["alma", "alma"]
+    expect fleet.campus.open_loans().all(it => it.moves.is_empty())
+    expect fleet.campus.bo.client.open_tab("/loans").texts(css(".loan footer p"))
+      == ["Someone recalled this on Mar 9. No other recall can shorten it."]
+    expect mail_after(1, "bo").is_empty()
   })
 }
 
