@@ -129,12 +129,11 @@ export mutation check_out(
   model_id = db.model_of(item_id)
   own_id = db.line_for(model_id).first_where(id => db.recaller_of(staff, id) == borrower_id)
   if own_id is some(recall_id) { line.leave(edit db, edit tx, recall_id) }
-  recalled_id = line.recall_for_uncovered(edit db, model_id, today)
-  if recalled_id is some(id) and id != loan_id { line.tell_of_recall(db, edit tx, id) }
+  line.recall_after_copy_changes(edit db, edit tx, model_id, today, just_made: loan_id)
 
   granted = db.loan(loan_id)
   db.mail_borrower(edit tx, loan_id, letters.checked_out(db.item(item_id), granted, today))
-  Receipt { loan_id, due: granted.due, is_recalled: recalled_id == loan_id }
+  Receipt { loan_id, due: granted.due, is_recalled: granted.recalled_on is not none }
 }
 
 fn check_is_free_for(db: State, tx: Tx, staff: Staff, item_id: Str, borrower_id: Str) {

@@ -120,7 +120,7 @@ export mutation retire(
     }
   } else {
     line.replace_held_copy(edit db, edit tx, id)
-    cover_line(edit db, edit tx, model_id)
+    line.recall_after_copy_changes(edit db, edit tx, model_id, db.today(tx.now))
   }
 }
 
@@ -130,12 +130,7 @@ export mutation restore(_: Staff, edit db: State, edit tx: Tx, id: Text) {
 
   db.items.put(id, Item { ..saved, is_retired: false })
   line.offer_copy(edit db, edit tx, id)
-  cover_line(edit db, edit tx, saved.model_id(id))
-}
-
-fn cover_line(edit db: State, edit tx: Tx, model_id: Str) {
-  loan_id = line.recall_for_uncovered(edit db, model_id, db.today(tx.now)) else return
-  line.tell_of_recall(db, edit tx, loan_id)
+  line.recall_after_copy_changes(edit db, edit tx, saved.model_id(id), db.today(tx.now))
 }
 
 fn check_tag_is_free(db: State, item_id: Str, tag: Str) {

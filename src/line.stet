@@ -3,35 +3,43 @@
 import server/backend { Tx }
 import ../share/days { Day }
 import ./letters
+import ./loan { Loan }
 import ./state { Hold, Recall, State }
-import ./stock { covers_no_more_without, covers_one_at_most, falls_no_shorter }
+import ./stock { covers_as_needed, covers_no_more_without }
 
 // ## Recalling loans
+// A loan is recalled on three occasions, which each have a function here. None does anything if the
+// line is covered. Each has `Stock.loan_to_recall` choose the loan, and `recall_loan` do the rest.
 
-// If the line isn't covered, this recalls one more loan in the name of whoever placed that recall,
-// and returns its id. The caller tells the borrower.
-pub fn recall_one_more(edit db: State, model_id: Str, recall_id: Str, today: Day) -> Text? {
+// When someone has just joined the line, this recalls one loan, in their name.
+pub fn recall_for_newcomer(edit db: State, edit tx: Tx, model_id: Str, recall_id: Str, today: Day) {
   proved require db.recalls.row(recall_id)?.model_id == model_id
   claim db.is_signed_for(old db, recall_id)
   claim every id: Text { db.is_same_or_recalled(id, (old db).loans.row(id), today) }
 
-  (loan_id, chosen) = try db.stock().loan_to_recall(model_id, 0, today)
-  spec original = db.loans
-  db.loans.put(loan_id, chosen.recalled(db.calendar, today))
-  db.set_first_recaller(loan_id, recall_id)
-  spec copies = db.stock().copies_in_service(model_id)
-  proof covers_no_more_without(original, db.loans, copies, loan_id, chosen.item_id, today)
-  loan_id
+  (loan_id, chosen) = db.stock().loan_to_recall(model_id, 0, today) else return
+  recall_loan(edit db, edit tx, loan_id, chosen, recall_id, today)
 }
 
-// The same when nobody has just joined, so it's for the first person who isn't covered.
-pub fn recall_for_uncovered(edit db: State, model_id: Str, today: Day) -> Text? {
-  recall_id = try db.stock().first_uncovered(model_id, today)
-  recall_one_more(edit db, model_id, recall_id, today)
+// When a copy has been lent, retired or restored, this recalls one loan, in the name of the first
+// person who isn't covered. That may be the loan that was `just_made`.
+pub fn recall_after_copy_changes(
+  edit db: State,
+  edit tx: Tx,
+  model_id: Str,
+  today: Day,
+  just_made: Str? = none,
+) {
+  claim every id: Text { db.is_same_or_recalled(id, (old db).loans.row(id), today) }
+
+  recall_id = db.stock().first_uncovered(model_id, today) else return
+  (loan_id, chosen) = db.stock().loan_to_recall(model_id, 0, today) else return
+  recall_loan(edit db, edit tx, loan_id, chosen, recall_id, today, is_new: loan_id == just_made)
 }
 
-// Recalls loans until the line is covered, or none is left that could cover it.
-pub fn recall_until_covered(edit db: State, edit tx: Tx, model_id: Str, today: Day) {
+// In a round, this recalls as many loans as the line needs, each in the name of the first person
+// who isn't covered. Unlike the two above, it never recalls an overdue loan.
+pub fn recall_in_round(edit db: State, edit tx: Tx, model_id: Str, today: Day) {
   claim not db.stock().is_stalled(model_id, today)
   claim db.has_only_covered_lines(old db, today)
 
@@ -39,43 +47,46 @@ pub fn recall_until_covered(edit db: State, edit tx: Tx, model_id: Str, today: D
   loop {
     invariant db.has_only_covered_lines(original, today)
 
+    (loan_id, chosen) = db.stock().loan_to_recall(model_id, 0, today) else return
+    if chosen.due < today { return }  // It's only chosen if all that are left are overdue.
+    recall_id =
+      db.stock().first_uncovered(model_id, today) else panic("a covered line needs no loan")
+
     spec was = db
-    recalled_id = recall_unless_overdue(edit db, model_id, today)
+    recall_loan(edit db, edit tx, loan_id, chosen, recall_id, today)
+    proof covers_as_needed(was.stock(), db.stock(), loan_id, model_id, today)
     proof state.covers_in_turn(original, was, db, today)
-    tell_of_recall(db, edit tx, recalled_id else return)
   }
 }
 
-// An overdue loan covers nobody, and is only chosen if there's no other.
-fn recall_unless_overdue(edit db: State, model_id: Str, today: Day) -> Text? {
-  claim if result is none { not db.stock().is_stalled(model_id, today) }
-  claim db.has_only_covered_lines(old db, today)
+// Moves the due date, names whoever placed that recall, and tells the borrower. A loan that
+// `is_new` gets no letter here, since its checkout's letter says that it's recalled.
+fn recall_loan(
+  edit db: State,
+  edit tx: Tx,
+  loan_id: Str,
+  chosen: Loan,
+  recall_id: Str,
+  today: Day,
+  is_new: Bool = false,
+) {
+  proved require db.may_recall(loan_id, chosen, recall_id, today)
+  claim identical(db.loans, (old db).loans_with(loan_id, chosen.recalled(db.calendar, today)))
+  claim db.is_signed_for(old db, recall_id)
+  claim every id: Text { db.is_same_or_recalled(id, (old db).loans.row(id), today) }
 
-  (loan_id, next) = try db.stock().loan_to_recall(model_id, 0, today)
-  if next.due < today { return none }
-
-  spec was = db.stock()
-  recalled_id = recall_for_uncovered(edit db, model_id, today)
-  prove recalled_id == loan_id
-  prove db.stock().has_lost_no_cover(was, today)
-  prove every id: Text { db.stock().shortfall(id, today) <= was.shortfall(id, today) } by {
-    falls_no_shorter(was, db.stock(), id, today)
-  }
-
-  prove every id: Text {
-    db.stock().shortfall(id, today) >= min(was.shortfall(id, today), 0)
-  } by {
-    covers_one_at_most(was, db.stock(), loan_id, id, today)
-  }
-
-  recalled_id
+  spec original = db.loans
+  db.loans.put(loan_id, chosen.recalled(db.calendar, today))
+  db.set_first_recaller(loan_id, recall_id)
+  spec copies = db.stock().copies_in_service(db.model_of(chosen.item_id))
+  proof covers_no_more_without(original, db.loans, copies, loan_id, chosen.item_id, today)
+  if not is_new { tell_borrower(db, edit tx, loan_id, today) }
 }
 
-pub fn tell_of_recall(db: State, edit tx: Tx, loan_id: Str) {
+fn tell_borrower(db: State, edit tx: Tx, loan_id: Str, today: Day) {
   recalled = db.loans.get(loan_id) else panic("it has just been saved")
   item = db.items.get(recalled.item_id) else panic("an item is never deleted")
-  letter = letters.recalled(item, recalled, db.today(tx.now))
-  db.mail_borrower(edit tx, loan_id, letter)
+  db.mail_borrower(edit tx, loan_id, letters.recalled(item, recalled, today))
 }
 
 // ## Holds

@@ -149,9 +149,8 @@ pub fn recalling_hides_others(
     recalls.offer_for(other.stock(), model_id, today),
   )
   proof unfold recalls.place
-  proof unfold line.recall_one_more
+  proof unfold line.recall_for_newcomer
   proof unfold State.add_recall
-  proof unfold State.set_first_recaller
 
   here: Answer<Text> = :shown(recalls.place(user, edit db, edit tx, seen)) catch e {
     answer(() => fail e)

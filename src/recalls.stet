@@ -39,10 +39,7 @@ export mutation place(user: User, edit db: State, edit tx: Tx, seen: Seen<Offer>
 
   id = tx.new_id()
   db.add_recall(id, tx.user_id, Recall { model_id, placed_on: today })
-  if line.recall_one_more(edit db, model_id, id, today) is some(loan_id) {
-    line.tell_of_recall(db, edit tx, loan_id)
-  }
-
+  line.recall_for_newcomer(edit db, edit tx, model_id, id, today)
   id
 }
 

@@ -22,7 +22,7 @@ fn make_round(edit db: State, edit tx: Tx) {
 
   release_lapsed_holds(edit db, edit tx)
   spec released = db
-  cover_lines(edit db, edit tx)
+  recall_for_every_line(edit db, edit tx)
   spec covered = db
   send_reminders(edit db, edit tx)
   proof state.covers_in_turn(released, covered, db, db.today(tx.now))
@@ -51,7 +51,7 @@ fn release_lapsed_holds(edit db: State, edit tx: Tx) {
 }
 
 // A recalled loan stops covering its line once it's overdue.
-fn cover_lines(edit db: State, edit tx: Tx) {
+fn recall_for_every_line(edit db: State, edit tx: Tx) {
   claim every model_id: Text { not db.stock().is_stalled(model_id, db.today(tx.now)) }
   claim db.has_only_covered_lines(old db, db.today(tx.now))
 
@@ -65,7 +65,7 @@ fn cover_lines(edit db: State, edit tx: Tx) {
     }
 
     spec was = db
-    line.recall_until_covered(edit db, edit tx, model_id, today)
+    line.recall_in_round(edit db, edit tx, model_id, today)
     proof state.covers_in_turn(original, was, db, today)
   }
 }

@@ -588,6 +588,21 @@ pub spec fn State.begins_loan(self, before: State, id: Str, item_id: Str, today:
     )
 }
 
+// The loan is out and unrecalled, and that recall is in its model's line, which isn't covered.
+pub spec fn State.may_recall(self, loan_id: Str, chosen: Loan, recall_id: Str, today: Day) -> Bool {
+  model_id = @recalls.row(recall_id)?.model_id else return false
+  @stock().is_open_loan_of(model_id, loan_id, chosen)
+    and chosen.recalled_on is none
+    and @stock().shortfall(model_id, today) > 0
+}
+
+// The proofs of privacy compare whole tables, and not just their rows.
+pub spec fn State.loans_with(self, loan_id: Str, saved: Loan) -> Loans {
+  var loans = copy @loans
+  loans.put(loan_id, saved)
+  loans
+}
+
 pub spec fn State.is_same_or_recalled(self, id: Str, old_loan: Loan?, today: Day) -> Bool {
   if @loans.row(id) == old_loan { return true }
   (some(was), some(now)) = (old_loan, @loans.row(id)) else return false

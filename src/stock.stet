@@ -274,7 +274,7 @@ pub spec fn Stock.needs(self, model_id: Str, loan_id: Str, today: Day) -> Bool {
 }
 
 // Editing one loan covers one more person at most, and only in its own model's line.
-pub proof fn covers_one_at_most(was: Stock, now: Stock, loan_id: Text, model_id: Text, today: Day) {
+proof fn covers_one_at_most(was: Stock, now: Stock, loan_id: Text, model_id: Text, today: Day) {
   require identical(now.items, was.items) and identical(now.recalls, was.recalls)
   require now.loans.differs_only_at(was.loans, loan_id) and now.loans.row(loan_id) is not none
 
@@ -290,5 +290,23 @@ pub proof fn covers_one_at_most(was: Stock, now: Stock, loan_id: Text, model_id:
     prove every id in copies {
       if has_covering_loan(now.loans, id, today) { has_covering_loan(was.loans, id, today) }
     }
+  }
+}
+
+// Recalling one loan for a line that's short leaves no line shorter, and none with cover to spare.
+pub proof fn covers_as_needed(was: Stock, now: Stock, loan_id: Text, model_id: Text, today: Day) {
+  require now.has_lost_no_cover(was, today) and now.loans.differs_only_at(was.loans, loan_id)
+  require now.loans.row(loan_id) is some(saved) and now.is_open_loan_of(model_id, loan_id, saved)
+  require was.shortfall(model_id, today) > 0
+  claim every id: Text {
+    min(was.shortfall(id, today), 0) <= now.shortfall(id, today) <= was.shortfall(id, today)
+  }
+
+  prove every id: Text { now.shortfall(id, today) <= was.shortfall(id, today) } by {
+    falls_no_shorter(was, now, id, today)
+  }
+
+  prove every id: Text { now.shortfall(id, today) >= min(was.shortfall(id, today), 0) } by {
+    covers_one_at_most(was, now, loan_id, id, today)
   }
 }
