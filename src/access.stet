@@ -29,11 +29,6 @@ pub fn State.forget(edit self, person_id: Str) { @names.remove(person_id) }
 
 // ## Who holds an item
 
-// Only a claim can call this, so it gives nothing away.
-pub spec fn State.is_lent_to(self, loan_id: Str, person_id: Str) -> Bool {
-  @borrowers.row(loan_id) == person_id
-}
-
 pub fn State.borrower_of(self, _staff: Staff, loan_id: Str) -> Text {
   @borrowers.get(loan_id) else panic("a loan is saved with its borrower")
 }
@@ -113,17 +108,6 @@ pub fn State.add_recall(edit self, id: Str, recaller_id: Str, take recall: Recal
 pub fn State.remove_recall(edit self, id: Str) {
   @recalls.remove(id)
   @recallers.remove(id)
-}
-
-pub spec fn State.has_lost_only_lapsed_holds(self, before: State, today: Day) -> Bool {
-  every id: Text {
-    if @recallers.row(id) != before.recallers.row(id) {
-      @recallers.row(id) is none
-        and before.recalls.row(id) is some(recall)
-        and recall.hold is some(hold)
-        and hold.until < today
-    }
-  }
 }
 
 pub fn State.first_recaller_of(self, _staff: Staff, loan_id: Str) -> Text? {

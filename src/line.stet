@@ -41,11 +41,11 @@ pub fn recall_after_copy_changes(
 // who isn't covered. Unlike the two above, it never recalls an overdue loan.
 pub fn recall_in_round(edit db: State, edit tx: Tx, model_id: Str, today: Day) {
   claim not db.stock().is_stalled(model_id, today)
-  claim db.has_only_covered_lines(old db, today)
+  claim db.has_only_recalled_as_needed(old db, today)
 
   spec original = db
   loop {
-    invariant db.has_only_covered_lines(original, today)
+    invariant db.has_only_recalled_as_needed(original, today)
 
     (loan_id, chosen) = db.stock().loan_to_recall(model_id, 0, today) else return
     if chosen.due < today { return }  // It's only chosen if all that are left are overdue.
@@ -55,7 +55,7 @@ pub fn recall_in_round(edit db: State, edit tx: Tx, model_id: Str, today: Day) {
     spec was = db
     recall_loan(edit db, edit tx, loan_id, chosen, recall_id, today)
     proof covers_as_needed(was.stock(), db.stock(), loan_id, model_id, today)
-    proof state.covers_in_turn(original, was, db, today)
+    proof state.needed_recalls_combine(original, was, db, today)
   }
 }
 

@@ -25,7 +25,7 @@ fn make_round(edit db: State, edit tx: Tx) {
   recall_for_every_line(edit db, edit tx)
   spec covered = db
   send_reminders(edit db, edit tx)
-  proof state.covers_in_turn(released, covered, db, db.today(tx.now))
+  proof state.needed_recalls_combine(released, covered, db, db.today(tx.now))
 }
 
 fn release_lapsed_holds(edit db: State, edit tx: Tx) {
@@ -53,25 +53,25 @@ fn release_lapsed_holds(edit db: State, edit tx: Tx) {
 // A recalled loan stops covering its line once it's overdue.
 fn recall_for_every_line(edit db: State, edit tx: Tx) {
   claim every model_id: Text { not db.stock().is_stalled(model_id, db.today(tx.now)) }
-  claim db.has_only_covered_lines(old db, db.today(tx.now))
+  claim db.has_only_recalled_as_needed(old db, db.today(tx.now))
 
   today = db.today(tx.now)
   spec original = db
   model_ids = db.stock().models_in_demand()
   for done, model_id in model_ids {
-    invariant db.has_only_covered_lines(original, today)
+    invariant db.has_only_recalled_as_needed(original, today)
     invariant every id: Text {
       if db.stock().is_stalled(id, today) { model_ids[done..].has(id) }
     }
 
     spec was = db
     line.recall_in_round(edit db, edit tx, model_id, today)
-    proof state.covers_in_turn(original, was, db, today)
+    proof state.needed_recalls_combine(original, was, db, today)
   }
 }
 
 fn send_reminders(edit db: State, edit tx: Tx) {
-  claim if succeeds { db.has_only_covered_lines(old db, db.today(tx.now)) }
+  claim if succeeds { db.has_only_recalled_as_needed(old db, db.today(tx.now)) }
 
   today = db.today(tx.now)
   spec original = db.stock()

@@ -3,6 +3,7 @@
 part access
 part privacy
 part rules
+part state_proofs
 
 import calls { CallError, Seen }
 import error
