@@ -34,14 +34,6 @@ pub ItemDetails is fields.Fields
 
 pub fn ItemDetails.title(self) -> Text { "{@name} ({@tag})" }
 
-pub const retired_refusal = "The desk no longer lends this item, so it can't be renewed."
-
-pub const uncovered_refusal =
-  "Others are waiting for a copy of this, so it can't be renewed for now."
-
-pub const last_day_refusal =
-  "A later due date would be past the semester's last day, so it can't be renewed."
-
 pub type Whereabouts = on_shelf | out(due: Day) | held(until: Day)
 
 pub data ModelCopy { item: ItemDetails, whereabouts: Whereabouts }

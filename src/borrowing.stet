@@ -59,17 +59,12 @@ export mutation renew(
   seen_due: Seen<Day>,
 ) -> Day {
   (current, today) = (db.own_loan(tx, loan_id), db.today(tx.now))
-  is_retired = db.item(current.item_id).is_retired
-  is_uncovered = db.stock().first_uncovered(db.model_of(current.item_id), today) is not none
-  last_day = db.coming_last_day(today)
-  if current.renewal_refusal(is_retired, is_uncovered, db.calendar, last_day, today)
-      is some(reason) {
-    fail calls.invalid(reason)
-  }
-
+  refusal =
+    db.renewal_refusal(current, today, id => db.stock().first_uncovered(id, today) is not none)
+  if refusal is some(why) { fail calls.invalid(why.sentence) }
   seen_due.check_unchanged(current.due)
 
-  renewed = current.renewed(db.calendar, last_day, today)
+  renewed = current.renewed(db.calendar, db.coming_last_day(today), today)
   db.loans.put(loan_id, renewed)
   renewed.due
 }

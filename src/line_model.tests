@@ -323,7 +323,7 @@ fn Model.close(edit self, day: Int) {
 
 fn Model.compare_desk(self) {
   loans = @campus.sam.send(Server.desk.board()).loans
-  expect loans.map(it => (copy it.loan.id, it.loan.due, it.loan.may_renew))
+  expect loans.map(it => (copy it.loan.id, it.loan.due, it.loan.renewal_refusal is none))
     == @checkouts.map(it => (copy it.id, march(it.due), @may_renew(it)))
   expect loans.map(it => it.recalled_by.map(by => Text(by.name)))
     == @checkouts.map(it => it.recalled_by.map(by => Text(by.name)))

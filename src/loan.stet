@@ -2,9 +2,10 @@
 // the item or who recalled it, so nothing that's worked out from one can give them away.
 import ../share/calendar { Calendar, Closure }
 import ../share/days { Day }
-import ../share/equipment { ItemDetails, last_day_refusal, retired_refusal, uncovered_refusal }
+import ../share/equipment { ItemDetails }
 import ../share/money { DailyFee, Money, Outcome, Price }
 import ../share/moves { Cause, Move }
+import ../share/renewals { RenewalRefusal }
 import ../share/terms { DayCount, Renewals, Terms }
 
 // What the borrower was told at checkout. Later changes to the desk's terms don't affect it.
@@ -192,6 +193,7 @@ pub fn Loan.renewals_left(self) -> Int {
   @agreed.renewals - @moves.count(move => move.cause is :renewed | :renewed_to_last_day(_))
 }
 
+// Gives the first reason that applies, or none if it can be renewed.
 pub fn Loan.renewal_refusal(
   self,
   is_retired: Bool,
@@ -199,14 +201,14 @@ pub fn Loan.renewal_refusal(
   calendar: Calendar,
   last_day: Day?,
   today: Day,
-) -> Text? {
-  if not @is_out() { return "That item has been returned." }
-  if is_retired { return retired_refusal }
-  if @recalled_on is not none { return "It has been recalled, so it can't be renewed." }
-  if @due < today { return "It's overdue, so it can't be renewed." }
-  if not @has_time_to_gain(calendar, last_day) { return last_day_refusal }
-  if @renewals_left() <= 0 { return "It has no renewals left." }
-  if is_uncovered { return uncovered_refusal }
+) -> RenewalRefusal? {
+  if not @is_out() { return :returned }
+  if is_retired { return :retired }
+  if @recalled_on is not none { return :recalled }
+  if @due < today { return :overdue }
+  if not @has_time_to_gain(calendar, last_day) { return :at_last_day }
+  if @renewals_left() <= 0 { return :none_left }
+  if is_uncovered { return :uncovered }
   none
 }
 

@@ -415,7 +415,7 @@ fn Model.add_closure(edit self, campus: Campus, first: Int, last: Int) {
 fn Model.compare_own_loans(self, campus: Campus, person: Person) {
   shown = client(campus, person).send(Server.borrowing.mine())
   own = @checkouts.filter(it => it.borrower == person)
-  expect shown.loans.map(it => (copy it.id, it.due, it.fee.units, it.may_renew))
+  expect shown.loans.map(it => (copy it.id, it.due, it.fee.units, it.renewal_refusal is none))
     == own.map(it => (copy it.id, march(it.due), @fee(it), @may_renew(it)))
   expect shown.loans.map(it => it.moves.map(move => move.was))
     == own.map(it => it.earlier_dues.map(day => march(day)))

@@ -18,6 +18,7 @@ import ../share/contact { Contact }
 import ../share/days { Day }
 import ../share/equipment { ItemDetails, ItemName }
 import ../share/moves { Cause }
+import ../share/renewals { RenewalRefusal }
 import ../share/terms { Terms }
 import ./account
 import ./borrowing
@@ -211,6 +212,23 @@ pub fn State.loan_ids_due_in(self, first: Day, last: Day) -> List<Text> {
 
 pub fn State.open_loan_of(self, item_id: Str) -> (Text, Loan)? {
   @loans.find(it => it.out, item_id)
+}
+
+// The caller says whether a model's line `is_uncovered`, so that a list can work that out once.
+pub fn State.renewal_refusal(
+  self,
+  saved: Loan,
+  today: Day,
+  is_uncovered: fn(Str) -> Bool,
+) -> RenewalRefusal? {
+  item = @item(saved.item_id)
+  saved.renewal_refusal(
+    item.is_retired,
+    is_uncovered(item.model_id(saved.item_id)),
+    @calendar,
+    @coming_last_day(today),
+    today,
+  )
 }
 
 pub fn State.recall(self, id: Str) -> Recall {

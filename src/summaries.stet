@@ -4,22 +4,21 @@ import server/backend { Staff }
 import server/members { Members }
 import ../share/contact { Contact }
 import ../share/days { Day }
-import ../share/equipment { ItemDetails, last_day_refusal, uncovered_refusal }
+import ../share/equipment { ItemDetails }
 import ../share/money { Money, Outcome }
 import ../share/moves { Move }
+import ../share/renewals { RenewalRefusal }
 import ./loan { Loan }
-import ./state { Item, State }
+import ./state { State }
 
 // The most pressing comes first, which is how a table sorts them.
 pub type Standing = overdue | due_today | recalled | on_time | returned
 
-// `is_needed` says that it could be renewed, if only its model's line were covered.
-// `is_at_last_day` says that the semester's last day leaves a renewal no time to add.
+// `renewal_refusal` is none if it can be renewed.
 pub data LoanSummary {
   key id: Text,
   item_id: Text,
   item: ItemDetails,
-  is_retired: Bool,
   today: Day,
   standing: Standing,
   out_on: Day,
@@ -28,9 +27,7 @@ pub data LoanSummary {
   due: Day,
   moves: List<Move>,
   recalled_on: Day?,
-  may_renew: Bool,
-  is_needed: Bool,
-  is_at_last_day: Bool,
+  renewal_refusal: RenewalRefusal?,
   returned_on: Day?,
   days_late: Int,
   daily_fee: Money,
@@ -60,14 +57,11 @@ pub fn summary(db: State, id: Str, uncovered: Set<Text>, today: Day) -> LoanSumm
   }
 
   saved = db.loan(id)
-  Item { details: item, is_retired, .. } = db.item(saved.item_id)
-  (is_uncovered, last_day) = (uncovered.has(db.model_of(saved.item_id)), db.coming_last_day(today))
-  refusal = saved.renewal_refusal(is_retired, is_uncovered, db.calendar, last_day, today)
+  item = db.item(saved.item_id).details
   LoanSummary {
     id,
     item_id: saved.item_id,
     item,
-    is_retired,
     today,
     standing: standing(saved, today),
     out_on: saved.agreed.out_on,
@@ -76,9 +70,7 @@ pub fn summary(db: State, id: Str, uncovered: Set<Text>, today: Day) -> LoanSumm
     due: saved.due,
     moves: saved.moves,
     recalled_on: saved.recalled_on,
-    may_renew: refusal is none,
-    is_needed: refusal == uncovered_refusal,
-    is_at_last_day: refusal == last_day_refusal,
+    renewal_refusal: db.renewal_refusal(saved, today, model_id => uncovered.has(model_id)),
     returned_on: saved.returned_on,
     days_late: saved.days_late(today),
     daily_fee: saved.agreed.daily_fee,

@@ -59,7 +59,7 @@ def renew_everything():
     call("schedule/set_last_day", change={"was": None, "now": date_of(last_open + 120)})
     for loan in loans:
         assert call("borrowing/renew", loan_id=loan["id"], seen_due=loan["due"]) == last_open
-    assert sum(loan["is_at_last_day"] for loan in call("borrowing/mine")["loans"]) == ITEMS
+    assert sum(loan["renewal_refusal"] == "at_last_day" for loan in call("borrowing/mine")["loans"]) == ITEMS
     print(f"Renewed and listed {ITEMS} loans in {time.monotonic() - started:.2f} s.")
 
 

@@ -60,7 +60,7 @@ def serve_a_line(log):
         [listing] = student("catalog/list")["listings"]
         student("recalls/place", seen=listing["offer"])
     assert [row["loan"]["id"] for row in staff("desk/board")["loans"] if "recalled_by" in row] == loans[:STUDENTS]
-    assert sum(loan["may_renew"] for loan in staff("borrowing/mine")["loans"]) == COPIES - STUDENTS
+    assert sum(loan.get("renewal_refusal") is None for loan in staff("borrowing/mine")["loans"]) == COPIES - STUDENTS
 
     assert staff("desk/take_back", loan_id=loans[-1])["hold_for"]["name"] == "S0"
     staff("inventory/retire", id=items[-1], seen_line=staff("inventory/item_file", id=items[-1])["line"])

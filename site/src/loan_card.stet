@@ -3,7 +3,6 @@ import calls
 import widgets/toasts
 import ../../share/calendar { Calendar }
 import ../../share/days { Day, count_days, day_name, short_date }
-import ../../share/equipment { last_day_refusal, retired_refusal, uncovered_refusal }
 import ../../share/money { dollars }
 import ../../src/borrowing
 import ../../src/summaries { LoanSummary }
@@ -24,13 +23,11 @@ pub view LoanCard(loan: LoanSummary, calendar: Calendar, today: Day) {
     <Timeline loan={loan} calendar={calendar} today={today}/>
     <Moves moves={loan.moves} today={today}/>
     if loan.fee > 0 { <FeeMeter loan={loan}/> }
-    if loan.is_retired { <p>{retired_refusal}</p> }
-    if loan.is_needed { <p>{uncovered_refusal}</p> }
-    if loan.is_at_last_day { <p>{last_day_refusal}</p> }
+    if loan.renewal_refusal is some(why) and why.is_on_card { <p>{why.sentence}</p> }
     if loan.standing is not :overdue {
       <footer>
         <p class="muted">{assurance(loan, today)}</p>
-        if loan.may_renew { <RenewButton loan={loan}/> }
+        if loan.renewal_refusal is none { <RenewButton loan={loan}/> }
       </footer>
     }
   </article>
@@ -67,7 +64,12 @@ fn assurance(loan: LoanSummary, today: Day) -> Text {
 
   // A recall never gives extra time, so it can't leave more notice than there are days left.
   if loan.due - today < loan.notice_days {
-    renewal: Str = if loan.may_renew { ", but you couldn't renew after one" } else { "" }
+    renewal: Str = if loan.renewal_refusal is none {
+      ", but you couldn't renew after one"
+    } else {
+      ""
+    }
+
     return "A recall wouldn't change this date{renewal}."
   }
 
