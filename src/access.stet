@@ -87,10 +87,12 @@ pub fn State.own_recall_ids(self, user: User) -> List<Text> {
 
 pub fn State.is_own_recall(self, tx: Tx, id: Str) -> Bool { @recallers.get(id) == tx.user_id }
 
-// The front of the line is place 1.
-pub fn State.place_in_line(self, user: User, model_id: Str) -> Int? {
-  are_own = @line_for(model_id).map(id => @recallers.get(id) == user.id)
-  (try are_own.find(true)) + 1
+pub fn State.has_recalled(self, user: User, model_id: Str) -> Bool {
+  @has_recall_by(user.id, model_id)
+}
+
+fn State.has_recall_by(self, person_id: Str, model_id: Str) -> Bool {
+  ids_of(@recallers, person_id).any(id => @recalls.get(id)?.model_id == model_id)
 }
 
 // Someone else's recall gets the same answer as one that doesn't exist.
@@ -146,12 +148,8 @@ pub fn State.is_still_true(self, envelope: Envelope) -> Bool {
     :hold_lost(recall_id, item_id) =>
       @recalls.get(recall_id) is some(recall) and recall.hold?.item_id != item_id
     // An item that was a model of one may have been grouped since.
-    :out_of_line(id) => @recall_by(envelope.person_id, @model_of(id)) is none
+    :out_of_line(model_id) => not @has_recall_by(envelope.person_id, @model_of(model_id))
   }
-}
-
-fn State.recall_by(self, person_id: Str, model_id: Str) -> Recall? {
-  ids_of(@recallers, person_id).map(id => @recall(id)).first_where(it => it.model_id == model_id)
 }
 
 fn State.hold_for(self, person_id: Str, item_id: Str) -> Hold? {

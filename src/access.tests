@@ -89,7 +89,7 @@ fn hold_for_either(edit worlds: two_worlds.Worlds) -> (Campus, TestClient) {
 }
 
 fn own_places(client: TestClient) -> List<(Int, Whereabouts)> {
-  client.send(Server.borrowing.mine()).recalls.map(it => (it.place, it.lineup.whereabouts()))
+  client.send(Server.borrowing.mine()).recalls.map(it => (it.place.number, it.lineup.whereabouts()))
 }
 
 test "those in line can't tell whom an item is held for" with scenarios {
@@ -114,7 +114,7 @@ test "those in line can't tell who picked an item up" with scenarios {
   set_time_limit(5m)
   two_worlds.run(play, worlds => {
     (campus, di) = hold_for_either(edit worlds)
-    person_id = copy campus.sam.send(Server.desk.board()).holds[0].person_id
+    person_id = copy campus.sam.send(Server.desk.board()).pickups[0].person_id
     _ = campus.sam.send(Server.desk.check_out(campus.camera, person_id, date_of(march(29))))
     expect own_places(di) == [(1, :out(march(8)))]
   })

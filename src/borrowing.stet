@@ -2,12 +2,13 @@
 import calls { Seen }
 import server/backend { Now, Tx, User }
 import ../share/days { Day }
-import ../share/equipment { Lineup, ModelCopy }
+import ../share/equipment { Lineup }
+import ../share/holds { Place }
 import ./state { State }
+import ./stock { Stock }
 import ./summaries { LoanSummary, summary, uncovered_models }
 
-// `held` is the copy that's ready for them.
-pub data OwnRecall { key id: Text, lineup: Lineup, held: ModelCopy?, place: Int }
+pub data OwnRecall { key id: Text, lineup: Lineup, place: Place }
 
 pub data Overview { today: Day, loans: List<LoanSummary>, recalls: List<OwnRecall> }
 
@@ -33,21 +34,12 @@ export query mine(user: User, db: State, now: Now) -> Overview {
   Overview {
     today,
     loans: loan_ids.map(id => summary(db, id, uncovered, today)),
-    recalls: db.own_recall_ids(user).map(id => own_recall(db, id)),
+    recalls: db.own_recall_ids(user).map(id => own_recall(db.stock(), id)),
   }
 }
 
-fn own_recall(db: State, id: Str) -> OwnRecall {
-  recall = db.recall(id)
-  OwnRecall {
-    id,
-    lineup: db.stock().lineup(recall.model_id),
-    held: recall.hold.map(it => ModelCopy {
-      item: db.item(it.item_id).details,
-      whereabouts: :held(it.until),
-    }),
-    place: (db.line_for(recall.model_id).find(id) else panic("a recall is in its line")) + 1,
-  }
+fn own_recall(stock: Stock, id: Str) -> OwnRecall {
+  OwnRecall { id, lineup: stock.lineup(stock.model_recalled(id)), place: stock.place_of(id) }
 }
 
 // Taking the due date that they saw keeps a second tab from using up another renewal.

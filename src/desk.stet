@@ -5,7 +5,7 @@ import server/backend { Now, Staff, Tx }
 import server/members { Members }
 import ../share/contact { Contact }
 import ../share/days { Day, day_name }
-import ../share/equipment { ItemDetails }
+import ../share/holds { HeldCopy }
 import ../share/money { Money }
 import ./letters
 import ./line
@@ -13,14 +13,14 @@ import ./loan { Agreement, Loan }
 import ./state { State }
 import ./summaries { LoanRow, loan_rows }
 
-// An item that has come back, and is set aside for the person who recalled it.
-pub data Hold { key item_id: Text, item: ItemDetails, person_id: Text, person: Contact, until: Day }
+// A held copy, and the person who is to come for it.
+pub data Pickup { held: HeldCopy, person_id: Text, person: Contact }
 
 // `waiting` counts the recalls that aren't holds yet.
 pub data Board {
   today: Day,
   loans: List<LoanRow>,
-  holds: List<Hold>,
+  pickups: List<Pickup>,
   waiting: Int,
   has_domains: Bool,
 }
@@ -29,26 +29,20 @@ export query board(staff: Staff, now: Now) -> Board {
   (db, accounts) = state.with_accounts()
   today = db.today(now)
   loans = loan_rows(db, staff, accounts, db.loan_ids(:out), today)
-  holds = db.recalls.all().keys().filter_map(id => hold_from(db, staff, accounts, id))
+  pickups = db.recalls.all().keys().filter_map(id => pickup_for(db, staff, accounts, id))
   Board {
     today,
     loans,
-    holds,
-    waiting: db.recalls.size() - holds.size,
+    pickups,
+    waiting: db.recalls.size() - pickups.size,
     has_domains: not db.mail_domains.is_empty(),
   }
 }
 
-fn hold_from(db: State, staff: Staff, accounts: Members, recall_id: Str) -> Hold? {
-  state.Hold { item_id, until } = try db.recall(recall_id).hold
+fn pickup_for(db: State, staff: Staff, accounts: Members, recall_id: Str) -> Pickup? {
+  held = try db.stock().held_copy(recall_id)
   person_id = db.recaller_of(staff, recall_id)
-  Hold {
-    item_id,
-    item: db.item(item_id).details,
-    person_id,
-    person: db.contact_of(staff, accounts, person_id),
-    until,
-  }
+  Pickup { held, person_id, person: db.contact_of(staff, accounts, person_id) }
 }
 
 pub data Choice { id: Text, label: Text }

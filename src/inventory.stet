@@ -45,9 +45,11 @@ fn stock_row(db: State, id: Str) -> StockRow {
   }
 }
 
-pub data HeldCopy { tag: Text, until: Day }
+// Retiring is refused if a Waiter has changed since staff saw it. So that has only the part of a
+// HeldCopy that its row shows, and a new price or description gets in nobody's way.
+pub data HeldTag { tag: Text, until: Day }
 
-pub data Waiter { key recall_id: Text, person: Contact, since: Day, held: HeldCopy? }
+pub data Waiter { key recall_id: Text, person: Contact, since: Day, held: HeldTag? }
 
 // `copies` and `line` are those of the item's model. The newest loan comes first.
 pub data ItemFile {
@@ -74,8 +76,7 @@ fn waiters(db: State, staff: Staff, accounts: Members, item_id: Str) -> List<Wai
     recall_id,
     person: db.contact_of(staff, accounts, db.recaller_of(staff, recall_id)),
     since: db.recall(recall_id).placed_on,
-    held: db.recall(recall_id).hold
-      .map(it => HeldCopy { tag: db.item(it.item_id).details.tag, until: it.until }),
+    held: db.stock().held_copy(recall_id).map(it => HeldTag { tag: it.item.tag, until: it.until }),
   })
 }
 

@@ -10,7 +10,7 @@ import ./state { Hold, Item, Recall }
 pub type News =
   | due(item_id: Text, day: Day)
   | held(item_id: Text, until: Day)
-  | out_of_line(item_id: Text)  // This id is a model's.
+  | out_of_line(model_id: Text)
   | hold_lost(recall_id: Text, item_id: Text)
 
 pub data Letter { news: News, subject: Text, text: Text }

@@ -76,8 +76,8 @@ fn Fleet.recallers(self) -> List<Text> {
 }
 
 fn Fleet.holds(self) -> List<Text> {
-  @campus.sam.send(Server.desk.board()).holds
-    .map(it => "{it.item.tag} for {it.person.name} until {it.until - march(0)}")
+  @campus.sam.send(Server.desk.board()).pickups
+    .map(it => "{it.held.item.tag} for {it.person.name} until {it.held.until - march(0)}")
 }
 
 fn Fleet.shelf(self) -> List<Text> {
@@ -353,8 +353,8 @@ test "two recalls at the same time shorten two loans, and two returns then make 
 
     expect replies.all(reply => reply.status() == 200) and fleet.dues() == [8, 8, 29]
     _ = tasks.map_index(2, i => fleet.campus.sam.post_call(Server.desk.take_back(fleet.loans[i])))
-    holds = fleet.campus.sam.send(Server.desk.board()).holds
-    expect holds.map(it => Text(it.item.tag)).sorted() == ["CAM-1", "CAM-2"]
+    pickups = fleet.campus.sam.send(Server.desk.board()).pickups
+    expect pickups.map(it => Text(it.held.item.tag)).sorted() == ["CAM-1", "CAM-2"]
   })
 }
 
@@ -368,7 +368,7 @@ fn Fleet.retire(self, at: Int) {
 fn Fleet.restore(self, at: Int) { @campus.sam.send(Server.inventory.restore(@copies[at])) }
 
 fn place_of(who: Student) -> Int? {
-  who.client.send(Server.borrowing.mine()).recalls.first()?.place
+  who.client.send(Server.borrowing.mine()).recalls.first()?.place.number
 }
 
 test "a new copy is held for the line, and is freed if its person takes one from the shelf"

@@ -337,8 +337,9 @@ fn Model.compare_desk(self) {
 fn Model.compare_student(self, person: Person) {
   (client, at) = (@students[Int(person)].client, @find_waiter(person))
   own = client.send(Server.borrowing.mine()).recalls
-  expect own.first()?.place == at.map(it => it + 1)
-  expect own.first()?.held.map(it => Text(it.item.tag)) == at.map(it => @line[it])?.held.map(tag_of)
+  expect own.first()?.place.number == at.map(it => it + 1)
+  expect own.first()?.place.held.map(it => Text(it.item.tag))
+    == at.map(it => @line[it])?.held.map(tag_of)
 
   found = client.send(Server.catalog.list()).listings.first_where(it => it.id == @id)
   expect (found is none) == @in_service().is_empty()
@@ -346,8 +347,8 @@ fn Model.compare_student(self, person: Person) {
   expect shown.lineup.copies.map(it => (Text(it.item.tag), it.whereabouts))
     == @in_service().map(unit => (tag_of(unit), @whereabouts(unit)))
   expect shown.offer == @offer() and shown.line_length == @line.size
-  expect shown.my_place == at.map(it => it + 1)
-  expect shown.ready_until
+  expect shown.my_place?.number == at.map(it => it + 1)
+  expect shown.my_place?.held?.until
     == @line
       .first_where(it => it.person == person and it.held is not none)
       .map(it => march(it.until))

@@ -426,7 +426,7 @@ fn Model.compare_own_loans(self, campus: Campus, person: Person) {
     id = @stock[Int(thing)].line[place - 1].recall_id
     expect shown.recalls
         .first_where(it => it.id == id)
-        .map(it => (it.place, it.lineup.whereabouts()))
+        .map(it => (it.place.number, it.lineup.whereabouts()))
       == (place, @whereabouts(thing))
   }
 }
@@ -439,7 +439,7 @@ fn Model.compare_catalog(self, campus: Campus, person: Person) {
     shown = listings.first_where(it => it.id == stock.id) else continue
     expect shown.lineup.whereabouts() == @whereabouts(thing)
     expect shown.offer.due == @due_if_recalled(thing).map(day => march(day))
-    expect shown.line_length == stock.line.size and shown.my_place == stock.place_of(person)
+    expect shown.line_length == stock.line.size and shown.my_place?.number == stock.place_of(person)
   }
 }
 
@@ -449,8 +449,8 @@ fn Model.compare_board(self, campus: Campus) {
   expect board.loans.map(
     it => (copy it.borrower.name, it.recalled_by.map(by => copy by.name), it.loan.fee.units)
   ) == out.map(it => (Text(it.borrower.name), it.recalled_by.map(by => Text(by.name)), @fee(it)))
-  expect board.holds.size == @stock.count(it => it.held_until is not none)
-  expect board.holds.size + board.waiting == @stock.sum(it => it.line.size)
+  expect board.pickups.size == @stock.count(it => it.held_until is not none)
+  expect board.pickups.size + board.waiting == @stock.sum(it => it.line.size)
 }
 
 fn Model.compare_suggestion(self, campus: Campus) {

@@ -73,7 +73,7 @@ test "an item that's held for someone who is disabled passes to the next in line
     for student in [campus.bo, campus.cy] { _ = recall(student.client, campus.camera) }
     campus.take_back(loan_id)
     _ = campus.sam.send(Server.people.set_disabled(campus.bo.id, true))
-    expect campus.sam.send(Server.desk.board()).holds.map(hold => hold.person.name) == ["cy"]
+    expect campus.sam.send(Server.desk.board()).pickups.map(it => it.person.name) == ["cy"]
   })
 }
 

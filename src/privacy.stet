@@ -33,11 +33,8 @@ pub fn catalog_hides_others(db: State, other: State, user: User, now: Now) -> Pr
 
   proof maps_go_by_entries()
   proof finds_same_ids(user, db.borrowers, other.borrowers)
+  proof finds_same_ids(user, db.recallers, other.recallers)
   prove identical(db.stock(), other.stock())
-  prove every model_id: Text {
-    db.place_in_line(user, model_id) == other.place_in_line(user, model_id)
-  }
-
   here = answer(() => catalog.list(user, db, now))
   there = answer(() => catalog.list(user, other, now))
   proof_only(identical(here, there))
@@ -51,6 +48,7 @@ pub fn own_loans_hide_others(db: State, other: State, user: User, now: Now) -> P
   proof maps_go_by_entries()
   proof finds_same_ids(user, db.borrowers, other.borrowers)
   proof finds_same_ids(user, db.recallers, other.recallers)
+  prove identical(db.stock(), other.stock())
   here = answer(() => borrowing.mine(user, db, now))
   there = answer(() => borrowing.mine(user, other, now))
   proof_only(identical(here, there))
@@ -131,7 +129,6 @@ pub fn recalling_hides_others(
   proof finds_same_ids(user, db.borrowers, other.borrowers)
   (model_id, today) = (copy seen.value.model_id, db.today(tx.now))
   prove identical(db.stock(), other.stock())
-  prove db.place_in_line(user, model_id) == other.place_in_line(user, model_id)
 
   // The call is too large to compare whole, so this first compares the parts that only read.
   limits = (

@@ -51,9 +51,7 @@ pub fn check_may_recall(db: State, user: User, model_id: Str) {
   }
 
   if db.models_lent_to(user).has(model_id) { fail calls.invalid("You have this item yourself.") }
-  if db.place_in_line(user, model_id) is not none {
-    fail calls.invalid("You've already recalled this item.")
-  }
+  if db.has_recalled(user, model_id) { fail calls.invalid("You've already recalled this item.") }
 
   if db.stock().spare_copy(model_id) is not none {
     fail calls.invalid("This item is on the shelf, so just ask for it at the desk.")

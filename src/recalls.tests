@@ -13,7 +13,7 @@ pub fn recalling(model_id: Str, due: Int?) -> calls.ExportCall<Text> {
 }
 
 fn held_for(campus: Campus) -> List<(Text, Day)> {
-  campus.sam.send(Server.desk.board()).holds.map(hold => (copy hold.person.name, hold.until))
+  campus.sam.send(Server.desk.board()).pickups.map(it => (copy it.person.name, it.held.until))
 }
 
 test "a recall brings the date forward, and a second one leaves it" {

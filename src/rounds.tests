@@ -24,8 +24,8 @@ test "a hold lasts through its last day, and then passes to the next in line" {
     expect mail_after(3, "bo").is_empty()
     expect mail_after(1, "bo") == ["Your recall of Canon R6 has ended"]
 
-    hold = copy campus.sam.send(Server.desk.board()).holds[0]
-    expect hold.person.name == "cy" and hold.until == march(8)
+    pickup = copy campus.sam.send(Server.desk.board()).pickups[0]
+    expect pickup.person.name == "cy" and pickup.held.until == march(8)
   })
 }
 

@@ -71,7 +71,7 @@ test "a closure gives more time to pick up a held item" {
     _ = recall(campus.bo.client, campus.camera)
     campus.take_back(loan_id)
     campus.sam.send(closing(2, 5))
-    expect campus.sam.send(Server.desk.board()).holds[0].until == march(8)
+    expect campus.sam.send(Server.desk.board()).pickups[0].held.until == march(8)
   })
 }
 

@@ -5,8 +5,9 @@ part stock_proofs
 import ../share/calendar { Calendar }
 import ../share/days { Day }
 import ../share/equipment { Lineup, ModelCopy, Whereabouts }
+import ../share/holds { HeldCopy, Place }
 import ./loan { Loan, next_to_recall }
-import ./state { Items, Loans, Recalls }
+import ./state { Hold, Items, Loans, Recalls }
 
 pub data Stock {
   calendar: read Calendar,
@@ -75,6 +76,30 @@ fn Stock.open_loan_of(self, item_id: Str) -> (Text, Loan)? {
   }
 
   @loans.find(it => it.out, item_id)
+}
+
+// ## Places in line
+
+// The copy that's held for a recall, if it has one.
+pub fn Stock.held_copy(self, recall_id: Str) -> HeldCopy? {
+  Hold { item_id, until } = try @recalls.get(recall_id)?.hold
+  item = @items.get(item_id) else panic("an item is never deleted")
+  HeldCopy { item_id, item: item.details, until }
+}
+
+pub fn Stock.place_of(self, recall_id: Str) -> Place {
+  line = @recalls.all_with_key(it => it.model, @model_recalled(recall_id)).keys()
+  ahead = line.find(recall_id) else panic("a recall is in its line")
+  Place { number: ahead + 1, held: @held_copy(recall_id) }
+}
+
+// The places of one person's recalls, under their models' ids.
+pub fn Stock.places_by_model(self, recall_ids: [Text]) -> Map<Text, Place> {
+  Map.of(recall_ids, id => (@model_recalled(id), @place_of(id)))
+}
+
+pub fn Stock.model_recalled(self, recall_id: Str) -> Text {
+  @recalls.get(recall_id)?.model_id else panic("a recall's id is checked before it's used")
 }
 
 // ## Cover

@@ -67,10 +67,10 @@ def serve_a_line(log):
     staff("inventory/restore", id=items[-1])
     staff("inventory/add_copy", model_name="Camera", details={"name": "Camera", "tag": "NEW", "price": 100})
     staff("schedule/add_closure", name="Snow", first=due)
-    assert [hold["item"]["tag"] for hold in staff("desk/board")["holds"]] == [f"C{COPIES - 1}", "NEW"]
+    assert [it["held"]["item"]["tag"] for it in staff("desk/board")["pickups"]] == [f"C{COPIES - 1}", "NEW"]
     assert len(staff("inventory/list")) == COPIES + 1
-    assert students[-1]("borrowing/mine")["recalls"][0]["place"] == STUDENTS
-    assert ["ready_until" in student("catalog/list")["listings"][0] for student in students] == [True, True, False, False]
+    assert students[-1]("borrowing/mine")["recalls"][0]["place"]["number"] == STUDENTS
+    assert ["held" in student("catalog/list")["listings"][0]["my_place"] for student in students] == [True, True, False, False]
 
     leaver = staff("people/list")[-1]["id"]
     staff("people/set_role", id=leaver, role="admin")

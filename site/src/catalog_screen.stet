@@ -95,8 +95,8 @@ view ListingCard(listing: Listing, today: Day) {
     <small class="muted">{late_fee(@lineup)}</small>
     <footer>
       <div>
-        if listing.ready_until is some(until) {
-          <ReadyBadge until={until} today={today}/>
+        if listing.my_place?.held is some(held) {
+          <ReadyBadge until={held.until} today={today}/>
         } else {
           <WhereaboutsStatus whereabouts={@whereabouts} today={today}/>
           if @whereabouts is :on_shelf and @lineup.soonest_due() is some(due) {
@@ -110,9 +110,9 @@ view ListingCard(listing: Listing, today: Day) {
       if listing.is_mine {
         <span class="badge primary">"You have it"</span>
       } else if listing.my_place is some(place) {
-        if listing.ready_until is none {
+        if place.held is none {
           <span class="badge primary">
-            if place == 1 { "You're next" } else { "You're no. {place}" }
+            if place.number == 1 { "You're next" } else { "You're no. {place.number}" }
           </span>
         }
       } else if @whereabouts is not :on_shelf {

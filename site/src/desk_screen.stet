@@ -7,7 +7,7 @@ import ../../share/days { Day, count_days, day_name, full_date, weekday_of }
 import ../../share/joining { anyone_may_join }
 import ../../share/money { dollars }
 import ../../src/account
-import ../../src/desk { Choice, Hold }
+import ../../src/desk { Choice, Pickup }
 import ../../src/policy
 import ../../src/summaries { LoanRow }
 import ./checkout_dialog { CheckoutDialog }
@@ -22,7 +22,7 @@ view DeskScreen() at "/desk" in Shell {
   live is_admin = await Server.account.is_admin()
   live overdue = @board.loans.count(row => row.loan.standing is :overdue)
   var is_lending = false
-  var pickup: Hold? = none
+  var pickup: Pickup? = none
 
   <title>"Desk"</title>
   <header>
@@ -60,12 +60,12 @@ view DeskScreen() at "/desk" in Shell {
     <Stat label="Overdue" figure="{@overdue}" is_alarming={@overdue > 0}/>
     <Stat label="Recalls waiting" figure="{@board.waiting}"/>
   </dl>
-  if not @board.holds.is_empty() {
+  if not @board.pickups.is_empty() {
     <section>
       <h2>"Held for pickup"</h2>
       <ul class="list holds">
-        for hold in @board.holds {
-          <HoldRow hold={hold} today={@board.today} on.pick_up={@pickup = hold}/>
+        for row in @board.pickups key row.held.item_id {
+          <PickupRow pickup={row} today={@board.today} on.pick_up={@pickup = row}/>
         }
       </ul>
     </section>
@@ -75,24 +75,24 @@ view DeskScreen() at "/desk" in Shell {
     <OpenLoans loans={@board.loans}/>
   </section>
   if @is_lending { <CheckoutDialog on.close={@is_lending = false}/> }
-  if @pickup is some(hold) {
+  if @pickup is some(pickup) {
     <CheckoutDialog
-      item={Choice { id: hold.item_id, label: hold.item.title() }}
-      person={Choice { id: hold.person_id, label: hold.person.label() }}
+      item={Choice { id: pickup.held.item_id, label: pickup.held.item.title() }}
+      person={Choice { id: pickup.person_id, label: pickup.person.label() }}
       on.close={@pickup = none}
     />
   }
 }
 
-view HoldRow(hold: Hold, today: Day, on.pick_up) {
+view PickupRow(pickup: Pickup, today: Day, on.pick_up) {
   <li>
-    <div><ItemLabel item={hold.item}/></div>
+    <div><ItemLabel item={pickup.held.item}/></div>
     <p>
       "For "
-      <strong>{hold.person.name}</strong>
-      " ({hold.person.email}) until {day_name(hold.until, today)}"
+      <strong>{pickup.person.name}</strong>
+      " ({pickup.person.email}) until {day_name(pickup.held.until, today)}"
     </p>
-    <button class="small" aria-label="Hand over {hold.item.tag}" on.click={on.pick_up()}>
+    <button class="small" aria-label="Hand over {pickup.held.item.tag}" on.click={on.pick_up()}>
       "Hand over"
     </button>
   </li>

@@ -56,13 +56,13 @@ view LoansScreen() at "/loans" in Shell {
 
 view RecallRow(recall: OwnRecall, today: Day) {
   <li>
-    if recall.held is some(held) and held.whereabouts is :held(until) {
+    if recall.place.held is some(held) {
       <div><ItemLabel item={held.item}/></div>
-      <ReadyBadge until={until} today={today}/>
+      <ReadyBadge until={held.until} today={today}/>
     } else {
       <div><ModelLabel lineup={recall.lineup}/></div>
       <WhereaboutsStatus whereabouts={recall.lineup.whereabouts()} today={today}/>
-      <p class="badge">"No. {recall.place} in line"</p>
+      <p class="badge">"No. {recall.place.number} in line"</p>
     }
     <button
       class="small"
