@@ -4,7 +4,6 @@ import extra/data_table { DataTable, FilterOption, column }
 import widgets/dialog
 import widgets/toasts
 import ../../share/days { Day, count_days, day_name, full_date, weekday_of }
-import ../../share/joining { anyone_may_join }
 import ../../share/money { dollars }
 import ../../src/account
 import ../../src/desk { Choice, Pickup }
@@ -42,7 +41,7 @@ view DeskScreen() at "/desk" in Shell {
       </span>
     </p>
   }
-  if anyone_may_join and not @board.has_domains {
+  if not @board.has_domains {
     <p class="alert warning">
       <span>
         "No mail domain is listed, so anyone can join and recall items. "
