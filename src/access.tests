@@ -4,14 +4,13 @@ import server/scenarios { TestClient, anonymous }
 import server/two_worlds
 import ../share/days { date_of, march }
 import ../share/equipment { ItemDetails, Whereabouts }
-import ./account { joined, signed_in }
-import ./main { play }
-import ./people { id_of, invited }
-import ./inventory { camera }
 import ./borrowing
 import ./desk
-import ./recalls { recalling }
-import ./scene { Campus, pass_days, recall, student }
+import ./inventory
+import ./main { play }
+import ./people
+import ./scene { Campus, camera, pass_days, recall, recalling, renewing, student }
+import ./scene_accounts { id_of, invited, joined, signed_in }
 
 // This fails if a user can see or change what's another's, or use what's only for staff. It finds
 // each export by itself. What the app is meant to share is listed here.
@@ -173,7 +172,7 @@ test "neither borrower can tell whom a round recalled a second copy for" with sc
     campus.sam.send(Server.inventory.group(campus.camera, "R6"))
     twin = campus.sam.send(Server.inventory.add_copy("R6", ItemDetails { ..camera, tag: "CAM-2" }))
     for (item_id, who) in [(campus.camera, campus.ann), (twin.item_id, di)] {
-      _ = who.client.send(Server.borrowing.renew(campus.lend(item_id, who), Seen.of(march(29))))
+      _ = who.client.send(renewing(campus.lend(item_id, who), 29))
     }
 
     model_id = copy di.client.send(Server.catalog.list()).listings[0].id

@@ -7,9 +7,7 @@ import ./inventory { Waiter }
 import ./main { play }
 import ./policy
 import ./recalls
-import ./scene { Campus, column, pass_days, recall }
-import ./schedule { closing }
-import ./semester { set_last_day }
+import ./scene { Campus, closing, column, pass_days, recall, renewing, set_last_day }
 
 with scenarios, test_tabs
 
@@ -128,10 +126,6 @@ test "a borrower is told their guarantee, and no screen calls them late on their
 }
 
 // ## Renewals
-
-fn renewing(loan_id: Str, due: Int) -> calls.ExportCall<Day> {
-  Server.borrowing.renew(loan_id, Seen.of(march(due)))
-}
 
 test "a borrower renews once, to a day when the desk is open" {
   play(() => {

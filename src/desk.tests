@@ -3,8 +3,9 @@ import test_tabs { BrowserTab, css }
 import server/scenarios { anonymous, becomes_true, kill, start }
 import ../share/days { date_of, march }
 import ./main { play }
-import ./people { id_of }
+import ./people
 import ./scene { Campus, Student, column, pass_days, recall }
+import ./scene_accounts { id_of }
 
 with scenarios
 

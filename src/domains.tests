@@ -2,12 +2,12 @@ import tasks
 import test_tabs { css, open_tab }
 import server/scenarios { TestClient, anonymous, checkpoint, start, wait }
 import ../share/days { march }
-import ./account { mailed_code, signed_in }
+import ./account
 import ./main { play }
-import ./people { invited }
 import ./people
-import ./reset
 import ./scene { Campus, recall }
+import ./scene_accounts { accept, invite_to, invited, signed_in }
+import ./scene_mail { mailed_code }
 
 with scenarios
 
@@ -123,10 +123,7 @@ test "staff can still invite any address, and that guest can recall" {
     campus = Campus()
     list_domains(signed_in("admin"), ["college.example"])
     _ = campus.lend(campus.camera, campus.ann)
-    since = checkpoint()
-    campus.sam.send(Server.people.invite("Guest", "guest@mail.example", :student))
-    code = mailed_code("guest", since, "mail.example")
-    anonymous().send(Server.reset.set_password(code, "a-password"))
+    accept(invite_to(campus.sam, "guest", :student, "mail.example"))
     _ = recall(signed_in("guest", "mail.example"), campus.camera)
     expect campus.open_loans()[0].due == march(8)
   })

@@ -2,9 +2,9 @@ import tasks
 import test_tabs { css }
 import server/scenarios
 import ../share/equipment { ItemDetails }
-import ./inventory { drill }
+import ./inventory
 import ./main { play }
-import ./scene { Campus, Student, column, pass_days }
+import ./scene { Campus, Student, column, drill, pass_days }
 
 with scenarios
 

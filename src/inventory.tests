@@ -1,20 +1,9 @@
 import test_tabs { BrowserTab, css }
 import server/scenarios
-import ./account { joined, signed_in }
 import ./catalog
 import ./main { play }
-import ./recalls { recalling }
-import ./scene { Campus, column, pass_days, recall }
-
-pub const camera = ItemDetails { name: "Canon R6", tag: "CAM-1", price: 1800, daily_fee: 5 }
-
-pub const drill = ItemDetails {
-  name: "Drill kit",
-  tag: "KIT-1",
-  category: :tools,
-  price: 24,
-  daily_fee: 2.5,
-}
+import ./scene { Campus, camera, column, drill, pass_days, recall, recalling }
+import ./scene_accounts { joined, signed_in }
 
 fn fill_in_item(tab: BrowserTab, name: Str, tag: Str, price: Str) {
   tab.type("Name", name)

@@ -1,28 +1,18 @@
-import server/scenarios {
-  Checkpoint, anonymous, checkpoint, kill, last_as_reply, set_peer, start, wait,
-}
+import server/scenarios { anonymous, checkpoint, kill, set_peer, start, wait }
 import ./account
 import ./borrowing
 import ./catalog
 import ./desk
 import ./inventory
 import ./main { play, play_on }
+import ./people
 import ./recalls
-import ./scene { Campus, pass_days, recall, student }
-import ./schedule { closing }
-import ./people { id_of }
 import ./reset
-import ./rounds { mail_after }
+import ./scene { Campus, closing, pass_days, recall, student }
+import ./scene_accounts { id_of }
+import ./scene_mail { last_mail_to, mail_after, mail_to, subjects }
 
 with scenarios
-
-// Gives the mail time to go, and returns the subjects of what that person got.
-pub fn subjects(since: Checkpoint, name: Str) -> List<Text> {
-  wait(10s)
-  since.outgoing_calls("MAIL {name}@example.com")
-    .map(call => Text(last_as_reply([call]).header("subject")))
-    .sorted()
-}
 
 test "each person is mailed about their own side of a recall" {
   play(() => {
@@ -64,9 +54,9 @@ test "no letter names anyone else, from a recall through a lapsed hold to a pick
     wait(10s)
 
     for at, name in names {
-      mails = since.outgoing_calls("MAIL {name}@example.com").map(call => last_as_reply([call]))
+      mails = mail_to(name, since)
       expect mails.size == [2, 2, 3, 1][at]
-      text = mails.map(mail => "{mail.header("to")} {mail.header("subject")} {mail.body}").join(" ")
+      text = mails.map(mail => "{mail.to} {mail.text()}").join(" ")
       expect names.filter(other => text.contains(other)) == [name]
       expect not students.any(it => text.contains(it.id))
     }
@@ -137,7 +127,7 @@ test "the notice of a recall outlasts a mail outage and a restart" {
     set_peer("smtp", :ok)
     start([])
     wait(1m)
-    expect last_as_reply(since.outgoing_calls("MAIL ann@example.com")).body.lines()[..3] == [
+    expect last_mail_to("ann", since).body.lines()[..3] == [
       "The due date for Canon R6 (CAM-1) is Mon, Mar 8. It had been due on Mon, Mar 29.",
       "",
       "Recalled, leaving the whole guaranteed period.",
@@ -204,7 +194,7 @@ test "a pickup that's recalled at once gets one letter, which has the earlier da
     _ = campus.lend(campus.drill, campus.ann)
     expect campus.sam.send(Server.desk.board()).loans.map(it => it.recalled_by?.name) == ["bo"]
     expect subjects(since, "ann") == ["You've borrowed Drill kit"]
-    expect last_as_reply(since.outgoing_calls("MAIL ann@example.com")).body.lines()[0]
+    expect last_mail_to("ann", since).body.lines()[0]
       == "The due date for Drill kit (KIT-1) is Mon, Mar 8. Someone is already waiting for it."
   })
 }

@@ -2,21 +2,19 @@
 import calls { Edit, Seen }
 import tasks
 import test_tabs { css }
-import server/scenarios { Checkpoint, checkpoint, last_as_reply, set_peer }
+import server/scenarios { Checkpoint, checkpoint, set_peer }
 import ../share/days { date_of, march }
 import ../share/equipment { ItemDetails }
 import ../share/terms { Terms }
 import ./borrowing
 import ./catalog
 import ./desk
-import ./inventory { camera }
-import ./letters { subjects }
+import ./inventory
 import ./main { play }
 import ./policy
-import ./recalls { recalling }
-import ./rounds { mail_after }
-import ./scene { Campus, Student, pass_days, recall, student }
-import ./schedule { closing }
+import ./recalls
+import ./scene { Campus, Student, camera, closing, pass_days, recall, recalling, renewing, student }
+import ./scene_mail { mail_after, mail_to, subjects }
 
 with scenarios
 
@@ -101,8 +99,7 @@ fn Fleet.expect_no_names(self, since: Checkpoint) {
   for at, name in names {
     tab = students[at].client.open_tab("/loans")
     tab.visit("/equipment")
-    mails = since.outgoing_calls("MAIL {name}@example.com").map(call => last_as_reply([call]))
-    text = tab.received_text() + mails.map(it => " {it.header("subject")} {it.body}").join("")
+    text = tab.received_text() + mail_to(name, since).map(it => " {it.text()}").join("")
     words = text.bytes.map(byte => if byte is 'a'..='z' | 'A'..='Z' { byte } else { ' ' })
     expect names.filter(other => words.contains(" {other} ")) == [name]
     expect students.all(it => it.id == students[at].id or not text.contains(it.id))
@@ -181,8 +178,8 @@ test "a recalled loan covers whoever is in line, and keeps its date if another c
     fleet.alma.client.send(Server.recalls.cancel(fleet.recall(fleet.alma)))
     _ = fleet.recall(fleet.alma)
     expect fleet.dues() == [8, 29, 29]
-    renewing = Server.borrowing.renew(fleet.loans[1], Seen.of(march(29)))
-    expect "{date_of(fleet.campus.bo.client.send(renewing))}" == "2027-04-26"
+    renewal = renewing(fleet.loans[1], 29)
+    expect "{date_of(fleet.campus.bo.client.send(renewal))}" == "2027-04-26"
 
     pass_days(1)
     fleet.campus.take_back(fleet.loans[2])
@@ -282,8 +279,7 @@ test "an overdue loan covers nobody, is recalled last, and leaves the others una
     tab.reload()
     why = "Others are waiting for a copy of this, so it can't be renewed for now."
     expect tab.is_visible(why) and not tab.is_visible("Renew CAM-3")
-    expect cy.send(Server.borrowing.renew(fleet.loans[2], Seen.of(march(29)))) fails e
-      and e.message == why
+    expect cy.send(renewing(fleet.loans[2], 29)) fails e and e.message == why
     expect fleet.dues() == [8, 15, 29]
 
     _ = fleet.recall(fleet.bert)

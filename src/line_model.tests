@@ -2,20 +2,20 @@
 // a plain model that's written from NOTES.md. model.tests does that for ungrouped items and fees.
 import calls { Edit, Seen }
 import test_tabs { css }
-import server/scenarios { checkpoint, last_as_reply, set_peer }
+import server/scenarios { checkpoint, set_peer }
 import ../share/days { day_name, march }
 import ../share/equipment { ItemDetails, Whereabouts }
 import ../share/terms { Terms }
-import ./account { signed_in }
 import ./borrowing
 import ./catalog
 import ./desk
-import ./inventory { camera }
+import ./inventory
 import ./main { play }
 import ./policy
 import ./recalls { Offer }
-import ./scene { Campus, Student, pass_days, student }
-import ./schedule { closing }
+import ./scene { Campus, Student, camera, closing, pass_days, renewing, student }
+import ./scene_accounts { signed_in }
+import ./scene_mail { mail_to }
 
 type Few = Int where 0 <= it <= 6
 type Person = ann | bo | cy | di | ed | flo
@@ -275,7 +275,7 @@ fn Model.lend(edit self, unit: Int, borrower: Person, length: Int) {
 fn Model.renew(edit self, unit: Int) {
   at = @find_out(unit) else return
   checkout = copy @checkouts[at]
-  call = Server.borrowing.renew(checkout.id, Seen.of(march(checkout.due)))
+  call = renewing(checkout.id, checkout.due)
   expect (@students[Int(checkout.borrower)].client.send(call) fails _) == not @may_renew(checkout)
   if not @may_renew(checkout) { return }
 
@@ -397,9 +397,7 @@ fn Model.compare_mail(self) {
   set_peer("smtp", :ok)
   scenarios.wait(20m)
   for person in Person.all {
-    texts = since.outgoing_calls("MAIL {person.name}@example.com")
-      .map(call => last_as_reply([call]))
-      .map(mail => Text("{mail.header("subject")} {mail.body}"))
+    texts = mail_to(person.name, since).map(it => it.text())
     (needed, allowed) = @news(person)
     expect texts.all(text => (needed + allowed).any(news => text.contains(news)))
     expect needed.all(news => texts.any(text => text.contains(news)))

@@ -1,6 +1,6 @@
 import ../share/calendar { Closure }
 import ../share/days { march }
-import ./inventory { drill }
+import ./scene { drill }
 
 const weekdays = Calendar {}
 

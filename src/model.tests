@@ -2,13 +2,12 @@
 // plain model that's written from SPEC.md and NOTES.md. The model shares no logic with the server,
 // and counts in cents and in days of March. It also says which calls have to be accepted.
 import calls { Edit, Seen }
-import server/scenarios { TestClient, checkpoint, last_as_reply, set_peer }
+import server/scenarios { TestClient, checkpoint, set_peer }
 import ../share/calendar { Closure }
 import ../share/days { Weekday, date_of, day_name, march }
 import ../share/equipment { ItemDetails, Whereabouts }
 import ../share/money { Money }
 import ../share/terms { Terms }
-import ./account { signed_in }
 import ./borrowing
 import ./catalog
 import ./desk
@@ -17,10 +16,11 @@ import ./inventory
 import ./main { play }
 import ./people
 import ./policy
-import ./recalls { recalling }
-import ./scene { Campus, Student, pass_days }
-import ./schedule { closing }
-import ./semester { set_last_day }
+import ./recalls
+import ./scene { Campus, Student, closing, pass_days, recalling, renewing, set_last_day }
+import ./scene_accounts { signed_in }
+import ./scene_mail { mail_to }
+import ./schedule
 
 type Few = Int where 0 <= it <= 6
 type Person = ann | bo | cy
@@ -298,7 +298,7 @@ fn Model.cancel(edit self, campus: Campus, thing: Thing, person: Person) {
 fn Model.renew(edit self, campus: Campus, thing: Thing) {
   at = @find_out(thing) else return
   var checkout = @checkouts[at]
-  call = Server.borrowing.renew(checkout.id, Seen.of(march(checkout.due)))
+  call = renewing(checkout.id, checkout.due)
   if not @may_renew(checkout) {
     expect client(campus, checkout.borrower).send(call) fails e and e.kind is :invalid
     return
@@ -642,9 +642,7 @@ test "after a term with no mail, each person is told their dates, and nothing th
     set_peer("smtp", :ok)
     scenarios.wait(20m)
     for person in Person.all {
-      texts = since.outgoing_calls("MAIL {person.name}@example.com")
-        .map(call => last_as_reply([call]))
-        .map(mail => Text("{mail.header("subject")} {mail.body}"))
+      texts = mail_to(person.name, since).map(it => it.text())
       expect texts.all(text => model.true_news(person).any(news => text.contains(news)))
       expect model.needed_news(person).all(news => texts.any(text => text.contains(news)))
     }

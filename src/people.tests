@@ -1,26 +1,13 @@
 import tasks
-import test_tabs { css, open_tab }
+import test_tabs { css }
 import server/scenarios { TestClient, anonymous, checkpoint }
-import ./account { mailed_code, signed_in }
 import ./desk
 import ./main { play }
 import ./people
 import ./reset
-import ./roles { Role }
 import ./scene { Campus, Student, pass_days, recall, student }
-
-// Returns someone whom the admin has invited, and their account's id.
-pub fn invited(name: Str, role: Role = :student) -> (TestClient, Text) {
-  (admin, since) = (signed_in("admin"), checkpoint())
-  admin.send(Server.people.invite(name, "{name}@example.com", role))
-  anonymous().send(Server.reset.set_password(mailed_code(name, since), "a-password"))
-  (signed_in(name), id_of(admin, name))
-}
-
-pub fn id_of(staff: TestClient, name: Str) -> Text {
-  everyone = staff.send(Server.people.list())
-  copy (everyone.first_where(it => it.email == "{name}@example.com") else panic("not listed")).id
-}
+import ./scene_accounts { accept, id_of, invite_to, invited, signed_in }
+import ./scene_mail { mailed_code }
 
 test "an admin invites someone as staff, demotes them, and disables them"
     with scenarios, test_tabs {
@@ -32,7 +19,7 @@ test "an admin invites someone as staff, demotes them, and disables them"
     office.type("Their email", "ann@example.com")
     office.type("Their role", "staff")
     office.click("Invite")
-    anonymous().send(Server.reset.set_password(mailed_code("ann", since), "a-password"))
+    accept(mailed_code("ann", since))
 
     ann = signed_in("ann")
     expect ann.send(Server.people.list()).size == 2
@@ -135,17 +122,6 @@ test "wherever staff are told who someone is, they're given the address too"
 }
 
 // ## Removing an admin
-
-// Mails an invitation, and returns the code in its link.
-pub fn invite_to(admin: TestClient, name: Str, role: Role, domain: Str = "example.com") -> Text {
-  since = checkpoint()
-  admin.send(Server.people.invite(name, "{name}@{domain}", role))
-  mailed_code(name, since, domain)
-}
-
-pub fn accept(code: Str) {
-  anonymous().send(Server.reset.set_password(code, "a-password"))
-}
 
 fn person_named(staff: TestClient, name: Str) -> Person {
   staff.send(Server.people.list()).first_where(it => it.name == name) else panic("not listed")

@@ -1,10 +1,10 @@
 // Makes drawn changes to a few accounts, and after each compares everyone's role with a plain model
 // that's written from NOTES.md.
 import server/scenarios { TestClient }
-import ./account { signed_in }
 import ./main { play }
-import ./people { LostRole, accept, id_of, invite_to }
+import ./people { LostRole }
 import ./roles { Role }
+import ./scene_accounts { accept, id_of, invite_to, signed_in }
 
 type Name = q | r | x | y
 

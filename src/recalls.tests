@@ -3,14 +3,9 @@ import server/scenarios
 import ../share/days { march }
 import ./desk
 import ./main { play }
-import ./scene { Campus, pass_days }
-import ./borrowing
+import ./scene { Campus, pass_days, recalling, renewing }
 
 with scenarios
-
-pub fn recalling(model_id: Str, due: Int?) -> calls.ExportCall<Text> {
-  Server.recalls.place(Seen.of(Offer { model_id, due: due.map(day => march(day)), shortens: true }))
-}
 
 fn held_for(campus: Campus) -> List<(Text, Day)> {
   campus.sam.send(Server.desk.board()).pickups.map(it => (copy it.person.name, it.held.until))
@@ -46,11 +41,11 @@ test "two recalls at the same time both join the line, and move the date once" {
 test "a renewal that races with a recall doesn't outlast it" {
   play(() => {
     campus = Campus()
-    renewing = Server.borrowing.renew(campus.lend(campus.camera, campus.ann), Seen.of(march(29)))
+    renewal = renewing(campus.lend(campus.camera, campus.ann), 29)
     replies = simulate(only: [], () => {
       tasks.map_index(2, i => match i {
         0 => campus.bo.client.post_call(recalling(campus.camera, 8))
-        else => campus.ann.client.post_call(renewing)
+        else => campus.ann.client.post_call(renewal)
       })
     })
 

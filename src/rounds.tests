@@ -1,19 +1,11 @@
-import server/scenarios { checkpoint, kill, start }
+import server/scenarios { kill, start }
 import ../share/days { march }
 import ./desk
-import ./letters { subjects }
 import ./main { play }
-import ./scene { Campus, pass_days, recall }
+import ./scene { Campus, recall }
+import ./scene_mail { mail_after }
 
 with scenarios
-
-// Lets days pass, and returns the subjects of the mail that the person got meanwhile.
-pub fn mail_after(days: Int, name: Str) -> List<Text> {
-  scenarios.wait(10s)
-  since = checkpoint()
-  pass_days(days)
-  subjects(since, name)
-}
 
 test "a hold lasts through its last day, and then passes to the next in line" {
   play(() => {

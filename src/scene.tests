@@ -1,14 +1,28 @@
-// What most scenes start from: a desk that Sam runs, with two items and three students.
-import calls { Seen }
+// What most scenes start from: a desk that Sam runs, with two items and three students. Days are
+// numbered from March 1, so 32 is April 1.
+import calls { Edit, Seen }
 import test_tabs { BrowserTab, css }
 import server/scenarios { TestClient, move_clock }
-import ../share/days { date_of, march }
+import ../share/days { Day, date_of, march }
+import ../share/equipment { ItemDetails }
+import ./borrowing
 import ./catalog
 import ./desk
-import ./inventory { camera, drill }
-import ./people { invited }
-import ./recalls
+import ./inventory
+import ./recalls { Offer }
+import ./scene_accounts { invited }
+import ./schedule
 import ./summaries { LoanSummary }
+
+pub const camera = ItemDetails { name: "Canon R6", tag: "CAM-1", price: 1800, daily_fee: 5 }
+
+pub const drill = ItemDetails {
+  name: "Drill kit",
+  tag: "KIT-1",
+  category: :tools,
+  price: 24,
+  daily_fee: 2.5,
+}
 
 pub data Student { client: TestClient, id: Text }
 
@@ -51,6 +65,21 @@ pub fn Campus.open_loans(self) -> List<LoanSummary> {
   @sam.send(Server.desk.board()).loans.map(row => copy row.loan)
 }
 
+pub fn pass_days(count: Int) { move_clock(24h * count) }
+
+// Reads one column of the table on the screen. The first is number 1.
+pub fn column(tab: BrowserTab, number: Int) -> List<Text> {
+  tab.texts(css("tbody td:nth-child({number})"))
+}
+
+// ## What students do
+// A helper whose name ends in "ing" only makes the call, for a client to send.
+
+// `due` is the date that the student was told.
+pub fn recalling(model_id: Str, due: Int?) -> calls.ExportCall<Text> {
+  Server.recalls.place(Seen.of(Offer { model_id, due: due.map(day => march(day)), shortens: true }))
+}
+
 // Recalls a model as the catalog offers it, and returns the recall's id.
 pub fn recall(client: TestClient, model_id: Str) -> Text {
   listings = client.send(Server.catalog.list()).listings
@@ -58,9 +87,32 @@ pub fn recall(client: TestClient, model_id: Str) -> Text {
   client.send(Server.recalls.place(Seen.of(listing.offer)))
 }
 
-pub fn pass_days(count: Int) { move_clock(24h * count) }
+// `due` is the date that the borrower saw.
+pub fn renewing(loan_id: Str, due: Int) -> calls.ExportCall<Day> {
+  Server.borrowing.renew(loan_id, Seen.of(march(due)))
+}
 
-// Reads one column of the table on the screen. The first is number 1.
-pub fn column(tab: BrowserTab, number: Int) -> List<Text> {
-  tab.texts(css("tbody td:nth-child({number})"))
+pub fn first_loan(borrower: Student) -> LoanSummary {
+  copy borrower.client.send(Server.borrowing.mine()).loans[0]
+}
+
+// Renews their first loan as its card would, and returns the new due date.
+pub fn renew(borrower: Student) -> Day {
+  loan = first_loan(borrower)
+  borrower.client.send(renewing(loan.id, loan.due - march(0)))
+}
+
+// ## What staff do to the calendar
+
+pub fn closing(first: Int, last: Int) -> calls.ExportCall<()> {
+  Server.schedule.add_closure("Spring break", date_of(march(first)), date_of(march(last)))
+}
+
+pub fn last_day_seen_by(client: TestClient) -> Day? {
+  client.send(Server.schedule.current()).last_day
+}
+
+pub fn set_last_day(client: TestClient, day: Int?) {
+  was = last_day_seen_by(client).map(date_of)
+  _ = client.send(Server.schedule.set_last_day(Edit.of(was, day.map(it => date_of(march(it))))))
 }

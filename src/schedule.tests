@@ -5,20 +5,14 @@ import server/scenarios
 import ../share/days { date_of, march }
 import ../share/equipment { ItemDetails }
 import ../share/money { Money, dollars }
-import ./borrowing
 import ./desk
 import ./fees
-import ./inventory { camera }
-import ./letters { subjects }
+import ./inventory
 import ./main { play }
-import ./scene { Campus, Student, pass_days, recall, student }
-import ./summaries { LoanSummary }
+import ./scene { Campus, Student, camera, closing, first_loan, pass_days, recall, student }
+import ./scene_mail { subjects }
 
 with scenarios
-
-pub fn closing(first: Int, last: Int) -> calls.ExportCall<()> {
-  Server.schedule.add_closure("Spring break", date_of(march(first)), date_of(march(last)))
-}
 
 fn opening_only(weekdays: OpenWeekdays) -> calls.ExportCall<OpenWeekdays> {
   Server.schedule.set_weekdays(Edit.of(Calendar {}.open_weekdays, weekdays))
@@ -140,10 +134,6 @@ fn after_snow() -> (Campus, List<Student>) {
   pass_days(1)
   scenarios.wait(10s)
   (campus, students)
-}
-
-fn first_loan(borrower: Student) -> LoanSummary {
-  copy borrower.client.send(Server.borrowing.mine()).loans[0]
 }
 
 fn dues_and_fees(students: [Student]) -> List<(Day, Text)> {

@@ -1,31 +1,24 @@
 // The semester's last day. Days count from March 1, so April 16 is 47 and May 14 is 75.
-import calls { Edit, Seen }
+import calls { Edit }
 import tasks
 import test_tabs { BrowserTab, css }
 import time
 import server/scenarios { TestClient, becomes_true, checkpoint }
-import ../share/days { Day, date_of, march }
+import ../share/days { date_of, march }
 import ../share/equipment { ItemDetails }
 import ../share/terms { Terms }
-import ./account { signed_in }
-import ./borrowing
-import ./inventory { camera }
-import ./letters { subjects }
+import ./inventory
 import ./main { play, play_on }
-import ./people { invited }
 import ./policy
-import ./scene { Campus, Student, pass_days, recall }
-import ./schedule { closing }
-import ./summaries { LoanSummary }
+import ./scene {
+  Campus, Student, camera, closing, first_loan, last_day_seen_by, pass_days, recall, renew,
+  renewing, set_last_day,
+}
+import ./scene_accounts { invited, signed_in }
+import ./scene_mail { subjects }
+import ./schedule
 
 with scenarios, test_tabs
-
-fn last_day_seen_by(client: TestClient) -> Day? { client.send(Server.schedule.current()).last_day }
-
-pub fn set_last_day(client: TestClient, day: Int?) {
-  was = last_day_seen_by(client).map(date_of)
-  _ = client.send(Server.schedule.set_last_day(Edit.of(was, day.map(it => date_of(march(it))))))
-}
 
 // ## Setting it
 
@@ -170,15 +163,6 @@ test "whatever has been typed in its field, one click clears the last day and em
 
 const why_not = "A later due date would be past the semester's last day, so it can't be renewed."
 
-fn loan_of(student: Student) -> LoanSummary {
-  student.client.send(Server.borrowing.mine()).loans[0]
-}
-
-fn renew(student: Student) -> Day {
-  loan = loan_of(student)
-  student.client.send(Server.borrowing.renew(loan.id, Seen.of(loan.due)))
-}
-
 fn reasons_shown(student: Student) -> List<Text> {
   student.client.open_tab("/loans").texts(css(".moves p"))
 }
@@ -216,7 +200,7 @@ test "the last day applies to a loan that's already out, and moves no date itsel
     scenarios.wait(10s)  // for the checkout's letter
     since = checkpoint()
     set_last_day(campus.sam, 47)
-    expect loan_of(campus.ann).due == march(29) and subjects(since, "ann").is_empty()
+    expect first_loan(campus.ann).due == march(29) and subjects(since, "ann").is_empty()
 
     tab = campus.ann.client.open_tab("/loans")
     tab.click("Renew CAM-1")
@@ -285,10 +269,10 @@ test "a loan that was renewed to the last day is recalled as usual" {
     expect renew(campus.ann) == march(47)
     pass_days(1)
     _ = recall(campus.bo.client, campus.camera)
-    expect loan_of(campus.ann).due == march(8)
+    expect first_loan(campus.ann).due == march(8)
 
     set_last_day(campus.sam, 61)
-    expect loan_of(campus.ann).due == march(8)
+    expect first_loan(campus.ann).due == march(8)
     expect renew(campus.ann) fails e and e.message.contains("has been recalled")
   })
 }
@@ -300,17 +284,17 @@ test "a closure still puts a loan off past the last day" {
     _ = campus.lend(campus.camera, campus.ann)
     _ = renew(campus.ann)
     campus.sam.send(closing(47, 47))
-    expect loan_of(campus.ann).due == march(50)
+    expect first_loan(campus.ann).due == march(50)
   })
 }
 
 test "a renewal that's made just as the last day is set gets one date, with the matching reason" {
   play(() => {
     campus = Campus()
-    renewing = Server.borrowing.renew(campus.lend(campus.camera, campus.ann), Seen.of(march(29)))
+    renewal = renewing(campus.lend(campus.camera, campus.ann), 29)
     setting = Server.schedule.set_last_day(Edit<time.Date?>.of(none, date_of(march(47))))
     _ = simulate(only: [], () => tasks.map_index(2, i => {
-      if i == 0 { campus.ann.client.post_call(renewing) } else { campus.sam.post_call(setting) }
+      if i == 0 { campus.ann.client.post_call(renewal) } else { campus.sam.post_call(setting) }
     }))
 
     expect last_day_seen_by(campus.sam) == march(47)

@@ -4,8 +4,8 @@ import ../share/calendar { Closure }
 import ../share/days { march }
 import ../share/money { Money }
 import ../share/moves { Cause, Move }
-import ./inventory { camera, drill }
 import ./loan { Agreement, Settlement }
+import ./scene { camera, drill }
 
 const anns_loan = Loan {
   item_id: "camera",

@@ -1,18 +1,16 @@
 // Wherever a screen or a letter gives a date that isn't in the present year, it has to say which.
-import calls { Seen }
+import calls
 import test_tabs { css }
 import time
-import server/scenarios { TestClient, checkpoint, last_as_reply, wait }
+import server/scenarios { TestClient, checkpoint, wait }
 import ../share/days { date_of, march }
 import ../share/equipment { ItemDetails }
-import ./account { signed_in }
-import ./borrowing
-import ./inventory { camera }
-import ./main { play }
-import ./scene { Campus, pass_days, recall }
-import ./schedule { closing }
-import ./semester { set_last_day }
 import ./desk
+import ./inventory
+import ./main { play }
+import ./scene { Campus, camera, closing, pass_days, recall, renewing, set_last_day }
+import ./scene_accounts { signed_in }
+import ./scene_mail { last_mail_to }
 
 with scenarios, test_tabs
 
@@ -59,8 +57,8 @@ test "a date in a later year is given with its year" {
       4 => shown(sam, "/desk", ["Why CAM-1's date moved"])
       5 => shown(sam, "/desk", ["Hand over KIT-1", "Record checkout"])
       6 => campus.lend(campus.drill, campus.bo, until: 309) catch e { "{e.message}" }
-      7 => Text(last_as_reply(since.outgoing_calls("MAIL ann@example.com")).header("subject"))
-      else => Text(last_as_reply(since.outgoing_calls("MAIL bo@example.com")).body)
+      7 => last_mail_to("ann", since).subject
+      else => last_mail_to("bo", since).body
     }
 
     expect_year(text, ["Jan", "Feb"], 2028)
@@ -94,10 +92,6 @@ fn reasons_read(name: Str, address: Str, tag: Str) -> List<Text> {
   texts.map(it => Text(it.cut_text(". ").1 else panic("a reason follows the dates")))
 }
 
-fn renew(name: Str, loan_id: Str, due: Int) {
-  _ = signed_in(name).send(Server.borrowing.renew(loan_id, Seen.of(march(due))))
-}
-
 // December 1 is day 276, and January 3, 2028 is day 309.
 test "a reason's date has its year unless that's the year in which it's read" {
   play(() => {
@@ -109,7 +103,7 @@ test "a reason's date has its year unless that's the year in which it's read" {
     lens_loan = campus.lend(lens, campus.ann, until: 304)
     _ = campus.lend(campus.camera, campus.ann)
     _ = recall(campus.bo.client, campus.camera)
-    renew("ann", campus.lend(campus.drill, campus.ann), 29)
+    _ = signed_in("ann").send(renewing(campus.lend(campus.drill, campus.ann), 29))
     (recalled, renewed) =
       ("Recalled, leaving the whole guaranteed period.", "Renewed until the semester ends, on")
     expect reasons_read(name, address, "CAM-1")
@@ -118,7 +112,7 @@ test "a reason's date has its year unless that's the year in which it's read" {
 
     pass_days(275)
     set_last_day(signed_in("sam"), 320)
-    renew("ann", lens_loan, 304)
+    _ = signed_in("ann").send(renewing(lens_loan, 304))
     expect reasons_read(name, address, "LENS") == ["{renewed} Fri, Jan 14, 2028."]
 
     pass_days(33)
@@ -154,7 +148,7 @@ test "that's so for every reason that has a date, on each screen, whenever it's 
     loan_id = campus.lend(campus.camera, campus.ann, until: due)
     set_last_day(campus.sam, last_day)
     for day in [today + 7, due, last_day] { campus.sam.send(closing(day, day)) }
-    renew("ann", loan_id, due + 1)
+    _ = signed_in("ann").send(renewing(loan_id, due + 1))
     _ = recall(signed_in("bo"), campus.camera)
     pass_days(read_on - today)
 
