@@ -43,7 +43,7 @@ type Event =
   | close(days_ahead: Few)
   | set_terms(Policy)
 
-// ## The model
+// ## The plain model
 
 data Unit { id: Text, is_retired: Bool = false }
 
@@ -67,10 +67,10 @@ data Waiter {
 }
 
 // `checkouts` has just the open ones, oldest first.
-data Model {
+data PlainLine {
   campus: Campus,
   students: List<Student>,
-  id: Text = "",
+  model_id: Text = "",
   units: List<Unit> = [],
   checkouts: List<Checkout> = [],
   line: List<Waiter> = [],
@@ -81,32 +81,34 @@ data Model {
 
 fn tag_of(unit: Int) -> Text { "R6-{unit}" }
 
-fn Model.open_from(self, first: Int) -> Int {
+fn PlainLine.open_from(self, first: Int) -> Int {
   var day = first
   while @closed_days.has(day) or (day - 1) % 7 >= 5 { day += 1 }
   day
 }
 
-fn Model.find_out(self, unit: Int) -> Int? { @checkouts.find_where(it => it.unit == unit) }
+fn PlainLine.find_out(self, unit: Int) -> Int? { @checkouts.find_where(it => it.unit == unit) }
 
-fn Model.find_waiter(self, person: Person) -> Int? { @line.find_where(it => it.person == person) }
+fn PlainLine.find_waiter(self, person: Person) -> Int? {
+  @line.find_where(it => it.person == person)
+}
 
-fn Model.in_service(self) -> List<Int> {
+fn PlainLine.in_service(self) -> List<Int> {
   List.filled_by(@units.size, unit => unit).filter(unit => not @units[unit].is_retired)
 }
 
-fn Model.whereabouts(self, unit: Int) -> Whereabouts {
+fn PlainLine.whereabouts(self, unit: Int) -> Whereabouts {
   if @find_out(unit) is some(at) { return :out(march(@checkouts[at].due)) }
   waiter = @line.first_where(it => it.held == unit) else return :on_shelf
   :held(march(waiter.until))
 }
 
-fn Model.shelf(self) -> List<Int> {
+fn PlainLine.shelf(self) -> List<Int> {
   @in_service().filter(unit => @whereabouts(unit) is :on_shelf)
 }
 
 // Matches each person who has no hold with a loan, and returns the first for whom none is left.
-fn Model.first_uncovered(self, joining: Person? = none) -> Person? {
+fn PlainLine.first_uncovered(self, joining: Person? = none) -> Person? {
   var unmatched = @checkouts.filter(it => {
     it.recalled_by is not none and it.due >= @today and not @units[it.unit].is_retired
   })
@@ -118,18 +120,18 @@ fn Model.first_uncovered(self, joining: Person? = none) -> Person? {
   if unmatched.is_empty() { joining } else { none }
 }
 
-fn Model.due_if_recalled(self, checkout: Checkout) -> Int {
+fn PlainLine.due_if_recalled(self, checkout: Checkout) -> Int {
   guaranteed = checkout.out_on + checkout.terms.guaranteed_days
   min(checkout.due, @open_from(max(guaranteed, @today + checkout.terms.notice_days)))
 }
 
-fn Model.is_recalled_before(self, one: Checkout, other: Checkout) -> Bool {
+fn PlainLine.is_recalled_before(self, one: Checkout, other: Checkout) -> Bool {
   if (one.due < @today) != (other.due < @today) { return other.due < @today }
   (ones, others) = (@due_if_recalled(one), @due_if_recalled(other))
   if ones != others { ones < others } else { one.due - ones < other.due - others }
 }
 
-fn Model.find_next_to_recall(self) -> Int? {
+fn PlainLine.find_next_to_recall(self) -> Int? {
   var best: Int? = none
   for at, checkout in @checkouts {
     if checkout.recalled_by is not none or @units[checkout.unit].is_retired { continue }
@@ -140,7 +142,7 @@ fn Model.find_next_to_recall(self) -> Int? {
   best
 }
 
-fn Model.recall_one_more(edit self, joined: Person? = none) {
+fn PlainLine.recall_one_more(edit self, joined: Person? = none) {
   uncovered = @first_uncovered() else return
   at = @find_next_to_recall() else return
   @checkouts[at].due = @due_if_recalled(@checkouts[at])
@@ -148,13 +150,13 @@ fn Model.recall_one_more(edit self, joined: Person? = none) {
 }
 
 // Whether a loan that's on time could still be recalled for someone who isn't covered.
-fn Model.is_stalled(self) -> Bool {
+fn PlainLine.is_stalled(self) -> Bool {
   @first_uncovered() is not none and @checkouts.any(it => {
     it.recalled_by is none and it.due >= @today and not @units[it.unit].is_retired
   })
 }
 
-fn Model.fill_holds(edit self) {
+fn PlainLine.fill_holds(edit self) {
   for unit in @shelf() {
     at = @line.find_where(it => it.held is none) else return
     @line[at].held = unit
@@ -162,21 +164,21 @@ fn Model.fill_holds(edit self) {
   }
 }
 
-fn Model.offer(self) -> Offer {
+fn PlainLine.offer(self) -> Offer {
   if @first_uncovered(joining: :ann) is not none and @find_next_to_recall() is some(at) {
     due = @due_if_recalled(@checkouts[at])
-    return Offer { model_id: @id, due: march(due), shortens: due < @checkouts[at].due }
+    return Offer { model_id: @model_id, due: march(due), shortens: due < @checkouts[at].due }
   }
 
   dues = @checkouts.filter(it => not @units[it.unit].is_retired).map(it => march(it.due))
-  Offer { model_id: @id, due: dues.min(), shortens: false }
+  Offer { model_id: @model_id, due: dues.min(), shortens: false }
 }
 
-fn Model.is_newcomer(self, person: Person) -> Bool {
+fn PlainLine.is_newcomer(self, person: Person) -> Bool {
   @find_waiter(person) is none and not @checkouts.any(it => it.borrower == person)
 }
 
-fn Model.may_renew(self, checkout: Checkout) -> Bool {
+fn PlainLine.may_renew(self, checkout: Checkout) -> Bool {
   checkout.recalled_by is none
     and not @units[checkout.unit].is_retired
     and checkout.due >= @today
@@ -184,9 +186,9 @@ fn Model.may_renew(self, checkout: Checkout) -> Bool {
     and @first_uncovered() is none
 }
 
-// ## Events, which happen both in the model and at the desk
+// ## Events, which happen both in the plain model and at the desk
 
-fn Model.apply(edit self, event: Event) {
+fn PlainLine.apply(edit self, event: Event) {
   count = @units.size
   match event {
     :days_pass(days) => @let_days_pass(days)
@@ -228,7 +230,7 @@ fn Model.apply(edit self, event: Event) {
   @fill_holds()
 }
 
-fn Model.let_days_pass(edit self, count: Int) {
+fn PlainLine.let_days_pass(edit self, count: Int) {
   @today += count
   pass_days(count)
   scenarios.wait(if count == 0 { 15m } else { 5s })  // for a round
@@ -245,7 +247,7 @@ fn Model.let_days_pass(edit self, count: Int) {
   for person in Person.all { @students[Int(person)].client = signed_in(person.name) }
 }
 
-fn Model.recall(edit self, person: Person) {
+fn PlainLine.recall(edit self, person: Person) {
   (client, call) = (@students[Int(person)].client, Server.recalls.place(Seen.of(@offer())))
   if @in_service().is_empty() or not @shelf().is_empty() or not @is_newcomer(person) {
     expect client.send(call) fails e and e.kind is :invalid
@@ -256,7 +258,7 @@ fn Model.recall(edit self, person: Person) {
   @recall_one_more(joined: person)
 }
 
-fn Model.lend(edit self, unit: Int, borrower: Person, length: Int) {
+fn PlainLine.lend(edit self, unit: Int, borrower: Person, length: Int) {
   due = @open_from(@today + @terms.guaranteed_days + 3 * length)
   (item_id, who) = (copy @units[unit].id, copy @students[Int(borrower)])
   is_anothers = @line.any(it => it.held == unit and it.person != borrower)
@@ -272,7 +274,7 @@ fn Model.lend(edit self, unit: Int, borrower: Person, length: Int) {
   @recall_one_more()
 }
 
-fn Model.renew(edit self, unit: Int) {
+fn PlainLine.renew(edit self, unit: Int) {
   at = @find_out(unit) else return
   checkout = copy @checkouts[at]
   call = renewing(checkout.id, checkout.due)
@@ -283,7 +285,7 @@ fn Model.renew(edit self, unit: Int) {
   @checkouts[at].renewals += 1
 }
 
-fn Model.retire_or_restore(edit self, unit: Int) {
+fn PlainLine.retire_or_restore(edit self, unit: Int) {
   Unit { id, is_retired } = copy @units[unit]
   if is_retired {
     @campus.sam.send(Server.inventory.restore(id))
@@ -305,7 +307,7 @@ fn Model.retire_or_restore(edit self, unit: Int) {
   @recall_one_more()
 }
 
-fn Model.close(edit self, day: Int) {
+fn PlainLine.close(edit self, day: Int) {
   if @closed_days.has(day) { return }
   @campus.sam.send(closing(day, day))
   @closed_days.push(day)
@@ -321,7 +323,7 @@ fn Model.close(edit self, day: Int) {
 
 // ## Comparing
 
-fn Model.compare_desk(self) {
+fn PlainLine.compare_desk(self) {
   loans = @campus.sam.send(Server.desk.board()).loans
   expect loans.map(it => (copy it.loan.id, it.loan.due, it.loan.renewal_refusal is none))
     == @checkouts.map(it => (copy it.id, march(it.due), @may_renew(it)))
@@ -334,14 +336,14 @@ fn Model.compare_desk(self) {
     == @line.map(it => it.held.map(unit => (tag_of(unit), march(it.until))))
 }
 
-fn Model.compare_student(self, person: Person) {
+fn PlainLine.compare_student(self, person: Person) {
   (client, at) = (@students[Int(person)].client, @find_waiter(person))
   own = client.send(Server.borrowing.mine()).recalls
   expect own.first()?.place.number == at.map(it => it + 1)
   expect own.first()?.place.held.map(it => Text(it.item.tag))
     == at.map(it => @line[it])?.held.map(tag_of)
 
-  found = client.send(Server.catalog.list()).listings.first_where(it => it.id == @id)
+  found = client.send(Server.catalog.list()).listings.first_where(it => it.id == @model_id)
   expect (found is none) == @in_service().is_empty()
   shown = found else return
   expect shown.lineup.copies.map(it => (Text(it.item.tag), it.whereabouts))
@@ -356,7 +358,7 @@ fn Model.compare_student(self, person: Person) {
 }
 
 // What the person reads at the foot of the model's card, which is the last.
-fn Model.compare_card(self, person: Person) {
+fn PlainLine.compare_card(self, person: Person) {
   at = @find_waiter(person) else return
   (waiter, tab) = (@line[at], @students[Int(person)].client.open_tab("/equipment"))
   card = tab.texts(css(".listing footer"))[2]
@@ -372,7 +374,7 @@ fn Model.compare_card(self, person: Person) {
 }
 
 // Returns what the person has to be told, and what else a letter could truly tell them.
-fn Model.news(self, person: Person) -> (List<Text>, List<Text>) {
+fn PlainLine.news(self, person: Person) -> (List<Text>, List<Text>) {
   var needed = List<Text>(), allowed = List<Text>()
   for checkout in @checkouts.filter(it => it.borrower == person) {
     news = "({tag_of(checkout.unit)}) is {day_name(march(checkout.due), march(@today))}."
@@ -392,7 +394,7 @@ fn Model.news(self, person: Person) -> (List<Text>, List<Text>) {
   (needed, allowed)
 }
 
-fn Model.compare_mail(self) {
+fn PlainLine.compare_mail(self) {
   since = checkpoint()
   set_peer("smtp", :ok)
   scenarios.wait(20m)
@@ -405,34 +407,34 @@ fn Model.compare_mail(self) {
 }
 
 // A term begins with three copies on the shelf.
-fn begin_term() -> Model {
+fn begin_term() -> PlainLine {
   campus = Campus()
   students = [campus.ann, campus.bo, campus.cy, student("di"), student("ed"), student("flo")]
-  var model = Model { campus, students: students.list() }
+  var plain = PlainLine { campus, students: students.list() }
   for unit in 0..3 {
     id = campus.sam.send(Server.inventory.add(ItemDetails { ..camera, tag: tag_of(unit) }))
     campus.sam.send(Server.inventory.group(id, "R6"))
-    model.units.push(Unit { id })
+    plain.units.push(Unit { id })
   }
 
-  model.id = copy campus.sam.send(Server.catalog.list()).listings[2].id
-  model
+  plain.model_id = copy campus.sam.send(Server.catalog.list()).listings[2].id
+  plain
 }
 
 // No mail can be sent until the term's end.
 fn play_term(events: [Event]) {
   play(() => {
-    var model = begin_term()
+    var plain = begin_term()
     set_peer("smtp", :down)
     for turn, event in events {
-      model.apply(event)
-      model.compare_desk()
-      model.compare_student(Person.all[turn % 6])
+      plain.apply(event)
+      plain.compare_desk()
+      plain.compare_student(Person.all[turn % 6])
     }
 
-    model.let_days_pass(0)
-    model.compare_desk()
-    model.compare_mail()
+    plain.let_days_pass(0)
+    plain.compare_desk()
+    plain.compare_mail()
   })
 }
 
@@ -495,10 +497,10 @@ test "wherever the other copies are, a card gives a student their own hold, or e
   opening: List<Event> = [:recall(:ed), :recall(:flo), :take_back(2), :days_pass(1), :take_back(1)]
   spares: List<Event> = [:add_copy, :add_copy]
   play(() => {
-    var model = begin_term()
+    var plain = begin_term()
     for stretch in [lend_all(lengths, :usual) + opening, events.list(), spares] {
-      for event in stretch { model.apply(event) }
-      for person in Person.all { model.compare_card(person) }
+      for event in stretch { plain.apply(event) }
+      for person in Person.all { plain.compare_card(person) }
     }
   })
 }

@@ -63,7 +63,7 @@ type Event =
   | end_semester(weeks_ahead: Few, more_days: Few)
   | clear_last_day
 
-// ## The model
+// ## The plain model
 
 data Checkout {
   id: Text,
@@ -88,7 +88,7 @@ fn Checkout.move_to(edit self, day: Int) {
 
 data Waiter { person: Person, recall_id: Text }
 
-data Stock {
+data PlainItem {
   id: Text,
   price: Int,
   daily_fee: Int,
@@ -97,17 +97,17 @@ data Stock {
   is_retired: Bool = false,
 }
 
-fn Stock.place_of(self, person: Person) -> Int? {
+fn PlainItem.place_of(self, person: Person) -> Int? {
   (try @line.find_where(waiter => waiter.person == person)) + 1
 }
 
-fn Stock.leave_line(edit self, place: Int) {
+fn PlainItem.leave_line(edit self, place: Int) {
   @line.remove(place - 1)
   if place == 1 { @held_until = none }
 }
 
-data Model {
-  stock: List<Stock>,
+data PlainDesk {
+  items: List<PlainItem>,
   checkouts: List<Checkout> = [],
   today: Int = 1,
   terms: Terms = Terms {},
@@ -117,7 +117,7 @@ data Model {
   disabled: Person? = none,
 }
 
-fn Model.open_from(self, first: Int) -> Int {
+fn PlainDesk.open_from(self, first: Int) -> Int {
   var day = first
   while @closed_days.has(day) or @closed_weekdays.has((day - 1) % 7) { day += 1 }
   day
@@ -125,7 +125,7 @@ fn Model.open_from(self, first: Int) -> Int {
 
 // Where a loan ends if it's meant to run until that day. It's none if that would be after the last
 // day, and no day is open from `earliest` to then.
-fn Model.end_in_semester(self, earliest: Int, wanted: Int) -> Int? {
+fn PlainDesk.end_in_semester(self, earliest: Int, wanted: Int) -> Int? {
   last = @last_day else return @open_from(wanted)
   if last < @today or @open_from(wanted) <= last { return @open_from(wanted) }
   for day in reverse earliest..=last {
@@ -135,82 +135,82 @@ fn Model.end_in_semester(self, earliest: Int, wanted: Int) -> Int? {
   none
 }
 
-fn Model.due_if_renewed(self, checkout: Checkout) -> Int? {
+fn PlainDesk.due_if_renewed(self, checkout: Checkout) -> Int? {
   @end_in_semester(checkout.due + 1, checkout.due + checkout.terms.loan_days)
 }
 
 // The position of the checkout that it's out on.
-fn Model.find_out(self, thing: Thing) -> Int? {
+fn PlainDesk.find_out(self, thing: Thing) -> Int? {
   @checkouts.find_where(it => it.thing == thing and it.returned_on is none)
 }
 
-fn Model.whereabouts(self, thing: Thing) -> Whereabouts {
+fn PlainDesk.whereabouts(self, thing: Thing) -> Whereabouts {
   if @find_out(thing) is some(at) { return :out(march(@checkouts[at].due)) }
-  if @stock[Int(thing)].held_until is some(day) { :held(march(day)) } else { :on_shelf }
+  if @items[Int(thing)].held_until is some(day) { :held(march(day)) } else { :on_shelf }
 }
 
-fn Model.fee(self, checkout: Checkout) -> Int {
+fn PlainDesk.fee(self, checkout: Checkout) -> Int {
   days_late = (checkout.returned_on else @today) - checkout.due
-  price = min(checkout.price, @stock[Int(checkout.thing)].price)
+  price = min(checkout.price, @items[Int(checkout.thing)].price)
   checkout.paid else (days_late * checkout.daily_fee).clamp(0, price)
 }
 
-fn Model.is_owed(self, checkout: Checkout) -> Bool {
+fn PlainDesk.is_owed(self, checkout: Checkout) -> Bool {
   checkout.returned_on is not none and checkout.paid is none and @fee(checkout) > 0
 }
 
-fn Model.may_renew(self, checkout: Checkout) -> Bool {
+fn PlainDesk.may_renew(self, checkout: Checkout) -> Bool {
   checkout.returned_on is none
     and checkout.recalled_by is none
-    and not @stock[Int(checkout.thing)].is_retired
+    and not @items[Int(checkout.thing)].is_retired
     and checkout.due >= @today
     and checkout.renewals < checkout.terms.renewals
     and @due_if_renewed(checkout) is not none
 }
 
-fn Model.may_recall(self, thing: Thing, person: Person) -> Bool {
+fn PlainDesk.may_recall(self, thing: Thing, person: Person) -> Bool {
   others = Thing.all.count(other => other != thing and @counts_toward_limit(other, person))
   @whereabouts(thing) is not :on_shelf
-    and not @stock[Int(thing)].is_retired
+    and not @items[Int(thing)].is_retired
     and not (@find_out(thing) is some(at) and @checkouts[at].borrower == person)
-    and @stock[Int(thing)].place_of(person) is none
+    and @items[Int(thing)].place_of(person) is none
     and others < @terms.recall_limit
 }
 
-fn Model.counts_toward_limit(self, thing: Thing, person: Person) -> Bool {
-  if @stock[Int(thing)].place_of(person) is not none { return true }
+fn PlainDesk.counts_toward_limit(self, thing: Thing, person: Person) -> Bool {
+  if @items[Int(thing)].place_of(person) is not none { return true }
   checkout = @checkouts[@find_out(thing) else return false]
   checkout.recalled_by == person and checkout.due >= @today
 }
 
-fn Model.due_if_recalled(self, thing: Thing) -> Int? {
+fn PlainDesk.due_if_recalled(self, thing: Thing) -> Int? {
   Checkout { due, out_on, terms: agreed, recalled_by, .. } = @checkouts[try @find_out(thing)]
   if recalled_by is not none { return due }
   min(due, @open_from(max(out_on + agreed.guaranteed_days, @today + agreed.notice_days)))
 }
 
 // What follows from any event: a line recalls or holds its item, and nothing ends on a closed day.
-fn Model.catch_up(edit self, thing: Thing) {
-  var stock = @stock[Int(thing)]
-  if stock.held_until is some(day) and day < @today { stock.leave_line(1) }
+fn PlainDesk.catch_up(edit self, thing: Thing) {
+  var item = @items[Int(thing)]
+  if item.held_until is some(day) and day < @today { item.leave_line(1) }
 
   if @find_out(thing) is some(at) {
     var checkout = @checkouts[at]
-    if stock.line.first() is some(first) and checkout.recalled_by is none {
+    if item.line.first() is some(first) and checkout.recalled_by is none {
       checkout.move_to(@due_if_recalled(thing) else panic("it's out"))
       checkout.recalled_by = first.person
     }
 
     if checkout.due >= @today { checkout.move_to(@open_from(checkout.due)) }
     @checkouts[at] = checkout
-  } else if not stock.line.is_empty() {
-    stock.held_until = @open_from(stock.held_until else (@today + @terms.pickup_days))
+  } else if not item.line.is_empty() {
+    item.held_until = @open_from(item.held_until else (@today + @terms.pickup_days))
   }
 
-  @stock[Int(thing)] = stock
+  @items[Int(thing)] = item
 }
 
-// ## Events, which happen both in the model and at the desk
+// ## Events, which happen both in the plain model and at the desk
 
 fn student(campus: Campus, person: Person) -> Student {
   [campus.ann, campus.bo, campus.cy][Int(person)]
@@ -218,7 +218,7 @@ fn student(campus: Campus, person: Person) -> Student {
 
 fn client(campus: Campus, person: Person) -> TestClient { student(campus, person).client }
 
-fn Model.apply(edit self, edit campus: Campus, event: Event) {
+fn PlainDesk.apply(edit self, edit campus: Campus, event: Event) {
   match event {
     :days_pass(count) => @let_days_pass(edit campus, count)
     :recall(thing, person) => @recall(campus, thing, person)
@@ -227,7 +227,7 @@ fn Model.apply(edit self, edit campus: Campus, event: Event) {
     :take_back(thing) => @take_back(campus, thing)
     :lend(thing, person, length) => @lend(campus, thing, person, @today + 3 * length + 1)
     :pick_up(thing) => {
-      person = @stock[Int(thing)].line.first()?.person else Person.ann
+      person = @items[Int(thing)].line.first()?.person else Person.ann
       @lend(campus, thing, person, @open_from(@today + 10))
     }
     :settle => @settle(campus)
@@ -267,7 +267,7 @@ fn Model.apply(edit self, edit campus: Campus, event: Event) {
   for thing in Thing.all { @catch_up(thing) }
 }
 
-fn Model.let_days_pass(edit self, edit campus: Campus, count: Int) {
+fn PlainDesk.let_days_pass(edit self, edit campus: Campus, count: Int) {
   @today += count
   pass_days(count)
   scenarios.wait(5s)  // for the round that ends lapsed holds
@@ -279,23 +279,23 @@ fn Model.let_days_pass(edit self, edit campus: Campus, count: Int) {
   campus.cy.client = signed_in("cy")
 }
 
-fn Model.recall(edit self, campus: Campus, thing: Thing, person: Person) {
-  call = recalling(@stock[Int(thing)].id, @due_if_recalled(thing))
+fn PlainDesk.recall(edit self, campus: Campus, thing: Thing, person: Person) {
+  call = recalling(@items[Int(thing)].id, @due_if_recalled(thing))
   if @may_recall(thing, person) {
-    @stock[Int(thing)].line.push(Waiter { person, recall_id: client(campus, person).send(call) })
+    @items[Int(thing)].line.push(Waiter { person, recall_id: client(campus, person).send(call) })
   } else {
     expect client(campus, person).send(call) fails e and e.kind is :invalid
   }
 }
 
-fn Model.cancel(edit self, campus: Campus, thing: Thing, person: Person) {
-  edit stock = @stock[Int(thing)]
-  place = stock.place_of(person) else return
-  client(campus, person).send(Server.recalls.cancel(stock.line[place - 1].recall_id))
-  stock.leave_line(place)
+fn PlainDesk.cancel(edit self, campus: Campus, thing: Thing, person: Person) {
+  edit item = @items[Int(thing)]
+  place = item.place_of(person) else return
+  client(campus, person).send(Server.recalls.cancel(item.line[place - 1].recall_id))
+  item.leave_line(place)
 }
 
-fn Model.renew(edit self, campus: Campus, thing: Thing) {
+fn PlainDesk.renew(edit self, campus: Campus, thing: Thing) {
   at = @find_out(thing) else return
   var checkout = @checkouts[at]
   call = renewing(checkout.id, checkout.due)
@@ -310,16 +310,16 @@ fn Model.renew(edit self, campus: Campus, thing: Thing) {
   @checkouts[at] = checkout
 }
 
-fn Model.take_back(edit self, campus: Campus, thing: Thing) {
+fn PlainDesk.take_back(edit self, campus: Campus, thing: Thing) {
   at = @find_out(thing) else return
   @checkouts[at].returned_on = @today
   returned = campus.sam.send(Server.desk.take_back(@checkouts[at].id))
   expect returned.fee.units == @fee(@checkouts[at])
-  expect returned.hold_for?.name == @stock[Int(thing)].line.first().map(it => Text(it.person.name))
+  expect returned.hold_for?.name == @items[Int(thing)].line.first().map(it => Text(it.person.name))
 }
 
-fn Model.lend(edit self, campus: Campus, thing: Thing, borrower: Person, due: Int) {
-  Stock { id: item_id, price, daily_fee, line, is_retired, .. } = copy @stock[Int(thing)]
+fn PlainDesk.lend(edit self, campus: Campus, thing: Thing, borrower: Person, due: Int) {
+  PlainItem { id: item_id, price, daily_fee, line, is_retired, .. } = copy @items[Int(thing)]
   is_their_turn = line.is_empty() or line[0].person == borrower
   is_fair_day = due == @open_from(due) and due >= @today + @terms.guaranteed_days
   if @find_out(thing) is not none or is_retired or not is_their_turn or not is_fair_day {
@@ -328,7 +328,7 @@ fn Model.lend(edit self, campus: Campus, thing: Thing, borrower: Person, due: In
   }
 
   id = campus.lend(item_id, student(campus, borrower), due)
-  if not line.is_empty() { @stock[Int(thing)].leave_line(1) }
+  if not line.is_empty() { @items[Int(thing)].leave_line(1) }
   @checkouts.push(Checkout {
     id,
     thing,
@@ -341,52 +341,52 @@ fn Model.lend(edit self, campus: Campus, thing: Thing, borrower: Person, due: In
   })
 }
 
-fn Model.settle(edit self, campus: Campus) {
+fn PlainDesk.settle(edit self, campus: Campus) {
   at = @checkouts.find_where(it => @is_owed(it)) else return
   cents = @fee(@checkouts[at])
   campus.sam.send(Server.fees.settle(@checkouts[at].id, Seen.of(Money.units(cents)), :paid))
   @checkouts[at].paid = cents
 }
 
-fn Model.set_price(edit self, campus: Campus, thing: Thing, pricing: Pricing) {
-  edit stock = @stock[Int(thing)]
-  (stock.price, stock.daily_fee) = (pricing.price, pricing.daily_fee)
-  was = campus.sam.send(Server.inventory.item_file(stock.id)).stock.details
+fn PlainDesk.set_price(edit self, campus: Campus, thing: Thing, pricing: Pricing) {
+  edit item = @items[Int(thing)]
+  (item.price, item.daily_fee) = (pricing.price, pricing.daily_fee)
+  was = campus.sam.send(Server.inventory.item_file(item.id)).stock.details
   (price, daily_fee) = (Money.units(pricing.price), Money.units(pricing.daily_fee))
   change = Edit.of(was, ItemDetails { ..was, price, daily_fee })
-  _ = campus.sam.send(Server.inventory.update(stock.id, change))
+  _ = campus.sam.send(Server.inventory.update(item.id, change))
 }
 
-fn Model.retire_or_restore(edit self, campus: Campus, thing: Thing) {
-  edit stock = @stock[Int(thing)]
-  if stock.is_retired {
-    campus.sam.send(Server.inventory.restore(stock.id))
+fn PlainDesk.retire_or_restore(edit self, campus: Campus, thing: Thing) {
+  edit item = @items[Int(thing)]
+  if item.is_retired {
+    campus.sam.send(Server.inventory.restore(item.id))
   } else {
-    line = campus.sam.send(Server.inventory.item_file(stock.id)).line
-    campus.sam.send(Server.inventory.retire(stock.id, Seen.of(line)))
+    line = campus.sam.send(Server.inventory.item_file(item.id)).line
+    campus.sam.send(Server.inventory.retire(item.id, Seen.of(line)))
   }
 
-  stock = Stock { ..stock, is_retired: not stock.is_retired, line: [], held_until: none }
+  item = PlainItem { ..item, is_retired: not item.is_retired, line: [], held_until: none }
 }
 
 // They can't make any more calls, so this only comes at the end of a term.
-fn Model.disable(edit self, campus: Campus, person: Person) {
+fn PlainDesk.disable(edit self, campus: Campus, person: Person) {
   _ = campus.sam.send(Server.people.set_disabled(student(campus, person).id, true))
   @disabled = person
   for thing in Thing.all {
-    if @stock[Int(thing)].place_of(person) is some(place) { @stock[Int(thing)].leave_line(place) }
+    if @items[Int(thing)].place_of(person) is some(place) { @items[Int(thing)].leave_line(place) }
     @catch_up(thing)
   }
 }
 
 // The closure begins shortly before the item is due, or before its hold ends.
-fn Model.close(edit self, campus: Campus, thing: Thing, days_before: Int, more_days: Int) {
+fn PlainDesk.close(edit self, campus: Campus, thing: Thing, days_before: Int, more_days: Int) {
   due = @find_out(thing).map(at => @checkouts[at].due)
-  first = max(@today, (due else @stock[Int(thing)].held_until else @today) - days_before)
+  first = max(@today, (due else @items[Int(thing)].held_until else @today) - days_before)
   @add_closure(campus, first, first + more_days)
 }
 
-fn Model.add_closure(edit self, campus: Campus, first: Int, last: Int) {
+fn PlainDesk.add_closure(edit self, campus: Campus, first: Int, last: Int) {
   closure = Closure { name: "Spring break", first: march(first), last: march(last) }
   is_listed = campus.sam.send(Server.schedule.current()).calendar.closures.has(closure)
   is_refused = is_listed or first < @today - 14
@@ -412,7 +412,7 @@ fn Model.add_closure(edit self, campus: Campus, first: Int, last: Int) {
 
 // ## Comparing
 
-fn Model.compare_own_loans(self, campus: Campus, person: Person) {
+fn PlainDesk.compare_own_loans(self, campus: Campus, person: Person) {
   shown = client(campus, person).send(Server.borrowing.mine())
   own = @checkouts.filter(it => it.borrower == person)
   expect shown.loans.map(it => (copy it.id, it.due, it.fee.units, it.renewal_refusal is none))
@@ -420,10 +420,10 @@ fn Model.compare_own_loans(self, campus: Campus, person: Person) {
   expect shown.loans.map(it => it.moves.map(move => move.was))
     == own.map(it => it.earlier_dues.map(day => march(day)))
 
-  expect shown.recalls.size == @stock.count(it => it.place_of(person) is not none)
+  expect shown.recalls.size == @items.count(it => it.place_of(person) is not none)
   for thing in Thing.all {
-    place = @stock[Int(thing)].place_of(person) else continue
-    id = @stock[Int(thing)].line[place - 1].recall_id
+    place = @items[Int(thing)].place_of(person) else continue
+    id = @items[Int(thing)].line[place - 1].recall_id
     expect shown.recalls
         .first_where(it => it.id == id)
         .map(it => (it.place.number, it.lineup.whereabouts()))
@@ -431,35 +431,35 @@ fn Model.compare_own_loans(self, campus: Campus, person: Person) {
   }
 }
 
-fn Model.compare_catalog(self, campus: Campus, person: Person) {
+fn PlainDesk.compare_catalog(self, campus: Campus, person: Person) {
   listings = client(campus, person).send(Server.catalog.list()).listings
   for thing in Thing.all {
-    stock = @stock[Int(thing)]
-    expect listings.any(it => it.id == stock.id) == not stock.is_retired
-    shown = listings.first_where(it => it.id == stock.id) else continue
+    item = @items[Int(thing)]
+    expect listings.any(it => it.id == item.id) == not item.is_retired
+    shown = listings.first_where(it => it.id == item.id) else continue
     expect shown.lineup.whereabouts() == @whereabouts(thing)
     expect shown.offer.due == @due_if_recalled(thing).map(day => march(day))
-    expect shown.line_length == stock.line.size and shown.my_place?.number == stock.place_of(person)
+    expect shown.line_length == item.line.size and shown.my_place?.number == item.place_of(person)
   }
 }
 
-fn Model.compare_board(self, campus: Campus) {
+fn PlainDesk.compare_board(self, campus: Campus) {
   board = campus.sam.send(Server.desk.board())
   out = @checkouts.filter(it => it.returned_on is none)
   expect board.loans.map(
     it => (copy it.borrower.name, it.recalled_by.map(by => copy by.name), it.loan.fee.units)
   ) == out.map(it => (Text(it.borrower.name), it.recalled_by.map(by => Text(by.name)), @fee(it)))
-  expect board.pickups.size == @stock.count(it => it.held_until is not none)
-  expect board.pickups.size + board.waiting == @stock.sum(it => it.line.size)
+  expect board.pickups.size == @items.count(it => it.held_until is not none)
+  expect board.pickups.size + board.waiting == @items.sum(it => it.line.size)
 }
 
-fn Model.compare_suggestion(self, campus: Campus) {
+fn PlainDesk.compare_suggestion(self, campus: Campus) {
   earliest = @open_from(@today + @terms.guaranteed_days)
   due = @end_in_semester(earliest, @today + @terms.loan_days) else earliest
   expect campus.sam.send(Server.desk.choices()).usual_due == march(due)
 }
 
-fn Model.compare_ledger(self, campus: Campus) {
+fn PlainDesk.compare_ledger(self, campus: Campus) {
   ledger = campus.sam.send(Server.fees.ledger())
   overdue = @checkouts.filter(it => it.returned_on is none and it.due < @today)
   owed = @checkouts.filter(it => @is_owed(it))
@@ -471,30 +471,30 @@ fn Model.compare_ledger(self, campus: Campus) {
 }
 
 // A term begins with Ann holding the drill until the 15th, and Bo the camera until the 8th.
-fn begin_term(campus: Campus) -> Model {
-  var model = Model {
-    stock: [
-      Stock { id: campus.drill, price: 2_400, daily_fee: 250 },
-      Stock { id: campus.camera, price: 180_000, daily_fee: 500 },
+fn begin_term(campus: Campus) -> PlainDesk {
+  var plain = PlainDesk {
+    items: [
+      PlainItem { id: campus.drill, price: 2_400, daily_fee: 250 },
+      PlainItem { id: campus.camera, price: 180_000, daily_fee: 500 },
     ],
   }
 
-  model.lend(campus, :drill, :ann, 15)
-  model.lend(campus, :camera, :bo, 8)
-  model
+  plain.lend(campus, :drill, :ann, 15)
+  plain.lend(campus, :camera, :bo, 8)
+  plain
 }
 
 fn play_term(events: [Event]) {
   play(() => {
     var campus = Campus()
-    var model = begin_term(campus)
+    var plain = begin_term(campus)
     for turn, event in events {
-      model.apply(edit campus, event)
-      for person in Person.all { model.compare_own_loans(campus, person) }
-      model.compare_catalog(campus, Person.all[turn % 3])
-      model.compare_board(campus)
-      model.compare_suggestion(campus)
-      model.compare_ledger(campus)
+      plain.apply(edit campus, event)
+      for person in Person.all { plain.compare_own_loans(campus, person) }
+      plain.compare_catalog(campus, Person.all[turn % 3])
+      plain.compare_board(campus)
+      plain.compare_suggestion(campus)
+      plain.compare_ledger(campus)
     }
   })
 }
@@ -591,18 +591,18 @@ test "a closure doesn't bring back a hold that has lapsed" with scenarios {
 
 fn title_of(thing: Thing) -> Text { "{thing.title} ({thing.tag})" }
 
-fn Model.name_of(self, day: Int) -> Text { day_name(march(day), march(@today)) }
+fn PlainDesk.name_of(self, day: Int) -> Text { day_name(march(day), march(@today)) }
 
-fn Model.due_date_of(self, checkout: Checkout) -> Text {
+fn PlainDesk.due_date_of(self, checkout: Checkout) -> Text {
   "The due date for {title_of(checkout.thing)} is {@name_of(checkout.due)}."
 }
 
 // What the person has to be told. Someone who has renewed a loan saw its new date on the page.
-fn Model.needed_news(self, person: Person) -> List<Text> {
+fn PlainDesk.needed_news(self, person: Person) -> List<Text> {
   var news = @open_checkouts(person).filter(it => it.renewals == 0).map(it => @due_date_of(it))
   for thing in Thing.all {
-    stock = @stock[Int(thing)]
-    if stock.place_of(person) == 1 and stock.held_until is some(day) {
+    item = @items[Int(thing)]
+    if item.place_of(person) == 1 and item.held_until is some(day) {
       news.push("We're holding {title_of(thing)} at the desk until {@name_of(day)}.")
     }
   }
@@ -612,15 +612,15 @@ fn Model.needed_news(self, person: Person) -> List<Text> {
 
 // All that a letter could truly tell them. Someone who is disabled only hears of what they have
 // out.
-fn Model.true_news(self, person: Person) -> List<Text> {
+fn PlainDesk.true_news(self, person: Person) -> List<Text> {
   unwanted =
-    Thing.all.filter(thing => person != @disabled and @stock[Int(thing)].place_of(person) is none)
+    Thing.all.filter(thing => person != @disabled and @items[Int(thing)].place_of(person) is none)
   @needed_news(person)
     + @open_checkouts(person).map(it => @due_date_of(it))
     + unwanted.map(thing => Text("Your recall of {thing.title} has ended"))
 }
 
-fn Model.open_checkouts(self, person: Person) -> List<Checkout> {
+fn PlainDesk.open_checkouts(self, person: Person) -> List<Checkout> {
   @checkouts.filter(it => it.borrower == person and it.returned_on is none)
 }
 
@@ -634,17 +634,17 @@ test "after a term with no mail, each person is told their dates, and nothing th
   play(() => {
     var campus = Campus()
     set_peer("smtp", if is_refused { :status(550) } else { :down })
-    var model = begin_term(campus)
-    for event in opening + events.list() { model.apply(edit campus, event) }
-    if leaver is some(person) { model.disable(campus, person) }
+    var plain = begin_term(campus)
+    for event in opening + events.list() { plain.apply(edit campus, event) }
+    if leaver is some(person) { plain.disable(campus, person) }
 
     since = checkpoint()
     set_peer("smtp", :ok)
     scenarios.wait(20m)
     for person in Person.all {
       texts = mail_to(person.name, since).map(it => it.text())
-      expect texts.all(text => model.true_news(person).any(news => text.contains(news)))
-      expect model.needed_news(person).all(news => texts.any(text => text.contains(news)))
+      expect texts.all(text => plain.true_news(person).any(news => text.contains(news)))
+      expect plain.needed_news(person).all(news => texts.any(text => text.contains(news)))
     }
   })
 }

@@ -28,11 +28,11 @@ data Account {
 fn Account.is_working_admin(self) -> Bool { @role is :admin and @has_accepted and not @is_disabled }
 
 // The first admin is left alone, and makes each change unless another can send an invitation.
-data Model { admin: TestClient, accounts: List<Account> = [] }
+data PlainPeople { admin: TestClient, accounts: List<Account> = [] }
 
-fn Model.find(self, name: Name) -> Int? { @accounts.find_where(it => it.name == name) }
+fn PlainPeople.find(self, name: Name) -> Int? { @accounts.find_where(it => it.name == name) }
 
-fn Model.apply(edit self, event: Event) {
+fn PlainPeople.apply(edit self, event: Event) {
   admin_count = @accounts.count(it => it.is_working_admin())
   var told = List<LostRole>()
   match event {
@@ -76,7 +76,7 @@ fn Model.apply(edit self, event: Event) {
   expect told == lost
 }
 
-fn Model.invite(edit self, name: Name, role: Role, sender: Name) {
+fn PlainPeople.invite(edit self, name: Name, role: Role, sender: Name) {
   if @accounts.any(it => it.name == name and (it.has_accepted or it.is_disabled)) { return }
   may_send = @accounts.any(it => it.name == sender and it.is_working_admin())
   client = if may_send { signed_in(sender.name) } else { copy @admin }
@@ -84,7 +84,7 @@ fn Model.invite(edit self, name: Name, role: Role, sender: Name) {
   if @find(name) is some(at) { @accounts[at] = account } else { @accounts.push(account) }
 }
 
-fn Model.compare(self) {
+fn PlainPeople.compare(self) {
   others = @admin.send(Server.people.list()).filter(it => it.name != "Admin")
   expect others.map(it => (copy it.name, it.role, not it.is_invited, it.is_disabled))
     == @accounts.map(it => (Text(it.name.name), it.role, it.has_accepted, it.is_disabled))
@@ -96,10 +96,10 @@ fn play_events(events: [Event]) {
     :invite(:y, :staff, :r),
   ]
   play(() => {
-    var model = Model { admin: signed_in("admin") }
+    var plain = PlainPeople { admin: signed_in("admin") }
     for event in opening + events.list() {
-      model.apply(event)
-      model.compare()
+      plain.apply(event)
+      plain.compare()
     }
   })
 }
