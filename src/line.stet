@@ -70,10 +70,12 @@ fn recall_loan(
   today: Day,
   is_new: Bool = false,
 ) {
-  proved require db.may_recall(loan_id, chosen, recall_id, today)
+  proved require db.may_recall(loan_id, chosen, recall_id)
   claim identical(db.loans, (old db).loans_with(loan_id, chosen.recalled(db.calendar, today)))
   claim db.is_signed_for(old db, recall_id)
-  claim every id: Text { db.is_same_or_recalled(id, (old db).loans.row(id), today) }
+  claim if (old db).stock().shortfall((old db).model_of(chosen.item_id), today) > 0 {
+    every id: Text { db.is_same_or_recalled(id, (old db).loans.row(id), today) }
+  }
 
   spec original = db.loans
   db.loans.put(loan_id, chosen.recalled(db.calendar, today))

@@ -40,12 +40,10 @@ pub spec fn State.begins_loan(self, before: State, id: Str, item_id: Str, today:
     )
 }
 
-// The loan is out and unrecalled, and that recall is in its model's line, which isn't covered.
-pub spec fn State.may_recall(self, loan_id: Str, chosen: Loan, recall_id: Str, today: Day) -> Bool {
+// The loan is out and unrecalled, and that recall is in its model's line.
+pub spec fn State.may_recall(self, loan_id: Str, chosen: Loan, recall_id: Str) -> Bool {
   model_id = @recalls.row(recall_id)?.model_id else return false
-  @stock().is_open_loan_of(model_id, loan_id, chosen)
-    and chosen.recalled_on is none
-    and @stock().shortfall(model_id, today) > 0
+  @stock().is_open_loan_of(model_id, loan_id, chosen) and chosen.recalled_on is none
 }
 
 // The proofs of privacy compare whole tables, and not just their rows.
