@@ -1,32 +1,77 @@
 # Equipment Desk
 
-A college desk lends cameras and tool kits for weeks at a time. A student can recall something that's out, which brings its due date forward as far as the guaranteed period and the notice allow, and it's held for them when it comes back. Borrowers see their due dates, why any moved, and their late fees. Staff list items, keep the calendar, record checkouts and returns, and settle fees. NOTES.md has the rules, and any open questions.
+This is a web app for a college desk that lends cameras and tool kits for weeks at a time. A student who needs something that's out can *recall* it. That brings its due date forward, but always leaves its borrower a guaranteed period and a few days of notice. When the item comes back, the desk sets it aside for that student.
 
-    ADMIN_EMAIL=you@example.com ADMIN_PASSWORD=a-long-password stet run --watch
+Borrowers see their due dates, why any moved, and their late fees, but never who has an item or who recalled one. Staff list the items, keep the calendar, record checkouts and returns, and settle fees. Admins also give out roles. SPEC.md is the owner's brief, and NOTES.md has the detailed rules.
 
-Open http://127.0.0.1:8081, sign in as that admin, set the desk's time zone under Terms, and list the college's mail domains under People. Mail is printed until you set a relay. Admins give out roles under People, and can demote or disable each other. It needs Node 22.15 or later.
+## Try a recall
+You need Stet, and Node 22.15 or later. In a fresh copy of this project, start the server:
 
-To group identical items as copies of one model, open each under Inventory and give it the model's name. They then share one card and one line. Only as many loans are recalled as the line needs, and whichever copy comes back first is held. If a recalled copy is late, another is recalled within a quarter of an hour. That screen also shows the line and who each copy is held for, and adds or ungroups a copy.
+    ADMIN_EMAIL=admin@example.com ADMIN_PASSWORD=a-long-password stet run --watch
 
-Students join by themselves, with an address at one of those domains, and staff can invite anyone else. Until a domain is listed, anyone may join. The app goes by address, so two college addresses count as two people, each with their own recalls. That includes ann@ and ann+2@, if the college delivers both.
+Wait until it prints "Open http://127.0.0.1:8081", and open that address. The server prints its mail in the terminal until you give it a mail relay, so you don't need real addresses. Between the steps below, choose **Sign out** in the account menu.
 
-When you disable or demote an admin who can sign in, every invitation to be staff or an admin that hasn't been accepted becomes a student's, whoever sent it. People then lists those addresses until you dismiss the list or reload, and you can give the roles back. **Accounts that have been accepted keep their roles,** even if the removed admin made them, so look through the staff and admins for any that you don't know.
+1. **Ann joins.** Click **Create an account**, enter `ann@example.com`, the name `Ann` and the password `a-long-password`, and click **Join**. Copy the code from the terminal, where it follows "Your code to join", and click **Join** again.
+2. **The desk lends her a camera.** Sign in as `admin@example.com`, with the same password. Under **Inventory**, click **Add an item**, enter the name `Canon R6`, the tag `CAM-1` and the price `1800`, and click **Add**. Under **Desk**, click **Check out**, and choose the camera and Ann. Keep the suggested date, which is four weeks away, and click **Record checkout**.
+3. **Bo recalls it.** Create an account for `bo@example.com`, as you did for Ann. Under **Equipment**, click **Recall** on the camera's card. The page tells him what its due date would become. Click **Recall it**, and the terminal shows a letter to Ann.
+4. **Ann sees why her date moved.** Sign in as Ann. **My loans** now has the camera due in one week, which is when her guaranteed period ends. If either date would fall on a weekend, it's the Monday after, since the desk is closed then.
 
-Set the semester's last day under Calendar. Until it has passed, no renewal goes past it, and the checkout form suggests it. If the desk is closed that day, both use the open day before. Staff can still lend until later, and a closure can still put a loan off past it.
+If you do this on Monday, March 1, her card says this, and doesn't mention Bo:
 
-Staff can record a closure up to 14 days after it began, as for a snow day. That puts off the loans that were due then, but holds that have lapsed stay lapsed.
+    Mar 29 → Mar 8. Recalled, leaving the whole guaranteed period.
 
-To check a change, run `stet prove --thorough` and `stet test --thorough --scripts`. If a saved type has changed, run `stet accept` too.
+## Words that the rest of this page uses
+- A *loan*, or *checkout*, is one item that's lent to one person.
+- The *terms* say how long a usual loan lasts, how much of it is guaranteed, how much notice a recall gives, how long there is to pick something up, and how many renewals and recalls are allowed.
+- A *model* is a group of identical items, which are its *copies*. An item that isn't grouped is a model of one.
+- A model's *line* is the people who have recalled it, oldest first.
+- A *hold* is a copy that's set aside for someone in line. It *lapses* if they don't pick it up in time.
+- A line is *covered* when each person in it who has no hold can be matched to a different recalled copy that's out, and is neither overdue nor retired. Loans are only recalled for a line that isn't covered.
+- A *round* is the work that the server does by itself every quarter of an hour. It passes on lapsed holds, recalls more loans for any line that isn't covered, and sends reminders.
+- A *closure* is one or more days on which the desk is shut, besides the weekdays on which it never opens.
+- The semester's *last day* is a date that renewals can't go past.
+- A *retired* item is one that the desk no longer lends.
+- A *change* is all that one request or one round saves. It's saved whole or not at all.
+
+## Setting up a real desk
+Set the desk's time zone under Terms. Set its open weekdays, its closures and the semester's last day under Calendar.
+
+List the college's mail domains under People. Students then join by themselves with an address at one of those, and staff can invite any other address. Until a domain is listed, anyone may join. Admins give out roles on the same screen, and can demote or disable each other.
+
+To group identical items as one model, open each under Inventory and give it the model's name. They then share one card in the catalog, and one line. That screen also shows the line and who each copy is held for, and adds or ungroups a copy.
+
+## Known limits
+**The end of the semester**
+- The last day only limits renewals. Staff can still lend until later, and a closure can still put a loan off past it.
+- If the desk closes for the summer after the last day, a checkout in the semester's last week lasts until the desk reopens, since any earlier date is within the guaranteed period. Staff have to shorten that period under Terms, or not lend.
+- If the last day itself is then closed, as for snow, all that was due on it is put off until the desk reopens, and that can't be undone.
+- A loan that was already due after the last day stays so when that day is set, and can be renewed again once it has passed.
+- Closed days count toward a fee, so missing the last day can cost a whole summer's fees. Staff can only collect or waive all of it.
+
+**Recalls and holds**
+- A borrower can be charged for missing a recalled date that they were never mailed, since notice runs even while the relay is down. Only the server's log says that mail is stuck, and staff can waive the fee if they find out.
+- A closure that's recorded afterward puts off the loans that were due then, but doesn't bring back a hold that has lapsed, or that student's place in line.
+- A return that's recorded by mistake can't be taken back. If the copy is then held for someone, they're told that it's ready, and it can't be lent again to the person who still has it.
+
+**Accounts**
+- The app goes by address, so a second college address counts as another person, and gets round both the limit on recalls and being disabled. That includes ann@ and ann+2@, if the college delivers both.
+- A mistyped invitation can't be corrected or withdrawn once it has a loan. Whoever gets that mail can sign in and see the loan, and its letters go there too.
+- Removing an admin only takes the roles from invitations that are still waiting. **Accounts that have been accepted keep their roles,** even if that admin made them, so look through the staff and admins for any that you don't know.
+
+**What staff are trusted with**
+- Staff can cut their own fee by lowering the item's price until a colleague has settled it, and that leaves no reason on the loan.
+- Staff can lend to themselves and record their own return, so they need never have a fee for a colleague to settle.
+- Staff can give a name away to students by typing it in a description, or as the reason for a closure.
 
 ## What's proved
-A model's line is *covered* when each person in it who has no hold can be matched to a different recalled copy that's out, and is neither overdue nor retired.
+Stet's prover shows that each statement here is true for every input, within the bounds under "Where the proofs stop".
 
 These hold for every change that the server saves (src/rules.stet).
 
 **Recalls and holds**
 - Only a loan's first recall brings its due date forward, and it leaves the full notice. That's so even for a loan that's recalled at checkout.
 - A loan is only recalled for someone in its model's line, and only if the line isn't covered without it.
-- A student only places or cancels their own recalls. A hold that has lapsed may be ended by any change. A change that nobody is signed in for, such as the server's own round, may name someone for a loan that it recalls, unless that's overdue.
+- A student only places or cancels their own recalls. A hold that has lapsed may be ended by any change. A change that nobody is signed in for, such as a round, may name someone for a loan that it recalls, unless that's overdue.
 - A held copy is only lent to the person that it's held for.
 - If one change records a copy's return and lends it again while anyone in its line has no hold, it goes to the first of them. No screen does both at once. That an ordinary return is held for that person is only tested.
 - An existing item isn't moved into or out of a model that has a line.
@@ -48,10 +93,10 @@ These hold for every change that the server saves (src/rules.stet).
 - A checkout begins with a borrower, and with that day's terms, price and daily fee, and keeps them. A retired item isn't checked out.
 - Each move of a due date adds one entry to its loan's history, and no entry is rewritten. It has the day, both dates, and whether a recall, a renewal or a closed day caused it, and the last day if that cut a renewal short. Putting an entry into words is only tested.
 - A return is dated the day that it's recorded, and that day never changes.
-- A fee is settled only once, only for a late return, and only by staff other than its borrower. It's the daily fee for each day late, up to the item's price at checkout or at settling, whichever is lower. Any of the staff can lower a price, even while they owe a fee for that item.
+- A fee is settled only once, only for a late return, and only by staff other than its borrower. It's the daily fee for each day late, up to the item's price at checkout or at settling, whichever is lower.
 - Only staff change the items, the calendar, the terms or the last day, or record a checkout or a return. Only an admin changes the mail domains.
 
-These hold for single functions:
+These hold for single functions.
 - A first recall gives the earliest open day that leaves both the guaranteed period and the notice, unless the item is due by then anyway. A second changes nothing (src/loan.stet).
 - Of the loans that haven't been recalled, a recall chooses the one that would then be due soonest, and an overdue one only if there's no other (src/loan.stet). Finding all of a model's loans, breaking ties and choosing among overdue ones are only tested.
 - After a round, no line is left uncovered while one of its copies that isn't retired has a loan that's neither recalled nor overdue (src/rounds.stet). That a round comes every quarter of an hour, and passes lapsed holds on first, is only tested.
@@ -73,22 +118,31 @@ The server's replies and refusals to a student are the same whoever else holds o
 - The proofs of privacy say nothing of timing, mail, joining, signing in or a call that panics. They don't stop a job or a change by staff from copying a name to where students can read it. Each new call that a student can make needs a proof of its own.
 
 ## What's checked on every change
-No loan is due before its guaranteed period ends, no item is out twice, no copy is on the shelf while anyone in its line has no hold, a model that has a line has a copy that's recalled or held, a held copy is held for one person and is neither out nor retired, each recall has its recaller, only staff set someone else's name, and while domains are listed, a new account is either invited or at one of them. A change that broke one of these wouldn't be saved.
+These aren't proved, but the server checks them as it runs, and wouldn't save a change that broke one.
+- No loan is due before its guaranteed period ends, and no item is out twice.
+- No copy is on the shelf while anyone in its line has no hold, and a model that has a line has a copy that's recalled or held.
+- A held copy is held for one person, and is neither out nor retired.
+- Each recall has its recaller, and only staff set someone else's name.
+- While mail domains are listed, a new account is either invited or at one of them.
 
 ## What's only tested
-- **That the server as a whole never tells a student who holds or recalled an item.** Tests play a scene with two different people, through a recall, a round's recall, a hold, a lapsed hold, a pickup or a retired copy, and compare all that others are sent. Another looks for names in the mail. Staff could still give a name away by typing it in a description, or as the reason for a closure.
-- **That valid requests are accepted,** along with the order of the line, how long a hold lasts, who may recall what, what a closure's form says would move, the date that the checkout form suggests, and the fees screen's lists. src/model.tests compares those, and each due date and fee, with a plain model of two items and three students, while the terms, prices, calendar and last day change.
-- **How copies share a line.** src/line_model.tests compares which loan is recalled, what a student is told first, each hold, what a waiting student's card says, renewals and the mail with a plain model of three or more copies and six students. src/line.tests has worked cases.
-- **That mail is true and isn't lost.** The same model plays a term while the relay is down or refusing. Each person then has to be sent their due dates and holds, and nothing that's out of date. One who is disabled has to be sent just their due dates.
-- **That a removed admin's invitations give no role.** src/people_model.tests compares everyone's role, and what the admin is told, with a plain model while people are invited, accept, and are promoted, demoted and disabled.
-- That a last day is from today to two years ahead, that setting it mails nobody, and that a loan can be renewed again once it has passed. src/semester.tests has worked cases.
-- That an address at another domain is told the domains and gets no code, and which entries count as domains.
-- That a desk which was saved before there was a last day still opens (src/old_desk/), and that a recall from before models keeps its item and its hold.
-- Working out today's date, accounts and reminders.
-- All that the page shows, and what happens with stale screens, races, lost replies and crashes.
+Most tests are *scenes*, which run the real page and server with a simulated browser, network and clock. Some compare the server with a *plain model*, which is a slow and simple version of the rules that shares no logic with it.
+
+- **The server as a whole never tells a student who holds or recalled an item.** Tests play a scene with two different people, through a recall, a round's recall, a hold, a lapsed hold, a pickup or a retired copy, and compare all that others are sent. Another looks for names in the mail.
+- **Valid requests are accepted.** src/model.tests checks that against a plain model of two items and three students, while the terms, prices, calendar and last day change. It also compares each due date and fee, the order of the line, how long a hold lasts, who may recall what, what a closure's form says would move, the date that the checkout form suggests, and the fees screen's lists.
+- **Copies share a line as NOTES.md says.** src/line_model.tests compares which loan is recalled, what a student is told first, each hold, what a waiting student's card says, renewals and the mail with a plain model of three or more copies and six students. src/line.tests has worked cases.
+- **Mail is true and isn't lost.** Both of those play a term while the relay is down, and the first also while it's refusing. Each person then has to be sent their due dates and holds, and nothing that's out of date. One who is disabled has to be sent just their due dates.
+- **A removed admin's invitations give no role.** src/people_model.tests compares everyone's role, and what the admin is told, with a plain model while people are invited, accept, and are promoted, demoted and disabled.
+- A last day is from today to two years ahead, setting it mails nobody, and a loan can be renewed again once it has passed. src/semester.tests has worked cases.
+- An address at another domain is told the domains and gets no code, and only a well-formed domain can be listed.
+- A desk that was saved before there was a last day still opens (src/old_desk/), letters that an earlier release left waiting are still sent (src/waiting_letters/), and a recall from before models keeps its item and its hold.
+- Today's date, accounts and reminders are only tested.
+- So is all that the page shows, and what happens with stale screens, races, lost replies and crashes. src/readme.tests follows the example above.
 
 ## Finding your way
-Start at src/loan.stet, and then read state.stet, stock.stet, line.stet, rules.stet and access.stet. The files that src/routes.stet lists export what the screens in site/src/ call, and share/ has what both sides use.
+Start at src/loan.stet, and then read state.stet, stock.stet, line.stet, rules.stet and access.stet. The files that src/routes.stet lists export what the screens in site/src/ call, and share/ has what both sides use. privacy.stet and the two files whose names end in _proofs are only for the prover. AGENTS.md has advice on making a change.
+
+To check a change, run `stet prove --thorough` and `stet test --thorough --scripts`. If a saved type has changed, run `stet accept` too.
 
 The page uses Stet's look, data_table, dialog, toasts, tabs, menus, tooltips, combobox, avatar and icons. The catalog is cards, the calendar is a grid of days and a model's copies are a plain list of links, so none is a data_table. The time zone is a plain select, since it's set once from a fixed list. The invitations that lost their roles are listed in an alert, since a toast would cover the menus that give those back. There are no shortcuts, since each job is a click or two from the first screen.
 
